@@ -1,0 +1,267 @@
+// Decides what goes down the line next, and keeps track of what's in the camera's two slots.
+//
+// A reply doesn't say which request it answers, so only one command is ever unacknowledged, and
+// only one inquiry unanswered. If a reply is overdue or doesn't fit, the link doesn't guess. It
+// forgets the slots, has the camera clear them, and sends the latest commands again.
+
+import ./visca { Command, Position, Reply, Request, Slot, Unit }
+
+// A byte has a start bit and a stop bit.
+const bits_per_byte = 10
+
+// A short reply may have to wait behind a position reply, and together they're at most this long.
+const reply_backlog_bytes = 15
+
+pub data Line {
+  baud: Int = 9600,
+
+  // How long the camera may take to acknowledge a request, before it counts as lost.
+  acknowledgment_limit: Duration = 80ms,
+
+  // The same, for a completion or a position.
+  reply_limit: Duration = 400ms,
+} where baud > 0 and acknowledgment_limit > 0s and reply_limit > 0s
+
+pub data Reading { position: Position, asked_at: Duration }
+pub type Event = completed(Command) | reading(Reading) | refused
+
+// When the link is lost, it holds the time to send a clear, and then that clear's deadline.
+type Sync = in_step | lost(Duration) | clearing(Duration)
+type Pending { command: Command, deadline: Duration }
+type Inquiry { unit: Unit, asked_at: Duration, deadline: Duration }
+
+// A newer speed makes an older one pointless, so at most one command waits for each unit.
+type Queue { latest: Command, is_waiting: Bool = false, owes_stop: Bool = false }
+
+pub type Link {
+  line: Line,
+  sync: Sync = :lost(0s),
+  queues: [Queue; 2] = [Queue { latest: :turn(0, 0) }, Queue { latest: :zoom(0) }],
+  last_served: Unit = :lens,
+  unacknowledged: Pending? = none,
+  slots: [Pending?; 2] = [none, none],
+  is_canceling: Bool = false,
+  inquiry: Inquiry? = none,
+
+  // When the last byte of the latest request reaches the camera. Nothing is sent before then, so a
+  // stop can't get stuck behind other requests in the serial port's buffer.
+  pub readonly free_at: Duration = 0s,
+}
+
+fn Line.time_for(self, bytes: Size) -> Duration { 1s * bytes * bits_per_byte / @baud }
+
+pub fn Link.new(line: Line) -> Link { Link { line } }
+
+pub fn Link.is_in_step(self) -> Bool { @sync is :in_step }
+pub fn Link.owes_stop(self, unit: Unit) -> Bool { @queues[Int(unit)].owes_stop }
+pub fn Link.is_waiting(self, unit: Unit) -> Bool { @queues[Int(unit)].is_waiting }
+pub fn Link.occupant(self, slot: Slot) -> Command? { @slots[slot]?.command }
+
+// Whether the camera has completed every command.
+pub fn Link.is_idle(self) -> Bool {
+  @is_in_step()
+    and @unacknowledged is none
+    and @slots.all(slot => slot is none)
+    and @queues.all(queue => not queue.is_waiting and not queue.owes_stop)
+}
+
+// Queues a command in place of any that's waiting for its unit. A repeat costs no bytes.
+pub fn Link.submit(edit self, command: Command) {
+  claim every unit: Unit { @owes_stop(unit) == (old self).owes_stop(unit) }
+
+  edit queue = @queues[Int(command.unit())]
+  if queue.latest == command { return }
+  queue.latest = command
+  queue.is_waiting = true
+}
+
+// Stops both units. The waiting commands are dropped, since they'd start the motors again.
+pub fn Link.stop(edit self) {
+  claim every unit: Unit { @owes_stop(unit) and not @is_waiting(unit) }
+
+  @queues = [
+    Queue { latest: :turn(0, 0), owes_stop: true },
+    Queue { latest: :zoom(0), owes_stop: true },
+  ]
+}
+
+// Returns the request to send now. `ask` is a unit to inquire about, if the line has nothing better
+// to do.
+pub fn Link.next(edit self, now: Duration, ask: Unit? = none) -> Request? {
+  // While a stop is owed, all that goes out is that stop, or a cancel that frees a slot for it.
+  claim if (old self).owes_stop(:head) or (old self).owes_stop(:lens) {
+    result is none | some(:run(:turn(0, 0)) | :run(:zoom(0)) | :cancel(_))
+  }
+
+  // A stop stays owed until it's sent.
+  claim every unit: Unit {
+    if (old self).owes_stop(unit) { @owes_stop(unit) or result == :run(unit.stop()) }
+  }
+
+  // Sending never changes which command a slot holds.
+  claim @slots == old @slots
+
+  if now < @free_at { return none }
+  request = try @choose(now, ask)
+  @free_at = now + @line.time_for(visca.encode(request).size)
+  match request {
+    :run(command) => @note_sent(command)
+    :ask(unit) => {
+      @inquiry = Inquiry { unit, asked_at: @free_at, deadline: @deadline(@line.reply_limit) }
+    }
+    :cancel(_) => @is_canceling = true
+    :clear => @sync = :clearing(@deadline(@line.acknowledgment_limit))
+  }
+
+  request
+}
+
+fn Link.choose(self, now: Duration, ask: Unit?) -> Request? {
+  if @owes_stop(:head) { return @way_to_stop(:head) }
+  if @owes_stop(:lens) { return @way_to_stop(:lens) }
+  match @sync {
+    :lost(clear_at) => return if now >= clear_at { :clear } else { none }
+    :clearing(_) => return none
+    :in_step => {}
+  }
+
+  if @unacknowledged is none and @has_free_slot() and @unit_to_serve() is some(unit) {
+    return :run(@queues[Int(unit)].latest)
+  }
+
+  if @inquiry is none { :ask(try ask) } else { none }
+}
+
+fn Link.way_to_stop(self, unit: Unit) -> Request? {
+  // A camera that we can't hear may still hear us, so a stop doesn't wait for the link to recover.
+  if not @is_in_step() { return :run(unit.stop()) }
+  if @unacknowledged is not none { return none }
+  if @has_free_slot() { return :run(unit.stop()) }
+  if @is_canceling { return none }
+  if @holds_motion(0) { :cancel(0) } else if @holds_motion(1) { :cancel(1) } else { none }
+}
+
+fn Link.has_free_slot(self) -> Bool { @slots[0] is none or @slots[1] is none }
+
+fn Link.holds_motion(self, slot: Slot) -> Bool {
+  @occupant(slot) is some(command) and not command.is_stop()
+}
+
+// The units take turns, so that a busy head can't starve the lens.
+fn Link.unit_to_serve(self) -> Unit? {
+  other: Unit = if @last_served == :head { :lens } else { :head }
+  if @is_waiting(other) { other } else if @is_waiting(@last_served) { @last_served } else { none }
+}
+
+fn Link.note_sent(edit self, command: Command) {
+  @last_served = command.unit()
+  edit queue = @queues[Int(command.unit())]
+  if queue.owes_stop { queue.owes_stop = false } else { queue.is_waiting = false }
+  deadline = @deadline(@line.acknowledgment_limit)
+  if @is_in_step() {
+    @unacknowledged = Pending { command, deadline }
+  } else {
+    // An immediate clear could wipe out this stop before the camera acts on it.
+    @sync = :lost(deadline)
+  }
+}
+
+fn Link.deadline(self, limit: Duration) -> Duration {
+  @free_at + limit + @line.time_for(reply_backlog_bytes)
+}
+
+pub fn Link.receive(edit self, reply: Reply, now: Duration) -> Event? {
+  // A command is reported as completed only by a completion for its own slot, which that frees.
+  claim if result is some(:completed(command)) {
+    reply is :completed(slot) and (old self).occupant(slot) == command and @occupant(slot) is none
+  }
+
+  // And no such completion goes unreported.
+  claim if (old self).is_in_step()
+      and reply is :completed(slot)
+      and (old self).occupant(slot) is some(command) {
+    result == :completed(command)
+  }
+
+  // A slot gets a new command only when the camera names that slot in its acknowledgment.
+  claim every slot: Slot {
+    @occupant(slot) is none
+      or @occupant(slot) == (old self).occupant(slot)
+      or (reply == :accepted(slot) and @occupant(slot) == (old @unacknowledged)?.command)
+  }
+
+  claim every unit: Unit {
+    if (old self).owes_stop(unit) { @owes_stop(unit) }
+  }
+
+  if not @is_in_step() {
+    if reply is :cleared and @sync is :clearing(_) { @recover() }
+    return none
+  }
+
+  match reply {
+    :accepted(slot) if @slots[slot] is none and @unacknowledged is some(sent) => {
+      @slots[slot] = Pending { command: sent.command, deadline: now + @line.reply_limit }
+      @unacknowledged = none
+    }
+    :completed(slot) if @occupant(slot) is some(command) => {
+      @vacate(slot)
+      return :completed(command)
+    }
+    :canceled(slot) if @holds_motion(slot) => @vacate(slot)
+    // The command completed while our cancel was on its way.
+    :nothing_to_cancel => {}
+    :position(position) if @inquiry is some(inquiry) and inquiry.unit == position.unit() => {
+      @inquiry = none
+      return :reading(Reading { position, asked_at: inquiry.asked_at })
+    }
+    :refused => {
+      // A camera in standby refuses everything, so pause before trying again.
+      @lose_track(now + @line.acknowledgment_limit)
+      return :refused
+    }
+    else => @lose_track(now)
+  }
+
+  none
+}
+
+// Gives up on overdue replies. Returns true if the camera hasn't even answered a clear.
+pub fn Link.expire(edit self, now: Duration) -> Bool {
+  claim every unit: Unit { @owes_stop(unit) == (old self).owes_stop(unit) }
+
+  is_silent = @sync is :clearing(deadline) and now > deadline
+  if is_silent
+      or is_overdue(@unacknowledged, now)
+      or @slots.any(slot => is_overdue(slot, now))
+      or (@inquiry is some(inquiry) and now > inquiry.deadline) {
+    @lose_track(now)
+  }
+
+  is_silent
+}
+
+fn is_overdue(pending: Pending?, now: Duration) -> Bool {
+  pending is some(sent) and now > sent.deadline
+}
+
+fn Link.vacate(edit self, slot: Slot) {
+  @slots[slot] = none
+  @is_canceling = false
+}
+
+fn Link.lose_track(edit self, clear_at: Duration) {
+  @sync = :lost(clear_at)
+  @unacknowledged = none
+  @slots = [none, none]
+  @is_canceling = false
+  @inquiry = none
+}
+
+fn Link.recover(edit self) {
+  @sync = :in_step
+  for edit queue in @queues {
+    if queue.latest.is_stop() { queue.owes_stop = true }
+    queue.is_waiting = not queue.latest.is_stop()
+  }
+}
