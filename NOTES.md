@@ -8,6 +8,9 @@
   speaks that, to one camera at address 1.
 - **Can the slack be measured?** We take it that a position reply counts the motor's turns, and so
   can't show the slack. The app gives an upper bound for it.
+- **What shape is a picture?** We take it to be an upright rectangle in pan and tilt, and pan doesn't
+  wrap around. A real picture covers more pan at a steep tilt, so an area there has to be marked
+  wider, and one behind the camera has to be marked at both ends of the pan range.
 
 ## Rules that must always hold
 1. No planned view overlaps a private area at its planned zoom.
