@@ -1,0 +1,102 @@
+// What the driver knows about a camera: its data sheet, and its measured speeds.
+
+import ../line/link { Line }
+import ../line/visca { max_head_step, max_lens_step }
+import ./geometry { Area, Axis, Lens, View, Zoom, max_zoom }
+
+pub data Model {
+  lens: Lens,
+
+  // Where the middle of the picture can point.
+  travel: Area,
+
+  // The most that a pan or tilt motor can turn, after it reverses, before the head follows.
+  slack: u16,
+
+  // How many speed steps each axis has.
+  pan_steps: Int = 24,
+  tilt_steps: Int = 20,
+  zoom_steps: Int = 8,
+  line: Line = Line {},
+}
+  where 1 <= pan_steps <= max_head_step
+    and 1 <= tilt_steps <= max_head_step
+    and 1 <= zoom_steps <= max_lens_step
+
+// The lowest and highest position of an axis.
+pub fn Model.ends(self, axis: Axis) -> (Int, Int) {
+  match axis {
+    :pan => (@travel.left, @travel.right)
+    :tilt => (@travel.bottom, @travel.top)
+    :zoom => (0, max_zoom)
+  }
+}
+
+pub fn Model.can_reach(self, view: View) -> Bool { @travel.has(view.pan, view.tilt) }
+
+// In counts per second. The fastest crosses the protocol's whole range in a second.
+pub type Speed = Int where 0 <= it <= 65535
+
+// The speeds of steps 1, 2 and so on. They needn't be evenly spaced, or even in order.
+pub type StepSpeeds = List<Speed> where it.size <= max_head_step and it.any(speed => speed > 0)
+
+// The driver remembers its commands for long enough to allow for this much lag.
+pub const max_lag = 500ms
+
+pub data Speeds {
+  pan: StepSpeeds,
+  tilt: StepSpeeds,
+  zoom: StepSpeeds,
+
+  // How long after a command arrives its effect starts to show in position readings.
+  lag: Duration,
+} where zoom.size <= max_lens_step and 0s <= lag <= max_lag
+
+pub fn Speeds.along(self, axis: Axis) -> [Speed] {
+  match axis {
+    :pan => @pan
+    :tilt => @tilt
+    :zoom => @zoom
+  }
+}
+
+pub fn Speeds.fastest(self, axis: Axis) -> Speed {
+  @along(axis).max() else panic("every axis has a step")
+}
+
+// Step 0 is at rest.
+pub fn speed_of(speeds: [Speed], step: Size) -> Speed {
+  require step <= speeds.size
+
+  if step == 0 { 0 } else { speeds[step - 1] }
+}
+
+// The two steps to mix for a speed between theirs. If no step is faster, both are the fastest.
+pub fn neighbors(speeds: [Speed], wanted: Size) -> (Size, Size) {
+  claim result.0 <= speeds.size and result.1 <= speeds.size
+  claim speed_of(speeds, result.0) <= wanted
+  claim if speeds.any(speed => speed > wanted) {
+    speed_of(speeds, result.1) > wanted
+  } else {
+    result.1 == result.0
+  }
+
+  // No step is closer, on either side.
+  claim every speed in speeds {
+    speed <= speed_of(speeds, result.0) or (speed > wanted and speed >= speed_of(speeds, result.1))
+  }
+
+  var slower: Size = 0, faster: Size = 0
+  for at, speed in speeds {
+    invariant slower <= at and faster <= at
+    invariant speed_of(speeds, slower) <= wanted and (faster == 0 or speeds[faster - 1] > wanted)
+    invariant every seen in speeds[..at] {
+      seen <= speed_of(speeds, slower) or (faster > 0 and seen >= speeds[faster - 1])
+    }
+
+    if speed_of(speeds, slower) < speed <= wanted { slower = at + 1 }
+    if speed > wanted and (faster == 0 or speed < speed_of(speeds, faster)) { faster = at + 1 }
+  }
+
+  (slower, if faster == 0 { slower } else { faster })
+}
