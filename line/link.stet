@@ -37,11 +37,16 @@ pub type Link {
   line: Line,
   sync: Sync = :lost(0s),
   queues: [Queue; 2] = [Queue { latest: :turn(0, 0) }, Queue { latest: :zoom(0) }],
-  last_served: Unit = :lens,
+  last_sent: Command = :zoom(0),
   unacknowledged: Pending? = none,
   slots: [Pending?; 2] = [none, none],
   is_canceling: Bool = false,
   inquiry: Inquiry? = none,
+
+  // A command whose slot completed while another command was unacknowledged. If two replies were
+  // lost, that completion is really the newer command's, so it's only reported once the
+  // acknowledgment comes.
+  held: Command? = none,
 
   // When the last byte of the latest request reaches the camera. Nothing is sent before then, so a
   // stop can't get stuck behind other requests in the serial port's buffer.
@@ -117,6 +122,8 @@ pub fn Link.next(edit self, now: Duration, ask: Unit? = none) -> Request? {
 }
 
 fn Link.choose(self, now: Duration, ask: Unit?) -> Request? {
+  // The head stops first, but repeated stop requests mustn't keep the lens from its turn.
+  if @owes_stop(:lens) and @last_sent == :turn(0, 0) { return @way_to_stop(:lens) }
   if @owes_stop(:head) { return @way_to_stop(:head) }
   if @owes_stop(:lens) { return @way_to_stop(:lens) }
   match @sync {
@@ -149,12 +156,13 @@ fn Link.holds_motion(self, slot: Slot) -> Bool {
 
 // The units take turns, so that a busy head can't starve the lens.
 fn Link.unit_to_serve(self) -> Unit? {
-  other: Unit = if @last_served == :head { :lens } else { :head }
-  if @is_waiting(other) { other } else if @is_waiting(@last_served) { @last_served } else { none }
+  last = @last_sent.unit()
+  other: Unit = if last == :head { :lens } else { :head }
+  if @is_waiting(other) { other } else if @is_waiting(last) { last } else { none }
 }
 
 fn Link.note_sent(edit self, command: Command) {
-  @last_served = command.unit()
+  @last_sent = command
   edit queue = @queues[Int(command.unit())]
   if queue.owes_stop { queue.owes_stop = false } else { queue.is_waiting = false }
   deadline = @deadline(@line.acknowledgment_limit)
@@ -170,17 +178,30 @@ fn Link.deadline(self, limit: Duration) -> Duration {
   @free_at + limit + @line.time_for(reply_backlog_bytes)
 }
 
+spec fn Link.completes(self, reply: Reply, command: Command) -> Bool {
+  reply is :completed(slot) and @occupant(slot) == command
+}
+
 pub fn Link.receive(edit self, reply: Reply, now: Duration) -> Event? {
-  // A command is reported as completed only by a completion for its own slot, which that frees.
+  // A command is reported as completed only by a completion for its own slot, now or when it was
+  // held.
   claim if result is some(:completed(command)) {
-    reply is :completed(slot) and (old self).occupant(slot) == command and @occupant(slot) is none
+    (old self).completes(reply, command)
+      or (reply is :accepted(_) and old @held == command and @held is none)
   }
 
-  // And no such completion goes unreported.
+  claim if @held is some(command) { (old self).completes(reply, command) or old @held == command }
+
+  // Such a completion frees the slot, and is always reported or held.
   claim if (old self).is_in_step()
       and reply is :completed(slot)
       and (old self).occupant(slot) is some(command) {
-    result == :completed(command)
+    @occupant(slot) is none
+      and if old @unacknowledged is none {
+        result == :completed(command)
+      } else {
+        result is none and @held == command
+      }
   }
 
   // A slot gets a new command only when the camera names that slot in its acknowledgment.
@@ -203,10 +224,12 @@ pub fn Link.receive(edit self, reply: Reply, now: Duration) -> Event? {
     :accepted(slot) if @slots[slot] is none and @unacknowledged is some(sent) => {
       @slots[slot] = Pending { command: sent.command, deadline: now + @line.reply_limit }
       @unacknowledged = none
+      if @held.take() is some(command) { return :completed(command) }
     }
     :completed(slot) if @occupant(slot) is some(command) => {
       @vacate(slot)
-      return :completed(command)
+      if @unacknowledged is none { return :completed(command) }
+      @held = command
     }
     :canceled(slot) if @holds_motion(slot) => @vacate(slot)
     // The command completed while our cancel was on its way.
@@ -256,6 +279,7 @@ fn Link.lose_track(edit self, clear_at: Duration) {
   @slots = [none, none]
   @is_canceling = false
   @inquiry = none
+  @held = none
 }
 
 fn Link.recover(edit self) {
