@@ -1,0 +1,151 @@
+// Puts a route on a clock. Each straight leg speeds up, cruises and slows down with all its axes in
+// step, and one leg's slowing overlaps the next one's start, which rounds the corner.
+
+import ./geometry { Lens, View, max_zoom }
+import ./model { Speeds }
+import ./plan { view_interval }
+
+// A plan uses only this much of a motor's top speed, so that the motor can catch up if it's behind.
+const headroom = 0.8
+
+// The speed limit is worked out at this many places along a leg.
+const leg_pieces = 128
+
+// In seconds. A shorter ramp would be over before a second command could follow the first.
+const shortest_ramp = 0.4
+
+// A plan takes memory for each moment of a move, so these times are at most a minute.
+pub type PaceTime = Duration where 1s <= it <= 1m
+
+pub data Pace {
+  // The least time that a spot takes to cross the picture, at any zoom.
+  crossing_time: PaceTime = 3s,
+
+  // The least time to zoom from one end to the other.
+  zoom_time: PaceTime = 7s,
+
+  // The time to reach full speed, and to slow down again.
+  ease_time: PaceTime = 1.2s,
+}
+
+// The limits for one camera at one pace. Its speeds are per second.
+pub type Limits { lens: Lens, pictures: F64, pan: F64, tilt: F64, zoom: F64, ease_time: PaceTime }
+
+pub fn Limits.new(lens: Lens, speeds: Speeds, pace: Pace) -> Limits {
+  Limits {
+    lens,
+    pictures: 1.0 / pace.crossing_time.float_seconds(),
+    pan: headroom * F64(speeds.fastest(:pan)),
+    tilt: headroom * F64(speeds.fastest(:tilt)),
+    zoom: min(
+      headroom * F64(speeds.fastest(:zoom)),
+      F64(max_zoom) / pace.zoom_time.float_seconds(),
+    ),
+    ease_time: pace.ease_time,
+  }
+}
+
+// The seconds from a to b at full speed, if the picture kept the width that it has `part` of the
+// way along. This is what slows the camera as the lens zooms in.
+pub fn Limits.seconds(self, a: View, b: View, part: F64) -> F64 {
+  (pan, tilt) = (F64(b.pan - a.pan), F64(b.tilt - a.tilt))
+  turning = 2.0 * F64(@lens.half_width(mix(a.zoom, b.zoom, part))) * @pictures
+  zooming = F64(b.zoom - a.zoom) / @zoom
+  gentle = ((pan * pan + tilt * tilt) / (turning * turning) + zooming * zooming).sqrt()
+  max(gentle, max(pan.abs() / @pan, tilt.abs() / @tilt))
+}
+
+fn mix(from: Int, to: Int, part: F64) -> Int {
+  (F64(from) + F64(to - from) * part).round().to_int(min(from, to), max(from, to))
+    else panic("a part is from 0 to 1")
+}
+
+// The ramp is how many intervals the leg takes to speed up, and again to slow down.
+type Leg { views: List<View>, ramp: Size }
+
+fn eased_leg(limits: Limits, a: View, b: View) -> Leg {
+  // When each piece would begin at full speed.
+  var marks = [0.0; leg_pieces + 1]
+  for i in 0..leg_pieces {
+    marks[i + 1] =
+      marks[i] + limits.seconds(a, b, (F64(i) + 0.5) / F64(leg_pieces)) / F64(leg_pieces)
+  }
+
+  // A short leg never reaches full speed, and accelerates no harder than a long one.
+  length = marks[leg_pieces]
+  ease = limits.ease_time.float_seconds()
+  ramp = intervals_in((length * ease).sqrt().clamp(shortest_ramp, ease))
+  slows_at = max(intervals_in(length), ramp)
+
+  var views: List<View> = [a], piece = 0
+  for tick in 1..slows_at + ramp {
+    done =
+      length * (ramp_distance(tick, ramp) - ramp_distance(tick - slows_at, ramp)) / F64(slows_at)
+    while piece < leg_pieces - 1 and marks[piece + 1] <= done { piece += 1 }
+    part =
+      (F64(piece) + (done - marks[piece]) / (marks[piece + 1] - marks[piece])) / F64(leg_pieces)
+    views.push(View {
+      pan: mix(a.pan, b.pan, part),
+      tilt: mix(a.tilt, b.tilt, part),
+      zoom: mix(a.zoom, b.zoom, part),
+    })
+  }
+
+  views.push(b)
+  Leg { views, ramp }
+}
+
+fn intervals_in(seconds: F64) -> Size {
+  (seconds / view_interval.float_seconds()).ceil().to_int() else panic("a leg's time is finite")
+}
+
+// How far something has gone if its speed rose from 0 to 1 along an S curve, and then stayed there.
+fn ramp_distance(tick: Int, ramp: Size) -> F64 {
+  if tick <= 0 { return 0.0 }
+  if tick >= ramp { return F64(tick) - F64(ramp) / 2.0 }
+  part = F64(tick) / F64(ramp)
+  F64(ramp) * part * part * part * (1.0 - part / 2.0)
+}
+
+// The views for a plan along this route. A corner is cut only as far as `may_cut` allows, and if it
+// can't be cut at all, the camera comes to rest there.
+pub fn ease(limits: Limits, route: [View], may_cut: fn([View]) -> Bool) -> List<View> {
+  require not route.is_empty()
+
+  var views: List<View> = [route[0]], last_ramp = 0
+  for i in 1..route.size {
+    if route[i] == route[i - 1] { continue }
+    leg = eased_leg(limits, route[i - 1], route[i])
+    var overlap = min(last_ramp, leg.ramp)
+    while overlap > 0 {
+      from = views.size - 1 - overlap
+      if blend(views[from..], leg.views[..overlap + 1]) is some(curve) and may_cut(curve) {
+        views[from..].copy_from(curve)
+        break
+      }
+
+      overlap = overlap * 7 / 8
+    }
+
+    views.extend(leg.views[overlap + 1..])
+    last_ramp = leg.ramp
+  }
+
+  views
+}
+
+// Adds the motion of the next leg to the end of this one. Returns none if the sum is out of range.
+fn blend(ending: [View], beginning: [View]) -> List<View>? {
+  require ending.size == beginning.size
+
+  var curve = List<View>()
+  for i, view in ending {
+    curve.push(View {
+      pan: try geometry.Angle.of(view.pan + beginning[i].pan - beginning[0].pan),
+      tilt: try geometry.Angle.of(view.tilt + beginning[i].tilt - beginning[0].tilt),
+      zoom: try geometry.Zoom.of(view.zoom + beginning[i].zoom - beginning[0].zoom),
+    })
+  }
+
+  curve
+}

@@ -1,0 +1,51 @@
+import ../simulator { sample_model, sample_speeds }
+
+const limits = Limits.new(sample_model.lens, sample_speeds, Pace {})
+
+fn at(pan: Int, tilt: Int, zoom: Int) -> View { View { pan, tilt, zoom } }
+fn along(route: [View]) -> List<View> { ease(limits, route, _ => true) }
+
+// The counts per second that the head turns over the 100 ms from view i.
+fn turn_rate(views: [View], i: Size) -> Int {
+  (pan, tilt) = (views[i + 5].pan - views[i].pan, views[i + 5].tilt - views[i].tilt)
+  (pan * pan + tilt * tilt).isqrt() * 10
+}
+
+test "a pan eases in, cruises at a third of a picture a second, and eases out" {
+  views = along([at(0, 0, 0), at(6390, 0, 0)])
+  expect view_interval * (views.size - 1) == 4.2s
+  expect turn_rate(views, 0) <= 20 and turn_rate(views, views.size - 6) <= 20
+  expect turn_rate(views, views.size / 2) == 2130
+}
+
+test "the head slows as the lens zooms in" {
+  views = along([at(0, 0, 0), at(6000, 1000, 16384)])
+  for i in 0..views.size - 5 {
+    expect turn_rate(views, i) <= sample_model.lens.half_width(views[i].zoom) * 2 / 3 + 15
+  }
+}
+
+test "the axes keep in step all the way" {
+  for view in along([at(0, 0, 0), at(4000, -1000, 8000)]) {
+    expect (view.pan + 4 * view.tilt).abs() <= 2 and (view.zoom - 2 * view.pan).abs() <= 1
+  }
+}
+
+test "a slow motor sets the pace" {
+  slow = Limits.new(sample_model.lens, Speeds { ..sample_speeds, tilt: [100] }, Pace {})
+  views = ease(slow, [at(0, 0, 0), at(0, 800, 0)], _ => true)
+  expect turn_rate(views, views.size / 2) == 80
+}
+
+test "a corner is rounded without stopping, unless that's forbidden" {
+  route = [at(0, 0, 0), at(6000, 0, 0), at(6000, 6000, 0)]
+  rounded = along(route)
+  expect not rounded.has(route[1]) and rounded.last() == route[2]
+  expect turn_rate(rounded, rounded.size / 2) > 1400
+  expect ease(limits, route, _ => false).has(route[1])
+}
+
+test "any route is eased from its first view to its last" (a: View, b: View, c: View) {
+  views = along([a, b, c])
+  expect views[0] == a and views.last() == c
+}
