@@ -6,6 +6,8 @@ import ./line/link
 import ./planning/geometry
 import ./planning/model
 
+pub type Slack = model.Slack
+
 pub type Angle = geometry.Angle
 pub type Area = geometry.Area
 pub type Axis = geometry.Axis

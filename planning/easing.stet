@@ -64,11 +64,12 @@ fn mix(from: Int, to: Int, part: F64) -> Int {
 type Leg { views: List<View>, ramp: Size }
 
 fn eased_leg(limits: Limits, a: View, b: View) -> Leg {
-  // When each piece would begin at full speed.
-  var marks = [0.0; leg_pieces + 1]
+  // When each piece would begin at full speed. A piece keeps to the limit at its slower end.
+  var marks = [0.0; leg_pieces + 1], before = limits.seconds(a, b, 0.0)
   for i in 0..leg_pieces {
-    marks[i + 1] =
-      marks[i] + limits.seconds(a, b, (F64(i) + 0.5) / F64(leg_pieces)) / F64(leg_pieces)
+    after = limits.seconds(a, b, F64(i + 1) / F64(leg_pieces))
+    marks[i + 1] = marks[i] + max(before, after) / F64(leg_pieces)
+    before = after
   }
 
   // A short leg never reaches full speed, and accelerates no harder than a long one.

@@ -7,7 +7,7 @@ pub const max_zoom = 16384
 
 // A lens is described at every multiple of this zoom.
 pub const zoom_spacing = 1024
-const curve_points = 17
+pub const curve_points = 17
 
 // Angles are in the camera's own counts. They grow to the right and upward.
 pub type Angle = Int where -32768 <= it <= 32767

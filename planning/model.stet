@@ -4,6 +4,10 @@ import ../line/link { Line }
 import ../line/visca { max_head_step, max_lens_step }
 import ./geometry { Area, Axis, Lens, View, Zoom, max_zoom }
 
+// These limits leave room to add margins to a picture, within the protocol's range of angles.
+const widest_reach = 16384
+pub type Slack = Int where 0 <= it <= 8192
+
 pub data Model {
   lens: Lens,
 
@@ -11,7 +15,7 @@ pub data Model {
   travel: Area,
 
   // The most that a pan or tilt motor can turn, after it reverses, before the head follows.
-  slack: u16,
+  slack: Slack,
 
   // How many speed steps each axis has.
   pan_steps: Int = 24,
@@ -22,6 +26,7 @@ pub data Model {
   where 1 <= pan_steps <= max_head_step
     and 1 <= tilt_steps <= max_head_step
     and 1 <= zoom_steps <= max_lens_step
+    and max(lens.half_widths[0], lens.half_heights[0]) <= widest_reach
 
 // The lowest and highest position of an axis.
 pub fn Model.ends(self, axis: Axis) -> (Int, Int) {
@@ -33,6 +38,10 @@ pub fn Model.ends(self, axis: Axis) -> (Int, Int) {
 }
 
 pub fn Model.can_reach(self, view: View) -> Bool { @travel.has(view.pan, view.tilt) }
+
+// How far the head may stray from a plan before the driver stops it: about 3% of the picture's
+// width.
+pub fn Model.leeway(self, zoom: Zoom) -> Int { @lens.half_width(zoom) / 16 + 5 }
 
 // In counts per second. The fastest crosses the protocol's whole range in a second.
 pub type Speed = Int where 0 <= it <= 65535

@@ -1,0 +1,186 @@
+// Turns a start and a goal into a plan, with a margin around each private area.
+
+import ./easing { Limits, Pace }
+import ./geometry { Area, Axis, Lens, Reach, View, Zoom, curve_points, max_zoom, zoom_spacing }
+import ./model { Model, Speeds }
+import ./plan { Plan }
+import ./route { Terrain }
+
+// The zoom that's kept back for a run-up, so that the lens finishes along with the head.
+const run_up_zoom = 120
+
+pub table Obstacle | message: Str {
+  out_of_reach     | "the camera can't turn that far"
+  private_goal     | "that view shows a private area, or comes too close to one"
+  private_start    | "the camera already shows a private area"
+  no_route         | "private areas block every way to that view"
+  no_run_up        | "there's no room to approach that view from the left and below"
+}
+
+Obstacle is Shown {
+  fn text(self) -> Text { @message }
+}
+
+// With a run-up, a move ends by turning right and up, so the slack is always on the same side.
+pub type Arrival = direct | with_run_up
+
+pub type Planner {
+  pub readonly model: Model,
+
+  // These lenses see more than the real one. The first allows for slack and for straying from the
+  // plan, and the second also for the distance between one planned view and the next.
+  straying_lens: Lens,
+  routing_lens: Lens,
+}
+
+pub fn Planner.new(model: Model) -> Planner {
+  Planner {
+    model,
+    straying_lens: padded(model.lens, zoom => model.slack + model.leeway(zoom)),
+    routing_lens: padded(
+      model.lens,
+      zoom => model.slack + model.leeway(zoom) + model.lens.half_width(zoom) / 25 + 5,
+    ),
+  }
+}
+
+fn padded(lens: Lens, margin: fn(Zoom) -> Int) -> Lens {
+  var half_widths: [Reach; curve_points] = lens.half_widths
+  var half_heights: [Reach; curve_points] = lens.half_heights
+  for i in 0..half_widths.size {
+    half_widths[i] += margin(i * zoom_spacing)
+    half_heights[i] += margin(i * zoom_spacing)
+  }
+
+  Lens { half_widths, half_heights }
+}
+
+// Where the camera may go, with the margins allowed for.
+pub fn Planner.terrain(self, areas: [Area]) -> Terrain {
+  Terrain { lens: @routing_lens, travel: @model.travel, areas }
+}
+
+// Why no move can end at this view, wherever it starts.
+pub fn Planner.obstacle_at(self, areas: [Area], goal: View, arrival: Arrival) -> Obstacle? {
+  if not @model.can_reach(goal) { return :out_of_reach }
+  if not @terrain(areas).allows(goal) { return :private_goal }
+  if arrival == :with_run_up and @run_up_start(areas, goal, goal.zoom) is none { return :no_run_up }
+  none
+}
+
+pub fn Planner.plan(
+  self,
+  speeds: Speeds,
+  pace: Pace,
+  areas: [Area],
+  start: View,
+  goal: View,
+  arrival: Arrival,
+) -> Plan fails Obstacle {
+  claim if succeeds { result.lens == @model.lens and result.areas == areas }
+  claim if succeeds and arrival == :with_run_up {
+    ends_rising(result.views, :pan, @model.slack + 1)
+      and ends_rising(result.views, :tilt, @model.slack + 1)
+  }
+
+  if @obstacle_at(areas, goal, arrival) is some(obstacle) { fail obstacle }
+  if areas.any(area => @model.lens.shows(start, area)) { fail :private_start }
+
+  limits = Limits.new(@model.lens, speeds, pace)
+  var views = @travel(limits, areas, start, goal)
+
+  // Even a move that goes nowhere has a first view and a last.
+  if views.size < 2 { views.push(goal) }
+  if arrival == :with_run_up and not @has_run_up(views, goal) {
+    zoom = goal.zoom + ((start.zoom - goal.zoom) / 2).clamp(-run_up_zoom, run_up_zoom)
+    turn = @run_up_start(areas, goal, zoom)
+      else @run_up_start(areas, goal, goal.zoom)
+      else panic("obstacle_at found room for a run-up")
+    views = @travel(limits, areas, start, turn)
+    views.extend(easing.ease(limits, [turn, goal], _ => false))
+    if not @has_run_up(views, goal) { panic("a run-up only goes right and up") }
+  }
+
+  Plan.checked(@model.lens, areas, views) else panic("the margins keep a route clear")
+}
+
+fn Planner.travel(self, limits: Limits, areas: [Area], start: View, goal: View) -> List<View>
+    fails Obstacle {
+  for exit in @exits(areas, start) {
+    rest = route.find(@terrain(areas), limits, exit, goal) else continue
+    return easing.ease(limits, [start] + rest, curve => {
+      curve.all(view => @model.can_reach(view)) and plan.is_clear(@straying_lens, areas, curve)
+    })
+  }
+
+  fail :no_route
+}
+
+// A stop can leave the camera inside an area's margin. These are the nearby views from which a
+// route can begin, and that it can reach without showing the area.
+fn Planner.exits(self, areas: [Area], start: View) -> List<View> {
+  terrain = @terrain(areas)
+  if terrain.allows(start) { return [start] }
+
+  // A remote control can also take it outside the travel that the model allows.
+  pan = start.pan.clamp(@model.travel.left, @model.travel.right)
+  tilt = start.tilt.clamp(@model.travel.bottom, @model.travel.top)
+  zoom = start.zoom
+  step = @routing_lens.half_width(zoom) - @model.lens.half_width(zoom) + 2
+  var exits = List<View>()
+  for tighter in [zoom, min(zoom + zoom_spacing, max_zoom), max_zoom] {
+    for (right, up) in [
+      (0, 0),
+      (1, 0),
+      (-1, 0),
+      (0, 1),
+      (0, -1),
+      (1, 1),
+      (1, -1),
+      (-1, 1),
+      (-1, -1),
+    ] {
+      exit = terrain.place(pan + right * step, tilt + up * step, tighter) else continue
+      if plan.is_clear(@model.lens, areas, [start, exit]) { exits.push(exit) }
+    }
+
+    if not exits.is_empty() { break }
+  }
+
+  exits
+}
+
+// More than the slack, by enough to cover how far the camera may be from where the run-up begins.
+fn Planner.run_up(self, goal: View) -> Int {
+  @model.slack + @model.lens.half_width(goal.zoom) / 80 + 10
+}
+
+fn Planner.run_up_start(self, areas: [Area], goal: View, zoom: Zoom) -> View? {
+  turn = try @terrain(areas).place(goal.pan - @run_up(goal), goal.tilt - @run_up(goal), zoom)
+  if plan.is_clear(@routing_lens, areas, [turn, goal]) { turn } else { none }
+}
+
+fn Planner.has_run_up(self, views: [View], goal: View) -> Bool {
+  rises_at_end(views, :pan, @run_up(goal)) and rises_at_end(views, :tilt, @run_up(goal))
+}
+
+fn rises_at_end(views: [View], axis: Axis, distance: Int) -> Bool {
+  claim if result { ends_rising(views, axis, distance) }
+
+  for i in reverse 0..views.size - 1 {
+    invariant every j in i..views.size - 1 { views[j].along(axis) <= views[j + 1].along(axis) }
+
+    if views[i].along(axis) > views[i + 1].along(axis) { return false }
+    if views[views.size - 1].along(axis) - views[i].along(axis) >= distance { return true }
+  }
+
+  false
+}
+
+// From some view on, the axis never goes back, and it gains at least this distance.
+pub spec fn ends_rising(views: [View], axis: Axis, distance: Int) -> Bool {
+  any i in 0..views.size {
+    views[views.size - 1].along(axis) - views[i].along(axis) >= distance
+      and every j in i..views.size - 1 { views[j].along(axis) <= views[j + 1].along(axis) }
+  }
+}

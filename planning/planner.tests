@@ -1,0 +1,98 @@
+import random
+import ../simulator { sample_model, sample_speeds }
+
+const planner = Planner.new(sample_model)
+const pew = Area { left: 4000, right: 5000, bottom: -500, top: 500 }
+
+fn at(pan: Int, tilt: Int, zoom: Int) -> View { View { pan, tilt, zoom } }
+
+fn past_pew(start: View, goal: View, arrival: Arrival = :with_run_up) -> Plan {
+  planner.plan(sample_speeds, Pace {}, [pew], start, goal, arrival)
+}
+
+test "a move that can't be made says why" {
+  home = at(0, 0, 0)
+  expect past_pew(home, at(17001, 0, 0)) fails :out_of_reach
+  expect past_pew(home, at(each(4500, 790), 0, 0)) fails :private_goal
+  expect past_pew(at(800, 0, 0), home) fails :private_start
+  expect past_pew(home, at(-17000, 0, 0)) fails :no_run_up
+  expect past_pew(home, at(8570, 0, 0)) fails :no_run_up
+  expect past_pew(home, at(8570, 0, 0), :direct).goal() == at(8570, 0, 0)
+
+  wall = Area { ..pew, bottom: -4000, top: 10000 }
+  expect planner.plan(
+    sample_speeds,
+    Pace {},
+    [wall],
+    home,
+    at(12000, 0, 0),
+    :direct,
+  ) fails :no_route
+}
+
+test "a move from the left and below needs no extra run-up" {
+  (start, goal) = (at(-3000, -1000, 0), at(0, 0, 3000))
+  expect past_pew(start, goal).views == past_pew(start, goal, :direct).views
+}
+
+test "a move from the right goes a little past the view, and comes back" {
+  views = past_pew(at(0, 0, 0), at(-3000, 0, 0)).views
+  expect views.map(view => view.pan).min() == -3065
+  expect views.map(view => view.tilt).min() == -65
+}
+
+test "the camera can leave a view that only just misses an area" {
+  zoom = each(0, 9000, max_zoom)
+  start = at(pew.left - sample_model.lens.half_width(zoom) - 1, 0, zoom)
+  expect past_pew(start, at(10000, 0, 0)).views[0] == start
+}
+
+test "a move to where the camera is goes nowhere" {
+  expect past_pew(at(0, 0, 0), at(0, 0, 0), :direct).duration() == 20ms
+}
+
+fn random_view(edit rng: random.Rng) -> View {
+  at(rng.below(34001) - 17000, rng.below(12001) - 3000, rng.below(max_zoom + 1))
+}
+
+fn random_area(edit rng: random.Rng) -> Area {
+  View { pan, tilt, .. } = random_view(edit rng)
+  Area { left: pan, right: pan + rng.below(3000), bottom: tilt, top: tilt + rng.below(1800) }
+}
+
+// Five such areas are too few to make a wall.
+test "in any hall and at any pace, a plan joins two clear views" (seed: Int, is_fast: Bool) {
+  var rng = random.new(seed)
+  areas = List.filled_by(5, _ => random_area(edit rng))
+  clear = List
+    .filled_by(40, _ => random_view(edit rng))
+    .filter(view => planner.obstacle_at(areas, view, :with_run_up) is none)
+  pace = if is_fast { Pace { crossing_time: 1s, zoom_time: 1s, ease_time: 1s } } else { Pace {} }
+  speeds = if is_fast {
+    Speeds { pan: [65535], tilt: [65535], zoom: [65535], lag: 0s }
+  } else {
+    sample_speeds
+  }
+
+  found = planner.plan(speeds, pace, areas, clear[0], clear[1], :with_run_up)
+  expect found.views[0] == clear[0] and found.goal() == clear[1]
+}
+
+test "the camera can come back from outside its travel" {
+  expect past_pew(at(-20000, 0, 0), at(0, 0, 0)).goal() == at(0, 0, 0)
+}
+
+test "the margins are enough even for a lens that narrows abruptly" (seed: Int) {
+  var rng = random.new(seed), reaches: [Reach; curve_points] = [1; curve_points]
+  reaches[..1 + rng.below(16)].fill(1 + rng.below(16384))
+  abrupt = Planner.new(Model {
+    ..sample_model,
+    slack: 0,
+    lens: Lens { half_widths: reaches, half_heights: reaches },
+  })
+
+  speeds = Speeds { pan: [65535], tilt: [65535], zoom: [65535], lag: 0s }
+  pace = Pace { crossing_time: 1s, zoom_time: 1s, ease_time: 1s }
+  (start, goal) = (at(-17000, 0, 0), at(pew.left - 12 - rng.below(20), rng.below(1000), max_zoom))
+  expect abrupt.plan(speeds, pace, [pew], start, goal, :direct).goal() == goal
+}
