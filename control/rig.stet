@@ -1,0 +1,151 @@
+// The camera as the driver sees it: three motors that can be given steps, and whose positions can
+// be had at any time.
+
+import ../line/link { Line, Link, Reading }
+import ../line/visca { Decoder, Frame, Unit }
+import ../planning/geometry { Axis, View, max_zoom }
+import ../planning/model { Speeds, max_lag, speed_of }
+import ./tracker { Tracker }
+
+// At rest, readings only serve to notice a lost camera, or one that was moved by its remote
+// control.
+const resting_interval = 2s
+
+table moving_interval(unit: Unit) -> Duration {
+  :head => 300ms
+  :lens => 600ms
+}
+
+// A signed step for each axis.
+pub type Steps = [Int; 3]
+
+pub type Fault = no_answer | refused
+
+pub type Rig {
+  link: Link,
+  decoder: Decoder = Decoder.new(),
+  trackers: [Tracker; 3] = [Tracker.new(); 3],
+  readings: [Reading?; 2] = [none, none],
+  wanted: Steps = [0; 3],
+
+  // When the camera confirmed that all its motors had stopped.
+  still_since: Duration? = none,
+
+  // Until it has speeds, the rig predicts nothing and only knows its readings.
+  pub speeds: Speeds? = none,
+
+  // The steps that were last sent, and when the latest change to them reaches the camera.
+  pub readonly sent: Steps = [0; 3],
+  pub readonly changed_at: Duration = 0s,
+}
+
+pub fn Rig.new(line: Line, speeds: Speeds?) -> Rig { Rig { link: Link.new(line), speeds } }
+
+pub fn Rig.is_in_step(self) -> Bool { @link.is_in_step() }
+pub fn Rig.reading(self, unit: Unit) -> Reading? { @readings[Int(unit)] }
+
+pub fn Rig.fine_position(self, axis: Axis, at: Duration) -> Int {
+  @trackers[Int(axis)].fine_position(at)
+}
+
+// Where the camera is, if it has stopped and has reported its position since.
+pub fn Rig.resting_view(self) -> View? {
+  settled_at = try @settled_at()
+  (head, lens) = (try @reading(:head), try @reading(:lens))
+  if min(head.asked_at, lens.asked_at) < settled_at { return none }
+  (:head(pan, tilt), :lens(zoom)) =
+    (head.position, lens.position) else panic("readings are kept by their unit")
+
+  // A higher zoom is a digital one, which only crops the picture.
+  View { pan, tilt, zoom: min(Int(zoom), max_zoom) }
+}
+
+fn Rig.settled_at(self) -> Duration? { (try @still_since) + (@speeds?.lag else max_lag) }
+
+pub fn Rig.drive(edit self, steps: Steps) {
+  if steps == @wanted { return }
+  @wanted = steps
+  @still_since = none
+  @link.submit(:turn(steps[0], steps[1]))
+  @link.submit(:zoom(steps[2]))
+}
+
+pub fn Rig.stop(edit self) {
+  @wanted = [0; 3]
+  @still_since = none
+  @link.stop()
+}
+
+// Takes in what the camera has sent, and notices what it hasn't.
+pub fn Rig.listen(edit self, received: [u8], now: Duration) -> Fault? {
+  var fault: Fault? = none
+  for byte in received {
+    reply = @decoder.push(byte) else continue
+    match @link.receive(reply, now) {
+      some(:completed(_)) => if @still_since is none and @wanted == [0; 3] and @link.is_idle() {
+        @still_since = now
+      }
+      some(:reading(reading)) => @note_reading(reading)
+      some(:refused) => fault = :refused
+      none => {}
+    }
+  }
+
+  if @link.expire(now) { :no_answer } else { fault }
+}
+
+fn Rig.note_reading(edit self, reading: Reading) {
+  @readings[Int(reading.position.unit())] = reading
+  match reading.position {
+    :head(pan, tilt) => {
+      @trackers[0].correct(pan)
+      @trackers[1].correct(tilt)
+    }
+    :lens(zoom) => @trackers[2].correct(zoom)
+  }
+}
+
+// Returns what to write to the line now.
+pub fn Rig.speak(edit self, now: Duration) -> Frame? {
+  request = try @link.next(now, @unit_to_ask(now))
+  match request {
+    :run(:turn(pan, tilt)) => {
+      @note_step(:pan, pan)
+      @note_step(:tilt, tilt)
+    }
+    :run(:zoom(step)) => @note_step(:zoom, step)
+    :ask(_) => {
+      moment = @link.free_at - (@speeds?.lag else 0s)
+      for edit tracker in @trackers { tracker.await_reading(moment) }
+    }
+    :cancel(_) | :clear => {}
+  }
+
+  visca.encode(request)
+}
+
+fn Rig.note_step(edit self, axis: Axis, step: Int) {
+  if step == @sent[Int(axis)] { return }
+  @sent[Int(axis)] = step
+  @changed_at = @link.free_at
+  if @speeds is some(speeds) {
+    @trackers[Int(axis)].set_speed(
+      step.sign() * speed_of(speeds.along(axis), step.abs()),
+      @changed_at,
+    )
+  }
+}
+
+fn Rig.unit_to_ask(self, now: Duration) -> Unit? {
+  (head, lens) = (@reading_due(:head, now), @reading_due(:lens, now))
+  if now < min(head, lens) { none } else if head <= lens { :head } else { :lens }
+}
+
+fn Rig.reading_due(self, unit: Unit, now: Duration) -> Duration {
+  match (@reading(unit)?.asked_at, @settled_at()) {
+    (some(asked_at), some(settled_at)) if asked_at >= settled_at => asked_at + resting_interval
+    (_, some(settled_at)) => settled_at
+    (some(asked_at), none) => asked_at + moving_interval(unit)
+    (none, none) => now
+  }
+}
