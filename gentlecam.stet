@@ -1,23 +1,196 @@
 // A driver that makes gentle moves with a pan, tilt and zoom camera.
+//
+// It does no input or output, and reads no clock. Call `step` every few milliseconds, with the time
+// and the bytes that came from the camera, and write what it returns to the line.
 
 pub module
 
+import ./control/follower { Follower }
+import ./control/rig { Rig }
 import ./line/link
+import ./line/visca
+import ./planning/easing
 import ./planning/geometry
 import ./planning/model
-
-pub type Slack = model.Slack
+import ./planning/plan
+import ./planning/planner { Arrival, Planner }
 
 pub type Angle = geometry.Angle
 pub type Area = geometry.Area
 pub type Axis = geometry.Axis
 pub type Curve = geometry.Curve
+pub type Frame = visca.Frame
 pub type Lens = geometry.Lens
 pub type Line = link.Line
 pub type Model = model.Model
+pub type Obstacle = planner.Obstacle
+pub type Pace = easing.Pace
+pub type PaceTime = easing.PaceTime
+pub type Plan = plan.Plan
 pub type Reach = geometry.Reach
+pub type Slack = model.Slack
 pub type Speed = model.Speed
 pub type Speeds = model.Speeds
 pub type StepSpeeds = model.StepSpeeds
 pub type View = geometry.View
 pub type Zoom = geometry.Zoom
+
+// The driver is settling until the camera has stopped and said where it is. It starts out that way.
+pub type Status = settling | ready | moving
+
+pub table Outcome | message: Str {
+  arrived         | "arrived"
+  stopped         | "stopped on request"
+  off_course      | "stopped, because the camera didn't keep to the plan"
+  no_answer       | "stopped, because the camera doesn't answer"
+  refused         | "stopped, because the camera refused a command"
+}
+
+Outcome is Shown {
+  fn text(self) -> Text { @message }
+}
+
+pub table Problem | message: Str {
+  not_ready       | "the camera hasn't come to rest yet"
+  not_calibrated  | "the camera's speeds haven't been measured"
+  unknown_view    | "no view is saved under that name"
+}
+
+Problem is Shown {
+  fn text(self) -> Text { @message }
+}
+
+type Job = idle | moving(Follower)
+
+pub type Driver {
+  planner: Planner,
+  rig: Rig,
+  job: Job = :idle,
+  pub readonly private_areas: List<Area> = [],
+  pub readonly saved_views: Map<Text, View> = Map(),
+
+  // How the latest job ended, or a fault since then. It's none while a job is under way.
+  pub readonly outcome: Outcome? = none,
+}
+  // The plan that's being followed was made for this lens, and for the areas that are marked now.
+  claim if @job is :moving(following) {
+    following.plan.areas == @private_areas and following.plan.lens == @planner.model.lens
+  }
+
+pub fn Driver.new(model: Model, speeds: Speeds? = none) -> Driver {
+  Driver { planner: Planner.new(model), rig: Rig.new(model.line, speeds) }
+}
+
+pub fn Driver.status(self) -> Status {
+  match @job {
+    :idle => if @rig.resting_view() is none { :settling } else { :ready }
+    :moving(following) => if following.is_finished { :settling } else { :moving }
+  }
+}
+
+pub fn Driver.speeds(self) -> Speeds? { @rig.speeds }
+
+// Where the camera's motors are. Unless they're at rest, that's a prediction, which needs speeds.
+pub fn Driver.view(self, now: Duration) -> View? {
+  @rig.resting_view() else @rig.predicted_view(now)
+}
+
+// Replaces the private areas. If they've changed, that stops any job, since it didn't allow for
+// them.
+pub fn Driver.set_private_areas(edit self, areas: [Area]) {
+  claim @private_areas == areas
+
+  if areas == @private_areas { return }
+  if @job is not :idle { @stop() }
+  @private_areas = copy areas
+}
+
+// Saves a view, in place of any that has this name. It fails if the view couldn't be recalled.
+pub fn Driver.save(edit self, name: Str, view: View) fails Obstacle {
+  if @planner.obstacle_at(@private_areas, view, :with_run_up) is some(obstacle) { fail obstacle }
+  @saved_views[name] = view
+}
+
+pub fn Driver.forget(edit self, name: Str) { @saved_views.retain((saved, _) => saved != name) }
+
+// Starts a move to a saved view, which it approaches from the left and below. Returns the plan.
+pub fn Driver.recall(edit self, name: Str, pace: Pace = Pace {}) -> ignorable Plan
+    fails Problem | Obstacle {
+  claim if succeeds {
+    @is_following(result)
+      and planner.ends_rising(result.views, :pan, @planner.model.slack + 1)
+      and planner.ends_rising(result.views, :tilt, @planner.model.slack + 1)
+  }
+
+  goal = @saved_views.get(name) else fail Problem.unknown_view
+  @start_move(goal, pace, :with_run_up)
+}
+
+// Starts a move to any view, with no run-up. Returns the plan.
+pub fn Driver.move_to(edit self, goal: View, pace: Pace = Pace {}) -> ignorable Plan
+    fails Problem | Obstacle {
+  claim if succeeds { @is_following(result) }
+
+  @start_move(goal, pace, :direct)
+}
+
+spec fn Driver.is_following(self, chosen: Plan) -> Bool {
+  @job is :moving(following) and identical(following.plan, chosen)
+}
+
+fn Driver.start_move(edit self, goal: View, pace: Pace, arrival: Arrival) -> Plan {
+  start = @starting_view()
+  speeds = @rig.speeds else fail Problem.not_calibrated
+  chosen = @planner.plan(speeds, pace, @private_areas, start, goal, arrival)
+  @job = :moving(Follower.new(chosen, arrival))
+  @outcome = none
+  chosen
+}
+
+fn Driver.starting_view(self) -> View {
+  if @job is not :idle { fail Problem.not_ready }
+  @rig.resting_view() else fail Problem.not_ready
+}
+
+// Stops at once, with no easing. The stop goes ahead of every waiting command.
+pub fn Driver.stop(edit self) { @halt(:stopped) }
+
+fn Driver.halt(edit self, outcome: Outcome) {
+  @rig.stop()
+  @finish(outcome)
+}
+
+fn Driver.finish(edit self, outcome: Outcome) {
+  @job = :idle
+  @outcome = outcome
+}
+
+// Takes the bytes that have come from the camera, and returns any to write to it at once. `now` is
+// the time since any fixed moment, and mustn't go backward.
+pub fn Driver.step(edit self, now: Duration, received: [u8]) -> Frame? {
+  match @rig.listen(received, now) {
+    some(:no_answer) => @halt(:no_answer)
+    some(:refused) => @halt(:refused)
+    none => @work(now)
+  }
+
+  @rig.speak(now)
+}
+
+fn Driver.work(edit self, now: Duration) {
+  match edit @job {
+    :idle => {}
+    :moving(following) => {
+      speeds = @rig.speeds else panic("a move needs speeds to start")
+      match following.steer(@planner.model, speeds, @rig.positions_ahead(now), now) {
+        :drive(steps) => @rig.drive(steps)
+        :off_course => @halt(:off_course)
+        :finished => {
+          @rig.drive([0; 3])
+          rest = @rig.resting_view() else return
+          @finish(if following.has_arrived(@planner.model, rest) { :arrived } else { :off_course })
+        }
+      }
+    }
+  }
+}

@@ -4,11 +4,12 @@
 // a little off the plan, and then takes the other. That drift is too small to see, and allowing it
 // is what keeps the commands few.
 
+import arrays
 import ../planning/geometry { Axis, View, max_zoom }
-import ../planning/model { Model, Speeds, neighbors, speed_of }
+import ../planning/model { Model, Speed, Speeds, neighbors, speed_of }
 import ../planning/plan { Plan, view_interval }
 import ../planning/planner { Arrival }
-import ./rig { Steps }
+import ./rig { Positions, Steps }
 import ./tracker { fine }
 
 // The steps are chosen this often.
@@ -20,9 +21,15 @@ const speed_window = 100ms
 // The speed is adjusted to make up any error over this long.
 const catch_up_time = 400ms
 
-// The drift that's allowed: 1/400 of the picture's width, or about the same effect in zoom.
-const drifts_per_picture = 400
-const zoom_drift = 28
+// The drift that's allowed: 1/300 of the picture's width, or about the same effect in zoom.
+const drifts_per_picture = 300
+const zoom_drift = 36 * fine
+
+// Plans and readings are rounded to whole counts, and a smaller drift would chase that noise.
+const least_drift = 2 * fine
+
+// A step may stay in force for this long, while the next command waits for a slot.
+const braking_time = 120ms
 
 // A part of a plan in which an axis goes just one way, which is 1 or -1. It's never driven the
 // other way, even to correct an error, because that would move the slack to the other side.
@@ -36,9 +43,6 @@ type Stroke {
   began_at: Int = 0,
 }
 
-// A fine position for each axis.
-pub type Positions = [Int; 3]
-
 pub type Verdict = drive(Steps) | finished | off_course
 
 pub type Follower {
@@ -50,6 +54,7 @@ pub type Follower {
   next_tick: Duration = 0s,
   strokes: [Stroke; 3] = [Stroke {}; 3],
   steps: Steps = [0; 3],
+  pub readonly is_finished: Bool = false,
 }
 
 pub fn Follower.new(take plan: Plan, arrival: Arrival) -> Follower { Follower { plan, arrival } }
@@ -61,6 +66,7 @@ pub fn Follower.steer(
   positions: Positions,
   now: Duration,
 ) -> Verdict {
+  if @is_finished { return :finished }
   if now < @next_tick { return :drive(@steps) }
   @next_tick = now + tick
   started_at = @started_at else now
@@ -70,24 +76,28 @@ pub fn Follower.steer(
   target = @plan.view_at(elapsed)
   if has_strayed(model, target, positions) { return :off_course }
 
-  (before, after) = (@plan.view_at(elapsed - speed_window), @plan.view_at(elapsed + speed_window))
   for i, axis in Axis.all {
     edit stroke = @strokes[i]
     while stroke.end <= elapsed / view_interval and stroke.end < @plan.views.size - 1 {
       stroke = next_stroke(@plan.views, axis, stroke.end, positions[i])
     }
-
-    way = stroke.way
-    end = @plan.views[stroke.end].along(axis)
-    @steps[i] = way * choose_step(speeds.along(axis), max(@steps[i] * way, 0), Progress {
-      speed: (after.along(axis) - before.along(axis)) * way * fine / (speed_window * 2).micros(),
-      behind: (target.along(axis) * fine - positions[i]) * way,
-      left: (end * fine - positions[i]) * way,
-      drift: allowed_drift(model, axis, target, (end - target.along(axis)) * way),
-    })
   }
 
-  if elapsed >= @plan.duration() and @steps == [0; 3] { :finished } else { :drive(@steps) }
+  [pan, tilt, zoom] = arrays.map(
+    [Axis.pan, :tilt, :zoom],
+    axis => @progress(model, axis, positions[Int(axis)], elapsed),
+  )
+  @steps[2] = zoom.next_step(speeds.zoom, zoom.drift)
+
+  // Pan and tilt share a command, so when one has to change, the other can change early for free.
+  if pan.next_step(speeds.pan, pan.drift) != @steps[0]
+      or tilt.next_step(speeds.tilt, tilt.drift) != @steps[1] {
+    @steps[0] = pan.next_step(speeds.pan, pan.drift / 3)
+    @steps[1] = tilt.next_step(speeds.tilt, tilt.drift / 3)
+  }
+
+  @is_finished = elapsed >= @plan.duration() and @steps == [0; 3]
+  if @is_finished { :finished } else { :drive(@steps) }
 }
 
 fn next_stroke(views: [View], axis: Axis, from: Size, position: Int) -> Stroke {
@@ -102,34 +112,68 @@ fn next_stroke(views: [View], axis: Axis, from: Size, position: Int) -> Stroke {
   Stroke { way, end, began_at: position }
 }
 
-// The allowance shrinks toward the end of a stroke, so that each axis gets there on time.
-fn allowed_drift(model: Model, axis: Axis, target: View, counts_left: Int) -> Int {
-  usual = if axis == :zoom {
-    zoom_drift * fine
-  } else {
-    2 * model.lens.half_width(target.zoom) * fine / drifts_per_picture
-  }
-
-  max(min(usual, counts_left * fine / 2), fine)
+// One axis's state, measured along its stroke. The speed is the plan's, and the distances are fine
+// ones.
+data Progress {
+  way: Int,
+  step: Size,
+  speed: Int,
+  behind: Int,
+  left: Int,
+  time_left: Duration,
+  drift: Int,
 }
 
-// One axis's state, measured along its stroke. The speed is the plan's, and the rest are fine
-// distances.
-data Progress { speed: Int, behind: Int, left: Int, drift: Int }
-
-fn choose_step(speeds: [model.Speed], current: Size, progress: Progress) -> Size {
-  Progress { speed, behind, left, drift } = progress
-  (slower, faster) = neighbors(speeds, max(speed + behind / catch_up_time.micros(), 0))
-  step = if behind.abs() > drift {
-    if behind > 0 { faster } else { slower }
-  } else if speed_of(speeds, current) >= speed_of(speeds, faster) {
-    faster
+fn Follower.progress(self, model: Model, axis: Axis, position: Int, elapsed: Duration) -> Progress {
+  Stroke { way, end, .. } = @strokes[Int(axis)]
+  view = @plan.view_at(elapsed)
+  (target, last) = (view.along(axis) * fine, @plan.views[end].along(axis) * fine)
+  covered = @plan.view_at(elapsed + speed_window).along(axis)
+    - @plan.view_at(elapsed - speed_window).along(axis)
+  drift = if axis == :zoom {
+    zoom_drift
   } else {
-    slower
+    max(2 * model.lens.half_width(view.zoom) * fine / drifts_per_picture, least_drift)
   }
 
-  // Stop now if that lands nearer to the end than stopping at the next tick would.
-  if left <= speed_of(speeds, step) * tick.micros() { 0 } else { step }
+  Progress {
+    way,
+    step: max(@steps[Int(axis)] * way, 0),
+    speed: covered * way * fine / (speed_window * 2).micros(),
+    behind: (target - position) * way,
+    left: max((last - position) * way, 0),
+    time_left: view_interval * end - elapsed,
+
+    // The allowance shrinks toward the end of a stroke, so that each axis gets there on time.
+    drift: min(drift, (last - target) * way / 2 + fine),
+  }
+}
+
+fn Progress.next_step(self, speeds: [Speed], drift: Int) -> Int {
+  (slower, faster) = neighbors(speeds, max(@speed + @behind / catch_up_time.micros(), 0))
+  is_faster = if @behind.abs() > drift {
+    @behind > 0
+  } else {
+    speed_of(speeds, @step) >= speed_of(speeds, faster)
+  }
+
+  @way * @braked(speeds, if is_faster { faster } else { slower })
+}
+
+// Slows a step that could carry the axis past the end of its stroke, which it couldn't come back
+// from.
+fn Progress.braked(self, speeds: [Speed], step: Size) -> Size {
+  if speed_of(speeds, step) * braking_time.micros() <= @left { return step }
+  (safe, next) = neighbors(speeds, @left / braking_time.micros())
+  if safe != 0 { return safe }
+
+  // The last nudge is kept for the end, so that the axes finish together.
+  if @time_left > braking_time * 2 { return 0 }
+
+  // Creep on at the slowest step, for as long as that lands nearer. Changing to it takes up a slot,
+  // which delays the stop.
+  ticks = if @step == next { 1 } else { 3 }
+  if speed_of(speeds, next) * (tick * ticks).micros() < @left { next } else { 0 }
 }
 
 // An error in zoom moves the edges of the picture too, so it counts against the same leeway.

@@ -1,11 +1,12 @@
 // The camera as the driver sees it: three motors that can be given steps, and whose positions can
 // be had at any time.
 
+import arrays
 import ../line/link { Line, Link, Reading }
 import ../line/visca { Decoder, Frame, Unit }
-import ../planning/geometry { Axis, View, max_zoom }
+import ../planning/geometry { Angle, Axis, View, max_zoom }
 import ../planning/model { Speeds, max_lag, speed_of }
-import ./tracker { Tracker }
+import ./tracker { Tracker, fine }
 
 // At rest, readings only serve to notice a lost camera, or one that was moved by its remote
 // control.
@@ -18,6 +19,9 @@ table moving_interval(unit: Unit) -> Duration {
 
 // A signed step for each axis.
 pub type Steps = [Int; 3]
+
+// A fine position for each axis.
+pub type Positions = [Int; 3]
 
 pub type Fault = no_answer | refused
 
@@ -44,8 +48,21 @@ pub fn Rig.new(line: Line, speeds: Speeds?) -> Rig { Rig { link: Link.new(line),
 pub fn Rig.is_in_step(self) -> Bool { @link.is_in_step() }
 pub fn Rig.reading(self, unit: Unit) -> Reading? { @readings[Int(unit)] }
 
-pub fn Rig.fine_position(self, axis: Axis, at: Duration) -> Int {
-  @trackers[Int(axis)].fine_position(at)
+// Where the motors will be by the time a command that's sent now takes effect.
+pub fn Rig.positions_ahead(self, now: Duration) -> Positions {
+  @positions(now + @link.delivery_time())
+}
+
+fn Rig.positions(self, at: Duration) -> Positions {
+  arrays.map(@trackers, motor => motor.fine_position(at))
+}
+
+pub fn Rig.predicted_view(self, now: Duration) -> View? {
+  if @readings.has(none) { return none }
+  [pan, tilt, zoom] = arrays.map(@positions(now - (try @speeds).lag), position => position / fine)
+
+  // A prediction can run a little past the lens's end stops.
+  View { pan: try Angle.of(pan), tilt: try Angle.of(tilt), zoom: zoom.clamp(0, max_zoom) }
 }
 
 // Where the camera is, if it has stopped and has reported its position since.

@@ -30,10 +30,10 @@ test "the prediction is right between late replies" {
     rig.drive([step, 0, 2])
     expect rig.resting_view() is none
     rig.run(edit camera, 250ms)
-    predicted = rig.fine_position(:pan, camera.now - sample_speeds.lag) / tracker.fine
+    predicted = rig.predicted_view(camera.now) else panic("no prediction")
 
     // The head trails its motor by half of the slack.
-    expect (predicted - 7 - camera.view().pan).abs() <= 4
+    expect (predicted.pan - 7 - camera.view().pan).abs() <= 4
   }
 }
 

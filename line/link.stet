@@ -12,6 +12,9 @@ const bits_per_byte = 10
 // A short reply may have to wait behind a position reply, and together they're at most this long.
 const reply_backlog_bytes = 15
 
+// One lost clear is just noise. This many in a row mean that the camera can't be heard.
+const clears_before_silence = 3
+
 pub data Line {
   baud: Int = 9600,
 
@@ -41,6 +44,7 @@ pub type Link {
   unacknowledged: Pending? = none,
   slots: [Pending?; 2] = [none, none],
   is_canceling: Bool = false,
+  unanswered_clears: Size = 0,
   inquiry: Inquiry? = none,
 
   // A command whose slot completed while another command was unacknowledged. If two replies were
@@ -56,6 +60,9 @@ pub type Link {
 fn Line.time_for(self, bytes: Size) -> Duration { 1s * bytes * bits_per_byte / @baud }
 
 pub fn Link.new(line: Line) -> Link { Link { line } }
+
+// The longest that a request takes to reach the camera.
+pub fn Link.delivery_time(self) -> Duration { @line.time_for(visca.longest_request) }
 
 pub fn Link.is_in_step(self) -> Bool { @sync is :in_step }
 pub fn Link.owes_stop(self, unit: Unit) -> Bool { @queues[Int(unit)].owes_stop }
@@ -249,19 +256,23 @@ pub fn Link.receive(edit self, reply: Reply, now: Duration) -> Event? {
   none
 }
 
-// Gives up on overdue replies. Returns true if the camera hasn't even answered a clear.
+// Gives up on overdue replies. Returns true if the camera has stopped answering even its clears.
 pub fn Link.expire(edit self, now: Duration) -> Bool {
   claim every unit: Unit { @owes_stop(unit) == (old self).owes_stop(unit) }
 
-  is_silent = @sync is :clearing(deadline) and now > deadline
-  if is_silent
-      or is_overdue(@unacknowledged, now)
+  if @sync is :clearing(deadline) and now > deadline {
+    @lose_track(now)
+    @unanswered_clears += 1
+    return @unanswered_clears >= clears_before_silence
+  }
+
+  if is_overdue(@unacknowledged, now)
       or @slots.any(slot => is_overdue(slot, now))
       or (@inquiry is some(inquiry) and now > inquiry.deadline) {
     @lose_track(now)
   }
 
-  is_silent
+  false
 }
 
 fn is_overdue(pending: Pending?, now: Duration) -> Bool {
@@ -284,6 +295,7 @@ fn Link.lose_track(edit self, clear_at: Duration) {
 
 fn Link.recover(edit self) {
   @sync = :in_step
+  @unanswered_clears = 0
   for edit queue in @queues {
     if queue.latest.is_stop() { queue.owes_stop = true }
     queue.is_waiting = not queue.latest.is_stop()

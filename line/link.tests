@@ -124,9 +124,12 @@ test "a reply that doesn't fit leads to a clear" {
 
 test "a stop goes out even when the camera can't be heard" {
   var bench = Bench { link: Link.new(Line {}) }
-  expect bench.next() == :clear
-  bench.now += 200ms
-  expect bench.link.expire(bench.now)
+  for attempt in 1..=3 {
+    expect bench.next() == :clear
+    bench.now += 200ms
+    expect bench.link.expire(bench.now) == (attempt == 3)
+  }
+
   bench.link.stop()
   expect bench.next() == :run(:turn(0, 0))
   expect bench.next() == :run(:zoom(0))

@@ -4,7 +4,7 @@ must not panic
 
 const terminator: u8 = 0xff
 const reply_header: u8 = 0x90
-const longest_request = 9
+pub const longest_request = 9
 const longest_reply_body = 9
 
 pub const max_head_step = 24

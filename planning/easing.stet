@@ -11,8 +11,8 @@ const headroom = 0.8
 // The speed limit is worked out at this many places along a leg.
 const leg_pieces = 128
 
-// In seconds. A shorter ramp would be over before a second command could follow the first.
-const shortest_ramp = 0.4
+// In seconds. A shorter ramp leaves time for too few commands to be smooth.
+const shortest_ramp = 0.55
 
 // A plan takes memory for each moment of a move, so these times are at most a minute.
 pub type PaceTime = Duration where 1s <= it <= 1m
@@ -100,12 +100,16 @@ fn intervals_in(seconds: F64) -> Size {
   (seconds / view_interval.float_seconds()).ceil().to_int() else panic("a leg's time is finite")
 }
 
-// How far something has gone if its speed rose from 0 to 1 along an S curve, and then stayed there.
+// How far something has gone if its speed rose from 0 to 1, and then stayed there. The rise is
+// halfway between a straight line and an S curve. A full S curve ends in a crawl that's too slow
+// for any step, which makes an axis with little to do stop well before the others.
 fn ramp_distance(tick: Int, ramp: Size) -> F64 {
   if tick <= 0 { return 0.0 }
   if tick >= ramp { return F64(tick) - F64(ramp) / 2.0 }
   part = F64(tick) / F64(ramp)
-  F64(ramp) * part * part * part * (1.0 - part / 2.0)
+  straight = part * part / 2.0
+  curved = part * part * part * (1.0 - part / 2.0)
+  F64(ramp) * (straight + curved) / 2.0
 }
 
 // The views for a plan along this route. A corner is cut only as far as `may_cut` allows, and if it

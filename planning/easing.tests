@@ -14,7 +14,7 @@ fn turn_rate(views: [View], i: Size) -> Int {
 test "a pan eases in, cruises at a third of a picture a second, and eases out" {
   views = along([at(0, 0, 0), at(6390, 0, 0)])
   expect view_interval * (views.size - 1) == 4.2s
-  expect turn_rate(views, 0) <= 20 and turn_rate(views, views.size - 6) <= 20
+  expect turn_rate(views, 0) == 50 and turn_rate(views, views.size - 6) == 50
   expect turn_rate(views, views.size / 2) == 2130
 }
 

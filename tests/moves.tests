@@ -1,0 +1,145 @@
+import random
+import ../gentlecam { Area, Axis, Driver, Obstacle, Problem }
+import ../simulator { Setup, sample_model, sample_speeds }
+import ./studio { at, random_view, ready_at, tick }
+
+const pew = Area { left: -500, right: 500, bottom: -2900, top: 500 }
+
+test "a move starts and ends gently, and its axes finish together" {
+  var studio = ready_at(at(0, 0, 4000), Setup { seed: each(0..5) })
+  studio.driver.save(
+    "lectern",
+    each(at(5000, 800, 9000), at(-3000, 1500, 0), at(-900, -700, 12000)),
+  )
+  plan = studio.driver.recall("lectern")
+  studio.finish()
+  expect studio.driver.outcome == :arrived
+
+  ends = Axis.all.map(axis => studio.last_motion(axis)).sorted()
+  expect ends[2] - ends[0] <= 300ms and (ends[2] - plan.duration()).abs() <= 200ms
+
+  // In the first and last 200 ms, the picture shifts by under 1% of its width. In a cruise it's 7%.
+  for (rest, moment) in [
+    (studio.footage[0], 200ms),
+    (studio.camera.view(), plan.duration() - 200ms),
+  ] {
+    expect (studio.footage[moment / tick].pan - rest.pan).abs()
+      < sample_model.lens.half_width(rest.zoom) / 50
+  }
+}
+
+test "any move keeps close to its plan, and uses a small part of the line" (seed: Int) {
+  var rng = random.new(seed)
+  var studio = ready_at(random_view(edit rng), Setup { seed })
+  before = studio.camera.bytes_written
+  plan = studio.driver.move_to(random_view(edit rng))
+  studio.finish()
+  expect studio.driver.outcome == :arrived and studio.camera.overflows == 0
+
+  // The line carries 960 bytes a second.
+  expect studio.camera.bytes_written - before <= (tick * studio.footage.size).ms() * 960 / 5000
+
+  // That's half of the slack, and 2% of the picture's width.
+  for i, view in studio.footage {
+    planned = plan.view_at(tick * i - sample_speeds.lag)
+    error = max((view.pan - planned.pan).abs(), (view.tilt - planned.tilt).abs())
+    expect error <= 8 + sample_model.lens.half_width(planned.zoom) / 25
+  }
+}
+
+test "the same pan is far slower when zoomed in" {
+  var wide = ready_at(at(0, 0, 0)), tight = ready_at(at(0, 0, 16384))
+  expect wide.driver.move_to(at(3000, 0, 0)).duration() < 3s
+  expect tight.driver.move_to(at(3000, 0, 16384)).duration() > 28s
+}
+
+// The slack is 15 counts, so the head ends up 7 or 8 short of its motors, and never as much beyond.
+fn expect_same_framing(seed: Int) {
+  var rng = random.new(seed)
+  var studio = ready_at(random_view(edit rng), Setup { seed })
+  goal = random_view(edit rng)
+  studio.driver.save("choir", goal)
+  studio.driver.recall("choir")
+  studio.finish()
+  expect studio.driver.outcome == :arrived
+  for axis in [Axis.pan, :tilt] {
+    expect 4 <= goal.along(axis) - studio.camera.view().along(axis) <= 11
+  }
+}
+
+test "a saved view is framed alike from anywhere" (seed: Int) { expect_same_framing(seed) }
+
+test "a run-up doesn't overshoot while its last command is on the line" {
+  expect_same_framing(2319282405121)
+}
+
+test "without a run-up, the slack shows" {
+  var studio = ready_at(at(2000, 0, 4000))
+  studio.driver.move_to(at(0, 0, 4000))
+  studio.finish()
+  expect studio.camera.view().pan >= 6
+}
+
+test "the camera films a pew in passing, unless it's marked private" {
+  is_private = each(true, false)
+  var studio = ready_at(at(-6000, 0, 2000))
+  if is_private { studio.driver.set_private_areas([pew]) }
+  studio.driver.move_to(at(6000, 0, 6000))
+  studio.finish()
+  expect studio.driver.outcome == :arrived and studio.has_filmed(pew) != is_private
+}
+
+test "the real picture keeps off private areas in any hall" (seed: Int) {
+  var rng = random.new(seed)
+  (start, goal) = (random_view(edit rng), random_view(edit rng))
+  areas = List.filled_by(8, _ => random_view(edit rng)).filter_map(spot => {
+    around = Area {
+      left: spot.pan - 900,
+      right: spot.pan + 900,
+      bottom: spot.tilt - 900,
+      top: spot.tilt + 900,
+    }
+
+    if [start, goal].any(view => sample_model.lens.shows(view, around)) { return none }
+    Area {
+      left: spot.pan - 400,
+      right: spot.pan + 400,
+      bottom: spot.tilt - 400,
+      top: spot.tilt + 400,
+    }
+  })
+
+  var studio = ready_at(start, Setup { seed })
+  studio.driver.set_private_areas(areas)
+  studio.driver.save("font", goal)
+  studio.driver.recall("font")
+  studio.finish()
+  expect studio.driver.outcome == :arrived
+  expect not areas.any(area => studio.has_filmed(area))
+}
+
+test "the driver knows where the camera is during a move" {
+  var studio = ready_at(at(0, 0, 0))
+  studio.driver.move_to(at(9000, 0, 0))
+  studio.run(each(1s, 2s, 3s, 4s))
+  view = studio.driver.view(studio.camera.now) else panic("no view")
+  expect (view.pan - 7 - studio.camera.view().pan).abs() <= 4
+}
+
+test "a request that can't be met changes nothing" {
+  var fresh = Driver.new(sample_model, sample_speeds)
+  expect fresh.move_to(at(0, 0, 0)) fails Problem.not_ready
+
+  var studio = ready_at(at(-6000, 0, 2000))
+  studio.driver.save("aisle", at(0, 0, 0))
+  studio.driver.set_private_areas([pew])
+  expect studio.driver.recall("aisle") fails Obstacle.private_goal
+  expect studio.driver.save("pew", at(0, 0, 0)) fails Obstacle.private_goal
+  studio.driver.forget("aisle")
+  expect studio.driver.recall(each("aisle", "pew")) fails Problem.unknown_view
+
+  studio.driver.move_to(at(-9000, 0, 0))
+  expect studio.driver.move_to(at(-7000, 0, 0)) fails Problem.not_ready
+  studio.finish()
+  expect studio.camera.view().pan < -8900
+}

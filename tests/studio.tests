@@ -1,0 +1,61 @@
+// A driver that's wired to a simulated camera, with a record of what the camera really saw.
+
+import random
+import ../gentlecam { Area, Axis, Driver, View }
+import ../simulator { Camera, Setup, sample_speeds }
+
+pub const tick = 4ms
+
+// The footage has a view for each tick.
+pub data Studio { driver: Driver, camera: Camera, footage: List<View> = [] }
+
+pub fn at(pan: Int, tilt: Int, zoom: Int) -> View { View { pan, tilt, zoom } }
+
+pub fn random_view(edit rng: random.Rng) -> View {
+  at(rng.below(12001) - 6000, rng.below(4001) - 2000, rng.below(16385))
+}
+
+// The driver is given the sample speeds, whatever the camera's true ones are.
+pub fn ready_at(start: View, setup: Setup = Setup {}) -> Studio {
+  var studio = Studio {
+    driver: Driver.new(setup.model, sample_speeds),
+    camera: Camera.new(start, setup),
+  }
+
+  studio.finish()
+  studio.footage.clear()
+  studio
+}
+
+// Returns the bytes that the driver wrote.
+pub fn Studio.step(edit self) -> ignorable List<u8> {
+  received = @camera.advance(tick)
+  @footage.push(@camera.view())
+  frame = @driver.step(@camera.now, received) else return []
+  @camera.write(frame.bytes())
+  copy frame.bytes()
+}
+
+pub fn Studio.run(edit self, time: Duration) {
+  for _ in 0..time / tick { @step() }
+}
+
+pub fn Studio.finish(edit self) {
+  deadline = @camera.now + 10m
+  while @driver.status() != :ready {
+    if @camera.now > deadline { panic("the driver never became ready") }
+    @step()
+  }
+
+  expect not @camera.is_moving()
+}
+
+// When an axis last moved, from the start of the footage.
+pub fn Studio.last_motion(self, axis: Axis) -> Duration {
+  end = @camera.view().along(axis)
+  tick * (@footage.find_last_where(view => view.along(axis) != end) else panic("it never moved"))
+}
+
+pub fn Studio.has_filmed(self, area: Area) -> Bool {
+  @footage.any(view => simulator.sample_model.lens.shows(view, area))
+}
