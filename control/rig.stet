@@ -12,6 +12,10 @@ import ./tracker { Tracker, fine }
 // control.
 const resting_interval = 2s
 
+// A camera may answer its clears, and yet never report a position or confirm a stop in time. The
+// rig gives up after this many inquiries that got it nowhere.
+const max_fruitless_inquiries = 6
+
 table moving_interval(unit: Unit) -> Duration {
   :head => 300ms
   :lens => 600ms
@@ -30,6 +34,7 @@ pub type Rig {
   decoder: Decoder = Decoder.new(),
   trackers: [Tracker; 3] = [Tracker.new(); 3],
   readings: [Reading?; 2] = [none, none],
+  fruitless_inquiries: Size = 0,
   wanted: Steps = [0; 3],
 
   // When the camera confirmed that all its motors had stopped.
@@ -90,6 +95,7 @@ pub fn Rig.drive(edit self, steps: Steps) {
 pub fn Rig.stop(edit self) {
   @wanted = [0; 3]
   @still_since = none
+  @fruitless_inquiries = 0
   @link.stop()
 }
 
@@ -108,10 +114,16 @@ pub fn Rig.listen(edit self, received: [u8], now: Duration) -> Fault? {
     }
   }
 
-  if @link.expire(now) { :no_answer } else { fault }
+  if @link.expire(now) or @fruitless_inquiries > max_fruitless_inquiries {
+    :no_answer
+  } else {
+    fault
+  }
 }
 
 fn Rig.note_reading(edit self, reading: Reading) {
+  is_stopping = @wanted == [0; 3] and @still_since is none
+  if not is_stopping { @fruitless_inquiries = 0 }
   @readings[Int(reading.position.unit())] = reading
   match reading.position {
     :head(pan, tilt) => {
@@ -132,6 +144,7 @@ pub fn Rig.speak(edit self, now: Duration) -> Frame? {
     }
     :run(:zoom(step)) => @note_step(:zoom, step)
     :ask(_) => {
+      @fruitless_inquiries += 1
       moment = @link.free_at - (@speeds?.lag else 0s)
       for edit tracker in @trackers { tracker.await_reading(moment) }
     }

@@ -1,0 +1,151 @@
+import codec
+import random
+import ../gentlecam { Area, Driver, Speed, Speeds }
+import ../simulator { Camera, Setup, sample_speeds }
+import ./studio { Studio, at, random_view, ready_at, tick }
+
+const pew = Area { left: -500, right: 500, bottom: -2900, top: 500 }
+const goal = at(6000, 0, 6000)
+
+// A camera that's on its way around the pew.
+fn under_way(time: Duration) -> Studio {
+  var studio = ready_at(at(-6000, 0, 2000))
+  studio.driver.set_private_areas([pew])
+  studio.driver.move_to(goal)
+  studio.run(time)
+  expect studio.driver.status() == :moving
+  studio
+}
+
+type Ticks = Int where 0 <= it <= 2500
+
+test "after a stop request, the next commands on the line are the stops" (ticks: Ticks) {
+  var studio = under_way(tick * ticks)
+  studio.driver.stop()
+  var sent = List<Text>()
+  for _ in 0..160ms / tick {
+    frame = codec.hex(studio.step())
+    if frame is not "" | "8121ff" | "8122ff" { sent.push(frame) }
+  }
+
+  expect sent.first_items(2).sorted() == ["8101040700ff", "8101060101010303ff"]
+  expect not studio.camera.is_moving()
+  stopped_at = studio.camera.view()
+  studio.run(3s)
+  expect studio.camera.view() == stopped_at and studio.camera.overflows == 0
+  expect studio.driver.outcome == :stopped
+
+  // Wherever it stopped, it can go on from there.
+  studio.driver.move_to(goal)
+  studio.finish()
+  expect studio.driver.outcome == :arrived and not studio.has_filmed(pew)
+}
+
+test "marking an area stops a move that didn't allow for it" {
+  var studio = under_way(1s)
+  studio.driver.set_private_areas([pew])
+  expect studio.driver.status() == :moving
+  studio.driver.set_private_areas([pew, Area { ..pew, left: 5000, right: 7000 }])
+  studio.finish()
+  expect studio.driver.outcome == :stopped
+}
+
+test "a camera that can't be heard is stopped all the same" (ticks: Ticks) {
+  var studio = under_way(tick * ticks)
+  studio.camera.reply_loss = 1.0
+  studio.run(1.2s)
+  expect studio.driver.outcome == :no_answer and studio.driver.status() == :settling
+  expect not studio.camera.is_moving() and not studio.has_filmed(pew)
+  studio.camera.reply_loss = 0.0
+  studio.finish()
+}
+
+test "a camera whose positions or completions always come too late is reported" {
+  setup = each(Setup { reply_delay: 1s }, Setup { lens_hold: 1s })
+  var studio = Studio { driver: Driver.new(setup.model), camera: Camera.new(goal, setup) }
+  studio.run(5s)
+  expect studio.driver.outcome == :no_answer
+}
+
+test "a stop that's lost is sent again" {
+  var studio = under_way(2s)
+  studio.camera.request_loss = 1.0
+  studio.driver.stop()
+  studio.run(each(50ms, 200ms, 2s))
+  expect studio.camera.is_moving()
+  studio.camera.request_loss = 0.0
+  studio.run(400ms)
+  expect not studio.camera.is_moving()
+}
+
+test "a jammed camera is stopped" {
+  var studio = under_way(2s)
+  studio.camera.is_jammed = true
+  studio.run(1s)
+  expect studio.driver.outcome == :off_course and not studio.camera.is_moving()
+}
+
+test "a refusal ends the move" {
+  var studio = under_way(0s)
+  studio.camera.is_in_standby = true
+  studio.run(1s)
+  expect studio.driver.outcome == :refused
+}
+
+fn scaled(speeds: [Speed], percent: Int) -> List<Speed> {
+  speeds.map(speed => Speed(speed * percent / 100))
+}
+
+test "readings make up for speeds that have drifted" (seed: Int) {
+  percent = each(95, 105)
+  Speeds { pan, tilt, zoom, lag } = sample_speeds
+  speeds = Speeds {
+    pan: scaled(pan, percent),
+    tilt: scaled(tilt, percent),
+    zoom: scaled(zoom, percent),
+    lag,
+  }
+
+  var rng = random.new(seed)
+  var studio = ready_at(random_view(edit rng), Setup { seed, speeds })
+  studio.driver.move_to(random_view(edit rng))
+  studio.finish()
+  expect studio.driver.outcome == :arrived
+}
+
+test "with one message in a hundred lost, nearly every move arrives, and none films the pew" {
+  var arrivals = 0
+  for seed in 0..40 {
+    var studio = ready_at(at(-6000, 0, 2000), Setup { seed })
+    studio.camera.request_loss = 0.01
+    studio.camera.reply_loss = 0.01
+    studio.driver.set_private_areas([pew])
+    studio.driver.move_to(goal)
+    studio.finish()
+    expect not studio.has_filmed(pew)
+    if studio.driver.outcome == :arrived { arrivals += 1 }
+  }
+
+  expect arrivals >= 38
+}
+
+// The protocol has no checksum, so a damaged reply can pass for another. The move may well be lost.
+test "after any damage to the replies, the camera comes to rest and can move again" (seed: Int) {
+  var rng = random.new(seed), studio = ready_at(at(0, 0, 0), Setup { seed })
+  studio.driver.move_to(goal)
+  for _ in 0..4s / tick {
+    received = studio.camera.advance(tick)
+      .map(byte => if rng.chance(0.03) { byte ^ u8(1 << rng.below(8)) } else { byte })
+    if studio.driver.step(studio.camera.now, received) is some(frame) {
+      studio.camera.write(frame.bytes())
+    }
+
+    _ = studio.driver.view(studio.camera.now)
+  }
+
+  studio.run(3s)
+  studio.finish()
+  studio.driver.move_to(goal)
+  studio.finish()
+  expect studio.driver.outcome == :arrived
+}
