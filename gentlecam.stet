@@ -5,6 +5,7 @@
 
 pub module
 
+import ./control/calibration { Calibration }
 import ./control/follower { Follower }
 import ./control/rig { Rig }
 import ./line/link
@@ -36,12 +37,14 @@ pub type View = geometry.View
 pub type Zoom = geometry.Zoom
 
 // The driver is settling until the camera has stopped and said where it is. It starts out that way.
-pub type Status = settling | ready | moving
+pub type Status = settling | ready | calibrating | moving
 
 pub table Outcome | message: Str {
   arrived         | "arrived"
+  calibrated      | "measured the camera's speeds"
+  no_room         | "there's no room here to measure the camera's speeds"
   stopped         | "stopped on request"
-  off_course      | "stopped, because the camera didn't keep to the plan"
+  off_course      | "stopped, because the camera didn't move as it was told"
   no_answer       | "stopped, because the camera doesn't answer"
   refused         | "stopped, because the camera refused a command"
 }
@@ -60,7 +63,7 @@ Problem is Shown {
   fn text(self) -> Text { @message }
 }
 
-type Job = idle | moving(Follower)
+type Job = idle | calibrating(Calibration) | moving(Follower)
 
 pub type Driver {
   planner: Planner,
@@ -84,10 +87,20 @@ pub fn Driver.new(model: Model, speeds: Speeds? = none) -> Driver {
 pub fn Driver.status(self) -> Status {
   match @job {
     :idle => if @rig.resting_view() is none { :settling } else { :ready }
+    :calibrating(_) => :calibrating
     :moving(following) => if following.is_finished { :settling } else { :moving }
   }
 }
 
+// Starts measuring the camera's speeds, which moves it about for a few minutes. It keeps off
+// private areas, and leaves out any fast steps that there's no room to try.
+pub fn Driver.calibrate(edit self) fails Problem {
+  _ = @starting_view()
+  @job = :calibrating(Calibration.new())
+  @outcome = none
+}
+
+// Keep these, and pass them to `new` the next time, to do without calibrating.
 pub fn Driver.speeds(self) -> Speeds? { @rig.speeds }
 
 // Where the camera's motors are. Unless they're at rest, that's a prediction, which needs speeds.
@@ -180,6 +193,17 @@ pub fn Driver.step(edit self, now: Duration, received: [u8]) -> Frame? {
 fn Driver.work(edit self, now: Duration) {
   match edit @job {
     :idle => {}
+    :calibrating(measuring) => {
+      match measuring.advance(edit @rig, @planner.model, @planner.terrain(@private_areas), now) {
+        :pending => {}
+        :no_room => @finish(:no_room)
+        :implausible => @finish(:off_course)
+        :measured(speeds) => {
+          @rig.speeds = speeds
+          @finish(:calibrated)
+        }
+      }
+    }
     :moving(following) => {
       speeds = @rig.speeds else panic("a move needs speeds to start")
       match following.steer(@planner.model, speeds, @rig.positions_ahead(now), now) {

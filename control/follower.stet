@@ -151,13 +151,20 @@ fn Follower.progress(self, model: Model, axis: Axis, position: Int, elapsed: Dur
 
 fn Progress.next_step(self, speeds: [Speed], drift: Int) -> Int {
   (slower, faster) = neighbors(speeds, max(@speed + @behind / catch_up_time.micros(), 0))
-  is_faster = if @behind.abs() > drift {
-    @behind > 0
+
+  // Even the briefest use of a distant step goes a long way, so that waits for a larger error.
+  step = if speed_of(speeds, @step) >= speed_of(speeds, faster) {
+    if -@behind > max(drift, @swing(speeds, slower)) { slower } else { faster }
   } else {
-    speed_of(speeds, @step) >= speed_of(speeds, faster)
+    if @behind > max(drift, @swing(speeds, faster)) { faster } else { slower }
   }
 
-  @way * @braked(speeds, if is_faster { faster } else { slower })
+  @way * @braked(speeds, step)
+}
+
+// How far this step parts from the plan in two ticks, which is about half as long as a step lasts.
+fn Progress.swing(self, speeds: [Speed], step: Size) -> Int {
+  (speed_of(speeds, step) - @speed).abs() * (tick * 2).micros()
 }
 
 // Slows a step that could carry the axis past the end of its stroke, which it couldn't come back

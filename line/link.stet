@@ -165,7 +165,14 @@ fn Link.holds_motion(self, slot: Slot) -> Bool {
 fn Link.unit_to_serve(self) -> Unit? {
   last = @last_sent.unit()
   other: Unit = if last == :head { :lens } else { :head }
-  if @is_waiting(other) { other } else if @is_waiting(last) { last } else { none }
+  if @may_serve(other) { other } else if @may_serve(last) { last } else { none }
+}
+
+// A zoom is slow to complete and a late turn is easy to see, so the lens leaves a slot for the
+// head.
+fn Link.may_serve(self, unit: Unit) -> Bool {
+  has_zoom = @occupant(0) is some(:zoom(_)) or @occupant(1) is some(:zoom(_))
+  @is_waiting(unit) and not (unit == :lens and has_zoom)
 }
 
 fn Link.note_sent(edit self, command: Command) {

@@ -57,6 +57,14 @@ test "the head and the lens take turns" {
   expect bench.next() == :run(:zoom(1))
 }
 
+test "the lens leaves a slot for the head" {
+  var bench = connected()
+  bench.occupy(0, :zoom(1))
+  bench.link.submit(:zoom(2))
+  expect bench.next() is none
+  bench.occupy(1, :turn(1, 0))
+}
+
 test "a stop frees a slot for itself, but never another stop's" {
   var bench = connected()
   bench.occupy(0, :turn(5, 0))

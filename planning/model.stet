@@ -37,6 +37,14 @@ pub fn Model.ends(self, axis: Axis) -> (Int, Int) {
   }
 }
 
+pub fn Model.steps(self, axis: Axis) -> Int {
+  match axis {
+    :pan => @pan_steps
+    :tilt => @tilt_steps
+    :zoom => @zoom_steps
+  }
+}
+
 pub fn Model.can_reach(self, view: View) -> Bool { @travel.has(view.pan, view.tilt) }
 
 // How far the head may stray from a plan before the driver stops it: about 3% of the picture's

@@ -1,0 +1,101 @@
+import ../gentlecam { Area, Axis, Driver, Lens, Line, Model, Problem, Speeds, View }
+import ../simulator { Camera, Setup, sample_model, sample_speeds }
+import ./studio { Studio, at }
+
+fn calibrating(start: View, setup: Setup = Setup {}, areas: [Area] = []) -> Studio {
+  var studio = Studio { driver: Driver.new(setup.model), camera: Camera.new(start, setup) }
+  studio.finish()
+  expect studio.driver.move_to(start) fails Problem.not_calibrated
+  studio.driver.set_private_areas(areas)
+  studio.driver.calibrate()
+  studio
+}
+
+// Expects each measured speed to be within 1% and a count of the truth.
+fn measure(edit studio: Studio, truth: Speeds) -> ignorable Speeds {
+  studio.finish()
+  expect studio.driver.outcome == :calibrated
+  found = studio.driver.speeds() else panic("no speeds")
+  for axis in Axis.all {
+    for i, speed in found.along(axis) {
+      expect (speed - truth.along(axis)[i]).abs() <= 1 + truth.along(axis)[i] / 100
+    }
+  }
+
+  expect (found.lag - truth.lag).abs() <= 3ms
+  found
+}
+
+test "every step is measured, even from an end stop" {
+  var studio = calibrating(each(at(0, 0, 0), at(17000, -3000, 16384)))
+  found = measure(edit studio, sample_speeds)
+  expect Axis.all.map(axis => found.along(axis).size) == [24, 20, 8]
+}
+
+test "a run in which a message was lost is done again" {
+  var studio = calibrating(at(0, 0, 0), Setup { seed: each(0..4) })
+  studio.camera.request_loss = 0.02
+  studio.camera.reply_loss = 0.02
+  measure(edit studio, sample_speeds)
+}
+
+test "between two private areas, it measures the steps that fit" {
+  areas = [
+    Area { left: -9000, right: -2500, bottom: -4000, top: 10000 },
+    Area { left: 2500, right: 9000, bottom: -4000, top: 10000 },
+  ]
+
+  var studio = calibrating(at(0, 0, 9000), areas: areas)
+  expect 10 < measure(edit studio, sample_speeds).pan.size < 24
+  expect not areas.any(area => studio.has_filmed(area))
+}
+
+test "it doesn't move a camera that shows a private area" {
+  var studio = calibrating(at(0, 0, 0), areas: [Area { left: 0, right: 9, bottom: 0, top: 9 }])
+  studio.finish()
+  expect studio.driver.outcome == :no_room and studio.footage.all(view => view == at(0, 0, 0))
+}
+
+test "a jammed or interrupted calibration gives no speeds" {
+  is_jammed = each(true, false)
+  var studio = calibrating(at(0, 0, 0))
+  studio.camera.is_jammed = is_jammed
+  studio.run(2s)
+  if not is_jammed { studio.driver.stop() }
+  studio.finish()
+  expect studio.driver.outcome == if is_jammed { :off_course } else { :stopped }
+  expect studio.driver.speeds() is none
+}
+
+// It has 14 counts to a degree, and steps that repeat or are out of order.
+const coarse = Setup {
+  model: Model {
+    lens: Lens.even(430, 240, 12.0),
+    travel: Area { left: -2400, right: 2400, bottom: -430, top: 1290 },
+    slack: 3,
+    pan_steps: 8,
+    tilt_steps: 5,
+    zoom_steps: 3,
+  },
+  speeds: Speeds {
+    pan: [0, 16, 16, 45, 38, 110, 300, 700],
+    tilt: [15, 40, 90, 200, 420],
+    zoom: [500, 1500, 4000],
+    lag: 50ms,
+  },
+}
+
+const sluggish = Setup { speeds: Speeds { ..sample_speeds, lag: 100ms }, reply_delay: 250ms }
+const slow_line = Setup { model: Model { ..sample_model, line: Line { baud: 2400 } } }
+
+test "other cameras can be measured, and then driven by what was found" {
+  setup = each(coarse, sluggish, slow_line)
+  var studio = calibrating(at(0, 0, 0), setup)
+  measure(edit studio, setup.speeds)
+  for view in [at(-900, 100, 0), at(1200, -200, 9000), at(300, 400, 15000), at(-2000, 0, 3000)] {
+    studio.driver.save("next", view)
+    studio.driver.recall("next")
+    studio.finish()
+    expect studio.driver.outcome == :arrived
+  }
+}
