@@ -1,0 +1,73 @@
+// Times the planner in halls with more and more private areas, and the driver as it follows the
+// plans.
+
+import gentlecam { Area, Driver, Obstacle, View }
+import random
+import ../simulator { Camera, sample_model, sample_speeds }
+
+const home = View { pan: -16500, tilt: 0, zoom: 16384 }
+const moves = 30
+
+fn random_area(edit rng: random.Rng) -> Area {
+  (left, bottom) = (rng.between(-15000, 16000), rng.between(-3000, 8000))
+  Area { left, right: left + rng.below(1000), bottom, top: bottom + rng.below(1000) }
+}
+
+// Returns the number of steps.
+fn run_until_ready(edit driver: Driver, edit camera: Camera) -> ignorable Int {
+  var steps = 0
+  while driver.status() != :ready {
+    received = camera.advance(2ms)
+    if driver.step(camera.now, received) is some(frame) { camera.write(frame.bytes()) }
+    steps += 1
+  }
+
+  steps
+}
+
+fn time_hall(area_count: Size) {
+  var rng = random.new(1)
+  var camera = Camera.new(home)
+  var driver = Driver.new(sample_model, sample_speeds)
+  areas = List.filled_by(area_count, _ => random_area(edit rng))
+  driver.set_private_areas(areas)
+  run_until_ready(edit driver, edit camera)
+
+  var planning = List<Duration>(), stepping = 0s, steps = 0, arrivals = 0
+  while planning.size < moves {
+    view = View {
+      pan: rng.between(-16000, 16000),
+      tilt: rng.between(-2000, 8000),
+      zoom: rng.below(16385),
+    }
+
+    driver.save("next", view) catch _ { continue }
+    start = Clock.monotonic()
+    driver.recall("next")
+    planned = Clock.monotonic()
+    steps += run_until_ready(edit driver, edit camera)
+    stepping += Clock.monotonic() - planned
+    planning.push(planned - start)
+    if driver.outcome == :arrived { arrivals += 1 }
+  }
+
+  planning.sort()
+  Console.print(
+    "{area_count} areas: {arrivals} of {moves} moves arrived, in {camera.now.seconds()} simulated seconds"
+  )
+  Console.print("  a plan takes {planning[moves / 2]}, and at most {planning[moves - 1]}")
+  Console.print("  a step takes {stepping.micros() * 1000 / steps} ns, with the simulator's")
+
+  // The search is longest when it has to try everything.
+  driver.set_private_areas(
+    areas + [Area { left: -16000, right: -15900, bottom: -4000, top: 10000 }]
+  )
+  start = Clock.monotonic()
+  _ = driver.move_to(home) catch Obstacle.no_route {
+    Console.print("  finding that there's no route takes {Clock.monotonic() - start}")
+  }
+}
+
+fn main() {
+  for area_count in [5, 50, 200] { time_hall(area_count) }
+}
