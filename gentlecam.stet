@@ -72,6 +72,9 @@ pub type Driver {
   pub readonly private_areas: List<Area> = [],
   pub readonly saved_views: Map<Text, View> = Map(),
 
+  // Keep these, and pass them to `new` the next time, to do without calibrating.
+  pub readonly speeds: Speeds?,
+
   // How the latest job ended, or a fault since then. It's none while a job is under way.
   pub readonly outcome: Outcome? = none,
 }
@@ -81,7 +84,7 @@ pub type Driver {
   }
 
 pub fn Driver.new(model: Model, speeds: Speeds? = none) -> Driver {
-  Driver { planner: Planner.new(model), rig: Rig.new(model.line, speeds) }
+  Driver { planner: Planner.new(model), rig: Rig.new(model.line, speeds), speeds }
 }
 
 pub fn Driver.status(self) -> Status {
@@ -96,12 +99,12 @@ pub fn Driver.status(self) -> Status {
 // private areas, and leaves out any fast steps that there's no room to try.
 pub fn Driver.calibrate(edit self) fails Problem {
   _ = @starting_view()
+
+  // The old speeds may not cover every step, so the rig does without them until the job ends.
+  @rig.speeds = none
   @job = :calibrating(Calibration.new())
   @outcome = none
 }
-
-// Keep these, and pass them to `new` the next time, to do without calibrating.
-pub fn Driver.speeds(self) -> Speeds? { @rig.speeds }
 
 // Where the camera's motors are. Unless they're at rest, that's a prediction, which needs speeds.
 pub fn Driver.view(self, now: Duration) -> View? {
@@ -153,7 +156,7 @@ spec fn Driver.is_following(self, chosen: Plan) -> Bool {
 
 fn Driver.start_move(edit self, goal: View, pace: Pace, arrival: Arrival) -> Plan {
   start = @starting_view()
-  speeds = @rig.speeds else fail Problem.not_calibrated
+  speeds = @speeds else fail Problem.not_calibrated
   chosen = @planner.plan(speeds, pace, @private_areas, start, goal, arrival)
   @job = :moving(Follower.new(chosen, arrival))
   @outcome = none
@@ -176,6 +179,7 @@ fn Driver.halt(edit self, outcome: Outcome) {
 fn Driver.finish(edit self, outcome: Outcome) {
   @job = :idle
   @outcome = outcome
+  if @rig.speeds is none { @rig.speeds = @speeds }
 }
 
 // Takes the bytes that have come from the camera, and returns any to write to it at once. `now` is
@@ -199,13 +203,13 @@ fn Driver.work(edit self, now: Duration) {
         :no_room => @finish(:no_room)
         :implausible => @finish(:off_course)
         :measured(speeds) => {
-          @rig.speeds = speeds
+          @speeds = speeds
           @finish(:calibrated)
         }
       }
     }
     :moving(following) => {
-      speeds = @rig.speeds else panic("a move needs speeds to start")
+      speeds = @speeds else panic("a move needs speeds to start")
       match following.steer(@planner.model, speeds, @rig.positions_ahead(now), now) {
         :drive(steps) => @rig.drive(steps)
         :off_course => @halt(:off_course)

@@ -15,7 +15,7 @@ fn calibrating(start: View, setup: Setup = Setup {}, areas: [Area] = []) -> Stud
 fn measure(edit studio: Studio, truth: Speeds) -> ignorable Speeds {
   studio.finish()
   expect studio.driver.outcome == :calibrated
-  found = studio.driver.speeds() else panic("no speeds")
+  found = studio.driver.speeds else panic("no speeds")
   for axis in Axis.all {
     for i, speed in found.along(axis) {
       expect (speed - truth.along(axis)[i]).abs() <= 1 + truth.along(axis)[i] / 100
@@ -64,7 +64,7 @@ test "a jammed or interrupted calibration gives no speeds" {
   if not is_jammed { studio.driver.stop() }
   studio.finish()
   expect studio.driver.outcome == if is_jammed { :off_course } else { :stopped }
-  expect studio.driver.speeds() is none
+  expect studio.driver.speeds is none
 }
 
 // It has 14 counts to a degree, and steps that repeat or are out of order.
@@ -98,4 +98,21 @@ test "other cameras can be measured, and then driven by what was found" {
     studio.finish()
     expect studio.driver.outcome == :arrived
   }
+}
+
+test "measuring again can find more steps, and keeps the old ones if it's stopped" {
+  few = Speeds { ..sample_speeds, zoom: [260] }
+  var studio = Studio { driver: Driver.new(sample_model, few), camera: Camera.new(at(0, 0, 0)) }
+  studio.finish()
+  studio.driver.calibrate()
+  studio.run(10s)
+  studio.driver.stop()
+  studio.finish()
+  expect studio.driver.speeds == few
+  studio.driver.move_to(at(1000, 0, 0))
+  studio.finish()
+  expect studio.driver.outcome == :arrived
+
+  studio.driver.calibrate()
+  expect measure(edit studio, sample_speeds).zoom.size == 8
 }
