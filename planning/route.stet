@@ -22,9 +22,20 @@ pub fn Terrain.allows(self, view: View) -> Bool {
 // count.
 pub fn Terrain.is_open(self, a: View, b: View) -> Bool {
   (wide, tight) = if a.zoom <= b.zoom { (a, b) } else { (b, a) }
-  not @areas.any(
-    area => @lens.may_show_between(wide, tight, area) and crosses(@lens, wide, tight, area)
-  )
+  (width, height) = (@lens.half_width(wide.zoom), @lens.half_height(wide.zoom))
+  (across, up) = (b.pan - a.pan, b.tilt - a.tilt)
+
+  // Nearly every area is clear even of the widest picture, along pan, along tilt or at right angles
+  // to the line, and that's quick to see. Distances are doubled, so that middles are whole numbers.
+  not @areas.any(area => {
+    (pan, tilt) = (area.left + area.right - a.pan - b.pan, area.bottom + area.top - a.tilt - b.tilt)
+    (pan_span, tilt_span) =
+      (area.right - area.left + 2 * width, area.top - area.bottom + 2 * height)
+    is_near = (pan.abs() <= pan_span + across.abs())
+      & (tilt.abs() <= tilt_span + up.abs())
+      & ((pan * up - tilt * across).abs() <= pan_span * up.abs() + tilt_span * across.abs())
+    is_near and crosses(@lens, wide, tight, area)
+  })
 }
 
 // Between two of the lens's listed zooms, each edge of the picture moves at a steady rate. So on
@@ -90,6 +101,10 @@ pub fn find(terrain: Terrain, limits: Limits, start: View, goal: View) -> List<V
     here = reached[index]
     if here.view == goal { return trace_back(reached) }
 
+    // Most lines are blocked, and usually by an area that's close by, so those are tried first.
+    nearest_first = terrain.areas.sorted_by(area => distance(here.view, area))
+    nearby = Terrain { ..terrain, areas: nearest_first }
+
     // Testing a line costs the most, so that's left until the line would be of use.
     for edit next in open {
       if here.cost + bend_cost >= next.cost { continue }
@@ -98,7 +113,7 @@ pub fn find(terrain: Terrain, limits: Limits, start: View, goal: View) -> List<V
         cost += early_finish_cost * F64(finished_axes(start, here.view, goal))
       }
 
-      if cost < next.cost and terrain.is_open(here.view, next.view) {
+      if cost < next.cost and nearby.is_open(here.view, next.view) {
         next.cost = cost
         next.parent = index
       }
@@ -108,6 +123,11 @@ pub fn find(terrain: Terrain, limits: Limits, start: View, goal: View) -> List<V
     if best.parent is none { return none }
     reached.push(best)
   }
+}
+
+fn distance(view: View, area: Area) -> Int {
+  (view.pan.clamp(area.left, area.right) - view.pan).abs()
+    + (view.tilt.clamp(area.bottom, area.top) - view.tilt).abs()
 }
 
 // By Simpson's rule.
