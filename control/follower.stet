@@ -66,6 +66,8 @@ pub fn Follower.steer(
   positions: Positions,
   now: Duration,
 ) -> Verdict {
+  claim never allocates
+
   if @is_finished { return :finished }
   if now < @next_tick { return :drive(@steps) }
   @next_tick = now + tick

@@ -101,6 +101,8 @@ pub fn Rig.stop(edit self) {
 
 // Takes in what the camera has sent, and notices what it hasn't.
 pub fn Rig.listen(edit self, received: [u8], now: Duration) -> Fault? {
+  claim never allocates
+
   var fault: Fault? = none
   for byte in received {
     reply = @decoder.push(byte) else continue
@@ -136,6 +138,8 @@ fn Rig.note_reading(edit self, reading: Reading) {
 
 // Returns what to write to the line now.
 pub fn Rig.speak(edit self, now: Duration) -> Frame? {
+  claim never allocates
+
   request = try @link.next(now, @unit_to_ask(now))
   match request {
     :run(:turn(pan, tilt)) => {

@@ -105,9 +105,24 @@ pub fn Link.next(edit self, now: Duration, ask: Unit? = none) -> Request? {
     result is none | some(:run(:turn(0, 0)) | :run(:zoom(0)) | :cancel(_))
   }
 
+  // It goes as soon as the line is free and the camera can take it, or can't be heard.
+  claim if ((old self).owes_stop(:head) or (old self).owes_stop(:lens))
+      and now >= old @free_at
+      and (not (old self).is_in_step()
+        or (old @unacknowledged is none and (old @slots).has(none))) {
+    result is some(:run(:turn(0, 0)) | :run(:zoom(0)))
+  }
+
   // A stop stays owed until it's sent.
   claim every unit: Unit {
     if (old self).owes_stop(unit) { @owes_stop(unit) or result == :run(unit.stop()) }
+  }
+
+  // Only one command awaits its acknowledgment at a time, and it's the one that was sent.
+  claim if @is_in_step() and result is some(:run(command)) {
+    old @unacknowledged is none and @unacknowledged?.command == command
+  } else {
+    @unacknowledged == old @unacknowledged
   }
 
   // Sending never changes which command a slot holds.
