@@ -4,7 +4,6 @@
 // a little off the plan, and then takes the other. That drift is too small to see, and allowing it
 // is what keeps the commands few.
 
-import arrays
 import ../planning/geometry { Axis, View, max_zoom }
 import ../planning/model { Model, Speed, Speeds, neighbors, speed_of }
 import ../planning/plan { Plan, view_interval }
@@ -85,10 +84,9 @@ pub fn Follower.steer(
     }
   }
 
-  [pan, tilt, zoom] = arrays.map(
-    [Axis.pan, :tilt, :zoom],
-    axis => @progress(model, axis, positions[Int(axis)], elapsed),
-  )
+  pan = @progress(model, :pan, positions[0], elapsed)
+  tilt = @progress(model, :tilt, positions[1], elapsed)
+  zoom = @progress(model, :zoom, positions[2], elapsed)
   @steps[2] = zoom.next_step(speeds.zoom, zoom.drift)
 
   // Pan and tilt share a command, so when one has to change, the other can change early for free.

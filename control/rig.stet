@@ -1,7 +1,6 @@
 // The camera as the driver sees it: three motors that can be given steps, and whose positions can
 // be had at any time.
 
-import arrays
 import ../line/link { Line, Link, Reading }
 import ../line/visca { Decoder, Frame, Unit }
 import ../planning/geometry { Angle, Axis, View, max_zoom }
@@ -59,15 +58,19 @@ pub fn Rig.positions_ahead(self, now: Duration) -> Positions {
 }
 
 fn Rig.positions(self, at: Duration) -> Positions {
-  arrays.map(@trackers, motor => motor.fine_position(at))
+  [@trackers[0].fine_position(at), @trackers[1].fine_position(at), @trackers[2].fine_position(at)]
 }
 
 pub fn Rig.predicted_view(self, now: Duration) -> View? {
   if @readings.has(none) { return none }
-  [pan, tilt, zoom] = arrays.map(@positions(now - (try @speeds).lag), position => position / fine)
+  [pan, tilt, zoom] = @positions(now - (try @speeds).lag)
 
   // A prediction can run a little past the lens's end stops.
-  View { pan: try Angle.of(pan), tilt: try Angle.of(tilt), zoom: zoom.clamp(0, max_zoom) }
+  View {
+    pan: try Angle.of(pan / fine),
+    tilt: try Angle.of(tilt / fine),
+    zoom: (zoom / fine).clamp(0, max_zoom),
+  }
 }
 
 // Where the camera is, if it has stopped and has reported its position since.
