@@ -96,3 +96,17 @@ test "the margins are enough even for a lens that narrows abruptly" (seed: Int) 
   (start, goal) = (at(-17000, 0, 0), at(pew.left - 12 - rng.below(20), rng.below(1000), max_zoom))
   expect abrupt.plan(speeds, pace, [pew], start, goal, :direct).goal() == goal
 }
+
+// The zoom half a second before the end of a move from the right of the pew.
+fn zoom_in_run_up(pan: Int) -> Int {
+  found = past_pew(at(15000, 0, 0), at(pan, 0, 2000))
+  found.view_at(found.duration() - 500ms).zoom
+}
+
+test "a run-up keeps back some zoom, unless that would come too near an area" {
+  nearest = pew.right + 7000.partition_point(
+    gap => planner.obstacle_at([pew], at(pew.right + gap, 0, 2000), :with_run_up) is not none
+  )
+  expect zoom_in_run_up(nearest + 500) < 2000
+  expect zoom_in_run_up(nearest) == 2000
+}
