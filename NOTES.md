@@ -19,3 +19,20 @@
 4. A saved view is always approached from the same direction.
 5. A move starts and ends gently, its axes finish together, and it turns more slowly when zoomed in.
 6. Nothing that arrives on the line crashes the driver.
+
+## Other rules
+- A goal has to clear each private area by the slack and about 5% of the picture's width.
+- A route is straight if it can be. Otherwise it goes around, and may zoom in to pass through a gap.
+- A move to a saved view that comes from the right or above goes a little past it, and eases back. A
+  view with no room for that, such as one at the left or lower end stop, can't be saved.
+- `move_to` has no such run-up, so its framing can differ from a recall's by the slack.
+- A new move is refused until the last one has ended or been stopped, and the camera is at rest.
+- Changing the private areas stops a move or a calibration. Saved views are kept, and are checked
+  again when they're recalled.
+- Calibration keeps off private areas, and leaves out the fast steps that there's no room to try. It
+  leaves the camera wherever it ends. If it's stopped or fails, the earlier speeds stay.
+- A step is taken to be equally fast in both directions and at every zoom. So a camera's digital zoom,
+  and any setting that slows it by its zoom, have to be off.
+- After a lost message, the driver clears the camera's slots and sends its latest commands again. It
+  stops the move after a refusal, three unanswered clears in a row, or seven fruitless inquiries.
+- A stop is sent even if the camera can't be heard, and is repeated until it's confirmed.
