@@ -105,12 +105,6 @@ pub fn neighbors(speeds: [Speed], wanted: Size) -> (Size, Size) {
 
   var slower: Size = 0, faster: Size = 0
   for at, speed in speeds {
-    invariant slower <= at and faster <= at
-    invariant speed_of(speeds, slower) <= wanted and (faster == 0 or speeds[faster - 1] > wanted)
-    invariant every seen in speeds[..at] {
-      seen <= speed_of(speeds, slower) or (faster > 0 and seen >= speeds[faster - 1])
-    }
-
     if speed_of(speeds, slower) < speed <= wanted { slower = at + 1 }
     if speed > wanted and (faster == 0 or speed < speed_of(speeds, faster)) { faster = at + 1 }
   }

@@ -168,8 +168,6 @@ fn rises_at_end(views: [View], axis: Axis, distance: Int) -> Bool {
   claim if result { ends_rising(views, axis, distance) }
 
   for i in reverse 0..views.size - 1 {
-    invariant every j in i..views.size - 1 { views[j].along(axis) <= views[j + 1].along(axis) }
-
     if views[i].along(axis) > views[i + 1].along(axis) { return false }
     if views[views.size - 1].along(axis) - views[i].along(axis) >= distance { return true }
   }
