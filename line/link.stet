@@ -56,6 +56,12 @@ pub type Link {
   // stop can't get stuck behind other requests in the serial port's buffer.
   pub readonly free_at: Duration = 0s,
 }
+  // Only a reply can put a command in a slot.
+  claim every pub method except [receive] {
+    every slot: Slot {
+      @occupant(slot) is none or @occupant(slot) == (old self).occupant(slot)
+    }
+  }
 
 fn Line.time_for(self, bytes: Size) -> Duration { 1s * bytes * bits_per_byte / @baud }
 
