@@ -30,6 +30,10 @@ const least_drift = 2 * fine
 // A step may stay in force for this long, while the next command waits for a slot.
 const braking_time = 120ms
 
+// An axis keeps its last nudge until its stroke has this long to go, so that the axes finish
+// together.
+const nudge_time = 240ms
+
 // A part of a plan in which an axis goes just one way, which is 1 or -1. It's never driven the
 // other way, even to correct an error, because that would move the slack to the other side.
 type Stroke {
@@ -115,6 +119,7 @@ fn next_stroke(views: [View], axis: Axis, from: Size, position: Int) -> Stroke {
 // One axis's state, measured along its stroke. The speed is the plan's, and the distances are fine
 // ones.
 data Progress {
+  axis: Axis,
   way: Int,
   step: Size,
   speed: Int,
@@ -137,6 +142,7 @@ fn Follower.progress(self, model: Model, axis: Axis, position: Int, elapsed: Dur
   }
 
   Progress {
+    axis,
     way,
     step: max(@steps[Int(axis)] * way, 0),
     speed: covered * way * fine / (speed_window * 2).micros(),
@@ -170,17 +176,23 @@ fn Progress.swing(self, speeds: [Speed], step: Size) -> Int {
 // Slows a step that could carry the axis past the end of its stroke, which it couldn't come back
 // from.
 fn Progress.braked(self, speeds: [Speed], step: Size) -> Size {
-  if speed_of(speeds, step) * braking_time.micros() <= @left { return step }
-  (safe, next) = neighbors(speeds, @left / braking_time.micros())
-  if safe != 0 { return safe }
-
-  // The last nudge is kept for the end, so that the axes finish together.
-  if @time_left > braking_time * 2 { return 0 }
+  is_ending = @time_left <= nudge_time
+  room = if is_ending { @left } else { max(@left - @kept_back(speeds), 0) }
+  if speed_of(speeds, step) * braking_time.micros() <= room { return step }
+  (safe, next) = neighbors(speeds, room / braking_time.micros())
+  if safe != 0 or not is_ending { return safe }
 
   // Creep on at the slowest step, for as long as that lands nearer. Changing to it takes up a slot,
   // which delays the stop.
   ticks = if @step == next { 1 } else { 3 }
   if speed_of(speeds, next) * (tick * ticks).micros() < @left { next } else { 0 }
+}
+
+// Braking can use up all of its room, so the last nudge needs some of its own. The axis trails the
+// plan by that much, so it's kept too small to see.
+fn Progress.kept_back(self, speeds: [Speed]) -> Int {
+  slowest = speed_of(speeds, neighbors(speeds, 0).1)
+  min(slowest * braking_time.micros(), if @axis == :zoom { zoom_drift } else { least_drift })
 }
 
 // An error in zoom moves the edges of the picture too, so it counts against the same leeway.

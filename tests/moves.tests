@@ -1,7 +1,7 @@
 import random
-import ../gentlecam { Area, Axis, Driver, Obstacle, Problem }
-import ../simulator { Setup, sample_model, sample_speeds }
-import ./studio { at, random_view, ready_at, tick }
+import ../gentlecam { Area, Axis, Driver, Obstacle, Problem, Speeds }
+import ../simulator { Camera, Setup, sample_model, sample_speeds }
+import ./studio { Studio, at, random_view, ready_at, tick }
 
 const pew = Area { left: -500, right: 500, bottom: -2900, top: 500 }
 
@@ -142,4 +142,17 @@ test "a request that can't be met changes nothing" {
   expect studio.driver.move_to(at(-7000, 0, 0)) fails Problem.not_ready
   studio.finish()
   expect studio.camera.view().pan < -8900
+}
+
+test "a camera with no slow step isn't held back so far that it's off course" {
+  speeds = Speeds { ..sample_speeds, pan: sample_speeds.pan[1..], zoom: sample_speeds.zoom[2..] }
+  var studio = Studio {
+    driver: Driver.new(sample_model, speeds),
+    camera: Camera.new(at(0, 0, 15000), Setup { speeds, seed: each(0..4) }),
+  }
+
+  studio.finish()
+  studio.driver.move_to(at(300, 1500, 15300))
+  studio.finish()
+  expect studio.driver.outcome == :arrived
 }

@@ -56,6 +56,14 @@ pub fn Studio.last_motion(self, axis: Axis) -> Duration {
   tick * (@footage.find_last_where(view => view.along(axis) != end) else panic("it never moved"))
 }
 
+// How long before the last axis the first one stopped, leaving out any that never moved.
+pub fn Studio.finishing_gap(self) -> Duration {
+  ends = Axis.all
+    .filter(axis => @footage.any(view => view.along(axis) != @footage[0].along(axis)))
+    .map(axis => @last_motion(axis))
+  (ends.max() else 0s) - (ends.min() else 0s)
+}
+
 pub fn Studio.has_filmed(self, area: Area) -> Bool {
   @footage.any(view => simulator.sample_model.lens.shows(view, area))
 }
