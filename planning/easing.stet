@@ -1,7 +1,7 @@
 // Puts a route on a clock. Each straight leg speeds up, cruises and slows down with all its axes in
 // step, and one leg's slowing overlaps the next one's start, which rounds the corner.
 
-import ./geometry { Lens, View, max_zoom }
+import ./geometry { Axis, Lens, View, max_zoom }
 import ./model { Speeds }
 import ./plan { view_interval }
 
@@ -13,6 +13,9 @@ const leg_pieces = 128
 
 // In seconds. A shorter ramp leaves time for too few commands to be smooth.
 const shortest_ramp = 0.55
+
+// An axis may get to the end of a leg this many intervals before the others.
+const early_intervals = 10
 
 // A plan takes memory for each moment of a move, so these times are at most a minute.
 pub type PaceTime = Duration where 1s <= it <= 1m
@@ -96,6 +99,24 @@ fn eased_leg(limits: Limits, a: View, b: View) -> Leg {
   Leg { views, ramp }
 }
 
+// Rounding can bring an axis with little to do to its end early, so its last count has to wait.
+fn Leg.hold_last_counts(edit self, may_stray: fn([View]) -> Bool) {
+  last = @views.size - 1
+  for axis in Axis.all {
+    end = @views[last].along(axis)
+    from = @views.find_last_where(view => view.along(axis) != end) else continue
+    if last - from <= early_intervals { continue }
+
+    var ending = copy @views[from..]
+    short = ending[0].along(axis)
+    for i in 1..ending.size - 1 {
+      ending[i] = ending[i].moved_to(axis, short) else panic("another view has this position")
+    }
+
+    if may_stray(ending) { @views[from..].copy_from(ending) }
+  }
+}
+
 fn intervals_in(seconds: F64) -> Size {
   (seconds / view_interval.float_seconds()).ceil().to_int() else panic("a leg's time is finite")
 }
@@ -112,19 +133,20 @@ fn ramp_distance(tick: Int, ramp: Size) -> F64 {
   F64(ramp) * (straight + curved) / 2.0
 }
 
-// The views for a plan along this route. A corner is cut only as far as `may_cut` allows, and if it
-// can't be cut at all, the camera comes to rest there.
-pub fn ease(limits: Limits, route: [View], may_cut: fn([View]) -> Bool) -> List<View> {
+// The views for a plan along this route. They only leave its legs as far as `may_stray` allows, and
+// if a corner can't be cut at all, the camera comes to rest there.
+pub fn ease(limits: Limits, route: [View], may_stray: fn([View]) -> Bool) -> List<View> {
   require not route.is_empty()
 
   var views: List<View> = [route[0]], last_ramp = 0
   for i in 1..route.size {
     if route[i] == route[i - 1] { continue }
-    leg = eased_leg(limits, route[i - 1], route[i])
+    var leg = eased_leg(limits, route[i - 1], route[i])
+    if i == route.size - 1 { leg.hold_last_counts(may_stray) }
     var overlap = min(last_ramp, leg.ramp)
     while overlap > 0 {
       from = views.size - 1 - overlap
-      if blend(views[from..], leg.views[..overlap + 1]) is some(curve) and may_cut(curve) {
+      if blend(views[from..], leg.views[..overlap + 1]) is some(curve) and may_stray(curve) {
         views[from..].copy_from(curve)
         break
       }

@@ -31,6 +31,13 @@ test "the axes keep in step all the way" {
   }
 }
 
+test "an axis with a few counts to go ends with the others, if it may wait" {
+  route = [at(0, 0, 0), at(16000, 3, 0)]
+  views = along(route)
+  expect views[views.size - 2].tilt == 2 and views.last() == route[1]
+  expect ease(limits, route, _ => false)[views.size - 50].tilt == 3
+}
+
 test "a slow motor sets the pace" {
   slow = Limits.new(sample_model.lens, Speeds { ..sample_speeds, tilt: [100] }, Pace {})
   views = ease(slow, [at(0, 0, 0), at(0, 800, 0)], _ => true)

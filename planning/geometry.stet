@@ -41,6 +41,15 @@ pub fn View.along(self, axis: Axis) -> Int {
   }
 }
 
+// This view with one axis somewhere else. Returns none if that's out of the axis's range.
+pub fn View.moved_to(self, axis: Axis, position: Int) -> View? {
+  match axis {
+    :pan => View { ..self, pan: try Angle.of(position) }
+    :tilt => View { ..self, tilt: try Angle.of(position) }
+    :zoom => View { ..self, zoom: try Zoom.of(position) }
+  }
+}
+
 pub fn Area.has(self, pan: Int, tilt: Int) -> Bool {
   @left <= pan <= @right and @bottom <= tilt <= @top
 }

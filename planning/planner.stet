@@ -6,8 +6,8 @@ import ./model { Model, Speeds }
 import ./plan { Plan }
 import ./route { Terrain }
 
-// The zoom that's kept back for a run-up, so that the lens finishes along with the head.
-const run_up_zoom = 120
+// The zoom that's kept back for a route's last leg, so that the lens finishes along with the head.
+const last_leg_zoom = 120
 
 pub table Obstacle | message: Str {
   out_of_reach     | "the camera can't turn that far"
@@ -64,7 +64,7 @@ pub fn Planner.terrain(self, areas: [Area]) -> Terrain {
 pub fn Planner.obstacle_at(self, areas: [Area], goal: View, arrival: Arrival) -> Obstacle? {
   if not @model.can_reach(goal) { return :out_of_reach }
   if not @terrain(areas).allows(goal) { return :private_goal }
-  if arrival == :with_run_up and @run_up_start(areas, goal, goal.zoom) is none { return :no_run_up }
+  if arrival == :with_run_up and @run_up_start(areas, goal) is none { return :no_run_up }
   none
 }
 
@@ -87,33 +87,50 @@ pub fn Planner.plan(
   if areas.any(area => @model.lens.shows(start, area)) { fail :private_start }
 
   limits = Limits.new(@model.lens, speeds, pace)
-  var views = @travel(limits, areas, start, goal)
+  var views = @ease(limits, areas, @finishing_together(areas, @route(limits, areas, start, goal)))
 
   // Even a move that goes nowhere has a first view and a last.
   if views.size < 2 { views.push(goal) }
   if arrival == :with_run_up and not @has_run_up(views, goal) {
-    zoom = goal.zoom + ((start.zoom - goal.zoom) / 2).clamp(-run_up_zoom, run_up_zoom)
-    turn = @run_up_start(areas, goal, zoom)
-      else @run_up_start(areas, goal, goal.zoom)
-      else panic("obstacle_at found room for a run-up")
-    views = @travel(limits, areas, start, turn)
-    views.extend(easing.ease(limits, [turn, goal], _ => false))
+    turn = @run_up_start(areas, goal) else panic("obstacle_at found room for a run-up")
+    approach = @route(limits, areas, start, turn)
+    way = @finishing_together(areas, approach + [goal])
+
+    // The camera comes to rest before a run-up.
+    views = @ease(limits, areas, way[..approach.size])
+    views.extend(@ease(limits, areas, way[approach.size - 1..]))
     if not @has_run_up(views, goal) { panic("a run-up only goes right and up") }
   }
 
   Plan.checked(@model.lens, areas, views) else panic("the margins keep a route clear")
 }
 
-fn Planner.travel(self, limits: Limits, areas: [Area], start: View, goal: View) -> List<View>
+// The views at which a move starts, bends and ends.
+fn Planner.route(self, limits: Limits, areas: [Area], start: View, goal: View) -> List<View>
     fails Obstacle {
   for exit in @exits(areas, start) {
     rest = route.find(@terrain(areas), limits, exit, goal) else continue
-    return easing.ease(limits, [start] + rest, curve => {
-      curve.all(view => @model.can_reach(view)) and plan.is_clear(@straying_lens, areas, curve)
-    })
+    return if exit == start { rest } else { [start] + rest }
   }
 
   fail :no_route
+}
+
+// The head needs as much as a run-up, since it doesn't turn at all until the slack is taken up.
+fn Planner.finishing_together(self, areas: [Area], take way: List<View>) -> List<View> {
+  goal = way[way.size - 1]
+  for axis in Axis.all {
+    distance = if axis == :zoom { last_leg_zoom } else { @run_up(goal) }
+    way = route.keep_back(@terrain(areas), way, axis, distance)
+  }
+
+  way
+}
+
+fn Planner.ease(self, limits: Limits, areas: [Area], way: [View]) -> List<View> {
+  easing.ease(limits, way, curve => {
+    curve.all(view => @model.can_reach(view)) and plan.is_clear(@straying_lens, areas, curve)
+  })
 }
 
 // A stop can leave the camera inside an area's margin. These are the nearby views from which a
@@ -155,8 +172,8 @@ fn Planner.run_up(self, goal: View) -> Int {
   @model.slack + @model.lens.half_width(goal.zoom) / 80 + 10
 }
 
-fn Planner.run_up_start(self, areas: [Area], goal: View, zoom: Zoom) -> View? {
-  turn = try @terrain(areas).place(goal.pan - @run_up(goal), goal.tilt - @run_up(goal), zoom)
+fn Planner.run_up_start(self, areas: [Area], goal: View) -> View? {
+  turn = try @terrain(areas).place(goal.pan - @run_up(goal), goal.tilt - @run_up(goal), goal.zoom)
   if plan.is_clear(@routing_lens, areas, [turn, goal]) { turn } else { none }
 }
 

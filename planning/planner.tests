@@ -103,10 +103,10 @@ fn zoom_in_run_up(pan: Int) -> Int {
   found.view_at(found.duration() - 500ms).zoom
 }
 
-test "a run-up keeps back some zoom, unless that would come too near an area" {
+test "a run-up keeps back some zoom, and comes at it from the other side if an area is near" {
   nearest = pew.right + 7000.partition_point(
     gap => planner.obstacle_at([pew], at(pew.right + gap, 0, 2000), :with_run_up) is not none
   )
   expect zoom_in_run_up(nearest + 500) < 2000
-  expect zoom_in_run_up(nearest) == 2000
+  expect zoom_in_run_up(nearest) > 2000
 }

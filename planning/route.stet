@@ -194,3 +194,46 @@ pub fn Terrain.place(self, pan: Int, tilt: Int, zoom: Zoom) -> View? {
   view = View { pan, tilt, zoom }
   if @allows(view) { view } else { none }
 }
+
+// Shifts a route's last bends, so that an axis doesn't finish before the last leg. That leg gets
+// `distance` of the axis's motion, or all of it if there's less. If areas leave no room for that,
+// the route stays as it is.
+pub fn keep_back(terrain: Terrain, route: [View], axis: Axis, distance: Size) -> List<View> {
+  require route.size >= 2
+
+  last = route.size - 1
+  goal = route[last].along(axis)
+  far = route.find_last_where(view => (view.along(axis) - goal).abs() >= distance) else 0
+  if far >= last - 1 { return copy route }
+
+  offset = (route[far].along(axis) - goal).clamp(-distance, distance)
+  if shifted(terrain, route, far + 1, axis, goal + offset) is some(changed) { return changed }
+
+  // Otherwise the axis steps aside and comes back, at the last bend or at a new one.
+  aside = if offset < 0 { -distance } else { distance }
+  longer = route[..last] + [halfway(route[last - 1], route[last]), route[last]]
+  shifted(terrain, route, last - 1, axis, goal + aside)
+    else shifted(terrain, route, last - 1, axis, goal - aside)
+    else shifted(terrain, longer, last, axis, goal + aside)
+    else shifted(terrain, longer, last, axis, goal - aside)
+    else copy route
+}
+
+fn halfway(a: View, b: View) -> View {
+  View { pan: (a.pan + b.pan) / 2, tilt: (a.tilt + b.tilt) / 2, zoom: (a.zoom + b.zoom) / 2 }
+}
+
+// The route with an axis at this position at every bend from `first` on, unless that blocks a leg.
+fn shifted(terrain: Terrain, route: [View], first: Size, axis: Axis, position: Int) -> List<View>? {
+  require 1 <= first < route.size
+
+  var changed = copy route
+  for i in first..route.size - 1 { changed[i] = try route[i].moved_to(axis, position) }
+  for i in first..route.size {
+    (from, to) = (changed[i - 1], changed[i])
+    is_unchanged = from == route[i - 1] and to == route[i]
+    if not (is_unchanged or (terrain.allows(to) and terrain.is_open(from, to))) { return none }
+  }
+
+  changed
+}

@@ -29,6 +29,37 @@ test "there's no route through a wall" {
   expect find(among([wall(-4000, 10000)]), limits, left, right) is none
 }
 
+test "a route leaves some of its zoom for the last leg, though zooming out first would be quicker" {
+  start = View { ..left, zoom: 6000 }
+  route = find(among([wall(-2900, 500)]), limits, start, right) else panic("no route")
+  expect route[route.size - 2].zoom >= right.zoom + 1000
+}
+
+// The tilts of a route along these pans, once it keeps back 100 counts of tilt.
+fn kept_tilts(tilts: [Int], areas: [Area] = []) -> List<Int> {
+  route = List.filled_by(tilts.size, i => View { pan: 4000 * i, tilt: tilts[i], zoom: max_zoom })
+  keep_back(among(areas), route, :tilt, 100).map(view => Int(view.tilt))
+}
+
+test kept_tilts {
+  [0, 900]           => [0, 900]
+  [0, 800, 900]      => [0, 800, 900]
+  [0, 900, 900]      => [0, 800, 900]
+  [0, 950, 901, 900] => [0, 800, 800, 900]
+  [0, 900, 0, 0]     => [0, 900, 100, 0]
+  [0, 30, 30]        => [0, 0, 30]
+  [0, 0, 0]          => [0, 0, 0]
+}
+
+test "keeping back an axis never shows an area" {
+  // The picture is 90 high on each side, so these only just miss a bend at (4000, 900).
+  below = Area { left: 4000, right: 4100, bottom: 700, top: 800 }
+  above = Area { ..below, bottom: 1000, top: 1100 }
+  expect kept_tilts([900, 900, 900, 900], [below]) == [900, 900, 900, 900]
+  expect kept_tilts([880, 900, 900], [below]) == [880, 1000, 900]
+  expect kept_tilts([910, 900, 900], [below, above]) == [910, 900, 900]
+}
+
 fn random_view(edit rng: random.Rng) -> View {
   View { pan: rng.below(12000) - 6000, tilt: rng.below(6000) - 3000, zoom: rng.below(max_zoom + 1) }
 }

@@ -1,7 +1,7 @@
 // A driver that's wired to a simulated camera, with a record of what the camera really saw.
 
 import random
-import ../gentlecam { Area, Axis, Driver, View }
+import ../gentlecam { Area, Axis, Driver, Model, View }
 import ../simulator { Camera, Setup, sample_speeds }
 
 pub const tick = 4ms
@@ -13,6 +13,22 @@ pub fn at(pan: Int, tilt: Int, zoom: Int) -> View { View { pan, tilt, zoom } }
 
 pub fn random_view(edit rng: random.Rng) -> View {
   at(rng.below(12001) - 6000, rng.below(4001) - 2000, rng.below(16385))
+}
+
+// Up to eight areas of any size. They can be right beside the start, but leave room to recall the
+// goal.
+pub fn random_hall(edit rng: random.Rng, model: Model, start: View, goal: View) -> List<Area> {
+  var driver = Driver.new(model)
+  List.filled_by(8, _ => random_area(edit rng)).filter(area => {
+    driver.set_private_areas([area])
+    driver.save("goal", goal) catch _ { return false }
+    not model.lens.shows(start, area)
+  })
+}
+
+fn random_area(edit rng: random.Rng) -> Area {
+  View { pan, tilt, .. } = random_view(edit rng)
+  Area { left: pan, right: pan + rng.below(2000), bottom: tilt, top: tilt + rng.below(1000) }
 }
 
 // The driver is given the sample speeds, whatever the camera's true ones are.
