@@ -15,6 +15,7 @@ pub table Obstacle | message: Str {
   private_start    | "the camera already shows a private area"
   no_route         | "private areas block every way to that view"
   no_run_up        | "there's no room to approach that view from the left and below"
+  too_close        | "the way that was found comes too close to a private area"
 }
 
 Obstacle is Shown {
@@ -92,17 +93,18 @@ pub fn Planner.plan(
   // Even a move that goes nowhere has a first view and a last.
   if views.size < 2 { views.push(goal) }
   if arrival == :with_run_up and not @has_run_up(views, goal) {
-    turn = @run_up_start(areas, goal) else panic("obstacle_at found room for a run-up")
+    turn = @run_up_start(areas, goal) else fail :no_run_up
     approach = @route(limits, areas, start, turn)
     way = @finishing_together(areas, approach + [goal])
 
     // The camera comes to rest before a run-up.
     views = @ease(limits, areas, way[..approach.size])
     views.extend(@ease(limits, areas, way[approach.size - 1..]))
-    if not @has_run_up(views, goal) { panic("a run-up only goes right and up") }
+    if not @has_run_up(views, goal) { fail :no_run_up }
   }
 
-  Plan.checked(@model.lens, areas, views) else panic("the margins keep a route clear")
+  // Routing should keep well clear. If it hasn't, the service goes on without this move.
+  Plan.checked(@model.lens, areas, views) else fail :too_close
 }
 
 // The views at which a move starts, bends and ends.

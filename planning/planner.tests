@@ -30,6 +30,19 @@ test "a move that can't be made says why" {
   ) fails :no_route
 }
 
+test "a route that comes too close is refused, and doesn't end the program" {
+  careless = Planner { ..planner, routing_lens: Lens.even(100, 100, 1.0) }
+  (start, goal) = (at(0, 0, 0), at(10000, 0, 0))
+  expect careless.plan(
+    sample_speeds,
+    Pace {},
+    [pew],
+    start,
+    goal,
+    each(Arrival.all),
+  ) fails :too_close
+}
+
 test "a move from the left and below needs no extra run-up" {
   (start, goal) = (at(-3000, -1000, 0), at(0, 0, 3000))
   expect past_pew(start, goal).views == past_pew(start, goal, :direct).views
