@@ -78,9 +78,11 @@ pub type Driver {
   // How the latest job ended, or a fault since then. It's none while a job is under way.
   pub readonly outcome: Outcome? = none,
 }
-  // The plan that's being followed was made for this lens, and for the areas that are marked now.
+  // The plan that's being followed was made for this camera, and for the areas that are marked now.
   claim if @job is :moving(following) {
-    following.plan.areas == @private_areas and following.plan.lens == @planner.model.lens
+    following.plan.areas == @private_areas
+      and following.plan.lens == @planner.model.lens
+      and following.plan.slack == @planner.model.slack
   }
 
 pub fn Driver.new(model: Model, speeds: Speeds? = none) -> Driver {

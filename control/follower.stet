@@ -201,7 +201,7 @@ fn has_strayed(model: Model, target: View, positions: Positions) -> Bool {
   zoom = (positions[2] / fine).clamp(0, max_zoom)
   swell = (model.lens.half_width(zoom) - model.lens.half_width(target.zoom)).abs()
   shift = max((positions[0] / fine - target.pan).abs(), (positions[1] / fine - target.tilt).abs())
-  shift + swell > model.leeway(target.zoom)
+  shift + swell > model.lens.leeway(target.zoom)
 }
 
 // Whether the camera came to rest at the goal, and took up the slack on the way if it had to.

@@ -125,3 +125,43 @@ pub proof fn unseen_between(lens: Lens, a: View, b: View, area: Area, view: View
   zooming_in_shows_less(lens.half_widths, min(a.zoom, b.zoom), view.zoom)
   zooming_in_shows_less(lens.half_heights, min(a.zoom, b.zoom), view.zoom)
 }
+
+// How far the head may stray from a plan before the driver stops it: about 3% of the picture's
+// width.
+pub fn Lens.leeway(self, zoom: Zoom) -> Int { @half_width(zoom) / 16 + 5 }
+
+// Whether the spot is in the picture, or within the slack and the leeway of its edges. That's as
+// far as the real picture can be from a planned one.
+pub spec fn Lens.nearly_sees(self, slack: Size, view: View, pan: Int, tilt: Int) -> Bool {
+  (pan - view.pan).abs() <= @half_width(view.zoom) + slack + @leeway(view.zoom)
+    and (tilt - view.tilt).abs() <= @half_height(view.zoom) + slack + @leeway(view.zoom)
+}
+
+pub fn Lens.is_near(self, slack: Size, view: View, area: Area) -> Bool {
+  @may_come_near(slack, view, view, area)
+}
+
+// Whether any view between these two is within an area's margin, which is the slack and the leeway.
+pub fn Lens.may_come_near(self, slack: Size, a: View, b: View, area: Area) -> Bool {
+  widest = min(a.zoom, b.zoom)
+  margin = slack + @leeway(widest)
+  min(a.pan, b.pan) - @half_width(widest) - margin <= area.right
+    and max(a.pan, b.pan) + @half_width(widest) + margin >= area.left
+    and min(a.tilt, b.tilt) - @half_height(widest) - margin <= area.top
+    and max(a.tilt, b.tilt) + @half_height(widest) + margin >= area.bottom
+}
+
+// If may_come_near says no, then no view in between nearly sees any spot in the area.
+pub proof fn far_between(lens: Lens, slack: Size, a: View, b: View, area: Area, view: View) {
+  require not lens.may_come_near(slack, a, b, area), is_between(view, a, b)
+
+  claim not lens.is_near(slack, view, area)
+  claim every pan: Int {
+    every tilt: Int {
+      not (area.has(pan, tilt) and lens.nearly_sees(slack, view, pan, tilt))
+    }
+  }
+
+  zooming_in_shows_less(lens.half_widths, min(a.zoom, b.zoom), view.zoom)
+  zooming_in_shows_less(lens.half_heights, min(a.zoom, b.zoom), view.zoom)
+}

@@ -28,19 +28,17 @@ pub type Arrival = direct | with_run_up
 pub type Planner {
   pub readonly model: Model,
 
-  // These lenses see more than the real one. The first allows for slack and for straying from the
-  // plan, and the second also for the distance between one planned view and the next.
-  straying_lens: Lens,
+  // This lens sees more than the real one. It allows for slack, for straying from the plan, and for
+  // the distance between one planned view and the next.
   routing_lens: Lens,
 }
 
 pub fn Planner.new(model: Model) -> Planner {
   Planner {
     model,
-    straying_lens: padded(model.lens, zoom => model.slack + model.leeway(zoom)),
     routing_lens: padded(
       model.lens,
-      zoom => model.slack + model.leeway(zoom) + model.lens.half_width(zoom) / 25 + 5,
+      zoom => model.slack + model.lens.leeway(zoom) + model.lens.half_width(zoom) / 25 + 5,
     ),
   }
 }
@@ -78,7 +76,10 @@ pub fn Planner.plan(
   goal: View,
   arrival: Arrival,
 ) -> Plan fails Obstacle {
-  claim if succeeds { result.lens == @model.lens and result.areas == areas }
+  claim if succeeds {
+    result.lens == @model.lens and result.slack == @model.slack and result.areas == areas
+  }
+
   claim if succeeds and arrival == :with_run_up {
     ends_rising(result.views, :pan, @model.slack + 1)
       and ends_rising(result.views, :tilt, @model.slack + 1)
@@ -104,13 +105,19 @@ pub fn Planner.plan(
   }
 
   // Routing should keep well clear. If it hasn't, the service goes on without this move.
-  Plan.checked(@model.lens, areas, views) else fail :too_close
+  @checked(areas, views) else fail :too_close
+}
+
+fn Planner.checked(self, areas: [Area], take views: List<View>) -> Plan? {
+  require views.size >= 2
+
+  Plan.checked(@model.lens, @model.slack, areas, views)
 }
 
 // The views at which a move starts, bends and ends.
 fn Planner.route(self, limits: Limits, areas: [Area], start: View, goal: View) -> List<View>
     fails Obstacle {
-  for exit in @exits(areas, start) {
+  for exit in @exits(limits, areas, start) {
     rest = route.find(@terrain(areas), limits, exit, goal) else continue
     return if exit == start { rest } else { [start] + rest }
   }
@@ -131,13 +138,14 @@ fn Planner.finishing_together(self, areas: [Area], take way: List<View>) -> List
 
 fn Planner.ease(self, limits: Limits, areas: [Area], way: [View]) -> List<View> {
   easing.ease(limits, way, curve => {
-    curve.all(view => @model.can_reach(view)) and plan.is_clear(@straying_lens, areas, curve)
+    curve.all(view => @model.can_reach(view))
+      and plan.keeps_margins(@model.lens, @model.slack, areas, curve)
   })
 }
 
 // A stop can leave the camera inside an area's margin. These are the nearby views from which a
-// route can begin, and that it can reach without showing the area.
-fn Planner.exits(self, areas: [Area], start: View) -> List<View> {
+// route can begin, and that it can reach without showing the area or entering another's margin.
+fn Planner.exits(self, limits: Limits, areas: [Area], start: View) -> List<View> {
   terrain = @terrain(areas)
   if terrain.allows(start) { return [start] }
 
@@ -160,7 +168,7 @@ fn Planner.exits(self, areas: [Area], start: View) -> List<View> {
       (-1, -1),
     ] {
       exit = terrain.place(pan + right * step, tilt + up * step, tighter) else continue
-      if plan.is_clear(@model.lens, areas, [start, exit]) { exits.push(exit) }
+      if @checked(areas, @ease(limits, areas, [start, exit])) is not none { exits.push(exit) }
     }
 
     if not exits.is_empty() { break }

@@ -91,6 +91,43 @@ test "in any hall and at any pace, a plan joins two clear views" (seed: Int, is_
   expect found.views[0] == clear[0] and found.goal() == clear[1]
 }
 
+// The counts between a picture and an area, along whichever of pan and tilt has more.
+fn gap(view: View, area: Area) -> Int {
+  (width, height) =
+    (sample_model.lens.half_width(view.zoom), sample_model.lens.half_height(view.zoom))
+  max(
+    max(area.left - view.pan, view.pan - area.right) - width,
+    max(area.bottom - view.tilt, view.tilt - area.top) - height,
+  )
+}
+
+fn expect_margin(views: [View], area: Area, slack: Int) {
+  expect views.all(view => gap(view, area) > slack + sample_model.lens.half_width(view.zoom) / 16)
+}
+
+test "the way around an area leaves room for any slack, even where its corners are rounded" {
+  slack = each(0, 15, 600)
+  zoom = each(0, 6000, max_zoom)
+  pace = each(Pace {}, Pace { crossing_time: 1s, ease_time: 10s })
+  loose = Planner.new(Model { ..sample_model, slack })
+  found = loose.plan(
+    sample_speeds,
+    pace,
+    [pew],
+    at(-1000, -400, zoom),
+    at(10000, 400, zoom),
+    :with_run_up,
+  )
+  expect_margin(found.views, pew, slack)
+}
+
+test "the way back from outside the travel is refused if it would graze an area" {
+  // Coming straight in, the picture would pass a count below this area.
+  area = Area { left: -18500, right: -18400, bottom: 91, top: 200 }
+  start = at(-20000, 0, max_zoom)
+  expect planner.plan(sample_speeds, Pace {}, [area], start, at(0, 0, 0), :direct) fails :no_route
+}
+
 test "the camera can come back from outside its travel" {
   expect past_pew(at(-20000, 0, 0), at(0, 0, 0)).goal() == at(0, 0, 0)
 }
