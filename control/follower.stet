@@ -4,7 +4,7 @@
 // a little off the plan, and then takes the other. That drift is too small to see, and allowing it
 // is what keeps the commands few.
 
-import ../planning/geometry { Axis, View, max_zoom }
+import ../planning/geometry { Area, Axis, View, max_zoom }
 import ../planning/model { Model, Speed, Speeds, neighbors, speed_of }
 import ../planning/plan { Plan, view_interval }
 import ../planning/planner { Arrival }
@@ -70,6 +70,18 @@ pub fn Follower.steer(
   now: Duration,
 ) -> Verdict {
   claim never allocates
+  claim identical(@plan, old @plan)
+
+  // Each time that it chooses steps, the real picture is off every area that the move began clear
+  // of, as long as the motors are at these positions.
+  claim if result is :drive(_)
+      and now >= old @next_tick
+      and model.lens == @plan.lens
+      and model.slack == @plan.slack {
+    every area in @plan.areas {
+      model.lens.is_near(model.slack, @plan.views[0], area) or is_unseen(model, positions, area)
+    }
+  }
 
   if @is_finished { return :finished }
   if now < @next_tick { return :drive(@steps) }
@@ -102,6 +114,17 @@ pub fn Follower.steer(
 
   @is_finished = elapsed >= @plan.duration() and @steps == [0; 3]
   if @is_finished { :finished } else { :drive(@steps) }
+}
+
+// Whether the area is out of the picture, wherever the head is within its slack.
+spec fn is_unseen(model: Model, positions: Positions, area: Area) -> Bool {
+  (pan, tilt) = (positions[0] / fine, positions[1] / fine)
+  zoom = (positions[2] / fine).clamp(0, max_zoom)
+  (width, height) = (model.lens.half_width(zoom), model.lens.half_height(zoom))
+  pan - width - model.slack > area.right
+    or pan + width + model.slack < area.left
+    or tilt - height - model.slack > area.top
+    or tilt + height + model.slack < area.bottom
 }
 
 fn next_stroke(views: [View], axis: Axis, from: Size, position: Int) -> Stroke {
@@ -199,7 +222,10 @@ fn Progress.kept_back(self, speeds: [Speed]) -> Int {
 fn has_strayed(model: Model, target: View, positions: Positions) -> Bool {
   // A prediction can run a little past the lens's end stops.
   zoom = (positions[2] / fine).clamp(0, max_zoom)
-  swell = (model.lens.half_width(zoom) - model.lens.half_width(target.zoom)).abs()
+  swell = max(
+    (model.lens.half_width(zoom) - model.lens.half_width(target.zoom)).abs(),
+    (model.lens.half_height(zoom) - model.lens.half_height(target.zoom)).abs(),
+  )
   shift = max((positions[0] / fine - target.pan).abs(), (positions[1] / fine - target.tilt).abs())
   shift + swell > model.lens.leeway(target.zoom)
 }

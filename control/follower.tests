@@ -57,3 +57,10 @@ test "a run-up that was shorter than the slack isn't an arrival" {
   expect follower.has_arrived(sample_model, home)
   expect not follower.has_arrived(sample_model, View { ..home, pan: -60 })
 }
+
+test "an error in zoom counts by whichever edge of the picture it moves more" {
+  upright = Model { ..sample_model, lens: geometry.Lens.even(1000, 4000, 20.0) }
+  target = View { ..home, zoom: 1000 }
+  expect not has_strayed(upright, target, [0, 0, 950 * fine])
+  expect has_strayed(upright, target, [0, 0, 800 * fine])
+}

@@ -89,6 +89,27 @@ proof fn zooming_in_shows_less(curve: Curve, wide: Zoom, tight: Zoom) {
   claim reach_at(curve, tight) <= reach_at(curve, wide)
 }
 
+// Whether a curve has the slack, a tenth of the width and 3 for rounding added to another's points.
+pub spec fn is_padded(padded: Curve, bare: Curve, widths: Curve, slack: Size) -> Bool {
+  every i in 0..curve_points { padded[i] >= bare[i] + slack + widths[i] / 10 + 3 }
+}
+
+// Then it has the slack and a tenth of the width between its points too.
+pub proof fn padded_throughout(padded: Curve, bare: Curve, widths: Curve, slack: Size, zoom: Zoom) {
+  require is_padded(padded, bare, widths, slack)
+
+  claim reach_at(padded, zoom) >= reach_at(bare, zoom) + slack + reach_at(widths, zoom) / 10
+
+  if zoom < max_zoom {
+    at = zoom / zoom_spacing
+    part = zoom % zoom_spacing
+    spare = 10 * (padded[at] - bare[at] - slack) - widths[at]
+    next_spare = 10 * (padded[at + 1] - bare[at + 1] - slack) - widths[at + 1]
+    prove spare * (zoom_spacing - part) >= 20 * (zoom_spacing - part)
+    prove next_spare * part >= 20 * part
+  }
+}
+
 // Whether the spot at this pan and tilt is in the picture.
 pub spec fn Lens.sees(self, view: View, pan: Int, tilt: Int) -> Bool {
   (pan - view.pan).abs() <= @half_width(view.zoom)

@@ -88,6 +88,10 @@ pub fn Plan.view_at(self, elapsed: Duration) -> View {
     }
   }
 
+  claim every area in @areas {
+    @lens.is_near(@slack, @views[0], area) or not @lens.is_near(@slack, result, area)
+  }
+
   // Nor are they within the slack and the leeway of it, unless they were when the move began.
   claim every area in @areas {
     if not @lens.is_near(@slack, @views[0], area) {

@@ -1,7 +1,9 @@
 // Turns a start and a goal into a plan, with a margin around each private area.
 
 import ./easing { Limits, Pace }
-import ./geometry { Area, Axis, Lens, Reach, View, Zoom, curve_points, max_zoom, zoom_spacing }
+import ./geometry {
+  Area, Axis, Lens, Reach, View, Zoom, curve_points, is_padded, max_zoom, zoom_spacing,
+}
 import ./model { Model, Speeds }
 import ./plan { Plan }
 import ./route { Terrain }
@@ -32,6 +34,28 @@ pub type Planner {
   // the distance between one planned view and the next.
   routing_lens: Lens,
 }
+  claim is_padded(
+    @routing_lens.half_widths, @model.lens.half_widths, @model.lens.half_widths, @model.slack,
+  )
+  claim is_padded(
+    @routing_lens.half_heights, @model.lens.half_heights, @model.lens.half_widths, @model.slack,
+  )
+
+// The slack, and 5% of the picture's width.
+pub spec fn berth(model: Model, zoom: Zoom) -> Int {
+  model.slack + model.lens.half_width(zoom) / 10
+}
+
+// Whether every view between these two keeps the area at least a berth from the picture.
+pub spec fn gives_berth(model: Model, a: View, b: View, area: Area) -> Bool {
+  widest = min(a.zoom, b.zoom)
+  width = model.lens.half_width(widest) + berth(model, widest)
+  height = model.lens.half_height(widest) + berth(model, widest)
+  min(a.pan, b.pan) - width > area.right
+    or max(a.pan, b.pan) + width < area.left
+    or min(a.tilt, b.tilt) - height > area.top
+    or max(a.tilt, b.tilt) + height < area.bottom
+}
 
 pub fn Planner.new(model: Model) -> Planner {
   Planner {
@@ -56,11 +80,26 @@ fn padded(lens: Lens, margin: fn(Zoom) -> Int) -> Lens {
 
 // Where the camera may go, with the margins allowed for.
 pub fn Planner.terrain(self, areas: [Area]) -> Terrain {
+  claim every zoom: Zoom {
+    result.lens.half_width(zoom) >= @model.lens.half_width(zoom) + berth(@model, zoom)
+      and result.lens.half_height(zoom) >= @model.lens.half_height(zoom) + berth(@model, zoom)
+  } by {
+    widths = @model.lens.half_widths
+    geometry.padded_throughout(@routing_lens.half_widths, widths, widths, @model.slack, zoom)
+    geometry.padded_throughout(
+      @routing_lens.half_heights, @model.lens.half_heights, widths, @model.slack, zoom,
+    )
+  }
+
   Terrain { lens: @routing_lens, travel: @model.travel, areas }
 }
 
 // Why no move can end at this view, wherever it starts.
 pub fn Planner.obstacle_at(self, areas: [Area], goal: View, arrival: Arrival) -> Obstacle? {
+  claim if result is none {
+    @model.can_reach(goal) and every area in areas { gives_berth(@model, goal, goal, area) }
+  }
+
   if not @model.can_reach(goal) { return :out_of_reach }
   if not @terrain(areas).allows(goal) { return :private_goal }
   if arrival == :with_run_up and @run_up_start(areas, goal) is none { return :no_run_up }

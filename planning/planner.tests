@@ -121,6 +121,14 @@ test "the way around an area leaves room for any slack, even where its corners a
   expect_margin(found.views, pew, slack)
 }
 
+test "a goal has to clear an area by the slack and about 5% of the picture's width" {
+  slack = each(0, 600)
+  loose = Planner.new(Model { ..sample_model, slack })
+  touching = pew.left - 3200 - slack
+  expect loose.obstacle_at([pew], at(touching - 320, 0, 0), :direct) == :private_goal
+  expect loose.obstacle_at([pew], at(touching - 340, 0, 0), :direct) is none
+}
+
 test "the way back from outside the travel is refused if it would graze an area" {
   // Coming straight in, the picture would pass a count below this area.
   area = Area { left: -18500, right: -18400, bottom: 91, top: 200 }

@@ -1,5 +1,5 @@
 import random
-import ../gentlecam { Area, Axis, Driver, Obstacle, Problem, Speeds }
+import ../gentlecam { Area, Axis, Driver, Model, Obstacle, Problem, Speeds }
 import ../simulator { Camera, Setup, sample_model, sample_speeds }
 import ./studio { Studio, at, random_view, ready_at, tick }
 
@@ -116,6 +116,16 @@ test "the real picture keeps off private areas in any hall" (seed: Int) {
   studio.finish()
   expect studio.driver.outcome == :arrived
   expect not areas.any(area => studio.has_filmed(area))
+}
+
+test "the real picture keeps off an area that its route hugs, however slack the gears are" {
+  model = Model { ..sample_model, slack: each(15, 200, 600) }
+  (zoom, way) = (each(2000, 14000), each(-1, 1))
+  var studio = ready_at(at(-4500 * way, 0, zoom), Setup { model })
+  studio.driver.set_private_areas([pew])
+  studio.driver.move_to(at(4500 * way, 0, zoom))
+  studio.finish()
+  expect studio.driver.outcome == :arrived and not studio.has_filmed(pew)
 }
 
 test "the driver knows where the camera is during a move" {
