@@ -125,6 +125,11 @@ pub fn Driver.set_private_areas(edit self, areas: [Area]) {
 
 // Saves a view, in place of any that has this name. It fails if the view couldn't be recalled.
 pub fn Driver.save(edit self, name: Str, view: View) fails Obstacle {
+  claim if succeeds { @saved_views.get(name) == view } else { identical(self, old self) }
+  claim every other: Text {
+    other == name or @saved_views.get(other) == (old @saved_views).get(other)
+  }
+
   if @planner.obstacle_at(@private_areas, view, :with_run_up) is some(obstacle) { fail obstacle }
   @saved_views[name] = view
 }
@@ -134,6 +139,11 @@ pub fn Driver.forget(edit self, name: Str) { @saved_views.retain((saved, _) => s
 // Starts a move to a saved view, which it approaches from the left and below. Returns the plan.
 pub fn Driver.recall(edit self, name: Str, pace: Pace = Pace {}) -> ignorable Plan
     fails Problem | Obstacle {
+  claim if succeeds {
+    (old self).is_resting_at(result.views[0]) and (old @saved_views).get(name) == result.goal()
+  }
+
+  claim if fails { identical(self, old self) }
   claim if succeeds {
     @is_following(result)
       and planner.ends_rising(result.views, :pan, @planner.model.slack + 1)
@@ -147,9 +157,19 @@ pub fn Driver.recall(edit self, name: Str, pace: Pace = Pace {}) -> ignorable Pl
 // Starts a move to any view, with no run-up. Returns the plan.
 pub fn Driver.move_to(edit self, goal: View, pace: Pace = Pace {}) -> ignorable Plan
     fails Problem | Obstacle {
+  claim if succeeds {
+    (old self).is_resting_at(result.views[0]) and result.goal() == goal
+  }
+
+  claim if fails { identical(self, old self) }
   claim if succeeds { @is_following(result) }
 
   @start_move(goal, pace, :direct)
+}
+
+// The camera has confirmed its stop, and has reported this view since.
+spec fn Driver.is_resting_at(self, view: View) -> Bool {
+  @job is :idle and @rig.resting_view() == view
 }
 
 spec fn Driver.is_following(self, chosen: Plan) -> Bool {

@@ -75,6 +75,15 @@ pub fn Rig.predicted_view(self, now: Duration) -> View? {
 
 // Where the camera is, if it has stopped and has reported its position since.
 pub fn Rig.resting_view(self) -> View? {
+  claim if result is some(view) {
+    @still_since is some(stopped_at)
+      and @reading(:head) is some(head)
+      and @reading(:lens) is some(lens)
+      and min(head.asked_at, lens.asked_at) >= stopped_at
+      and (head.position is :head(pan, tilt) and view.pan == pan and view.tilt == tilt)
+      and (lens.position is :lens(zoom) and view.zoom == min(Int(zoom), max_zoom))
+  }
+
   settled_at = try @settled_at()
   (head, lens) = (try @reading(:head), try @reading(:lens))
   if min(head.asked_at, lens.asked_at) < settled_at { return none }

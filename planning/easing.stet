@@ -67,6 +67,9 @@ fn mix(from: Int, to: Int, part: F64) -> Int {
 type Leg { views: List<View>, ramp: Size }
 
 fn eased_leg(limits: Limits, a: View, b: View) -> Leg {
+  claim result.views.size >= result.ramp + 2
+  claim result.views[0] == a and result.views[result.views.size - 1] == b
+
   // When each piece would begin at full speed. A piece keeps to the limit at its slower end.
   var marks = [0.0; leg_pieces + 1], before = limits.seconds(a, b, 0.0)
   for i in 0..leg_pieces {
@@ -101,6 +104,11 @@ fn eased_leg(limits: Limits, a: View, b: View) -> Leg {
 
 // Rounding can bring an axis with little to do to its end early, so its last count has to wait.
 fn Leg.hold_last_counts(edit self, may_stray: fn([View]) -> Bool) {
+  require not @views.is_empty()
+
+  claim @ramp == old @ramp and @views.size == old @views.size
+  claim @views[0] == old @views[0] and @views[@views.size - 1] == (old @views)[@views.size - 1]
+
   last = @views.size - 1
   for axis in Axis.all {
     end = @views[last].along(axis)
@@ -138,6 +146,8 @@ fn ramp_distance(tick: Int, ramp: Size) -> F64 {
 pub fn ease(limits: Limits, route: [View], may_stray: fn([View]) -> Bool) -> List<View> {
   require not route.is_empty()
 
+  claim result.first() == route[0] and result.last() == route[route.size - 1]
+
   var views: List<View> = [route[0]], last_ramp = 0
   for i in 1..route.size {
     if route[i] == route[i - 1] { continue }
@@ -164,6 +174,10 @@ pub fn ease(limits: Limits, route: [View], may_stray: fn([View]) -> Bool) -> Lis
 // Adds the motion of the next leg to the end of this one. Returns none if the sum is out of range.
 fn blend(ending: [View], beginning: [View]) -> List<View>? {
   require ending.size == beginning.size
+
+  claim if result is some(curve) {
+    curve.size == ending.size and curve.first() == ending.first()
+  }
 
   var curve = List<View>()
   for i, view in ending {

@@ -79,6 +79,11 @@ pub fn Plan.goal(self) -> View { @views[@views.size - 1] }
 
 // Before the start this is the first view, and after the end it's the goal.
 pub fn Plan.view_at(self, elapsed: Duration) -> View {
+  claim if elapsed <= 0s { result == @views[0] }
+  claim if elapsed.micros() >= interval_micros * (@views.size - 1) {
+    result == @views[@views.size - 1]
+  }
+
   claim every area in @areas { not @lens.shows(result, area) }
 
   // Nobody who sits anywhere in a private area is in the picture.

@@ -119,6 +119,7 @@ pub fn Planner.plan(
     result.lens == @model.lens and result.slack == @model.slack and result.areas == areas
   }
 
+  claim if succeeds { result.views[0] == start and result.goal() == goal }
   claim if succeeds and arrival == :with_run_up {
     ends_rising(result.views, :pan, @model.slack + 1)
       and ends_rising(result.views, :tilt, @model.slack + 1)

@@ -87,6 +87,8 @@ type Node { view: View, estimate: F64, cost: F64 = F64.infinity(), parent: Size?
 
 // Returns the views at which a route starts, bends and ends. It's straight if it can be.
 pub fn find(terrain: Terrain, limits: Limits, start: View, goal: View) -> List<View>? {
+  claim if result is some(route) { route.first() == start and route.last() == goal }
+
   if terrain.is_open(start, goal) { return [start, goal] }
 
   widest = min(start.zoom, goal.zoom)
@@ -97,6 +99,8 @@ pub fn find(terrain: Terrain, limits: Limits, start: View, goal: View) -> List<V
 
   var reached: List<Node> = [Node { view: start, estimate: 0.0, cost: 0.0 }]
   loop {
+    invariant every node in reached { node.parent is not none or node.view == start }
+
     index = reached.size - 1
     here = reached[index]
     if here.view == goal { return trace_back(reached) }
@@ -142,8 +146,20 @@ fn finished_axes(start: View, here: View, goal: View) -> Int {
 }
 
 fn trace_back(reached: [Node]) -> List<View> {
+  require not reached.is_empty()
+
+  claim result.last() == reached[reached.size - 1].view
+  claim any node in reached { node.parent is none and result.first() == node.view }
+
   var route = List<View>(), next: Size? = reached.size - 1
   while next is some(index) {
+    invariant if route.is_empty() {
+      next == reached.size - 1
+    } else {
+      route[0] == reached[reached.size - 1].view
+        and any node in reached { node.parent == next and route.last() == node.view }
+    }
+
     route.push(reached[index].view)
     next = reached[index].parent
   }
@@ -201,6 +217,8 @@ pub fn Terrain.place(self, pan: Int, tilt: Int, zoom: Zoom) -> View? {
 pub fn keep_back(terrain: Terrain, route: [View], axis: Axis, distance: Size) -> List<View> {
   require route.size >= 2
 
+  claim result.size >= route.size and result[0] == route[0] and result.last() == route.last()
+
   last = route.size - 1
   goal = route[last].along(axis)
   far = route.find_last_where(view => (view.along(axis) - goal).abs() >= distance) else 0
@@ -226,6 +244,10 @@ fn halfway(a: View, b: View) -> View {
 // The route with an axis at this position at every bend from `first` on, unless that blocks a leg.
 fn shifted(terrain: Terrain, route: [View], first: Size, axis: Axis, position: Int) -> List<View>? {
   require 1 <= first < route.size
+
+  claim if result is some(changed) {
+    changed.size == route.size and changed[0] == route[0] and changed.last() == route.last()
+  }
 
   var changed = copy route
   for i in first..route.size - 1 { changed[i] = try route[i].moved_to(axis, position) }

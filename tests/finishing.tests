@@ -91,5 +91,7 @@ test "the axes finish together in any hall" (seed: Int, is_recall: Bool) {
     return
   }
 
+  expect plan.view_at(0s) == start and plan.view_at(plan.duration()) == goal
+
   expect_finish_together(edit studio, plan)
 }
