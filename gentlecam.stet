@@ -8,8 +8,8 @@ pub module
 import ./control/calibration { Calibration }
 import ./control/follower { Follower }
 import ./control/rig { Rig }
-import ./line/link
-import ./line/visca
+import ./line/link { Link }
+import ./line/visca { Unit }
 import ./planning/easing
 import ./planning/geometry
 import ./planning/model
@@ -85,6 +85,23 @@ pub type Driver {
       and following.plan.slack == @planner.model.slack
   }
 
+  // With no job, every motor is meant to be at rest.
+  claim if @job is :idle { @rig.wanted == [0; 3] }
+
+  // Whatever else is asked for, a stop stays owed until `step` returns it.
+  claim every pub method except [step] {
+    every unit: Unit {
+      if (old self).owes_stop(unit) { @owes_stop(unit) }
+    }
+  }
+
+spec fn Driver.owes_stop(self, unit: Unit) -> Bool { @rig.link.owes_stop(unit) }
+
+// There's no job, nothing is waiting, and the head and the lens are each owed a stop.
+spec fn Driver.is_halted(self) -> Bool {
+  @job is :idle and every unit: Unit { @owes_stop(unit) and not @rig.link.is_waiting(unit) }
+}
+
 pub fn Driver.new(model: Model, speeds: Speeds? = none) -> Driver {
   Driver { planner: Planner.new(model), rig: Rig.new(model.line, speeds), speeds }
 }
@@ -117,6 +134,7 @@ pub fn Driver.view(self, now: Duration) -> View? {
 // them.
 pub fn Driver.set_private_areas(edit self, areas: [Area]) {
   claim @private_areas == areas
+  claim if areas != old @private_areas and old @job is not :idle { @is_halted() }
 
   if areas == @private_areas { return }
   if @job is not :idle { @stop() }
@@ -191,7 +209,11 @@ fn Driver.starting_view(self) -> View {
 }
 
 // Stops at once, with no easing. The stop goes ahead of every waiting command.
-pub fn Driver.stop(edit self) { @halt(:stopped) }
+pub fn Driver.stop(edit self) {
+  claim @is_halted()
+
+  @halt(:stopped)
+}
 
 fn Driver.halt(edit self, outcome: Outcome) {
   @rig.stop()
@@ -199,6 +221,8 @@ fn Driver.halt(edit self, outcome: Outcome) {
 }
 
 fn Driver.finish(edit self, outcome: Outcome) {
+  proved require @rig.wanted == [0; 3]
+
   @job = :idle
   @outcome = outcome
   if @rig.speeds is none { @rig.speeds = @speeds }
@@ -207,6 +231,35 @@ fn Driver.finish(edit self, outcome: Outcome) {
 // Takes the bytes that have come from the camera, and returns any to write to it at once. `now` is
 // the time since any fixed moment, and mustn't go backward.
 pub fn Driver.step(edit self, now: Duration, received: [u8]) -> Frame? {
+  // The bytes are those of the one request that the queue chose.
+  claim Link.next.calls.size == 1
+  claim last Link.next returned chosen
+    and if chosen is some(request) {
+      identical(result, visca.encode(request))
+    } else {
+      result is none
+    }
+
+  // While a stop is owed, they're a stop, or a cancel to free a slot. If there are none, that's
+  // because the line or the camera can't take a stop yet.
+  claim if (old self).owes_stop(:head) or (old self).owes_stop(:lens) {
+    if result is some(frame) {
+      visca.is_stop(frame) or visca.is_cancel(frame)
+    } else {
+      @rig.link.is_blocked(now)
+    }
+  }
+
+  claim every unit: Unit {
+    if (old self).owes_stop(unit) {
+      @owes_stop(unit) or (result is some(frame) and visca.stops(frame, unit))
+    }
+  }
+
+  // Once a job has ended, nothing moves the camera until the app starts another.
+  claim if old @job is :idle { @job is :idle }
+  claim if @job is :idle and result is some(frame) { visca.moves_nothing(frame) }
+
   match @rig.listen(received, now) {
     some(:no_answer) => @halt(:no_answer)
     some(:refused) => @halt(:refused)
@@ -217,6 +270,11 @@ pub fn Driver.step(edit self, now: Duration, received: [u8]) -> Frame? {
 }
 
 fn Driver.work(edit self, now: Duration) {
+  claim if old @job is :idle { @job is :idle }
+  claim every unit: Unit {
+    if (old self).owes_stop(unit) { @owes_stop(unit) }
+  }
+
   match edit @job {
     :idle => {}
     :calibrating(measuring) => {

@@ -29,12 +29,12 @@ pub type Positions = [Int; 3]
 pub type Fault = no_answer | refused
 
 pub type Rig {
-  link: Link,
+  pub readonly link: Link,
   decoder: Decoder = Decoder.new(),
   trackers: [Tracker; 3] = [Tracker.new(); 3],
   readings: [Reading?; 2] = [none, none],
   fruitless_inquiries: Size = 0,
-  wanted: Steps = [0; 3],
+  pub readonly wanted: Steps = [0; 3],
 
   // When the camera confirmed that all its motors had stopped.
   still_since: Duration? = none,
@@ -46,6 +46,9 @@ pub type Rig {
   pub readonly sent: Steps = [0; 3],
   pub readonly changed_at: Duration = 0s,
 }
+  claim @link.latest(:head) is :turn(pan, tilt) and pan == @wanted[0] and tilt == @wanted[1]
+  claim @link.latest(:lens) is :zoom(step) and step == @wanted[2]
+  claim @still_since is none or @wanted == [0; 3]
 
 pub fn Rig.new(line: Line, speeds: Speeds?) -> Rig { Rig { link: Link.new(line), speeds } }
 
@@ -114,6 +117,10 @@ pub fn Rig.stop(edit self) {
 // Takes in what the camera has sent, and notices what it hasn't.
 pub fn Rig.listen(edit self, received: [u8], now: Duration) -> Fault? {
   claim never allocates
+  claim @wanted == old @wanted
+  claim every unit: Unit {
+    if (old @link).owes_stop(unit) { @link.owes_stop(unit) }
+  }
 
   var fault: Fault? = none
   for byte in received {
@@ -151,6 +158,21 @@ fn Rig.note_reading(edit self, reading: Reading) {
 // Returns what to write to the line now.
 pub fn Rig.speak(edit self, now: Duration) -> Frame? {
   claim never allocates
+  claim @wanted == old @wanted
+  claim if @wanted == [0; 3] and result is some(frame) { visca.moves_nothing(frame) }
+  claim if (old @link).owes_stop(:head) or (old @link).owes_stop(:lens) {
+    if result is some(frame) {
+      visca.is_stop(frame) or visca.is_cancel(frame)
+    } else {
+      @link.is_blocked(now)
+    }
+  }
+
+  claim every unit: Unit {
+    if (old @link).owes_stop(unit) {
+      @link.owes_stop(unit) or (result is some(frame) and visca.stops(frame, unit))
+    }
+  }
 
   request = try @link.next(now, @unit_to_ask(now))
   match request {

@@ -63,6 +63,17 @@ pub type Link {
     }
   }
 
+  // Only `next` can settle a stop that's owed, and only `submit` and `stop` change what's wanted.
+  claim every pub method except [next] {
+    every unit: Unit {
+      if (old self).owes_stop(unit) { @owes_stop(unit) }
+    }
+  }
+
+  claim every pub method except [submit, stop] {
+    every unit: Unit { @latest(unit) == (old self).latest(unit) }
+  }
+
 fn Line.time_for(self, bytes: Size) -> Duration { 1s * bytes * bits_per_byte / @baud }
 
 pub fn Link.new(line: Line) -> Link { Link { line } }
@@ -74,6 +85,13 @@ pub fn Link.is_in_step(self) -> Bool { @sync is :in_step }
 pub fn Link.owes_stop(self, unit: Unit) -> Bool { @queues[Int(unit)].owes_stop }
 pub fn Link.is_waiting(self, unit: Unit) -> Bool { @queues[Int(unit)].is_waiting }
 pub fn Link.occupant(self, slot: Slot) -> Command? { @slots[slot]?.command }
+
+pub spec fn Link.latest(self, unit: Unit) -> Command { @queues[Int(unit)].latest }
+
+// Whether the line is busy, or the camera has yet to acknowledge a command or to free a slot.
+pub spec fn Link.is_blocked(self, now: Duration) -> Bool {
+  now < @free_at or (@is_in_step() and (@unacknowledged is not none or not @slots.has(none)))
+}
 
 // Whether the camera has completed every command.
 pub fn Link.is_idle(self) -> Bool {
@@ -87,6 +105,10 @@ pub fn Link.is_idle(self) -> Bool {
 pub fn Link.submit(edit self, command: Command) {
   claim every unit: Unit { @owes_stop(unit) == (old self).owes_stop(unit) }
 
+  claim every unit: Unit {
+    @latest(unit) == if unit == command.unit() { command } else { (old self).latest(unit) }
+  }
+
   edit queue = @queues[Int(command.unit())]
   if queue.latest == command { return }
   queue.latest = command
@@ -95,7 +117,9 @@ pub fn Link.submit(edit self, command: Command) {
 
 // Stops both units. The waiting commands are dropped, since they'd start the motors again.
 pub fn Link.stop(edit self) {
-  claim every unit: Unit { @owes_stop(unit) and not @is_waiting(unit) }
+  claim every unit: Unit {
+    @owes_stop(unit) and not @is_waiting(unit) and @latest(unit) == unit.stop()
+  }
 
   @queues = [
     Queue { latest: :turn(0, 0), owes_stop: true },
@@ -129,6 +153,11 @@ pub fn Link.next(edit self, now: Duration, ask: Unit? = none) -> Request? {
     old @unacknowledged is none and @unacknowledged?.command == command
   } else {
     @unacknowledged == old @unacknowledged
+  }
+
+  // No command goes out but a stop or the latest one.
+  claim if result is some(:run(command)) {
+    command.is_stop() or command == @latest(:head) or command == @latest(:lens)
   }
 
   // Sending never changes which command a slot holds.

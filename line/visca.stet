@@ -66,8 +66,29 @@ pub type Frame { buffer: [u8; longest_request], pub readonly size: Size }
 
 pub fn Frame.bytes(self) -> [u8] { @buffer[..@size] }
 
+// What a camera makes of a frame. These are spelled out from the protocol, apart from `encode`.
+pub spec fn stops(sent: Frame, unit: Unit) -> Bool {
+  match unit {
+    :head => sent.bytes() is [0x81, 0x01, 0x06, 0x01, 0x01, 0x01, 0x03, 0x03, 0xff]
+    :lens => sent.bytes() is [0x81, 0x01, 0x04, 0x07, 0x00, 0xff]
+  }
+}
+
+pub spec fn is_stop(sent: Frame) -> Bool { stops(sent, :head) or stops(sent, :lens) }
+pub spec fn is_cancel(sent: Frame) -> Bool { sent.bytes() is [0x81, 0x21 | 0x22, 0xff] }
+
+// Whether it's a stop, a cancel, an inquiry or a clear, none of which can start a motor.
+pub spec fn moves_nothing(sent: Frame) -> Bool {
+  is_stop(sent)
+    or is_cancel(sent)
+    or sent.bytes() is [0x81, 0x09, _, _, 0xff] | [0x81, 0x01, 0x00, 0x01, 0xff]
+}
+
 pub fn encode(request: Request) -> Frame {
   claim never allocates
+  claim every unit: Unit { stops(result, unit) == (request == :run(unit.stop())) }
+  claim is_cancel(result) == (request is :cancel(_))
+  claim moves_nothing(result) != (request is :run(command) and not command.is_stop())
 
   match request {
     :run(:turn(pan, tilt)) => {
