@@ -85,6 +85,11 @@ pub type Driver {
       and following.plan.slack == @planner.model.slack
   }
 
+  // A calibration only heads into room that's clear of the areas that are marked now.
+  claim if @job is :calibrating(measuring) {
+    measuring.keeps_off(@planner.model, @private_areas, @rig.wanted)
+  }
+
   // With no job, every motor is meant to be at rest.
   claim if @job is :idle { @rig.wanted == [0; 3] }
 
@@ -278,7 +283,7 @@ fn Driver.work(edit self, now: Duration) {
   match edit @job {
     :idle => {}
     :calibrating(measuring) => {
-      match measuring.advance(edit @rig, @planner.model, @planner.terrain(@private_areas), now) {
+      match measuring.advance(edit @rig, @planner, @private_areas, now) {
         :pending => {}
         :no_room => @finish(:no_room)
         :implausible => @finish(:off_course)

@@ -4,11 +4,12 @@
 // spoil it. Each step gets a brief probe first, which shows how long it can safely run. A run goes
 // whichever way has more room, and uses half of that at most.
 
-import ../planning/geometry { Axis, View }
+import ../line/visca { Unit }
+import ../planning/geometry { Area, Axis, View }
 import ../planning/model { Model, Speed, Speeds, max_lag }
 import ../planning/plan
-import ../planning/route { Terrain }
-import ./rig { Rig }
+import ../planning/planner { Planner, gives_berth }
+import ./rig { Rig, Steps }
 
 const probe_time = 100ms
 const shortest_run = 250ms
@@ -27,7 +28,9 @@ pub type Finding = pending | measured(Speeds) | no_room | implausible
 type Sighting { at: Duration, position: Int }
 
 type Run {
-  from: Int,
+  // Where the camera was at rest, and where the room that it's heading into ends.
+  from: View,
+  limit: View,
   length: Duration,
   started_at: Duration? = none,
   sighting: Sighting? = none,
@@ -48,14 +51,41 @@ pub type Calibration {
 
 pub fn Calibration.new() -> Calibration { Calibration {} }
 
+// The motors are only driven during a run, and only into its room, which is clear of every area.
+pub spec fn Calibration.keeps_off(self, model: Model, areas: [Area], wanted: Steps) -> Bool {
+  run = @run else return wanted == [0; 3]
+  (wanted == [0; 3] or run.is_driven_by(wanted))
+    and every area in areas { gives_berth(model, run.from, run.limit, area) }
+}
+
+spec fn Run.is_driven_by(self, steps: Steps) -> Bool {
+  steps[0].sign() == (@limit.pan - @from.pan).sign()
+    and steps[1].sign() == (@limit.tilt - @from.tilt).sign()
+    and steps[2].sign() == (@limit.zoom - @from.zoom).sign()
+}
+
+spec fn Run.room(self) -> Int {
+  (@limit.pan - @from.pan).abs()
+    + (@limit.tilt - @from.tilt).abs()
+    + (@limit.zoom - @from.zoom).abs()
+}
+
 // Call this at every step of the driver, for as long as it returns `pending`.
 pub fn Calibration.advance(
   edit self,
   edit rig: Rig,
-  model: Model,
-  terrain: Terrain,
+  planner: Planner,
+  areas: [Area],
   now: Duration,
 ) -> Finding {
+  proved require @keeps_off(planner.model, areas, rig.wanted)
+
+  claim @keeps_off(planner.model, areas, rig.wanted)
+  claim result is :pending or rig.wanted == [0; 3]
+  claim every unit: Unit {
+    if (old rig.link).owes_stop(unit) { rig.link.owes_stop(unit) }
+  }
+
   axis = order[@axes_done]
   if edit @run is some(run) { run.watch(edit rig, axis, now) }
   rest = rig.resting_view() else return :pending
@@ -65,7 +95,7 @@ pub fn Calibration.advance(
     return :implausible
   }
 
-  if @start_run(edit rig, model, terrain, rest) { return :pending }
+  if @start_run(edit rig, planner, areas) { return :pending }
 
   // The axis has run out of steps, or of room for faster ones.
   if @speeds[Int(axis)].is_empty() { return :no_room }
@@ -82,45 +112,69 @@ pub fn Calibration.advance(
   :measured(Speeds { pan: @speeds[0], tilt: @speeds[1], zoom: @speeds[2], lag })
 }
 
-fn Calibration.start_run(
-  edit self,
-  edit rig: Rig,
-  model: Model,
-  terrain: Terrain,
-  rest: View,
-) -> Bool {
+fn Calibration.start_run(edit self, edit rig: Rig, planner: Planner, areas: [Area]) -> Bool {
+  claim if result {
+    @run is some(run)
+      and (old rig).resting_view() == run.from
+      and @keeps_off(planner.model, areas, rig.wanted)
+  } else {
+    identical(self, old self) and identical(rig, old rig)
+  }
+
+  // At the speed that's expected, a run would use no more than half of its room.
+  claim if result and @run is some(run) {
+    2 * (old self).expected_speed(planner.model) * run.length.micros() <= run.room() * 1_000_000
+  }
+
+  rest = rig.resting_view() else return false
   axis = order[@axes_done]
   step = @speeds[Int(axis)].size + 1
-  if step > model.steps(axis) { return false }
+  if step > planner.model.steps(axis) { return false }
 
-  (low, high) = model.ends(axis)
-  (below, above) = (room_toward(terrain, rest, axis, low), room_toward(terrain, rest, axis, high))
-  expected = @probed else @speeds[Int(axis)].max() else ((high - low) / slowest_crossing)
-  length = min(1s * max(below, above) / (2 * max(expected, 1)), longest_run)
+  (low, high) = planner.model.ends(axis)
+  from = rest.along(axis)
+  (below, above) =
+    (farthest(planner, areas, rest, axis, low), farthest(planner, areas, rest, axis, high))
+  limit = if (above.along(axis) - from).abs() >= (below.along(axis) - from).abs() {
+    above
+  } else {
+    below
+  }
+
+  room = limit.along(axis) - from
+  length = min(1s * room.abs() / (2 * max(@expected_speed(planner.model), 1)), longest_run)
   if length < shortest_run { return false }
 
   var steps = [0; 3]
-  steps[Int(axis)] = step * ((if above >= below { high } else { low }) - rest.along(axis)).sign()
+  steps[Int(axis)] = step * room.sign()
   rig.drive(steps)
-  @run = Run { from: rest.along(axis), length: if @probed is none { probe_time } else { length } }
+  @run = Run { from: rest, limit, length: if @probed is none { probe_time } else { length } }
   true
 }
 
+// Before its probe, a step is taken to be like the fastest so far.
+fn Calibration.expected_speed(self, model: Model) -> Size {
+  axis = order[@axes_done]
+  (low, high) = model.ends(axis)
+  @probed else @speeds[Int(axis)].max() else ((high - low) / slowest_crossing)
+}
+
 // How far an axis can go toward this end without coming near a private area.
-fn room_toward(terrain: Terrain, from: View, axis: Axis, end: Int) -> Size {
+fn farthest(planner: Planner, areas: [Area], from: View, axis: Axis, end: Int) -> View {
+  claim every other: Axis { other == axis or result.along(other) == from.along(other) }
+  claim result == from or every area in areas { gives_berth(planner.model, from, result, area) }
+
+  lens = planner.terrain(areas).lens
   span = end - from.along(axis)
-  span.abs().partition_point(covered => {
-    to = moved(from, axis, span.sign() * (covered + 1))
-    plan.is_clear(terrain.lens, terrain.areas, [from, to])
+  room = span.abs().partition_point(covered => {
+    plan.is_clear(lens, areas, [from, moved(from, axis, span.sign() * (covered + 1))])
   })
+
+  moved(from, axis, span.sign() * room)
 }
 
 fn moved(view: View, axis: Axis, distance: Int) -> View {
-  match axis {
-    :pan => View { ..view, pan: view.pan + distance }
-    :tilt => View { ..view, tilt: view.tilt + distance }
-    :zoom => View { ..view, zoom: view.zoom + distance }
-  }
+  view.moved_to(axis, view.along(axis) + distance) else panic("an axis's ends are in its range")
 }
 
 fn Run.watch(edit self, edit rig: Rig, axis: Axis, now: Duration) {
@@ -146,7 +200,8 @@ fn Run.watch(edit self, edit rig: Rig, axis: Axis, now: Duration) {
 fn Calibration.record(edit self, run: Run, axis: Axis, to: Int, stopped_at: Duration) -> Bool {
   started_at = run.started_at else panic("a run that wasn't spoiled has started")
   time = stopped_at - started_at
-  distance = (to - run.from).abs()
+  from = run.from.along(axis)
+  distance = (to - from).abs()
   speed = Speed.of((1s * distance + time / 2) / time) else return false
   if @probed.take() is none {
     @probed = speed
@@ -156,8 +211,8 @@ fn Calibration.record(edit self, run: Run, axis: Axis, to: Int, stopped_at: Dura
   @speeds[Int(axis)].push(speed)
 
   // The lag is the part of the time before a sighting that the distance doesn't account for.
-  if run.sighting is some(seen) and seen.position != run.from and distance > 0 {
-    @lags.push(seen.at - started_at - time * (seen.position - run.from).abs() / distance)
+  if run.sighting is some(seen) and seen.position != from and distance > 0 {
+    @lags.push(seen.at - started_at - time * (seen.position - from).abs() / distance)
   }
 
   true

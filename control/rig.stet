@@ -79,7 +79,8 @@ pub fn Rig.predicted_view(self, now: Duration) -> View? {
 // Where the camera is, if it has stopped and has reported its position since.
 pub fn Rig.resting_view(self) -> View? {
   claim if result is some(view) {
-    @still_since is some(stopped_at)
+    @wanted == [0; 3]
+      and @still_since is some(stopped_at)
       and @reading(:head) is some(head)
       and @reading(:lens) is some(lens)
       and min(head.asked_at, lens.asked_at) >= stopped_at

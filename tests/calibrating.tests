@@ -1,6 +1,7 @@
+import random
 import ../gentlecam { Area, Axis, Driver, Lens, Line, Model, Problem, Speeds, View }
 import ../simulator { Camera, Setup, sample_model, sample_speeds }
-import ./studio { Studio, at }
+import ./studio { Studio, at, random_view }
 
 fn calibrating(start: View, setup: Setup = Setup {}, areas: [Area] = []) -> Studio {
   var studio = Studio { driver: Driver.new(setup.model), camera: Camera.new(start, setup) }
@@ -48,6 +49,46 @@ test "between two private areas, it measures the steps that fit" {
   var studio = calibrating(at(0, 0, 9000), areas: areas)
   expect 10 < measure(edit studio, sample_speeds).pan.size < 24
   expect not areas.any(area => studio.has_filmed(area))
+}
+
+// Walls on all four sides of a view, each from just outside the margin to a long way off.
+fn walls_around(edit rng: random.Rng, view: View) -> List<Area> {
+  (width, height) =
+    (sample_model.lens.half_width(view.zoom), sample_model.lens.half_height(view.zoom))
+  gaps = List.filled_by(4, _ => width / 9 + 26 + rng.below(16 << rng.below(10)))
+  all = Area { left: -30000, right: 30000, bottom: -30000, top: 30000 }
+  [
+    Area { ..all, left: view.pan + width + gaps[0] },
+    Area { ..all, right: view.pan - width - gaps[1] },
+    Area { ..all, bottom: view.tilt + height + gaps[2] },
+    Area { ..all, top: view.tilt - height - gaps[3] },
+  ]
+}
+
+test "it keeps off private areas, however little room they leave" (seed: Int) {
+  set_time_limit(120s)
+  var rng = random.new(seed)
+  start = random_view(edit rng)
+  areas = walls_around(edit rng, start)
+  var studio = calibrating(start, Setup { seed }, areas)
+  studio.finish()
+  expect studio.driver.outcome is some(:calibrated | :no_room)
+  expect not areas.any(area => studio.has_filmed(area))
+}
+
+test "marking an area stops a calibration that didn't allow for it" {
+  var studio = calibrating(at(0, 0, 0))
+  studio.run(each(2s, 40s, 150s))
+  while not studio.camera.is_moving() { studio.step() }
+  studio.driver.set_private_areas([])
+  expect studio.driver.status() == :calibrating
+
+  studio.driver.set_private_areas([Area { left: 0, right: 9, bottom: 0, top: 9 }])
+  studio.run(160ms)
+  stopped_at = studio.camera.view()
+  studio.run(5s)
+  expect studio.camera.view() == stopped_at
+  expect studio.driver.outcome == :stopped and studio.driver.speeds is none
 }
 
 test "it doesn't move a camera that shows a private area" {
