@@ -91,6 +91,28 @@ test "in any hall and at any pace, a plan joins two clear views" (seed: Int, is_
   expect found.views[0] == clear[0] and found.goal() == clear[1]
 }
 
+// How far the head turns between two views.
+fn turn(from: View, to: View) -> Int {
+  (pan, tilt) = (to.pan - from.pan, to.tilt - from.tilt)
+  (pan * pan + tilt * tilt).isqrt()
+}
+
+test "in any hall, a plan is gentle at its ends, and no faster than its zoom allows" (seed: Int) {
+  var rng = random.new(seed)
+  areas = List.filled_by(5, _ => random_area(edit rng))
+  clear = List
+    .filled_by(40, _ => random_view(edit rng))
+    .filter(view => planner.obstacle_at(areas, view, :with_run_up) is none)
+  views = planner.plan(sample_speeds, Pace {}, areas, clear[0], clear[1], each(Arrival.all)).views
+
+  // In 200 ms, a cruise crosses a fifteenth of the picture. Rounding can add two counts.
+  for i in 0..views.size - 10 {
+    width = 2 * sample_model.lens.half_width(min(views[i].zoom, views[i + 10].zoom))
+    is_at_end = i == 0 or i == views.size - 11
+    expect turn(views[i], views[i + 10]) <= width / (if is_at_end { 100 } else { 15 }) + 2
+  }
+}
+
 // The counts between a picture and an area, along whichever of pan and tilt has more.
 fn gap(view: View, area: Area) -> Int {
   (width, height) =

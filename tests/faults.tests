@@ -149,3 +149,48 @@ test "after any damage to the replies, the camera comes to rest and can move aga
   studio.finish()
   expect studio.driver.outcome == :arrived
 }
+
+// Replaces the digits of position replies, and slips in replies that nothing asked for.
+fn falsified(edit rng: random.Rng, received: [u8], chance: F64) -> List<u8> {
+  var bytes =
+    received.map(byte => if byte < 16 and rng.chance(chance) { u8(rng.below(16)) } else { byte })
+  if rng.chance(chance / 50.0) {
+    kinds: [u8; 7] = [0x41, 0x42, 0x50, 0x51, 0x52, 0x61, 0x62]
+    digits = List.filled_by([0, 0, 1, 4, 8][rng.below(5)], _ => u8(rng.below(16)))
+    bytes.extend(concat([[0x90, kinds[rng.below(kinds.size)]], digits, [0xff]]))
+  }
+
+  bytes
+}
+
+test "a camera that lies doesn't crash the driver, whatever the app is doing" (seed: Int) {
+  set_time_limit(120s)
+  var rng = random.new(seed), studio = ready_at(at(-6000, 0, 2000), Setup { seed })
+  studio.driver.set_private_areas([pew])
+  studio.driver.save("font", goal)
+  for _ in 0..12 {
+    match rng.below(4) {
+      0 => studio.driver.stop()
+      1 => studio.driver.calibrate() catch _ {}
+      2 => _ = studio.driver.recall("font") catch _ {}
+      else => _ = studio.driver.move_to(random_view(edit rng)) catch _ {}
+    }
+
+    chance = [0.0, 0.01, 0.2, 1.0][rng.below(4)]
+    for _ in 0..rng.below(6s / tick) {
+      received = falsified(edit rng, studio.camera.advance(tick), chance)
+      if studio.driver.step(studio.camera.now, received) is some(frame) {
+        studio.camera.write(frame.bytes())
+      }
+
+      _ = studio.driver.view(studio.camera.now)
+    }
+  }
+
+  // Once it tells the truth again, it can be stopped and found.
+  studio.run(1s)
+  studio.driver.stop()
+  studio.finish()
+  found = studio.driver.view(studio.camera.now) else panic("no view")
+  expect (found.pan - studio.camera.view().pan).abs() <= 8
+}
