@@ -275,6 +275,11 @@ pub fn Driver.step(edit self, now: Duration, received: [u8]) -> Frame? {
 }
 
 fn Driver.work(edit self, now: Duration) {
+  // A move is only reported as arrived once the place where it came to rest has been checked.
+  claim if old @job is not :idle and @job is :idle and @outcome == :arrived {
+    Follower.has_arrived returned true
+  }
+
   claim if old @job is :idle { @job is :idle }
   claim every unit: Unit {
     if (old self).owes_stop(unit) { @owes_stop(unit) }

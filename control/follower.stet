@@ -34,6 +34,10 @@ const braking_time = 120ms
 // together.
 const nudge_time = 240ms
 
+// A motor that sticks just short of its goal never strays, so a move only gets this much extra
+// time.
+const overtime = 3s
+
 // A part of a plan in which an axis goes just one way, which is 1 or -1. It's never driven the
 // other way, even to correct an error, because that would move the slack to the other side.
 type Stroke {
@@ -91,7 +95,9 @@ pub fn Follower.steer(
   elapsed = now - started_at
 
   target = @plan.view_at(elapsed)
-  if has_strayed(model, target, positions) { return :off_course }
+  if has_strayed(model, target, positions) or elapsed > @plan.duration() + overtime {
+    return :off_course
+  }
 
   for i, axis in Axis.all {
     edit stroke = @strokes[i]

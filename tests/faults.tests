@@ -85,6 +85,20 @@ test "a jammed camera is stopped" {
   expect studio.driver.outcome == :off_course and not studio.camera.is_moving()
 }
 
+test "a camera that jams in its run-up isn't driven forever, and hasn't arrived" {
+  var studio = ready_at(at(0, 0, 0))
+  studio.driver.save("hall", at(0, 0, 0))
+  plan = studio.driver.recall("hall")
+  studio.run(plan.duration() / 2)
+  studio.camera.is_jammed = true
+
+  // The run-up is too small to count as straying.
+  studio.run(plan.duration() / 2 - 100ms)
+  expect studio.driver.status() == :moving
+  studio.run(4s)
+  expect studio.driver.outcome == :off_course and not studio.camera.is_moving()
+}
+
 test "a refusal ends the move" {
   var studio = under_way(0s)
   studio.camera.is_in_standby = true
