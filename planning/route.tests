@@ -58,6 +58,10 @@ test "keeping back an axis never shows an area" {
   expect kept_tilts([900, 900, 900, 900], [below]) == [900, 900, 900, 900]
   expect kept_tilts([880, 900, 900], [below]) == [880, 1000, 900]
   expect kept_tilts([910, 900, 900], [below, above]) == [910, 900, 900]
+
+  // Where the gap is a little wider, the axis steps aside after it, at a new bend.
+  expect kept_tilts([880, 900, 900], [below, Area { ..above, bottom: 1030 }])
+    == [880, 900, 1000, 900]
 }
 
 fn random_view(edit rng: random.Rng) -> View {
