@@ -205,9 +205,13 @@ fn Progress.swing(self, speeds: [Speed], step: Size) -> Int {
 // Slows a step that could carry the axis past the end of its stroke, which it couldn't come back
 // from.
 fn Progress.braked(self, speeds: [Speed], step: Size) -> Size {
+  // Nearly always the end is far off, and that's quick to see.
+  braking_distance = speed_of(speeds, step) * braking_time.micros()
+  if braking_distance + @most_kept_back() <= @left { return step }
+
   is_ending = @time_left <= nudge_time
   room = if is_ending { @left } else { max(@left - @kept_back(speeds), 0) }
-  if speed_of(speeds, step) * braking_time.micros() <= room { return step }
+  if braking_distance <= room { return step }
   (safe, next) = neighbors(speeds, room / braking_time.micros())
   if safe != 0 or not is_ending { return safe }
 
@@ -221,7 +225,11 @@ fn Progress.braked(self, speeds: [Speed], step: Size) -> Size {
 // plan by that much, so it's kept too small to see.
 fn Progress.kept_back(self, speeds: [Speed]) -> Int {
   slowest = speed_of(speeds, neighbors(speeds, 0).1)
-  min(slowest * braking_time.micros(), if @axis == :zoom { zoom_drift } else { least_drift })
+  min(slowest * braking_time.micros(), @most_kept_back())
+}
+
+fn Progress.most_kept_back(self) -> Int {
+  if @axis == :zoom { zoom_drift } else { least_drift }
 }
 
 // An error in zoom moves the edges of the picture too, so it counts against the same leeway.
