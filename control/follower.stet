@@ -222,10 +222,11 @@ fn Progress.braked(self, speeds: [Speed], step: Size) -> Size {
 }
 
 // Braking can use up all of its room, so the last nudge needs some of its own. The axis trails the
-// plan by that much, so it's kept too small to see.
+// plan by that much, so it's kept too small to see. An axis with no slow step already trails by a
+// long nudge, and more would take it off course.
 fn Progress.kept_back(self, speeds: [Speed]) -> Int {
-  slowest = speed_of(speeds, neighbors(speeds, 0).1)
-  min(slowest * braking_time.micros(), @most_kept_back())
+  nudge = speed_of(speeds, neighbors(speeds, 0).1) * braking_time.micros()
+  (4 * @most_kept_back() - nudge).clamp(0, min(nudge, @most_kept_back()))
 }
 
 fn Progress.most_kept_back(self) -> Int {

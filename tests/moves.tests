@@ -155,7 +155,11 @@ test "a request that can't be met changes nothing" {
 }
 
 test "a camera with no slow step isn't held back so far that it's off course" {
-  speeds = Speeds { ..sample_speeds, pan: sample_speeds.pan[1..], zoom: sample_speeds.zoom[2..] }
+  Speeds { pan, tilt, zoom, lag } = sample_speeds
+  speeds = each(
+    Speeds { pan: pan[1..], tilt, zoom: zoom[2..], lag },
+    Speeds { pan: pan[2..], tilt: tilt[2..], zoom: zoom[3..], lag },
+  )
   var studio = Studio {
     driver: Driver.new(sample_model, speeds),
     camera: Camera.new(at(0, 0, 15000), Setup { speeds, seed: each(0..4) }),
