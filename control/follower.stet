@@ -242,7 +242,7 @@ fn has_strayed(model: Model, target: View, positions: Positions) -> Bool {
     (model.lens.half_height(zoom) - model.lens.half_height(target.zoom)).abs(),
   )
   shift = max((positions[0] / fine - target.pan).abs(), (positions[1] / fine - target.tilt).abs())
-  shift + swell > model.lens.leeway(target.zoom)
+  shift + swell > model.leeway(target.zoom)
 }
 
 // Whether the camera came to rest at the goal, and took up the slack on the way if it had to.

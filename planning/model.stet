@@ -2,7 +2,7 @@
 
 import ../line/link { Line }
 import ../line/visca { max_head_step, max_lens_step }
-import ./geometry { Area, Axis, Lens, View, max_zoom }
+import ./geometry { Area, Axis, Lens, View, Zoom, max_zoom }
 
 // These limits leave room to add margins to a picture, within the protocol's range of angles.
 const widest_reach = 16384
@@ -46,6 +46,9 @@ pub fn Model.steps(self, axis: Axis) -> Int {
 }
 
 pub fn Model.can_reach(self, view: View) -> Bool { @travel.has(view.pan, view.tilt) }
+
+// How far the head may stray from a plan before the driver stops it.
+pub fn Model.leeway(self, zoom: Zoom) -> Int { @lens.leeway(zoom) }
 
 // In counts per second. The fastest crosses the protocol's whole range in a second.
 pub type Speed = Int where 0 <= it <= 65535

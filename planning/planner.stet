@@ -62,7 +62,7 @@ pub fn Planner.new(model: Model) -> Planner {
     model,
     routing_lens: padded(
       model.lens,
-      zoom => model.slack + model.lens.leeway(zoom) + model.lens.half_width(zoom) / 25 + 5,
+      zoom => model.slack + model.leeway(zoom) + model.lens.half_width(zoom) / 25 + 5,
     ),
   }
 }
