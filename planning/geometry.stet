@@ -99,15 +99,6 @@ pub proof fn padded_throughout(padded: Curve, bare: Curve, widths: Curve, slack:
   require is_padded(padded, bare, widths, slack)
 
   claim reach_at(padded, zoom) >= reach_at(bare, zoom) + slack + reach_at(widths, zoom) / 10
-
-  if zoom < max_zoom {
-    at = zoom / zoom_spacing
-    part = zoom % zoom_spacing
-    spare = 10 * (padded[at] - bare[at] - slack) - widths[at]
-    next_spare = 10 * (padded[at + 1] - bare[at + 1] - slack) - widths[at + 1]
-    prove spare * (zoom_spacing - part) >= 20 * (zoom_spacing - part)
-    prove next_spare * part >= 20 * part
-  }
 }
 
 // Whether the spot at this pan and tilt is in the picture.

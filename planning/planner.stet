@@ -84,6 +84,7 @@ pub fn Planner.terrain(self, areas: [Area]) -> Terrain {
     result.lens.half_width(zoom) >= @model.lens.half_width(zoom) + berth(@model, zoom)
       and result.lens.half_height(zoom) >= @model.lens.half_height(zoom) + berth(@model, zoom)
   } by {
+    // Both curves are padded by a share of the width, and the lemma carries that between points.
     widths = @model.lens.half_widths
     geometry.padded_throughout(@routing_lens.half_widths, widths, widths, @model.slack, zoom)
     geometry.padded_throughout(
