@@ -11,6 +11,8 @@
 - **What shape is a picture?** We take it to be an upright rectangle in pan and tilt, and pan doesn't
   wrap around. A real picture covers more pan at a steep tilt, so an area there has to be marked
   wider, and one behind the camera has to be marked at both ends of the pan range.
+- **What if there's no room to finish together?** Privacy comes first. If areas leave an axis no room
+  to keep back any motion, the move is still made, and that axis finishes early.
 
 ## Rules that must always hold
 1. No planned view overlaps a private area at its planned zoom.
@@ -19,13 +21,22 @@
 4. A saved view is always approached from the same direction.
 5. A move starts and ends gently, its axes finish together, and it turns more slowly when zoomed in.
 6. Nothing that arrives on the line crashes the driver.
+7. A plan begins where the camera is, and ends at the view that was asked for.
+8. No plan enters an area's margin, which is the slack and about 3% of the picture's width.
+9. Nothing starts a motor unless a move or a calibration is under way.
 
 ## Other rules
 - A goal has to clear each private area by the slack and about 5% of the picture's width.
+- A camera that's already within an area's margin may leave it, as long as it doesn't show that area
+  or enter another's margin. The same goes for one that's outside its travel. It only tries a few
+  short, straight ways out, and if they're blocked there's no route.
 - A route is straight if it can be. Otherwise it goes around, and may zoom in to pass through a gap.
+- An axis that moves at all keeps a little motion for a route's last leg. Beside an area, it may go a
+  little past its goal and come back to do so.
 - A move to a saved view that comes from the right or above goes a little past it, and eases back. A
   view with no room for that, such as one at the left or lower end stop, can't be saved.
 - `move_to` has no such run-up, so its framing can differ from a recall's by the slack.
+- A move that's still under way three seconds after its plan has ended is stopped as off course.
 - A new move is refused until the last one has ended or been stopped, and the camera is at rest.
 - Changing the private areas stops a move or a calibration. Saved views are kept, and are checked
   again when they're recalled.

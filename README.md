@@ -78,30 +78,65 @@ half of the picture's width and height at 17 zooms. `Lens.even` estimates those.
 the lens's figures, so err on the wide side.
 
 ## What's proved
-- At no instant does a plan's view overlap a private area at that view's zoom. Each plan is checked
-  as it's made, and the proof is that this check also covers every instant between its stored views.
-  The plan that's being followed is always one for the areas that are marked now. Reading the
-  picture's size off the `Lens` is only tested.
-- In the command queue, a stop drops the waiting commands. Until the head's and the lens's stops are sent,
-  nothing else goes out but a cancel. A stop goes as soon as the line and a slot are free and the
-  last command is acknowledged.
+The proofs are about calls that return. None says that a move is ever found, or that a camera obeys.
+
+**Privacy.** An area's margin is the slack, and a leeway of about 3% of the picture's width.
+- At no instant does a plan's view overlap a private area at that view's zoom, or come within the
+  margin of an area that it began clear of. Each plan is checked as it's made, and the proof is that
+  this check also covers every instant between its stored views. The plan that's being followed is
+  always one for the areas that are marked now.
+- Each time the driver chooses steps for a move, the picture at the position it predicts is off those
+  areas, wherever the head is within its slack. That the prediction is right is only tested.
+- A move's goal clears every area by the slack and 5% of the picture's width.
+- A calibration only drives the motors from a view at rest, into room that clears the areas marked
+  now by as much. A run is timed to use at most half of that room, at the speed that's expected.
+  That it ends on time, and that the camera is no faster than expected, is only tested.
+- Changing the areas stops any move or calibration.
+
+All of that takes the picture's size from the `Lens`, and reading it off is only tested.
+
+**Where a move goes.** A plan begins at the view that the camera last reported, after it confirmed
+its stop, and ends at the view that was asked for. That report can be two seconds old. A move or a
+`save` that's refused changes nothing.
+
+**Stopping.**
+- `stop()` ends the job, drops the waiting commands, and owes a stop to the head and to the lens. Each
+  stays owed until `step` returns its bytes, and until then `step` returns no other bytes but a cancel.
+- `step` returns the encoding of the one request that the queue chose. The queue chooses a stop as
+  soon as the line and a slot are free and the last command is acknowledged. That a cancel frees a
+  slot, and that a lost stop is sent again, is only tested.
+- While there's no job, `step` returns nothing that could start a motor.
+
+**The line.**
 - A slot gets a command only when the camera's acknowledgment names that slot, and the command is the
   one that was awaiting it. It's reported as completed only by a completion for that slot.
 - The two steps that are chosen for mixing are the nearest on either side of the wanted speed.
 - No bytes can crash the reply decoder. Reading replies, steering and making requests never allocate.
 
 ## What's checked at run time
-- Each plan for a saved view ends by going right and up, by more than the slack. The move is only
-  reported as `arrived` if the driver's tracking says that the motors did so too.
-- A move is stopped if the camera strays from its plan by about 3% of the picture's width.
+- A plan that fails the privacy check is refused, as `too_close`. No test of the real planner has
+  produced one.
+- Each plan for a saved view ends by going right and up, by more than the slack, or it's refused. The
+  move is only reported as `arrived` if the driver's tracking says that the motors did so too.
+  Tracking is partly prediction, so it can miss a jam that lasts all through a small move.
+- A move is stopped if the camera strays from its plan by more than the leeway, or is still under way
+  three seconds after its plan has ended.
 
 ## What's only tested
 Everything else, mostly against the simulator: that routes are found, that the real picture keeps to
-the plan and off private areas, easing, finishing together, prediction, calibration, that `stop()`
-reaches the wire, and recovery from lost or damaged messages.
+the plan and off private areas, easing, slowing with the zoom, prediction, measured speeds, what a
+reply's bytes mean, recovery from lost or damaged messages, and that false replies don't crash the
+rest of the driver.
+
+Finishing together is only tested too. In drawn halls, a plan's axes end within 0.2 s of each other,
+and the sample camera's within 0.5 s. They can end more than a second apart if messages are lost, now
+and then on a slow line or with a long lag, and often on a camera whose slowest steps are too fast
+for a small nudge.
 
 The motors keep running if the line is cut or the program stops calling `step`, and can then show
-anything. Replies carry no numbers, so matching them relies on the time limits in the model's `Line`.
+anything. Lost messages delay a stop: with 5% of them lost, one of 1,500 cramped calibrations showed a
+private area. Replies carry no numbers, so matching them relies on the time limits in the model's
+`Line`.
 
 ## Speed
 A move takes about 105 bytes a second, of the 960 that the line carries. In bench/main.stet, a step
