@@ -73,15 +73,14 @@ pub fn Follower.steer(
   positions: Positions,
   now: Duration,
 ) -> Verdict {
+  proved require model.lens == @plan.lens and model.slack == @plan.slack
+
   claim never allocates
   claim identical(@plan, old @plan)
 
   // Each time that it chooses steps, the real picture is off every area that the move began clear
   // of, as long as the motors are at these positions.
-  claim if result is :drive(_)
-      and now >= old @next_tick
-      and model.lens == @plan.lens
-      and model.slack == @plan.slack {
+  claim if result is :drive(_) and now >= old @next_tick {
     every area in @plan.areas {
       model.lens.is_near(model.slack, @plan.views[0], area) or is_unseen(model, positions, area)
     }

@@ -150,6 +150,14 @@ pub spec fn Lens.nearly_sees(self, slack: Size, view: View, pan: Int, tilt: Int)
 }
 
 pub fn Lens.is_near(self, slack: Size, view: View, area: Area) -> Bool {
+  // The area's nearest spot decides.
+  claim result == @nearly_sees(
+    slack,
+    view,
+    view.pan.clamp(area.left, area.right),
+    view.tilt.clamp(area.bottom, area.top),
+  )
+
   @may_come_near(slack, view, view, area)
 }
 

@@ -121,6 +121,10 @@ pub fn Planner.plan(
   }
 
   claim if succeeds { result.views[0] == start and result.goal() == goal }
+  claim if succeeds {
+    every area in areas { gives_berth(@model, goal, goal, area) }
+  }
+
   claim if succeeds and arrival == :with_run_up {
     ends_rising(result.views, :pan, @model.slack + 1)
       and ends_rising(result.views, :tilt, @model.slack + 1)
@@ -158,6 +162,8 @@ fn Planner.checked(self, areas: [Area], take views: List<View>) -> Plan? {
 // The views at which a move starts, bends and ends.
 fn Planner.route(self, limits: Limits, areas: [Area], start: View, goal: View) -> List<View>
     fails Obstacle {
+  claim if succeeds { result.first() == start and result.last() == goal }
+
   for exit in @exits(limits, areas, start) {
     rest = route.find(@terrain(areas), limits, exit, goal) else continue
     return if exit == start { rest } else { [start] + rest }
@@ -168,6 +174,9 @@ fn Planner.route(self, limits: Limits, areas: [Area], start: View, goal: View) -
 
 // The head needs as much as a run-up, since it doesn't turn at all until the slack is taken up.
 fn Planner.finishing_together(self, areas: [Area], take way: List<View>) -> List<View> {
+  claim result.size >= old way.size
+  claim result.first() == (old way).first() and result.last() == (old way).last()
+
   goal = way[way.size - 1]
   for axis in Axis.all {
     distance = if axis == :zoom { last_leg_zoom } else { @run_up(goal) }
