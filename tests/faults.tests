@@ -60,6 +60,18 @@ test "a camera that can't be heard is stopped all the same" (ticks: Ticks) {
   studio.finish()
 }
 
+test "a camera that can't be heard is stopped even if it's slow to act" {
+  speeds = Speeds { ..sample_speeds, lag: 150ms }
+  var studio = ready_at(at(-9000, 0, 2000), Setup { speeds }, speeds)
+  studio.driver.set_private_areas([pew])
+  studio.driver.move_to(at(-4000, 0, 2000))
+  studio.run(1.5s)
+  studio.camera.reply_loss = 1.0
+  studio.run(10s)
+  expect studio.driver.outcome == :no_answer
+  expect not studio.camera.is_moving() and not studio.has_filmed(pew)
+}
+
 test "a camera whose positions or completions always come too late is reported" {
   setup = each(Setup { reply_delay: 1s }, Setup { lens_hold: 1s })
   var studio = Studio { driver: Driver.new(setup.model), camera: Camera.new(goal, setup) }

@@ -1,7 +1,7 @@
 // A driver that's wired to a simulated camera, with a record of what the camera really saw.
 
 import random
-import ../gentlecam { Area, Axis, Driver, Model, View }
+import ../gentlecam { Area, Axis, Driver, Model, Speeds, View }
 import ../simulator { Camera, Setup, sample_speeds }
 
 pub const tick = 4ms
@@ -31,10 +31,10 @@ fn random_area(edit rng: random.Rng) -> Area {
   Area { left: pan, right: pan + rng.below(2000), bottom: tilt, top: tilt + rng.below(1000) }
 }
 
-// The driver is given the sample speeds, whatever the camera's true ones are.
-pub fn ready_at(start: View, setup: Setup = Setup {}) -> Studio {
+// The driver is given these speeds, whatever the camera's true ones are.
+pub fn ready_at(start: View, setup: Setup = Setup {}, speeds: Speeds = sample_speeds) -> Studio {
   var studio = Studio {
-    driver: Driver.new(setup.model, sample_speeds),
+    driver: Driver.new(setup.model, speeds),
     camera: Camera.new(start, setup),
   }
 
