@@ -2,7 +2,7 @@ import codec
 import random
 import ../gentlecam { Area, Driver, Speed, Speeds }
 import ../simulator { Camera, Setup, sample_speeds }
-import ./studio { Studio, at, random_view, ready_at, tick }
+import ./studio { Studio, at, random_setup, random_view, ready_at, tick }
 
 const pew = Area { left: -500, right: 500, bottom: -2900, top: 500 }
 const goal = at(6000, 0, 6000)
@@ -70,6 +70,40 @@ test "a camera that can't be heard is stopped even if it's slow to act" {
   studio.run(10s)
   expect studio.driver.outcome == :no_answer
   expect not studio.camera.is_moving() and not studio.has_filmed(pew)
+}
+
+type ReplyFault = lost | late | damaged
+
+test "any camera that hears a stop obeys it, whatever becomes of its replies" (seed: Int) {
+  fault = each(ReplyFault.all)
+  var rng = random.new(seed)
+  setup = random_setup(edit rng)
+  var studio = ready_at(random_view(edit rng), setup, setup.speeds)
+  if rng.chance(0.2) { studio.driver.calibrate() } else { studio.driver.move_to(goal) }
+  studio.run(1ms * rng.below(4000))
+
+  // The stop may have to wait for a slot, be wiped out once by a clear, and then wait to be obeyed.
+  stop_at = studio.camera.now + tick * rng.below(100)
+  rest_by = stop_at + setup.model.line.reply_limit * 2 + 1s
+  delay = if fault == :late { rng.below(1s / tick) } else { 0 }
+  var in_transit = Deque<List<u8>>()
+  while studio.camera.now < rest_by + 2s {
+    if studio.camera.now == stop_at { studio.driver.stop() }
+    in_transit.push_back(studio.camera.advance(tick))
+    arrived = if in_transit.size > delay { in_transit.pop_front() else [] } else { [] }
+    received: List<u8> = match fault {
+      :lost => []
+      :late => arrived
+      :damaged =>
+        arrived.map(byte => if rng.chance(0.3) { byte ^ u8(1 << rng.below(8)) } else { byte })
+    }
+
+    if studio.driver.step(studio.camera.now, received) is some(frame) {
+      studio.camera.write(frame.bytes())
+    }
+
+    expect studio.camera.now < rest_by or not studio.camera.is_moving()
+  }
 }
 
 test "a camera whose positions or completions always come too late is reported" {

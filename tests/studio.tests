@@ -1,8 +1,8 @@
 // A driver that's wired to a simulated camera, with a record of what the camera really saw.
 
 import random
-import ../gentlecam { Area, Axis, Driver, Model, Speeds, View }
-import ../simulator { Camera, Setup, sample_speeds }
+import ../gentlecam { Area, Axis, Driver, Line, Model, Speeds, View }
+import ../simulator { Camera, Setup, sample_model, sample_speeds }
 
 pub const tick = 4ms
 
@@ -29,6 +29,24 @@ pub fn random_hall(edit rng: random.Rng, model: Model, start: View, goal: View) 
 fn random_area(edit rng: random.Rng) -> Area {
   View { pan, tilt, .. } = random_view(edit rng)
   Area { left: pan, right: pan + rng.below(2000), bottom: tilt, top: tilt + rng.below(1000) }
+}
+
+// A camera with any lag that the driver allows, and a `Line` that leaves it time to answer.
+pub fn random_setup(edit rng: random.Rng) -> Setup {
+  lag = 1ms * rng.between(0, 500)
+  (head_hold, lens_hold) = (1ms * rng.below(200), 1ms * rng.below(200))
+  line = Line {
+    baud: [2400, 9600, 38400][rng.below(3)],
+    reply_limit: max(lag + max(head_hold, lens_hold) + 50ms, 400ms),
+  }
+
+  Setup {
+    model: Model { ..sample_model, line },
+    speeds: Speeds { ..sample_speeds, lag },
+    head_hold,
+    lens_hold,
+    seed: rng.below(1000),
+  }
 }
 
 // The driver is given these speeds, whatever the camera's true ones are.
@@ -81,5 +99,5 @@ pub fn Studio.finishing_gap(self) -> Duration {
 }
 
 pub fn Studio.has_filmed(self, area: Area) -> Bool {
-  @footage.any(view => simulator.sample_model.lens.shows(view, area))
+  @footage.any(view => sample_model.lens.shows(view, area))
 }
