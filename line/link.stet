@@ -2,7 +2,8 @@
 //
 // A reply doesn't say which request it answers, so only one command is ever unacknowledged, and
 // only one inquiry unanswered. If a reply is overdue or doesn't fit, the link doesn't guess. It
-// forgets the slots, has the camera clear them, and sends the latest commands again.
+// forgets the slots, has the camera clear them, and sends the latest commands again. But a clear
+// also wipes out a stop that the camera has yet to act on, so a halt is given its time first.
 
 import ./visca { Command, Position, Reply, Request, Slot, Unit }
 
@@ -28,13 +29,21 @@ pub data Line {
 pub data Reading { position: Position, asked_at: Duration }
 pub type Event = completed(Command) | reading(Reading) | refused
 
-// When the link is lost, it holds the time to send a clear, and then that clear's deadline.
+// When the link is lost, it holds the time to send a clear or to repeat a stop, and then the
+// clear's deadline.
 type Sync = in_step | lost(Duration) | clearing(Duration)
 type Pending { command: Command, deadline: Duration }
 type Inquiry { unit: Unit, asked_at: Duration, deadline: Duration }
 
 // A newer speed makes an older one pointless, so at most one command waits for each unit.
-type Queue { latest: Command, is_waiting: Bool = false, owes_stop: Bool = false }
+type Queue {
+  latest: Command,
+  is_waiting: Bool = false,
+  owes_stop: Bool = false,
+
+  // If a halt's stop has been sent and not confirmed, the camera may need until then to act on it.
+  stops_by: Duration? = none,
+}
 
 pub type Link {
   line: Line,
@@ -44,6 +53,9 @@ pub type Link {
   unacknowledged: Pending? = none,
   slots: [Pending?; 2] = [none, none],
   is_canceling: Bool = false,
+
+  // Whether no new command has been submitted since `stop`.
+  is_halted: Bool = false,
   unanswered_clears: Size = 0,
   inquiry: Inquiry? = none,
 
@@ -113,6 +125,7 @@ pub fn Link.submit(edit self, command: Command) {
   if queue.latest == command { return }
   queue.latest = command
   queue.is_waiting = true
+  @is_halted = false
 }
 
 // Stops both units. The waiting commands are dropped, since they'd start the motors again.
@@ -121,6 +134,7 @@ pub fn Link.stop(edit self) {
     @owes_stop(unit) and not @is_waiting(unit) and @latest(unit) == unit.stop()
   }
 
+  @is_halted = true
   @queues = [
     Queue { latest: :turn(0, 0), owes_stop: true },
     Queue { latest: :zoom(0), owes_stop: true },
@@ -184,7 +198,7 @@ fn Link.choose(self, now: Duration, ask: Unit?) -> Request? {
   if @owes_stop(:head) { return @way_to_stop(:head) }
   if @owes_stop(:lens) { return @way_to_stop(:lens) }
   match @sync {
-    :lost(clear_at) => return if now >= clear_at { :clear } else { none }
+    :lost(clear_at) => return if now < clear_at or @is_stopping(now) { none } else { :clear }
     :clearing(_) => return none
     :in_step => {}
   }
@@ -195,6 +209,14 @@ fn Link.choose(self, now: Duration, ask: Unit?) -> Request? {
 
   if @inquiry is none { :ask(try ask) } else { none }
 }
+
+// Whether the camera may still be about to act on a halt. A move has no time to wait for its own
+// stops, which are sent again after a clear like its other commands.
+fn Link.is_stopping(self, now: Duration) -> Bool {
+  @is_halted and @queues.any(queue => queue.is_stopping(now))
+}
+
+fn Queue.is_stopping(self, now: Duration) -> Bool { @stops_by is some(time) and now < time }
 
 fn Link.way_to_stop(self, unit: Unit) -> Request? {
   // A camera that we can't hear may still hear us, so a stop doesn't wait for the link to recover.
@@ -227,13 +249,14 @@ fn Link.may_serve(self, unit: Unit) -> Bool {
 
 fn Link.note_sent(edit self, command: Command) {
   @last_sent = command
+  stops_by = @deadline(@line.reply_limit)
   edit queue = @queues[Int(command.unit())]
   if queue.owes_stop { queue.owes_stop = false } else { queue.is_waiting = false }
+  if @is_halted { queue.stops_by = queue.stops_by else stops_by }
   deadline = @deadline(@line.acknowledgment_limit)
   if @is_in_step() {
     @unacknowledged = Pending { command, deadline }
   } else {
-    // An immediate clear could wipe out this stop before the camera acts on it.
     @sync = :lost(deadline)
   }
 }
@@ -292,6 +315,7 @@ pub fn Link.receive(edit self, reply: Reply, now: Duration) -> Event? {
     }
     :completed(slot) if @occupant(slot) is some(command) => {
       @vacate(slot)
+      if command.is_stop() { @queues[Int(command.unit())].stops_by = none }
       if @unacknowledged is none { return :completed(command) }
       @held = command
     }
@@ -315,7 +339,9 @@ pub fn Link.receive(edit self, reply: Reply, now: Duration) -> Event? {
 
 // Gives up on overdue replies. Returns true if the camera has stopped answering even its clears.
 pub fn Link.expire(edit self, now: Duration) -> Bool {
-  claim every unit: Unit { @owes_stop(unit) == (old self).owes_stop(unit) }
+  claim every unit: Unit {
+    if (old self).owes_stop(unit) { @owes_stop(unit) }
+  }
 
   if @sync is :clearing(deadline) and now > deadline {
     @lose_track(now)
@@ -327,6 +353,13 @@ pub fn Link.expire(edit self, now: Duration) -> Bool {
       or @slots.any(slot => is_overdue(slot, now))
       or (@inquiry is some(inquiry) and now > inquiry.deadline) {
     @lose_track(now)
+  }
+
+  // The clear has to wait, but the stop may have been lost, so it's repeated in the meantime.
+  if @sync is :lost(clear_at) and now >= clear_at and @is_stopping(now) {
+    for edit queue in @queues {
+      if queue.is_stopping(now) { queue.owes_stop = true }
+    }
   }
 
   false
@@ -356,5 +389,6 @@ fn Link.recover(edit self) {
   for edit queue in @queues {
     if queue.latest.is_stop() { queue.owes_stop = true }
     queue.is_waiting = not queue.latest.is_stop()
+    queue.stops_by = none
   }
 }

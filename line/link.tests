@@ -144,6 +144,21 @@ test "a stop goes out even when the camera can't be heard" {
   expect bench.next() is none
 }
 
+test "a stop that isn't confirmed is repeated, and has its time to act before a clear" {
+  var bench = connected(), sent = List<(Duration, Request)>()
+  bench.link.stop()
+  for i in 0..70 {
+    _ = bench.link.expire(bench.now + 10ms)
+    if bench.next() is some(request) { sent.push((10ms * i, request)) }
+  }
+
+  (cleared_at, _) = sent.first_where(entry => entry.1 == :clear) else panic("no clear")
+  for unit in Unit.all {
+    stops = sent.filter(entry => entry.1 == :run(unit.stop()))
+    expect stops.size >= 4 and cleared_at - stops[0].0 > 400ms
+  }
+}
+
 test "asking for a stop again doesn't hold up the lens's" {
   var bench = Bench { link: Link.new(Line {}) }
   bench.link.stop()

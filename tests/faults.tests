@@ -54,8 +54,13 @@ test "a camera that can't be heard is stopped all the same" (ticks: Ticks) {
   var studio = under_way(tick * ticks)
   studio.camera.reply_loss = 1.0
   studio.run(1.2s)
-  expect studio.driver.outcome == :no_answer and studio.driver.status() == :settling
+  expect studio.driver.status() == :settling
   expect not studio.camera.is_moving() and not studio.has_filmed(pew)
+
+  // If the move was stopped as off course first, the clears that find the silence wait for that
+  // stop.
+  if studio.driver.outcome == :off_course { studio.run(500ms) }
+  expect studio.driver.outcome == :no_answer and studio.driver.status() == :settling
   studio.camera.reply_loss = 0.0
   studio.finish()
 }

@@ -51,10 +51,7 @@ pub fn random_setup(edit rng: random.Rng) -> Setup {
 
 // The driver is given these speeds, whatever the camera's true ones are.
 pub fn ready_at(start: View, setup: Setup = Setup {}, speeds: Speeds = sample_speeds) -> Studio {
-  var studio = Studio {
-    driver: Driver.new(setup.model, speeds),
-    camera: Camera.new(start, setup),
-  }
+  var studio = Studio { driver: Driver.new(setup.model, speeds), camera: Camera.new(start, setup) }
 
   studio.finish()
   studio.footage.clear()
