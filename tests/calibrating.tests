@@ -40,15 +40,15 @@ test "a run in which a message was lost is done again" {
   measure(edit studio, sample_speeds)
 }
 
-test "between two private areas, it measures the steps that fit" {
-  areas = [
-    Area { left: -9000, right: -2500, bottom: -4000, top: 10000 },
-    Area { left: 2500, right: 9000, bottom: -4000, top: 10000 },
-  ]
+const side_walls = [
+  Area { left: -9000, right: -2500, bottom: -4000, top: 10000 },
+  Area { left: 2500, right: 9000, bottom: -4000, top: 10000 },
+]
 
-  var studio = calibrating(at(0, 0, 9000), areas: areas)
+test "between two private areas, it measures the steps that fit" {
+  var studio = calibrating(at(0, 0, 9000), areas: side_walls)
   expect 10 < measure(edit studio, sample_speeds).pan.size < 24
-  expect not areas.any(area => studio.has_filmed(area))
+  expect not side_walls.any(area => studio.has_filmed(area))
 }
 
 // Walls on all four sides of a view, each from just outside the margin to a long way off.
@@ -156,4 +156,30 @@ test "measuring again can find more steps, and keeps the old ones if it's stoppe
 
   studio.driver.calibrate()
   expect measure(edit studio, sample_speeds).zoom.size == 8
+}
+
+fn jam(edit studio: Studio, time: Duration) {
+  studio.camera.is_jammed = true
+  studio.run(time)
+  studio.camera.is_jammed = false
+}
+
+// Runs until the driver next sends this step for the pan.
+fn await_pan_step(edit studio: Studio, step: u8) {
+  while not studio.step().starts_with([0x81, 0x01, 0x06, 0x01, step]) {}
+}
+
+test "a jam during a probe doesn't send the next run into a private area" {
+  var studio = calibrating(at(0, 0, 9000), areas: side_walls)
+  await_pan_step(edit studio, 14)
+  jam(edit studio, 200ms)
+  studio.finish()
+  expect not side_walls.any(area => studio.has_filmed(area))
+}
+
+test "a jam during a run isn't taken for the step's speed" {
+  var studio = calibrating(at(0, 0, 0))
+  for _ in 0..2 { await_pan_step(edit studio, 20) }
+  jam(edit studio, 1.4s)
+  measure(edit studio, sample_speeds)
 }
