@@ -126,6 +126,13 @@ fn Calibration.start_run(edit self, edit rig: Rig, planner: Planner, areas: [Are
     2 * (old self).expected_speed(planner.model) * run.length.micros() <= run.room() * 1_000_000
   }
 
+  // Nor would it at the speed of any earlier step, whatever a probe has said since.
+  claim if result and @run is some(run) {
+    every speed in @speeds[Int(order[@axes_done])] {
+      2 * speed * run.length.micros() <= run.room() * 1_000_000
+    }
+  }
+
   rest = rig.resting_view() else return false
   axis = order[@axes_done]
   step = @speeds[Int(axis)].size + 1

@@ -183,3 +183,25 @@ test "a jam during a run isn't taken for the step's speed" {
   jam(edit studio, 1.4s)
   measure(edit studio, sample_speeds)
 }
+
+test "no jam takes a calibration into a private area, or gives it a wrong speed" (seed: Int) {
+  set_time_limit(120s)
+  var rng = random.new(seed)
+  start = random_view(edit rng)
+  areas = walls_around(edit rng, start)
+  var studio = calibrating(start, Setup { seed }, areas)
+  studio.run(1ms * rng.below(120_000))
+  jam(edit studio, 1ms * rng.below(250 << rng.below(8)))
+  studio.finish()
+  expect not areas.any(area => studio.has_filmed(area))
+
+  found = studio.driver.speeds else return
+  for axis in Axis.all {
+    for i, speed in found.along(axis) {
+      truth = sample_speeds.along(axis)[i]
+
+      // Some cameras don't move at their first step, so a jam can pass for that.
+      expect (speed - truth).abs() <= 20 + truth / 8 or (i == 0 and speed <= 12)
+    }
+  }
+}
