@@ -42,6 +42,8 @@
   again when they're recalled.
 - Calibration keeps off private areas, and leaves out the fast steps that there's no room to try. It
   leaves the camera wherever it ends. If it's stopped or fails, the earlier speeds stay.
+- Calibration tries a step until three trials in a row agree within about a tenth. It ends as off
+  course after twelve trials of one step, or if any step but an axis's first doesn't move at all.
 - A step is taken to be equally fast in both directions and at every zoom. So a camera's digital zoom,
   and any setting that slows it by its zoom, have to be off.
 - After a lost message, the driver clears the camera's slots and sends its latest commands again. It

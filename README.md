@@ -58,7 +58,7 @@ demo/main.stet films a short service, and draws the path from the lectern to the
 |-|-|
 | `Driver.new(model, speeds)` | Starts by stopping the camera and asking where it is. The speeds are optional. |
 | `step(now, received)` | Runs the driver, and returns any bytes to write. |
-| `calibrate()` | Measures each step's speed and the camera's lag, in about three minutes. |
+| `calibrate()` | Measures each step's speed and the camera's lag, in three or four minutes. |
 | `speeds` | What was measured. Pass it to `new` next time. |
 | `set_private_areas(areas)` | Replaces the areas to keep out of the picture. |
 | `save(name, view)`, `forget(name)` | Keep the saved views, in memory. |

@@ -1,8 +1,11 @@
 // Measures the speed of every step, and the camera's lag.
 //
 // A speed comes from two readings at rest and the time between two commands, so late replies can't
-// spoil it. Each step gets a brief probe first, which shows how long it can safely run. A run goes
-// whichever way has more room, and uses half of that at most.
+// spoil it. Each step gets two brief probes first, which show how long it can safely run. A run
+// goes whichever way has more room, and uses half of that at most.
+//
+// A speed only counts once three trials in a row agree on it. One jam could slow two of them alike,
+// but to reach a third it has to stop the middle one altogether.
 
 import ../line/visca { Unit }
 import ../planning/geometry { Area, Axis, View }
@@ -14,12 +17,20 @@ import ./rig { Rig, Steps }
 const probe_time = 100ms
 const shortest_run = 250ms
 const longest_run = 1.5s
+const probes = 2
+const agreeing_trials = 3
+
+// This leaves room to start again after a jam or a false reading, twice over.
+const most_trials = 12
+
+// In counts per second, this is what one count of rounding does to a probe.
+const probe_error = 1s / probe_time
 
 // The zoom goes first. It ends up near its middle, which leaves the head more room than a wide
 // view.
 const order = [Axis.zoom, :pan, :tilt]
 
-// Until it's probed, we suppose that an axis's first step takes this many seconds from end to end.
+// Until an axis has moved, we suppose that its step takes this many seconds from end to end.
 const slowest_crossing = 50
 
 pub type Finding = pending | measured(Speeds) | no_room | implausible
@@ -44,8 +55,8 @@ pub type Calibration {
   speeds: [List<Speed>; 3] = [[], [], []],
   lags: List<Duration> = [],
 
-  // The rough speed of the step that's being measured, once it has been probed.
-  probed: Speed? = none,
+  // What each probe and run has said so far of the step that's being measured.
+  trials: List<Speed> = [],
   run: Run? = none,
 }
 
@@ -68,6 +79,10 @@ spec fn Run.room(self) -> Int {
   (@limit.pan - @from.pan).abs()
     + (@limit.tilt - @from.tilt).abs()
     + (@limit.zoom - @from.zoom).abs()
+}
+
+spec fn Run.has_room_for(self, speed: Int) -> Bool {
+  2 * speed * @length.micros() <= @room() * 1_000_000
 }
 
 // Call this at every step of the driver, for as long as it returns `pending`.
@@ -101,7 +116,7 @@ pub fn Calibration.advance(
   if @speeds[Int(axis)].is_empty() { return :no_room }
   if @speeds[Int(axis)].all(speed => speed == 0) { return :implausible }
   @axes_done += 1
-  @probed = none
+  @trials.clear()
   if @axes_done < order.size { return :pending }
   if @lags.is_empty() { return :no_room }
 
@@ -121,16 +136,14 @@ fn Calibration.start_run(edit self, edit rig: Rig, planner: Planner, areas: [Are
     identical(self, old self) and identical(rig, old rig)
   }
 
-  // At the speed that's expected, a run would use no more than half of its room.
+  // A run would use no more than half of its room, at any speed that its axis has shown.
   claim if result and @run is some(run) {
-    2 * (old self).expected_speed(planner.model) * run.length.micros() <= run.room() * 1_000_000
+    (every speed in @speeds[Int(order[@axes_done])] { run.has_room_for(speed) })
+      and every speed in @trials { run.has_room_for(speed) }
   }
 
-  // Nor would it at the speed of any earlier step, whatever a probe has said since.
   claim if result and @run is some(run) {
-    every speed in @speeds[Int(order[@axes_done])] {
-      2 * speed * run.length.micros() <= run.room() * 1_000_000
-    }
+    run.has_room_for((old self).expected_speed(planner.model))
   }
 
   rest = rig.resting_view() else return false
@@ -155,15 +168,16 @@ fn Calibration.start_run(edit self, edit rig: Rig, planner: Planner, areas: [Are
   var steps = [0; 3]
   steps[Int(axis)] = step * room.sign()
   rig.drive(steps)
-  @run = Run { from: rest, limit, length: if @probed is none { probe_time } else { length } }
+  @run = Run { from: rest, limit, length: if @trials.size < probes { probe_time } else { length } }
   true
 }
 
-// Before its probe, a step is taken to be like the fastest so far.
+// A step is taken to be at least as fast as any before it, since a jam can slow a probe.
 fn Calibration.expected_speed(self, model: Model) -> Size {
   axis = order[@axes_done]
   (low, high) = model.ends(axis)
-  @probed else @speeds[Int(axis)].max() else ((high - low) / slowest_crossing)
+  fastest = max(@speeds[Int(axis)].max() else 0, @trials.max() else 0)
+  if fastest > 0 { fastest } else { (high - low) / slowest_crossing }
 }
 
 // How far an axis can go toward this end without coming near a private area.
@@ -203,18 +217,19 @@ fn Run.watch(edit self, edit rig: Rig, axis: Axis, now: Duration) {
   }
 }
 
-// Returns false if the readings give a speed that no camera has.
+// Returns false if the readings give a speed that no camera has, show a lasting jam or never agree.
 fn Calibration.record(edit self, run: Run, axis: Axis, to: Int, stopped_at: Duration) -> Bool {
   started_at = run.started_at else panic("a run that wasn't spoiled has started")
   time = stopped_at - started_at
   from = run.from.along(axis)
   distance = (to - from).abs()
   speed = Speed.of((1s * distance + time / 2) / time) else return false
-  if @probed.take() is none {
-    @probed = speed
-    return true
-  }
+  @trials.push(speed)
+  if not agree(@trials) { return @trials.size < most_trials }
 
+  // A camera may not move at its first step, but if it doesn't at a later one, it has jammed.
+  if speed == 0 and not @speeds[Int(axis)].is_empty() { return false }
+  @trials.clear()
   @speeds[Int(axis)].push(speed)
 
   // The lag is the part of the time before a sighting that the distance doesn't account for.
@@ -223,4 +238,12 @@ fn Calibration.record(edit self, run: Run, axis: Axis, to: Int, stopped_at: Dura
   }
 
   true
+}
+
+// Whether the last few trials are within a tenth of each other, apart from rounding. One that
+// didn't move only agrees with another that didn't.
+fn agree(trials: [Speed]) -> Bool {
+  latest = trials.last_items(agreeing_trials)
+  latest.size == agreeing_trials
+    and latest.all(a => latest.all(b => a - b <= a / 10 + probe_error and (a == 0) == (b == 0)))
 }

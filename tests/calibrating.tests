@@ -1,7 +1,7 @@
 import random
 import ../gentlecam { Area, Axis, Driver, Lens, Line, Model, Problem, Speeds, View }
 import ../simulator { Camera, Setup, sample_model, sample_speeds }
-import ./studio { Studio, at, random_view }
+import ./studio { Studio, at, random_view, ready_at }
 
 fn calibrating(start: View, setup: Setup = Setup {}, areas: [Area] = []) -> Studio {
   var studio = Studio { driver: Driver.new(setup.model), camera: Camera.new(start, setup) }
@@ -172,14 +172,14 @@ fn await_pan_step(edit studio: Studio, step: u8) {
 test "a jam during a probe doesn't send the next run into a private area" {
   var studio = calibrating(at(0, 0, 9000), areas: side_walls)
   await_pan_step(edit studio, 14)
-  jam(edit studio, 200ms)
+  jam(edit studio, each(200ms, 1.2s))
   studio.finish()
   expect not side_walls.any(area => studio.has_filmed(area))
 }
 
 test "a jam during a run isn't taken for the step's speed" {
   var studio = calibrating(at(0, 0, 0))
-  for _ in 0..2 { await_pan_step(edit studio, 20) }
+  for _ in 0..each(2, 3) { await_pan_step(edit studio, 20) }
   jam(edit studio, 1.4s)
   measure(edit studio, sample_speeds)
 }
@@ -201,7 +201,26 @@ test "no jam takes a calibration into a private area, or gives it a wrong speed"
       truth = sample_speeds.along(axis)[i]
 
       // Some cameras don't move at their first step, so a jam can pass for that.
-      expect (speed - truth).abs() <= 20 + truth / 8 or (i == 0 and speed <= 12)
+      expect (speed - truth).abs() <= 20 + truth / 8 or (i == 0 and speed == 0)
     }
   }
+}
+
+test "a jam that lasts is reported, and the earlier speeds stay" {
+  var studio = ready_at(at(0, 0, 0))
+  studio.driver.calibrate()
+  await_pan_step(edit studio, 10)
+  jam(edit studio, 20s)
+  studio.finish()
+  expect studio.driver.outcome == :off_course and studio.driver.speeds == sample_speeds
+}
+
+test "a camera whose speed never repeats isn't measured forever" {
+  var studio = calibrating(at(0, 0, 0)), rng = random.new(1)
+  for _ in 0..2m / 100ms {
+    studio.camera.is_jammed = rng.chance(0.5)
+    studio.run(100ms)
+  }
+
+  expect studio.driver.outcome == :off_course
 }
