@@ -1,6 +1,6 @@
 import codec
 import random
-import ../gentlecam { Area, Driver, Speed, Speeds }
+import ../gentlecam { Area, Driver, Pace, Speed, Speeds }
 import ../simulator { Camera, Setup, sample_speeds }
 import ./studio { Studio, at, random_setup, random_view, ready_at, tick }
 
@@ -116,6 +116,14 @@ test "a camera whose positions or completions always come too late is reported" 
   var studio = Studio { driver: Driver.new(setup.model), camera: Camera.new(goal, setup) }
   studio.run(5s)
   expect studio.driver.outcome == :no_answer
+}
+
+test "a camera that creeps by stopping and starting isn't taken for a silent one" {
+  speeds = Speeds { ..sample_speeds, lag: 300ms }
+  var studio = ready_at(at(0, 0, 16384), Setup { speeds }, speeds)
+  studio.driver.move_to(at(3000, 1000, 16384), Pace { crossing_time: 20s })
+  studio.finish()
+  expect studio.driver.outcome == :arrived
 }
 
 test "a stop that's lost is sent again" {
