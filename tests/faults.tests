@@ -126,6 +126,22 @@ test "a camera that creeps by stopping and starting isn't taken for a silent one
   expect studio.driver.outcome == :arrived
 }
 
+test "no camera that answers in time is reported as silent, at any pace" (seed: Int) {
+  var rng = random.new(seed)
+  setup = random_setup(edit rng)
+  var studio = ready_at(random_view(edit rng), setup, setup.speeds)
+  expect studio.driver.outcome is none
+
+  pace = Pace { crossing_time: 1s * rng.between(1, 60), zoom_time: 1s * rng.between(1, 60) }
+  studio.driver.move_to(random_view(edit rng), pace)
+  studio.run(1ms * rng.below(60_000))
+  expect studio.driver.outcome is none | some(:arrived | :off_course)
+
+  studio.driver.stop()
+  studio.finish()
+  expect studio.driver.outcome == :stopped
+}
+
 test "a stop that's lost is sent again" {
   var studio = under_way(2s)
   studio.camera.request_loss = 1.0
