@@ -47,6 +47,7 @@
 - A step is taken to be equally fast in both directions and at every zoom. So a camera's digital zoom,
   and any setting that slows it by its zoom, have to be off.
 - After a lost message, the driver clears the camera's slots and sends its latest commands again. It
-  stops the move after a refusal, three unanswered clears in a row, or seven fruitless inquiries.
+  stops the move after a refusal, three unanswered clears in a row, or seven clears that lead to no
+  position or no confirmed stop.
 - A stop is sent even if the camera can't be heard, and is repeated until it's confirmed. A clear
   could wipe it out, so the next one waits for the `Line`'s `reply_limit`.

@@ -12,8 +12,8 @@ import ./tracker { Tracker, fine }
 const resting_interval = 2s
 
 // A camera may answer its clears, and yet never report a position or confirm a stop in time. The
-// rig gives up after this many inquiries that got it nowhere.
-const max_fruitless_inquiries = 6
+// rig gives up after this many clears that got it nowhere.
+const max_fruitless_clears = 6
 
 table moving_interval(unit: Unit) -> Duration {
   :head => 300ms
@@ -33,7 +33,7 @@ pub type Rig {
   decoder: Decoder = Decoder.new(),
   trackers: [Tracker; 3] = [Tracker.new(); 3],
   readings: [Reading?; 2] = [none, none],
-  fruitless_inquiries: Size = 0,
+  fruitless_clears: Size = 0,
   pub readonly wanted: Steps = [0; 3],
 
   // When the camera confirmed that all its motors had stopped.
@@ -111,7 +111,7 @@ pub fn Rig.drive(edit self, steps: Steps) {
 pub fn Rig.stop(edit self) {
   @wanted = [0; 3]
   @still_since = none
-  @fruitless_inquiries = 0
+  @fruitless_clears = 0
   @link.stop()
 }
 
@@ -127,25 +127,23 @@ pub fn Rig.listen(edit self, received: [u8], now: Duration) -> Fault? {
   for byte in received {
     reply = @decoder.push(byte) else continue
     match @link.receive(reply, now) {
-      some(:completed(_)) => if @still_since is none and @wanted == [0; 3] and @link.is_idle() {
-        @still_since = now
-      }
       some(:reading(reading)) => @note_reading(reading)
-      some(:refused) => fault = :refused
-      none => {}
+      some(:refused) => {
+        fault = :refused
+        @fruitless_clears = 0
+      }
+      some(:completed(_)) | none => {}
     }
+
+    if @still_since is none and @wanted == [0; 3] and @link.is_idle() { @still_since = now }
   }
 
-  if @link.expire(now) or @fruitless_inquiries > max_fruitless_inquiries {
-    :no_answer
-  } else {
-    fault
-  }
+  if @link.expire(now) or @fruitless_clears > max_fruitless_clears { :no_answer } else { fault }
 }
 
 fn Rig.note_reading(edit self, reading: Reading) {
   is_stopping = @wanted == [0; 3] and @still_since is none
-  if not is_stopping { @fruitless_inquiries = 0 }
+  if not is_stopping { @fruitless_clears = 0 }
   @readings[Int(reading.position.unit())] = reading
   match reading.position {
     :head(pan, tilt) => {
@@ -183,11 +181,11 @@ pub fn Rig.speak(edit self, now: Duration) -> Frame? {
     }
     :run(:zoom(step)) => @note_step(:zoom, step)
     :ask(_) => {
-      @fruitless_inquiries += 1
       moment = @link.free_at - (@speeds?.lag else 0s)
       for edit tracker in @trackers { tracker.await_reading(moment) }
     }
-    :cancel(_) | :clear => {}
+    :clear => @fruitless_clears += 1
+    :cancel(_) => {}
   }
 
   visca.encode(request)
