@@ -1,6 +1,6 @@
 import codec
 import random
-import ../gentlecam { Area, Driver, Pace, Speed, Speeds }
+import ../gentlecam { Area, Driver, Pace, Speed, Speeds, View }
 import ../simulator { Camera, Setup, sample_speeds }
 import ./studio { Studio, at, random_setup, random_view, ready_at, tick }
 
@@ -172,6 +172,21 @@ test "a camera that jams in its run-up isn't driven forever, and hasn't arrived"
   expect studio.driver.status() == :moving
   studio.run(4s)
   expect studio.driver.outcome == :off_course and not studio.camera.is_moving()
+}
+
+// As if its remote control had taken the camera there, and the driver hadn't asked since.
+fn move_by_remote(edit studio: Studio, view: View) {
+  now = studio.camera.now
+  studio.camera = Camera.new(view)
+  _ = studio.camera.advance(now)
+}
+
+test "a move back to where the camera was hasn't arrived if the camera has left" {
+  var studio = ready_at(at(0, 0, 0))
+  move_by_remote(edit studio, at(4000, 0, 0))
+  studio.driver.move_to(at(0, 0, 0))
+  studio.finish()
+  expect studio.driver.outcome == :off_course
 }
 
 test "a refusal ends the move" {
