@@ -1,7 +1,7 @@
 import codec
 import random
-import ../gentlecam { Area, Driver, Pace, Speed, Speeds, View }
-import ../simulator { Camera, Setup, sample_speeds }
+import ../gentlecam { Area, Axis, Driver, Pace, Speed, Speeds, View }
+import ../simulator { Camera, Setup, sample_model, sample_speeds }
 import ./studio { Studio, at, random_setup, random_view, ready_at, tick }
 
 const pew = Area { left: -500, right: 500, bottom: -2900, top: 500 }
@@ -187,6 +187,37 @@ test "a move back to where the camera was hasn't arrived if the camera has left"
   studio.driver.move_to(at(0, 0, 0))
   studio.finish()
   expect studio.driver.outcome == :off_course
+}
+
+// Most axes are within a count of this view's, and the others are anywhere.
+fn view_about(edit rng: random.Rng, view: View) -> View {
+  far = random_view(edit rng)
+  positions = Axis.all.map(axis => if rng.chance(0.2) {
+    far.along(axis)
+  } else {
+    view.along(axis) + rng.below(2)
+  })
+
+  at(positions[0], positions[1], min(positions[2], 16384))
+}
+
+test "a move has only arrived if the camera is really there" (seed: Int, is_recall: Bool) {
+  var rng = random.new(seed)
+  start = random_view(edit rng)
+  var studio = ready_at(start)
+  studio.run(1ms * rng.below(3000))
+  move_by_remote(edit studio, view_about(edit rng, start))
+  wanted = view_about(edit rng, start)
+  studio.driver.save("next", wanted)
+  if is_recall { studio.driver.recall("next") } else { studio.driver.move_to(wanted) }
+  studio.finish()
+  if studio.driver.outcome != :arrived { return }
+
+  // The picture's edges are within the slack, and a few percent of its width.
+  (seen, lens) = (studio.camera.view(), sample_model.lens)
+  error = max((seen.pan - wanted.pan).abs(), (seen.tilt - wanted.tilt).abs())
+    + (lens.half_width(seen.zoom) - lens.half_width(wanted.zoom)).abs()
+  expect error <= sample_model.slack + lens.half_width(wanted.zoom) / 15
 }
 
 test "a refusal ends the move" {
