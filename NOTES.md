@@ -37,6 +37,8 @@
   view with no room for that, such as one at the left or lower end stop, can't be saved.
 - `move_to` has no such run-up, so its framing can differ from a recall's by the slack.
 - A move that's still under way three seconds after its plan has ended is stopped as off course.
+- A move only counts as arrived by a position that the camera reported after it began. So if a remote
+  control has just moved the camera, the move ends as off course, and can be asked for again.
 - A new move is refused until the last one has ended or been stopped, and the camera is at rest.
 - Changing the private areas stops a move or a calibration. Saved views are kept, and are checked
   again when they're recalled.

@@ -305,6 +305,9 @@ fn Driver.work(edit self, now: Duration) {
         :off_course => @halt(:off_course)
         :finished => {
           @rig.drive([0; 3])
+
+          // A move that turned no motor mustn't be judged by the report that it began from.
+          @rig.doubt_readings_before(following.started_at else panic("it has finished"))
           rest = @rig.resting_view() else return
           @finish(if following.has_arrived(@planner.model, rest) { :arrived } else { :off_course })
         }

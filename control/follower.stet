@@ -57,7 +57,7 @@ pub type Follower {
   arrival: Arrival,
 
   // The clock starts at the first tick, since planning takes time too.
-  started_at: Duration? = none,
+  pub readonly started_at: Duration? = none,
   next_tick: Duration = 0s,
   strokes: [Stroke; 3] = [Stroke {}; 3],
   steps: Steps = [0; 3],

@@ -100,6 +100,11 @@ pub fn Rig.resting_view(self) -> View? {
 
 fn Rig.settled_at(self) -> Duration? { (try @still_since) + (@speeds?.lag else max_lag) }
 
+// From now on, a resting view has to have been reported after this time.
+pub fn Rig.doubt_readings_before(edit self, time: Duration) {
+  if @still_since is some(since) { @still_since = max(since, time) }
+}
+
 pub fn Rig.drive(edit self, steps: Steps) {
   if steps == @wanted { return }
   @wanted = steps
