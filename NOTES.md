@@ -10,9 +10,28 @@
   can't show the slack. The app gives an upper bound for it.
 - **What shape is a picture?** We take it to be an upright rectangle in pan and tilt, and pan doesn't
   wrap around. A real picture covers more pan at a steep tilt, so an area there has to be marked
-  wider, and one behind the camera has to be marked at both ends of the pan range.
+  wider, and one behind the camera has to be marked at both ends of the pan range. At the widest
+  zoom the difference is more than the margin from about 12° of tilt, which is usual on a balcony.
+  The driver could widen areas itself, if the `Model` said how many counts make a degree.
 - **What if there's no room to finish together?** Privacy comes first. If areas leave an axis no room
-  to keep back any motion, the move is still made, and that axis finishes early.
+  to keep back any motion, the move is still made, and that axis finishes early. So does one whose
+  last stretch is cut to less than the slack by rounding a bend, which takes about a degree of slack.
+  The alternative is a full stop at that bend.
+- **Should a sluggish camera be refused, or slowed down?** A lag of up to 500 ms is accepted, but from
+  about 200 ms many moves are stopped as off course. So are moves at a tight zoom on a camera with no
+  slow steps. A slower `Pace` is left to the app.
+- **Should a run-up be confirmed by readings alone?** It's partly predicted, so a camera that's
+  jammed all through a recall of the view that it's at usually counts as arrived, and may be off by
+  the slack. Readings are 300 ms apart, so insisting on them would fail some good moves, or need a
+  pause.
+- **Does the zoom need a run-up too?** We take it that only pan and tilt have slack, so a saved view's
+  zoom is approached from either side.
+- **Should a cramped calibration replace fuller speeds?** It does, and still ends as `calibrated`, so
+  24 steps can become 8, and wide moves several times slower. It could keep the old fast steps.
+- **Should the app cut the stream on a fault?** We take it that it does, on `no_answer` and
+  `off_course`. The driver can't stop a camera that doesn't hear it, and a lost stop or a failed
+  motor can show a private area for a moment. Wider margins would make that rarer, and leave less
+  room.
 
 ## Rules that must always hold
 1. No planned view overlaps a private area at its planned zoom.

@@ -7,7 +7,8 @@ around private areas. It comes with a simulated camera, and hasn't been tried on
     stet add PATH/TO/THIS/FOLDER church/gentlecam
 
 The driver does no input or output. Call `step` every few milliseconds with the time and the bytes
-that came from the camera, and write what it returns to the line at once.
+that came from the camera, and write what it returns to the line at once. Keep calling it between
+moves too, or the driver won't notice that the camera has been moved or unplugged.
 
 ```stet
 import church/gentlecam { Area, Driver, View }
@@ -44,8 +45,8 @@ demo/main.stet films a short service, and draws the path from the lectern to the
                                                                 .C
                                                                ..
                    ...............................            ..
-                  ..                             ..          ..
-  H.             ..                               ...       ..
+                  ..                             ...         ..
+  H.             ..                                ..       ..
    .....        ..            ###########           ..     ..
        .....   ..             ###########            ..    .
            ....L              ###########             ... ..
@@ -77,6 +78,10 @@ Angles are in the camera's own counts, and zoom runs from 0 to 16384. For your o
 half of the picture's width and height at 17 zooms. `Lens.even` estimates those. Privacy depends on
 the lens's figures, so err on the wide side.
 
+The driver takes a picture to be an upright rectangle in pan and tilt. A real one covers more pan
+when it's tilted: with the sample lens at its widest, 2° more on each side at 10° down, and 5° more at
+20°. That's as much as an area's margin or more, so mark areas wider by that much.
+
 ## What's proved
 The proofs are about calls that return. None says that a move is ever found, or that a camera obeys.
 
@@ -85,26 +90,29 @@ The proofs are about calls that return. None says that a move is ever found, or 
   margin of an area that it began clear of. Each plan is checked as it's made, and the proof is that
   this check also covers every instant between its stored views. The plan that's being followed is
   always one for the areas that are marked now.
-- Each time the driver chooses steps for a move, the picture at the position it predicts is off those
-  areas, wherever the head is within its slack. That the prediction is right is only tested.
+- Each time the driver chooses steps for a move, the picture at the position it predicts is off every
+  area whose margin the move began outside, wherever the head is within its slack. That the
+  prediction is right is only tested.
 - A move's goal clears every area by the slack and 5% of the picture's width.
 - A calibration only drives the motors from a view at rest, into room that clears the areas marked
-  now by as much. A run is timed to use at most half of that room, at the speed that's expected.
-  That it ends on time, and that the camera is no faster than expected, is only tested.
+  now by as much. A run is timed to use at most half of that room, at the fastest speed that's been
+  measured for its axis. That it ends on time, and that the camera is no faster, is only tested.
 - Changing the areas stops any move or calibration.
 
 All of that takes the picture's size from the `Lens`, and reading it off is only tested.
 
 **Where a move goes.** A plan begins at the view that the camera last reported, after it confirmed
-its stop, and ends at the view that was asked for. That report can be two seconds old. A move or a
-`save` that's refused changes nothing.
+its stop, and ends at the view that was asked for. That report can be two seconds old, or older if
+`step` hasn't been called. A move or a `save` that's refused changes nothing.
 
 **Stopping.**
-- `stop()` ends the job, drops the waiting commands, and owes a stop to the head and to the lens. Each
-  stays owed until `step` returns its bytes, and until then `step` returns no other bytes but a cancel.
+- `stop()` ends the job, drops the waiting commands, and owes a stop to the head and to the lens.
+  Each stays owed until `step` returns its bytes, and until then `step` returns no other bytes but a
+  cancel.
 - `step` returns the encoding of the one request that the queue chose. The queue chooses a stop as
   soon as the line and a slot are free and the last command is acknowledged. That a cancel frees a
-  slot, and that a lost stop is sent again, is only tested.
+  slot, that a lost stop is sent again, and that nothing wipes a stop out before the camera has
+  acted on it, is only tested.
 - While there's no job, `step` returns nothing that could start a motor.
 
 **The line.**
@@ -130,13 +138,16 @@ rest of the driver.
 
 Finishing together is only tested too. In drawn halls, a plan's axes end within 0.2 s of each other,
 and the sample camera's within 0.5 s. They can end more than a second apart if messages are lost, now
-and then on a slow line or with a long lag, and often on a camera whose slowest steps are too fast
-for a small nudge.
+and then on a slow line, with a long lag or with a degree of slack, and often on a camera whose
+slowest steps are too fast for a small nudge.
+
+A sluggish camera is often stopped as off course: about one move in ten with a lag of 200 ms or at
+1200 baud, and over half with a lag of 300 ms.
 
 The motors keep running if the line is cut or the program stops calling `step`, and can then show
-anything. Lost messages delay a stop: with 5% of them lost, one of 1,500 cramped calibrations showed a
-private area. Replies carry no numbers, so matching them relies on the time limits in the model's
-`Line`.
+anything. Lost messages delay a stop: with 5% of them lost, 2 of 10,000 cramped calibrations showed a
+private area. A single motor that fails is only noticed at the next reading, which can be too late.
+Replies carry no numbers, so matching them relies on the time limits in the model's `Line`.
 
 ## Speed
 A move takes about 105 bytes a second, of the 960 that the line carries. In bench/main.stet, a step

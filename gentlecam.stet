@@ -234,7 +234,7 @@ fn Driver.finish(edit self, outcome: Outcome) {
 }
 
 // Takes the bytes that have come from the camera, and returns any to write to it at once. `now` is
-// the time since any fixed moment, and mustn't go backward.
+// the time since any fixed moment in the past, and mustn't go backward.
 pub fn Driver.step(edit self, now: Duration, received: [u8]) -> Frame? {
   // The bytes are those of the one request that the queue chose.
   claim Link.next.calls.size == 1
