@@ -111,8 +111,8 @@ its stop, and ends at the view that was asked for. That report can be two second
   cancel.
 - `step` returns the encoding of the one request that the queue chose. The queue chooses a stop as
   soon as the line and a slot are free and the last command is acknowledged. That a cancel frees a
-  slot, that a lost stop is sent again, and that nothing wipes a stop out before the camera has
-  acted on it, is only tested.
+  slot, that a lost stop is sent again, and that a camera which hears it comes to rest, is only
+  tested.
 - While there's no job, `step` returns nothing that could start a motor.
 
 **The line.**
