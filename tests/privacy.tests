@@ -1,0 +1,43 @@
+// The real picture keeps off private areas, though it's tilted and pan goes round.
+
+import ../gentlecam { Area, Driver, Obstacle }
+import ../simulator { sample_model }
+import ./picture { picture_at, really_shows }
+import ./studio { at, ready_at }
+
+test "a wide view from a balcony is refused if its lower corner is in an area" {
+  (view, area) = (at(0, -2800, 0), Area { left: 3600, right: 4500, bottom: -4000, top: -3000 })
+  corner = picture_at(sample_model, view).spot(1.0, -1.0)
+  expect corner.pan.is_near(4055.0, 1.0) and corner.tilt.is_near(-3820.0, 5.0)
+
+  var studio = ready_at(at(-3000, 0, 0))
+  studio.driver.save("earlier", view)
+  studio.driver.set_private_areas([area])
+  expect studio.driver.save("nave", view) fails Obstacle.private_goal
+  expect studio.driver.move_to(view) fails Obstacle.private_goal
+  expect studio.driver.recall("earlier") fails Obstacle.private_goal
+}
+
+test "a view is refused if its picture reaches round to an area" {
+  var driver = Driver.new(sample_model)
+  driver.set_private_areas([Area { left: -17000, right: -16500, bottom: -500, top: 500 }])
+  expect driver.save("door", at(16500, 0, 0)) fails Obstacle.private_goal
+  driver.save("door", at(16500, 0, 16384))
+}
+
+test "level views and close-ups beside an area can be recalled" {
+  (view, area) = each(
+    (at(0, 0, 0), Area { left: 4000, right: 5000, bottom: -3000, top: 9000 }),
+    (at(0, -2800, 16384), Area { left: 350, right: 1500, bottom: -3300, top: -2300 }),
+    (at(0, -2800, 0), Area { left: 5000, right: 6000, bottom: -4000, top: -3000 }),
+  )
+
+  var studio = ready_at(at(-3000, 0, 0))
+  studio.driver.set_private_areas([area])
+  studio.driver.save("beside", view)
+  plan = studio.driver.recall("beside")
+  studio.finish()
+  expect studio.driver.outcome == :arrived
+  expect not really_shows(sample_model, plan.views + studio.footage, [area])
+  expect studio.driver.private_areas == [area] and plan.areas == [area]
+}
