@@ -1,6 +1,7 @@
 import random
 import ../gentlecam { Area, Axis, Driver, Lens, Line, Model, Problem, Speeds, View }
 import ../simulator { Camera, Setup, sample_model, sample_speeds }
+import ./picture { picture_at }
 import ./studio { Studio, at, random_view, ready_at }
 
 fn calibrating(start: View, setup: Setup = Setup {}, areas: [Area] = []) -> Studio {
@@ -48,20 +49,20 @@ const side_walls = [
 test "between two private areas, it measures the steps that fit" {
   var studio = calibrating(at(0, 0, 9000), areas: side_walls)
   expect 10 < measure(edit studio, sample_speeds).pan.size < 24
-  expect not side_walls.any(area => studio.has_filmed(area))
+  expect not studio.has_filmed_any(side_walls)
 }
 
 // Walls on all four sides of a view, each from just outside the margin to a long way off.
 fn walls_around(edit rng: random.Rng, view: View) -> List<Area> {
-  (width, height) =
-    (sample_model.lens.half_width(view.zoom), sample_model.lens.half_height(view.zoom))
+  width = sample_model.lens.half_width(view.zoom)
   gaps = List.filled_by(4, _ => width / 9 + 26 + rng.below(16 << rng.below(10)))
-  all = Area { left: -30000, right: 30000, bottom: -30000, top: 30000 }
+  seen = picture_at(sample_model, view).bounds()
+  all = Area { left: view.pan - 17900, right: view.pan + 17900, bottom: -30000, top: 30000 }
   [
-    Area { ..all, left: view.pan + width + gaps[0] },
-    Area { ..all, right: view.pan - width - gaps[1] },
-    Area { ..all, bottom: view.tilt + height + gaps[2] },
-    Area { ..all, top: view.tilt - height - gaps[3] },
+    Area { ..all, left: seen.right + gaps[0] },
+    Area { ..all, right: seen.left - gaps[1] },
+    Area { ..all, bottom: seen.top + gaps[2] },
+    Area { ..all, top: seen.bottom - gaps[3] },
   ]
 }
 
@@ -73,7 +74,7 @@ test "it keeps off private areas, however little room they leave" (seed: Int) {
   var studio = calibrating(start, Setup { seed }, areas)
   studio.finish()
   expect studio.driver.outcome is some(:calibrated | :no_room)
-  expect not areas.any(area => studio.has_filmed(area))
+  expect not studio.has_filmed_any(areas)
 }
 
 test "marking an area stops a calibration that didn't allow for it" {
@@ -174,7 +175,7 @@ test "a jam during a probe doesn't send the next run into a private area" {
   await_pan_step(edit studio, 14)
   jam(edit studio, each(200ms, 1.2s))
   studio.finish()
-  expect not side_walls.any(area => studio.has_filmed(area))
+  expect not studio.has_filmed_any(side_walls)
 }
 
 test "a jam during a run isn't taken for the step's speed" {
@@ -193,7 +194,7 @@ test "no jam takes a calibration into a private area, or gives it a wrong speed"
   studio.run(1ms * rng.below(120_000))
   jam(edit studio, 1ms * rng.below(250 << rng.below(8)))
   studio.finish()
-  expect not areas.any(area => studio.has_filmed(area))
+  expect not studio.has_filmed_any(areas)
 
   found = studio.driver.speeds else return
   for axis in Axis.all {

@@ -115,7 +115,7 @@ test "the real picture keeps off private areas in any hall" (seed: Int) {
   studio.driver.recall("font")
   studio.finish()
   expect studio.driver.outcome == :arrived
-  expect not areas.any(area => studio.has_filmed(area))
+  expect not studio.has_filmed_any(areas)
 }
 
 test "the real picture keeps off an area that its route hugs, however slack the gears are" {

@@ -49,6 +49,15 @@ pub fn Picture.outline(self) -> List<Spot> {
   spots
 }
 
+// The least area that holds the outline.
+pub fn Picture.bounds(self) -> Area {
+  pans = @outline().map(spot => whole(spot.pan)).sorted()
+  tilts = @outline().map(spot => whole(spot.tilt)).sorted()
+  Area { left: pans[0], right: pans[pans.size - 1], bottom: tilts[0], top: tilts[tilts.size - 1] }
+}
+
+pub fn whole(counts: F64) -> Int { counts.round().to_int() else panic("an angle is finite") }
+
 // The spot of an area that's nearest to this one in pan and tilt, either way round.
 fn Picture.nearest(self, area: Area, spot: Spot) -> Spot {
   turn = 360.0.to_radians() / @count

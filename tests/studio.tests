@@ -3,6 +3,7 @@
 import random
 import ../gentlecam { Area, Axis, Driver, Line, Model, Speeds, View }
 import ../simulator { Camera, Setup, sample_model, sample_speeds }
+import ./picture { really_shows }
 
 pub const tick = 4ms
 
@@ -95,6 +96,10 @@ pub fn Studio.finishing_gap(self) -> Duration {
   (ends.max() else 0s) - (ends.min() else 0s)
 }
 
-pub fn Studio.has_filmed(self, area: Area) -> Bool {
-  @footage.any(view => sample_model.lens.shows(view, area))
+pub fn Studio.has_filmed(self, area: Area) -> Bool { @has_filmed_any([area]) }
+
+// The real picture is slow to work out, so it's looked at every 20 ms.
+pub fn Studio.has_filmed_any(self, areas: [Area]) -> Bool {
+  @footage.any(view => areas.any(area => sample_model.lens.shows(view, area)))
+    or really_shows(sample_model, @footage.chunks(20ms / tick).map(views => views[0]), areas)
 }
