@@ -13,12 +13,14 @@ import ./line/visca { Unit }
 import ./planning/easing
 import ./planning/geometry
 import ./planning/model
+import ./planning/optics
 import ./planning/plan
 import ./planning/planner { Arrival, Planner }
 
 pub type Angle = geometry.Angle
 pub type Area = geometry.Area
 pub type Axis = geometry.Axis
+pub type CountsPerDegree = optics.CountsPerDegree
 pub type Curve = geometry.Curve
 pub type Frame = visca.Frame
 pub type Lens = geometry.Lens

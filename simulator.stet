@@ -12,9 +12,10 @@ import ./gentlecam { Area, Axis, Lens, Model, Speeds, View }
 // Positions are kept in millionths of a count, which is what a speed times microseconds gives.
 const scale = 1_000_000
 
-// There are 100 counts to a degree. The picture is 64 degrees wide, or 3.2 when zoomed in.
+// The picture is 64 degrees wide, or 3.2 when zoomed in.
 pub const sample_model: Model = Model {
   lens: Lens.even(3200, 1800, 20.0),
+  counts_per_degree: 100.0,
   travel: Area { left: -17000, right: 17000, bottom: -3000, top: 9000 },
   slack: 15,
 }

@@ -3,6 +3,7 @@
 import ../line/link { Line }
 import ../line/visca { max_head_step, max_lens_step }
 import ./geometry { Area, Axis, Lens, View, Zoom, max_zoom }
+import ./optics { CountsPerDegree }
 
 // These limits leave room to add margins to a picture, within the protocol's range of angles.
 const widest_reach = 16384
@@ -10,6 +11,9 @@ pub type Slack = Int where 0 <= it <= 8192
 
 pub data Model {
   lens: Lens,
+
+  // For both pan and tilt. Tilt 0 is level.
+  counts_per_degree: CountsPerDegree,
 
   // Where the middle of the picture can point.
   travel: Area,

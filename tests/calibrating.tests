@@ -109,10 +109,11 @@ test "a jammed or interrupted calibration gives no speeds" {
   expect studio.driver.speeds is none
 }
 
-// It has 14 counts to a degree, and steps that repeat or are out of order.
+// It has few counts to a degree, and steps that repeat or are out of order.
 const coarse = Setup {
   model: Model {
     lens: Lens.even(430, 240, 12.0),
+    counts_per_degree: 14.4,
     travel: Area { left: -2400, right: 2400, bottom: -430, top: 1290 },
     slack: 3,
     pan_steps: 8,

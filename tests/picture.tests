@@ -14,7 +14,7 @@ pub data Spot { pan: F64, tilt: F64 }
 pub data Picture { middle: Spot, count: F64, half_width: F64, half_height: F64 }
 
 pub fn picture_at(model: Model, view: View) -> Picture {
-  count = 0.01.to_radians()
+  count = (1.0 / model.counts_per_degree).to_radians()
   Picture {
     middle: Spot { pan: F64(view.pan), tilt: F64(view.tilt) },
     count,
