@@ -8,11 +8,6 @@
   speaks that, to one camera at address 1.
 - **Can the slack be measured?** We take it that a position reply counts the motor's turns, and so
   can't show the slack. The app gives an upper bound for it.
-- **What shape is a picture?** We take it to be an upright rectangle in pan and tilt, and pan doesn't
-  wrap around. A real picture covers more pan at a steep tilt, so an area there has to be marked
-  wider, and one behind the camera has to be marked at both ends of the pan range. At the widest
-  zoom the difference is more than the margin from about 12° of tilt, which is usual on a balcony.
-  The driver could widen areas itself, if the `Model` said how many counts make a degree.
 - **What if there's no room to finish together?** Privacy comes first. If areas leave an axis no room
   to keep back any motion, the move is still made, and that axis finishes early. So does one whose
   last stretch is cut to less than the slack by rounding a bend, which takes about a degree of slack.
@@ -34,7 +29,7 @@
   room.
 
 ## Rules that must always hold
-1. No planned view overlaps a private area at its planned zoom.
+1. No planned view's real picture shows any part of a private area, at any pan, tilt or zoom.
 2. A stop request goes ahead of every waiting command.
 3. Each completion is matched to the command that occupied its slot.
 4. A saved view is always approached from the same direction.
@@ -46,6 +41,11 @@
 
 ## Other rules
 - A goal has to clear each private area by the slack and about 5% of the picture's width.
+- A margin is room for the head to be off in tilt too, which widens the picture. With the sample lens
+  at its widest, that adds about 0.7° beside a level goal.
+- A picture that includes straight up or down, or is tilted past it, is taken to cover every pan.
+- The part of an area that's marked past straight up or down also lies on the far side, as far as the
+  camera could have looked over the top. Tilt doesn't go all the way round.
 - A camera that's already within an area's margin may leave it, as long as it doesn't show that area
   or enter another's margin. The same goes for one that's outside its travel. It only tries a few
   short, straight ways out, and if they're blocked there's no route.

@@ -73,14 +73,15 @@ A request that can't be met fails with a `Problem` or an `Obstacle`, and changes
 camera doesn't answer, the status stays `settling` and the outcome is `no_answer`. The optional
 `Pace` sets how gentle a move is. By default a spot takes at least three seconds to cross the picture.
 
-Angles are in the camera's own counts, and zoom runs from 0 to 16384. For your own camera, fill in a
-`Model` from its data sheet: its travel, its slack, its numbers of steps, and its `Lens`, which is
-half of the picture's width and height at 17 zooms. `Lens.even` estimates those. Privacy depends on
-the lens's figures, so err on the wide side.
+Angles are in the camera's own counts, tilt 0 is level, and zoom runs from 0 to 16384. For your own
+camera, fill in a `Model` from its data sheet: its counts per degree, its travel, its slack, its
+numbers of steps, and its `Lens`, which is the angles from the middle of the picture to the middles of
+its edges at 17 zooms. `Lens.even` estimates those. Privacy depends on the lens's figures, so err on
+the wide side.
 
-The driver takes a picture to be an upright rectangle in pan and tilt. A real one covers more pan
-when it's tilted: with the sample lens at its widest, 2° more on each side at 10° down, and 5° more at
-20°. That's as much as an area's margin or more, so mark areas wider by that much.
+Mark an area just where it is. The driver allows for a tilted picture covering more pan, and for pan
+going round. It takes a picture to be the upright rectangle of pans and tilts that holds all of the
+real one, so it can refuse a wide, tilted view beside an area that the picture's narrower end misses.
 
 ## What's proved
 The proofs are about calls that return. None says that a move is ever found, or that a camera obeys.
@@ -99,7 +100,9 @@ The proofs are about calls that return. None says that a move is ever found, or 
   measured for its axis. That it ends on time, and that the camera is no faster, is only tested.
 - Changing the areas stops any move or calibration.
 
-All of that takes the picture's size from the `Lens`, and reading it off is only tested.
+All of that is about the driver's shape for a picture, which is proved to hold the `Lens`'s upright
+rectangle. That it holds the real picture is only tested, against rays at any pan, tilt and zoom. So
+is reading a size off the `Lens`.
 
 **Where a move goes.** A plan begins at the view that the camera last reported, after it confirmed
 its stop, and ends at the view that was asked for. That report can be two seconds old, or older if

@@ -17,6 +17,14 @@ import ./planning/optics
 import ./planning/plan
 import ./planning/planner { Arrival, Planner }
 
+pub type Extent = optics.Extent
+
+pub type Patch = optics.Patch
+
+pub type Margin = optics.Margin
+
+pub type Optics = optics.Optics
+
 pub type Angle = geometry.Angle
 pub type Area = geometry.Area
 pub type Axis = geometry.Axis
@@ -31,7 +39,7 @@ pub type Pace = easing.Pace
 pub type PaceTime = easing.PaceTime
 pub type Plan = plan.Plan
 pub type Reach = geometry.Reach
-pub type Slack = model.Slack
+pub type Slack = optics.Slack
 pub type Speed = model.Speed
 pub type Speeds = model.Speeds
 pub type StepSpeeds = model.StepSpeeds
@@ -83,13 +91,13 @@ pub type Driver {
   // The plan that's being followed was made for this camera, and for the areas that are marked now.
   claim if @job is :moving(following) {
     following.plan.areas == @private_areas
-      and following.plan.lens == @planner.model.lens
+      and following.plan.optics == @planner.optics
       and following.plan.slack == @planner.model.slack
   }
 
   // A calibration only heads into room that's clear of the areas that are marked now.
   claim if @job is :calibrating(measuring) {
-    measuring.keeps_off(@planner.model, @private_areas, @rig.wanted)
+    measuring.keeps_off(@planner, @private_areas, @rig.wanted)
   }
 
   // With no job, every motor is meant to be at rest.

@@ -6,6 +6,7 @@ import random
 import ../simulator { Camera, sample_model, sample_speeds }
 
 const home = View { pan: -16500, tilt: 0, zoom: 16384 }
+const wall = Area { left: -16000, right: -15900, bottom: -4000, top: 10000 }
 const moves = 30
 
 fn random_area(edit rng: random.Rng) -> Area {
@@ -33,6 +34,10 @@ fn time_hall(area_count: Size) {
   driver.set_private_areas(areas)
   run_until_ready(edit driver, edit camera)
 
+  // The wall goes up at the end, and mustn't be in the last picture.
+  var walled = Driver.new(sample_model)
+  walled.set_private_areas(areas + [wall])
+
   var planning = List<Duration>(), stepping = 0s, steps = 0, arrivals = 0
   while planning.size < moves {
     view = View {
@@ -41,7 +46,8 @@ fn time_hall(area_count: Size) {
       zoom: rng.below(16385),
     }
 
-    driver.save("next", view) catch _ { continue }
+    walled.save("next", view) catch _ { continue }
+    driver.save("next", view)
     start = Clock.monotonic()
     driver.recall("next")
     planned = Clock.monotonic()
@@ -59,9 +65,7 @@ fn time_hall(area_count: Size) {
   Console.print("  a step takes {stepping.micros() * 1000 / steps} ns, with the simulator's")
 
   // The search is longest when it has to try everything.
-  driver.set_private_areas(
-    areas + [Area { left: -16000, right: -15900, bottom: -4000, top: 10000 }]
-  )
+  driver.set_private_areas(areas + [wall])
   start = Clock.monotonic()
   _ = driver.move_to(home) catch Obstacle.no_route {
     Console.print("  finding that there's no route takes {Clock.monotonic() - start}")

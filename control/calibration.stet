@@ -10,8 +10,7 @@
 import ../line/visca { Unit }
 import ../planning/geometry { Area, Axis, View }
 import ../planning/model { Model, Speed, Speeds, max_lag }
-import ../planning/plan
-import ../planning/planner { Planner, gives_berth }
+import ../planning/planner { Planner }
 import ./rig { Rig, Steps }
 
 const probe_time = 100ms
@@ -63,10 +62,10 @@ pub type Calibration {
 pub fn Calibration.new() -> Calibration { Calibration {} }
 
 // The motors are only driven during a run, and only into its room, which is clear of every area.
-pub spec fn Calibration.keeps_off(self, model: Model, areas: [Area], wanted: Steps) -> Bool {
+pub spec fn Calibration.keeps_off(self, planner: Planner, areas: [Area], wanted: Steps) -> Bool {
   run = @run else return wanted == [0; 3]
   (wanted == [0; 3] or run.is_driven_by(wanted))
-    and every area in areas { gives_berth(model, run.from, run.limit, area) }
+    and every area in areas { planner.gives_berth(run.from, run.limit, area) }
 }
 
 spec fn Run.is_driven_by(self, steps: Steps) -> Bool {
@@ -93,9 +92,9 @@ pub fn Calibration.advance(
   areas: [Area],
   now: Duration,
 ) -> Finding {
-  proved require @keeps_off(planner.model, areas, rig.wanted)
+  proved require @keeps_off(planner, areas, rig.wanted)
 
-  claim @keeps_off(planner.model, areas, rig.wanted)
+  claim @keeps_off(planner, areas, rig.wanted)
   claim result is :pending or rig.wanted == [0; 3]
   claim every unit: Unit {
     if (old rig.link).owes_stop(unit) { rig.link.owes_stop(unit) }
@@ -131,7 +130,7 @@ fn Calibration.start_run(edit self, edit rig: Rig, planner: Planner, areas: [Are
   claim if result {
     @run is some(run)
       and (old rig).resting_view() == run.from
-      and @keeps_off(planner.model, areas, rig.wanted)
+      and @keeps_off(planner, areas, rig.wanted)
   } else {
     identical(self, old self) and identical(rig, old rig)
   }
@@ -183,12 +182,11 @@ fn Calibration.expected_speed(self, model: Model) -> Size {
 // How far an axis can go toward this end without coming near a private area.
 fn farthest(planner: Planner, areas: [Area], from: View, axis: Axis, end: Int) -> View {
   claim every other: Axis { other == axis or result.along(other) == from.along(other) }
-  claim result == from or every area in areas { gives_berth(planner.model, from, result, area) }
+  claim result == from or every area in areas { planner.gives_berth(from, result, area) }
 
-  lens = planner.terrain(areas).lens
   span = end - from.along(axis)
   room = span.abs().partition_point(covered => {
-    plan.is_clear(lens, areas, [from, moved(from, axis, span.sign() * (covered + 1))])
+    planner.is_clear(areas, from, moved(from, axis, span.sign() * (covered + 1)))
   })
 
   moved(from, axis, span.sign() * room)

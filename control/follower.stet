@@ -4,8 +4,9 @@
 // a little off the plan, and then takes the other. That drift is too small to see, and allowing it
 // is what keeps the commands few.
 
-import ../planning/geometry { Area, Axis, View, max_zoom }
+import ../planning/geometry { Area, Axis, View, Zoom, max_zoom }
 import ../planning/model { Model, Speed, Speeds, neighbors, speed_of }
+import ../planning/optics { margin_covers }
 import ../planning/plan { Plan, view_interval }
 import ../planning/planner { Arrival }
 import ./rig { Positions, Steps }
@@ -73,7 +74,7 @@ pub fn Follower.steer(
   positions: Positions,
   now: Duration,
 ) -> Verdict {
-  proved require model.lens == @plan.lens and model.slack == @plan.slack
+  proved require model.lens == @plan.optics.lens and model.slack == @plan.slack
 
   claim never allocates
   claim identical(@plan, old @plan)
@@ -82,7 +83,7 @@ pub fn Follower.steer(
   // of, as long as the motors are at these positions.
   claim if result is :drive(_) and now >= old @next_tick {
     every area in @plan.areas {
-      model.lens.is_near(model.slack, @plan.views[0], area) or is_unseen(model, positions, area)
+      @plan.optics.is_near(model.slack, @plan.views[0], area) or is_unseen(@plan, positions, area)
     }
   }
 
@@ -96,6 +97,12 @@ pub fn Follower.steer(
   target = @plan.view_at(elapsed)
   if has_strayed(model, target, positions) or elapsed > @plan.duration() + overtime {
     return :off_course
+  }
+
+  prove every area in @plan.areas {
+    if not @plan.optics.is_near(model.slack, target, area) { is_unseen(@plan, positions, area) }
+  } by {
+    unseen_unless_strayed(model, @plan, target, positions, area)
   }
 
   for i, axis in Axis.all {
@@ -122,14 +129,40 @@ pub fn Follower.steer(
 }
 
 // Whether the area is out of the picture, wherever the head is within its slack.
-spec fn is_unseen(model: Model, positions: Positions, area: Area) -> Bool {
-  (pan, tilt) = (positions[0] / fine, positions[1] / fine)
+spec fn is_unseen(plan: Plan, positions: Positions, area: Area) -> Bool {
+  // A prediction can run a little past an end stop, but the head can't.
+  (pan, tilt) =
+    ((positions[0] / fine).clamp(-32768, 32767), (positions[1] / fine).clamp(-32768, 32767))
   zoom = (positions[2] / fine).clamp(0, max_zoom)
-  (width, height) = (model.lens.half_width(zoom), model.lens.half_height(zoom))
-  pan - width - model.slack > area.right
-    or pan + width + model.slack < area.left
-    or tilt - height - model.slack > area.top
-    or tilt + height + model.slack < area.bottom
+  every head: View {
+    if head.zoom == zoom and max((head.pan - pan).abs(), (head.tilt - tilt).abs()) <= plan.slack {
+      not plan.optics.shows(head, area)
+    }
+  }
+}
+
+proof fn unseen_unless_strayed(
+  model: Model,
+  plan: Plan,
+  target: View,
+  positions: Positions,
+  area: Area,
+) {
+  require model.lens == plan.optics.lens, not has_strayed(model, target, positions)
+  require not plan.optics.is_near(plan.slack, target, area)
+
+  claim is_unseen(plan, positions, area)
+
+  (pan, tilt) =
+    ((positions[0] / fine).clamp(-32768, 32767), (positions[1] / fine).clamp(-32768, 32767))
+  zoom = (positions[2] / fine).clamp(0, max_zoom)
+  prove every head: View {
+    if head.zoom == zoom and max((head.pan - pan).abs(), (head.tilt - tilt).abs()) <= plan.slack {
+      not plan.optics.shows(head, area)
+    }
+  } by {
+    margin_covers(plan.optics, plan.slack, target, area, head, swell(model, target.zoom, zoom))
+  }
 }
 
 fn next_stroke(views: [View], axis: Axis, from: Size, position: Int) -> Stroke {
@@ -236,12 +269,15 @@ fn Progress.most_kept_back(self) -> Int {
 fn has_strayed(model: Model, target: View, positions: Positions) -> Bool {
   // A prediction can run a little past the lens's end stops.
   zoom = (positions[2] / fine).clamp(0, max_zoom)
-  swell = max(
-    (model.lens.half_width(zoom) - model.lens.half_width(target.zoom)).abs(),
-    (model.lens.half_height(zoom) - model.lens.half_height(target.zoom)).abs(),
-  )
   shift = max((positions[0] / fine - target.pan).abs(), (positions[1] / fine - target.tilt).abs())
-  shift + swell > model.leeway(target.zoom)
+  shift + swell(model, target.zoom, zoom) > model.leeway(target.zoom)
+}
+
+fn swell(model: Model, planned: Zoom, zoom: Zoom) -> Size {
+  max(
+    (model.lens.half_width(zoom) - model.lens.half_width(planned)).abs(),
+    (model.lens.half_height(zoom) - model.lens.half_height(planned)).abs(),
+  )
 }
 
 // Whether the camera came to rest at the goal, and took up the slack on the way if it had to.

@@ -58,6 +58,14 @@ pub fn Limits.seconds(self, a: View, b: View, part: F64) -> F64 {
   max(gentle, max(pan.abs() / @pan, tilt.abs() / @tilt))
 }
 
+pub fn part_way(a: View, b: View, part: F64) -> View {
+  View {
+    pan: mix(a.pan, b.pan, part),
+    tilt: mix(a.tilt, b.tilt, part),
+    zoom: mix(a.zoom, b.zoom, part),
+  }
+}
+
 fn mix(from: Int, to: Int, part: F64) -> Int {
   (F64(from) + F64(to - from) * part).round().to_int(min(from, to), max(from, to))
     else panic("a part is from 0 to 1")
@@ -91,11 +99,7 @@ fn eased_leg(limits: Limits, a: View, b: View) -> Leg {
     while piece < leg_pieces - 1 and marks[piece + 1] <= done { piece += 1 }
     part =
       (F64(piece) + (done - marks[piece]) / (marks[piece + 1] - marks[piece])) / F64(leg_pieces)
-    views.push(View {
-      pan: mix(a.pan, b.pan, part),
-      tilt: mix(a.tilt, b.tilt, part),
-      zoom: mix(a.zoom, b.zoom, part),
-    })
+    views.push(part_way(a, b, part))
   }
 
   views.push(b)

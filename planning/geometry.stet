@@ -1,5 +1,4 @@
-// What the camera sees from a position, and whether that includes a private area. A picture is
-// taken to be an upright rectangle in pan and tilt.
+// Views, areas, and the size of the picture at each zoom.
 
 must only panic explicitly
 
@@ -22,7 +21,7 @@ pub data View { pan: Angle, tilt: Angle, zoom: Zoom }
 pub data Area { left: Angle, right: Angle, bottom: Angle, top: Angle }
   where left <= right and bottom <= top
 
-// The angle from the middle of the picture to its edge.
+// The angle from the middle of the picture to the middle of an edge.
 pub type Reach = Int where 1 <= it <= 32767
 
 // A reach at each of the zooms 0, 1024, … 16384. Zooming in never shows more.
@@ -83,28 +82,10 @@ fn reach_at(curve: Curve, zoom: Zoom) -> Reach {
   curve[at] - (curve[at] - curve[at + 1]) * (zoom % zoom_spacing) / zoom_spacing
 }
 
-proof fn zooming_in_shows_less(curve: Curve, wide: Zoom, tight: Zoom) {
+pub proof fn zooming_in_shows_less(curve: Curve, wide: Zoom, tight: Zoom) {
   require wide <= tight
 
   claim reach_at(curve, tight) <= reach_at(curve, wide)
-}
-
-// Whether a curve has the slack, a tenth of the width and 3 for rounding added to another's points.
-pub spec fn is_padded(padded: Curve, bare: Curve, widths: Curve, slack: Size) -> Bool {
-  every i in 0..curve_points { padded[i] >= bare[i] + slack + widths[i] / 10 + 3 }
-}
-
-// Then it has the slack and a tenth of the width between its points too.
-pub proof fn padded_throughout(padded: Curve, bare: Curve, widths: Curve, slack: Size, zoom: Zoom) {
-  require is_padded(padded, bare, widths, slack)
-
-  claim reach_at(padded, zoom) >= reach_at(bare, zoom) + slack + reach_at(widths, zoom) / 10
-}
-
-// Whether the spot at this pan and tilt is in the picture.
-pub spec fn Lens.sees(self, view: View, pan: Int, tilt: Int) -> Bool {
-  (pan - view.pan).abs() <= @half_width(view.zoom)
-    and (tilt - view.tilt).abs() <= @half_height(view.zoom)
 }
 
 // Whether each axis of a view is between those of two others.
@@ -114,74 +95,15 @@ pub spec fn is_between(view: View, a: View, b: View) -> Bool {
     and min(a.zoom, b.zoom) <= view.zoom <= max(a.zoom, b.zoom)
 }
 
-pub fn Lens.shows(self, view: View, area: Area) -> Bool { @may_show_between(view, view, area) }
-
-// Whether any view between these two shows part of the area, in whatever order the axes move.
-pub fn Lens.may_show_between(self, a: View, b: View, area: Area) -> Bool {
-  widest = min(a.zoom, b.zoom)
-  min(a.pan, b.pan) - @half_width(widest) <= area.right
-    and max(a.pan, b.pan) + @half_width(widest) >= area.left
-    and min(a.tilt, b.tilt) - @half_height(widest) <= area.top
-    and max(a.tilt, b.tilt) + @half_height(widest) >= area.bottom
-}
-
-// If may_show_between says no, then no view in between sees any spot in the area.
-pub proof fn unseen_between(lens: Lens, a: View, b: View, area: Area, view: View) {
-  require not lens.may_show_between(a, b, area), is_between(view, a, b)
-
-  claim not lens.shows(view, area)
-  claim every pan: Int {
-    every tilt: Int { not (area.has(pan, tilt) and lens.sees(view, pan, tilt)) }
-  }
-
-  zooming_in_shows_less(lens.half_widths, min(a.zoom, b.zoom), view.zoom)
-  zooming_in_shows_less(lens.half_heights, min(a.zoom, b.zoom), view.zoom)
+// Whether an area is in the lens's upright rectangle. A tilted picture shows more than that, so the
+// driver goes by `Optics`.
+pub fn Lens.shows(self, view: View, area: Area) -> Bool {
+  view.pan - @half_width(view.zoom) <= area.right
+    and view.pan + @half_width(view.zoom) >= area.left
+    and view.tilt - @half_height(view.zoom) <= area.top
+    and view.tilt + @half_height(view.zoom) >= area.bottom
 }
 
 // How far the head may stray from a plan before the driver stops it: about 3% of the picture's
 // width.
 pub fn Lens.leeway(self, zoom: Zoom) -> Int { @half_width(zoom) / 16 + 5 }
-
-// Whether the spot is in the picture, or within the slack and the leeway of its edges. That's as
-// far as the real picture can be from a planned one.
-pub spec fn Lens.nearly_sees(self, slack: Size, view: View, pan: Int, tilt: Int) -> Bool {
-  (pan - view.pan).abs() <= @half_width(view.zoom) + slack + @leeway(view.zoom)
-    and (tilt - view.tilt).abs() <= @half_height(view.zoom) + slack + @leeway(view.zoom)
-}
-
-pub fn Lens.is_near(self, slack: Size, view: View, area: Area) -> Bool {
-  // The area's nearest spot decides.
-  claim result == @nearly_sees(
-    slack,
-    view,
-    view.pan.clamp(area.left, area.right),
-    view.tilt.clamp(area.bottom, area.top),
-  )
-
-  @may_come_near(slack, view, view, area)
-}
-
-// Whether any view between these two is within an area's margin, which is the slack and the leeway.
-pub fn Lens.may_come_near(self, slack: Size, a: View, b: View, area: Area) -> Bool {
-  widest = min(a.zoom, b.zoom)
-  margin = slack + @leeway(widest)
-  min(a.pan, b.pan) - @half_width(widest) - margin <= area.right
-    and max(a.pan, b.pan) + @half_width(widest) + margin >= area.left
-    and min(a.tilt, b.tilt) - @half_height(widest) - margin <= area.top
-    and max(a.tilt, b.tilt) + @half_height(widest) + margin >= area.bottom
-}
-
-// If may_come_near says no, then no view in between nearly sees any spot in the area.
-pub proof fn far_between(lens: Lens, slack: Size, a: View, b: View, area: Area, view: View) {
-  require not lens.may_come_near(slack, a, b, area), is_between(view, a, b)
-
-  claim not lens.is_near(slack, view, area)
-  claim every pan: Int {
-    every tilt: Int {
-      not (area.has(pan, tilt) and lens.nearly_sees(slack, view, pan, tilt))
-    }
-  }
-
-  zooming_in_shows_less(lens.half_widths, min(a.zoom, b.zoom), view.zoom)
-  zooming_in_shows_less(lens.half_heights, min(a.zoom, b.zoom), view.zoom)
-}

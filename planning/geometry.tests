@@ -23,10 +23,3 @@ test shows_pew {
   4500, -2301, 0 => false
   4500, 0, 16384 => true
 }
-
-test "an area between two clear views may be shown" {
-  a = View { pan: 0, tilt: 0, zoom: 8192 }
-  b = View { pan: 9000, tilt: 0, zoom: 8192 }
-  expect not lens.shows(a, pew) and not lens.shows(b, pew)
-  expect lens.may_show_between(a, b, pew)
-}

@@ -3,11 +3,10 @@
 import ../line/link { Line }
 import ../line/visca { max_head_step, max_lens_step }
 import ./geometry { Area, Axis, Lens, View, Zoom, max_zoom }
-import ./optics { CountsPerDegree }
+import ./optics { CountsPerDegree, Slack }
 
-// These limits leave room to add margins to a picture, within the protocol's range of angles.
+// This limit leaves room to add margins to a picture, within the protocol's range of angles.
 const widest_reach = 16384
-pub type Slack = Int where 0 <= it <= 8192
 
 pub data Model {
   lens: Lens,

@@ -8,7 +8,7 @@
 must only panic explicitly
 
 import math { pi }
-import ./geometry { Angle, Area, Lens, View, Zoom, curve_points }
+import ./geometry { Angle, Area, Lens, View, Zoom, curve_points, is_between, zooming_in_shows_less }
 
 // It needn't be whole, and 14.4 is common.
 pub type CountsPerDegree = F64 where it > 0.0 and it.is_finite()
@@ -28,6 +28,9 @@ type Position = Int where -16 * everywhere <= it <= 16 * everywhere
 
 // How far the head may be from a view, in pan and in tilt.
 pub type Margin = Int where 0 <= it <= 32767
+
+// This limit leaves room in a margin for more than the slack.
+pub type Slack = Int where 0 <= it <= 8192
 
 // For each of the lens's listed zooms and each band. A smaller or more level picture spills less.
 type Spills = [[Counts; bands]; curve_points]
@@ -80,7 +83,6 @@ pub fn Optics.new(lens: Lens, travel: Area, counts_per_degree: CountsPerDegree) 
     }
   }
 
-  // allow(slow-guard): This runs once for each driver.
   Optics {
     lens,
     travel,
@@ -88,8 +90,8 @@ pub fn Optics.new(lens: Lens, travel: Area, counts_per_degree: CountsPerDegree) 
     right_angle: (90.0 * counts_per_degree).floor().to_int_clamped(0, everywhere),
     turn: (360.0 * counts_per_degree * F64(parts)).round()
       .to_int_clamped(1, 4 * everywhere * parts),
-    widenings,
-    sags,
+    widenings: Spills.of(widenings) else panic("each entry is at least its neighbors"),
+    sags: Spills.of(sags) else panic("each entry is at least its neighbors"),
   }
 }
 
@@ -135,11 +137,22 @@ fn Optics.band(self, steepness: Position) -> Size {
   min(max(steepness, 0).ceil_div(@band_size), bands - 1)
 }
 
-// Past straight up or down, the picture comes down again on the far side.
-fn Optics.sag_at(self, row: Size, steepness: Position) -> Int {
-  require row < curve_points
+// How far a picture of this half width and height spills out of its upright rectangle, if it's
+// tilted by up to these amounts.
+fn Optics.spill(self, width: Int, height: Int, up: Position, down: Position) -> Extent {
+  claim 0 <= result.sideways <= everywhere
+  claim 0 <= result.below <= everywhere + 2 * max(up, 0)
+  claim 0 <= result.above <= everywhere + 2 * max(down, 0)
 
-  @sags[row][@band(steepness)] + 2 * max(steepness - @right_angle, 0)
+  row = @row(width, height)
+  (upper, lower) = (@band(up), @band(down))
+
+  // Past straight up or down, the picture comes back toward level on the far side.
+  Extent {
+    sideways: @widenings[row][max(upper, lower)],
+    below: @sags[row][upper] + 2 * max(up - @right_angle, 0),
+    above: @sags[row][lower] + 2 * max(down - @right_angle, 0),
+  }
 }
 
 // How far the shape goes at this zoom, for any tilt from `lowest` to `highest` and with the head
@@ -151,12 +164,11 @@ pub fn Optics.extent(self, zoom: Zoom, lowest: Angle, highest: Angle, margin: Ma
 
   (width, height) = (@lens.half_width(zoom), @lens.half_height(zoom))
   swell = min(margin, @lens.leeway(zoom))
-  row = @row(width + swell, height + swell)
-  (up, down) = (highest + margin, margin - lowest)
+  spill = @spill(width + swell, height + swell, highest + margin, margin - lowest)
   Extent {
-    sideways: width + margin + @widenings[row][@band(max(up, down))],
-    below: height + margin + @sag_at(row, up),
-    above: height + margin + @sag_at(row, down),
+    sideways: width + margin + spill.sideways,
+    below: height + margin + spill.below,
+    above: height + margin + spill.above,
   }
 }
 
@@ -220,4 +232,199 @@ pub fn Optics.meets(self, patch: Patch, area: Area) -> Bool {
     or (@far_side(area, -1) is some(under) and @overlaps(patch, under))
 }
 
-pub fn Optics.shows(self, view: View, area: Area) -> Bool { @meets(@cover(view, view, 0), area) }
+// Every place where an area lies, for a camera that's within its travel. With these, a route can be
+// found as if pan didn't go round.
+pub fn Optics.places(self, area: Area) -> List<Patch> {
+  half = 2 * @right_angle + 2
+  around = Patch { ..as_patch(@travel), left: @travel.left - half, right: @travel.right + half }
+  var places = List<Patch>()
+  for side in [as_patch(area), @far_side(area, 1), @far_side(area, -1)] {
+    patch = side else continue
+    (first, last) = @laps(around, patch)
+    for lap in first..=last {
+      // A patch's edges are whole counts, so rounding inward changes no answer.
+      left = Position.of(patch.left + (lap * @turn).ceil_div(parts))
+      right = Position.of(patch.right + (lap * @turn).floor_div(parts))
+      places.push(Patch {
+        ..patch,
+        left: left else panic("it's near the travel"),
+        right: right else panic("it's near the travel"),
+      })
+    }
+  }
+
+  places
+}
+
+// Whether the spot at this pan and tilt is in the shape, or within a margin of it.
+spec fn Optics.sees(self, view: View, margin: Margin, pan: Int, tilt: Int) -> Bool {
+  extent = @extent(view.zoom, view.tilt, view.tilt, margin)
+  -extent.below <= tilt - view.tilt <= extent.above and any lap: Int {
+    ((pan - view.pan) * parts + lap * @turn).abs() <= extent.sideways * parts
+  }
+}
+
+pub spec fn Optics.misses(self, view: View, margin: Margin, area: Area) -> Bool {
+  every pan: Int {
+    every tilt: Int { not (area.has(pan, tilt) and @sees(view, margin, pan, tilt)) }
+  }
+}
+
+pub fn Optics.shows(self, view: View, area: Area) -> Bool { @may_show_between(view, view, area) }
+
+// Whether any view between these two shows part of the area, in whatever order the axes move.
+pub fn Optics.may_show_between(self, a: View, b: View, area: Area) -> Bool {
+  @meets(@cover(a, b, 0), area)
+}
+
+// An area's margin is the slack and the leeway. That's as far as the real picture can be from a
+// planned one.
+pub fn Optics.margin(self, slack: Slack, zoom: Zoom) -> Margin { slack + @lens.leeway(zoom) }
+
+pub fn Optics.is_near(self, slack: Slack, view: View, area: Area) -> Bool {
+  @may_come_near(slack, view, view, area)
+}
+
+// Whether any view between these two is within an area's margin.
+pub fn Optics.may_come_near(self, slack: Slack, a: View, b: View, area: Area) -> Bool {
+  @meets(@surroundings(slack, a, b), area)
+}
+
+pub fn Optics.surroundings(self, slack: Slack, a: View, b: View) -> Patch {
+  @cover(a, b, @margin(slack, min(a.zoom, b.zoom)))
+}
+
+proof fn spills_less(
+  optics: Optics,
+  size: (Int, Int),
+  tilts: (Position, Position),
+  larger: (Int, Int),
+  steeper: (Position, Position),
+) {
+  require size.0 <= larger.0, size.1 <= larger.1, tilts.0 <= steeper.0, tilts.1 <= steeper.1
+
+  spec less = optics.spill(size.0, size.1, tilts.0, tilts.1)
+  spec more = optics.spill(larger.0, larger.1, steeper.0, steeper.1)
+
+  claim less.sideways <= more.sideways and less.below <= more.below and less.above <= more.above
+
+  prove optics.row(larger.0, larger.1) <= optics.row(size.0, size.1)
+  prove optics.band(tilts.0) <= optics.band(steeper.0)
+  prove optics.band(tilts.1) <= optics.band(steeper.1)
+}
+
+spec fn Patch.holds(self, inner: Patch) -> Bool {
+  @left <= inner.left and inner.right <= @right and @bottom <= inner.bottom and inner.top <= @top
+}
+
+proof fn overlaps_less(optics: Optics, inner: Patch, outer: Patch, other: Patch) {
+  require outer.holds(inner)
+
+  claim if optics.overlaps(inner, other) { optics.overlaps(outer, other) }
+}
+
+proof fn meets_less(optics: Optics, inner: Patch, outer: Patch, area: Area) {
+  require outer.holds(inner), not optics.meets(outer, area)
+
+  claim not optics.meets(inner, area)
+
+  overlaps_less(optics, inner, outer, as_patch(area))
+  if optics.far_side(area, 1) is some(over) { overlaps_less(optics, inner, outer, over) }
+  if optics.far_side(area, -1) is some(under) { overlaps_less(optics, inner, outer, under) }
+}
+
+// If an area is outside a margin on the way from a to b, it's outside any smaller margin on any
+// part of that way.
+pub proof fn clear_within(
+  optics: Optics,
+  area: Area,
+  way: (View, View),
+  margin: Margin,
+  part: (View, View),
+  smaller: Margin,
+) {
+  require not optics.meets(optics.cover(way.0, way.1, margin), area)
+  require is_between(part.0, way.0, way.1), is_between(part.1, way.0, way.1), smaller <= margin
+
+  claim not optics.meets(optics.cover(part.0, part.1, smaller), area)
+
+  (lens, wide, tight) = (optics.lens, min(way.0.zoom, way.1.zoom), min(part.0.zoom, part.1.zoom))
+  zooming_in_shows_less(lens.half_widths, wide, tight)
+  zooming_in_shows_less(lens.half_heights, wide, tight)
+  (swell, less_swell) = (min(margin, lens.leeway(wide)), min(smaller, lens.leeway(tight)))
+  spills_less(
+    optics,
+    (lens.half_width(tight) + less_swell, lens.half_height(tight) + less_swell),
+    (max(part.0.tilt, part.1.tilt) + smaller, smaller - min(part.0.tilt, part.1.tilt)),
+    (lens.half_width(wide) + swell, lens.half_height(wide) + swell),
+    (max(way.0.tilt, way.1.tilt) + margin, margin - min(way.0.tilt, way.1.tilt)),
+  )
+  meets_less(
+    optics,
+    optics.cover(part.0, part.1, smaller),
+    optics.cover(way.0, way.1, margin),
+    area,
+  )
+}
+
+// If an area is outside a view's margin, then so is every spot in it.
+proof fn sees_no_spot(optics: Optics, view: View, margin: Margin, area: Area) {
+  require not optics.meets(optics.cover(view, view, margin), area)
+
+  claim optics.misses(view, margin, area)
+}
+
+// If may_show_between says no, then no view in between sees any spot in the area.
+pub proof fn unseen_between(optics: Optics, a: View, b: View, area: Area, view: View) {
+  require not optics.may_show_between(a, b, area), is_between(view, a, b)
+
+  claim not optics.shows(view, area) and optics.misses(view, 0, area)
+
+  clear_within(optics, area, (a, b), 0, (view, view), 0)
+  sees_no_spot(optics, view, 0, area)
+}
+
+// If may_come_near says no, then no view in between has any spot in the area within its margin.
+pub proof fn far_between(optics: Optics, slack: Slack, a: View, b: View, area: Area, view: View) {
+  require not optics.may_come_near(slack, a, b, area), is_between(view, a, b)
+
+  claim not optics.is_near(slack, view, area)
+  claim optics.misses(view, optics.margin(slack, view.zoom), area)
+  claim not optics.may_show_between(a, b, area)
+
+  margin = optics.margin(slack, min(a.zoom, b.zoom))
+  zooming_in_shows_less(optics.lens.half_widths, min(a.zoom, b.zoom), view.zoom)
+  clear_within(optics, area, (a, b), margin, (view, view), optics.margin(slack, view.zoom))
+  clear_within(optics, area, (a, b), margin, (a, b), 0)
+  sees_no_spot(optics, view, optics.margin(slack, view.zoom), area)
+}
+
+// A margin covers a head that's anywhere within it, less what a wider zoom has used of the leeway.
+pub proof fn margin_covers(
+  optics: Optics,
+  slack: Slack,
+  view: View,
+  area: Area,
+  head: View,
+  swell: Size,
+) {
+  spec lens = optics.lens
+  spec margin = optics.margin(slack, view.zoom)
+
+  require not optics.is_near(slack, view, area), swell <= lens.leeway(view.zoom)
+  require lens.half_width(head.zoom) <= lens.half_width(view.zoom) + swell
+  require lens.half_height(head.zoom) <= lens.half_height(view.zoom) + swell
+  require max((head.pan - view.pan).abs(), (head.tilt - view.tilt).abs()) + swell <= margin
+
+  claim not optics.shows(head, area)
+
+  leeway = lens.leeway(view.zoom)
+  spills_less(
+    optics,
+    (lens.half_width(head.zoom), lens.half_height(head.zoom)),
+    (head.tilt, -head.tilt),
+    (lens.half_width(view.zoom) + leeway, lens.half_height(view.zoom) + leeway),
+    (view.tilt + margin, margin - view.tilt),
+  )
+  meets_less(optics, optics.cover(head, head, 0), optics.cover(view, view, margin), area)
+}

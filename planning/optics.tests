@@ -101,6 +101,24 @@ test "any spot that's really in the picture is shown, whatever its pan and tilt"
   }
 }
 
+test "a picture meets an area just when it covers one of the area's places" (seed: Int) {
+  var rng = random.new(seed)
+  model = draw_model(edit rng)
+  optics = optics_of(model)
+  for _ in 0..200 {
+    View { pan, tilt, .. } = draw_view(edit rng, model)
+    area = Area { left: pan, right: pan + rng.below(700), bottom: tilt, top: tilt + rng.below(700) }
+    view = draw_view(edit rng, model)
+    cover = optics.cover(view, view, 0)
+    expect optics.shows(view, area) == optics.places(area).any(place => {
+      cover.left <= place.right
+        and cover.right >= place.left
+        and cover.bottom <= place.top
+        and cover.top >= place.bottom
+    })
+  }
+}
+
 test "any model has optics, whose shape holds the upright rectangle" (model: Model, view: View) {
   corner = spot(
     min(view.pan + model.lens.half_width(view.zoom), 32767),
@@ -108,4 +126,12 @@ test "any model has optics, whose shape holds the upright rectangle" (model: Mod
   )
 
   expect optics_of(model).shows(view, corner)
+}
+
+test "an area between two clear views may be shown" {
+  pew = Area { left: 4000, right: 5000, bottom: -500, top: 500 }
+  a = View { pan: 0, tilt: 0, zoom: 8192 }
+  b = View { pan: 9000, tilt: 0, zoom: 8192 }
+  expect not sample.shows(a, pew) and not sample.shows(b, pew)
+  expect sample.may_show_between(a, b, pew)
 }

@@ -1,10 +1,9 @@
 // Turns a start and a goal into a plan, with a margin around each private area.
 
 import ./easing { Limits, Pace }
-import ./geometry {
-  Area, Axis, Lens, Reach, View, Zoom, curve_points, is_padded, max_zoom, zoom_spacing,
-}
+import ./geometry { Area, Axis, View, Zoom, max_zoom, zoom_spacing }
 import ./model { Model, Speeds }
+import ./optics { Margin, Optics, clear_within }
 import ./plan { Plan }
 import ./route { Terrain }
 
@@ -27,19 +26,8 @@ Obstacle is Shown {
 // With a run-up, a move ends by turning right and up, so the slack is always on the same side.
 pub type Arrival = direct | with_run_up
 
-pub type Planner {
-  pub readonly model: Model,
-
-  // This lens sees more than the real one. It allows for slack, for straying from the plan, and for
-  // the distance between one planned view and the next.
-  routing_lens: Lens,
-}
-  claim is_padded(
-    @routing_lens.half_widths, @model.lens.half_widths, @model.lens.half_widths, @model.slack,
-  )
-  claim is_padded(
-    @routing_lens.half_heights, @model.lens.half_heights, @model.lens.half_widths, @model.slack,
-  )
+pub type Planner { pub readonly model: Model, pub readonly optics: Optics }
+  claim @optics.lens == @model.lens
 
 // The slack, and 5% of the picture's width.
 pub spec fn berth(model: Model, zoom: Zoom) -> Int {
@@ -47,62 +35,55 @@ pub spec fn berth(model: Model, zoom: Zoom) -> Int {
 }
 
 // Whether every view between these two keeps the area at least a berth from the picture.
-pub spec fn gives_berth(model: Model, a: View, b: View, area: Area) -> Bool {
-  widest = min(a.zoom, b.zoom)
-  width = model.lens.half_width(widest) + berth(model, widest)
-  height = model.lens.half_height(widest) + berth(model, widest)
-  min(a.pan, b.pan) - width > area.right
-    or max(a.pan, b.pan) + width < area.left
-    or min(a.tilt, b.tilt) - height > area.top
-    or max(a.tilt, b.tilt) + height < area.bottom
+pub spec fn Planner.gives_berth(self, a: View, b: View, area: Area) -> Bool {
+  not @optics.meets(@optics.cover(a, b, berth(@model, min(a.zoom, b.zoom))), area)
 }
 
 pub fn Planner.new(model: Model) -> Planner {
-  Planner {
-    model,
-    routing_lens: padded(
-      model.lens,
-      zoom => model.slack + model.leeway(zoom) + model.lens.half_width(zoom) / 25 + 5,
-    ),
-  }
+  Planner { model, optics: Optics.new(model.lens, model.travel, model.counts_per_degree) }
 }
 
-fn padded(lens: Lens, margin: fn(Zoom) -> Int) -> Lens {
-  var half_widths: [Reach; curve_points] = lens.half_widths
-  var half_heights: [Reach; curve_points] = lens.half_heights
-  for i in 0..half_widths.size {
-    half_widths[i] += margin(i * zoom_spacing)
-    half_heights[i] += margin(i * zoom_spacing)
+// How far a route keeps from an area. That allows for slack, for straying from the plan, and for
+// the distance between one planned view and the next.
+fn clearance(model: Model, zoom: Zoom) -> Margin {
+  model.slack + model.leeway(zoom) + model.lens.half_width(zoom) / 25 + 5
+}
+
+// Whether every view between these two keeps its clearance from the areas.
+pub fn Planner.is_clear(self, areas: [Area], a: View, b: View) -> Bool {
+  claim if result {
+    every area in areas { @gives_berth(a, b, area) }
   }
 
-  Lens { half_widths, half_heights }
+  widest = min(a.zoom, b.zoom)
+  cover = @optics.cover(a, b, clearance(@model, widest))
+  prove every area in areas {
+    if not @optics.meets(cover, area) { @gives_berth(a, b, area) }
+  } by {
+    clear_within(@optics, area, (a, b), clearance(@model, widest), (a, b), berth(@model, widest))
+  }
+
+  not areas.any(area => @optics.meets(cover, area))
 }
 
 // Where the camera may go, with the margins allowed for.
-pub fn Planner.terrain(self, areas: [Area]) -> Terrain {
-  claim every zoom: Zoom {
-    result.lens.half_width(zoom) >= @model.lens.half_width(zoom) + berth(@model, zoom)
-      and result.lens.half_height(zoom) >= @model.lens.half_height(zoom) + berth(@model, zoom)
-  } by {
-    // Both curves are padded by a share of the width, and the lemma carries that between points.
-    widths = @model.lens.half_widths
-    geometry.padded_throughout(@routing_lens.half_widths, widths, widths, @model.slack, zoom)
-    geometry.padded_throughout(
-      @routing_lens.half_heights, @model.lens.half_heights, widths, @model.slack, zoom,
-    )
+fn Planner.terrain(self, areas: [Area]) -> Terrain {
+  Terrain {
+    optics: @optics,
+    clearance: clearance(@model, _),
+    travel: @model.travel,
+    areas: areas.flat_map(area => @optics.places(area)),
   }
-
-  Terrain { lens: @routing_lens, travel: @model.travel, areas }
 }
 
 // Why no move can end at this view, wherever it starts.
 pub fn Planner.obstacle_at(self, areas: [Area], goal: View, arrival: Arrival) -> Obstacle? {
   claim if result is none {
-    @model.can_reach(goal) and every area in areas { gives_berth(@model, goal, goal, area) }
+    @model.can_reach(goal) and every area in areas { @gives_berth(goal, goal, area) }
   }
 
   if not @model.can_reach(goal) { return :out_of_reach }
-  if not @terrain(areas).allows(goal) { return :private_goal }
+  if not @is_clear(areas, goal, goal) { return :private_goal }
   if arrival == :with_run_up and @run_up_start(areas, goal) is none { return :no_run_up }
   none
 }
@@ -117,12 +98,12 @@ pub fn Planner.plan(
   arrival: Arrival,
 ) -> Plan fails Obstacle {
   claim if succeeds {
-    result.lens == @model.lens and result.slack == @model.slack and result.areas == areas
+    result.optics == @optics and result.slack == @model.slack and result.areas == areas
   }
 
   claim if succeeds { result.views[0] == start and result.goal() == goal }
   claim if succeeds {
-    every area in areas { gives_berth(@model, goal, goal, area) }
+    every area in areas { @gives_berth(goal, goal, area) }
   }
 
   claim if succeeds and arrival == :with_run_up {
@@ -131,7 +112,7 @@ pub fn Planner.plan(
   }
 
   if @obstacle_at(areas, goal, arrival) is some(obstacle) { fail obstacle }
-  if areas.any(area => @model.lens.shows(start, area)) { fail :private_start }
+  if areas.any(area => @optics.shows(start, area)) { fail :private_start }
 
   limits = Limits.new(@model.lens, speeds, pace)
   var views = @ease(limits, areas, @finishing_together(areas, @route(limits, areas, start, goal)))
@@ -156,7 +137,7 @@ pub fn Planner.plan(
 fn Planner.checked(self, areas: [Area], take views: List<View>) -> Plan? {
   require views.size >= 2
 
-  Plan.checked(@model.lens, @model.slack, areas, views)
+  Plan.checked(@optics, @model.slack, areas, views)
 }
 
 // The views at which a move starts, bends and ends.
@@ -164,8 +145,9 @@ fn Planner.route(self, limits: Limits, areas: [Area], start: View, goal: View) -
     fails Obstacle {
   claim if succeeds { result.first() == start and result.last() == goal }
 
-  for exit in @exits(limits, areas, start) {
-    rest = route.find(@terrain(areas), limits, exit, goal) else continue
+  terrain = @terrain(areas)
+  for exit in @exits(limits, terrain, areas, start) {
+    rest = route.find(terrain, limits, exit, goal) else continue
     return if exit == start { rest } else { [start] + rest }
   }
 
@@ -177,10 +159,10 @@ fn Planner.finishing_together(self, areas: [Area], take way: List<View>) -> List
   claim result.size >= old way.size
   claim result.first() == (old way).first() and result.last() == (old way).last()
 
-  goal = way[way.size - 1]
+  (terrain, goal) = (@terrain(areas), way[way.size - 1])
   for axis in Axis.all {
     distance = if axis == :zoom { last_leg_zoom } else { @run_up(goal) }
-    way = route.keep_back(@terrain(areas), way, axis, distance)
+    way = route.keep_back(terrain, way, axis, distance)
   }
 
   way
@@ -189,21 +171,22 @@ fn Planner.finishing_together(self, areas: [Area], take way: List<View>) -> List
 fn Planner.ease(self, limits: Limits, areas: [Area], way: [View]) -> List<View> {
   easing.ease(limits, way, curve => {
     curve.all(view => @model.can_reach(view))
-      and plan.keeps_margins(@model.lens, @model.slack, areas, curve)
+      and plan.keeps_margins(@optics, @model.slack, areas, curve)
   })
 }
 
 // A stop can leave the camera inside an area's margin. These are the nearby views from which a
 // route can begin, and that it can reach without showing the area or entering another's margin.
-fn Planner.exits(self, limits: Limits, areas: [Area], start: View) -> List<View> {
-  terrain = @terrain(areas)
+fn Planner.exits(self, limits: Limits, terrain: Terrain, areas: [Area], start: View) -> List<View> {
   if terrain.allows(start) { return [start] }
 
   // A remote control can also take it outside the travel that the model allows.
   pan = start.pan.clamp(@model.travel.left, @model.travel.right)
   tilt = start.tilt.clamp(@model.travel.bottom, @model.travel.top)
   zoom = start.zoom
-  step = @routing_lens.half_width(zoom) - @model.lens.half_width(zoom) + 2
+  (bare, padded) = (@optics.extent(zoom, tilt, tilt, 0), terrain.extent(zoom, tilt, tilt))
+  pan_step = padded.sideways - bare.sideways + 2
+  tilt_step = max(padded.below - bare.below, padded.above - bare.above) + 2
   var exits = List<View>()
   for tighter in [zoom, min(zoom + zoom_spacing, max_zoom), max_zoom] {
     for (right, up) in [
@@ -217,7 +200,7 @@ fn Planner.exits(self, limits: Limits, areas: [Area], start: View) -> List<View>
       (-1, 1),
       (-1, -1),
     ] {
-      exit = terrain.place(pan + right * step, tilt + up * step, tighter) else continue
+      exit = terrain.place(pan + right * pan_step, tilt + up * tilt_step, tighter) else continue
       if @checked(areas, @ease(limits, areas, [start, exit])) is not none { exits.push(exit) }
     }
 
@@ -233,8 +216,10 @@ fn Planner.run_up(self, goal: View) -> Int {
 }
 
 fn Planner.run_up_start(self, areas: [Area], goal: View) -> View? {
-  turn = try @terrain(areas).place(goal.pan - @run_up(goal), goal.tilt - @run_up(goal), goal.zoom)
-  if plan.is_clear(@routing_lens, areas, [turn, goal]) { turn } else { none }
+  (pan, tilt) = (goal.pan - @run_up(goal), goal.tilt - @run_up(goal))
+  if not @model.travel.has(pan, tilt) { return none }
+  turn = View { ..goal, pan, tilt }
+  if @is_clear(areas, turn, goal) { turn } else { none }
 }
 
 fn Planner.has_run_up(self, views: [View], goal: View) -> Bool {

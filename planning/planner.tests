@@ -1,5 +1,6 @@
 import random
 import ../simulator { sample_model, sample_speeds }
+import ./geometry { Lens, Reach, curve_points }
 
 const planner = Planner.new(sample_model)
 const pew = Area { left: 4000, right: 5000, bottom: -500, top: 500 }
@@ -16,8 +17,8 @@ test "a move that can't be made says why" {
   expect past_pew(home, at(each(4500, 790), 0, 0)) fails :private_goal
   expect past_pew(at(800, 0, 0), home) fails :private_start
   expect past_pew(home, at(-17000, 0, 0)) fails :no_run_up
-  expect past_pew(home, at(8570, 0, 0)) fails :no_run_up
-  expect past_pew(home, at(8570, 0, 0), :direct).goal() == at(8570, 0, 0)
+  expect past_pew(home, at(8640, 0, 0)) fails :no_run_up
+  expect past_pew(home, at(8640, 0, 0), :direct).goal() == at(8640, 0, 0)
 
   wall = Area { ..pew, bottom: -4000, top: 10000 }
   expect planner.plan(
@@ -31,8 +32,8 @@ test "a move that can't be made says why" {
 }
 
 test "a route that comes too close is refused, and doesn't end the program" {
-  careless = Planner { ..planner, routing_lens: Lens.even(100, 100, 1.0) }
-  (start, goal) = (at(0, 0, 0), at(10000, 0, 0))
+  careless = Planner { ..planner, model: Model { ..sample_model, lens: Lens.even(100, 100, 1.0) } }
+  (start, goal) = (at(-2000, 2500, 0), at(11000, 2500, 0))
   expect careless.plan(
     sample_speeds,
     Pace {},
@@ -58,6 +59,26 @@ test "the camera can leave a view that only just misses an area" {
   zoom = each(0, 9000, max_zoom)
   start = at(pew.left - sample_model.lens.half_width(zoom) - 1, 0, zoom)
   expect past_pew(start, at(10000, 0, 0)).views[0] == start
+}
+
+test "the camera can leave a tilted view that only just misses an area" {
+  start = at(0, each(-2800, 6000), each(0, 9000, max_zoom))
+  cover = planner.optics.cover(start, start, 0)
+  all = Area { left: cover.left, right: cover.right, bottom: cover.bottom, top: cover.top }
+  area = each(
+    Area { ..all, left: cover.right + 1, right: cover.right + 500 },
+    Area { ..all, bottom: cover.bottom - 500, top: cover.bottom - 1 },
+  )
+
+  found = planner.plan(sample_speeds, Pace {}, [area], start, at(-9000, 0, 8000), :direct)
+  expect found.views[0] == start
+}
+
+test "a route goes around an area that's at the other end of the pan" {
+  door = Area { left: -17000, right: -16500, bottom: -500, top: 500 }
+  (start, goal) = (at(16900, -2800, 2000), at(16900, 3000, 2000))
+  found = planner.plan(sample_speeds, Pace {}, [door], start, goal, :direct)
+  expect found.views.any(view => view.pan < 16800 or view.zoom > 2000)
 }
 
 test "a move to where the camera is goes nowhere" {
@@ -137,16 +158,17 @@ test "the way around an area leaves room for any slack, even where its corners a
     pace,
     [pew],
     at(-1000, -400, zoom),
-    at(10000, 400, zoom),
+    at(10300, 400, zoom),
     :with_run_up,
   )
   expect_margin(found.views, pew, slack)
 }
 
 test "a goal has to clear an area by the slack and about 5% of the picture's width" {
-  slack = each(0, 600)
+  // The head may be tilted by that much too, which widens the picture.
+  (slack, widening) = each((0, 66), (600, 195))
   loose = Planner.new(Model { ..sample_model, slack })
-  touching = pew.left - 3200 - slack
+  touching = pew.left - 3200 - slack - widening
   expect loose.obstacle_at([pew], at(touching - 320, 0, 0), :direct) == :private_goal
   expect loose.obstacle_at([pew], at(touching - 340, 0, 0), :direct) is none
 }
@@ -168,6 +190,9 @@ test "the margins are enough even for a lens that narrows abruptly" (seed: Int) 
   abrupt = Planner.new(Model {
     ..sample_model,
     slack: 0,
+
+    // The angles are then so small that even the widest of these pictures is an upright rectangle.
+    counts_per_degree: 1e9,
     lens: Lens { half_widths: reaches, half_heights: reaches },
   })
 

@@ -1,86 +1,83 @@
 // Finds a quick way around the private areas.
 //
-// At one zoom, the views that show an area form a rectangle, and a shortest route only bends at the
-// corners of those. Zooming in shrinks the rectangles, and may open a gap. So this is an A* search
-// over the corners at several zooms, of which the last is the tightest that the lens has.
+// At one zoom, the views that show an area form a rectangle, whose sides flare out as the tilt gets
+// steeper. A shortest route only bends at the corners of those. Zooming in shrinks them, and may
+// open a gap. So this is an A* search over the corners at several zooms, of which the last is the
+// tightest that the lens has.
 
-import ./easing { Limits }
-import ./geometry { Area, Axis, Lens, View, Zoom, max_zoom, zoom_spacing }
+import ./easing { Limits, part_way }
+import ./geometry { Angle, Area, Axis, View, Zoom, max_zoom }
+import ./optics { Extent, Margin, Optics, Patch }
 
 // A route may take this many seconds longer to save a bend, or to keep an axis from finishing
 // early.
 const bend_cost = 0.5
 const early_finish_cost = 5.0
 
-pub data Terrain { lens: Lens, travel: Area, areas: [Area] }
+// With this many pieces, none of any line is over a count long.
+const line_pieces = 65536
+
+// An area is listed once for each place where it lies, so pan needn't go round here.
+pub data Terrain {
+  optics: read Optics,
+  clearance: fn(Zoom) -> Margin,
+  travel: Area,
+  areas: List<Patch>,
+}
+
+pub fn Terrain.extent(self, zoom: Zoom, lowest: Angle, highest: Angle) -> Extent {
+  @optics.extent(zoom, lowest, highest, @clearance(zoom))
+}
 
 pub fn Terrain.allows(self, view: View) -> Bool {
-  @travel.has(view.pan, view.tilt) and not @areas.any(area => @lens.shows(view, area))
+  extent = @extent(view.zoom, view.tilt, view.tilt)
+  @travel.has(view.pan, view.tilt) and not @areas.any(area => sweeps(extent, view, view, area))
 }
 
 // Whether the straight line between two views keeps every area out of the picture, to within a
 // count.
 pub fn Terrain.is_open(self, a: View, b: View) -> Bool {
-  (wide, tight) = if a.zoom <= b.zoom { (a, b) } else { (b, a) }
-  (width, height) = (@lens.half_width(wide.zoom), @lens.half_height(wide.zoom))
+  // Most lines are blocked even for the smallest picture on the way, and nearly every area is clear
+  // even of the largest. Those are quick to see.
+  smallest = @smallest(a, b)
+  if @areas.any(area => sweeps(smallest, a, b, area)) { return false }
+  largest = @largest(a, b)
+  not @areas.any(area => sweeps(largest, a, b, area) and @crosses(a, b, 0, line_pieces, area))
+}
+
+fn Terrain.largest(self, a: View, b: View) -> Extent {
+  @extent(min(a.zoom, b.zoom), min(a.tilt, b.tilt), max(a.tilt, b.tilt))
+}
+
+// With the tilts the wrong way round, each edge is given its least spill.
+fn Terrain.smallest(self, a: View, b: View) -> Extent {
+  @extent(max(a.zoom, b.zoom), max(a.tilt, b.tilt), min(a.tilt, b.tilt))
+}
+
+// Whether a picture of one size meets the area on the line from a to b. If it doesn't, they're
+// apart along pan, along tilt or at right angles to the line.
+fn sweeps(extent: Extent, a: View, b: View, area: Patch) -> Bool {
+  // Distances are doubled, so that middles are whole numbers.
   (across, up) = (b.pan - a.pan, b.tilt - a.tilt)
-
-  // Nearly every area is clear even of the widest picture, along pan, along tilt or at right angles
-  // to the line, and that's quick to see. Distances are doubled, so that middles are whole numbers.
-  not @areas.any(area => {
-    (pan, tilt) = (area.left + area.right - a.pan - b.pan, area.bottom + area.top - a.tilt - b.tilt)
-    (pan_span, tilt_span) =
-      (area.right - area.left + 2 * width, area.top - area.bottom + 2 * height)
-    is_near = (pan.abs() <= pan_span + across.abs())
-      & (tilt.abs() <= tilt_span + up.abs())
-      & ((pan * up - tilt * across).abs() <= pan_span * up.abs() + tilt_span * across.abs())
-    is_near and crosses(@lens, wide, tight, area)
-  })
+  (bottom, top) = (area.bottom - extent.above, area.top + extent.below)
+  (pan, tilt) = (area.left + area.right - a.pan - b.pan, bottom + top - a.tilt - b.tilt)
+  (pan_span, tilt_span) = (area.right - area.left + 2 * extent.sideways, top - bottom)
+  (pan.abs() <= pan_span + across.abs())
+    & (tilt.abs() <= tilt_span + up.abs())
+    & ((pan * up - tilt * across).abs() <= pan_span * up.abs() + tilt_span * across.abs())
 }
 
-// Between two of the lens's listed zooms, each edge of the picture moves at a steady rate. So on
-// each such stretch, this narrows down the part during which all four edges overlap the area.
-fn crosses(lens: Lens, wide: View, tight: View, area: Area) -> Bool {
-  var zoom = wide.zoom, before = overlaps(lens, wide, tight, area, zoom, 0.0)
-  loop {
-    zoom = min(zoom.round_down(zoom_spacing) + zoom_spacing, tight.zoom)
-    part = if zoom == tight.zoom {
-      1.0
-    } else {
-      F64(zoom - wide.zoom) / F64(tight.zoom - wide.zoom)
-    }
+// Halves a part of the line until its largest picture misses the area, or its smallest meets it.
+fn Terrain.crosses(self, a: View, b: View, from: Size, until: Size, area: Patch) -> Bool {
+  decreases until - from
 
-    after = overlaps(lens, wide, tight, area, zoom, part)
-    if all_overlap_at_once(before, after) { return true }
-    if zoom == tight.zoom { return false }
-    before = after
-  }
-}
-
-// How far each edge of the picture is past the facing edge of the area, `part` of the way from a to
-// b.
-fn overlaps(lens: Lens, a: View, b: View, area: Area, zoom: Zoom, part: F64) -> [F64; 4] {
-  pan = F64(a.pan) + F64(b.pan - a.pan) * part
-  tilt = F64(a.tilt) + F64(b.tilt - a.tilt) * part
-  (width, height) = (lens.half_width(zoom), lens.half_height(zoom))
-  [
-    pan + F64(width - area.left),
-    F64(area.right + width) - pan,
-    tilt + F64(height - area.bottom),
-    F64(area.top + height) - tilt,
-  ]
-}
-
-fn all_overlap_at_once(before: [F64; 4], after: [F64; 4]) -> Bool {
-  var from = 0.0, until = 1.0
-  for edge in 0..4 {
-    (first, last) = (before[edge], after[edge])
-    if first < 0.0 and last < 0.0 { return false }
-    if first < 0.0 { from = max(from, first / (first - last)) }
-    if last < 0.0 { until = min(until, first / (first - last)) }
-  }
-
-  from <= until
+  first = part_way(a, b, F64(from) / F64(line_pieces))
+  last = part_way(a, b, F64(until) / F64(line_pieces))
+  if not sweeps(@largest(first, last), first, last, area) { return false }
+  if sweeps(@smallest(first, last), first, last, area) { return true }
+  if until - from <= 1 { return false }
+  middle = (from + until) / 2
+  @crosses(a, b, from, middle, area) or @crosses(a, b, middle, until, area)
 }
 
 type Node { view: View, estimate: F64, cost: F64 = F64.infinity(), parent: Size? = none }
@@ -129,9 +126,9 @@ pub fn find(terrain: Terrain, limits: Limits, start: View, goal: View) -> List<V
   }
 }
 
-fn distance(view: View, area: Area) -> Int {
-  (view.pan.clamp(area.left, area.right) - view.pan).abs()
-    + (view.tilt.clamp(area.bottom, area.top) - view.tilt).abs()
+fn distance(view: View, area: Patch) -> Int {
+  max(max(area.left - view.pan, view.pan - area.right), 0)
+    + max(max(area.bottom - view.tilt, view.tilt - area.top), 0)
 }
 
 // By Simpson's rule.
@@ -190,18 +187,38 @@ fn zoom_levels(wide: Zoom, tight: Zoom) -> List<Zoom> {
 
 // A corner is given a berth where there's room, so that the bend can be rounded. A narrow gap may
 // need the exact corner, so the tightest zoom has both.
-fn add_corners(edit views: List<View>, terrain: Terrain, area: Area, zoom: Zoom) {
-  (width, height) = (terrain.lens.half_width(zoom), terrain.lens.half_height(zoom))
-  berth = width / 8
-  for (pan, pan_berth) in [(area.left - width - 1, -berth), (area.right + width + 1, berth)] {
-    for (tilt, tilt_berth) in [(area.bottom - height - 1, -berth), (area.top + height + 1, berth)] {
-      roomy = terrain.place(pan + pan_berth, tilt + tilt_berth, zoom)
+fn add_corners(edit views: List<View>, terrain: Terrain, area: Patch, zoom: Zoom) {
+  berth = terrain.extent(zoom, 0, 0).sideways / 8
+  for right in [-1, 1] {
+    for up in [-1, 1] {
+      tilt = terrain.tilt_past(area, zoom, up) else continue
+      roomy = terrain.place_beside(area, right, berth, tilt + up * berth, zoom)
       if roomy is some(view) { views.push(view) }
-      if (roomy is none or zoom == max_zoom) and terrain.place(pan, tilt, zoom) is some(view) {
+      if (roomy is none or zoom == max_zoom)
+          and terrain.place_beside(area, right, 0, tilt, zoom) is some(view) {
         views.push(view)
       }
     }
   }
+}
+
+// The nearest tilt at which the picture passes above an area (1) or below it (-1). Tilting away
+// makes the picture sag back toward the area, so this takes a few tries.
+fn Terrain.tilt_past(self, area: Patch, zoom: Zoom, up: Int) -> Angle? {
+  var tilt = try Angle.of(if up > 0 { area.top } else { area.bottom })
+  loop {
+    extent = @extent(zoom, tilt, tilt)
+    needed = if up > 0 { area.top + extent.below + 1 } else { area.bottom - extent.above - 1 }
+    if (needed - tilt) * up <= 0 { return tilt }
+    tilt = try Angle.of(needed)
+  }
+}
+
+// The view at this tilt whose picture passes to the right of an area (1) or to its left (-1).
+fn Terrain.place_beside(self, area: Patch, right: Int, berth: Int, tilt: Int, zoom: Zoom) -> View? {
+  angle = try Angle.of(tilt)
+  gap = @extent(zoom, angle, angle).sideways + 1 + berth
+  @place(if right > 0 { area.right + gap } else { area.left - gap }, tilt, zoom)
 }
 
 // The view at this position, if the camera can reach it and it shows nothing private.

@@ -6,7 +6,19 @@ const limits = Limits.new(lens, sample_speeds, easing.Pace {})
 const left = View { pan: -8000, tilt: 0, zoom: 2000 }
 const right = View { pan: 8000, tilt: 0, zoom: 2000 }
 
-fn among(areas: [Area]) -> Terrain { Terrain { lens, travel: sample_model.travel, areas } }
+const sample = Optics.new(lens, sample_model.travel, sample_model.counts_per_degree)
+
+fn no_clearance(_zoom: Zoom) -> Margin { 0 }
+
+fn among(areas: [Area], travel: Area = sample_model.travel) -> Terrain {
+  Terrain {
+    optics: sample,
+    clearance: no_clearance,
+    travel,
+    areas: areas.flat_map(area => sample.places(area)),
+  }
+}
+
 fn wall(bottom: Int, top: Int) -> Area { Area { left: -500, right: 500, bottom, top } }
 
 test "a route is straight if nothing is in the way" {
@@ -71,7 +83,7 @@ fn random_view(edit rng: random.Rng) -> View {
 // The plain version, which looks from many places along the line.
 fn is_seen_along(a: View, b: View, area: Area) -> Bool {
   4001.any_below(
-    i => lens.shows(
+    i => sample.shows(
       View {
         pan: a.pan + (b.pan - a.pan) * i / 4000,
         tilt: a.tilt + (b.tilt - a.tilt) * i / 4000,
@@ -103,7 +115,7 @@ const cells = 6
 const cell_size = 1000
 
 fn middle_of(cell: Int) -> View {
-  View { pan: cell % cells * cell_size + 500, tilt: cell / cells * cell_size + 500, zoom: 12000 }
+  View { pan: cell % cells * cell_size + 500, tilt: cell / cells * cell_size + 500, zoom: 15000 }
 }
 
 fn area_of(cell: Int) -> Area {
@@ -131,7 +143,7 @@ test "a maze has a route exactly when a flood gets through it" (seed: Int) {
   walls = List.filled_by(12, _ => 1 + rng.below(last - 1))
   areas = walls.map(area_of)
   size = cells * cell_size
-  maze = Terrain { lens, travel: Area { left: 0, right: size, bottom: 0, top: size }, areas }
+  maze = among(areas, Area { left: 0, right: size, bottom: 0, top: size })
   route = find(maze, limits, middle_of(0), middle_of(last))
   expect (route is not none) == flood(walls).has(last)
 }

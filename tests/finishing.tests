@@ -30,7 +30,7 @@ test "a zoom that's only needed to pass between areas doesn't finish before the 
   studio.driver.set_private_areas([
     Area { left: 5812, right: 7768, bottom: 1762, top: 2578 },
     Area { left: -4491, right: -2891, bottom: -1381, top: -1098 },
-    Area { left: 888, right: 1418, bottom: 2377, top: 2535 },
+    Area { left: 1388, right: 1918, bottom: 2377, top: 2535 },
   ])
 
   studio.driver.save("choir", at(-3060, 2251, 0))

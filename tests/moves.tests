@@ -1,5 +1,5 @@
 import random
-import ../gentlecam { Area, Axis, Driver, Model, Obstacle, Problem, Speeds }
+import ../gentlecam { Area, Axis, Driver, Model, Obstacle, Optics, Problem, Speeds }
 import ../simulator { Camera, Setup, sample_model, sample_speeds }
 import ./studio { Studio, at, random_view, ready_at, tick }
 
@@ -92,15 +92,16 @@ test "the camera films a pew in passing, unless it's marked private" {
 test "the real picture keeps off private areas in any hall" (seed: Int) {
   var rng = random.new(seed)
   (start, goal) = (random_view(edit rng), random_view(edit rng))
+  optics = Optics.new(sample_model.lens, sample_model.travel, sample_model.counts_per_degree)
   areas = List.filled_by(8, _ => random_view(edit rng)).filter_map(spot => {
     around = Area {
-      left: spot.pan - 900,
-      right: spot.pan + 900,
-      bottom: spot.tilt - 900,
-      top: spot.tilt + 900,
+      left: spot.pan - 1100,
+      right: spot.pan + 1100,
+      bottom: spot.tilt - 1000,
+      top: spot.tilt + 1000,
     }
 
-    if [start, goal].any(view => sample_model.lens.shows(view, around)) { return none }
+    if [start, goal].any(view => optics.shows(view, around)) { return none }
     Area {
       left: spot.pan - 400,
       right: spot.pan + 400,

@@ -68,10 +68,19 @@ fn Picture.nearest(self, area: Area, spot: Spot) -> Spot {
   }
 }
 
-pub fn Picture.shows_any(self, areas: [Area]) -> Bool {
-  if areas.is_empty() { return false }
+// Whether an area is too far from the middle for even a corner to reach, which is quick to see.
+fn Picture.is_far_from(self, area: Area) -> Bool {
+  spot = @nearest(area, @middle)
+  turn = ((spot.pan - @middle.pan) * @count).cos().acos()
+  sideways = (min(turn, 90.0.to_radians()).sin() * (@middle.tilt * @count).cos().abs()).asin()
+  max(sideways, (spot.tilt - @middle.tilt).abs() * @count) > @half_width.hypot(@half_height).atan()
+}
+
+fn Picture.shows_any(self, areas: [Area]) -> Bool {
+  nearby = areas.filter(area => not @is_far_from(area))
+  if nearby.is_empty() { return false }
   spots = @outline() + [@middle]
-  areas.any(area => spots.any(spot => @has(@nearest(area, spot))))
+  nearby.any(area => spots.any(spot => @has(@nearest(area, spot))))
 }
 
 pub fn really_shows(model: Model, views: [View], areas: [Area]) -> Bool {

@@ -1,7 +1,7 @@
 // A driver that's wired to a simulated camera, with a record of what the camera really saw.
 
 import random
-import ../gentlecam { Area, Axis, Driver, Line, Model, Speeds, View }
+import ../gentlecam { Area, Axis, Driver, Line, Model, Optics, Speeds, View }
 import ../simulator { Camera, Setup, sample_model, sample_speeds }
 import ./picture { really_shows }
 
@@ -20,10 +20,11 @@ pub fn random_view(edit rng: random.Rng) -> View {
 // goal.
 pub fn random_hall(edit rng: random.Rng, model: Model, start: View, goal: View) -> List<Area> {
   var driver = Driver.new(model)
+  optics = Optics.new(model.lens, model.travel, model.counts_per_degree)
   List.filled_by(8, _ => random_area(edit rng)).filter(area => {
     driver.set_private_areas([area])
     driver.save("goal", goal) catch _ { return false }
-    not model.lens.shows(start, area)
+    not optics.shows(start, area)
   })
 }
 
