@@ -3,7 +3,7 @@
 import random
 import ../gentlecam { Area, Axis, Obstacle, Plan, View }
 import ../simulator { Setup, sample_model }
-import ./studio { Studio, at, random_hall, random_view, ready_at }
+import ./studio { Studio, at, draw_goal, random_hall, random_view, ready_at }
 
 test "a zoom with little to do doesn't finish before a long pan" {
   var studio = ready_at(at(-5790, -445, 5691), Setup { seed: each(0..8) })
@@ -45,24 +45,6 @@ test "an axis that's only needed to leave an area's margin finishes with the oth
   studio.driver.set_private_areas([Area { left: -500, right: 500, bottom: -2000, top }])
   plan = studio.driver.move_to(at(6000, each(185, 190, 195), 4000))
   expect_finish_together(edit studio, plan)
-}
-
-// Often the same as `from` or close to it, since such an axis is the hardest to keep in step.
-fn draw_position(edit rng: random.Rng, from: Int, elsewhere: Int) -> Int {
-  match rng.below(5) {
-    0 => from
-    1 | 2 => from + rng.between(-250, 250)
-    else => elsewhere
-  }
-}
-
-fn draw_goal(edit rng: random.Rng, start: View) -> View {
-  far = random_view(edit rng)
-  at(
-    draw_position(edit rng, start.pan, far.pan),
-    draw_position(edit rng, start.tilt, far.tilt),
-    draw_position(edit rng, start.zoom, far.zoom).clamp(0, 16384),
-  )
 }
 
 test "the camera's axes finish together on any straight move" (seed: Int) {

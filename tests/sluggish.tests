@@ -1,8 +1,9 @@
 // A camera with a long lag or a slow line gets where it's going, if more slowly.
 
-import ../gentlecam { Line, Model, Speeds }
+import random
+import ../gentlecam { Axis, Line, Model, Obstacle, Plan, Speeds, View }
 import ../simulator { Setup, sample_model, sample_speeds }
-import ./studio { at, ready_at }
+import ./studio { Studio, at, draw_goal, random_hall, random_view, ready_at }
 
 fn camera_with(lag: Duration, baud: Int, seed: Int) -> Setup {
   Setup {
@@ -27,4 +28,57 @@ test "the sample camera isn't slowed, even if its lag was measured a little long
   var studio = ready_at(at(0, 0, 0), Setup {}, speeds)
   studio.driver.save("lectern", at(2000, 1000, 14000))
   expect studio.driver.recall("lectern").duration() == 9.34s
+}
+
+// Starts a recall in a drawn hall. A quarter of the goals are at the tightest zoom, which has the
+// least leeway. Returns none if the areas make a wall.
+fn recalling(setup: Setup) -> (Studio, Plan)? {
+  var rng = random.new(setup.seed)
+  start = random_view(edit rng)
+  var goal = if rng.chance(0.5) { draw_goal(edit rng, start) } else { random_view(edit rng) }
+  if rng.chance(0.25) { goal.zoom = 16384 }
+  var studio = ready_at(start, setup, setup.speeds)
+  studio.driver.set_private_areas(random_hall(edit rng, setup.model, start, goal))
+  studio.driver.save("next", goal)
+  plan = studio.driver.recall("next") catch Obstacle.no_route { return none }
+  (studio, plan)
+}
+
+// Whether the head's last motion on this axis was to the right or upward.
+fn ended_rising(footage: [View], axis: Axis) -> Bool {
+  end = footage[footage.size - 1].along(axis)
+  footage.last_where(view => view.along(axis) != end) is some(view) and view.along(axis) < end
+}
+
+test "99 of 100 recalls arrive, from the left and below and with their axes together" {
+  set_time_limit(120s)
+  (lag, baud) = each((100ms, 9600), (150ms, 9600), (200ms, 9600), (250ms, 9600), (30ms, 1200))
+  var misses = 0
+  for seed in 0..200 {
+    (started, _) = recalling(camera_with(lag, baud, seed)) else panic("no route")
+    var studio = started
+    studio.finish()
+    expect not studio.has_filmed_any(studio.driver.private_areas)
+    if studio.driver.outcome != :arrived {
+      misses += 1
+      continue
+    }
+
+    expect ended_rising(studio.footage, :pan) and ended_rising(studio.footage, :tilt)
+    expect studio.finishing_gap() <= 1.2s
+  }
+
+  expect misses <= 2
+}
+
+test "a plan's axes finish together, however sluggish the camera is" (seed: Int) {
+  var rng = random.new(seed)
+  setup = camera_with(1ms * rng.between(0, 250), [300, 1200, 2400, 9600][rng.below(4)], seed)
+  (_, plan) = recalling(setup) else return
+  for axis in Axis.all {
+    end = plan.goal().along(axis)
+    if plan.views.any(view => view.along(axis) != end) {
+      expect plan.view_at(plan.duration() - 200ms).along(axis) != end
+    }
+  }
 }

@@ -16,6 +16,24 @@ pub fn random_view(edit rng: random.Rng) -> View {
   at(rng.below(12001) - 6000, rng.below(4001) - 2000, rng.below(16385))
 }
 
+// Often the same as `from` or close to it, since such an axis is the hardest to keep in step.
+fn draw_position(edit rng: random.Rng, from: Int, elsewhere: Int) -> Int {
+  match rng.below(5) {
+    0 => from
+    1 | 2 => from + rng.between(-250, 250)
+    else => elsewhere
+  }
+}
+
+pub fn draw_goal(edit rng: random.Rng, start: View) -> View {
+  far = random_view(edit rng)
+  at(
+    draw_position(edit rng, start.pan, far.pan),
+    draw_position(edit rng, start.tilt, far.tilt),
+    draw_position(edit rng, start.zoom, far.zoom).clamp(0, 16384),
+  )
+}
+
 // Up to eight areas of any size. They can be right beside the start, but leave room to recall the
 // goal.
 pub fn random_hall(edit rng: random.Rng, model: Model, start: View, goal: View) -> List<Area> {
