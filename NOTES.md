@@ -12,9 +12,6 @@
   to keep back any motion, the move is still made, and that axis finishes early. So does one whose
   last stretch is cut to less than the slack by rounding a bend, which takes about a degree of slack.
   The alternative is a full stop at that bend.
-- **Should a sluggish camera be refused, or slowed down?** A lag of up to 500 ms is accepted, but from
-  about 200 ms many moves are stopped as off course. So are moves at a tight zoom on a camera with no
-  slow steps. A slower `Pace` is left to the app.
 - **Should a run-up be confirmed by readings alone?** It's partly predicted, so a camera that's
   jammed all through a recall of the view that it's at usually counts as arrived, and may be off by
   the slack. Readings are 300 ms apart, so insisting on them would fail some good moves, or need a
@@ -32,8 +29,9 @@
 1. No planned view's real picture shows any part of a private area, at any pan, tilt or zoom.
 2. A stop request goes ahead of every waiting command.
 3. Each completion is matched to the command that occupied its slot.
-4. A saved view is always approached from the same direction.
-5. A move starts and ends gently, its axes finish together, and it turns more slowly when zoomed in.
+4. A saved view is always approached from the left and below, however much the move is slowed.
+5. A move starts and ends gently, its axes finish together however much it's slowed, and it turns
+   more slowly when zoomed in.
 6. Nothing that arrives on the line crashes the driver.
 7. A plan begins where the camera is, and ends at the view that was asked for.
 8. No plan enters an area's margin, which is the slack and about 3% of the picture's width.
@@ -55,6 +53,9 @@
 - A move to a saved view that comes from the right or above goes a little past it, and eases back. A
   view with no room for that, such as one at the left or lower end stop, can't be saved.
 - `move_to` has no such run-up, so its framing can differ from a recall's by the slack.
+- A camera is sluggish by as much as its lag and 24 bytes on its line exceed 60 ms. A `Pace`'s crossing,
+  zoom and ease times are raised to at least 35, 70 and 8 times that, up to a minute. The leeway stays
+  the same.
 - A move that's still under way three seconds after its plan has ended is stopped as off course.
 - A move only counts as arrived by a position that the camera reported after it began. So if a remote
   control has just moved the camera, the move ends as off course, and can be asked for again.

@@ -72,6 +72,8 @@ demo/main.stet films a short service, and draws the path from the lectern to the
 A request that can't be met fails with a `Problem` or an `Obstacle`, and changes nothing. While the
 camera doesn't answer, the status stays `settling` and the outcome is `no_answer`. The optional
 `Pace` sets how gentle a move is. By default a spot takes at least three seconds to cross the picture.
+The driver slows that by itself for a sluggish camera: to 7.5 s with a lag of 250 ms, and to 6 s at
+1200 baud.
 
 Angles are in the camera's own counts, tilt 0 is level, and zoom runs from 0 to 16384. For your own
 camera, fill in a `Model` from its data sheet: its counts per degree, its travel, its slack, its
@@ -140,12 +142,14 @@ reply's bytes mean, recovery from lost or damaged messages, and that false repli
 rest of the driver.
 
 Finishing together is only tested too. In drawn halls, a plan's axes end within 0.2 s of each other,
-and the sample camera's within 0.5 s. They can end more than a second apart if messages are lost, now
-and then on a slow line, with a long lag or with a degree of slack, and often on a camera whose
-slowest steps are too fast for a small nudge.
+and the sample camera's within 0.5 s. A sluggish camera's usually end within 0.7 s. They can end more
+than a second apart if messages are lost, now and then with a degree of slack, and often on a camera
+whose slowest steps are too fast for a small nudge. A sluggish camera's do so in under 1 move of 1,000.
 
-A sluggish camera is often stopped as off course: about one move in ten with a lag of 200 ms or at
-1200 baud, and over half with a lag of 300 ms.
+With a lag of up to 250 ms, or at 1200 baud with the usual lag, over 99 of 100 faultless recalls
+arrive. **That's the limit.** Beyond it, moves may still be stopped as off course or finish apart,
+mostly at a tight zoom. A few are with both that lag and that line, and many at 500 ms or 600 baud.
+Tight moves may also be stopped on a camera with no slow steps.
 
 The motors keep running if the line is cut or the program stops calling `step`, and can then show
 anything. Lost messages delay a stop: with 5% of them lost, 2 of 10,000 cramped calibrations showed a

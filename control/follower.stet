@@ -25,15 +25,45 @@ const catch_up_time = 400ms
 const drifts_per_picture = 300
 const zoom_drift = 36 * fine
 
+// The most that a sluggish camera's zoom trails its plan, to keep a last nudge.
+const zoom_trail = 110 * fine
+
 // Plans and readings are rounded to whole counts, and a smaller drift would chase that noise.
 const least_drift = 2 * fine
 
-// A step may stay in force for this long, while the next command waits for a slot.
-const braking_time = 120ms
+// The times that depend on how soon a camera can be given another step. The shares of its
+// sluggishness were found with the simulator.
+data Timing {
+  // A step may stay in force for this long, while the next command waits for a slot.
+  braking: Duration,
 
-// An axis keeps its last nudge until its stroke has this long to go, so that the axes finish
-// together.
-const nudge_time = 240ms
+  // A step lasts for about twice this long.
+  half_step: Duration,
+
+  // An axis keeps its last nudge until its stroke has this long to go, so that the axes finish
+  // together.
+  nudge: Duration,
+
+  // A last nudge runs on for about this much longer than a prompt camera's.
+  overrun: Duration,
+
+  // If the lens takes its turn in a slot, a step can stay in force for this much longer again.
+  holdup: Duration,
+}
+
+fn Timing.new(sluggishness: Duration) -> Timing {
+  Timing {
+    braking: 120ms + sluggishness * 4 / 5,
+    half_step: tick * 2 + sluggishness / 2,
+    nudge: 240ms + sluggishness * 3,
+    overrun: sluggishness / 3,
+    holdup: sluggishness,
+  }
+}
+
+// An axis that has yet to make its last nudge goes for as small an error as a prompt camera's
+// would. It may then go a little far, but otherwise it would have finished long before the others.
+fn Timing.eager(self) -> Timing { Timing { ..self, half_step: tick * 2, overrun: 0s } }
 
 // A motor that sticks just short of its goal never strays, so a move only gets this much extra
 // time.
@@ -49,6 +79,9 @@ type Stroke {
 
   // The fine position at which the axis began it.
   began_at: Int = 0,
+
+  // Where the axis was when the time came for its last nudge.
+  nudged_from: Int? = none,
 }
 
 pub type Verdict = drive(Steps) | finished | off_course
@@ -105,16 +138,21 @@ pub fn Follower.steer(
     unseen_unless_strayed(model, @plan, target, positions, area)
   }
 
+  timing = Timing.new(model.sluggishness(speeds))
   for i, axis in Axis.all {
     edit stroke = @strokes[i]
     while stroke.end <= elapsed / view_interval and stroke.end < @plan.views.size - 1 {
       stroke = next_stroke(@plan.views, axis, stroke.end, positions[i])
     }
+
+    if view_interval * stroke.end - elapsed <= timing.nudge {
+      stroke.nudged_from = stroke.nudged_from else positions[i]
+    }
   }
 
-  pan = @progress(model, :pan, positions[0], elapsed)
-  tilt = @progress(model, :tilt, positions[1], elapsed)
-  zoom = @progress(model, :zoom, positions[2], elapsed)
+  pan = @progress(model, timing, :pan, positions[0], elapsed)
+  tilt = @progress(model, timing, :tilt, positions[1], elapsed)
+  zoom = @progress(model, timing, :zoom, positions[2], elapsed)
   @steps[2] = zoom.next_step(speeds.zoom, zoom.drift)
 
   // Pan and tilt share a command, so when one has to change, the other can change early for free.
@@ -180,18 +218,29 @@ fn next_stroke(views: [View], axis: Axis, from: Size, position: Int) -> Stroke {
 // One axis's state, measured along its stroke. The speed is the plan's, and the distances are fine
 // ones.
 data Progress {
+  timing: Timing,
   axis: Axis,
   way: Int,
   step: Size,
   speed: Int,
   behind: Int,
   left: Int,
-  time_left: Duration,
+  is_ending: Bool,
   drift: Int,
+
+  // How far the axis can trail the plan without being taken for off course.
+  longest_trail: Int,
 }
 
-fn Follower.progress(self, model: Model, axis: Axis, position: Int, elapsed: Duration) -> Progress {
-  Stroke { way, end, .. } = @strokes[Int(axis)]
+fn Follower.progress(
+  self,
+  model: Model,
+  timing: Timing,
+  axis: Axis,
+  position: Int,
+  elapsed: Duration,
+) -> Progress {
+  Stroke { way, end, nudged_from, .. } = @strokes[Int(axis)]
   view = @plan.view_at(elapsed)
   (target, last) = (view.along(axis) * fine, @plan.views[end].along(axis) * fine)
   covered = @plan.view_at(elapsed + speed_window).along(axis)
@@ -202,14 +251,17 @@ fn Follower.progress(self, model: Model, axis: Axis, position: Int, elapsed: Dur
     max(2 * model.lens.half_width(view.zoom) * fine / drifts_per_picture, least_drift)
   }
 
+  owes_nudge = nudged_from is some(from) and (position - from) * way <= fine
   Progress {
+    timing: if owes_nudge { timing.eager() } else { timing },
     axis,
     way,
     step: max(@steps[Int(axis)] * way, 0),
     speed: covered * way * fine / (speed_window * 2).micros(),
     behind: (target - position) * way,
     left: max((last - position) * way, 0),
-    time_left: view_interval * end - elapsed,
+    is_ending: nudged_from is not none,
+    longest_trail: if axis == :zoom { zoom_trail } else { model.leeway(view.zoom) * fine * 5 / 6 },
 
     // The allowance shrinks toward the end of a stroke, so that each axis gets there on time.
     drift: min(drift, (last - target) * way / 2 + fine),
@@ -229,36 +281,40 @@ fn Progress.next_step(self, speeds: [Speed], drift: Int) -> Int {
   @way * @braked(speeds, step)
 }
 
-// How far this step parts from the plan in two ticks, which is about half as long as a step lasts.
+// How far this step parts from the plan in half of the time that it lasts.
 fn Progress.swing(self, speeds: [Speed], step: Size) -> Int {
-  (speed_of(speeds, step) - @speed).abs() * (tick * 2).micros()
+  (speed_of(speeds, step) - @speed).abs() * @timing.half_step.micros()
 }
 
 // Slows a step that could carry the axis past the end of its stroke, which it couldn't come back
 // from.
 fn Progress.braked(self, speeds: [Speed], step: Size) -> Size {
   // Nearly always the end is far off, and that's quick to see.
-  braking_distance = speed_of(speeds, step) * braking_time.micros()
-  if braking_distance + @most_kept_back() <= @left { return step }
+  braking_distance = speed_of(speeds, step) * @timing.braking.micros()
+  holdup_distance = speed_of(speeds, step) * @timing.holdup.micros()
+  if braking_distance + holdup_distance + @most_kept_back() <= @left { return step }
 
-  is_ending = @time_left <= nudge_time
-  room = if is_ending { @left } else { max(@left - @kept_back(speeds), 0) }
+  room = if @is_ending { @left } else { max(@left - @kept_back(speeds), 0) }
   if braking_distance <= room { return step }
-  (safe, next) = neighbors(speeds, room / braking_time.micros())
-  if safe != 0 or not is_ending { return safe }
+  (safe, next) = neighbors(speeds, room / @timing.braking.micros())
+  if safe != 0 or not @is_ending { return safe }
 
   // Creep on at the slowest step, for as long as that lands nearer. Changing to it takes up a slot,
   // which delays the stop.
   ticks = if @step == next { 1 } else { 3 }
-  if speed_of(speeds, next) * (tick * ticks).micros() < @left { next } else { 0 }
+  if speed_of(speeds, next) * (tick * ticks + @timing.overrun).micros() < @left { next } else { 0 }
 }
 
 // Braking can use up all of its room, so the last nudge needs some of its own. The axis trails the
 // plan by that much, so it's kept too small to see. An axis with no slow step already trails by a
 // long nudge, and more would take it off course.
 fn Progress.kept_back(self, speeds: [Speed]) -> Int {
-  nudge = speed_of(speeds, neighbors(speeds, 0).1) * braking_time.micros()
-  (4 * @most_kept_back() - nudge).clamp(0, min(nudge, @most_kept_back()))
+  slowest = speed_of(speeds, neighbors(speeds, 0).1)
+  nudge = slowest * @timing.braking.micros()
+
+  // A step that's held up mustn't use up that room either, as far as the axis can afford to trail.
+  for_holdup = (@longest_trail - nudge).clamp(0, slowest * @timing.holdup.micros())
+  (4 * @most_kept_back() - nudge).clamp(0, min(nudge, @most_kept_back())) + for_holdup
 }
 
 fn Progress.most_kept_back(self) -> Int {

@@ -88,6 +88,9 @@ pub type Link {
 
 fn Line.time_for(self, bytes: Size) -> Duration { 1s * bytes * bits_per_byte / @baud }
 
+// The longest that the line takes to carry a request, and its acknowledgment back.
+pub fn Line.round_trip(self) -> Duration { @time_for(visca.longest_request + reply_backlog_bytes) }
+
 pub fn Link.new(line: Line) -> Link { Link { line } }
 
 // The longest that a request takes to reach the camera.

@@ -18,7 +18,8 @@ const shortest_ramp = 0.55
 const early_intervals = 10
 
 // A plan takes memory for each moment of a move, so these times are at most a minute.
-pub type PaceTime = Duration where 1s <= it <= 1m
+const longest_pace_time = 1m
+pub type PaceTime = Duration where 1s <= it <= longest_pace_time
 
 pub data Pace {
   // The least time that a spot takes to cross the picture, at any zoom.
@@ -29,6 +30,22 @@ pub data Pace {
 
   // The time to reach full speed, and to slow down again.
   ease_time: PaceTime = 1.2s,
+}
+
+// This pace, or a slower one if the camera can't be corrected often enough to keep to it. The
+// factors were found with the simulator. They keep what one step can stray within the leeway.
+pub fn Pace.slowed_for(self, sluggishness: Duration) -> Pace {
+  claim result.crossing_time >= @crossing_time
+    and result.zoom_time >= @zoom_time
+    and result.ease_time >= @ease_time
+
+  claim if sluggishness == 0s { result == self }
+
+  Pace {
+    crossing_time: (sluggishness * 35).clamp(@crossing_time, longest_pace_time),
+    zoom_time: (sluggishness * 70).clamp(@zoom_time, longest_pace_time),
+    ease_time: (sluggishness * 8).clamp(@ease_time, longest_pace_time),
+  }
 }
 
 // The limits for one camera at one pace. Its speeds are per second.

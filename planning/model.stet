@@ -71,6 +71,15 @@ pub data Speeds {
   lag: Duration,
 } where zoom.size <= max_lens_step and 0s <= lag <= max_lag
 
+// A camera is prompt if its lag and a round trip on its line come to no more than this.
+const prompt_response = 60ms
+
+// How much longer than a prompt camera this one takes over a command. Its slots are busy in the
+// meantime, so a step can stay in force for about that much longer too.
+pub fn Model.sluggishness(self, speeds: Speeds) -> Duration {
+  max(speeds.lag + @line.round_trip() - prompt_response, 0s)
+}
+
 pub fn Speeds.along(self, axis: Axis) -> [Speed] {
   match axis {
     :pan => @pan

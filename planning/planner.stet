@@ -114,7 +114,7 @@ pub fn Planner.plan(
   if @obstacle_at(areas, goal, arrival) is some(obstacle) { fail obstacle }
   if areas.any(area => @optics.shows(start, area)) { fail :private_start }
 
-  limits = Limits.new(@model.lens, speeds, pace)
+  limits = Limits.new(@model.lens, speeds, pace.slowed_for(@model.sluggishness(speeds)))
   var views = @ease(limits, areas, @finishing_together(areas, @route(limits, areas, start, goal)))
 
   // Even a move that goes nowhere has a first view and a last.

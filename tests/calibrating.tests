@@ -130,9 +130,11 @@ const coarse = Setup {
 
 const sluggish = Setup { speeds: Speeds { ..sample_speeds, lag: 100ms }, reply_delay: 250ms }
 const slow_line = Setup { model: Model { ..sample_model, line: Line { baud: 2400 } } }
+const laggy = Setup { speeds: Speeds { ..sample_speeds, lag: 250ms } }
+const slowest_line = Setup { model: Model { ..sample_model, line: Line { baud: 1200 } } }
 
 test "other cameras can be measured, and then driven by what was found" {
-  setup = each(coarse, sluggish, slow_line)
+  setup = each(coarse, sluggish, slow_line, laggy, slowest_line)
   var studio = calibrating(at(0, 0, 0), setup)
   measure(edit studio, setup.speeds)
   for view in [at(-900, 100, 0), at(1200, -200, 9000), at(300, 400, 15000), at(-2000, 0, 3000)] {
