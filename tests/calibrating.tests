@@ -2,7 +2,7 @@ import random
 import ../gentlecam { Area, Axis, Driver, Lens, Line, Model, Problem, Speeds, View }
 import ../simulator { Camera, Setup, sample_model, sample_speeds }
 import ./picture { picture_at }
-import ./studio { Studio, at, random_view, ready_at }
+import ./studio { Studio, at, random_view, ready_at, scaled }
 
 fn calibrating(start: View, setup: Setup = Setup {}, areas: [Area] = []) -> Studio {
   var studio = Studio { driver: Driver.new(setup.model), camera: Camera.new(start, setup) }
@@ -227,4 +227,38 @@ test "a camera whose speed never repeats isn't measured forever" {
   }
 
   expect studio.driver.outcome == :off_course
+}
+
+const tight_spot = [
+  Area { left: -9000, right: -1000, bottom: -1000, top: 1000 },
+  Area { left: 1000, right: 9000, bottom: -1000, top: 1000 },
+]
+
+// The driver has the sample speeds, whatever the camera's true ones are.
+fn calibrated_in_tight_spot(truth: Speeds) -> Studio {
+  var studio = ready_at(at(0, 0, 10000), Setup { speeds: truth })
+  studio.driver.set_private_areas(tight_spot)
+  studio.driver.calibrate()
+  measure(edit studio, truth)
+  expect not studio.has_filmed_any(tight_spot)
+  studio
+}
+
+test "calibrating again in a tight spot keeps the steps that there's no room to try" {
+  var studio = calibrated_in_tight_spot(sample_speeds)
+  expect studio.driver.speeds?.pan.size == 24
+
+  studio.driver.set_private_areas([])
+  studio.driver.move_to(at(-6000, 0, 0))
+  studio.finish()
+  expect (studio.driver.move_to(at(6000, 0, 0)).duration() - 6.9s).abs() <= 100ms
+  studio.finish()
+  expect studio.driver.outcome == :arrived
+}
+
+test "a camera that has slowed keeps only the steps that were just measured" {
+  Speeds { pan, tilt, zoom, lag } = sample_speeds
+  truth = Speeds { pan: scaled(pan, 70), tilt: scaled(tilt, 70), zoom: scaled(zoom, 70), lag }
+  found = calibrated_in_tight_spot(truth).driver.speeds else panic("no speeds")
+  expect 8 <= found.pan.size <= 12
 }

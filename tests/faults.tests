@@ -1,8 +1,8 @@
 import codec
 import random
-import ../gentlecam { Area, Axis, Driver, Pace, Speed, Speeds, View }
+import ../gentlecam { Area, Axis, Driver, Pace, Speeds, View }
 import ../simulator { Camera, Setup, sample_model, sample_speeds }
-import ./studio { Studio, at, random_setup, random_view, ready_at, tick }
+import ./studio { Studio, at, random_setup, random_view, ready_at, scaled, tick }
 
 const pew = Area { left: -500, right: 500, bottom: -2900, top: 500 }
 const goal = at(6000, 0, 6000)
@@ -225,10 +225,6 @@ test "a refusal ends the move" {
   studio.camera.is_in_standby = true
   studio.run(1s)
   expect studio.driver.outcome == :refused
-}
-
-fn scaled(speeds: [Speed], percent: Int) -> List<Speed> {
-  speeds.map(speed => Speed(speed * percent / 100))
 }
 
 test "readings make up for speeds that have drifted" (seed: Int) {

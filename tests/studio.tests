@@ -1,7 +1,7 @@
 // A driver that's wired to a simulated camera, with a record of what the camera really saw.
 
 import random
-import ../gentlecam { Area, Axis, Driver, Line, Model, Optics, Speeds, View }
+import ../gentlecam { Area, Axis, Driver, Line, Model, Optics, Speed, Speeds, View }
 import ../simulator { Camera, Setup, sample_model, sample_speeds }
 import ./picture { really_shows }
 
@@ -67,6 +67,10 @@ pub fn random_setup(edit rng: random.Rng) -> Setup {
     lens_hold,
     seed: rng.below(1000),
   }
+}
+
+pub fn scaled(speeds: [Speed], percent: Int) -> List<Speed> {
+  speeds.map(speed => Speed(speed * percent / 100))
 }
 
 // The driver is given these speeds, whatever the camera's true ones are.
