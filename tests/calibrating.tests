@@ -1,5 +1,5 @@
 import random
-import ../gentlecam { Area, Axis, Driver, Lens, Line, Model, Problem, Speeds, View }
+import ../gentlecam { Area, Axis, Driver, Lens, Line, Model, Problem, Speed, Speeds, View }
 import ../simulator { Camera, Setup, sample_model, sample_speeds }
 import ./picture { picture_at }
 import ./studio { Studio, at, random_view, ready_at, scaled }
@@ -261,4 +261,39 @@ test "a camera that has slowed keeps only the steps that were just measured" {
   truth = Speeds { pan: scaled(pan, 70), tilt: scaled(tilt, 70), zoom: scaled(zoom, 70), lag }
   found = calibrated_in_tight_spot(truth).driver.speeds else panic("no speeds")
   expect 8 <= found.pan.size <= 12
+}
+
+// Now and then an axis has become much slower or faster.
+fn draw_speeds(edit rng: random.Rng, earlier: [Speed]) -> List<Speed> {
+  scaled(earlier, [100, 100, 100, 50, 80, 125][rng.below(6)])
+}
+
+test "calibrating again loses no step of an unchanged axis, and keeps no stale one" (seed: Int) {
+  set_time_limit(120s)
+  var rng = random.new(seed)
+  truth = Speeds {
+    ..sample_speeds,
+    pan: draw_speeds(edit rng, sample_speeds.pan),
+    tilt: draw_speeds(edit rng, sample_speeds.tilt),
+    zoom: draw_speeds(edit rng, sample_speeds.zoom),
+  }
+
+  var studio = ready_at(random_view(edit rng), Setup { speeds: truth, seed })
+  for _ in 0..2 {
+    here = studio.driver.view(studio.camera.now) else panic("no view")
+    studio.driver.set_private_areas(walls_around(edit rng, here))
+    studio.driver.calibrate()
+    studio.finish()
+    found = studio.driver.speeds else panic("no speeds")
+    for axis in Axis.all {
+      if truth.along(axis) == sample_speeds.along(axis) {
+        expect found.along(axis).size == truth.along(axis).size
+      }
+
+      if studio.driver.outcome != :calibrated { continue }
+      for i, speed in found.along(axis) {
+        expect (speed - truth.along(axis)[i]).abs() <= 5 + truth.along(axis)[i] / 50
+      }
+    }
+  }
 }
