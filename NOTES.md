@@ -18,8 +18,6 @@
   pause.
 - **Does the zoom need a run-up too?** We take it that only pan and tilt have slack, so a saved view's
   zoom is approached from either side.
-- **Should a cramped calibration replace fuller speeds?** It does, and still ends as `calibrated`, so
-  24 steps can become 8, and wide moves several times slower. It could keep the old fast steps.
 - **Should the app cut the stream on a fault?** We take it that it does, on `no_answer` and
   `off_course`. The driver can't stop a camera that doesn't hear it, and a lost stop or a failed
   motor can show a private area for a moment. Wider margins would make that rarer, and leave less
@@ -36,6 +34,7 @@
 7. A plan begins where the camera is, and ends at the view that was asked for.
 8. No plan enters an area's margin, which is the slack and about 3% of the picture's width.
 9. Nothing starts a motor unless a move or a calibration is under way.
+10. Calibrating again never loses a step from an axis whose speeds haven't changed.
 
 ## Other rules
 - A goal has to clear each private area by the slack and about 5% of the picture's width.
@@ -64,6 +63,9 @@
   again when they're recalled.
 - Calibration keeps off private areas, and leaves out the fast steps that there's no room to try. It
   leaves the camera wherever it ends. If it's stopped or fails, the earlier speeds stay.
+- A step that there's no room to try keeps its earlier speed, if every step that was just measured on
+  its axis is within a tenth of its own, plus 4 counts a second for rounding. Otherwise that axis keeps
+  only what was just measured. If an axis has no room for even one step, the outcome is `no_room`.
 - Calibration tries a step until three trials in a row agree within about a tenth. It ends as off
   course after twelve trials of one step, or if any step but an axis's first doesn't move at all.
 - A step is taken to be equally fast in both directions and at every zoom. So a camera's digital zoom,

@@ -59,7 +59,7 @@ demo/main.stet films a short service, and draws the path from the lectern to the
 |-|-|
 | `Driver.new(model, speeds)` | Starts by stopping the camera and asking where it is. The speeds are optional. |
 | `step(now, received)` | Runs the driver, and returns any bytes to write. |
-| `calibrate()` | Measures each step's speed and the camera's lag, in three or four minutes. |
+| `calibrate()` | Measures each step's speed and the camera's lag, in three or four minutes. A step that there's no room to try keeps its earlier speed, if its axis hasn't changed. |
 | `speeds` | What was measured. Pass it to `new` next time. |
 | `set_private_areas(areas)` | Replaces the areas to keep out of the picture. |
 | `save(name, view)`, `forget(name)` | Keep the saved views, in memory. |
@@ -109,6 +109,11 @@ is reading a size off the `Lens`.
 **Where a move goes.** A plan begins at the view that the camera last reported, after it confirmed
 its stop, and ends at the view that was asked for. That report can be two seconds old, or older if
 `step` hasn't been called. A move or a `save` that's refused changes nothing.
+
+**Calibrating again.** When an axis's new speeds are joined to its earlier ones, the untried steps are
+kept if every tried one is within a tenth of what it was, and dropped if one is further off than that
+and rounding. That an unchanged axis measures that closely, and that the driver ends up with the
+joined speeds, is only tested.
 
 **Stopping.**
 - `stop()` ends the job, drops the waiting commands, and owes a stop to the head and to the lens.

@@ -130,7 +130,8 @@ pub fn Driver.status(self) -> Status {
 }
 
 // Starts measuring the camera's speeds, which moves it about for a few minutes. It keeps off
-// private areas, and leaves out any fast steps that there's no room to try.
+// private areas, and leaves out any fast steps that there's no room to try. Those keep their
+// earlier speeds, unless their axis's other steps have changed.
 pub fn Driver.calibrate(edit self) fails Problem {
   _ = @starting_view()
 
@@ -303,7 +304,12 @@ fn Driver.work(edit self, now: Duration) {
         :no_room => @finish(:no_room)
         :implausible => @finish(:off_course)
         :measured(speeds) => {
-          @speeds = speeds
+          @speeds = if @speeds is some(earlier) {
+            calibration.renewed(@planner.model, earlier, speeds)
+          } else {
+            speeds
+          }
+
           @finish(:calibrated)
         }
       }

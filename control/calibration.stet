@@ -25,6 +25,9 @@ const most_trials = 12
 // In counts per second, this is what one count of rounding does to a probe.
 const probe_error = 1s / probe_time
 
+// The same, for a run.
+const run_error = 1s / shortest_run
+
 // The zoom goes first. It ends up near its middle, which leaves the head more room than a wide
 // view.
 const order = [Axis.zoom, :pan, :tilt]
@@ -244,4 +247,42 @@ fn agree(trials: [Speed]) -> Bool {
   latest = trials.last_items(agreeing_trials)
   latest.size == agreeing_trials
     and latest.all(a => latest.all(b => a - b <= a / 10 + probe_error and (a == 0) == (b == 0)))
+}
+
+// The measured speeds, and the earlier ones of any steps that there was no room to try.
+pub fn renewed(model: Model, earlier: Speeds, measured: Speeds) -> Speeds {
+  // allow(slow-guard): This runs once, on a few dozen speeds.
+  Speeds {
+    pan: renewed_steps(earlier.pan.first_items(model.pan_steps), measured.pan),
+    tilt: renewed_steps(earlier.tilt.first_items(model.tilt_steps), measured.tilt),
+    zoom: renewed_steps(earlier.zoom.first_items(model.zoom_steps), measured.zoom),
+    lag: measured.lag,
+  }
+}
+
+// If any step has changed its speed, then those that weren't tried may have too.
+fn renewed_steps(earlier: [Speed], measured: [Speed]) -> List<Speed> {
+  claim result.size >= measured.size and result[..measured.size] == measured
+
+  // An axis loses no step if all that were tried are within a tenth of what they were.
+  claim if measured.size < earlier.size
+      and every i in 0..measured.size { 10 * (measured[i] - earlier[i]).abs() <= earlier[i] } {
+    result == measured + earlier[measured.size..]
+  }
+
+  // It keeps none if one is further off than that and rounding.
+  claim if measured.size >= earlier.size
+      or any i in 0..measured.size { 10 * (measured[i] - earlier[i]).abs() > earlier[i] + 40 } {
+    result == measured
+  }
+
+  has_untried = measured.size < earlier.size
+  if has_untried
+      and measured.size.all_below(
+        i => (measured[i] - earlier[i]).abs() <= earlier[i] / 10 + run_error
+      ) {
+    measured + earlier[measured.size..]
+  } else {
+    copy measured
+  }
 }
