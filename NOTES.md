@@ -1,27 +1,9 @@
 # Notes
 
 ## Open questions
-- **What if the camera already shows a private area?** Any move from there would begin with a view
-  that breaks rule 1, so it's refused. The app has to cut the stream, lift that area, move away and
-  mark it again.
-- **Which protocol?** The spec names none. Two slots and stepped speeds describe VISCA, so the driver
-  speaks that, to one camera at address 1.
-- **Can the slack be measured?** We take it that a position reply counts the motor's turns, and so
-  can't show the slack. The app gives an upper bound for it.
-- **What if there's no room to finish together?** Privacy comes first. If areas leave an axis no room
-  to keep back any motion, the move is still made, and that axis finishes early. So does one whose
-  last stretch is cut to less than the slack by rounding a bend, which takes about a degree of slack.
-  The alternative is a full stop at that bend.
-- **Should a run-up be confirmed by readings alone?** It's partly predicted, so a camera that's
-  jammed all through a recall of the view that it's at usually counts as arrived, and may be off by
-  the slack. Readings are 300 ms apart, so insisting on them would fail some good moves, or need a
-  pause.
-- **Does the zoom need a run-up too?** We take it that only pan and tilt have slack, so a saved view's
-  zoom is approached from either side.
-- **Should the app cut the stream on a fault?** We take it that it does, on `no_answer` and
-  `off_course`. The driver can't stop a camera that doesn't hear it, and a lost stop or a failed
-  motor can show a private area for a moment. Wider margins would make that rarer, and leave less
-  room.
+- **Should a first step that doesn't move count as a change of speed?** We take it that it does. But a
+  jam can pass for that, so a jam at the start of a cramped calibration can still cost an axis its
+  untried steps.
 
 ## Rules that must always hold
 1. No planned view's real picture shows any part of a private area, at any pan, tilt or zoom.
@@ -37,6 +19,18 @@
 10. Calibrating again never loses a step from an axis whose speeds haven't changed.
 
 ## Other rules
+- The protocol is VISCA, to one camera at address 1.
+- The app gives an upper bound for the slack, since a position reply counts the motor's turns and can't
+  show it. Only pan and tilt have slack, so the zoom has no run-up.
+- A camera that already shows a private area refuses to move. The app has to cut the stream, lift that
+  area, move away and mark it again.
+- Privacy comes before finishing together. If areas leave an axis no room to keep back any motion, the
+  move is still made, and that axis finishes early. So does one whose last stretch is cut to less than
+  the slack by rounding a bend, which takes about a degree of slack.
+- A run-up may be confirmed partly by prediction. So a camera that's jammed all through a recall of the
+  view that it's at usually counts as arrived, and may be off by the slack.
+- The app cuts the stream on a fault, which is `no_answer` or `off_course`. The driver can't stop a
+  camera that doesn't hear it, and a lost stop or a failed motor can show a private area for a moment.
 - A goal has to clear each private area by the slack and about 5% of the picture's width.
 - A margin is room for the head to be off in tilt too, which widens the picture. With the sample lens
   at its widest, that adds about 0.7° beside a level goal.

@@ -44,12 +44,12 @@ demo/main.stet films a short service, and draws the path from the lectern to the
 ```text
                                                                 .C
                                                                ..
-                   ...............................            ..
-                  ..                             ...         ..
-  H.             ..                                ..       ..
-   .....        ..            ###########           ..     ..
-       .....   ..             ###########            ..    .
-           ....L              ###########             ... ..
+                  .................................           ..
+                 ..                               ..         ..
+  H.             .                                 ..       ..
+   .....        ..            ###########           ...    ..
+       .....   ..             ###########             ..   .
+           ....L              ###########              .. ..
                               ###########               .F.
 ```
 
@@ -70,10 +70,10 @@ demo/main.stet films a short service, and draws the path from the lectern to the
 | `status()`, `outcome` | Say what it's doing, and how the latest job ended. |
 
 A request that can't be met fails with a `Problem` or an `Obstacle`, and changes nothing. While the
-camera doesn't answer, the status stays `settling` and the outcome is `no_answer`. The optional
-`Pace` sets how gentle a move is. By default a spot takes at least three seconds to cross the picture.
-The driver slows that by itself for a sluggish camera: to 7.5 s with a lag of 250 ms, and to 6 s at
-1200 baud.
+camera doesn't answer, the status stays `settling` and the outcome is `no_answer`. Cut the stream on
+that outcome and on `off_course`. The optional `Pace` sets how gentle a move is. By default a spot
+takes at least three seconds to cross the picture. The driver slows that by itself for a sluggish
+camera: to 7.5 s with a lag of 250 ms, and to 6 s at 1200 baud.
 
 Angles are in the camera's own counts, tilt 0 is level, and zoom runs from 0 to 16384. For your own
 camera, fill in a `Model` from its data sheet: its counts per degree, its travel, its slack, its
@@ -163,5 +163,5 @@ Replies carry no numbers, so matching them relies on the time limits in the mode
 
 ## Speed
 A move takes about 105 bytes a second, of the 960 that the line carries. In bench/main.stet, a step
-takes under 0.1 µs. A typical plan takes 0.07 ms among 5 private areas, 20 ms among 50 and 0.7 s
+takes about 0.1 µs. A typical plan takes 0.13 ms among 5 private areas, 80 ms among 50 and 1.2 s
 among 200.

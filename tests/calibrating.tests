@@ -52,7 +52,7 @@ test "between two private areas, it measures the steps that fit" {
   expect not studio.has_filmed_any(side_walls)
 }
 
-// Walls on all four sides of a view, each from just outside the margin to a long way off.
+// Walls on all four sides of a view, each from about the margin to a long way off.
 fn walls_around(edit rng: random.Rng, view: View) -> List<Area> {
   width = sample_model.lens.half_width(view.zoom)
   gaps = List.filled_by(4, _ => width / 9 + 26 + rng.below(16 << rng.below(10)))
