@@ -307,10 +307,6 @@ proof fn spills_less(
   spec more = optics.spill(larger.0, larger.1, steeper.0, steeper.1)
 
   claim less.sideways <= more.sideways and less.below <= more.below and less.above <= more.above
-
-  prove optics.row(larger.0, larger.1) <= optics.row(size.0, size.1)
-  prove optics.band(tilts.0) <= optics.band(steeper.0)
-  prove optics.band(tilts.1) <= optics.band(steeper.1)
 }
 
 spec fn Patch.holds(self, inner: Patch) -> Bool {
@@ -329,8 +325,6 @@ proof fn meets_less(optics: Optics, inner: Patch, outer: Patch, area: Area) {
   claim not optics.meets(inner, area)
 
   overlaps_less(optics, inner, outer, as_patch(area))
-  if optics.far_side(area, 1) is some(over) { overlaps_less(optics, inner, outer, over) }
-  if optics.far_side(area, -1) is some(under) { overlaps_less(optics, inner, outer, under) }
 }
 
 // If an area is outside a margin on the way from a to b, it's outside any smaller margin on any
