@@ -368,6 +368,23 @@ proof fn sees_no_spot(optics: Optics, view: View, margin: Margin, area: Area) {
   claim optics.misses(view, margin, area)
 }
 
+// An area only counts as near if one of its spots is, or its far side is.
+pub proof fn near_sees_spot(optics: Optics, slack: Slack, view: View, area: Area) {
+  require optics.is_near(slack, view, area)
+  require optics.far_side(area, 1) is none, optics.far_side(area, -1) is none
+
+  claim not optics.misses(view, optics.margin(slack, view.zoom), area)
+
+  // The area's nearest spot decides.
+  margin = optics.margin(slack, view.zoom)
+  lap = optics.laps(optics.cover(view, view, margin), as_patch(area)).0
+  pan = (view.pan - (lap * optics.turn).floor_div(parts)).clamp(area.left, area.right)
+  tilt = view.tilt.clamp(area.bottom, area.top)
+  sideways = optics.extent(view.zoom, view.tilt, view.tilt, margin).sideways
+  prove ((pan - view.pan) * parts + lap * optics.turn).abs() <= sideways * parts
+  prove area.has(pan, tilt) and optics.sees(view, margin, pan, tilt)
+}
+
 // If may_show_between says no, then no view in between sees any spot in the area.
 pub proof fn unseen_between(optics: Optics, a: View, b: View, area: Area, view: View) {
   require not optics.may_show_between(a, b, area), is_between(view, a, b)
