@@ -1,22 +1,28 @@
 # Notes
 
 ## Open questions
-- **Should a first step that doesn't move count as a change of speed?** We take it that it does. But a
-  jam can pass for that, so a jam at the start of a cramped calibration can still cost an axis its
-  untried steps.
+- **Which pace holds when a request at one pace takes over from faster motion at another?** We take it
+  that the camera first slows at the old pace, until the new one can take it from there. Slowing at the
+  new pace could take far longer than easing out, and more room than there is.
 
 ## Rules that must always hold
 1. No planned view's real picture shows any part of a private area, at any pan, tilt or zoom.
 2. A stop request goes ahead of every waiting command.
 3. Each completion is matched to the command that occupied its slot.
-4. A saved view is always approached from the left and below, however much the move is slowed.
-5. A move starts and ends gently, its axes finish together however much it's slowed, and it turns
-   more slowly when zoomed in.
+4. A saved view is always approached from the left and below, however much the move is slowed, and
+   whatever it takes over from.
+5. A move starts and ends gently, its axes finish together however much it's slowed and whatever it
+   takes over from, and it turns more slowly when zoomed in.
 6. Nothing that arrives on the line crashes the driver.
-7. A plan begins where the camera is, and ends at the view that was asked for.
-8. No plan enters an area's margin, which is the slack and about 3% of the picture's width.
-9. Nothing starts a motor unless a move or a calibration is under way.
+7. A plan begins where the camera is, or at the view and speed of the plan that it replaces. A move's
+   plan ends at the view that was asked for.
+8. No plan enters an area's margin, which is the slack and about 3% of the picture's width. That goes
+   for a change of course, an ease-out and steering too, with the distance that it takes to slow down.
+9. Nothing starts a motor unless a move, an ease-out, steering or a calibration is under way.
 10. Calibrating again never loses a step from an axis whose speeds haven't changed.
+11. The planned picture never jerks: its position never jumps, and its speed changes no more sharply
+    than in a move from rest at that pace. Only a stop, a fault or changed areas may cut it short.
+12. A stick that's still held never restarts steering that something else has ended.
 
 ## Other rules
 - The protocol is VISCA, to one camera at address 1.
@@ -52,14 +58,24 @@
 - A move that's still under way three seconds after its plan has ended is stopped as off course.
 - A move only counts as arrived by a position that the camera reported after it began. So if a remote
   control has just moved the camera, the move ends as off course, and can be asked for again.
-- A new move is refused until the last one has ended or been stopped, and the camera is at rest.
-- Changing the private areas stops a move or a calibration. Saved views are kept, and are checked
+- A recall, a move or a push takes over from a move, an ease-out or steering, also while the camera
+  settles after one. It's refused during calibration, and until the camera is at rest after starting
+  up, a stop or a fault.
+- A change of course takes no longer than easing out and then moving from rest, and is accepted
+  whenever that would be. If its goal lies further the same way, it doesn't slow down first.
+- An ease-out takes about the pace's ease time at most. During calibration it's an ordinary stop.
+- Steering eases to rest with a goal's clearance from an area, and at the end of an axis's travel. It
+  may slide along an area, but never goes round one by itself.
+- A push lapses after half a second. Once anything else has ended steering, pushes are ignored until
+  one is all zeros, or none has come for half a second.
+- Changing the private areas stops any motion or calibration. Saved views are kept, and are checked
   again when they're recalled.
 - Calibration keeps off private areas, and leaves out the fast steps that there's no room to try. It
   leaves the camera wherever it ends. If it's stopped or fails, the earlier speeds stay.
 - A step that there's no room to try keeps its earlier speed, if every step that was just measured on
   its axis is within a tenth of its own, plus 4 counts a second for rounding. Otherwise that axis keeps
-  only what was just measured. If an axis has no room for even one step, the outcome is `no_room`.
+  only what was just measured. A first step that no longer moves counts as changed, even if a jam was
+  the cause. If an axis has no room for even one step, the outcome is `no_room`.
 - Calibration tries a step until three trials in a row agree within about a tenth. It ends as off
   course after twelve trials of one step, or if any step but an axis's first doesn't move at all.
 - A step is taken to be equally fast in both directions and at every zoom. So a camera's digital zoom,
