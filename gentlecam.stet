@@ -90,9 +90,9 @@ pub type Driver {
 }
   // The plan that's being followed was made for this camera, and for the areas that are marked now.
   claim if @job is :moving(following) {
-    following.plan.areas == @private_areas
-      and following.plan.optics == @planner.optics
-      and following.plan.slack == @planner.model.slack
+    following.course.plan.areas == @private_areas
+      and following.course.plan.optics == @planner.optics
+      and following.course.plan.slack == @planner.model.slack
   }
 
   // A calibration only heads into room that's clear of the areas that are marked now.
@@ -207,7 +207,7 @@ spec fn Driver.is_resting_at(self, view: View) -> Bool {
 }
 
 spec fn Driver.is_following(self, chosen: Plan) -> Bool {
-  @job is :moving(following) and identical(following.plan, chosen)
+  @job is :moving(following) and identical(following.course.plan, chosen)
 }
 
 fn Driver.start_move(edit self, goal: View, pace: Pace, arrival: Arrival) -> Plan {
@@ -216,7 +216,7 @@ fn Driver.start_move(edit self, goal: View, pace: Pace, arrival: Arrival) -> Pla
   chosen = @planner.plan(speeds, pace, @private_areas, start, goal, arrival)
   @job = :moving(Follower.new(chosen, arrival))
   @outcome = none
-  chosen
+  chosen.plan
 }
 
 fn Driver.starting_view(self) -> View {

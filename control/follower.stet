@@ -4,6 +4,7 @@
 // a little off the plan, and then takes the other. That drift is too small to see, and allowing it
 // is what keeps the commands few.
 
+import ../planning/course { Course }
 import ../planning/geometry { Area, Axis, View, Zoom, max_zoom }
 import ../planning/model { Model, Speed, Speeds, neighbors, speed_of }
 import ../planning/optics { margin_covers }
@@ -87,7 +88,7 @@ type Stroke {
 pub type Verdict = drive(Steps) | finished | off_course
 
 pub type Follower {
-  pub readonly plan: Plan,
+  pub readonly course: Course,
   arrival: Arrival,
 
   // The clock starts at the first tick, since planning takes time too.
@@ -98,7 +99,9 @@ pub type Follower {
   pub readonly is_finished: Bool = false,
 }
 
-pub fn Follower.new(take plan: Plan, arrival: Arrival) -> Follower { Follower { plan, arrival } }
+pub fn Follower.new(take course: Course, arrival: Arrival) -> Follower {
+  Follower { course, arrival }
+}
 
 pub fn Follower.steer(
   edit self,
@@ -107,16 +110,17 @@ pub fn Follower.steer(
   positions: Positions,
   now: Duration,
 ) -> Verdict {
-  proved require model.lens == @plan.optics.lens and model.slack == @plan.slack
+  proved require model.lens == @course.plan.optics.lens and model.slack == @course.plan.slack
 
   claim never allocates
-  claim identical(@plan, old @plan)
+  claim identical(@course, old @course)
 
   // Each time that it chooses steps, the real picture is off every area that the move began clear
   // of, as long as the motors are at these positions.
   claim if result is :drive(_) and now >= old @next_tick {
-    every area in @plan.areas {
-      @plan.optics.is_near(model.slack, @plan.views[0], area) or is_unseen(@plan, positions, area)
+    every area in @course.plan.areas {
+      @course.plan.optics.is_near(model.slack, @course.plan.views[0], area)
+        or is_unseen(@course.plan, positions, area)
     }
   }
 
@@ -127,22 +131,24 @@ pub fn Follower.steer(
   @started_at = started_at
   elapsed = now - started_at
 
-  target = @plan.view_at(elapsed)
-  if has_strayed(model, target, positions) or elapsed > @plan.duration() + overtime {
+  target = @course.plan.view_at(elapsed)
+  if has_strayed(model, target, positions) or elapsed > @course.plan.duration() + overtime {
     return :off_course
   }
 
-  prove every area in @plan.areas {
-    if not @plan.optics.is_near(model.slack, target, area) { is_unseen(@plan, positions, area) }
+  prove every area in @course.plan.areas {
+    if not @course.plan.optics.is_near(model.slack, target, area) {
+      is_unseen(@course.plan, positions, area)
+    }
   } by {
-    unseen_unless_strayed(model, @plan, target, positions, area)
+    unseen_unless_strayed(model, @course.plan, target, positions, area)
   }
 
   timing = Timing.new(model.sluggishness(speeds))
   for i, axis in Axis.all {
     edit stroke = @strokes[i]
-    while stroke.end <= elapsed / view_interval and stroke.end < @plan.views.size - 1 {
-      stroke = next_stroke(@plan.views, axis, stroke.end, positions[i])
+    while stroke.end <= elapsed / view_interval and stroke.end < @course.plan.views.size - 1 {
+      stroke = next_stroke(@course.plan.views, axis, stroke.end, positions[i])
     }
 
     if view_interval * stroke.end - elapsed <= timing.nudge {
@@ -162,7 +168,7 @@ pub fn Follower.steer(
     @steps[1] = tilt.next_step(speeds.tilt, tilt.drift / 3)
   }
 
-  @is_finished = elapsed >= @plan.duration() and @steps == [0; 3]
+  @is_finished = elapsed >= @course.plan.duration() and @steps == [0; 3]
   if @is_finished { :finished } else { :drive(@steps) }
 }
 
@@ -241,10 +247,10 @@ fn Follower.progress(
   elapsed: Duration,
 ) -> Progress {
   Stroke { way, end, nudged_from, .. } = @strokes[Int(axis)]
-  view = @plan.view_at(elapsed)
-  (target, last) = (view.along(axis) * fine, @plan.views[end].along(axis) * fine)
-  covered = @plan.view_at(elapsed + speed_window).along(axis)
-    - @plan.view_at(elapsed - speed_window).along(axis)
+  view = @course.plan.view_at(elapsed)
+  (target, last) = (view.along(axis) * fine, @course.plan.views[end].along(axis) * fine)
+  covered = @course.plan.view_at(elapsed + speed_window).along(axis)
+    - @course.plan.view_at(elapsed - speed_window).along(axis)
   drift = if axis == :zoom {
     zoom_drift
   } else {
@@ -340,5 +346,5 @@ fn swell(model: Model, planned: Zoom, zoom: Zoom) -> Size {
 pub fn Follower.has_arrived(self, model: Model, rest: View) -> Bool {
   positions = [rest.pan * fine, rest.tilt * fine, rest.zoom * fine]
   took_up_slack = 2.all_below(i => positions[i] - @strokes[i].began_at >= model.slack * fine)
-  not has_strayed(model, @plan.goal(), positions) and (@arrival == :direct or took_up_slack)
+  not has_strayed(model, @course.plan.goal(), positions) and (@arrival == :direct or took_up_slack)
 }

@@ -4,6 +4,7 @@
 import ./geometry { Axis, Lens, View, max_zoom }
 import ./model { Speeds }
 import ./plan { view_interval }
+import ./sample { Sample, Vector, views_of }
 
 // A plan uses only this much of a motor's top speed, so that the motor can catch up if it's behind.
 const headroom = 0.8
@@ -89,11 +90,11 @@ fn mix(from: Int, to: Int, part: F64) -> Int {
 }
 
 // The ramp is how many intervals the leg takes to speed up, and again to slow down.
-type Leg { views: List<View>, ramp: Size }
+type Leg { samples: List<Sample>, ramp: Size }
 
 fn eased_leg(limits: Limits, a: View, b: View) -> Leg {
-  claim result.views.size >= result.ramp + 2
-  claim result.views[0] == a and result.views[result.views.size - 1] == b
+  claim result.samples.size >= result.ramp + 2
+  claim result.samples[0].view == a and result.samples[result.samples.size - 1].view == b
 
   // When each piece would begin at full speed. A piece keeps to the limit at its slower end.
   var marks = [0.0; leg_pieces + 1], before = limits.seconds(a, b, 0.0)
@@ -109,40 +110,47 @@ fn eased_leg(limits: Limits, a: View, b: View) -> Leg {
   ramp = intervals_in((length * ease).sqrt().clamp(shortest_ramp, ease))
   slows_at = max(intervals_in(length), ramp)
 
-  var views: List<View> = [a], piece = 0
+  way = Vector.of(b) - Vector.of(a)
+  var samples: List<Sample> = [Sample.resting(a)], piece = 0
   for tick in 1..slows_at + ramp {
     done =
       length * (ramp_distance(tick, ramp) - ramp_distance(tick - slows_at, ramp)) / F64(slows_at)
     while piece < leg_pieces - 1 and marks[piece + 1] <= done { piece += 1 }
-    part =
-      (F64(piece) + (done - marks[piece]) / (marks[piece + 1] - marks[piece])) / F64(leg_pieces)
-    views.push(part_way(a, b, part))
+    piece_time = marks[piece + 1] - marks[piece]
+    part = (F64(piece) + (done - marks[piece]) / piece_time) / F64(leg_pieces)
+    speed = length * (ramp_speed(tick, ramp) - ramp_speed(tick - slows_at, ramp)) / F64(slows_at)
+    samples.push(Sample {
+      view: part_way(a, b, part),
+      position: Vector.of(a) + way * part,
+      velocity: way * (speed / (piece_time * F64(leg_pieces))),
+    })
   }
 
-  views.push(b)
-  Leg { views, ramp }
+  samples.push(Sample.resting(b))
+  Leg { samples, ramp }
 }
 
 // Rounding can bring an axis with little to do to its end early, so its last count has to wait.
-fn Leg.hold_last_counts(edit self, may_stray: fn([View]) -> Bool) {
-  require not @views.is_empty()
+fn hold_last_counts(edit samples: [Sample], may_stray: fn([View]) -> Bool) {
+  require not samples.is_empty()
 
-  claim @ramp == old @ramp and @views.size == old @views.size
-  claim @views[0] == old @views[0] and @views[@views.size - 1] == (old @views)[@views.size - 1]
+  claim samples[0].view == old samples[0].view
+  claim samples[samples.size - 1].view == (old samples)[samples.size - 1].view
 
-  last = @views.size - 1
+  last = samples.size - 1
   for axis in Axis.all {
-    end = @views[last].along(axis)
-    from = @views.find_last_where(view => view.along(axis) != end) else continue
+    end = samples[last].view.along(axis)
+    from = samples.find_last_where(sample => sample.view.along(axis) != end) else continue
     if last - from <= early_intervals { continue }
 
-    var ending = copy @views[from..]
-    short = ending[0].along(axis)
+    var ending = copy samples[from..]
+    short = ending[0].view.along(axis)
     for i in 1..ending.size - 1 {
-      ending[i] = ending[i].moved_to(axis, short) else panic("another view has this position")
+      ending[i].view =
+        ending[i].view.moved_to(axis, short) else panic("another view has this position")
     }
 
-    if may_stray(ending) { @views[from..].copy_from(ending) }
+    if may_stray(views_of(ending)) { samples[from..].copy_from(ending) }
   }
 }
 
@@ -162,52 +170,53 @@ fn ramp_distance(tick: Int, ramp: Size) -> F64 {
   F64(ramp) * (straight + curved) / 2.0
 }
 
-// The views for a plan along this route. They only leave its legs as far as `may_stray` allows, and
-// if a corner can't be cut at all, the camera comes to rest there.
-pub fn ease(limits: Limits, route: [View], may_stray: fn([View]) -> Bool) -> List<View> {
+fn ramp_speed(tick: Int, ramp: Size) -> F64 {
+  if tick <= 0 { return 0.0 }
+  if tick >= ramp { return 1.0 }
+  part = F64(tick) / F64(ramp)
+  (part + part * part * (3.0 - 2.0 * part)) / 2.0
+}
+
+// The samples for a plan along this route. They only leave its legs as far as `may_stray` allows,
+// and if a corner can't be cut at all, the camera comes to rest there.
+pub fn ease(limits: Limits, route: [View], may_stray: fn([View]) -> Bool) -> List<Sample> {
   require not route.is_empty()
 
-  claim result.first() == route[0] and result.last() == route[route.size - 1]
+  claim result.first()?.view == route[0] and result.last()?.view == route[route.size - 1]
 
-  var views: List<View> = [route[0]], last_ramp = 0
+  var samples: List<Sample> = [Sample.resting(route[0])], last_ramp = 0
   for i in 1..route.size {
     if route[i] == route[i - 1] { continue }
     var leg = eased_leg(limits, route[i - 1], route[i])
-    if i == route.size - 1 { leg.hold_last_counts(may_stray) }
+    if i == route.size - 1 { hold_last_counts(edit leg.samples, may_stray) }
     var overlap = min(last_ramp, leg.ramp)
     while overlap > 0 {
-      from = views.size - 1 - overlap
-      if blend(views[from..], leg.views[..overlap + 1]) is some(curve) and may_stray(curve) {
-        views[from..].copy_from(curve)
+      from = samples.size - 1 - overlap
+      if blend(samples[from..], leg.samples[..overlap + 1]) is some(curve)
+          and may_stray(views_of(curve)) {
+        samples[from..].copy_from(curve)
         break
       }
 
       overlap = overlap * 7 / 8
     }
 
-    views.extend(leg.views[overlap + 1..])
+    samples.extend(leg.samples[overlap + 1..])
     last_ramp = leg.ramp
   }
 
-  views
+  samples
 }
 
 // Adds the motion of the next leg to the end of this one. Returns none if the sum is out of range.
-fn blend(ending: [View], beginning: [View]) -> List<View>? {
+fn blend(ending: [Sample], beginning: [Sample]) -> List<Sample>? {
   require ending.size == beginning.size
 
   claim if result is some(curve) {
-    curve.size == ending.size and curve.first() == ending.first()
+    curve.size == ending.size and curve.first()?.view == ending.first()?.view
   }
 
-  var curve = List<View>()
-  for i, view in ending {
-    curve.push(View {
-      pan: try geometry.Angle.of(view.pan + beginning[i].pan - beginning[0].pan),
-      tilt: try geometry.Angle.of(view.tilt + beginning[i].tilt - beginning[0].tilt),
-      zoom: try geometry.Zoom.of(view.zoom + beginning[i].zoom - beginning[0].zoom),
-    })
-  }
-
+  var curve = List<Sample>()
+  for i, sample in ending { curve.push(try sample.plus(beginning[i], beginning[0])) }
   curve
 }

@@ -3,7 +3,7 @@ import ../simulator { sample_model, sample_speeds }
 const limits = Limits.new(sample_model.lens, sample_speeds, Pace {})
 
 fn at(pan: Int, tilt: Int, zoom: Int) -> View { View { pan, tilt, zoom } }
-fn along(route: [View]) -> List<View> { ease(limits, route, _ => true) }
+fn along(route: [View]) -> List<View> { views_of(ease(limits, route, _ => true)) }
 
 // The counts per second that the head turns over the 100 ms from view i.
 fn turn_rate(views: [View], i: Size) -> Int {
@@ -35,12 +35,12 @@ test "an axis with a few counts to go ends with the others, if it may wait" {
   route = [at(0, 0, 0), at(16000, 3, 0)]
   views = along(route)
   expect views[views.size - 2].tilt == 2 and views.last() == route[1]
-  expect ease(limits, route, _ => false)[views.size - 50].tilt == 3
+  expect ease(limits, route, _ => false)[views.size - 50].view.tilt == 3
 }
 
 test "a slow motor sets the pace" {
   slow = Limits.new(sample_model.lens, Speeds { ..sample_speeds, tilt: [100] }, Pace {})
-  views = ease(slow, [at(0, 0, 0), at(0, 800, 0)], _ => true)
+  views = views_of(ease(slow, [at(0, 0, 0), at(0, 800, 0)], _ => true))
   expect turn_rate(views, views.size / 2) == 80
 }
 
@@ -49,10 +49,21 @@ test "a corner is rounded without stopping, unless that's forbidden" {
   rounded = along(route)
   expect not rounded.has(route[1]) and rounded.last() == route[2]
   expect turn_rate(rounded, rounded.size / 2) > 1400
-  expect ease(limits, route, _ => false).has(route[1])
+  expect views_of(ease(limits, route, _ => false)).has(route[1])
 }
 
 test "any route is eased from its first view to its last" (a: View, b: View, c: View) {
   views = along([a, b, c])
   expect views[0] == a and views.last() == c
+}
+
+test "a sample's position is close to its view, and its velocity leads to the next" {
+  samples = ease(limits, [at(0, 0, 0), at(6000, 900, 5000), at(5000, 3, 16384)], _ => true)
+  for i in 1..samples.size {
+    (before, sample) = (samples[i - 1], samples[i])
+    rounding = sample.position - Vector.of(sample.view)
+    slip = sample.position - before.position - (before.velocity + sample.velocity) / 2
+    expect [rounding.pan, rounding.tilt, rounding.zoom].all(counts => counts.abs() <= 1.0)
+    expect [slip.pan, slip.tilt, slip.zoom].all(counts => counts.abs() <= 0.2)
+  }
 }

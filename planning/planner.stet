@@ -1,11 +1,13 @@
 // Turns a start and a goal into a plan, with a margin around each private area.
 
+import ./course { Course }
 import ./easing { Limits, Pace }
 import ./geometry { Area, Axis, View, Zoom, max_zoom, zoom_spacing }
 import ./model { Model, Speeds }
 import ./optics { Margin, Optics, clear_within }
-import ./plan { Plan }
+import ./plan
 import ./route { Terrain }
+import ./sample { Sample, views_of }
 
 // The zoom that's kept back for a route's last leg, so that the lens finishes along with the head.
 const last_leg_zoom = 120
@@ -96,48 +98,50 @@ pub fn Planner.plan(
   start: View,
   goal: View,
   arrival: Arrival,
-) -> Plan fails Obstacle {
+) -> Course fails Obstacle {
   claim if succeeds {
-    result.optics == @optics and result.slack == @model.slack and result.areas == areas
+    result.plan.optics == @optics
+      and result.plan.slack == @model.slack
+      and result.plan.areas == areas
   }
 
-  claim if succeeds { result.views[0] == start and result.goal() == goal }
+  claim if succeeds { result.plan.views[0] == start and result.plan.goal() == goal }
   claim if succeeds {
     every area in areas { @gives_berth(goal, goal, area) }
   }
 
   claim if succeeds and arrival == :with_run_up {
-    ends_rising(result.views, :pan, @model.slack + 1)
-      and ends_rising(result.views, :tilt, @model.slack + 1)
+    ends_rising(result.plan.views, :pan, @model.slack + 1)
+      and ends_rising(result.plan.views, :tilt, @model.slack + 1)
   }
 
   if @obstacle_at(areas, goal, arrival) is some(obstacle) { fail obstacle }
   if areas.any(area => @optics.shows(start, area)) { fail :private_start }
 
   limits = Limits.new(@model.lens, speeds, pace.slowed_for(@model.sluggishness(speeds)))
-  var views = @ease(limits, areas, @finishing_together(areas, @route(limits, areas, start, goal)))
+  var samples = @ease(limits, areas, @finishing_together(areas, @route(limits, areas, start, goal)))
 
   // Even a move that goes nowhere has a first view and a last.
-  if views.size < 2 { views.push(goal) }
-  if arrival == :with_run_up and not @has_run_up(views, goal) {
+  if samples.size < 2 { samples.push(Sample.resting(goal)) }
+  if arrival == :with_run_up and not @has_run_up(views_of(samples), goal) {
     turn = @run_up_start(areas, goal) else fail :no_run_up
     approach = @route(limits, areas, start, turn)
     way = @finishing_together(areas, approach + [goal])
 
     // The camera comes to rest before a run-up.
-    views = @ease(limits, areas, way[..approach.size])
-    views.extend(@ease(limits, areas, way[approach.size - 1..]))
-    if not @has_run_up(views, goal) { fail :no_run_up }
+    samples = @ease(limits, areas, way[..approach.size])
+    samples.extend(@ease(limits, areas, way[approach.size - 1..]))
+    if not @has_run_up(views_of(samples), goal) { fail :no_run_up }
   }
 
   // Routing should keep well clear. If it hasn't, the service goes on without this move.
-  @checked(areas, views) else fail :too_close
+  @checked(areas, samples) else fail :too_close
 }
 
-fn Planner.checked(self, areas: [Area], take views: List<View>) -> Plan? {
-  require views.size >= 2
+fn Planner.checked(self, areas: [Area], take samples: List<Sample>) -> Course? {
+  require samples.size >= 2
 
-  Plan.checked(@optics, @model.slack, areas, views)
+  Course.checked(@optics, @model.slack, areas, samples)
 }
 
 // The views at which a move starts, bends and ends.
@@ -168,7 +172,7 @@ fn Planner.finishing_together(self, areas: [Area], take way: List<View>) -> List
   way
 }
 
-fn Planner.ease(self, limits: Limits, areas: [Area], way: [View]) -> List<View> {
+fn Planner.ease(self, limits: Limits, areas: [Area], way: [View]) -> List<Sample> {
   easing.ease(limits, way, curve => {
     curve.all(view => @model.can_reach(view))
       and plan.keeps_margins(@optics, @model.slack, areas, curve)

@@ -1,6 +1,7 @@
 import random
 import ../simulator { sample_model, sample_speeds }
 import ./geometry { Lens, Reach, curve_points }
+import ./plan { Plan }
 
 const planner = Planner.new(sample_model)
 const pew = Area { left: 4000, right: 5000, bottom: -500, top: 500 }
@@ -8,7 +9,7 @@ const pew = Area { left: 4000, right: 5000, bottom: -500, top: 500 }
 fn at(pan: Int, tilt: Int, zoom: Int) -> View { View { pan, tilt, zoom } }
 
 fn past_pew(start: View, goal: View, arrival: Arrival = :with_run_up) -> Plan {
-  planner.plan(sample_speeds, Pace {}, [pew], start, goal, arrival)
+  planner.plan(sample_speeds, Pace {}, [pew], start, goal, arrival).plan
 }
 
 test "a move that can't be made says why" {
@@ -70,14 +71,14 @@ test "the camera can leave a tilted view that only just misses an area" {
     Area { ..all, bottom: cover.bottom - 500, top: cover.bottom - 1 },
   )
 
-  found = planner.plan(sample_speeds, Pace {}, [area], start, at(-9000, 0, 8000), :direct)
+  found = planner.plan(sample_speeds, Pace {}, [area], start, at(-9000, 0, 8000), :direct).plan
   expect found.views[0] == start
 }
 
 test "a route goes around an area that's at the other end of the pan" {
   door = Area { left: -17000, right: -16500, bottom: -500, top: 500 }
   (start, goal) = (at(16900, -2800, 2000), at(16900, 3000, 2000))
-  found = planner.plan(sample_speeds, Pace {}, [door], start, goal, :direct)
+  found = planner.plan(sample_speeds, Pace {}, [door], start, goal, :direct).plan
   expect found.views.any(view => view.pan < 16800 or view.zoom > 2000)
 }
 
@@ -108,7 +109,7 @@ test "in any hall and at any pace, a plan joins two clear views" (seed: Int, is_
     sample_speeds
   }
 
-  found = planner.plan(speeds, pace, areas, clear[0], clear[1], :with_run_up)
+  found = planner.plan(speeds, pace, areas, clear[0], clear[1], :with_run_up).plan
   expect found.views[0] == clear[0] and found.goal() == clear[1]
 }
 
@@ -124,7 +125,8 @@ test "in any hall, a plan is gentle at its ends, and no faster than its zoom all
   clear = List
     .filled_by(40, _ => random_view(edit rng))
     .filter(view => planner.obstacle_at(areas, view, :with_run_up) is none)
-  views = planner.plan(sample_speeds, Pace {}, areas, clear[0], clear[1], each(Arrival.all)).views
+  views =
+    planner.plan(sample_speeds, Pace {}, areas, clear[0], clear[1], each(Arrival.all)).plan.views
 
   // In 200 ms, a cruise crosses a fifteenth of the picture. Rounding can add two counts.
   for i in 0..views.size - 10 {
@@ -161,7 +163,7 @@ test "the way around an area leaves room for any slack, even where its corners a
     at(10300, 400, zoom),
     :with_run_up,
   )
-  expect_margin(found.views, pew, slack)
+  expect_margin(found.plan.views, pew, slack)
 }
 
 test "a goal has to clear an area by the slack and about 5% of the picture's width" {
@@ -199,7 +201,7 @@ test "the margins are enough even for a lens that narrows abruptly" (seed: Int) 
   speeds = Speeds { pan: [65535], tilt: [65535], zoom: [65535], lag: 0s }
   pace = Pace { crossing_time: 1s, zoom_time: 1s, ease_time: 1s }
   (start, goal) = (at(-17000, 0, 0), at(pew.left - 12 - rng.below(20), rng.below(1000), max_zoom))
-  expect abrupt.plan(speeds, pace, [pew], start, goal, :direct).goal() == goal
+  expect abrupt.plan(speeds, pace, [pew], start, goal, :direct).plan.goal() == goal
 }
 
 // The zoom half a second before the end of a move from the right of the pew.

@@ -1,0 +1,36 @@
+// One moment of a planned motion. A tight view turns by a count or less from one moment to the
+// next, so whole counts say too little for another motion to carry on from it.
+
+import ./geometry { Angle, View, Zoom }
+
+// A number of counts for each axis, which needn't be whole.
+pub data Vector { pan: F64 = 0.0, tilt: F64 = 0.0, zoom: F64 = 0.0 }
+
+pub Vector is vector
+
+pub fn Vector.of(view: View) -> Vector {
+  Vector { pan: F64(view.pan), tilt: F64(view.tilt), zoom: F64(view.zoom) }
+}
+
+// The view is the position, to within a count or so. The velocity is per interval of a plan.
+pub data Sample { view: View, position: Vector, velocity: Vector }
+
+pub fn Sample.resting(view: View) -> Sample {
+  Sample { view, position: Vector.of(view), velocity: Vector {} }
+}
+
+// Adds the way that another motion has come since its first sample. Returns none if the sum is out
+// of range.
+pub fn Sample.plus(self, other: Sample, first: Sample) -> Sample? {
+  Sample {
+    view: View {
+      pan: try Angle.of(@view.pan + other.view.pan - first.view.pan),
+      tilt: try Angle.of(@view.tilt + other.view.tilt - first.view.tilt),
+      zoom: try Zoom.of(@view.zoom + other.view.zoom - first.view.zoom),
+    },
+    position: @position + other.position - first.position,
+    velocity: @velocity + other.velocity,
+  }
+}
+
+pub fn views_of(samples: [Sample]) -> List<View> { samples.map(sample => sample.view) }
