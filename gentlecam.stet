@@ -57,6 +57,7 @@ pub table Outcome | message: Str {
   off_course      | "stopped, because the camera didn't move as it was told"
   no_answer       | "stopped, because the camera doesn't answer"
   refused         | "stopped, because the camera refused a command"
+  eased_to_rest   | "eased to rest"
 }
 
 Outcome is Shown {
@@ -79,6 +80,9 @@ pub type Driver {
   planner: Planner,
   rig: Rig,
   job: Job = :idle,
+
+  // The time of the latest step, which is when a request counts as made.
+  now: Duration = 0s,
   pub readonly private_areas: List<Area> = [],
   pub readonly saved_views: Map<Text, View> = Map(),
 
@@ -144,6 +148,12 @@ pub fn Driver.calibrate(edit self) fails Problem {
 // Where the camera's motors are. Unless they're at rest, that's a prediction, which needs speeds.
 pub fn Driver.view(self, now: Duration) -> View? {
   @rig.resting_view() else @rig.predicted_view(now)
+}
+
+// Where the motion that's under way means the camera to be.
+pub fn Driver.planned_view(self, now: Duration) -> View? {
+  :moving(following) = @job else return none
+  following.course.plan.view_at(following.elapsed(now))
 }
 
 // Replaces the private areas. If they've changed, that stops any job, since it didn't allow for
@@ -224,6 +234,18 @@ fn Driver.starting_view(self) -> View {
   @rig.resting_view() else fail Problem.not_ready
 }
 
+// Brings the camera gently to rest, along the path that it's on. It stops a calibration at once.
+pub fn Driver.ease_out(edit self) {
+  match edit @job {
+    :idle => {}
+    :calibrating(_) => @stop()
+    :moving(following) => {
+      if following.is_finished or following.arrival is none { return }
+      following.change_course(following.course.eased_out(following.elapsed(@now)), none, @now)
+    }
+  }
+}
+
 // Stops at once, with no easing. The stop goes ahead of every waiting command.
 pub fn Driver.stop(edit self) {
   claim @is_halted()
@@ -276,6 +298,7 @@ pub fn Driver.step(edit self, now: Duration, received: [u8]) -> Frame? {
   claim if old @job is :idle { @job is :idle }
   claim if @job is :idle and result is some(frame) { visca.moves_nothing(frame) }
 
+  @now = now
   match @rig.listen(received, now) {
     some(:no_answer) => @halt(:no_answer)
     some(:refused) => @halt(:refused)
@@ -325,7 +348,8 @@ fn Driver.work(edit self, now: Duration) {
           // A move that turned no motor mustn't be judged by the report that it began from.
           @rig.doubt_readings_before(following.started_at else panic("it has finished"))
           rest = @rig.resting_view() else return
-          @finish(if following.has_arrived(@planner.model, rest) { :arrived } else { :off_course })
+          success: Outcome = if following.arrival is none { :eased_to_rest } else { :arrived }
+          @finish(if following.has_arrived(@planner.model, rest) { success } else { :off_course })
         }
       }
     }

@@ -89,7 +89,9 @@ pub type Verdict = drive(Steps) | finished | off_course
 
 pub type Follower {
   pub readonly course: Course,
-  arrival: Arrival,
+
+  // It's none if the course has no goal, and just ends wherever it comes to rest.
+  pub readonly arrival: Arrival?,
 
   // The clock starts at the first tick, since planning takes time too.
   pub readonly started_at: Duration? = none,
@@ -99,8 +101,20 @@ pub type Follower {
   pub readonly is_finished: Bool = false,
 }
 
-pub fn Follower.new(take course: Course, arrival: Arrival) -> Follower {
+pub fn Follower.new(take course: Course, arrival: Arrival?) -> Follower {
   Follower { course, arrival }
+}
+
+pub fn Follower.elapsed(self, now: Duration) -> Duration { now - (@started_at else now) }
+
+// Changes to a course that carries on from this moment. The motors are running, so the clock can't
+// wait for the next tick.
+pub fn Follower.change_course(edit self, take course: Course, arrival: Arrival?, now: Duration) {
+  if @started_at is not none { @started_at = now - course.head_start }
+  @course = course
+  @arrival = arrival
+  @strokes = [Stroke {}; 3]
+  @is_finished = false
 }
 
 pub fn Follower.steer(
@@ -251,6 +265,7 @@ fn Follower.progress(
   (target, last) = (view.along(axis) * fine, @course.plan.views[end].along(axis) * fine)
   covered = @course.plan.view_at(elapsed + speed_window).along(axis)
     - @course.plan.view_at(elapsed - speed_window).along(axis)
+    + @course.covered_before_start(axis, speed_window - elapsed)
   drift = if axis == :zoom {
     zoom_drift
   } else {
@@ -346,5 +361,6 @@ fn swell(model: Model, planned: Zoom, zoom: Zoom) -> Size {
 pub fn Follower.has_arrived(self, model: Model, rest: View) -> Bool {
   positions = [rest.pan * fine, rest.tilt * fine, rest.zoom * fine]
   took_up_slack = 2.all_below(i => positions[i] - @strokes[i].began_at >= model.slack * fine)
-  not has_strayed(model, @course.plan.goal(), positions) and (@arrival == :direct or took_up_slack)
+  not has_strayed(model, @course.plan.goal(), positions)
+    and (@arrival != :with_run_up or took_up_slack)
 }

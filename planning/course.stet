@@ -1,11 +1,19 @@
 // A plan, with all that another motion needs to take over from it.
 
-import ./geometry { Area }
+import ./easing { Limits }
+import ./geometry { Area, Axis }
 import ./optics { Optics, Slack }
-import ./plan { Plan }
+import ./plan { Plan, view_interval }
 import ./sample { Sample, views_of }
 
-pub type Course { pub readonly plan: Plan, pub readonly samples: List<Sample> }
+pub type Course {
+  pub readonly plan: Plan,
+  pub readonly samples: List<Sample>,
+  limits: Limits,
+
+  // How much of the plan has already gone by when it takes over.
+  pub readonly head_start: Duration = 0s,
+}
   claim @plan.views == views_of(@samples)
 
 // Returns none if these samples don't pass a plan's privacy check.
@@ -13,9 +21,78 @@ pub fn Course.checked(
   optics: Optics,
   slack: Slack,
   areas: [Area],
+  limits: Limits,
   take samples: List<Sample>,
 ) -> Course? {
-  require samples.size >= 2
+  require not samples.is_empty()
 
-  Course { plan: try Plan.checked(optics, slack, areas, views_of(samples)), samples }
+  // Even a plan that goes nowhere has a first view and a last.
+  if samples.size < 2 { samples.push(samples[0]) }
+  Course { plan: try Plan.checked(optics, slack, areas, views_of(samples)), samples, limits }
+}
+
+// How far an axis went in this much time before the plan began, going by its first speed.
+pub fn Course.covered_before_start(self, axis: Axis, time: Duration) -> Int {
+  if time <= 0s { return 0 }
+  counts = @samples[0].velocity.along(axis) * in_intervals(time)
+  counts.round().to_int() else panic("a speed is finite")
+}
+
+fn in_intervals(time: Duration) -> F64 { F64(time.micros()) / F64(view_interval.micros()) }
+
+// The course that comes gently to rest from this moment. It keeps to this one's path, which is
+// known to be clear, where going straight on from a bend might not be.
+pub fn Course.eased_out(self, elapsed: Duration) -> Course {
+  moment = elapsed.clamp(0s, @plan.duration())
+  place = in_intervals(moment)
+  first = Sample { ..@sample_at(place), view: @plan.view_at(moment) }
+  if @replanned([first] + @slowing(place)) is some(eased) { return eased }
+
+  // If the path only just clears a corner, other views along it can fail the check. So keep this
+  // course's own views until that's past.
+  latest = moment / view_interval
+  for until in min(latest + 1, @samples.size - 1)..@samples.size {
+    eased = @replanned(@samples[latest..until + 1] + @slowing(F64(until))) else continue
+    return Course { ..eased, head_start: moment - view_interval * latest }
+  }
+
+  panic("the rest of this course has passed the check")
+}
+
+fn Course.replanned(self, take samples: List<Sample>) -> Course? {
+  Course.checked(@plan.optics, @plan.slack, @plan.areas, @limits, samples)
+}
+
+// The samples after this place on the path, as the effort falls steadily to nothing. Where the
+// course itself slows more quickly, they slow with it. The two aren't added, or requests that came
+// close together would make the camera stop ever more sharply.
+fn Course.slowing(self, from: F64) -> List<Sample> {
+  var samples = List<Sample>(), place = from, effort = @effort_at(from)
+  while effort > 0.0 {
+    rate = @rate_at(place, effort)
+    effort = max(effort - @limits.ease_rate(), 0.0)
+    place += (rate + @rate_at(place + rate, effort)) / 2.0
+    effort = min(effort, @effort_at(place))
+    sample = @sample_at(place)
+    samples.push(Sample { ..sample, velocity: sample.velocity * @rate_at(place, effort) })
+  }
+
+  samples
+}
+
+// How many of this course's intervals go by in one, at no more than this effort.
+fn Course.rate_at(self, place: F64, effort: F64) -> F64 {
+  if effort == 0.0 { 0.0 } else { effort / max(@effort_at(place), effort) }
+}
+
+fn Course.effort_at(self, place: F64) -> F64 {
+  sample = @sample_at(place)
+  @limits.effort(sample.velocity, sample.view.zoom)
+}
+
+// A place is an index, which needn't be whole. Past the end, the course is at rest.
+fn Course.sample_at(self, place: F64) -> Sample {
+  i = place.floor().to_int() else panic("a place is finite")
+  if i >= @samples.size - 1 { return @samples[@samples.size - 1] }
+  @samples[i].toward(@samples[i + 1], place - F64(i))
 }

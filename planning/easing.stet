@@ -1,7 +1,7 @@
 // Puts a route on a clock. Each straight leg speeds up, cruises and slows down with all its axes in
 // step, and one leg's slowing overlaps the next one's start, which rounds the corner.
 
-import ./geometry { Axis, Lens, View, max_zoom }
+import ./geometry { Axis, Lens, View, Zoom, max_zoom }
 import ./model { Speeds }
 import ./plan { view_interval }
 import ./sample { Sample, Vector, views_of }
@@ -69,12 +69,25 @@ pub fn Limits.new(lens: Lens, speeds: Speeds, pace: Pace) -> Limits {
 // The seconds from a to b at full speed, if the picture kept the width that it has `part` of the
 // way along. This is what slows the camera as the lens zooms in.
 pub fn Limits.seconds(self, a: View, b: View, part: F64) -> F64 {
-  (pan, tilt) = (F64(b.pan - a.pan), F64(b.tilt - a.tilt))
-  turning = 2.0 * F64(@lens.half_width(mix(a.zoom, b.zoom, part))) * @pictures
-  zooming = F64(b.zoom - a.zoom) / @zoom
+  @seconds_for(Vector.of(b) - Vector.of(a), mix(a.zoom, b.zoom, part))
+}
+
+fn Limits.seconds_for(self, way: Vector, zoom: Zoom) -> F64 {
+  Vector { pan, tilt, .. } = way
+  turning = 2.0 * F64(@lens.half_width(zoom)) * @pictures
+  zooming = way.zoom / @zoom
   gentle = ((pan * pan + tilt * tilt) / (turning * turning) + zooming * zooming).sqrt()
   max(gentle, max(pan.abs() / @pan, tilt.abs() / @tilt))
 }
+
+// How much of the full speed this velocity uses, where 1 is all of it.
+pub fn Limits.effort(self, velocity: Vector, zoom: Zoom) -> F64 {
+  @seconds_for(velocity, zoom) / view_interval.float_seconds()
+}
+
+// The effort that's gained or lost in an interval, to go between rest and full speed in the ease
+// time.
+pub fn Limits.ease_rate(self) -> F64 { view_interval.float_seconds() / @ease_time.float_seconds() }
 
 pub fn part_way(a: View, b: View, part: F64) -> View {
   View {

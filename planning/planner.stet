@@ -120,9 +120,6 @@ pub fn Planner.plan(
 
   limits = Limits.new(@model.lens, speeds, pace.slowed_for(@model.sluggishness(speeds)))
   var samples = @ease(limits, areas, @finishing_together(areas, @route(limits, areas, start, goal)))
-
-  // Even a move that goes nowhere has a first view and a last.
-  if samples.size < 2 { samples.push(Sample.resting(goal)) }
   if arrival == :with_run_up and not @has_run_up(views_of(samples), goal) {
     turn = @run_up_start(areas, goal) else fail :no_run_up
     approach = @route(limits, areas, start, turn)
@@ -135,13 +132,11 @@ pub fn Planner.plan(
   }
 
   // Routing should keep well clear. If it hasn't, the service goes on without this move.
-  @checked(areas, samples) else fail :too_close
+  @checked(limits, areas, samples) else fail :too_close
 }
 
-fn Planner.checked(self, areas: [Area], take samples: List<Sample>) -> Course? {
-  require samples.size >= 2
-
-  Course.checked(@optics, @model.slack, areas, samples)
+fn Planner.checked(self, limits: Limits, areas: [Area], take samples: List<Sample>) -> Course? {
+  Course.checked(@optics, @model.slack, areas, limits, samples)
 }
 
 // The views at which a move starts, bends and ends.
@@ -205,7 +200,9 @@ fn Planner.exits(self, limits: Limits, terrain: Terrain, areas: [Area], start: V
       (-1, -1),
     ] {
       exit = terrain.place(pan + right * pan_step, tilt + up * tilt_step, tighter) else continue
-      if @checked(areas, @ease(limits, areas, [start, exit])) is not none { exits.push(exit) }
+      if @checked(limits, areas, @ease(limits, areas, [start, exit])) is not none {
+        exits.push(exit)
+      }
     }
 
     if not exits.is_empty() { break }

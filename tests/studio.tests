@@ -7,8 +7,16 @@ import ./picture { really_shows }
 
 pub const tick = 4ms
 
-// The footage has a view for each tick.
-pub data Studio { driver: Driver, camera: Camera, footage: List<View> = [] }
+const sample_optics =
+  Optics.new(sample_model.lens, sample_model.travel, sample_model.counts_per_degree)
+
+// The footage has a view for each tick, and `planned` has one for each tick that had a plan.
+pub data Studio {
+  driver: Driver,
+  camera: Camera,
+  footage: List<View> = [],
+  planned: List<View> = [],
+}
 
 pub fn at(pan: Int, tilt: Int, zoom: Int) -> View { View { pan, tilt, zoom } }
 
@@ -86,7 +94,9 @@ pub fn ready_at(start: View, setup: Setup = Setup {}, speeds: Speeds = sample_sp
 pub fn Studio.step(edit self) -> ignorable List<u8> {
   received = @camera.advance(tick)
   @footage.push(@camera.view())
-  frame = @driver.step(@camera.now, received) else return []
+  sent = @driver.step(@camera.now, received)
+  if @driver.planned_view(@camera.now) is some(view) { @planned.push(view) }
+  frame = sent else return []
   @camera.write(frame.bytes())
   copy frame.bytes()
 }
@@ -125,4 +135,34 @@ pub fn Studio.has_filmed(self, area: Area) -> Bool { @has_filmed_any([area]) }
 pub fn Studio.has_filmed_any(self, areas: [Area]) -> Bool {
   @footage.any(view => areas.any(area => sample_model.lens.shows(view, area)))
     or really_shows(sample_model, @footage.chunks(20ms / tick).map(views => views[0]), areas)
+}
+
+pub fn Studio.planned_view(self) -> View { @planned.last() else panic("nothing was planned") }
+
+// The most by which the planned pan or tilt in one tenth of a second differs from that in the next.
+pub fn Studio.sharpest_change(self) -> Int {
+  tenth = 100ms / tick
+  var sharpest = 0
+  for i in tenth * 2..@planned.size {
+    (a, b, c) = (@planned[i - tenth * 2], @planned[i - tenth], @planned[i])
+    sharpest =
+      max(sharpest, max((a.pan - 2 * b.pan + c.pan).abs(), (a.tilt - 2 * b.tilt + c.tilt).abs()))
+  }
+
+  sharpest
+}
+
+// Whether the planned picture ever went from outside an area's margin to inside it.
+pub fn Studio.has_entered_margin(self) -> Bool {
+  @driver.private_areas.any(area => {
+    is_near = @planned.map(view => sample_optics.is_near(sample_model.slack, view, area))
+    is_near.find(false) is some(outside) and is_near[outside..].has(true)
+  })
+}
+
+// How long the camera takes to come to rest for good. It runs the driver until it's ready.
+pub fn Studio.time_to_rest(edit self) -> Duration {
+  from = @footage.size
+  @finish()
+  tick * (@footage[from..].find_last_where(view => view != @camera.view()) else 0)
 }
