@@ -10,6 +10,7 @@ import ./control/follower { Follower }
 import ./control/rig { Rig }
 import ./line/link { Link }
 import ./line/visca { Unit }
+import ./planning/course { Course }
 import ./planning/easing
 import ./planning/geometry
 import ./planning/model
@@ -180,11 +181,12 @@ pub fn Driver.save(edit self, name: Str, view: View) fails Obstacle {
 
 pub fn Driver.forget(edit self, name: Str) { @saved_views.retain((saved, _) => saved != name) }
 
-// Starts a move to a saved view, which it approaches from the left and below. Returns the plan.
+// Starts a move to a saved view, which it approaches from the left and below. It takes over from
+// any motion that's under way. Returns the plan.
 pub fn Driver.recall(edit self, name: Str, pace: Pace = Pace {}) -> ignorable Plan
     fails Problem | Obstacle {
   claim if succeeds {
-    (old self).is_resting_at(result.views[0]) and (old @saved_views).get(name) == result.goal()
+    @carries_on_from(old self, result) and (old @saved_views).get(name) == result.goal()
   }
 
   claim if fails { identical(self, old self) }
@@ -198,12 +200,11 @@ pub fn Driver.recall(edit self, name: Str, pace: Pace = Pace {}) -> ignorable Pl
   @start_move(goal, pace, :with_run_up)
 }
 
-// Starts a move to any view, with no run-up. Returns the plan.
+// Starts a move to any view, with no run-up. It takes over from any motion that's under way.
+// Returns the plan.
 pub fn Driver.move_to(edit self, goal: View, pace: Pace = Pace {}) -> ignorable Plan
     fails Problem | Obstacle {
-  claim if succeeds {
-    (old self).is_resting_at(result.views[0]) and result.goal() == goal
-  }
+  claim if succeeds { @carries_on_from(old self, result) and result.goal() == goal }
 
   claim if fails { identical(self, old self) }
   claim if succeeds { @is_following(result) }
@@ -216,18 +217,41 @@ spec fn Driver.is_resting_at(self, view: View) -> Bool {
   @job is :idle and @rig.resting_view() == view
 }
 
+// The plan begins where the camera was resting, or else the planned picture hasn't jumped.
+spec fn Driver.carries_on_from(self, before: Driver, chosen: Plan) -> Bool {
+  before.is_resting_at(chosen.views[0])
+    or (before.job is :moving(_) and @planned_view(@now) == before.planned_view(@now))
+}
+
 spec fn Driver.is_following(self, chosen: Plan) -> Bool {
   @job is :moving(following) and identical(following.course.plan, chosen)
 }
 
 fn Driver.start_move(edit self, goal: View, pace: Pace, arrival: Arrival) -> Plan {
-  start = @starting_view()
-  speeds = @speeds else fail Problem.not_calibrated
-  chosen = @planner.plan(speeds, pace, @private_areas, start, goal, arrival)
-  @job = :moving(Follower.new(chosen, arrival))
-  @outcome = none
-  chosen.plan
+  chosen = if @job is :moving(following) {
+    eased = following.course.eased_out(following.elapsed(@now))
+    @planner.change_course(@measured_speeds(), pace, eased, goal, arrival)
+  } else {
+    start = @starting_view()
+    @planner.plan(@measured_speeds(), pace, @private_areas, start, goal, arrival)
+  }
+
+  planned = copy chosen.plan
+  @follow(chosen, arrival)
+  planned
 }
+
+fn Driver.follow(edit self, take course: Course, arrival: Arrival?) {
+  if edit @job is :moving(following) {
+    following.change_course(course, arrival, @now)
+  } else {
+    @job = :moving(Follower.new(course, arrival))
+  }
+
+  @outcome = none
+}
+
+fn Driver.measured_speeds(self) -> read Speeds { @speeds else fail Problem.not_calibrated }
 
 fn Driver.starting_view(self) -> View {
   if @job is not :idle { fail Problem.not_ready }

@@ -6,10 +6,14 @@ import ./optics { Optics, Slack }
 import ./plan { Plan, view_interval }
 import ./sample { Sample, views_of }
 
+// A course that takes over may begin by slowing within the old one's limits, up to this sample.
+data Handover { limits: Limits, until: Size }
+
 pub type Course {
   pub readonly plan: Plan,
   pub readonly samples: List<Sample>,
   limits: Limits,
+  handover: Handover? = none,
 
   // How much of the plan has already gone by when it takes over.
   pub readonly head_start: Duration = 0s,
@@ -44,50 +48,74 @@ fn in_intervals(time: Duration) -> F64 { F64(time.micros()) / F64(view_interval.
 // known to be clear, where going straight on from a bend might not be.
 pub fn Course.eased_out(self, elapsed: Duration) -> Course {
   moment = elapsed.clamp(0s, @plan.duration())
-  place = in_intervals(moment)
+  (place, latest) = (in_intervals(moment), moment / view_interval)
+  limits = if @handover is some(earlier) and latest < earlier.until {
+    earlier.limits
+  } else {
+    @limits
+  }
+
   first = Sample { ..@sample_at(place), view: @plan.view_at(moment) }
-  if @replanned([first] + @slowing(place)) is some(eased) { return eased }
+  if @replanned(limits, [first] + @slowing(limits, place)) is some(eased) { return eased }
 
   // If the path only just clears a corner, other views along it can fail the check. So keep this
   // course's own views until that's past.
-  latest = moment / view_interval
   for until in min(latest + 1, @samples.size - 1)..@samples.size {
-    eased = @replanned(@samples[latest..until + 1] + @slowing(F64(until))) else continue
+    samples = @samples[latest..until + 1] + @slowing(limits, F64(until))
+    eased = @replanned(limits, samples) else continue
     return Course { ..eased, head_start: moment - view_interval * latest }
   }
 
   panic("the rest of this course has passed the check")
 }
 
-fn Course.replanned(self, take samples: List<Sample>) -> Course? {
-  Course.checked(@plan.optics, @plan.slack, @plan.areas, @limits, samples)
+// The samples of an ease-out at which other motion could take over. Only the last is at rest.
+pub fn Course.lead_in(self) -> [Sample] {
+  ahead = @samples[@samples_gone()..]
+  if ahead[0].is_resting() { ahead[..1] } else { ahead }
+}
+
+fn Course.samples_gone(self) -> Size {
+  if @head_start > 0s { 1 } else { 0 }
+}
+
+// The course that takes the place of this ease-out. Its samples are the lead-in's up to `until`,
+// and keep to new limits from there. Returns none if they don't pass a plan's privacy check.
+pub fn Course.handed_over(self, until: Size, limits: Limits, samples: [Sample]) -> Course? {
+  course = try @replanned(limits, @samples[..@samples_gone()] + samples)
+  handover = Handover { limits: @limits, until: @samples_gone() + until }
+  Course { ..course, handover, head_start: @head_start }
+}
+
+fn Course.replanned(self, limits: Limits, take samples: List<Sample>) -> Course? {
+  Course.checked(@plan.optics, @plan.slack, @plan.areas, limits, samples)
 }
 
 // The samples after this place on the path, as the effort falls steadily to nothing. Where the
 // course itself slows more quickly, they slow with it. The two aren't added, or requests that came
 // close together would make the camera stop ever more sharply.
-fn Course.slowing(self, from: F64) -> List<Sample> {
-  var samples = List<Sample>(), place = from, effort = @effort_at(from)
+fn Course.slowing(self, limits: Limits, from: F64) -> List<Sample> {
+  var samples = List<Sample>(), place = from, effort = @effort_at(limits, from)
   while effort > 0.0 {
-    rate = @rate_at(place, effort)
-    effort = max(effort - @limits.ease_rate(), 0.0)
-    place += (rate + @rate_at(place + rate, effort)) / 2.0
-    effort = min(effort, @effort_at(place))
+    rate = @rate_at(limits, place, effort)
+    effort = max(effort - limits.ease_rate(), 0.0)
+    place += (rate + @rate_at(limits, place + rate, effort)) / 2.0
+    effort = min(effort, @effort_at(limits, place))
     sample = @sample_at(place)
-    samples.push(Sample { ..sample, velocity: sample.velocity * @rate_at(place, effort) })
+    samples.push(Sample { ..sample, velocity: sample.velocity * @rate_at(limits, place, effort) })
   }
 
   samples
 }
 
 // How many of this course's intervals go by in one, at no more than this effort.
-fn Course.rate_at(self, place: F64, effort: F64) -> F64 {
-  if effort == 0.0 { 0.0 } else { effort / max(@effort_at(place), effort) }
+fn Course.rate_at(self, limits: Limits, place: F64, effort: F64) -> F64 {
+  if effort == 0.0 { 0.0 } else { effort / max(@effort_at(limits, place), effort) }
 }
 
-fn Course.effort_at(self, place: F64) -> F64 {
+fn Course.effort_at(self, limits: Limits, place: F64) -> F64 {
   sample = @sample_at(place)
-  @limits.effort(sample.velocity, sample.view.zoom)
+  limits.effort(sample.velocity, sample.view.zoom)
 }
 
 // A place is an index, which needn't be whole. Past the end, the course is at rest.

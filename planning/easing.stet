@@ -144,7 +144,7 @@ fn eased_leg(limits: Limits, a: View, b: View) -> Leg {
 }
 
 // Rounding can bring an axis with little to do to its end early, so its last count has to wait.
-fn hold_last_counts(edit samples: [Sample], may_stray: fn([View]) -> Bool) {
+pub fn hold_last_counts(edit samples: [Sample], may_stray: fn([View]) -> Bool) {
   require not samples.is_empty()
 
   claim samples[0].view == old samples[0].view

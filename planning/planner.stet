@@ -118,7 +118,7 @@ pub fn Planner.plan(
   if @obstacle_at(areas, goal, arrival) is some(obstacle) { fail obstacle }
   if areas.any(area => @optics.shows(start, area)) { fail :private_start }
 
-  limits = Limits.new(@model.lens, speeds, pace.slowed_for(@model.sluggishness(speeds)))
+  limits = @limits(speeds, pace)
   var samples = @ease(limits, areas, @finishing_together(areas, @route(limits, areas, start, goal)))
   if arrival == :with_run_up and not @has_run_up(views_of(samples), goal) {
     turn = @run_up_start(areas, goal) else fail :no_run_up
@@ -133,6 +133,48 @@ pub fn Planner.plan(
 
   // Routing should keep well clear. If it hasn't, the service goes on without this move.
   @checked(limits, areas, samples) else fail :too_close
+}
+
+// Plans a move that takes over from other motion, given how that would ease out.
+pub fn Planner.change_course(
+  self,
+  speeds: Speeds,
+  pace: Pace,
+  eased: Course,
+  goal: View,
+  arrival: Arrival,
+) -> Course fails Obstacle {
+  (areas, lead_in) = (eased.plan.areas[..], eased.lead_in())
+  rest = lead_in.size - 1
+  from_rest = @plan(speeds, pace, areas, lead_in[rest].view, goal, arrival)
+  @taking_over(eased, rest, @limits(speeds, pace), from_rest.samples[1..], arrival)
+    else fail :too_close
+}
+
+// The course that follows an ease-out's lead-in up to `until`, and then these samples. Returns none
+// if it isn't fit to be a move.
+fn Planner.taking_over(
+  self,
+  eased: Course,
+  until: Size,
+  limits: Limits,
+  onward: [Sample],
+  arrival: Arrival,
+) -> Course? {
+  var samples = eased.lead_in()[..until + 1] + onward
+
+  // The old motion may be all that an axis needs, and it still has to finish with the others.
+  easing.hold_last_counts(edit samples, curve => @may_stray(eased.plan.areas, curve))
+  course = try eased.handed_over(until, limits, samples)
+  if arrival == :direct or @has_run_up(course.plan.views, course.plan.goal()) {
+    course
+  } else {
+    none
+  }
+}
+
+pub fn Planner.limits(self, speeds: Speeds, pace: Pace) -> Limits {
+  Limits.new(@model.lens, speeds, pace.slowed_for(@model.sluggishness(speeds)))
 }
 
 fn Planner.checked(self, limits: Limits, areas: [Area], take samples: List<Sample>) -> Course? {
@@ -168,10 +210,12 @@ fn Planner.finishing_together(self, areas: [Area], take way: List<View>) -> List
 }
 
 fn Planner.ease(self, limits: Limits, areas: [Area], way: [View]) -> List<Sample> {
-  easing.ease(limits, way, curve => {
-    curve.all(view => @model.can_reach(view))
-      and plan.keeps_margins(@optics, @model.slack, areas, curve)
-  })
+  easing.ease(limits, way, curve => @may_stray(areas, curve))
+}
+
+fn Planner.may_stray(self, areas: [Area], curve: [View]) -> Bool {
+  curve.all(view => @model.can_reach(view))
+    and plan.keeps_margins(@optics, @model.slack, areas, curve)
 }
 
 // A stop can leave the camera inside an area's margin. These are the nearby views from which a

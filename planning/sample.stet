@@ -27,6 +27,8 @@ pub fn Sample.resting(view: View) -> Sample {
   Sample { view, position: Vector.of(view), velocity: Vector {} }
 }
 
+pub fn Sample.is_resting(self) -> Bool { @velocity == Vector {} }
+
 // The moment that's this part of the way to the next one. Its view is between their views, since
 // those are what a plan has checked.
 pub fn Sample.toward(self, next: Sample, part: F64) -> Sample {

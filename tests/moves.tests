@@ -150,7 +150,8 @@ test "a request that can't be met changes nothing" {
   expect studio.driver.recall(each("aisle", "pew")) fails Problem.unknown_view
 
   studio.driver.move_to(at(-9000, 0, 0))
-  expect studio.driver.move_to(at(-7000, 0, 0)) fails Problem.not_ready
+  expect studio.driver.move_to(at(0, 0, 0)) fails Obstacle.private_goal
+  expect studio.driver.calibrate() fails Problem.not_ready
   studio.finish()
   expect studio.camera.view().pan < -8900
 }

@@ -1,7 +1,7 @@
 // A camera with a long lag or a slow line gets where it's going, if more slowly.
 
 import random
-import ../gentlecam { Axis, Line, Model, Obstacle, Plan, Speeds, View }
+import ../gentlecam { Axis, Line, Model, Obstacle, Plan, Speeds }
 import ../simulator { Setup, sample_model, sample_speeds }
 import ./studio { Studio, at, draw_goal, random_hall, random_view, ready_at }
 
@@ -44,12 +44,6 @@ fn recalling(setup: Setup) -> (Studio, Plan)? {
   (studio, plan)
 }
 
-// Whether the head's last motion on this axis was to the right or upward.
-fn ended_rising(footage: [View], axis: Axis) -> Bool {
-  end = footage[footage.size - 1].along(axis)
-  footage.last_where(view => view.along(axis) != end) is some(view) and view.along(axis) < end
-}
-
 test "99 of 100 recalls arrive, from the left and below and with their axes together" {
   set_time_limit(120s)
   (lag, baud) = each((100ms, 9600), (150ms, 9600), (200ms, 9600), (250ms, 9600), (30ms, 1200))
@@ -64,7 +58,7 @@ test "99 of 100 recalls arrive, from the left and below and with their axes toge
       continue
     }
 
-    expect ended_rising(studio.footage, :pan) and ended_rising(studio.footage, :tilt)
+    expect studio.came_from_left_and_below()
     expect studio.finishing_gap() <= 1.2s
   }
 

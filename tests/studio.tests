@@ -166,3 +166,13 @@ pub fn Studio.time_to_rest(edit self) -> Duration {
   @finish()
   tick * (@footage[from..].find_last_where(view => view != @camera.view()) else 0)
 }
+
+// Whether the head's last motion on this axis was to the right or upward.
+fn ended_rising(footage: [View], axis: Axis) -> Bool {
+  end = footage[footage.size - 1].along(axis)
+  footage.last_where(view => view.along(axis) != end) is some(view) and view.along(axis) < end
+}
+
+pub fn Studio.came_from_left_and_below(self) -> Bool {
+  ended_rising(@footage, :pan) and ended_rising(@footage, :tilt)
+}
