@@ -15,6 +15,13 @@ const leg_pieces = 128
 // In seconds. A shorter ramp leaves time for too few commands to be smooth.
 const shortest_ramp = 0.55
 
+// Turning from one way to another may change the speed this much faster than starting does. A
+// rounded right angle changes it 1.4 times as fast.
+const turn_briskness = 1.25
+
+// Rounding can take a motion's effort a little over 1.
+const most_effort = 1.02
+
 // An axis may get to the end of a leg this many intervals before the others.
 const early_intervals = 10
 
@@ -85,6 +92,10 @@ pub fn Limits.effort(self, velocity: Vector, zoom: Zoom) -> F64 {
   @seconds_for(velocity, zoom) / view_interval.float_seconds()
 }
 
+pub fn Limits.allows(self, sample: Sample) -> Bool {
+  @effort(sample.velocity, sample.view.zoom) <= most_effort
+}
+
 // The effort that's gained or lost in an interval, to go between rest and full speed in the ease
 // time.
 pub fn Limits.ease_rate(self) -> F64 { view_interval.float_seconds() / @ease_time.float_seconds() }
@@ -102,17 +113,24 @@ fn mix(from: Int, to: Int, part: F64) -> Int {
     else panic("a part is from 0 to 1")
 }
 
-// The ramp is how many intervals the leg takes to speed up, and again to slow down.
-type Leg { samples: List<Sample>, ramp: Size }
+// A straight way from rest to rest. Its times are in intervals.
+type Leg {
+  start: Sample,
+  end: View,
 
-fn eased_leg(limits: Limits, a: View, b: View) -> Leg {
-  claim result.samples.size >= result.ramp + 2
-  claim result.samples[0].view == a and result.samples[result.samples.size - 1].view == b
+  // When each piece would begin at full speed, in seconds.
+  marks: [F64; leg_pieces + 1],
+  rise: Size,
+  slows_at: Size,
+  fall: Size,
+} where 1 <= rise <= slows_at and fall >= 1
 
-  // When each piece would begin at full speed. A piece keeps to the limit at its slower end.
-  var marks = [0.0; leg_pieces + 1], before = limits.seconds(a, b, 0.0)
+// Unless it's given a rise, a leg takes as long to speed up as to slow down.
+fn Leg.new(limits: Limits, start: Sample, end: View, given_rise: Size? = none) -> Leg {
+  // A piece keeps to the limit at its slower end.
+  var marks = [0.0; leg_pieces + 1], before = limits.seconds(start.view, end, 0.0)
   for i in 0..leg_pieces {
-    after = limits.seconds(a, b, F64(i + 1) / F64(leg_pieces))
+    after = limits.seconds(start.view, end, F64(i + 1) / F64(leg_pieces))
     marks[i + 1] = marks[i] + max(before, after) / F64(leg_pieces)
     before = after
   }
@@ -120,27 +138,49 @@ fn eased_leg(limits: Limits, a: View, b: View) -> Leg {
   // A short leg never reaches full speed, and accelerates no harder than a long one.
   length = marks[leg_pieces]
   ease = limits.ease_time.float_seconds()
-  ramp = intervals_in((length * ease).sqrt().clamp(shortest_ramp, ease))
-  slows_at = max(intervals_in(length), ramp)
+  falling = if given_rise is some(intervals) {
+    half_rise = (view_interval * intervals).float_seconds() / 2.0
+    (half_rise * half_rise + 2.0 * length * ease).sqrt() - half_rise
+  } else {
+    (length * ease).sqrt()
+  }
 
-  way = Vector.of(b) - Vector.of(a)
-  var samples: List<Sample> = [Sample.resting(a)], piece = 0
-  for tick in 1..slows_at + ramp {
-    done =
-      length * (ramp_distance(tick, ramp) - ramp_distance(tick - slows_at, ramp)) / F64(slows_at)
-    while piece < leg_pieces - 1 and marks[piece + 1] <= done { piece += 1 }
-    piece_time = marks[piece + 1] - marks[piece]
-    part = (F64(piece) + (done - marks[piece]) / piece_time) / F64(leg_pieces)
-    speed = length * (ramp_speed(tick, ramp) - ramp_speed(tick - slows_at, ramp)) / F64(slows_at)
+  fall = intervals_in(falling.clamp(shortest_ramp, ease))
+  rise = given_rise else fall
+  lost = (view_interval * (rise - fall)).float_seconds() / 2.0
+  Leg { start, end, marks, rise, slows_at: max(intervals_in(max(length + lost, 0.0)), rise), fall }
+}
+
+// The intervals that the leg would take if it cruised all the way.
+fn Leg.span(self) -> F64 { F64(@slows_at) + F64(@fall - @rise) / 2.0 }
+
+fn Leg.way(self) -> Vector { Vector.of(@end) - @start.position }
+
+fn Leg.cruise(self, piece: Size) -> Vector {
+  piece_time = @marks[piece + 1] - @marks[piece]
+  @way() * (@marks[leg_pieces] / (piece_time * F64(leg_pieces) * @span()))
+}
+
+fn Leg.samples(self) -> List<Sample> {
+  claim result.size == @slows_at + @fall + 1
+  claim result[0].view == @start.view and result[result.size - 1].view == @end
+
+  var samples: List<Sample> = [@start], piece = 0
+  for tick in 1..@slows_at + @fall {
+    distance = ramp_distance(tick, @rise) - ramp_distance(tick - @slows_at, @fall)
+    done = @marks[leg_pieces] * distance / @span()
+    while piece < leg_pieces - 1 and @marks[piece + 1] <= done { piece += 1 }
+    part =
+      (F64(piece) + (done - @marks[piece]) / (@marks[piece + 1] - @marks[piece])) / F64(leg_pieces)
     samples.push(Sample {
-      view: part_way(a, b, part),
-      position: Vector.of(a) + way * part,
-      velocity: way * (speed / (piece_time * F64(leg_pieces))),
+      view: part_way(@start.view, @end, part),
+      position: @start.position + @way() * part,
+      velocity: @cruise(piece) * (ramp_speed(tick, @rise) - ramp_speed(tick - @slows_at, @fall)),
     })
   }
 
-  samples.push(Sample.resting(b))
-  Leg { samples, ramp }
+  samples.push(Sample.resting(@end))
+  samples
 }
 
 // Rounding can bring an axis with little to do to its end early, so its last count has to wait.
@@ -197,16 +237,32 @@ pub fn ease(limits: Limits, route: [View], may_stray: fn([View]) -> Bool) -> Lis
 
   claim result.first()?.view == route[0] and result.last()?.view == route[route.size - 1]
 
-  var samples: List<Sample> = [Sample.resting(route[0])], last_ramp = 0
+  with_legs([Sample.resting(route[0])], 0, limits, route, may_stray)
+}
+
+// Adds a route's legs to samples that end at its start, and that take `fall` intervals to slow
+// down.
+fn with_legs(
+  take samples: List<Sample>,
+  fall: Size,
+  limits: Limits,
+  route: [View],
+  may_stray: fn([View]) -> Bool,
+) -> List<Sample> {
+  require fall < samples.size and route.first() == samples[samples.size - 1].view
+
+  claim result.first()?.view == old samples[0].view and result.last()?.view == route.last()
+
+  var last_fall = fall
   for i in 1..route.size {
     if route[i] == route[i - 1] { continue }
-    var leg = eased_leg(limits, route[i - 1], route[i])
-    if i == route.size - 1 { hold_last_counts(edit leg.samples, may_stray) }
-    var overlap = min(last_ramp, leg.ramp)
+    leg = Leg.new(limits, Sample.resting(route[i - 1]), route[i])
+    var next = leg.samples()
+    if i == route.size - 1 { hold_last_counts(edit next, may_stray) }
+    var overlap = min(last_fall, leg.rise)
     while overlap > 0 {
       from = samples.size - 1 - overlap
-      if blend(samples[from..], leg.samples[..overlap + 1]) is some(curve)
-          and may_stray(views_of(curve)) {
+      if blend(samples[from..], next[..overlap + 1]) is some(curve) and may_stray(views_of(curve)) {
         samples[from..].copy_from(curve)
         break
       }
@@ -214,11 +270,61 @@ pub fn ease(limits: Limits, route: [View], may_stray: fn([View]) -> Bool) -> Lis
       overlap = overlap * 7 / 8
     }
 
-    samples.extend(leg.samples[overlap + 1..])
-    last_ramp = leg.ramp
+    samples.extend(next[overlap + 1..])
+    last_fall = leg.fall
   }
 
   samples
+}
+
+// The samples that turn a moving camera toward a route's first view, and go on along the route.
+// Returns none if that turn would be too fast, or would go where it may not.
+pub fn join(
+  limits: Limits,
+  moving: Sample,
+  route: [View],
+  may_stray: fn([View]) -> Bool,
+) -> List<Sample>? {
+  require not route.is_empty()
+
+  leg = try joining_leg(limits, moving, route[0])
+  var samples = leg.samples()
+  for tick in 0..samples.size {
+    to_go = F64(leg.rise) / 2.0 - F64(tick) + ramp_distance(tick, leg.rise)
+    samples[tick] = try Sample.at(
+      samples[tick].position - moving.velocity * to_go,
+      samples[tick].velocity + moving.velocity * (1.0 - ramp_speed(tick, leg.rise)),
+    )
+  }
+
+  is_gentle = samples[..leg.rise].all(sample => limits.allows(sample))
+  if not (is_gentle and may_stray(views_of(samples))) { return none }
+  with_legs(samples, leg.fall, limits, route, may_stray)
+}
+
+// The old motion fades just as a leg rises, as on a rounded corner, so the leg starts where that
+// fading would end. The rise is the shortest that's gentle, and is next to nothing if the way stays
+// the same.
+fn joining_leg(limits: Limits, moving: Sample, end: View) -> Leg? {
+  var rise = 1
+  while view_interval * rise <= limits.ease_time * 2 {
+    corner = try Sample.at(moving.position + moving.velocity * (F64(rise) / 2.0), Vector {})
+    var longer = rise + rise / 16 + 1
+    if corner.view != end {
+      leg = Leg.new(limits, corner, end, rise)
+      change =
+        limits.effort(leg.cruise(0) - moving.velocity, max(moving.view.zoom, corner.view.zoom))
+      needed = intervals_in(
+        limits.ease_time.float_seconds() * max(min(change, 1.0), change / turn_briskness)
+      )
+      if needed <= rise { return leg }
+      longer = min(longer, needed)
+    }
+
+    rise = longer
+  }
+
+  none
 }
 
 // Adds the motion of the next leg to the end of this one. Returns none if the sum is out of range.

@@ -12,6 +12,9 @@ import ./sample { Sample, views_of }
 // The zoom that's kept back for a route's last leg, so that the lens finishes along with the head.
 const last_leg_zoom = 120
 
+// A change of course tries to turn off at about this many places along an ease-out.
+const turning_places = 8
+
 pub table Obstacle | message: Str {
   out_of_reach     | "the camera can't turn that far"
   private_goal     | "that view shows a private area, or comes too close to one"
@@ -27,6 +30,10 @@ Obstacle is Shown {
 
 // With a run-up, a move ends by turning right and up, so the slack is always on the same side.
 pub type Arrival = direct | with_run_up
+
+// The views at which a move starts, bends and ends, and then those of its run-up, if that's
+// separate.
+data Itinerary { way: List<View>, run_up: List<View>? = none }
 
 pub type Planner { pub readonly model: Model, pub readonly optics: Optics }
   claim @optics.lens == @model.lens
@@ -115,27 +122,43 @@ pub fn Planner.plan(
       and ends_rising(result.plan.views, :tilt, @model.slack + 1)
   }
 
+  @from_rest(@limits(speeds, pace), areas, start, goal, arrival).0
+}
+
+// Also returns the itineraries that it tried, since finding those is what takes the time.
+fn Planner.from_rest(
+  self,
+  limits: Limits,
+  areas: [Area],
+  start: View,
+  goal: View,
+  arrival: Arrival,
+) -> (Course, List<Itinerary>) fails Obstacle {
   if @obstacle_at(areas, goal, arrival) is some(obstacle) { fail obstacle }
   if areas.any(area => @optics.shows(start, area)) { fail :private_start }
 
-  limits = @limits(speeds, pace)
-  var samples = @ease(limits, areas, @finishing_together(areas, @route(limits, areas, start, goal)))
+  direct = @finishing_together(areas, @route(limits, areas, start, goal))
+  var samples = @ease(limits, areas, direct)
+  var tried: List<Itinerary> = [Itinerary { way: direct }]
   if arrival == :with_run_up and not @has_run_up(views_of(samples), goal) {
     turn = @run_up_start(areas, goal) else fail :no_run_up
     approach = @route(limits, areas, start, turn)
-    way = @finishing_together(areas, approach + [goal])
+    whole = @finishing_together(areas, approach + [goal])
+    (way, run_up) = (whole[..approach.size], whole[approach.size - 1..])
+    tried.push(Itinerary { way, run_up })
 
     // The camera comes to rest before a run-up.
-    samples = @ease(limits, areas, way[..approach.size])
-    samples.extend(@ease(limits, areas, way[approach.size - 1..]))
+    samples = @ease(limits, areas, way)
+    samples.extend(@ease(limits, areas, run_up))
     if not @has_run_up(views_of(samples), goal) { fail :no_run_up }
   }
 
   // Routing should keep well clear. If it hasn't, the service goes on without this move.
-  @checked(limits, areas, samples) else fail :too_close
+  (@checked(limits, areas, samples) else fail :too_close, tried)
 }
 
-// Plans a move that takes over from other motion, given how that would ease out.
+// Plans a move that takes over from other motion, given how that would ease out. It turns off as
+// early as it can, and at worst it comes to rest first.
 pub fn Planner.change_course(
   self,
   speeds: Speeds,
@@ -144,11 +167,63 @@ pub fn Planner.change_course(
   goal: View,
   arrival: Arrival,
 ) -> Course fails Obstacle {
-  (areas, lead_in) = (eased.plan.areas[..], eased.lead_in())
+  (limits, areas, lead_in) = (@limits(speeds, pace), eased.plan.areas[..], eased.lead_in())
   rest = lead_in.size - 1
-  from_rest = @plan(speeds, pace, areas, lead_in[rest].view, goal, arrival)
-  @taking_over(eased, rest, @limits(speeds, pace), from_rest.samples[1..], arrival)
-    else fail :too_close
+  (from_rest, itineraries) = @from_rest(limits, areas, lead_in[rest].view, goal, arrival)
+
+  // The old pace may be faster than this one allows.
+  earliest =
+    lead_in.find_where(sample => limits.allows(sample)) else panic("an ease-out ends at rest")
+  for i in 0..turning_places {
+    at = earliest + (rest - earliest) * i / turning_places
+    if at == rest { break }
+    for itinerary in itineraries {
+      onward = @join(limits, areas, lead_in[at], itinerary) else continue
+      if at + onward.size > rest + from_rest.samples.size { continue }
+      if @taking_over(eased, at, limits, onward[1..], arrival) is some(course) { return course }
+    }
+  }
+
+  @taking_over(eased, rest, limits, from_rest.samples[1..], arrival) else fail :too_close
+}
+
+// The samples along an itinerary, with a moving camera in place of its start.
+fn Planner.join(
+  self,
+  limits: Limits,
+  areas: [Area],
+  moving: Sample,
+  itinerary: Itinerary,
+) -> List<Sample>? {
+  var samples = try easing.join(limits, moving, itinerary.way[1..], curve => {
+    (curve.size - 1).all_below(i => {
+      @model.can_reach(curve[i + 1])
+        and @keeps_away(areas, curve[i], curve[i + 1], zoom => @optics.margin(@model.slack, zoom))
+    })
+  })
+
+  if itinerary.run_up is some(run_up) { samples.extend(@ease(limits, areas, run_up)) }
+  samples
+}
+
+// Whether every view between these two keeps each area outside the margin for its zoom. An area
+// that's within it at `from` just mustn't come any nearer.
+fn Planner.keeps_away(
+  self,
+  areas: [Area],
+  from: View,
+  to: View,
+  margin_at: fn(Zoom) -> Margin,
+) -> Bool {
+  cover = @optics.cover(from, to, margin_at(min(from.zoom, to.zoom)))
+  areas.all(area => {
+    if not @optics.meets(cover, area) { return true }
+    margin = margin_at(from.zoom)
+    if not @optics.meets(@optics.cover(from, from, margin), area) { return false }
+    gap = Int(margin)
+      .partition_point(less => not @optics.meets(@optics.cover(from, from, less), area))
+    gap > 0 and not @optics.meets(@optics.cover(from, to, gap - 1), area)
+  })
 }
 
 // The course that follows an ease-out's lead-in up to `until`, and then these samples. Returns none

@@ -1,3 +1,4 @@
+import arrays
 import random
 import ../simulator { sample_model, sample_speeds }
 import ./geometry { Lens, Reach, curve_points }
@@ -216,4 +217,53 @@ test "a run-up keeps back some zoom, and comes at it from the other side if an a
   )
   expect zoom_in_run_up(nearest + 500) < 2000
   expect zoom_in_run_up(nearest) > 2000
+}
+
+fn changed(eased: Course, goal: View, arrival: Arrival, pace: Pace = Pace {}) -> Course {
+  planner.change_course(sample_speeds, pace, eased, goal, arrival)
+}
+
+fn random_moment(edit rng: random.Rng, course: Course) -> Duration {
+  1us * rng.below(course.plan.duration().micros())
+}
+
+test "a change of course is accepted if easing out and moving on would be, and is no slower" (
+  seed: Int,
+  arrival: Arrival,
+) {
+  var rng = random.new(seed)
+  areas = List.filled_by(5, _ => random_area(edit rng))
+  [old_pace, pace] = arrays.map([0, 1], _ => Pace {
+    crossing_time: 1s * rng.between(1, 6),
+    ease_time: 100ms * rng.between(10, 40),
+  })
+
+  (start, first, goal) = (random_view(edit rng), random_view(edit rng), random_view(edit rng))
+  course = planner.plan(sample_speeds, old_pace, areas, start, first, :direct) catch _ { return }
+  eased = course.eased_out(random_moment(edit rng, course))
+  expect eased.plan.duration() <= old_pace.ease_time + 100ms
+
+  onward = planner.plan(sample_speeds, pace, areas, eased.plan.goal(), goal, arrival) catch _ {
+    return
+  }
+
+  found = changed(eased, goal, arrival, pace).plan
+  expect found.goal() == goal and found.duration() <= eased.plan.duration() + onward.plan.duration()
+}
+
+test "the speed never dips on the way to a goal that lies further the same way" (seed: Int) {
+  var rng = random.new(seed)
+  (start, goal) = (random_view(edit rng), random_view(edit rng))
+  further = easing.part_way(start, goal, rng.float().powi(3))
+  first = easing.part_way(start, further, rng.float())
+  course = planner.plan(sample_speeds, Pace {}, [], start, first, :direct)
+  limits = planner.limits(sample_speeds, Pace {})
+  efforts = changed(course.eased_out(random_moment(edit rng, course)), further, :direct).samples
+    .map(sample => limits.effort(sample.velocity, sample.view.zoom))
+
+  var highest = 0.0
+  for effort in efforts[..efforts.find_max_by(effort => effort) else 0] {
+    highest = max(highest, effort)
+    expect effort >= highest - 0.05
+  }
 }

@@ -20,11 +20,24 @@ pub fn Vector.along(self, axis: Axis) -> F64 {
   }
 }
 
+// Returns none if this position is out of range.
+pub fn Vector.nearest_view(self) -> View? {
+  View {
+    pan: try Angle.of(try @pan.round().to_int()),
+    tilt: try Angle.of(try @tilt.round().to_int()),
+    zoom: try Zoom.of(try @zoom.round().to_int()),
+  }
+}
+
 // The view is the position, to within a count or so. The velocity is per interval of a plan.
 pub data Sample { view: View, position: Vector, velocity: Vector }
 
 pub fn Sample.resting(view: View) -> Sample {
   Sample { view, position: Vector.of(view), velocity: Vector {} }
+}
+
+pub fn Sample.at(position: Vector, velocity: Vector) -> Sample? {
+  Sample { view: try position.nearest_view(), position, velocity }
 }
 
 pub fn Sample.is_resting(self) -> Bool { @velocity == Vector {} }

@@ -1,6 +1,6 @@
 // A recall or a move takes over from the motion that's under way.
 
-import ../gentlecam { Obstacle, Problem, View }
+import ../gentlecam { Area, Obstacle, Pace, Problem, View }
 import ./studio { Studio, at, ready_at }
 
 // A camera that has been panning toward this goal from -6000, at its widest.
@@ -15,6 +15,62 @@ fn panning(goal: View, time: Duration) -> Studio {
 fn expect_only_arrival(edit studio: Studio) {
   while studio.driver.outcome is none { studio.step() }
   expect studio.driver.outcome == :arrived and studio.driver.status() == :ready
+}
+
+test "a goal that lies further the same way is reached as if in one move" {
+  var studio = panning(at(2000, 0, 0), 2s)
+  plan = studio.driver.move_to(at(6000, 0, 0))
+  expect (plan.views[0].pan + 3020).abs() <= 15
+  expect (2s + plan.duration() - 6.9s).abs() <= 100ms
+  for i in 0..plan.views.size - 65 {
+    expect 211 <= plan.views[i + 5].pan - plan.views[i].pan <= 214
+  }
+
+  expect_only_arrival(edit studio)
+}
+
+test "a camera that's leaving a margin doesn't slow down for a goal further on" {
+  var studio = ready_at(at(799, 0, 0))
+  studio.driver.set_private_areas([Area { left: 4000, right: 5000, bottom: -500, top: 500 }])
+  studio.driver.move_to(at(-6000, 0, 0))
+  studio.run(560ms)
+  views = studio.driver.move_to(at(-9000, 0, 0)).views
+  expect views[0].pan > 531
+  for i in 1..100 {
+    expect views[i].pan - views[i + 5].pan >= views[0].pan - views[5].pan
+  }
+}
+
+test "a move at a slower pace first slows at the old one" {
+  var studio = panning(at(6000, 0, 0), 3s)
+  plan = studio.driver.move_to(at(3000, 0, 0), Pace { crossing_time: 30s, ease_time: 10s })
+  expect plan.view_at(2.2s).pan - plan.view_at(1.2s).pan <= 214
+  if each(false, true) {
+    expect_only_arrival(edit studio)
+  } else {
+    studio.run(100ms)
+    studio.driver.ease_out()
+    expect studio.time_to_rest() <= 1.5s
+  }
+
+  expect studio.sharpest_change() <= 25
+}
+
+test "requests that come thick and fast don't add up to a jerk" {
+  var studio = panning(at(6000, 0, 0), 3s)
+  gap = each(0s, 4ms, 20ms, 100ms)
+  for i in 0..60 {
+    if i % 3 == 2 {
+      studio.driver.ease_out()
+    } else {
+      studio.driver.move_to(at(-9000, i % 3 * 3000, 0))
+    }
+
+    studio.run(gap)
+  }
+
+  studio.finish()
+  expect studio.driver.outcome == :eased_to_rest and studio.sharpest_change() <= 34
 }
 
 test "a recall turns the camera back, and still comes from the left and below" {
