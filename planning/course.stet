@@ -48,18 +48,17 @@ fn in_intervals(time: Duration) -> F64 { F64(time.micros()) / F64(view_interval.
 // known to be clear, where going straight on from a bend might not be.
 pub fn Course.eased_out(self, elapsed: Duration) -> Course {
   moment = elapsed.clamp(0s, @plan.duration())
-  (place, latest) = (in_intervals(moment), moment / view_interval)
-  limits = if @handover is some(earlier) and latest < earlier.until {
-    earlier.limits
-  } else {
-    @limits
-  }
-
+  (place, limits) = (in_intervals(moment), @limits_at(moment))
   first = Sample { ..@sample_at(place), view: @plan.view_at(moment) }
-  if @replanned(limits, [first] + @slowing(limits, place)) is some(eased) { return eased }
+  @replanned(limits, [first] + @slowing(limits, place)) else @eased_out_in_step(moment)
+}
 
-  // If the path only just clears a corner, other views along it can fail the check. So keep this
-  // course's own views until that's past.
+// An ease-out that begins with this course's own samples, from the latest that has gone by. If the
+// path only just clears a corner, other views along it can fail the check, so it keeps these until
+// that's past.
+pub fn Course.eased_out_in_step(self, elapsed: Duration) -> Course {
+  moment = elapsed.clamp(0s, @plan.duration())
+  (latest, limits) = (moment / view_interval, @limits_at(moment))
   for until in min(latest + 1, @samples.size - 1)..@samples.size {
     samples = @samples[latest..until + 1] + @slowing(limits, F64(until))
     eased = @replanned(limits, samples) else continue
@@ -67,6 +66,14 @@ pub fn Course.eased_out(self, elapsed: Duration) -> Course {
   }
 
   panic("the rest of this course has passed the check")
+}
+
+fn Course.limits_at(self, moment: Duration) -> Limits {
+  if @handover is some(earlier) and moment < view_interval * earlier.until {
+    earlier.limits
+  } else {
+    @limits
+  }
 }
 
 // The samples of an ease-out at which other motion could take over. Only the last is at rest.

@@ -81,10 +81,19 @@ pub fn Limits.seconds(self, a: View, b: View, part: F64) -> F64 {
 
 fn Limits.seconds_for(self, way: Vector, zoom: Zoom) -> F64 {
   Vector { pan, tilt, .. } = way
-  turning = 2.0 * F64(@lens.half_width(zoom)) * @pictures
+  turning = @turning(zoom)
   zooming = way.zoom / @zoom
   gentle = ((pan * pan + tilt * tilt) / (turning * turning) + zooming * zooming).sqrt()
   max(gentle, max(pan.abs() / @pan, tilt.abs() / @tilt))
+}
+
+fn Limits.turning(self, zoom: Zoom) -> F64 { 2.0 * F64(@lens.half_width(zoom)) * @pictures }
+
+// The most that each axis covers in an interval, if it moves alone.
+pub fn Limits.top_speeds(self, zoom: Zoom) -> Vector {
+  turning = @turning(zoom)
+  Vector { pan: min(turning, @pan), tilt: min(turning, @tilt), zoom: @zoom }
+    * view_interval.float_seconds()
 }
 
 // How much of the full speed this velocity uses, where 1 is all of it.

@@ -184,6 +184,19 @@ pub fn Optics.cover(self, a: View, b: View, margin: Margin) -> Patch {
   }
 }
 
+// Like `cover`, but an edge that's tilting away counts as it was. The table makes it sag back a
+// little at each band, where the real edge only draws away, until the picture goes over the top.
+pub fn Optics.cover_ahead(self, from: View, to: View, margin: Margin) -> Patch {
+  cover = @cover(from, to, margin)
+  if to.tilt == from.tilt or to.tilt.abs() + margin > @right_angle { return cover }
+  untilted = @cover(from, View { ..to, tilt: from.tilt }, margin)
+  if to.tilt > from.tilt {
+    Patch { ..cover, bottom: untilted.bottom }
+  } else {
+    Patch { ..cover, top: untilted.top }
+  }
+}
+
 fn as_patch(area: Area) -> Patch {
   Patch { left: area.left, right: area.right, bottom: area.bottom, top: area.top }
 }
@@ -230,6 +243,23 @@ pub fn Optics.meets(self, patch: Patch, area: Area) -> Bool {
   @overlaps(patch, as_patch(area))
     or (@far_side(area, 1) is some(over) and @overlaps(patch, over))
     or (@far_side(area, -1) is some(under) and @overlaps(patch, under))
+}
+
+// How far the patch has to grow on every side to meet the area.
+pub fn Optics.distance(self, patch: Patch, area: Area) -> Size {
+  everywhere.partition_point(counts => {
+    grown = patch.grown(counts) else return false
+    not @meets(grown, area)
+  })
+}
+
+fn Patch.grown(self, counts: Size) -> Patch? {
+  Patch {
+    left: try Position.of(@left - counts),
+    right: try Position.of(@right + counts),
+    bottom: try Position.of(@bottom - counts),
+    top: try Position.of(@top + counts),
+  }
 }
 
 // Every place where an area lies, for a camera that's within its travel. With these, a route can be

@@ -215,14 +215,12 @@ fn Planner.keeps_away(
   to: View,
   margin_at: fn(Zoom) -> Margin,
 ) -> Bool {
-  cover = @optics.cover(from, to, margin_at(min(from.zoom, to.zoom)))
+  cover = @optics.cover_ahead(from, to, margin_at(min(from.zoom, to.zoom)))
   areas.all(area => {
     if not @optics.meets(cover, area) { return true }
-    margin = margin_at(from.zoom)
-    if not @optics.meets(@optics.cover(from, from, margin), area) { return false }
-    gap = Int(margin)
-      .partition_point(less => not @optics.meets(@optics.cover(from, from, less), area))
-    gap > 0 and not @optics.meets(@optics.cover(from, to, gap - 1), area)
+    if not @optics.meets(@optics.cover(from, from, margin_at(from.zoom)), area) { return false }
+    @optics.distance(@optics.cover_ahead(from, to, 0), area)
+      >= @optics.distance(@optics.cover(from, from, 0), area)
   })
 }
 
@@ -246,6 +244,23 @@ fn Planner.taking_over(
   } else {
     none
   }
+}
+
+// Steering keeps the clearance that a goal needs, or as much of it as the camera has. That includes
+// room for a run-up, so that a view which is framed beside an area can be saved.
+pub fn Planner.may_steer(self, areas: [Area], from: View, to: View) -> Bool {
+  @keeps_away(areas, from, to, zoom => clearance(@model, zoom))
+    and @keeps_away(
+      areas,
+      from,
+      to,
+      zoom => clearance(@model, zoom) + @run_up(View { ..from, zoom }),
+    )
+}
+
+// A course that stays at this view, for steering to take over from.
+pub fn Planner.resting(self, limits: Limits, areas: [Area], view: View) -> Course fails Obstacle {
+  @checked(limits, areas, [Sample.resting(view)]) else fail :private_start
 }
 
 pub fn Planner.limits(self, speeds: Speeds, pace: Pace) -> Limits {

@@ -20,6 +20,22 @@ pub fn Vector.along(self, axis: Axis) -> F64 {
   }
 }
 
+pub fn Vector.by_axis(counts: fn(Axis) -> F64) -> Vector {
+  Vector { pan: counts(:pan), tilt: counts(:tilt), zoom: counts(:zoom) }
+}
+
+pub fn Vector.changed(self, axis: Axis, counts: F64) -> Vector {
+  Vector.by_axis(other => if other == axis { counts } else { @along(other) })
+}
+
+pub fn Vector.times(self, other: Vector) -> Vector {
+  Vector { pan: @pan * other.pan, tilt: @tilt * other.tilt, zoom: @zoom * other.zoom }
+}
+
+pub fn Vector.over(self, other: Vector) -> Vector {
+  Vector { pan: @pan / other.pan, tilt: @tilt / other.tilt, zoom: @zoom / other.zoom }
+}
+
 // Returns none if this position is out of range.
 pub fn Vector.nearest_view(self) -> View? {
   View {
