@@ -8,6 +8,7 @@ pub module
 import ./control/calibration { Calibration }
 import ./control/follower { Follower }
 import ./control/rig { Rig }
+import ./control/stick { Stick }
 import ./line/link { Link }
 import ./line/visca { Unit }
 import ./planning/course { Course }
@@ -17,6 +18,7 @@ import ./planning/model
 import ./planning/optics
 import ./planning/plan
 import ./planning/planner { Arrival, Planner }
+import ./planning/steering { Push }
 
 pub type Extent = optics.Extent
 
@@ -38,6 +40,7 @@ pub type Model = model.Model
 pub type Obstacle = planner.Obstacle
 pub type Pace = easing.Pace
 pub type PaceTime = easing.PaceTime
+pub type Percent = steering.Percent
 pub type Plan = plan.Plan
 pub type Reach = geometry.Reach
 pub type Slack = optics.Slack
@@ -48,7 +51,7 @@ pub type View = geometry.View
 pub type Zoom = geometry.Zoom
 
 // The driver is settling until the camera has stopped and said where it is. It starts out that way.
-pub type Status = settling | ready | calibrating | moving
+pub type Status = settling | ready | calibrating | moving | steering
 
 pub table Outcome | message: Str {
   arrived         | "arrived"
@@ -81,6 +84,7 @@ pub type Driver {
   planner: Planner,
   rig: Rig,
   job: Job = :idle,
+  stick: Stick = Stick.new(),
 
   // The time of the latest step, which is when a request counts as made.
   now: Duration = 0s,
@@ -130,6 +134,7 @@ pub fn Driver.status(self) -> Status {
   match @job {
     :idle => if @rig.resting_view() is none { :settling } else { :ready }
     :calibrating(_) => :calibrating
+    :moving(_) if @stick.grip == :steering => :steering
     :moving(following) => if following.is_finished { :settling } else { :moving }
   }
 }
@@ -238,7 +243,35 @@ fn Driver.start_move(edit self, goal: View, pace: Pace, arrival: Arrival) -> Pla
 
   planned = copy chosen.plan
   @follow(chosen, arrival)
+  @stick.overrule()
   planned
+}
+
+// Passes on a joystick's push, as a percentage of each axis's top speed. Positive is right, up and
+// in. A push lapses after half a second, so keep repeating it. If anything else has ended the
+// steering, pushes are ignored until the stick has been let go.
+pub fn Driver.steer(edit self, pan: Percent, tilt: Percent, zoom: Percent, pace: Pace = Pace {})
+    fails Problem | Obstacle {
+  push = Push { pan, tilt, zoom }
+  if push == Push {} {
+    if @stick.grip == :steering { @ease_out() }
+    @stick.release()
+    return
+  }
+
+  if @stick.grip != :overruled { @follow(@steered_course(push, pace), none) }
+  @stick.push()
+}
+
+fn Driver.steered_course(self, push: Push, pace: Pace) -> Course {
+  eased = if @job is :moving(following) {
+    following.course.eased_out_in_step(following.elapsed(@now))
+  } else {
+    start = @starting_view()
+    @planner.resting(@planner.limits(@measured_speeds(), pace), @private_areas, start)
+  }
+
+  steering.steer(@planner, @planner.limits(@measured_speeds(), pace), eased, push)
 }
 
 fn Driver.follow(edit self, take course: Course, arrival: Arrival?) {
@@ -264,8 +297,10 @@ pub fn Driver.ease_out(edit self) {
     :idle => {}
     :calibrating(_) => @stop()
     :moving(following) => {
-      if following.is_finished or following.arrival is none { return }
+      is_ending = following.is_finished or following.arrival is none
+      if is_ending and @stick.grip != :steering { return }
       following.change_course(following.course.eased_out(following.elapsed(@now)), none, @now)
+      @stick.overrule()
     }
   }
 }
@@ -286,6 +321,7 @@ fn Driver.finish(edit self, outcome: Outcome) {
   proved require @rig.wanted == [0; 3]
 
   @job = :idle
+  @stick.overrule()
   @outcome = outcome
   if @rig.speeds is none { @rig.speeds = @speeds }
 }
@@ -322,6 +358,7 @@ pub fn Driver.step(edit self, now: Duration, received: [u8]) -> Frame? {
   claim if old @job is :idle { @job is :idle }
   claim if @job is :idle and result is some(frame) { visca.moves_nothing(frame) }
 
+  @stick.wait(now - @now)
   @now = now
   match @rig.listen(received, now) {
     some(:no_answer) => @halt(:no_answer)

@@ -1,7 +1,7 @@
 // A driver that's wired to a simulated camera, with a record of what the camera really saw.
 
 import random
-import ../gentlecam { Area, Axis, Driver, Line, Model, Optics, Speed, Speeds, View }
+import ../gentlecam { Area, Axis, Driver, Line, Model, Optics, Pace, Speed, Speeds, View }
 import ../simulator { Camera, Setup, sample_model, sample_speeds }
 import ./picture { really_shows }
 
@@ -103,6 +103,14 @@ pub fn Studio.step(edit self) -> ignorable List<u8> {
 
 pub fn Studio.run(edit self, time: Duration) {
   for _ in 0..time / tick { @step() }
+}
+
+// Repeats a push about every 50 ms.
+pub fn Studio.hold(edit self, push: (Int, Int, Int), time: Duration, pace: Pace = Pace {}) {
+  for i in 0..time / tick {
+    if i % (50ms / tick) == 0 { @driver.steer(push.0, push.1, push.2, pace) }
+    @step()
+  }
 }
 
 pub fn Studio.finish(edit self) {
