@@ -66,12 +66,19 @@ fn Timing.new(sluggishness: Duration) -> Timing {
 // would. It may then go a little far, but otherwise it would have finished long before the others.
 fn Timing.eager(self) -> Timing { Timing { ..self, half_step: tick * 2, overrun: 0s } }
 
+// How far the slowest step may go before it can be stopped, in fine counts.
+fn Timing.nudge_distance(self, speeds: [Speed]) -> Int { slowest(speeds) * @braking.micros() }
+
+fn slowest(speeds: [Speed]) -> Speed { speed_of(speeds, neighbors(speeds, 0).1) }
+
 // A motor that sticks just short of its goal never strays, so a move only gets this much extra
 // time.
 const overtime = 3s
 
 // A part of a plan in which an axis goes just one way, which is 1 or -1. It's never driven the
-// other way, even to correct an error, because that would move the slack to the other side.
+// other way, even to correct an error, because that would move the slack to the other side. But
+// earlier motion can leave an axis past a stroke's end, and then that whole stroke is made from the
+// other side.
 type Stroke {
   way: Int = 0,
 
@@ -98,6 +105,7 @@ pub type Follower {
   next_tick: Duration = 0s,
   strokes: [Stroke; 3] = [Stroke {}; 3],
   steps: Steps = [0; 3],
+  has_changed_course: Bool = false,
   pub readonly is_finished: Bool = false,
 }
 
@@ -114,6 +122,7 @@ pub fn Follower.change_course(edit self, take course: Course, arrival: Arrival?,
   @course = course
   @arrival = arrival
   @strokes = [Stroke {}; 3]
+  @has_changed_course = true
   @is_finished = false
 }
 
@@ -163,9 +172,16 @@ pub fn Follower.steer(
     edit stroke = @strokes[i]
     while stroke.end <= elapsed / view_interval and stroke.end < @course.plan.views.size - 1 {
       stroke = next_stroke(@course.plan.views, axis, stroke.end, positions[i])
+      if not @has_changed_course { continue }
+
+      // Steering begins new strokes all the time, and would hunt after an error that's less than a
+      // nudge.
+      tolerance = if @arrival is none { timing.nudge_distance(speeds.along(axis)) } else { 0 }
+      to_go = @course.plan.views[stroke.end].along(axis) * fine - positions[i]
+      if to_go.abs() > tolerance { stroke.way = to_go.sign() }
     }
 
-    if view_interval * stroke.end - elapsed <= timing.nudge {
+    if @arrival is not none and view_interval * stroke.end - elapsed <= timing.nudge {
       stroke.nudged_from = stroke.nudged_from else positions[i]
     }
   }
@@ -281,7 +297,9 @@ fn Follower.progress(
     speed: covered * way * fine / (speed_window * 2).micros(),
     behind: (target - position) * way,
     left: max((last - position) * way, 0),
-    is_ending: nudged_from is not none,
+
+    // With no goal there's no last nudge, and trailing for one would use up a tight zoom's leeway.
+    is_ending: nudged_from is not none or @arrival is none,
     longest_trail: if axis == :zoom { zoom_trail } else { model.leeway(view.zoom) * fine * 5 / 6 },
 
     // The allowance shrinks toward the end of a stroke, so that each axis gets there on time.
@@ -330,11 +348,10 @@ fn Progress.braked(self, speeds: [Speed], step: Size) -> Size {
 // plan by that much, so it's kept too small to see. An axis with no slow step already trails by a
 // long nudge, and more would take it off course.
 fn Progress.kept_back(self, speeds: [Speed]) -> Int {
-  slowest = speed_of(speeds, neighbors(speeds, 0).1)
-  nudge = slowest * @timing.braking.micros()
+  nudge = @timing.nudge_distance(speeds)
 
   // A step that's held up mustn't use up that room either, as far as the axis can afford to trail.
-  for_holdup = (@longest_trail - nudge).clamp(0, slowest * @timing.holdup.micros())
+  for_holdup = (@longest_trail - nudge).clamp(0, slowest(speeds) * @timing.holdup.micros())
   (4 * @most_kept_back() - nudge).clamp(0, min(nudge, @most_kept_back())) + for_holdup
 }
 

@@ -5,7 +5,7 @@ import ../gentlecam { Axis, Line, Model, Obstacle, Plan, Speeds }
 import ../simulator { Setup, sample_model, sample_speeds }
 import ./studio { Studio, at, draw_goal, random_hall, random_view, ready_at }
 
-fn camera_with(lag: Duration, baud: Int, seed: Int) -> Setup {
+pub fn camera_with(lag: Duration, baud: Int, seed: Int) -> Setup {
   Setup {
     model: Model { ..sample_model, line: Line { baud } },
     speeds: Speeds { ..sample_speeds, lag },

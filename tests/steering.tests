@@ -1,8 +1,10 @@
 // Steering by hand, with a joystick.
 
 import codec
+import random
 import ../gentlecam { Area, Axis, Driver, Obstacle, Pace, Problem, Speeds, View }
 import ../simulator { Camera, Setup, sample_model, sample_speeds }
+import ./sluggish { camera_with }
 import ./studio { Studio, at, ready_at, tick }
 
 const wall = Area { left: 8000, right: 9000, bottom: -3000, top: 9000 }
@@ -58,6 +60,19 @@ test "zooming out eases to rest before an area" {
   studio.driver.set_private_areas([Area { left: 1500, right: 2500, bottom: -500, top: 500 }])
   studio.hold((0, 0, -100), 10s)
   expect 4844 <= studio.planned_view().zoom <= 5400 and studio.driver.status() == :steering
+}
+
+test "a sluggish camera that's turned and then zoomed right in stays on course, and doesn't hunt" {
+  set_time_limit(120s)
+  (lag, baud) = each((250ms, 9600), (30ms, 1200))
+  setup = camera_with(lag, baud, each(0..20))
+  var rng = random.new(setup.seed), studio = ready_at(at(0, 0, 0), setup, setup.speeds)
+  studio.hold((rng.between(-100, 100), rng.between(-30, 30), 0), 1ms * rng.between(100, 3000))
+  studio.hold((0, 0, 100), 19s)
+  studio.footage.clear()
+  studio.hold((0, 0, 100), 2s)
+  expect studio.driver.status() == :steering
+  expect studio.footage.all(view => view == studio.camera.view())
 }
 
 test "a reversal is eased, and so is a change to a slower pace" {
