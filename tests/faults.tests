@@ -299,11 +299,13 @@ test "a camera that lies doesn't crash the driver, whatever the app is doing" (s
   var rng = random.new(seed), studio = ready_at(at(-6000, 0, 2000), Setup { seed })
   studio.driver.set_private_areas([pew])
   studio.driver.save("font", goal)
-  for _ in 0..12 {
-    match rng.below(4) {
+  for _ in 0..18 {
+    match rng.below(6) {
       0 => studio.driver.stop()
       1 => studio.driver.calibrate() catch _ {}
       2 => _ = studio.driver.recall("font") catch _ {}
+      3 => studio.driver.ease_out()
+      4 => studio.driver.steer(rng.between(-100, 100), 50, rng.between(-100, 100)) catch _ {}
       else => _ = studio.driver.move_to(random_view(edit rng)) catch _ {}
     }
 

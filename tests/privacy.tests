@@ -44,14 +44,14 @@ test "level views and close-ups beside an area can be recalled" {
 }
 
 // The tilts of a hall's views.
-table Aim | lowest: Int | highest: Int {
-  balcony | -2800       | -1000
-  level   | -1000       | 1000
-  steep   | 4000        | 9000
+pub table Aim | lowest: Int | highest: Int {
+  balcony     | -2800       | -1000
+  level       | -1000       | 1000
+  steep       | 4000        | 9000
 }
 
 // Most views are wide, since those are the furthest from an upright rectangle.
-fn draw_view(edit rng: random.Rng, aim: Aim) -> View {
+pub fn draw_view(edit rng: random.Rng, aim: Aim) -> View {
   at(
     rng.between(-16900, 17000),
     rng.between(aim.lowest, aim.highest),
@@ -76,10 +76,10 @@ fn draw_area(edit rng: random.Rng, view: View) -> Area {
 
 // A camera at one saved view, with another saved as "next". The areas are among and around those,
 // and are any that the driver lets both views be saved beside.
-fn draw_hall(seed: Int, aim: Aim) -> Studio {
+pub fn draw_hall(seed: Int, aim: Aim, setup: Setup = Setup {}) -> Studio {
   var rng = random.new(seed)
   (start, goal) = (draw_view(edit rng, aim), draw_view(edit rng, aim))
-  var studio = ready_at(start, Setup { seed })
+  var studio = ready_at(start, Setup { ..setup, seed }, setup.speeds)
   areas = List
     .filled_by(12, i => draw_area(edit rng, [start, goal, draw_view(edit rng, aim)][i % 3]))
     .filter(area => {

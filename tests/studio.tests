@@ -160,11 +160,18 @@ pub fn Studio.sharpest_change(self) -> Int {
   sharpest
 }
 
-// Whether the planned picture ever went from outside an area's margin to inside it.
+// Whether the planned picture ever went from outside an area's margin to inside it. On its way
+// out, it can cross the margin's stepped edge more than once between two of a plan's views.
 pub fn Studio.has_entered_margin(self) -> Bool {
   @driver.private_areas.any(area => {
     is_near = @planned.map(view => sample_optics.is_near(sample_model.slack, view, area))
-    is_near.find(false) is some(outside) and is_near[outside..].has(true)
+    var outside_for = 0s
+    for near in is_near {
+      if near and outside_for >= 20ms { return true }
+      outside_for = if near { 0s } else { outside_for + tick }
+    }
+
+    false
   })
 }
 

@@ -1,0 +1,132 @@
+// A volunteer who asks for anything at any moment, and ends with a recall.
+
+import random
+import ../gentlecam { Axis, Obstacle, Pace, Plan, View }
+import ../simulator { Setup, sample_model }
+import ./picture { really_shows }
+import ./privacy { Aim, draw_hall, draw_view }
+import ./sluggish { camera_with }
+import ./studio { Studio, draw_goal, random_hall, random_view, ready_at, tick }
+
+// A quarter of the halls are small and crowded, and there the camera may start within a margin. The
+// view "next" is saved.
+fn any_hall(edit rng: random.Rng, setup: Setup, aim: Aim?) -> Studio {
+  if aim is some(tilts) { return draw_hall(setup.seed, tilts, setup) }
+  (start, goal) = (random_view(edit rng), random_view(edit rng))
+  var studio = ready_at(start, setup, setup.speeds)
+  studio.driver.set_private_areas(random_hall(edit rng, setup.model, start, goal))
+  studio.driver.save("next", goal)
+  studio
+}
+
+fn draw_percent(edit rng: random.Rng) -> Int {
+  [0, 0, -100, 100, rng.between(-100, 100), rng.between(-10, 10)][rng.below(6)]
+}
+
+fn meddle(edit studio: Studio, edit rng: random.Rng, aim: Aim?, pace: Pace) {
+  time = [20ms, tick * rng.between(5, 100), tick * rng.between(100, 1500)][rng.below(3)]
+  here = studio.driver.view(studio.camera.now) else panic("no view")
+  goal = if aim is some(tilts) and rng.chance(0.7) {
+    draw_view(edit rng, tilts)
+  } else {
+    draw_goal(edit rng, here)
+  }
+
+  kind = rng.below(7)
+  if kind <= 2 {
+    return studio.hold(
+      (draw_percent(edit rng), draw_percent(edit rng), draw_percent(edit rng)),
+      time,
+      pace,
+    )
+  }
+
+  if rng.chance(0.5) { studio.driver.steer(0, 0, 0) }
+  match kind {
+    3 => studio.driver.ease_out()
+    4 => _ = studio.driver.recall("next", pace) catch Obstacle.no_route {}
+    else => _ = studio.driver.move_to(goal, pace) catch Obstacle(obstacle) {
+      expect obstacle != :too_close
+    }
+  }
+
+  studio.run(time)
+}
+
+fn expect_privacy(studio: Studio) {
+  areas = studio.driver.private_areas[..]
+  expect not really_shows(
+    sample_model,
+    studio.planned.chunks(20ms / tick).map(views => views[0]),
+    areas,
+  )
+  expect not studio.has_filmed_any(areas) and not studio.has_entered_margin()
+}
+
+// Each stretch from rest to rest is inspected. Also returns the last recall's plan, unless the run
+// was stopped before it or the areas make a wall. The footage is then that recall's.
+fn meddled(setup: Setup, paces: [Pace], inspect: fn(Studio)) -> (Studio, Plan?) {
+  var rng = random.new(setup.seed)
+  aim = Aim.all.get(rng.below(4))
+  var studio = any_hall(edit rng, setup, aim)
+  for _ in 0..15 {
+    pace = paces[rng.below(paces.size)]
+    meddle(edit studio, edit rng, aim, pace)
+    if studio.driver.outcome is none { continue }
+    studio.finish()
+    inspect(studio)
+    if studio.driver.outcome == :off_course { return (studio, none) }
+    studio.planned.clear()
+    studio.footage.clear()
+  }
+
+  recalled_at = studio.footage.size
+  last: Plan? = studio.driver.recall("next") catch Obstacle.no_route { none }
+  studio.finish()
+  inspect(studio)
+  studio.footage.remove_range(0, recalled_at)
+  (studio, last)
+}
+
+fn expect_axes_together(plan: Plan) {
+  for axis in Axis.all {
+    end = plan.goal().along(axis)
+    if plan.views.any(view => view.along(axis) != end) {
+      expect plan.view_at(plan.duration() - 200ms).along(axis) != end
+    }
+  }
+}
+
+test "no run jerks or shows an area, and 99 of 100 arrive, from the left and below" {
+  set_time_limit(300s)
+  (lag, baud) = each((30ms, 9600), (250ms, 9600), (30ms, 1200))
+  var arrivals = 0, together = 0
+  for seed in 0..100 {
+    (studio, last) = meddled(camera_with(lag, baud, seed), [Pace {}], stretch => {
+      expect_privacy(stretch)
+      expect stretch.sharpest_change() <= 40
+    })
+
+    plan = last else continue
+    expect_axes_together(plan)
+    if studio.driver.outcome != :arrived { continue }
+    arrivals += 1
+    expect studio.came_from_left_and_below()
+    if studio.finishing_gap() <= 1.2s { together += 1 }
+  }
+
+  expect arrivals >= 99 and together >= 97
+}
+
+test "a run that mixes paces keeps off areas, and is no sharper than its quickest pace" (
+  seed: Int,
+) {
+  set_time_limit(120s)
+  paces = [Pace {}, Pace { crossing_time: 12s, zoom_time: 20s }, Pace { ease_time: 5s }]
+  (_, last) = meddled(Setup { seed }, paces, stretch => {
+    expect_privacy(stretch)
+    expect stretch.sharpest_change() <= 50
+  })
+
+  if last is some(plan) { expect_axes_together(plan) }
+}
