@@ -166,7 +166,9 @@ pub fn Driver.planned_view(self, now: Duration) -> View? {
 // them.
 pub fn Driver.set_private_areas(edit self, areas: [Area]) {
   claim @private_areas == areas
-  claim if areas != old @private_areas and old @job is not :idle { @is_halted() }
+  claim if areas != old @private_areas and old @job is not :idle {
+    @is_halted() and @has_overruled(old @stick)
+  }
 
   if areas == @private_areas { return }
   if @job is not :idle { @stop() }
@@ -194,7 +196,7 @@ pub fn Driver.recall(edit self, name: Str, pace: Pace = Pace {}) -> ignorable Pl
     @carries_on_from(old self, result) and (old @saved_views).get(name) == result.goal()
   }
 
-  claim if fails { identical(self, old self) }
+  claim if fails { identical(self, old self) } else { @has_overruled(old @stick) }
   claim if succeeds {
     @is_following(result)
       and planner.ends_rising(result.views, :pan, @planner.model.slack + 1)
@@ -211,7 +213,7 @@ pub fn Driver.move_to(edit self, goal: View, pace: Pace = Pace {}) -> ignorable 
     fails Problem | Obstacle {
   claim if succeeds { @carries_on_from(old self, result) and result.goal() == goal }
 
-  claim if fails { identical(self, old self) }
+  claim if fails { identical(self, old self) } else { @has_overruled(old @stick) }
   claim if succeeds { @is_following(result) }
 
   @start_move(goal, pace, :direct)
@@ -226,6 +228,10 @@ spec fn Driver.is_resting_at(self, view: View) -> Bool {
 spec fn Driver.carries_on_from(self, before: Driver, chosen: Plan) -> Bool {
   before.is_resting_at(chosen.views[0])
     or (before.job is :moving(_) and @planned_view(@now) == before.planned_view(@now))
+}
+
+spec fn Driver.has_overruled(self, before: Stick) -> Bool {
+  before.grip == :released or @stick.grip == :overruled
 }
 
 spec fn Driver.is_following(self, chosen: Plan) -> Bool {
@@ -252,6 +258,15 @@ fn Driver.start_move(edit self, goal: View, pace: Pace, arrival: Arrival) -> Pla
 // steering, pushes are ignored until the stick has been let go.
 pub fn Driver.steer(edit self, pan: Percent, tilt: Percent, zoom: Percent, pace: Pace = Pace {})
     fails Problem | Obstacle {
+  claim if fails { identical(self, old self) }
+  claim if old @job is :moving(_) { @planned_view(@now) == (old self).planned_view(@now) }
+
+  // A stick that's overruled, or that's centered and wasn't steering, has no effect on the camera.
+  claim if old @stick.grip == :overruled
+      or ((pan, tilt, zoom) == (0, 0, 0) and old @stick.grip != :steering) {
+    identical(self, Driver { ..old self, stick: @stick })
+  }
+
   push = Push { pan, tilt, zoom }
   if push == Push {} {
     if @stick.grip == :steering { @ease_out() }
@@ -275,6 +290,8 @@ fn Driver.steered_course(self, push: Push, pace: Pace) -> Course {
 }
 
 fn Driver.follow(edit self, take course: Course, arrival: Arrival?) {
+  proved require course.is_for(@planner.optics, @planner.model.slack, @private_areas)
+
   if edit @job is :moving(following) {
     following.change_course(course, arrival, @now)
   } else {
@@ -293,6 +310,12 @@ fn Driver.starting_view(self) -> View {
 
 // Brings the camera gently to rest, along the path that it's on. It stops a calibration at once.
 pub fn Driver.ease_out(edit self) {
+  claim if old @job is :idle { identical(self, old self) }
+  claim if old @job is :calibrating(_) { @is_halted() }
+  claim if old @job is :moving(_) {
+    @planned_view(@now) == (old self).planned_view(@now) and @has_overruled(old @stick)
+  }
+
   match edit @job {
     :idle => {}
     :calibrating(_) => @stop()
@@ -307,7 +330,7 @@ pub fn Driver.ease_out(edit self) {
 
 // Stops at once, with no easing. The stop goes ahead of every waiting command.
 pub fn Driver.stop(edit self) {
-  claim @is_halted()
+  claim @is_halted() and @has_overruled(old @stick)
 
   @halt(:stopped)
 }

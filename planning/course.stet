@@ -19,6 +19,18 @@ pub type Course {
   pub readonly head_start: Duration = 0s,
 }
   claim @plan.views == views_of(@samples)
+  claim 0s <= @head_start < view_interval
+
+pub spec fn Course.is_for(self, optics: Optics, slack: Slack, areas: [Area]) -> Bool {
+  @plan.optics == optics and @plan.slack == slack and @plan.areas == areas
+}
+
+// It's for the same camera and areas as the earlier course, and takes over at that one's view.
+pub spec fn Course.carries_on(self, earlier: Course, elapsed: Duration) -> Bool {
+  @is_for(earlier.plan.optics, earlier.plan.slack, earlier.plan.areas)
+    and @head_start <= max(elapsed, 0s)
+    and @plan.view_at(@head_start) == earlier.plan.view_at(elapsed)
+}
 
 // Returns none if these samples don't pass a plan's privacy check.
 pub fn Course.checked(
@@ -47,6 +59,8 @@ fn in_intervals(time: Duration) -> F64 { F64(time.micros()) / F64(view_interval.
 // The course that comes gently to rest from this moment. It keeps to this one's path, which is
 // known to be clear, where going straight on from a bend might not be.
 pub fn Course.eased_out(self, elapsed: Duration) -> Course {
+  claim result.carries_on(self, elapsed)
+
   moment = elapsed.clamp(0s, @plan.duration())
   (place, limits) = (in_intervals(moment), @limits_at(moment))
   first = Sample { ..@sample_at(place), view: @plan.view_at(moment) }
@@ -57,6 +71,8 @@ pub fn Course.eased_out(self, elapsed: Duration) -> Course {
 // path only just clears a corner, other views along it can fail the check, so it keeps these until
 // that's past.
 pub fn Course.eased_out_in_step(self, elapsed: Duration) -> Course {
+  claim result.carries_on(self, elapsed)
+
   moment = elapsed.clamp(0s, @plan.duration())
   (latest, limits) = (moment / view_interval, @limits_at(moment))
   for until in min(latest + 1, @samples.size - 1)..@samples.size {
@@ -89,6 +105,12 @@ fn Course.samples_gone(self) -> Size {
 // The course that takes the place of this ease-out. Its samples are the lead-in's up to `until`,
 // and keep to new limits from there. Returns none if they don't pass a plan's privacy check.
 pub fn Course.handed_over(self, until: Size, limits: Limits, samples: [Sample]) -> Course? {
+  proved require samples.first()?.view == @lead_in()[0].view
+
+  claim if result is some(next) {
+    next.carries_on(self, @head_start) and next.plan.goal() == samples.last()?.view
+  }
+
   course = try @replanned(limits, @samples[..@samples_gone()] + samples)
   handover = Handover { limits: @limits, until: @samples_gone() + until }
   Course { ..course, handover, head_start: @head_start }

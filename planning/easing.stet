@@ -260,6 +260,7 @@ fn with_legs(
 ) -> List<Sample> {
   require fall < samples.size and route.first() == samples[samples.size - 1].view
 
+  claim result.size >= old samples.size
   claim result.first()?.view == old samples[0].view and result.last()?.view == route.last()
 
   var last_fall = fall
@@ -296,9 +297,11 @@ pub fn join(
 ) -> List<Sample>? {
   require not route.is_empty()
 
+  claim if result is some(joined) { joined.size >= 2 and joined.last()?.view == route.last() }
+
   leg = try joining_leg(limits, moving, route[0])
   var samples = leg.samples()
-  for tick in 0..samples.size {
+  for tick in 0..samples.size - 1 {
     to_go = F64(leg.rise) / 2.0 - F64(tick) + ramp_distance(tick, leg.rise)
     samples[tick] = try Sample.at(
       samples[tick].position - moving.velocity * to_go,

@@ -167,6 +167,19 @@ pub fn Planner.change_course(
   goal: View,
   arrival: Arrival,
 ) -> Course fails Obstacle {
+  claim if succeeds {
+    result.carries_on(eased, eased.head_start) and result.plan.goal() == goal
+  }
+
+  claim if succeeds {
+    every area in eased.plan.areas { @gives_berth(goal, goal, area) }
+  }
+
+  claim if succeeds and arrival == :with_run_up {
+    ends_rising(result.plan.views, :pan, @model.slack + 1)
+      and ends_rising(result.plan.views, :tilt, @model.slack + 1)
+  }
+
   (limits, areas, lead_in) = (@limits(speeds, pace), eased.plan.areas[..], eased.lead_in())
   rest = lead_in.size - 1
   (from_rest, itineraries) = @from_rest(limits, areas, lead_in[rest].view, goal, arrival)

@@ -27,6 +27,8 @@ pub data Push { pan: Percent = 0, tilt: Percent = 0, zoom: Percent = 0 }
 // Takes over from other motion, given how that would ease out. It follows the ease-out for as long
 // as the camera is too fast for these limits, or has no room to brake but along its path.
 pub fn steer(planner: Planner, limits: Limits, eased: Course, push: Push) -> Course {
+  claim result.carries_on(eased, eased.head_start)
+
   helm = Helm { planner, limits, areas: eased.plan.areas }
   lead_in = eased.lead_in()
   at = lead_in.find_where(sample => limits.allows(sample) and helm.has_room(sample, sample))
