@@ -36,7 +36,7 @@ pub fn steer(planner: Planner, limits: Limits, eased: Course, push: Push) -> Cou
 
   // On the way out of a margin, a step in the picture's shape can take it back in, which no plan
   // may do. A briefer push then goes as far as it can.
-  var time = push_lifetime
+  var time = push_lifetime - view_interval * at
   while time >= view_interval {
     if helm.samples_after(lead_in[at], push, time) is some(onward)
         and eased.handed_over(at, limits, lead_in[..at + 1] + onward) is some(course) {

@@ -98,6 +98,14 @@ test "steering eases to rest if the push lapses, or is all zeros" {
   expect studio.time_to_rest() <= 1.5s and studio.driver.outcome == :eased_to_rest
 }
 
+test "a push lapses on time, even if the camera first has to slow to its pace" {
+  var studio = ready_at(at(-6000, 0, 0))
+  studio.hold(right, 2s)
+  studio.driver.steer(0, 100, 0, Pace { crossing_time: 12s })
+  studio.finish()
+  expect studio.planned_view().tilt == 0 and studio.driver.outcome == :eased_to_rest
+}
+
 test "pushes of all zeros change nothing in a recall" {
   var studio = ready_at(at(0, 0, 0))
   studio.driver.save("font", at(-3000, 500, 4000))
