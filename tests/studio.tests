@@ -147,14 +147,16 @@ pub fn Studio.has_filmed_any(self, areas: [Area]) -> Bool {
 
 pub fn Studio.planned_view(self) -> View { @planned.last() else panic("nothing was planned") }
 
-// The most by which the planned pan or tilt in one tenth of a second differs from that in the next.
+// The most by which an axis's planned motion in one tenth of a second differs from that in the
+// next.
 pub fn Studio.sharpest_change(self) -> Int {
   tenth = 100ms / tick
   var sharpest = 0
   for i in tenth * 2..@planned.size {
     (a, b, c) = (@planned[i - tenth * 2], @planned[i - tenth], @planned[i])
-    sharpest =
-      max(sharpest, max((a.pan - 2 * b.pan + c.pan).abs(), (a.tilt - 2 * b.tilt + c.tilt).abs()))
+    for axis in Axis.all {
+      sharpest = max(sharpest, (a.along(axis) - 2 * b.along(axis) + c.along(axis)).abs())
+    }
   }
 
   sharpest
