@@ -4,6 +4,10 @@
 - **Which pace holds when a request at one pace takes over from faster motion at another?** We take it
   that the camera first slows at the old pace, until the new one can take it from there. Slowing at the
   new pace could take far longer than easing out, and more room than there is.
+- **May steering out of a margin dip back into it by a few counts?** We take it that it may not, by rule
+  8. The driver's shape for a steep picture sags in steps, so tilting straight away from an area can
+  come to rest just outside its margin. That's up to 1 time in 7 at the widest zoom, and rare when
+  zoomed in. A touch of zoom frees it.
 
 ## Rules that must always hold
 1. No planned view's real picture shows any part of a private area, at any pan, tilt or zoom.
@@ -63,11 +67,18 @@
   up, a stop or a fault.
 - A change of course takes no longer than easing out and then moving from rest, and is accepted
   whenever that would be. If its goal lies further the same way, it doesn't slow down first.
-- An ease-out takes about the pace's ease time at most. During calibration it's an ordinary stop.
-- Steering eases to rest with a goal's clearance from an area, and at the end of an axis's travel. It
-  may slide along an area, but never goes round one by itself.
+- If the old path only just clears a corner, the plan that takes over begins up to 20 ms before the
+  request, at the old plan's latest view, and may not slow until that corner is past.
+- An ease-out takes about the ease time of the motion's own pace at most. It does nothing once a move
+  has run its course, so that still ends as `arrived`.
+- Steering eases to rest with a goal's clearance from an area, and room for a run-up besides, so that
+  the view can be saved. It may slide along an area, but never goes round one by itself. From within
+  that clearance it goes no nearer. Tilting away from level widens the picture, so an area at its side
+  can block that too.
+- Pushes are scaled down to the pace even if one of their axes is held back by an area or its travel.
 - A push lapses after half a second. Once anything else has ended steering, pushes are ignored until
-  one is all zeros, or none has come for half a second.
+  one is all zeros, or none has come for half a second. A wait between two calls of `step` counts
+  as 100 ms of that at most.
 - Changing the private areas stops any motion or calibration. Saved views are kept, and are checked
   again when they're recalled.
 - Calibration keeps off private areas, and leaves out the fast steps that there's no room to try. It

@@ -2,7 +2,8 @@
 
 A Stet package that drives a VISCA pan, tilt and zoom camera. It turns coarse speed steps and late
 replies into eased moves whose axes finish together, that slow down as the lens zooms in, and that go
-around private areas. It comes with a simulated camera, and hasn't been tried on a real one.
+around private areas. A move can change course or ease out, and a joystick can steer the camera. It
+comes with a simulated camera, and hasn't been tried on a real one.
 
     stet add PATH/TO/THIS/FOLDER church/gentlecam
 
@@ -65,9 +66,16 @@ demo/main.stet films a short service, and draws the path from the lectern to the
 | `save(name, view)`, `forget(name)` | Keep the saved views, in memory. |
 | `recall(name, pace)` | Moves to a saved view, from the left and below. It returns the plan. |
 | `move_to(view, pace)` | Moves to any view, from any side. It returns the plan. |
+| `steer(pan, tilt, zoom, pace)` | Passes on a joystick's push, from -100 to 100 for each axis. |
+| `ease_out()` | Comes gently to rest along its path, and ends as `eased_to_rest`. It stops a calibration at once. |
 | `stop()` | Stops at once. |
 | `view(now)` | Says where the camera is, by prediction if it's moving. |
+| `planned_view(now)` | Says where the motion that's under way means it to be. |
 | `status()`, `outcome` | Say what it's doing, and how the latest job ended. |
+
+A recall, a move or a push takes over smoothly from any move, ease-out or steering, as of the latest
+`step`. The motion that it replaces reports no outcome. It's refused during calibration, and until the
+camera is at rest after starting up, a stop or a fault.
 
 A request that can't be met fails with a `Problem` or an `Obstacle`, and changes nothing. While the
 camera doesn't answer, the status stays `settling` and the outcome is `no_answer`. Cut the stream on
@@ -85,6 +93,29 @@ Mark an area just where it is. The driver allows for a tilted picture covering m
 going round. It takes a picture to be the upright rectangle of pans and tilts that holds all of the
 real one, so it can refuse a wide, tilted view beside an area that the picture's narrower end misses.
 
+## Wiring up a joystick
+Read the stick about every 50 ms, in the loop that calls `step`, and always pass it on, even if it's
+centered. A push lapses after half a second, so an app that loses its stick needs only to stop pushing.
+
+```stet
+import church/gentlecam { Driver, Percent }
+
+// A stick seldom rests at exactly 0, and only a push of all zeros counts as letting go.
+fn percent(axis: F64) -> Percent {
+  if axis.abs() < 0.05 { 0 } else { (axis * 100.0).to_int_clamped(-100, 100) }
+}
+
+// Each of the stick's axes runs from -1 to 1. Positive is right, up and in.
+fn pass_on(edit driver: Driver, right: F64, up: F64, twist: F64) {
+  driver.steer(percent(right), percent(up), percent(twist)) catch e { Console.print("{e}") }
+}
+```
+
+Each number is a percentage of that axis's top speed at the pace, so steering slows as the lens zooms
+in. The status is `steering` while the stick is held, and `moving` as the camera eases to rest. It also
+eases to rest before a private area, as an axis does at the end of its travel. Buttons can call
+`recall`, `ease_out` or `stop` with the stick held: it's then ignored until it has been let go.
+
 ## What's proved
 The proofs are about calls that return. None says that a move is ever found, or that a camera obeys.
 
@@ -92,23 +123,31 @@ The proofs are about calls that return. None says that a move is ever found, or 
 - At no instant does a plan's view overlap a private area at that view's zoom, or come within the
   margin of an area that it began clear of. Each plan is checked as it's made, and the proof is that
   this check also covers every instant between its stored views. The plan that's being followed is
-  always one for the areas that are marked now.
-- Each time the driver chooses steps for a move, the picture at the position it predicts is off every
-  area whose margin the move began outside, wherever the head is within its slack. That the
+  always one for the areas that are marked now. Changes of course, ease-outs and steering follow such
+  plans too, and each request or push begins a new one.
+- Each time the driver chooses steps for a plan, the picture at the position it predicts is off every
+  area whose margin the plan began outside, wherever the head is within its slack. That the
   prediction is right is only tested.
 - A move's goal clears every area by the slack and 5% of the picture's width.
 - A calibration only drives the motors from a view at rest, into room that clears the areas marked
   now by as much. A run is timed to use at most half of that room, at the fastest speed that's been
   measured for its axis. That it ends on time, and that the camera is no faster, is only tested.
-- Changing the areas stops any move or calibration.
+- Changing the areas stops any motion or calibration.
 
 All of that is about the driver's shape for a picture, which is proved to hold the `Lens`'s upright
 rectangle. That it holds the real picture is only tested, against rays at any pan, tilt and zoom. So
 is reading a size off the `Lens`.
 
-**Where a move goes.** A plan begins at the view that the camera last reported, after it confirmed
-its stop, and ends at the view that was asked for. That report can be two seconds old, or older if
-`step` hasn't been called. A move or a `save` that's refused changes nothing.
+**Where a move goes.** A move's plan ends at the view that was asked for. From rest, it begins at the
+view that the camera last reported, after it confirmed its stop. That report can be two seconds old, or
+older if `step` hasn't been called. A recall, a move, an ease-out or a push that takes over leaves the
+planned view for that moment just where it was. That the speed carries on too is only tested. A move, a
+push or a `save` that's refused changes nothing.
+
+**A held stick.** A recall, a move, a stop, or an ease-out or change of areas during the motion,
+overrules a stick that's steering. An overruled stick's pushes have no effect on the camera, and nor
+does a push of all zeros unless the stick is steering. That a fault overrules it too, and that it stays
+overruled until it's let go, is only tested.
 
 **Calibrating again.** When an axis's new speeds are joined to its earlier ones, the untried steps are
 kept if every tried one is within a tenth of what it was, and dropped if one is further off than that
@@ -133,27 +172,32 @@ joined speeds, is only tested.
 
 ## What's checked at run time
 - A plan that fails the privacy check is refused, as `too_close`. No test of the real planner has
-  produced one.
+  produced one. A push whose plan fails it is cut short, and the camera eases to rest.
 - Each plan for a saved view ends by going right and up, by more than the slack, or it's refused. The
   move is only reported as `arrived` if the driver's tracking says that the motors did so too.
   Tracking is partly prediction, so it can miss a jam that lasts all through a small move.
-- A move is stopped if the camera strays from its plan by more than the leeway, or is still under way
-  three seconds after its plan has ended.
+- Any motion is stopped if the camera strays from its plan by more than the leeway, or is still under
+  way three seconds after its plan has ended.
 
 ## What's only tested
 Everything else, mostly against the simulator: that routes are found, that the real picture keeps to
 the plan and off private areas, easing, slowing with the zoom, prediction, measured speeds, what a
 reply's bytes mean, recovery from lost or damaged messages, and that false replies don't crash the
-rest of the driver.
+rest of the driver. So is how long a change of course or an ease-out takes, how fast a push steers, when
+it lapses, and that steering keeps a goal's clearance and not just the margin.
 
 Finishing together is only tested too. In drawn halls, a plan's axes end within 0.2 s of each other,
 and the sample camera's within 0.5 s. A sluggish camera's usually end within 0.7 s. They can end more
 than a second apart if messages are lost, now and then with a degree of slack, and often on a camera
 whose slowest steps are too fast for a small nudge. A sluggish camera's do so in under 1 move of 1,000.
+A recall that takes over has its axes together in its plan too. But if the old motion has all but brought
+the zoom to its goal, the real lens can be too close for a last nudge, and end early. About 1 in 200 of
+such recalls ended apart, in drawn runs.
 
 With a lag of up to 250 ms, or at 1200 baud with the usual lag, over 99 of 100 faultless recalls
-arrive. **That's the limit.** Beyond it, moves may still be stopped as off course or finish apart,
-mostly at a tight zoom. A few are with both that lag and that line, and many at 500 ms or 600 baud.
+arrive, and so do as many runs of mixed recalls, moves, ease-outs and pushes. **That's the limit.**
+Beyond it, moves may still be stopped as off course or finish apart, mostly at a tight zoom. A few are
+with both that lag and that line, and many at 500 ms or 600 baud.
 Tight moves may also be stopped on a camera with no slow steps.
 
 The motors keep running if the line is cut or the program stops calling `step`, and can then show
@@ -164,4 +208,8 @@ Replies carry no numbers, so matching them relies on the time limits in the mode
 ## Speed
 A move takes about 105 bytes a second, of the 960 that the line carries. In bench/main.stet, a step
 takes about 0.1 µs. A typical plan takes 0.13 ms among 5 private areas, 80 ms among 50 and 1.2 s
-among 200.
+among 200. A push takes 0.03 ms among 5 and 0.3 ms among 200, however long the steering has lasted.
+
+A change of course takes about as long as a plan, and the motors run on unwatched until it returns. Among
+a hundred areas or more, that can be long enough to go off course or to show an area. In such a hall,
+ease out and wait for `ready` before a move.
