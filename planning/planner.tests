@@ -1,4 +1,3 @@
-import arrays
 import random
 import ../simulator { sample_model, sample_speeds }
 import ./geometry { Lens, Reach, curve_points }
@@ -223,6 +222,10 @@ fn changed(eased: Course, goal: View, arrival: Arrival, pace: Pace = Pace {}) ->
   planner.change_course(sample_speeds, pace, eased, goal, arrival)
 }
 
+fn random_pace(edit rng: random.Rng) -> Pace {
+  Pace { crossing_time: 1s * rng.between(1, 6), ease_time: 100ms * rng.between(10, 40) }
+}
+
 fn random_moment(edit rng: random.Rng, course: Course) -> Duration {
   1us * rng.below(course.plan.duration().micros())
 }
@@ -233,11 +236,7 @@ test "a change of course is accepted if easing out and moving on would be, and i
 ) {
   var rng = random.new(seed)
   areas = List.filled_by(5, _ => random_area(edit rng))
-  [old_pace, pace] = arrays.map([0, 1], _ => Pace {
-    crossing_time: 1s * rng.between(1, 6),
-    ease_time: 100ms * rng.between(10, 40),
-  })
-
+  (old_pace, pace) = (random_pace(edit rng), random_pace(edit rng))
   (start, first, goal) = (random_view(edit rng), random_view(edit rng), random_view(edit rng))
   course = planner.plan(sample_speeds, old_pace, areas, start, first, :direct) catch _ { return }
   eased = course.eased_out(random_moment(edit rng, course))
