@@ -6,7 +6,7 @@
   new pace could take far longer than easing out, and more room than there is.
 - **May steering out of a margin dip back into it by a few counts?** We take it that it may not, by rule
   8. The driver's shape for a steep picture sags in steps, so tilting straight away from an area can
-  come to rest just outside its margin. That's up to 1 time in 7 at the widest zoom, and rare when
+  come to rest just outside its margin. That's about 1 time in 7 at the widest zoom, and rare when
   zoomed in. A touch of zoom frees it.
 
 ## Rules that must always hold

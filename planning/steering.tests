@@ -92,7 +92,18 @@ test "from outside its travel, the camera can be steered back but no further out
   expect held(start, [(Push { pan: 100 }, 2s)])[20].pan > -17000
 }
 
-test "any pushes at any pace keep to the pace, and to views that a move could end at" (seed: Int) {
+// Tilting away from an area can cross one of the shape's steps, with clear views on both sides of
+// it.
+fn keeps_clearance(view: View, area: Area) -> Bool {
+  [-1, 1].all(way => {
+    20.any_below(counts => {
+      beside = View { ..view, tilt: view.tilt + way * counts }
+      sample_planner.is_clear([area], beside, beside)
+    })
+  })
+}
+
+fn expect_pace_and_clearance(seed: Int) {
   var rng = random.new(seed)
   limits = sample_planner.limits(sample_speeds, Pace {
     crossing_time: 1s * rng.between(1, 4),
@@ -121,7 +132,16 @@ test "any pushes at any pace keep to the pace, and to views that a move could en
     course = steer(sample_planner, limits, course.eased_out_in_step(1ms * rng.below(600)), push)
     for sample in course.samples {
       expect limits.allows(sample)
-        and sample_planner.obstacle_at(areas, sample.view, :direct) is none
+        and sample_model.can_reach(sample.view)
+        and areas.all(area => keeps_clearance(sample.view, area))
     }
   }
+}
+
+test "any pushes at any pace keep to the pace, the travel and a goal's clearance" (seed: Int) {
+  expect_pace_and_clearance(seed)
+}
+
+test "a camera at the very edge of a goal's clearance keeps it as it's tilted away" {
+  expect_pace_and_clearance(99)
 }
