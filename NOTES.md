@@ -1,13 +1,10 @@
 # Notes
 
 ## Open questions
-- **Which pace holds when a request at one pace takes over from faster motion at another?** We take it
-  that the camera first slows at the old pace, until the new one can take it from there. Slowing at the
-  new pace could take far longer than easing out, and more room than there is.
-- **May steering out of a margin dip back into it by a few counts?** We take it that it may not, by rule
-  8. The driver's shape for a steep picture sags in steps, so tilting straight away from an area can
-  come to rest just outside its margin. That's about 1 time in 7 at the widest zoom, and rare when
-  zoomed in. A touch of zoom frees it.
+- **Should a recall keep still if the camera came onto the view from the right or above?** We take it
+  that it shouldn't, by rule 4. The camera then reports the view, but its picture is off by the slack,
+  so the recall makes its run-up, once. It does so too if the side isn't known, as after starting up or
+  after the remote control has turned the head.
 
 ## Rules that must always hold
 1. No planned view's real picture shows any part of a private area, at any pan, tilt or zoom.
@@ -27,6 +24,8 @@
 11. The planned picture never jerks: its position never jumps, and its speed changes no more sharply
     than in a move from rest at that pace. Only a stop, a fault or changed areas may cut it short.
 12. A stick that's still held never restarts steering that something else has ended.
+13. Repeating a recall that's under way never changes the motion.
+14. A recall that leaves the camera still is only reported as arrived if the camera is on that view.
 
 ## Other rules
 - The protocol is VISCA, to one camera at address 1.
@@ -37,8 +36,17 @@
 - Privacy comes before finishing together. If areas leave an axis no room to keep back any motion, the
   move is still made, and that axis finishes early. So does one whose last stretch is cut to less than
   the slack by rounding a bend, which takes about a degree of slack.
-- A run-up may be confirmed partly by prediction. So a camera that's jammed all through a recall of the
+- A run-up may be confirmed partly by prediction. So a camera that's jammed all through a run-up to the
   view that it's at usually counts as arrived, and may be off by the slack.
+- A recall leaves a ready camera still if it's on the view, and came there from the left and below. It's
+  on the view if it reports a pan and a tilt within 0.08° of it, and a zoom within 60 counts. It came
+  that way if its reports show pan and tilt each gaining the slack, since they were last driven the
+  other way or turned by the remote control.
+- Such a recall's plan still ends at the saved view, by rule 7. It closes the last few counts within a
+  second at any pace, and no motor follows it. The status is `settling` until the camera has reported
+  again, and the outcome is off course if it's no longer on the view.
+- A recall is a repeat if the one that's under way or settling has the same pan, tilt and zoom and was
+  given the same `Pace`, under any name. A recall that has been eased out is no longer under way.
 - The app cuts the stream on a fault, which is `no_answer` or `off_course`. The driver can't stop a
   camera that doesn't hear it, and a lost stop or a failed motor can show a private area for a moment.
 - A goal has to clear each private area by the slack and about 5% of the picture's width.
@@ -62,9 +70,10 @@
 - A move that's still under way three seconds after its plan has ended is stopped as off course.
 - A move only counts as arrived by a position that the camera reported after it began. So if a remote
   control has just moved the camera, the move ends as off course, and can be asked for again.
-- A recall, a move or a push takes over from a move, an ease-out or steering, also while the camera
-  settles after one. It's refused during calibration, and until the camera is at rest after starting
-  up, a stop or a fault.
+- A recall that isn't a repeat, a move or a push takes over from a move, an ease-out or steering, also
+  while the camera settles after one. It's refused during calibration, and until the camera is at rest
+  after starting up, a stop or a fault.
+- A request at a slower pace first slows at the old one, until the new one can take it from there.
 - A change of course takes no longer than easing out and then moving from rest, and is accepted
   whenever that would be. If its goal lies further the same way, it doesn't slow down first.
 - If the old path only just clears a corner, the plan that takes over begins up to 20 ms before the
@@ -75,6 +84,7 @@
   the view can be saved. It may slide along an area, but never goes round one by itself. From within
   that clearance it goes no nearer. Tilting away from level widens the picture, so an area at its side
   can block that too.
+- Steering out of a margin never dips back into it, so it can come to rest just outside.
 - Pushes are scaled down to the pace even if one of their axes is held back by an area or its travel.
 - A push lapses after half a second. Once anything else has ended steering, pushes are ignored until
   one is all zeros, or none has come for half a second. A wait between two calls of `step` counts
