@@ -6,7 +6,7 @@
 pub module
 
 import ./control/calibration { Calibration }
-import ./control/follower { Follower }
+import ./control/follower { Follower, Purpose }
 import ./control/rig { Rig }
 import ./control/stick { Stick }
 import ./line/link { Link }
@@ -189,7 +189,8 @@ pub fn Driver.save(edit self, name: Str, view: View) fails Obstacle {
 pub fn Driver.forget(edit self, name: Str) { @saved_views.retain((saved, _) => saved != name) }
 
 // Starts a move to a saved view, which it approaches from the left and below. It takes over from
-// any motion that's under way. Returns the plan.
+// any motion that's under way, unless that's a recall of the same view at the same pace. Returns
+// the plan.
 pub fn Driver.recall(edit self, name: Str, pace: Pace = Pace {}) -> ignorable Plan
     fails Problem | Obstacle {
   claim if succeeds {
@@ -204,6 +205,10 @@ pub fn Driver.recall(edit self, name: Str, pace: Pace = Pace {}) -> ignorable Pl
   }
 
   goal = @saved_views.get(name) else fail Problem.unknown_view
+  if @job is :moving(following) and following.is_recalling(goal, pace) {
+    return following.course.plan
+  }
+
   @start_move(goal, pace, :with_run_up)
 }
 
@@ -248,7 +253,7 @@ fn Driver.start_move(edit self, goal: View, pace: Pace, arrival: Arrival) -> Pla
   }
 
   planned = copy chosen.plan
-  @follow(chosen, arrival)
+  @follow(chosen, if arrival == :with_run_up { :recall(pace) } else { :move })
   @stick.overrule()
   planned
 }
@@ -274,7 +279,7 @@ pub fn Driver.steer(edit self, pan: Percent, tilt: Percent, zoom: Percent, pace:
     return
   }
 
-  if @stick.grip != :overruled { @follow(@steered_course(push, pace), none) }
+  if @stick.grip != :overruled { @follow(@steered_course(push, pace), :no_goal) }
   @stick.push()
 }
 
@@ -289,13 +294,13 @@ fn Driver.steered_course(self, push: Push, pace: Pace) -> Course {
   steering.steer(@planner, @planner.limits(@measured_speeds(), pace), eased, push)
 }
 
-fn Driver.follow(edit self, take course: Course, arrival: Arrival?) {
+fn Driver.follow(edit self, take course: Course, purpose: Purpose) {
   proved require course.is_for(@planner.optics, @planner.model.slack, @private_areas)
 
   if edit @job is :moving(following) {
-    following.change_course(course, arrival, @now)
+    following.change_course(course, purpose, @now)
   } else {
-    @job = :moving(Follower.new(course, arrival))
+    @job = :moving(Follower.new(course, purpose))
   }
 
   @outcome = none
@@ -320,9 +325,9 @@ pub fn Driver.ease_out(edit self) {
     :idle => {}
     :calibrating(_) => @stop()
     :moving(following) => {
-      is_ending = following.is_finished or following.arrival is none
+      is_ending = following.is_finished or following.purpose is :no_goal
       if is_ending and @stick.grip != :steering { return }
-      following.change_course(following.course.eased_out(following.elapsed(@now)), none, @now)
+      following.change_course(following.course.eased_out(following.elapsed(@now)), :no_goal, @now)
       @stick.overrule()
     }
   }
@@ -432,7 +437,7 @@ fn Driver.work(edit self, now: Duration) {
           // A move that turned no motor mustn't be judged by the report that it began from.
           @rig.doubt_readings_before(following.started_at else panic("it has finished"))
           rest = @rig.resting_view() else return
-          success: Outcome = if following.arrival is none { :eased_to_rest } else { :arrived }
+          success: Outcome = if following.purpose is :no_goal { :eased_to_rest } else { :arrived }
           @finish(if following.has_arrived(@planner.model, rest) { success } else { :off_course })
         }
       }

@@ -5,11 +5,11 @@
 // is what keeps the commands few.
 
 import ../planning/course { Course }
+import ../planning/easing { Pace }
 import ../planning/geometry { Area, Axis, View, Zoom, max_zoom }
 import ../planning/model { Model, Speed, Speeds, neighbors, speed_of }
 import ../planning/optics { margin_covers }
 import ../planning/plan { Plan, view_interval }
-import ../planning/planner { Arrival }
 import ./rig { Positions, Steps }
 import ./tracker { fine }
 
@@ -94,11 +94,13 @@ type Stroke {
 
 pub type Verdict = drive(Steps) | finished | off_course
 
+// What a course is for. Steering and ease-outs have no goal, and end wherever they come to rest. A
+// recall keeps the pace that was asked for, so that a repeat of it can be recognized.
+pub type Purpose = no_goal | move | recall(Pace)
+
 pub type Follower {
   pub readonly course: Course,
-
-  // It's none if the course has no goal, and just ends wherever it comes to rest.
-  pub readonly arrival: Arrival?,
+  pub readonly purpose: Purpose,
 
   // The clock starts at the first tick, since planning takes time too.
   pub readonly started_at: Duration? = none,
@@ -109,18 +111,22 @@ pub type Follower {
   pub readonly is_finished: Bool = false,
 }
 
-pub fn Follower.new(take course: Course, arrival: Arrival?) -> Follower {
-  Follower { course, arrival }
+pub fn Follower.new(take course: Course, purpose: Purpose) -> Follower {
+  Follower { course, purpose }
+}
+
+pub fn Follower.is_recalling(self, goal: View, pace: Pace) -> Bool {
+  @purpose == :recall(pace) and @course.plan.goal() == goal
 }
 
 pub fn Follower.elapsed(self, now: Duration) -> Duration { now - (@started_at else now) }
 
 // Changes to a course that carries on from this moment. The motors are running, so the clock can't
 // wait for the next tick.
-pub fn Follower.change_course(edit self, take course: Course, arrival: Arrival?, now: Duration) {
+pub fn Follower.change_course(edit self, take course: Course, purpose: Purpose, now: Duration) {
   if @started_at is not none { @started_at = now - course.head_start }
   @course = course
-  @arrival = arrival
+  @purpose = purpose
   @strokes = [Stroke {}; 3]
   @has_changed_course = true
   @is_finished = false
@@ -176,12 +182,12 @@ pub fn Follower.steer(
 
       // Steering begins new strokes all the time, and would hunt after an error that's less than a
       // nudge.
-      tolerance = if @arrival is none { timing.nudge_distance(speeds.along(axis)) } else { 0 }
+      tolerance = if @purpose is :no_goal { timing.nudge_distance(speeds.along(axis)) } else { 0 }
       to_go = @course.plan.views[stroke.end].along(axis) * fine - positions[i]
       if to_go.abs() > tolerance { stroke.way = to_go.sign() }
     }
 
-    if @arrival is not none and view_interval * stroke.end - elapsed <= timing.nudge {
+    if @purpose is not :no_goal and view_interval * stroke.end - elapsed <= timing.nudge {
       stroke.nudged_from = stroke.nudged_from else positions[i]
     }
   }
@@ -299,7 +305,7 @@ fn Follower.progress(
     left: max((last - position) * way, 0),
 
     // With no goal there's no last nudge, and trailing for one would use up a tight zoom's leeway.
-    is_ending: nudged_from is not none or @arrival is none,
+    is_ending: nudged_from is not none or @purpose is :no_goal,
     longest_trail: if axis == :zoom { zoom_trail } else { model.leeway(view.zoom) * fine * 5 / 6 },
 
     // The allowance shrinks toward the end of a stroke, so that each axis gets there on time.
@@ -379,5 +385,5 @@ pub fn Follower.has_arrived(self, model: Model, rest: View) -> Bool {
   positions = [rest.pan * fine, rest.tilt * fine, rest.zoom * fine]
   took_up_slack = 2.all_below(i => positions[i] - @strokes[i].began_at >= model.slack * fine)
   not has_strayed(model, @course.plan.goal(), positions)
-    and (@arrival != :with_run_up or took_up_slack)
+    and (@purpose is not :recall(_) or took_up_slack)
 }

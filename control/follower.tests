@@ -1,5 +1,4 @@
-import ../planning/easing { Pace }
-import ../planning/planner { Planner }
+import ../planning/planner { Arrival, Planner }
 import ../simulator { sample_model, sample_speeds }
 
 const home = View { pan: 0, tilt: 0, zoom: 0 }
@@ -7,7 +6,7 @@ const home = View { pan: 0, tilt: 0, zoom: 0 }
 fn toward(goal: View, arrival: Arrival = :direct) -> Follower {
   Follower.new(
     Planner.new(sample_model).plan(sample_speeds, Pace {}, [], home, goal, arrival),
-    arrival,
+    if arrival == :direct { :move } else { :recall(Pace {}) },
   )
 }
 

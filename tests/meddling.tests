@@ -80,10 +80,16 @@ fn meddled(setup: Setup, paces: [Pace], inspect: fn(Studio)) -> (Studio, Plan?) 
     studio.footage.clear()
   }
 
-  recalled_at = studio.footage.size
+  var recalled_at = studio.footage.size
   last: Plan? = studio.driver.recall("next") catch Obstacle.no_route { none }
   studio.finish()
   inspect(studio)
+
+  // A repeat's plan began earlier, with the recall that it repeats.
+  if last is some(plan) {
+    recalled_at = min(recalled_at, studio.footage.size - plan.duration() / tick)
+  }
+
   studio.footage.remove_range(0, recalled_at)
   (studio, last)
 }
