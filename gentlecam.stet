@@ -351,6 +351,7 @@ fn Driver.finish(edit self, outcome: Outcome) {
   @job = :idle
   @stick.overrule()
   @outcome = outcome
+  if outcome == :off_course { @rig.doubt_approach(@now) }
   if @rig.speeds is none { @rig.speeds = @speeds }
 }
 

@@ -1,4 +1,5 @@
-import ./tests/studio { at, ready_at }
+import ./simulator { sample_model }
+import ./tests/studio { Studio, at, ready_at }
 
 // The course is all that steering keeps, and its size is also the work that a push takes.
 test "after an hour of steering, the driver holds no more than after a minute" {
@@ -18,4 +19,23 @@ test "after an hour of steering, the driver holds no more than after a minute" {
   }
 
   expect largest.all(size => size <= largest[0] + 1) and largest[0] <= 90
+}
+
+fn has_taken_up_slack(studio: Studio) -> Bool {
+  rest = studio.driver.rig.resting_view() else panic("it isn't at rest")
+  studio.driver.rig.has_taken_up(sample_model.slack, rest)
+}
+
+test "the rig knows when a move has left the slack as a recall does" {
+  var studio = ready_at(at(0, 0, 4000))
+  expect not has_taken_up_slack(studio)
+  (pan, tilt) = (each(-500, 0, 8, 500), each(-500, 0, 8, 500))
+  studio.driver.move_to(at(pan, tilt, 4000))
+  studio.finish()
+  expect has_taken_up_slack(studio) == (pan == 500 and tilt == 500)
+
+  studio.driver.save("font", at(-300, -300, 4000))
+  studio.driver.recall("font")
+  studio.finish()
+  expect has_taken_up_slack(studio)
 }

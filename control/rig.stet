@@ -5,6 +5,7 @@ import ../line/link { Line, Link, Reading }
 import ../line/visca { Decoder, Frame, Unit }
 import ../planning/geometry { Angle, Axis, View, max_zoom }
 import ../planning/model { Speeds, max_lag, speed_of }
+import ./approach { Approach }
 import ./tracker { Tracker, fine }
 
 // At rest, readings only serve to notice a lost camera, or one that was moved by its remote
@@ -32,6 +33,7 @@ pub type Rig {
   pub readonly link: Link,
   decoder: Decoder = Decoder.new(),
   trackers: [Tracker; 3] = [Tracker.new(); 3],
+  approaches: [Approach; 2] = [Approach.new(); 2],
   readings: [Reading?; 2] = [none, none],
   fruitless_clears: Size = 0,
   pub readonly wanted: Steps = [0; 3],
@@ -98,7 +100,19 @@ pub fn Rig.resting_view(self) -> View? {
   View { pan, tilt, zoom: min(Int(zoom), max_zoom) }
 }
 
-fn Rig.settled_at(self) -> Duration? { (try @still_since) + (@speeds?.lag else max_lag) }
+fn Rig.settled_at(self) -> Duration? { (try @still_since) + @longest_lag() }
+fn Rig.longest_lag(self) -> Duration { @speeds?.lag else max_lag }
+
+// Whether the head is known to have come to this resting view from the left and below, by enough to
+// take up the slack.
+pub fn Rig.has_taken_up(self, slack: Int, rest: View) -> Bool {
+  @approaches[0].has_taken_up(slack, rest.pan) and @approaches[1].has_taken_up(slack, rest.tilt)
+}
+
+// Something else may have turned the head, so the way that it came is no longer known.
+pub fn Rig.doubt_approach(edit self, now: Duration) {
+  for edit approach in @approaches { approach.start_over(now) }
+}
 
 // From now on, a resting view has to have been reported after this time.
 pub fn Rig.doubt_readings_before(edit self, time: Duration) {
@@ -154,6 +168,9 @@ fn Rig.note_reading(edit self, reading: Reading) {
     :head(pan, tilt) => {
       @trackers[0].correct(pan)
       @trackers[1].correct(tilt)
+      is_at_rest = @settled_at() is some(settled_at) and reading.asked_at >= settled_at
+      @approaches[0].note_reading(pan, reading.asked_at, is_at_rest)
+      @approaches[1].note_reading(tilt, reading.asked_at, is_at_rest)
     }
     :lens(zoom) => @trackers[2].correct(zoom)
   }
@@ -183,6 +200,9 @@ pub fn Rig.speak(edit self, now: Duration) -> Frame? {
     :run(:turn(pan, tilt)) => {
       @note_step(:pan, pan)
       @note_step(:tilt, tilt)
+      takes_effect_at = @link.free_at + @longest_lag()
+      @approaches[0].note_step(pan, takes_effect_at)
+      @approaches[1].note_step(tilt, takes_effect_at)
     }
     :run(:zoom(step)) => @note_step(:zoom, step)
     :ask(_) => {
