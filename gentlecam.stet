@@ -189,8 +189,8 @@ pub fn Driver.save(edit self, name: Str, view: View) fails Obstacle {
 pub fn Driver.forget(edit self, name: Str) { @saved_views.retain((saved, _) => saved != name) }
 
 // Starts a move to a saved view, which it approaches from the left and below. It takes over from
-// any motion that's under way, unless that's a recall of the same view at the same pace. Returns
-// the plan.
+// any motion that's under way, unless that's a recall of the same view at the same pace. A camera
+// that has already come to the view from that side is left still. Returns the plan.
 pub fn Driver.recall(edit self, name: Str, pace: Pace = Pace {}) -> ignorable Plan
     fails Problem | Obstacle {
   claim if succeeds {
@@ -209,7 +209,19 @@ pub fn Driver.recall(edit self, name: Str, pace: Pace = Pace {}) -> ignorable Pl
     return following.course.plan
   }
 
-  @start_move(goal, pace, :with_run_up)
+  course = @staying_course(goal, pace) else return @start_move(goal, pace, :with_run_up)
+  planned = copy course.plan
+  @follow(course, :stay(pace))
+  planned
+}
+
+// Returns none unless the camera is ready, and is already where a recall would leave it. If it came
+// from the right or above, it reports the same position, but its picture is off by the slack.
+fn Driver.staying_course(self, goal: View, pace: Pace) -> Course? {
+  if @job is not :idle { return none }
+  rest = try @rig.resting_view()
+  if not @rig.has_taken_up(@planner.model.slack, rest) { return none }
+  @planner.staying(@measured_speeds(), pace, @private_areas, rest, goal)
 }
 
 // Starts a move to any view, with no run-up. It takes over from any motion that's under way.

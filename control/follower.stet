@@ -95,8 +95,9 @@ type Stroke {
 pub type Verdict = drive(Steps) | finished | off_course
 
 // What a course is for. Steering and ease-outs have no goal, and end wherever they come to rest. A
-// recall keeps the pace that was asked for, so that a repeat of it can be recognized.
-pub type Purpose = no_goal | move | recall(Pace)
+// recall keeps the pace that was asked for, so that a repeat of it can be recognized. It stays
+// if the camera is already there, and then all that's left to do is to see where it reports.
+pub type Purpose = no_goal | move | recall(Pace) | stay(Pace)
 
 pub type Follower {
   pub readonly course: Course,
@@ -112,11 +113,11 @@ pub type Follower {
 }
 
 pub fn Follower.new(take course: Course, purpose: Purpose) -> Follower {
-  Follower { course, purpose }
+  Follower { course, purpose, is_finished: purpose is :stay(_) }
 }
 
 pub fn Follower.is_recalling(self, goal: View, pace: Pace) -> Bool {
-  @purpose == :recall(pace) and @course.plan.goal() == goal
+  (@purpose == :recall(pace) or @purpose == :stay(pace)) and @course.plan.goal() == goal
 }
 
 pub fn Follower.elapsed(self, now: Duration) -> Duration { now - (@started_at else now) }
@@ -129,7 +130,7 @@ pub fn Follower.change_course(edit self, take course: Course, purpose: Purpose, 
   @purpose = purpose
   @strokes = [Stroke {}; 3]
   @has_changed_course = true
-  @is_finished = false
+  @is_finished = purpose is :stay(_)
 }
 
 pub fn Follower.steer(
@@ -153,11 +154,11 @@ pub fn Follower.steer(
     }
   }
 
+  started_at = @started_at else now
+  @started_at = started_at
   if @is_finished { return :finished }
   if now < @next_tick { return :drive(@steps) }
   @next_tick = now + tick
-  started_at = @started_at else now
-  @started_at = started_at
   elapsed = now - started_at
 
   target = @course.plan.view_at(elapsed)
@@ -382,6 +383,7 @@ fn swell(model: Model, planned: Zoom, zoom: Zoom) -> Size {
 
 // Whether the camera came to rest at the goal, and took up the slack on the way if it had to.
 pub fn Follower.has_arrived(self, model: Model, rest: View) -> Bool {
+  if @purpose is :stay(_) { return model.is_on(rest, @course.plan.goal()) }
   positions = [rest.pan * fine, rest.tilt * fine, rest.zoom * fine]
   took_up_slack = 2.all_below(i => positions[i] - @strokes[i].began_at >= model.slack * fine)
   not has_strayed(model, @course.plan.goal(), positions)

@@ -249,6 +249,21 @@ pub fn ease(limits: Limits, route: [View], may_stray: fn([View]) -> Bool) -> Lis
   with_legs([Sample.resting(route[0])], 0, limits, route, may_stray)
 }
 
+// The samples that close a gap of a few counts in a second, whatever the pace.
+pub fn close_gap(
+  limits: Limits,
+  from: View,
+  to: View,
+  may_stray: fn([View]) -> Bool,
+) -> List<Sample> {
+  if from == to { return [Sample.resting(from)] }
+  ramp = 500ms / view_interval
+  leg = Leg { ..Leg.new(limits, Sample.resting(from), to), rise: ramp, slows_at: ramp, fall: ramp }
+  var samples = leg.samples()
+  hold_last_counts(edit samples, may_stray)
+  samples
+}
+
 // Adds a route's legs to samples that end at its start, and that take `fall` intervals to slow
 // down.
 fn with_legs(

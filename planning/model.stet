@@ -8,6 +8,10 @@ import ./optics { CountsPerDegree, Slack }
 // This limit leaves room to add margins to a picture, within the protocol's range of angles.
 const widest_reach = 16384
 
+// How close a camera has to be to count as on a view, in hundredths of a degree and counts of zoom.
+const angle_tolerance = 8.0
+const zoom_tolerance = 60
+
 pub data Model {
   lens: Lens,
 
@@ -49,6 +53,12 @@ pub fn Model.steps(self, axis: Axis) -> Int {
 }
 
 pub fn Model.can_reach(self, view: View) -> Bool { @travel.has(view.pan, view.tilt) }
+
+pub fn Model.is_on(self, reported: View, view: View) -> Bool {
+  counts = max((reported.pan - view.pan).abs(), (reported.tilt - view.tilt).abs())
+  F64(counts) * 100.0 <= angle_tolerance * @counts_per_degree
+    and (reported.zoom - view.zoom).abs() <= zoom_tolerance
+}
 
 // How far the head may stray from a plan before the driver stops it.
 pub fn Model.leeway(self, zoom: Zoom) -> Int { @lens.leeway(zoom) }

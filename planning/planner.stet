@@ -125,6 +125,23 @@ pub fn Planner.plan(
   @from_rest(@limits(speeds, pace), areas, start, goal, arrival).0
 }
 
+// The course for a recall that leaves the camera still. Like any move's, it runs from where the
+// camera is to the goal, though no motor follows it. Returns none if the camera isn't on the goal,
+// or if anything stands in a recall's way.
+pub fn Planner.staying(
+  self,
+  speeds: Speeds,
+  pace: Pace,
+  areas: [Area],
+  start: View,
+  goal: View,
+) -> Course? {
+  if not @model.is_on(start, goal) { return none }
+  if @obstacle_at(areas, goal, :with_run_up) is not none { return none }
+  limits = @limits(speeds, pace)
+  @checked(limits, areas, easing.close_gap(limits, start, goal, curve => @may_stray(areas, curve)))
+}
+
 // Also returns the itineraries that it tried, since finding those is what takes the time.
 fn Planner.from_rest(
   self,

@@ -175,7 +175,7 @@ test "a camera that jams in its run-up isn't driven forever, and hasn't arrived"
 }
 
 // As if its remote control had taken the camera there, and the driver hadn't asked since.
-fn move_by_remote(edit studio: Studio, view: View) {
+pub fn move_by_remote(edit studio: Studio, view: View) {
   now = studio.camera.now
   studio.camera = Camera.new(view)
   _ = studio.camera.advance(now)

@@ -64,11 +64,12 @@ fn expect_privacy(studio: Studio) {
 }
 
 // Each stretch from rest to rest is inspected. Also returns the last recall's plan, unless the run
-// was stopped before it or the areas make a wall. The footage is then that recall's.
+// was stopped before it or the areas make a wall. The footage is then that recall's, or the whole
+// run's if that recall left the camera still.
 fn meddled(setup: Setup, paces: [Pace], inspect: fn(Studio)) -> (Studio, Plan?) {
   var rng = random.new(setup.seed)
   aim = Aim.all.get(rng.below(4))
-  var studio = any_hall(edit rng, setup, aim)
+  var studio = any_hall(edit rng, setup, aim), earlier = List<View>()
   for _ in 0..15 {
     pace = paces[rng.below(paces.size)]
     meddle(edit studio, edit rng, aim, pace)
@@ -77,13 +78,19 @@ fn meddled(setup: Setup, paces: [Pace], inspect: fn(Studio)) -> (Studio, Plan?) 
     inspect(studio)
     if studio.driver.outcome == :off_course { return (studio, none) }
     studio.planned.clear()
-    studio.footage.clear()
+    earlier.append(replace(edit studio.footage, []))
   }
 
   var recalled_at = studio.footage.size
   last: Plan? = studio.driver.recall("next") catch Obstacle.no_route { none }
   studio.finish()
   inspect(studio)
+
+  is_still = studio.footage.all(view => view == studio.camera.view())
+  if is_still and last is some(plan) and plan.duration() <= 1s {
+    studio.footage = earlier + studio.footage
+    return (studio, last)
+  }
 
   // A repeat's plan began earlier, with the recall that it repeats.
   if last is some(plan) {
@@ -118,7 +125,7 @@ test "no run jerks or shows an area, and 99 of 100 arrive, from the left and bel
     if studio.driver.outcome != :arrived { continue }
     arrivals += 1
     expect studio.came_from_left_and_below()
-    if studio.finishing_gap() <= 1.2s { together += 1 }
+    if plan.duration() <= 1s or studio.finishing_gap() <= 1.2s { together += 1 }
   }
 
   expect arrivals >= 99 and together >= 97
