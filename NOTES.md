@@ -67,6 +67,8 @@
 - A camera is sluggish by as much as its lag and 24 bytes on its line exceed 60 ms. A `Pace`'s crossing,
   zoom and ease times are raised to at least 35, 70 and 8 times that, up to a minute. The leeway stays
   the same.
+- A sluggish camera's lens doesn't move at all for a few dozen counts, if its briefest nudge would end
+  further from the goal.
 - A move that's still under way three seconds after its plan has ended is stopped as off course.
 - A move only counts as arrived by a position that the camera reported after it began. So if a remote
   control has just moved the camera, the move ends as off course, and can be asked for again.

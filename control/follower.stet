@@ -296,8 +296,13 @@ fn Follower.progress(
   }
 
   owes_nudge = nudged_from is some(from) and (position - from) * way <= fine
+
+  // A lens that hasn't moved at all can't finish early, and an eager nudge could take it off the
+  // view.
+  is_unmoved_lens =
+    axis == :zoom and not @has_changed_course and position == @course.plan.views[0].zoom * fine
   Progress {
-    timing: if owes_nudge { timing.eager() } else { timing },
+    timing: if owes_nudge and not is_unmoved_lens { timing.eager() } else { timing },
     axis,
     way,
     step: max(@steps[Int(axis)] * way, 0),

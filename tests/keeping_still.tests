@@ -1,10 +1,12 @@
 // A view's button is pressed when the camera is already there.
 
+import random
 import ../gentlecam { Area, Model, Obstacle, Pace, View }
 import ../simulator { Setup, sample_model }
 import ./faults { move_by_remote }
 import ./repeating { before_lectern, lectern, slow }
-import ./studio { Studio, at, ready_at }
+import ./sluggish { camera_with }
+import ./studio { Studio, at, draw_goal, random_view, ready_at, tick }
 
 fn at_lectern(setup: Setup = Setup {}) -> Studio {
   var studio = before_lectern(setup)
@@ -194,4 +196,33 @@ test "repeating a recall that stays, or easing out of it, doesn't move the camer
   }
 
   expect studio.driver.outcome == :arrived
+}
+
+test "a sluggish lens with only a little to do doesn't end so far past the view that it's off it" {
+  setup = camera_with(250ms, 9600, 1)
+  var studio =
+    ready_at(offset(lectern, (-500, -500, each(-1, 1) * each(0..60))), setup, setup.speeds)
+  studio.driver.save("lectern", lectern)
+  studio.driver.recall("lectern")
+  studio.finish()
+  expect stays_still(edit studio, "lectern", limit: 2s)
+}
+
+test "99 of 100 second recalls stay still, and on time" {
+  set_time_limit(120s)
+  (lag, baud, limit) = each((30ms, 9600, 1s), (250ms, 9600, 2s), (30ms, 1200, 2s))
+  var misses = 0
+  for seed in 0..200 {
+    var rng = random.new(seed)
+    (start, setup) = (random_view(edit rng), camera_with(lag, baud, seed))
+    var studio = ready_at(start, setup, setup.speeds)
+    goal = if rng.chance(0.5) { draw_goal(edit rng, start) } else { random_view(edit rng) }
+    studio.driver.save("next", goal)
+    studio.driver.recall("next")
+    studio.finish()
+    studio.run(tick * rng.below(600))
+    if not stays_still(edit studio, "next", limit: limit) { misses += 1 }
+  }
+
+  expect misses <= 2
 }
