@@ -143,3 +143,68 @@ test "a run that mixes paces keeps off areas, and is no sharper than its quickes
 
   if last is some(plan) { expect_axes_together(plan) }
 }
+
+// Saves a view that the camera is on, and recalls it. Returns whether that leaves it still.
+fn recall_nearby(edit studio: Studio, edit rng: random.Rng, pace: Pace) -> Bool {
+  here = studio.driver.view(studio.camera.now) else panic("no view")
+  near = View {
+    pan: here.pan + rng.between(-8, 8),
+    tilt: here.tilt + rng.between(-8, 8),
+    zoom: (here.zoom + rng.between(-60, 60)).clamp(0, 16384),
+  }
+
+  studio.driver.save("near", near) catch _ { return false }
+  plan = studio.driver.recall("near", pace) catch Obstacle.no_route { return false }
+  expect_axes_together(plan)
+  plan.duration() <= 1s
+}
+
+// The slack is 15 counts, so a head that came from the left and below is 7 or 8 short of its
+// motors.
+test "whatever went before, a recall only keeps still if the picture is framed as after a run-up" (
+  seed: Int,
+) {
+  set_time_limit(120s)
+  var rng = random.new(seed)
+  (lag, baud) = [(30ms, 9600), (250ms, 9600), (30ms, 1200)][rng.below(3)]
+  var studio = any_hall(edit rng, camera_with(lag, baud, seed), none)
+  for _ in 0..6 {
+    for _ in 0..=rng.below(3) {
+      meddle(edit studio, edit rng, none, Pace {})
+      if studio.driver.outcome is not none { studio.finish() }
+    }
+
+    if rng.chance(0.2) { studio.driver.stop() }
+    studio.finish()
+    motors = studio.driver.view(studio.camera.now) else panic("no view")
+    if recall_nearby(edit studio, edit rng, Pace {}) {
+      for axis in [Axis.pan, :tilt] {
+        expect motors.along(axis) - studio.camera.view().along(axis) >= 7
+      }
+    }
+
+    studio.finish()
+  }
+}
+
+test "anything can take over from a recall that keeps still, with no jerk and no fault" (
+  seed: Int,
+) {
+  set_time_limit(120s)
+  var rng = random.new(seed)
+  var studio = any_hall(edit rng, Setup { seed }, none)
+  studio.driver.recall("next") catch Obstacle.no_route { return }
+  studio.finish()
+  studio.planned.clear()
+  pace = [Pace {}, Pace { crossing_time: 1m, zoom_time: 1m, ease_time: 1m }][rng.below(2)]
+  if not recall_nearby(edit studio, edit rng, pace) { return }
+  for _ in 0..rng.below(100) {
+    if studio.driver.status() != :ready { studio.step() }
+  }
+
+  if studio.driver.status() == :ready { return }
+  meddle(edit studio, edit rng, none, Pace {})
+  studio.finish()
+  expect studio.driver.outcome is some(:arrived | :eased_to_rest) and studio.sharpest_change() <= 40
+  expect_privacy(studio)
+}
