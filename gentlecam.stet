@@ -112,6 +112,17 @@ pub type Driver {
   // With no job, every motor is meant to be at rest.
   claim if @job is :idle { @rig.wanted == [0; 3] }
 
+  // A recall's plan has a run-up. If the recall leaves the camera still instead, no motor is
+  // wanted.
+  claim if @job is :moving(following) and following.purpose is :recall(_) {
+    has_run_up(following.course.plan, @planner.model.slack)
+  }
+
+  claim if @is_staying() { @rig.wanted == [0; 3] }
+
+  // The stick is only in charge of motion that has no goal.
+  claim if @stick.grip == :steering { @job is :moving(following) and following.purpose is :no_goal }
+
   // Whatever else is asked for, a stop stays owed until `step` returns it.
   claim every pub method except [step] {
     every unit: Unit {
@@ -120,6 +131,23 @@ pub type Driver {
   }
 
 spec fn Driver.owes_stop(self, unit: Unit) -> Bool { @rig.link.owes_stop(unit) }
+
+spec fn has_run_up(chosen: Plan, slack: Slack) -> Bool {
+  planner.ends_rising(chosen.views, :pan, slack + 1)
+    and planner.ends_rising(chosen.views, :tilt, slack + 1)
+}
+
+// A recall is leaving the camera still, and has yet to report its outcome.
+spec fn Driver.is_staying(self) -> Bool {
+  @job is :moving(following) and following.purpose is :stay(_)
+}
+
+spec fn Driver.is_recalling(self, view: View, pace: Pace) -> Bool {
+  @job is :moving(following)
+    and following.purpose is :recall(asked) | :stay(asked)
+    and asked == pace
+    and following.course.plan.goal() == view
+}
 
 // There's no job, nothing is waiting, and the head and the lens are each owed a stop.
 spec fn Driver.is_halted(self) -> Bool {
@@ -198,10 +226,23 @@ pub fn Driver.recall(edit self, name: Str, pace: Pace = Pace {}) -> ignorable Pl
   }
 
   claim if fails { identical(self, old self) } else { @has_overruled(old @stick) }
-  claim if succeeds {
-    @is_following(result)
-      and planner.ends_rising(result.views, :pan, @planner.model.slack + 1)
-      and planner.ends_rising(result.views, :tilt, @planner.model.slack + 1)
+  claim if succeeds { @is_following(result) and @is_recalling(result.goal(), pace) }
+
+  // It makes a run-up, unless the camera is left still.
+  claim if succeeds { @is_staying() or has_run_up(result, @planner.model.slack) }
+
+  // That's only done for a camera that's at rest on the view, with its slack taken up.
+  claim if @is_staying() and not (old self).is_staying() {
+    succeeds
+      and (old self).is_resting_at(result.views[0])
+      and @planner.model.is_on(result.views[0], result.goal())
+      and (old @rig).has_taken_up(@planner.model.slack, result.views[0])
+      and result.duration() <= 1s
+  }
+
+  // A repeat is accepted, and changes nothing at all.
+  claim if (old @saved_views).get(name) is some(view) and (old self).is_recalling(view, pace) {
+    succeeds and identical(self, old self)
   }
 
   goal = @saved_views.get(name) else fail Problem.unknown_view
@@ -265,8 +306,8 @@ fn Driver.start_move(edit self, goal: View, pace: Pace, arrival: Arrival) -> Pla
   }
 
   planned = copy chosen.plan
-  @follow(chosen, if arrival == :with_run_up { :recall(pace) } else { :move })
   @stick.overrule()
+  @follow(chosen, if arrival == :with_run_up { :recall(pace) } else { :move })
   planned
 }
 
@@ -308,6 +349,9 @@ fn Driver.steered_course(self, push: Push, pace: Pace) -> Course {
 
 fn Driver.follow(edit self, take course: Course, purpose: Purpose) {
   proved require course.is_for(@planner.optics, @planner.model.slack, @private_areas)
+  proved require purpose is not :recall(_) or has_run_up(course.plan, @planner.model.slack)
+  proved require purpose is not :stay(_) or @job is :idle
+  proved require purpose is :no_goal or @stick.grip != :steering
 
   if edit @job is :moving(following) {
     following.change_course(course, purpose, @now)
@@ -398,6 +442,26 @@ pub fn Driver.step(edit self, now: Duration, received: [u8]) -> Frame? {
   // Once a job has ended, nothing moves the camera until the app starts another.
   claim if old @job is :idle { @job is :idle }
   claim if @job is :idle and result is some(frame) { visca.moves_nothing(frame) }
+
+  // Nor does a recall that leaves it still. That has only arrived if the camera reports the view.
+  claim if (old self).is_staying() {
+    (@is_staying() or @job is :idle)
+      and (result is none or (result is some(frame) and visca.moves_nothing(frame)))
+  }
+
+  claim if old @job is :moving(following)
+      and following.purpose is :stay(_)
+      and @job is :idle
+      and @outcome == :arrived {
+    @rig.resting_view() is some(rest) and @planner.model.is_on(rest, following.course.plan.goal())
+  }
+
+  // A recall can be repeated for as long as it lasts.
+  claim if @job is :moving(following) {
+    old @job is :moving(before)
+      and following.purpose == before.purpose
+      and identical(following.course, before.course)
+  }
 
   @stick.wait(now - @now)
   @now = now

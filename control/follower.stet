@@ -111,6 +111,7 @@ pub type Follower {
   has_changed_course: Bool = false,
   pub readonly is_finished: Bool = false,
 }
+  claim if @purpose is :stay(_) { @is_finished }
 
 pub fn Follower.new(take course: Course, purpose: Purpose) -> Follower {
   Follower { course, purpose, is_finished: purpose is :stay(_) }
@@ -143,7 +144,8 @@ pub fn Follower.steer(
   proved require model.lens == @course.plan.optics.lens and model.slack == @course.plan.slack
 
   claim never allocates
-  claim identical(@course, old @course)
+  claim identical(@course, old @course) and @purpose == old @purpose
+  claim if @purpose is :stay(_) { result is :finished }
 
   // Each time that it chooses steps, the real picture is off every area that the move began clear
   // of, as long as the motors are at these positions.

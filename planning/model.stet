@@ -55,6 +55,13 @@ pub fn Model.steps(self, axis: Axis) -> Int {
 pub fn Model.can_reach(self, view: View) -> Bool { @travel.has(view.pan, view.tilt) }
 
 pub fn Model.is_on(self, reported: View, view: View) -> Bool {
+  claim if @counts_per_degree == 100.0 {
+    result
+      == ((reported.pan - view.pan).abs() <= 8
+        and (reported.tilt - view.tilt).abs() <= 8
+        and (reported.zoom - view.zoom).abs() <= 60)
+  }
+
   counts = max((reported.pan - view.pan).abs(), (reported.tilt - view.tilt).abs())
   F64(counts) * 100.0 <= angle_tolerance * @counts_per_degree
     and (reported.zoom - view.zoom).abs() <= zoom_tolerance

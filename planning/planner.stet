@@ -136,6 +136,15 @@ pub fn Planner.staying(
   start: View,
   goal: View,
 ) -> Course? {
+  claim if result is some(course) {
+    @model.is_on(start, goal)
+      and course.is_for(@optics, @model.slack, areas)
+      and course.plan.views[0] == start
+      and course.plan.goal() == goal
+      and course.plan.duration() <= 1s
+      and every area in areas { @gives_berth(goal, goal, area) }
+  }
+
   if not @model.is_on(start, goal) { return none }
   if @obstacle_at(areas, goal, :with_run_up) is not none { return none }
   limits = @limits(speeds, pace)
