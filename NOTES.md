@@ -41,7 +41,7 @@
 - A recall leaves a ready camera still if it's on the view, and came there from the left and below. It's
   on the view if it reports a pan and a tilt within 0.08° of it, and a zoom within 60 counts. It came
   that way if its reports show pan and tilt each gaining the slack, since they were last driven the
-  other way or turned by the remote control.
+  other way, turned by the remote control or off course.
 - Such a recall's plan still ends at the saved view, by rule 7. It closes the last few counts within a
   second at any pace, and no motor follows it. The status is `settling` until the camera has reported
   again, and the outcome is off course if it's no longer on the view.

@@ -64,7 +64,7 @@ demo/main.stet films a short service, and draws the path from the lectern to the
 | `speeds` | What was measured. Pass it to `new` next time. |
 | `set_private_areas(areas)` | Replaces the areas to keep out of the picture. |
 | `save(name, view)`, `forget(name)` | Keep the saved views, in memory. |
-| `recall(name, pace)` | Moves to a saved view, from the left and below. It returns the plan. |
+| `recall(name, pace)` | Moves to a saved view, from the left and below, unless it's already there or on its way. It returns the plan. |
 | `move_to(view, pace)` | Moves to any view, from any side. It returns the plan. |
 | `steer(pan, tilt, zoom, pace)` | Passes on a joystick's push, from -100 to 100 for each axis. |
 | `ease_out()` | Comes gently to rest along its path, and ends as `eased_to_rest`. It stops a calibration at once. |
@@ -75,7 +75,7 @@ demo/main.stet films a short service, and draws the path from the lectern to the
 
 A recall, a move or a push takes over smoothly from any move, ease-out or steering, as of the latest
 `step`. The motion that it replaces reports no outcome. It's refused during calibration, and until the
-camera is at rest after starting up, a stop or a fault.
+camera is at rest after starting up, a stop or a fault. One at a slower pace first slows at the old one.
 
 A request that can't be met fails with a `Problem` or an `Obstacle`, and changes nothing. While the
 camera doesn't answer, the status stays `settling` and the outcome is `no_answer`. Cut the stream on
@@ -92,6 +92,26 @@ the wide side.
 Mark an area just where it is. The driver allows for a tilted picture covering more pan, and for pan
 going round. It takes a picture to be the upright rectangle of pans and tilts that holds all of the
 real one, so it can refuse a wide, tilted view beside an area that the picture's narrower end misses.
+
+## Pressing a view's button again
+Pass every press on to `recall`.
+
+**Already there.** If the status is `ready` and the camera is on the saved view, it's left still, at any
+pace and under any name. It's on the view if its reported pan and tilt are each within 0.08°, and its
+zoom within 60 counts. The plan lasts a second at most. It runs from the reported view to the saved
+one, but no motor follows it. The status is `settling` while the driver asks the camera where it is, and
+the outcome is then `arrived`: within a second, or two with a lag of 250 ms or at 1200 baud. If the
+remote control has just taken the camera off the view, it's `off_course`, and the next recall brings it
+back.
+
+The camera has to have come there from the left and below, as it has after a recall. From the right or
+above it reports the same position, but its picture is off by the slack. So then a recall makes its
+run-up, and the next one keeps still. The same goes if the driver can't know the side: after starting
+up, after `off_course`, or after the remote control has turned the head.
+
+**Already on its way.** While a recall is under way or settling, recalling the same pan, tilt and zoom
+at the same `Pace` changes nothing, under any name. It returns the plan that's being followed, from its
+beginning, and there's one outcome. Any other recall takes over as usual.
 
 ## Wiring up a joystick
 Read the stick about every 50 ms, in the loop that calls `step`, and always pass it on, even if it's
@@ -116,6 +136,10 @@ in. The status is `steering` while the stick is held, and `moving` as the camera
 eases to rest before a private area, as an axis does at the end of its travel. Buttons can call
 `recall`, `ease_out` or `stop` with the stick held: it's then ignored until it has been let go.
 
+Steering out of an area's margin never dips back into it. The driver's shape for a steep picture sags
+in steps, so tilting straight away from an area can come to rest just outside its margin. That's about
+1 time in 7 at the widest zoom, and rare when zoomed in. A touch of zoom frees the camera.
+
 ## What's proved
 The proofs are about calls that return. None says that a move is ever found, or that a camera obeys.
 
@@ -124,7 +148,7 @@ The proofs are about calls that return. None says that a move is ever found, or 
   margin of an area that it began clear of. Each plan is checked as it's made, and the proof is that
   this check also covers every instant between its stored views. The plan that's being followed is
   always one for the areas that are marked now. Changes of course, ease-outs and steering follow such
-  plans too, and each request or push begins a new one.
+  plans too, and each request or push begins a new one, unless it repeats a recall.
 - Each time the driver chooses steps for a plan, the picture at the position it predicts is off every
   area whose margin the plan began outside, wherever the head is within its slack. That the
   prediction is right is only tested.
@@ -143,6 +167,19 @@ view that the camera last reported, after it confirmed its stop. That report can
 older if `step` hasn't been called. A recall, a move, an ease-out or a push that takes over leaves the
 planned view for that moment just where it was. That the speed carries on too is only tested. A move, a
 push or a `save` that's refused changes nothing.
+
+**Pressing again.**
+- Repeating a recall that's under way or settling is accepted, changes nothing in the driver, and returns
+  the plan that's being followed.
+- A recall from rest has a run-up in its plan, unless the camera is on the view and the driver takes its
+  slack to be taken up. Then the plan lasts a second at most, and `step` returns nothing that could start
+  a motor until something else takes over.
+- Such a recall is only reported as `arrived` if the camera's latest report is on the view. At 100 counts
+  to a degree, that's within 8 counts of pan and tilt, and 60 of zoom.
+
+It's only tested that this report is newer than the recall, that the driver is right about the slack, and
+that a camera which could be left still is. Over 99 of 100 second recalls leave it still, also with a
+lag of 250 ms or at 1200 baud.
 
 **A held stick.** A recall, a move, a stop, or an ease-out or change of areas during the motion,
 overrules a stick that's steering. An overruled stick's pushes have no effect on the camera, and nor
@@ -173,9 +210,9 @@ joined speeds, is only tested.
 ## What's checked at run time
 - A plan that fails the privacy check is refused, as `too_close`. No test of the real planner has
   produced one. A push whose plan fails it is cut short, and the camera eases to rest.
-- Each plan for a saved view ends by going right and up, by more than the slack, or it's refused. The
-  move is only reported as `arrived` if the driver's tracking says that the motors did so too.
-  Tracking is partly prediction, so it can miss a jam that lasts all through a small move.
+- Each plan that moves the camera to a saved view ends by going right and up, by more than the slack, or
+  it's refused. The move is only reported as `arrived` if the driver's tracking says that the motors did
+  so too. Tracking is partly prediction, so it can miss a jam that lasts all through a small move.
 - Any motion is stopped if the camera strays from its plan by more than the leeway, or is still under
   way three seconds after its plan has ended.
 
