@@ -456,13 +456,6 @@ pub fn Driver.step(edit self, now: Duration, received: [u8]) -> Frame? {
     @rig.resting_view() is some(rest) and @planner.model.is_on(rest, following.course.plan.goal())
   }
 
-  // A recall can be repeated for as long as it lasts.
-  claim if @job is :moving(following) {
-    old @job is :moving(before)
-      and following.purpose == before.purpose
-      and identical(following.course, before.course)
-  }
-
   @stick.wait(now - @now)
   @now = now
   match @rig.listen(received, now) {
@@ -478,6 +471,13 @@ fn Driver.work(edit self, now: Duration) {
   // A move is only reported as arrived once the place where it came to rest has been checked.
   claim if old @job is not :idle and @job is :idle and @outcome == :arrived {
     Follower.has_arrived returned true
+  }
+
+  // A recall can be repeated for as long as it lasts.
+  claim if @job is :moving(following) {
+    old @job is :moving(before)
+      and following.purpose == before.purpose
+      and identical(following.course, before.course)
   }
 
   claim if old @job is :idle { @job is :idle }
