@@ -29,18 +29,22 @@ test "a second press near the end of a recall changes nothing, under any name" {
   expect (first.duration() - 4s).abs() <= 200ms
 }
 
-// Recalls the view, and again after each gap until the driver is ready.
+// Recalls the view, and again after each gap until there's an outcome.
 fn expect_repeats_change_nothing(edit studio: Studio, name: Str, pace: Pace, gap: Duration) {
   first = studio.driver.recall(name, pace)
   var undisturbed = copy studio
   var ticks = 0
-  while studio.driver.status() != :ready {
+  while studio.driver.outcome is none {
     if ticks % (gap / tick) == 0 { expect studio.driver.recall(name, pace).views == first.views }
-    expect studio.driver.outcome is none
     expect studio.step() == undisturbed.step()
+    expect studio.driver.outcome == undisturbed.driver.outcome
     ticks += 1
   }
 
+  // A sluggish camera now and then goes off course, repeats or not, and has yet to come to rest.
+  expect studio.driver.status() == :ready or studio.driver.outcome == :off_course
+  studio.finish()
+  undisturbed.finish()
   expect studio.footage == undisturbed.footage and studio.planned == undisturbed.planned
   expect studio.driver.outcome == undisturbed.driver.outcome
 }
