@@ -142,70 +142,76 @@ in steps, so tilting straight away from an area can come to rest just outside it
 
 ## What's proved
 The proofs are about calls that return. None says that a move is ever found, or that a camera obeys.
+Where they speak of the camera's report, that's the position that the driver has on record. That this
+is the newest one, and that the camera really was at rest for it, is only tested.
 
 **Privacy.** An area's margin is the slack, and a leeway of about 3% of the picture's width.
-- At no instant does a plan's view overlap a private area at that view's zoom, or come within the
-  margin of an area that it began clear of. Each plan is checked as it's made, and the proof is that
-  this check also covers every instant between its stored views. The plan that's being followed is
-  always one for the areas that are marked now. Changes of course, ease-outs and steering follow such
-  plans too, and each request or push begins a new one, unless it repeats a recall.
-- Each time the driver chooses steps for a plan, the picture at the position it predicts is off every
-  area whose margin the plan began outside, wherever the head is within its slack. That the
-  prediction is right is only tested.
+- At no instant does a plan show a private area, or enter the margin of one that it began clear of.
+  Each plan is checked as it's made, and the proof is that this check also covers every instant
+  between its stored views.
+- Every move, ease-out and push follows such a plan, made for the areas that are marked now. Changing
+  the areas stops any motion or calibration.
+- Each time the driver chooses speed steps, the picture that it predicts shows no area whose margin
+  the plan began outside, wherever the head is within its slack. That the prediction is right is only
+  tested.
 - A move's goal clears every area by the slack and 5% of the picture's width.
-- A calibration only drives the motors from a view at rest, into room that clears the areas marked
-  now by as much. A run is timed to use at most half of that room, at the fastest speed that's been
-  measured for its axis. That it ends on time, and that the camera is no faster, is only tested.
-- Changing the areas stops any motion or calibration.
+- A calibration only drives the motors from rest, into room that clears the areas by as much. Each run
+  is timed to use at most half of that room, at the fastest speed that this calibration has measured
+  for its axis. That it ends on time, and that the camera is no faster, is only tested.
 
 All of that is about the driver's shape for a picture, which is proved to hold the `Lens`'s upright
 rectangle. That it holds the real picture is only tested, against rays at any pan, tilt and zoom. So
-is reading a size off the `Lens`.
+is reading a size off the `Lens`. None of it covers a camera at rest: if the remote control turns it
+onto an area, or an area is marked in its picture, the driver gives no warning.
 
-**Where a move goes.** A move's plan ends at the view that was asked for. From rest, it begins at the
-view that the camera last reported, after it confirmed its stop. That report can be two seconds old, or
-older if `step` hasn't been called. A recall, a move, an ease-out or a push that takes over leaves the
-planned view for that moment just where it was. That the speed carries on too is only tested. A move, a
-push or a `save` that's refused changes nothing.
+**Where a move goes.**
+- A move's plan ends at the view that was asked for. How close the camera gets is only tested.
+- From rest, the plan begins at the camera's report. That can be two seconds old, or older if `step`
+  hasn't been called.
+- The planned view doesn't jump when a recall, a move, an ease-out or a push takes over. That the speed
+  carries on too is only tested.
+- A recall, a move, a push or a `save` that's refused changes nothing.
 
 **Pressing again.**
 - Repeating a recall that's under way or settling is accepted, changes nothing in the driver, and returns
   the plan that's being followed.
-- A recall from rest has a run-up in its plan, unless the camera is on the view and the driver takes its
-  slack to be taken up. Then the plan lasts a second at most, and `step` returns nothing that could start
-  a motor until something else takes over.
-- Such a recall is only reported as `arrived` if the camera's latest report is on the view. At 100 counts
-  to a degree, that's within 8 counts of pan and tilt, and 60 of zoom.
+- Every recall either has a run-up in its plan, or keeps still. It only keeps still if the camera's
+  report is on the view, and the driver believes that it came from the left and below. That belief is
+  only tested, and can be wrong after `no_answer` (see REVIEWS.md).
+- A recall that keeps still has a plan of a second at most, and starts no motor. It's only `arrived` if
+  the camera's report is still on the view.
+- At 100 counts to a degree, "on the view" means within 8 counts of pan and tilt, and 60 of zoom. For
+  other cameras, those limits are only tested.
 
-It's only tested that this report is newer than the recall, that the driver is right about the slack, and
-that a camera which could be left still is. Over 99 of 100 second recalls leave it still, also with a
-lag of 250 ms or at 1200 baud.
+It's only tested that the camera is asked for a new report, and that one which could be left still is.
+Over 99 of 100 second recalls leave it still, also with a lag of 250 ms or at 1200 baud.
 
-**A held stick.** A recall, a move, a stop, or an ease-out or change of areas during the motion,
-overrules a stick that's steering. An overruled stick's pushes have no effect on the camera, and nor
-does a push of all zeros unless the stick is steering. That a fault overrules it too, and that it stays
-overruled until it's let go, is only tested.
+**A held stick.** A recall, a move, an ease-out, a stop or a change of areas overrules a stick that's
+steering, and its pushes then have no effect on the camera. Nor does a centered stick that wasn't
+steering. That a fault overrules it too, and that it stays overruled until it's let go, is only tested.
 
-**Calibrating again.** When an axis's new speeds are joined to its earlier ones, the untried steps are
-kept if every tried one is within a tenth of what it was, and dropped if one is further off than that
-and rounding. That an unchanged axis measures that closely, and that the driver ends up with the
-joined speeds, is only tested.
+**Calibrating again.** An axis keeps the earlier speeds of its untried steps if every tried one is
+within a tenth of what it was. It drops them if one is further off than that, allowing for rounding.
+That an unchanged axis measures that closely, and that the driver goes on to use the result, is only
+tested.
 
 **Stopping.**
-- `stop()` ends the job, drops the waiting commands, and owes a stop to the head and to the lens.
-  Each stays owed until `step` returns its bytes, and until then `step` returns no other bytes but a
-  cancel.
-- `step` returns the encoding of the one request that the queue chose. The queue chooses a stop as
-  soon as the line and a slot are free and the last command is acknowledged. That a cancel frees a
-  slot, that a lost stop is sent again, and that a camera which hears it comes to rest, is only
-  tested.
+- `stop()` ends the job and drops the waiting commands. Until `step` has returned a stop for the head
+  and one for the lens, it returns nothing but stops, and cancels to free a slot for them.
+- It returns a stop as soon as the line and a slot are free and the last command is acknowledged.
 - While there's no job, `step` returns nothing that could start a motor.
+
+It's only tested that both stops get their turn, that a cancel frees a slot, that a lost stop is sent
+again, and that a camera which hears it comes to rest.
 
 **The line.**
 - A slot gets a command only when the camera's acknowledgment names that slot, and the command is the
   one that was awaiting it. It's reported as completed only by a completion for that slot.
-- The two steps that are chosen for mixing are the nearest on either side of the wanted speed.
-- No bytes can crash the reply decoder. Reading replies, steering and making requests never allocate.
+- The two steps that are picked for mixing are the nearest on either side of the wanted speed. How
+  they're then used is only tested.
+- No bytes can crash the reply decoder.
+- Reading replies, following a plan and choosing the bytes to send never allocate. Making a plan does,
+  so `recall`, `move_to`, `ease_out` and `steer` can allocate, and so can `step` during a calibration.
 
 ## What's checked at run time
 - A plan that fails the privacy check is refused, as `too_close`. No test of the real planner has
@@ -215,6 +221,8 @@ joined speeds, is only tested.
   so too. Tracking is partly prediction, so it can miss a jam that lasts all through a small move.
 - Any motion is stopped if the camera strays from its plan by more than the leeway, or is still under
   way three seconds after its plan has ended.
+- A move is only `arrived` if the camera's report is within the leeway of its goal. That's about 2° at
+  the sample lens's widest, far more than counts as on a view.
 
 ## What's only tested
 Everything else, mostly against the simulator: that routes are found, that the real picture keeps to
