@@ -1,0 +1,65 @@
+// A volunteer whose camera won't stop presses Stop again and again.
+
+import ../gentlecam { Area, Outcome }
+import ./sluggish { camera_with }
+import ./studio { Studio, at, ready_at, tick }
+
+const pew = Area { left: 0, right: 2000, bottom: -2800, top: 300 }
+
+fn heading_for_pew(lag: Duration = 30ms, baud: Int = 9600) -> Studio {
+  setup = camera_with(lag, baud, 1)
+  var studio = ready_at(at(-5500, 0, 4000), setup, setup.speeds)
+  studio.driver.set_private_areas([pew])
+  studio.driver.move_to(at(-2500, 0, 4000))
+  studio.run(1.5s)
+  studio
+}
+
+fn lose_messages(edit studio: Studio, chance: F64) {
+  studio.camera.request_loss = chance
+  studio.camera.reply_loss = chance
+}
+
+// Returns the outcome at each tick, just after any press.
+fn keep_pressing(edit studio: Studio, interval: Duration, time: Duration) -> List<Outcome?> {
+  var outcomes = List<Outcome?>()
+  for i in 0..time / tick {
+    if i % (interval / tick) == 0 { studio.driver.stop() }
+    outcomes.push(studio.driver.outcome)
+    studio.step()
+  }
+
+  outcomes
+}
+
+fn expect_within_a_second(outcomes: [Outcome?], fault: Outcome) {
+  from = outcomes.find_where(outcome => outcome != :stopped) else outcomes.size
+  expect tick * from <= 1s
+  expect outcomes[from..].all(outcome => outcome == fault)
+}
+
+test "a cut line is reported within a second, and until the camera is ready again" {
+  var studio = heading_for_pew()
+  lose_messages(edit studio, 1.0)
+  outcomes = keep_pressing(edit studio, each(tick, 48ms, 500ms, 700ms, 2s), 10s)
+  expect_within_a_second(outcomes, :no_answer)
+
+  lose_messages(edit studio, 0.0)
+  studio.finish()
+  expect studio.driver.outcome == :no_answer
+  studio.driver.stop()
+  expect studio.driver.outcome == :stopped
+}
+
+test "so is a camera in standby" {
+  var studio = heading_for_pew()
+  studio.camera.is_in_standby = true
+  expect_within_a_second(keep_pressing(edit studio, each(tick, 48ms, 700ms), 10s), :refused)
+}
+
+test "a sound camera is only ever stopped" {
+  (lag, baud) = each((30ms, 9600), (250ms, 9600), (30ms, 1200), (30ms, 300))
+  var studio = heading_for_pew(lag, baud)
+  outcomes = keep_pressing(edit studio, each(tick, 48ms, 500ms), 20s)
+  expect outcomes.all(outcome => outcome == :stopped)
+}
