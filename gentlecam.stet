@@ -53,15 +53,16 @@ pub type Zoom = geometry.Zoom
 // The driver is settling until the camera has stopped and said where it is. It starts out that way.
 pub type Status = settling | ready | calibrating | moving | steering
 
-pub table Outcome | message: Str {
-  arrived         | "arrived"
-  calibrated      | "measured the camera's speeds"
-  no_room         | "there's no room here to measure the camera's speeds"
-  stopped         | "stopped on request"
-  off_course      | "stopped, because the camera didn't move as it was told"
-  no_answer       | "stopped, because the camera doesn't answer"
-  refused         | "stopped, because the camera refused a command"
-  eased_to_rest   | "eased to rest"
+// The app should cut the stream on a fault, since the camera may then show anything.
+pub table Outcome | is_fault: Bool | message: Str {
+  arrived | false | "arrived"
+  calibrated | false | "measured the camera's speeds"
+  no_room | false | "there's no room here to measure the camera's speeds"
+  stopped | false | "stopped on request"
+  off_course | true | "stopped, because the camera didn't move as it was told"
+  no_answer | true | "stopped, because the camera doesn't answer"
+  refused | true | "stopped, because the camera refused a command"
+  eased_to_rest | false | "eased to rest"
 }
 
 Outcome is Shown {
@@ -129,6 +130,18 @@ pub type Driver {
       if (old self).owes_stop(unit) { @owes_stop(unit) }
     }
   }
+
+  // A fault stays on show until the camera is ready again, and no request changes it.
+  claim if @outcome is not none { @job is :idle }
+  claim every pub method {
+    if (old self).has_fault() and (old self).status() != :ready { @has_fault() }
+  }
+
+  claim every pub method except [step] {
+    if (old self).has_fault() and (old self).status() != :ready { @outcome == old @outcome }
+  }
+
+spec fn Driver.has_fault(self) -> Bool { @outcome is some(:no_answer | :refused | :off_course) }
 
 spec fn Driver.owes_stop(self, unit: Unit) -> Bool { @rig.link.owes_stop(unit) }
 

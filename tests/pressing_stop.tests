@@ -1,8 +1,9 @@
 // A volunteer whose camera won't stop presses Stop again and again.
 
+import random
 import ../gentlecam { Area, Outcome }
 import ./sluggish { camera_with }
-import ./studio { Studio, at, ready_at, tick }
+import ./studio { Studio, at, random_setup, random_view, ready_at, tick }
 
 const pew = Area { left: 0, right: 2000, bottom: -2800, top: 300 }
 
@@ -62,4 +63,56 @@ test "a sound camera is only ever stopped" {
   var studio = heading_for_pew(lag, baud)
   outcomes = keep_pressing(edit studio, each(tick, 48ms, 500ms), 20s)
   expect outcomes.all(outcome => outcome == :stopped)
+}
+
+table Trouble | outcome: Outcome {
+  sound       | :stopped
+  deaf        | :no_answer
+  mute        | :no_answer
+  cut         | :no_answer
+  standby     | :refused
+}
+
+// A lost message comes first, so that the trouble may find the driver in the middle of a recovery.
+test "however Stop is pressed, any camera's trouble is reported, and nothing else is" (seed: Int) {
+  trouble = each(Trouble.all)
+  var rng = random.new(seed)
+  setup = random_setup(edit rng)
+  var studio = ready_at(random_view(edit rng), setup, setup.speeds)
+  match rng.below(4) {
+    0 => {}
+    1 => studio.driver.calibrate()
+    2 => studio.driver.steer(100, 0, 50)
+    else => _ = studio.driver.move_to(random_view(edit rng))
+  }
+
+  studio.run(tick * rng.below(100))
+  interval = tick * (1 + rng.below(1 << rng.below(9)))
+  if rng.chance(0.5) {
+    lose_messages(edit studio, 1.0)
+    _ = keep_pressing(edit studio, interval, tick)
+    lose_messages(edit studio, 0.0)
+    _ = keep_pressing(edit studio, interval, tick * rng.below(500))
+  }
+
+  studio.camera.request_loss = if trouble is :deaf | :cut { 1.0 } else { 0.0 }
+  studio.camera.reply_loss = if trouble is :mute | :cut { 1.0 } else { 0.0 }
+  studio.camera.is_in_standby = trouble == :standby
+  outcomes = keep_pressing(edit studio, interval, 10s)
+
+  // The camera may first complete what it had already accepted.
+  limit = if trouble == :sound { 0s } else { setup.model.line.reply_limit * 4 + 500ms }
+  expect outcomes[limit / tick..].all(outcome => outcome == trouble.outcome)
+}
+
+test "a camera that has stopped reporting its position is found out between presses" {
+  var studio = heading_for_pew()
+  for i in 0..20s / tick {
+    if i % (2s / tick) == 0 { studio.driver.stop() }
+    received = studio.camera.advance(tick)
+    sent = studio.driver.step(studio.camera.now, received) else continue
+    if sent.bytes() is not [0x81, 0x09, ..] { studio.camera.write(sent.bytes()) }
+  }
+
+  expect studio.driver.outcome == :no_answer
 }
