@@ -26,6 +26,7 @@
 12. A stick that's still held never restarts steering that something else has ended.
 13. Repeating a recall that's under way never changes the motion.
 14. A recall that leaves the camera still is only reported as arrived if the camera is on that view.
+15. Pressing Stop never hides a fault from the app.
 
 ## Other rules
 - The protocol is VISCA, to one camera at address 1.
@@ -47,8 +48,8 @@
   again, and the outcome is off course if it's no longer on the view.
 - A recall is a repeat if the one that's under way or settling has the same pan, tilt and zoom and was
   given the same `Pace`, under any name. A recall that has been eased out is no longer under way.
-- The app cuts the stream on a fault, which is `no_answer` or `off_course`. The driver can't stop a
-  camera that doesn't hear it, and a lost stop or a failed motor can show a private area for a moment.
+- The driver can't stop a camera that doesn't hear it or that refuses, and a lost stop or a failed motor
+  can show a private area for a moment.
 - A goal has to clear each private area by the slack and about 5% of the picture's width.
 - A margin is room for the head to be off in tilt too, which widens the picture. With the sample lens
   at its widest, that adds about 0.7° beside a level goal.
@@ -108,3 +109,5 @@
   position or no confirmed stop.
 - A stop is sent even if the camera can't be heard, and is repeated until it's confirmed. A clear
   could wipe it out, so the next one waits for the `Line`'s `reply_limit`.
+- If no command completes within two `reply_limit`s and two round trips of a stop, which is 850 ms on the
+  usual line, the outcome is `no_answer`, or `refused` if the camera refused one meanwhile.

@@ -68,7 +68,7 @@ demo/main.stet films a short service, and draws the path from the lectern to the
 | `move_to(view, pace)` | Moves to any view, from any side. It returns the plan. |
 | `steer(pan, tilt, zoom, pace)` | Passes on a joystick's push, from -100 to 100 for each axis. |
 | `ease_out()` | Comes gently to rest along its path, and ends as `eased_to_rest`. It stops a calibration at once. |
-| `stop()` | Stops at once. |
+| `stop()` | Stops at once, and ends as `stopped` unless there's a fault. |
 | `view(now)` | Says where the camera is, by prediction if it's moving. |
 | `planned_view(now)` | Says where the motion that's under way means it to be. |
 | `status()`, `outcome` | Say what it's doing, and how the latest job ended. |
@@ -77,11 +77,16 @@ A recall, a move or a push takes over smoothly from any move, ease-out or steeri
 `step`. The motion that it replaces reports no outcome. It's refused during calibration, and until the
 camera is at rest after starting up, a stop or a fault. One at a slower pace first slows at the old one.
 
-A request that can't be met fails with a `Problem` or an `Obstacle`, and changes nothing. While the
-camera doesn't answer, the status stays `settling` and the outcome is `no_answer`. Cut the stream on
-that outcome and on `off_course`. The optional `Pace` sets how gentle a move is. By default a spot
-takes at least three seconds to cross the picture. The driver slows that by itself for a sluggish
-camera: to 7.5 s with a lag of 250 ms, and to 6 s at 1200 baud.
+**Cut the stream if the outcome is `no_answer`, `refused` or `off_course`.** Those are the faults, for
+which `outcome.is_fault` is true. While the camera doesn't answer or refuses its stops, the status
+stays `settling`, and its motors may be running. Stop doesn't replace a fault until the status is
+`ready`. With the sample camera's line cut, `no_answer` comes within a second of the first press,
+however many follow.
+
+A request that can't be met fails with a `Problem` or an `Obstacle`, and changes nothing. The
+optional `Pace` sets how gentle a move is. By default a spot takes at least three seconds to cross the
+picture. The driver slows that by itself for a sluggish camera: to 7.5 s with a lag of 250 ms, and to
+6 s at 1200 baud.
 
 Angles are in the camera's own counts, tilt 0 is level, and zoom runs from 0 to 16384. For your own
 camera, fill in a `Model` from its data sheet: its counts per degree, its travel, its slack, its
@@ -200,9 +205,12 @@ tested.
   and one for the lens, it returns nothing but stops, and cancels to free a slot for them.
 - It returns a stop as soon as the line and a slot are free and the last command is acknowledged.
 - While there's no job, `step` returns nothing that could start a motor.
+- Once the outcome is a fault, no request changes it until the status is `ready`, and `step` can only
+  change it to another fault.
 
 It's only tested that both stops get their turn, that a cancel frees a slot, that a lost stop is sent
-again, and that a camera which hears it comes to rest.
+again, and that a camera which hears it comes to rest. So is that a fault is found while Stop is
+pressed again and again.
 
 **The line.**
 - A slot gets a command only when the camera's acknowledgment names that slot, and the command is the

@@ -55,14 +55,14 @@ pub type Status = settling | ready | calibrating | moving | steering
 
 // The app should cut the stream on a fault, since the camera may then show anything.
 pub table Outcome | is_fault: Bool | message: Str {
-  arrived | false | "arrived"
-  calibrated | false | "measured the camera's speeds"
-  no_room | false | "there's no room here to measure the camera's speeds"
-  stopped | false | "stopped on request"
-  off_course | true | "stopped, because the camera didn't move as it was told"
-  no_answer | true | "stopped, because the camera doesn't answer"
-  refused | true | "stopped, because the camera refused a command"
-  eased_to_rest | false | "eased to rest"
+  arrived         | false          | "arrived"
+  calibrated      | false          | "measured the camera's speeds"
+  no_room         | false          | "there's no room here to measure the camera's speeds"
+  stopped         | false          | "stopped on request"
+  off_course      | true           | "stopped, because the camera didn't move as it was told"
+  no_answer       | true           | "stopped, because the camera doesn't answer"
+  refused         | true           | "stopped, because the camera refused a command"
+  eased_to_rest   | false          | "eased to rest"
 }
 
 Outcome is Shown {
@@ -402,11 +402,13 @@ pub fn Driver.ease_out(edit self) {
   }
 }
 
-// Stops at once, with no easing. The stop goes ahead of every waiting command.
+// Stops at once, with no easing. The stop goes ahead of every waiting command. If the outcome is a
+// fault, it stays so until the camera is ready again.
 pub fn Driver.stop(edit self) {
   claim @is_halted() and @has_overruled(old @stick)
 
-  @halt(:stopped)
+  outcome = @outcome else :stopped
+  @halt(if outcome.is_fault and @status() != :ready { outcome } else { :stopped })
 }
 
 fn Driver.halt(edit self, outcome: Outcome) {

@@ -29,6 +29,10 @@ pub type Positions = [Int; 3]
 
 pub type Fault = no_answer | refused
 
+// Stops go ahead of clears, so a stream of them can keep the link from ever finding a fault. The
+// rig reports this one unless a command completes by the deadline, however many stops follow.
+type Suspicion { fault: Fault, deadline: Duration }
+
 pub type Rig {
   pub readonly link: Link,
   decoder: Decoder = Decoder.new(),
@@ -36,6 +40,7 @@ pub type Rig {
   approaches: [Approach; 2] = [Approach.new(); 2],
   readings: [Reading?; 2] = [none, none],
   fruitless_clears: Size = 0,
+  suspicion: Suspicion? = none,
   pub readonly wanted: Steps = [0; 3],
 
   // When the camera confirmed that all its motors had stopped.
@@ -130,7 +135,6 @@ pub fn Rig.drive(edit self, steps: Steps) {
 pub fn Rig.stop(edit self) {
   @wanted = [0; 3]
   @still_since = none
-  @fruitless_clears = 0
   @link.stop()
 }
 
@@ -145,19 +149,32 @@ pub fn Rig.listen(edit self, received: [u8], now: Duration) -> Fault? {
   var fault: Fault? = none
   for byte in received {
     reply = @decoder.push(byte) else continue
+    if reply is :completed(_) { @suspicion = none }
+
+    // A link that has lost track ignores a refusal, which may only mean that the slots are full.
+    if reply is :refused and edit @suspicion is some(suspicion) { suspicion.fault = :refused }
     match @link.receive(reply, now) {
       some(:reading(reading)) => @note_reading(reading)
-      some(:refused) => {
-        fault = :refused
-        @fruitless_clears = 0
-      }
+      some(:refused) => fault = :refused
       some(:completed(_)) | none => {}
     }
 
     if @still_since is none and @wanted == [0; 3] and @link.is_idle() { @still_since = now }
   }
 
-  if @link.expire(now) or @fruitless_clears > max_fruitless_clears { :no_answer } else { fault }
+  if @suspicion is some(suspicion) and now > suspicion.deadline { fault = suspicion.fault }
+  if @link.expire(now) or (fault is none and @fruitless_clears > max_fruitless_clears) {
+    fault = :no_answer
+  }
+
+  if fault is not none {
+    @fruitless_clears = 0
+    @suspicion = none
+  } else if @suspicion is none and @link.is_halting() {
+    @suspicion = Suspicion { fault: :no_answer, deadline: now + @link.stopping_time() }
+  }
+
+  fault
 }
 
 fn Rig.note_reading(edit self, reading: Reading) {

@@ -96,6 +96,12 @@ pub fn Link.new(line: Line) -> Link { Link { line } }
 // The longest that a request takes to reach the camera.
 pub fn Link.delivery_time(self) -> Duration { @line.time_for(visca.longest_request) }
 
+// The longest that a stop takes to get a slot and to complete, with time for a second try.
+pub fn Link.stopping_time(self) -> Duration { (@line.reply_limit + @line.round_trip()) * 2 }
+
+// Whether a halt has a stop that's yet to be sent, or to be sent again.
+pub fn Link.is_halting(self) -> Bool { @is_halted and @queues.any(queue => queue.owes_stop) }
+
 pub fn Link.is_in_step(self) -> Bool { @sync is :in_step }
 pub fn Link.owes_stop(self, unit: Unit) -> Bool { @queues[Int(unit)].owes_stop }
 pub fn Link.is_waiting(self, unit: Unit) -> Bool { @queues[Int(unit)].is_waiting }
