@@ -297,3 +297,54 @@ test "calibrating again loses no step of an unchanged axis, and keeps no stale o
     }
   }
 }
+
+// The driver has no speeds, and the area is just to the right of a close-up.
+fn zooming_beside_pew(setup: Setup, zoom: Int, left: Int) -> Studio {
+  calibrating(at(0, 0, zoom), setup, [Area { left, right: 2000, bottom: -1000, top: 1000 }])
+}
+
+fn expect_privacy(edit studio: Studio) {
+  studio.finish()
+  expect studio.driver.outcome is some(:calibrated | :no_room)
+  expect not studio.has_filmed_any(studio.driver.private_areas)
+}
+
+fn lens_with(zoom: List<Speed>, lag: Duration, seed: Int = 1) -> Setup {
+  Setup {
+    model: Model { ..sample_model, zoom_steps: zoom.size },
+    speeds: Speeds { ..sample_speeds, zoom, lag },
+    seed,
+  }
+}
+
+test "a lens whose steps are far apart doesn't zoom out onto an area, even with a long lag" {
+  set_time_limit(120s)
+  var studio = zooming_beside_pew(lens_with([500, 2000, 8000], 250ms, each(1..=100)), 16000, 260)
+  expect_privacy(edit studio)
+}
+
+test "with the usual lag, that lens is measured there" {
+  var studio = zooming_beside_pew(lens_with([500, 2000, 8000], 30ms, each(1..=10)), 16000, 260)
+  expect_privacy(edit studio)
+  expect studio.driver.outcome == :calibrated
+}
+
+test "nor does a lens that's slow to act and to complete" {
+  set_time_limit(120s)
+  setup = Setup {
+    model: Model { ..sample_model, line: Line { reply_limit: 800ms } },
+    speeds: Speeds { ..sample_speeds, lag: 500ms },
+    lens_hold: 200ms,
+    seed: each(1..=100),
+  }
+
+  var studio = zooming_beside_pew(setup, 14000, 305)
+  expect_privacy(edit studio)
+}
+
+test "a lens that's too fast to be kept off an area ends as off course" {
+  var studio = zooming_beside_pew(lens_with([60000], 30ms), 16000, 260)
+  studio.finish()
+  expect studio.has_filmed_any(studio.driver.private_areas)
+  expect studio.driver.outcome == :off_course and studio.driver.speeds is none
+}
