@@ -1,8 +1,8 @@
 import random
 import ../gentlecam { Area, Axis, Driver, Lens, Line, Model, Problem, Speed, Speeds, View }
 import ../simulator { Camera, Setup, sample_model, sample_speeds }
-import ./picture { picture_at }
-import ./studio { Studio, at, random_view, ready_at, scaled }
+import ./picture { picture_at, really_shows }
+import ./studio { Studio, at, random_setup, random_view, ready_at, scaled, tick }
 
 fn calibrating(start: View, setup: Setup = Setup {}, areas: [Area] = []) -> Studio {
   var studio = Studio { driver: Driver.new(setup.model), camera: Camera.new(start, setup) }
@@ -347,4 +347,96 @@ test "a lens that's too fast to be kept off an area ends as off course" {
   studio.finish()
   expect studio.has_filmed_any(studio.driver.private_areas)
   expect studio.driver.outcome == :off_course and studio.driver.speeds is none
+}
+
+// Up to four steps, each of which is often all of `jump` times as fast as the one before. Before
+// the first comes the speed that takes 50 s from end to end.
+fn draw_steps(edit rng: random.Rng, axis: Axis, jump: Int) -> List<Speed> {
+  (low, high) = sample_model.ends(axis)
+  var speed = ((high - low) / 50) >> [0, 0, 2, 4][rng.below(4)]
+  List.filled_by(rng.between(1, 4), _ => {
+    speed =
+      min(if rng.chance(0.6) { speed * jump } else { rng.between(speed, speed * jump) }, 65535)
+    Speed(speed)
+  })
+}
+
+// Any lag and line, between walls.
+fn calibrating_any_camera(edit rng: random.Rng, jump: Int) -> Studio {
+  var setup = random_setup(edit rng)
+  [pan, tilt, zoom] = Axis.all.map(axis => draw_steps(edit rng, axis, jump)) else panic("3 axes")
+  setup.speeds = Speeds { ..setup.speeds, pan, tilt, zoom }
+  setup.model = Model {
+    ..setup.model,
+    pan_steps: pan.size,
+    tilt_steps: tilt.size,
+    zoom_steps: zoom.size,
+  }
+
+  // On a slow line, a completion can be kept waiting behind a position.
+  if rng.chance(0.3) {
+    setup.model.line = Line { baud: [300, 600, 1200][rng.below(3)], reply_limit: 1.5s }
+  }
+
+  start = random_view(edit rng)
+  calibrating(start, setup, walls_around(edit rng, start))
+}
+
+test "no camera films an area, if each step is up to four times as fast as the last" (seed: Int) {
+  set_time_limit(120s)
+  var rng = random.new(seed)
+  var studio = calibrating_any_camera(edit rng, 4)
+  expect_privacy(edit studio)
+}
+
+type Ending = by_itself | stop | ease_out | new_areas
+
+test "however a calibration ends, it's a fault if an area is left in the picture" (seed: Int) {
+  set_time_limit(120s)
+  ending = each(Ending.all)
+  var rng = random.new(seed)
+  var studio = calibrating_any_camera(edit rng, 40)
+  areas = copy studio.driver.private_areas
+  while studio.driver.status() == :calibrating
+      and not areas.any(area => sample_model.lens.shows(studio.camera.view(), area)) {
+    studio.step()
+  }
+
+  match ending {
+    :by_itself => {}
+    :stop => studio.driver.stop()
+    :ease_out => studio.driver.ease_out()
+    :new_areas => studio.driver.set_private_areas(areas.reversed())
+  }
+
+  studio.finish()
+  if really_shows(sample_model, [studio.camera.view()], areas) {
+    expect studio.driver.outcome == :off_course
+  }
+}
+
+test "pressing Stop again and again doesn't hide that" {
+  var studio = zooming_beside_pew(lens_with([60000], 30ms), 16000, 260)
+  while not studio.camera.is_moving() { studio.step() }
+  studio.run(60ms)
+  interval = each(48ms, 500ms, 700ms)
+  for i in 0..3s / tick {
+    if i % (interval / tick) == 0 { studio.driver.stop() }
+    studio.step()
+    if studio.driver.outcome == :off_course { return }
+  }
+
+  expect studio.driver.outcome == :off_course
+}
+
+test "in the open, every step is measured, whatever the lag and the line" {
+  set_time_limit(120s)
+  zoom: List<Speed> = each([500, 2000, 8000], copy sample_speeds.zoom)
+  var setup = lens_with(zoom, each(30ms, 500ms))
+  setup.lens_hold = 200ms
+  setup.model.line = Line { baud: each(1200, 9600), reply_limit: 800ms }
+  var studio = calibrating(at(0, 0, 0), setup)
+  studio.finish()
+  found = studio.driver.speeds else panic("no speeds")
+  expect Axis.all.map(axis => found.along(axis).size) == [24, 20, zoom.size]
 }
