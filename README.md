@@ -98,6 +98,12 @@ Mark an area just where it is. The driver allows for a tilted picture covering m
 going round. It takes a picture to be the upright rectangle of pans and tilts that holds all of the
 real one, so it can refuse a wide, tilted view beside an area that the picture's narrower end misses.
 
+## Calibrating beside private areas
+An untried step's speed can't be known, so there's a limit. A calibration keeps the areas out of the
+picture with any lag up to 500 ms, **if each step is at most four times as fast as the one before, and
+an axis's first moving step takes at least 16 s from end to end.** It leaves out the steps that there's
+no room to try at such a speed, or ends as `no_room`.
+
 ## Pressing a view's button again
 Pass every press on to `recall`.
 
@@ -162,7 +168,7 @@ is the newest one, and that the camera really was at rest for it, is only tested
 - A move's goal clears every area by the slack and 5% of the picture's width.
 - A calibration only drives the motors from rest, into room that clears the areas by as much. Each run
   is timed to use at most half of that room, at the fastest speed that this calibration has measured
-  for its axis. That it ends on time, and that the camera is no faster, is only tested.
+  for its axis. That it ends on time, and that a faster step has room for its probes, is only tested.
 
 All of that is about the driver's shape for a picture, which is proved to hold the `Lens`'s upright
 rectangle. That it holds the real picture is only tested, against rays at any pan, tilt and zoom. So

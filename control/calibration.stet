@@ -2,13 +2,14 @@
 //
 // A speed comes from two readings at rest and the time between two commands, so late replies can't
 // spoil it. Each step gets two brief probes first, which show how long it can safely run. A run
-// goes whichever way has more room, and uses half of that at most.
+// goes whichever way has more room, and uses half of that at most. A probe is only made if it would
+// keep off private areas even at a much higher speed than the steps before it.
 //
 // A speed only counts once three trials in a row agree on it. One jam could slow two of them alike,
 // but to reach a third it has to stop the middle one altogether.
 
 import ../line/visca { Unit }
-import ../planning/geometry { Area, Axis, View }
+import ../planning/geometry { Area, Axis, View, max_zoom }
 import ../planning/model { Model, Speed, Speeds, max_lag }
 import ../planning/planner { Planner }
 import ./rig { Rig, Steps }
@@ -34,6 +35,14 @@ const order = [Axis.zoom, :pan, :tilt]
 
 // Until an axis has moved, we suppose that its step takes this many seconds from end to end.
 const slowest_crossing = 50
+
+// An untried step is taken to be at most this many times as fast as the fastest before it. The
+// first that moves is taken to need at least this many seconds from end to end.
+const greatest_jump = 4
+const quickest_first_crossing = 16
+
+// A run only ends at one of the driver's steps, which may come this much later.
+const step_delay = 20ms
 
 pub type Finding = pending | measured(Speeds) | no_room | implausible
 
@@ -164,13 +173,23 @@ fn Calibration.start_run(edit self, edit rig: Rig, planner: Planner, areas: [Are
   }
 
   room = limit.along(axis) - from
-  length = min(1s * room.abs() / (2 * max(@expected_speed(planner.model), 1)), longest_run)
-  if length < shortest_run { return false }
+  expected = @expected_speed(planner.model)
+  full_length = min(1s * room.abs() / (2 * max(expected, 1)), longest_run)
+  if full_length < shortest_run { return false }
+
+  (length, fastest) = if @trials.size < probes {
+    (probe_time, max(expected, @fastest_untried(planner.model)))
+  } else {
+    (full_length, expected)
+  }
+
+  reach = rig.link.longest_in_force(length + step_delay) * fastest / 1s
+  if not planner.is_clear(areas, rest, moved(rest, axis, reach * room.sign())) { return false }
 
   var steps = [0; 3]
   steps[Int(axis)] = step * room.sign()
   rig.drive(steps)
-  @run = Run { from: rest, limit, length: if @trials.size < probes { probe_time } else { length } }
+  @run = Run { from: rest, limit, length }
   true
 }
 
@@ -180,6 +199,13 @@ fn Calibration.expected_speed(self, model: Model) -> Size {
   (low, high) = model.ends(axis)
   fastest = max(@speeds[Int(axis)].max() else 0, @trials.max() else 0)
   if fastest > 0 { fastest } else { (high - low) / slowest_crossing }
+}
+
+fn Calibration.fastest_untried(self, model: Model) -> Size {
+  axis = order[@axes_done]
+  (low, high) = model.ends(axis)
+  fastest = @speeds[Int(axis)].max() else 0
+  if fastest > 0 { greatest_jump * fastest } else { (high - low) / quickest_first_crossing }
 }
 
 // How far an axis can go toward this end without coming near a private area.
@@ -195,8 +221,11 @@ fn farthest(planner: Planner, areas: [Area], from: View, axis: Axis, end: Int) -
   moved(from, axis, span.sign() * room)
 }
 
+// It stops at the end of the protocol's range, since a camera may go further than its model's
+// travel.
 fn moved(view: View, axis: Axis, distance: Int) -> View {
-  view.moved_to(axis, view.along(axis) + distance) else panic("an axis's ends are in its range")
+  (low, high) = if axis == :zoom { (0, max_zoom) } else { (-32768, 32767) }
+  view.moved_to(axis, (view.along(axis) + distance).clamp(low, high)) else panic("it's in range")
 }
 
 fn Run.watch(edit self, edit rig: Rig, axis: Axis, now: Duration) {
@@ -208,7 +237,7 @@ fn Run.watch(edit self, edit rig: Rig, axis: Axis, now: Duration) {
   is_running = rig.sent[Int(axis)] != 0
   if is_running { @started_at = rig.changed_at }
   started_at = @started_at else return
-  if now >= started_at + @length { rig.drive([0; 3]) }
+  if now >= started_at + @length { rig.end_run() }
 
   // The lag matters most for the head, so that's where it's measured.
   reading = rig.reading(:head) else return

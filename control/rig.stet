@@ -132,6 +132,13 @@ pub fn Rig.drive(edit self, steps: Steps) {
   @link.submit(:zoom(steps[2]))
 }
 
+// Unlike `stop`, this cancels nothing. Unlike `drive`, it doesn't wait for the lens to complete its
+// last command.
+pub fn Rig.end_run(edit self) {
+  @drive([0; 3])
+  @link.hurry_lens_stop()
+}
+
 pub fn Rig.stop(edit self) {
   @wanted = [0; 3]
   @still_since = none

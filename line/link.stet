@@ -96,6 +96,12 @@ pub fn Link.new(line: Line) -> Link { Link { line } }
 // The longest that a request takes to reach the camera.
 pub fn Link.delivery_time(self) -> Duration { @line.time_for(visca.longest_request) }
 
+// The longest that a command stays in force, if a hurried stop is asked for this long after it
+// arrived. The stop waits for that command's acknowledgment, and for an inquiry that's on the line.
+pub fn Link.longest_in_force(self, time: Duration) -> Duration {
+  max(time, @line.acknowledgment_limit) + @line.round_trip() + @delivery_time()
+}
+
 // The longest that a stop takes to get a slot and to complete, with time for a second try.
 pub fn Link.stopping_time(self) -> Duration { (@line.reply_limit + @line.round_trip()) * 2 }
 
@@ -148,6 +154,15 @@ pub fn Link.stop(edit self) {
     Queue { latest: :turn(0, 0), owes_stop: true },
     Queue { latest: :zoom(0), owes_stop: true },
   ]
+}
+
+// Lets a stop that's waiting for the lens take the slot that's usually left for the head.
+pub fn Link.hurry_lens_stop(edit self) {
+  edit queue = @queues[Int(Unit.lens)]
+  if queue.is_waiting and queue.latest.is_stop() {
+    queue.is_waiting = false
+    queue.owes_stop = true
+  }
 }
 
 // Returns the request to send now. `ask` is a unit to inquire about, if the line has nothing better

@@ -349,11 +349,11 @@ test "a lens that's too fast to be kept off an area ends as off course" {
   expect studio.driver.outcome == :off_course and studio.driver.speeds is none
 }
 
-// Up to four steps, each of which is often all of `jump` times as fast as the one before. Before
-// the first comes the speed that takes 50 s from end to end.
+// Up to four steps, each of which is often all of `jump` times as fast as the one before. With a jump
+// of 4, the first takes at least 16 s from end to end.
 fn draw_steps(edit rng: random.Rng, axis: Axis, jump: Int) -> List<Speed> {
   (low, high) = sample_model.ends(axis)
-  var speed = ((high - low) / 50) >> [0, 0, 2, 4][rng.below(4)]
+  var speed = ((high - low) / 64) >> [0, 0, 2, 4][rng.below(4)]
   List.filled_by(rng.between(1, 4), _ => {
     speed =
       min(if rng.chance(0.6) { speed * jump } else { rng.between(speed, speed * jump) }, 65535)
