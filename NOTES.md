@@ -27,6 +27,7 @@
 13. Repeating a recall that's under way never changes the motion.
 14. A recall that leaves the camera still is only reported as arrived if the camera is on that view.
 15. Pressing Stop never hides a fault from the app.
+16. A calibration that leaves a private area in the picture always ends as a fault.
 
 ## Other rules
 - The protocol is VISCA, to one camera at address 1.
@@ -96,6 +97,10 @@
   again when they're recalled.
 - Calibration keeps off private areas, and leaves out the fast steps that there's no room to try. It
   leaves the camera wherever it ends. If it's stopped or fails, the earlier speeds stay.
+- Rule 16 goes by the driver's shape for the picture, and the slack. It also covers an area that's marked
+  in the picture during a calibration, until the camera is ready again.
+- Stops go ahead of inquiries. So if Stop is pressed so fast that the line is never free, as at every
+  `step`, the driver only learns where a calibration left the camera once the presses pause.
 - A step that there's no room to try keeps its earlier speed, if every step that was just measured on
   its axis is within a tenth of its own, plus 4 counts a second for rounding. Otherwise that axis keeps
   only what was just measured. A first step that no longer moves counts as changed, even if a jam was

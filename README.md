@@ -104,6 +104,10 @@ picture with any lag up to 500 ms, **if each step is at most four times as fast 
 an axis's first moving step takes at least 16 s from end to end.** It leaves out the steps that there's
 no room to try at such a speed, or ends as `no_room`.
 
+Beyond that limit it can film an area. A calibration that leaves one in the picture ends as
+`off_course`, also if the area was there from the start. If it was stopped, the outcome changes from
+`stopped` to `off_course` once the camera has said where it is.
+
 ## Pressing a view's button again
 Pass every press on to `recall`.
 
@@ -169,10 +173,13 @@ is the newest one, and that the camera really was at rest for it, is only tested
 - A calibration only drives the motors from rest, into room that clears the areas by as much. Each run
   is timed to use at most half of that room, at the fastest speed that this calibration has measured
   for its axis. That it ends on time, and that a faster step has room for its probes, is only tested.
+- However a calibration ends, the driver watches the picture until the outcome is a fault, or the camera
+  is `ready` and its report shows no area, wherever the head is within its slack. That the fault comes
+  promptly is only tested.
 
 All of that is about the driver's shape for a picture, which is proved to hold the `Lens`'s upright
 rectangle. That it holds the real picture is only tested, against rays at any pan, tilt and zoom. So
-is reading a size off the `Lens`. None of it covers a camera at rest: if the remote control turns it
+is reading a size off the `Lens`. Otherwise, none of it covers a camera at rest: if the remote control turns it
 onto an area, or an area is marked in its picture, the driver gives no warning.
 
 **Where a move goes.**

@@ -87,6 +87,10 @@ pub type Driver {
   job: Job = :idle,
   stick: Stick = Stick.new(),
 
+  // An untried step can be fast enough to reach an area, so the camera's reports are watched from
+  // the start of a calibration until it's at rest after it, however it ends.
+  is_watching_picture: Bool = false,
+
   // The time of the latest step, which is when a request counts as made.
   now: Duration = 0s,
   pub readonly private_areas: List<Area> = [],
@@ -108,6 +112,14 @@ pub type Driver {
   // A calibration only heads into room that's clear of the areas that are marked now.
   claim if @job is :calibrating(measuring) {
     measuring.keeps_off(@planner, @private_areas, @rig.wanted)
+  }
+
+  // It's watched until it has ended as a fault, or the camera is ready and shows no area.
+  claim if @job is :calibrating(_) { @is_watching_picture }
+  claim every pub method {
+    if (old self).is_watching_picture and not @is_watching_picture {
+      @has_fault() or (@status() == :ready and not @may_show_area())
+    }
   }
 
   // With no job, every motor is meant to be at rest.
@@ -182,13 +194,15 @@ pub fn Driver.status(self) -> Status {
 
 // Starts measuring the camera's speeds, which moves it about for a few minutes. It keeps off
 // private areas, and leaves out any fast steps that there's no room to try. Those keep their
-// earlier speeds, unless their axis's other steps have changed.
+// earlier speeds, unless their axis's other steps have changed. If it leaves an area in the picture
+// all the same, it ends as off course.
 pub fn Driver.calibrate(edit self) fails Problem {
   _ = @starting_view()
 
   // The old speeds may not cover every step, so the rig does without them until the job ends.
   @rig.speeds = none
   @job = :calibrating(Calibration.new())
+  @is_watching_picture = true
   @outcome = none
 }
 
@@ -476,10 +490,24 @@ pub fn Driver.step(edit self, now: Duration, received: [u8]) -> Frame? {
   match @rig.listen(received, now) {
     some(:no_answer) => @halt(:no_answer)
     some(:refused) => @halt(:refused)
-    none => @work(now)
+    none if @is_watching_picture and @may_show_area() => {
+      @halt(:off_course)
+      @is_watching_picture = false
+    }
+    none => {
+      @work(now)
+      if @status() == :ready { @is_watching_picture = false }
+    }
   }
 
   @rig.speak(now)
+}
+
+// By the camera's latest report, and wherever the head is within its slack.
+fn Driver.may_show_area(self) -> Bool {
+  view = @rig.reported_view() else return false
+  picture = @planner.optics.cover(view, view, @planner.model.slack)
+  @private_areas.any(area => @planner.optics.meets(picture, area))
 }
 
 fn Driver.work(edit self, now: Duration) {

@@ -96,8 +96,13 @@ pub fn Rig.resting_view(self) -> View? {
   }
 
   settled_at = try @settled_at()
+  if min(try @reading(:head)?.asked_at, try @reading(:lens)?.asked_at) < settled_at { return none }
+  @reported_view()
+}
+
+// What the camera last said, whether or not it was moving.
+pub fn Rig.reported_view(self) -> View? {
   (head, lens) = (try @reading(:head), try @reading(:lens))
-  if min(head.asked_at, lens.asked_at) < settled_at { return none }
   (:head(pan, tilt), :lens(zoom)) =
     (head.position, lens.position) else panic("readings are kept by their unit")
 

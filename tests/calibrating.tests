@@ -84,18 +84,25 @@ test "marking an area stops a calibration that didn't allow for it" {
   studio.driver.set_private_areas([])
   expect studio.driver.status() == :calibrating
 
-  studio.driver.set_private_areas([Area { left: 0, right: 9, bottom: 0, top: 9 }])
+  area = each(
+    Area { left: 0, right: 9, bottom: 0, top: 9 },
+    Area { left: 0, right: 9, bottom: -9000, top: -8000 },
+  )
+
+  studio.driver.set_private_areas([area])
   studio.run(160ms)
   stopped_at = studio.camera.view()
   studio.run(5s)
   expect studio.camera.view() == stopped_at
-  expect studio.driver.outcome == :stopped and studio.driver.speeds is none
+  is_in_picture = really_shows(sample_model, [stopped_at], [area])
+  expect studio.driver.outcome == if is_in_picture { :off_course } else { :stopped }
+  expect studio.driver.speeds is none
 }
 
 test "it doesn't move a camera that shows a private area" {
   var studio = calibrating(at(0, 0, 0), areas: [Area { left: 0, right: 9, bottom: 0, top: 9 }])
   studio.finish()
-  expect studio.driver.outcome == :no_room and studio.footage.all(view => view == at(0, 0, 0))
+  expect studio.driver.outcome == :off_course and studio.footage.all(view => view == at(0, 0, 0))
 }
 
 test "a jammed or interrupted calibration gives no speeds" {
@@ -349,8 +356,8 @@ test "a lens that's too fast to be kept off an area ends as off course" {
   expect studio.driver.outcome == :off_course and studio.driver.speeds is none
 }
 
-// Up to four steps, each of which is often all of `jump` times as fast as the one before. With a jump
-// of 4, the first takes at least 16 s from end to end.
+// Up to four steps, each of which is often all of `jump` times as fast as the one before. With a
+// jump of 4, the first takes at least 16 s from end to end.
 fn draw_steps(edit rng: random.Rng, axis: Axis, jump: Int) -> List<Speed> {
   (low, high) = sample_model.ends(axis)
   var speed = ((high - low) / 64) >> [0, 0, 2, 4][rng.below(4)]
@@ -423,7 +430,7 @@ test "pressing Stop again and again doesn't hide that" {
   for i in 0..3s / tick {
     if i % (interval / tick) == 0 { studio.driver.stop() }
     studio.step()
-    if studio.driver.outcome == :off_course { return }
+    if studio.driver.outcome == :off_course { break }
   }
 
   expect studio.driver.outcome == :off_course
