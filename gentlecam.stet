@@ -221,8 +221,8 @@ pub fn Driver.planned_view(self, now: Duration) -> View? {
 // them.
 pub fn Driver.set_private_areas(edit self, areas: [Area]) {
   claim @private_areas == areas
-  claim if areas != old @private_areas and old @job is not :idle {
-    @is_halted() and @has_overruled(old @stick)
+  claim if areas != old @private_areas {
+    @has_overruled(old @stick) and (old @job is :idle or @is_halted())
   }
 
   if areas == @private_areas { return }
@@ -343,7 +343,11 @@ fn Driver.start_move(edit self, goal: View, pace: Pace, arrival: Arrival) -> Pla
 // steering, pushes are ignored until the stick has been let go.
 pub fn Driver.steer(edit self, pan: Percent, tilt: Percent, zoom: Percent, pace: Pace = Pace {})
     fails Problem | Obstacle {
-  claim if fails { identical(self, old self) }
+  claim if fails { identical(self, Driver { ..old self, stick: @stick }) }
+
+  // The driver always knows that the stick is held, and only letting go ends an overruling.
+  claim (@stick.grip == :released) == ((pan, tilt, zoom) == (0, 0, 0))
+  claim if old @stick.grip == :overruled { @stick.grip is :overruled | :released }
   claim if old @job is :moving(_) { @planned_view(@now) == (old self).planned_view(@now) }
 
   // A stick that's overruled, or that's centered and wasn't steering, has no effect on the camera.
@@ -398,11 +402,10 @@ fn Driver.starting_view(self) -> View {
 
 // Brings the camera gently to rest, along the path that it's on. It stops a calibration at once.
 pub fn Driver.ease_out(edit self) {
-  claim if old @job is :idle { identical(self, old self) }
+  claim @has_overruled(old @stick)
+  claim if old @job is :idle { identical(self, Driver { ..old self, stick: @stick }) }
   claim if old @job is :calibrating(_) { @is_halted() }
-  claim if old @job is :moving(_) {
-    @planned_view(@now) == (old self).planned_view(@now) and @has_overruled(old @stick)
-  }
+  claim if old @job is :moving(_) { @planned_view(@now) == (old self).planned_view(@now) }
 
   match edit @job {
     :idle => {}

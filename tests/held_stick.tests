@@ -1,5 +1,7 @@
 // The stick is held while its pushes are being refused, and something stops the camera.
 
+import random
+import ../gentlecam { Area }
 import ./studio { Studio, at, ready_at, tick }
 
 // Pushes right every 48 ms, whether or not that's refused.
@@ -40,4 +42,75 @@ test "a stick that's pushed again after a stop steers, unless there's a second s
   } else {
     expect studio.camera.view().pan > 5000 and studio.driver.status() == :steering
   }
+}
+
+type Button = stop | ease_out | new_areas | recall | move
+
+// Returns false if the request was refused.
+fn press(edit studio: Studio, button: Button) -> ignorable Bool {
+  far = Area { left: 0, right: 9, bottom: -9000, top: -8000 }
+  match button {
+    :stop => studio.driver.stop()
+    :ease_out => studio.driver.ease_out()
+    :new_areas => studio.driver.set_private_areas(studio.driver.private_areas + [far])
+    :recall => _ = studio.driver.recall("font") catch _ { return false }
+    :move => _ = studio.driver.move_to(at(-500, 0, 4000)) catch _ { return false }
+  }
+
+  true
+}
+
+test "whatever went before, a stick that's held at a button's press does nothing" (seed: Int) {
+  button = each(Button.all)
+  var rng = random.new(seed), studio = ready_at(at(0, 0, 4000))
+  studio.driver.save("font", at(-300, 200, 4000))
+  for _ in 0..rng.below(6) {
+    time = tick * rng.below(1 << rng.below(10))
+    match rng.below(5) {
+      0 => studio.driver.calibrate() catch _ {}
+      1 => keep_pushing(edit studio, time)
+      2 => studio.driver.steer(0, 0, 0)
+      3 => studio.run(time)
+      else => press(edit studio, Button.all[rng.below(Button.all.size)])
+    }
+  }
+
+  // Half of the time, the camera becomes ready between the last push and the press.
+  keep_pushing(edit studio, tick * rng.between(1, 24))
+  if rng.chance(0.5) {
+    while studio.driver.status() == :settling { keep_pushing(edit studio, tick) }
+  }
+
+  if not press(edit studio, button) { return }
+  var untouched = copy studio
+  untouched.run(4s)
+  keep_pushing(edit studio, 4s)
+  expect studio.footage == untouched.footage and studio.driver.outcome == untouched.driver.outcome
+}
+
+test "so does one that's held as a fault ends a calibration" {
+  var studio = ready_at(at(0, 0, 4000))
+  studio.driver.calibrate()
+  studio.camera.is_in_standby = true
+  keep_pushing(edit studio, 1s)
+  studio.camera.is_in_standby = false
+  keep_pushing(edit studio, 5s)
+  expect studio.driver.status() == :ready and studio.driver.outcome == :refused
+}
+
+test "one that's held as a calibration ends by itself, or is pushed after a fault, steers" {
+  var studio = ready_at(at(0, 0, 4000))
+  if each(true, false) {
+    studio.driver.calibrate()
+    while studio.driver.status() == :calibrating { keep_pushing(edit studio, 48ms) }
+  } else {
+    studio.camera.reply_loss = 1.0
+    studio.driver.stop()
+    studio.run(1s)
+    keep_pushing(edit studio, 3s)
+    studio.camera.reply_loss = 0.0
+  }
+
+  keep_pushing(edit studio, 3s)
+  expect studio.driver.status() == :steering
 }
