@@ -28,6 +28,7 @@
 14. A recall that leaves the camera still is only reported as arrived if the camera is on that view.
 15. Pressing Stop never hides a fault from the app.
 16. A calibration that leaves a private area in the picture always ends as a fault.
+17. A stick that's held through a stop never moves the camera until it has been let go.
 
 ## Other rules
 - The protocol is VISCA, to one camera at address 1.
@@ -90,9 +91,10 @@
   can block that too.
 - Steering out of a margin never dips back into it, so it can come to rest just outside.
 - Pushes are scaled down to the pace even if one of their axes is held back by an area or its travel.
-- A push lapses after half a second. Once anything else has ended steering, pushes are ignored until
-  one is all zeros, or none has come for half a second. A wait between two calls of `step` counts
-  as 100 ms of that at most.
+- A push lapses after half a second. The stick counts as let go once a push is all zeros, or none has
+  come for half a second. A wait between two calls of `step` counts as 100 ms of that at most.
+- A stick that's held as a fault ends a job is ignored until it's let go, as after a stop. Otherwise, one
+  that's being refused steers as soon as the camera is ready, as when a calibration ends by itself.
 - Changing the private areas stops any motion or calibration. Saved views are kept, and are checked
   again when they're recalled.
 - Calibration keeps off private areas, and leaves out the fast steps that there's no room to try. It

@@ -83,7 +83,7 @@ stays `settling`, and its motors may be running. Stop doesn't replace a fault un
 `ready`. With the sample camera's line cut, `no_answer` comes within a second of the first press,
 however many follow.
 
-A request that can't be met fails with a `Problem` or an `Obstacle`, and changes nothing. The
+A request that can't be met fails with a `Problem` or an `Obstacle`, and doesn't affect the camera. The
 optional `Pace` sets how gentle a move is. By default a spot takes at least three seconds to cross the
 picture. The driver slows that by itself for a sluggish camera: to 7.5 s with a lag of 250 ms, and to
 6 s at 1200 baud.
@@ -130,7 +130,7 @@ beginning, and there's one outcome. Any other recall takes over as usual.
 
 ## Wiring up a joystick
 Read the stick about every 50 ms, in the loop that calls `step`, and always pass it on, even if it's
-centered. A push lapses after half a second, so an app that loses its stick needs only to stop pushing.
+centered or is being refused. A push lapses after half a second, so an app that loses its stick needs only to stop pushing.
 
 ```stet
 import church/gentlecam { Driver, Percent }
@@ -149,7 +149,8 @@ fn pass_on(edit driver: Driver, right: F64, up: F64, twist: F64) {
 Each number is a percentage of that axis's top speed at the pace, so steering slows as the lens zooms
 in. The status is `steering` while the stick is held, and `moving` as the camera eases to rest. It also
 eases to rest before a private area, as an axis does at the end of its travel. Buttons can call
-`recall`, `ease_out` or `stop` with the stick held: it's then ignored until it has been let go.
+`recall`, `ease_out` or `stop`, or change the areas, with the stick held. It's then ignored until it has
+been let go, whether or not it was steering.
 
 Steering out of an area's margin never dips back into it. The driver's shape for a steep picture sags
 in steps, so tilting straight away from an area can come to rest just outside its margin. That's about
@@ -188,7 +189,8 @@ onto an area, or an area is marked in its picture, the driver gives no warning.
   hasn't been called.
 - The planned view doesn't jump when a recall, a move, an ease-out or a push takes over. That the speed
   carries on too is only tested.
-- A recall, a move, a push or a `save` that's refused changes nothing.
+- A recall, a move or a `save` that's refused changes nothing. A refused push only notes that the stick
+  is held.
 
 **Pressing again.**
 - Repeating a recall that's under way or settling is accepted, changes nothing in the driver, and returns
@@ -204,9 +206,11 @@ onto an area, or an area is marked in its picture, the driver gives no warning.
 It's only tested that the camera is asked for a new report, and that one which could be left still is.
 Over 99 of 100 second recalls leave it still, also with a lag of 250 ms or at 1200 baud.
 
-**A held stick.** A recall, a move, an ease-out, a stop or a change of areas overrules a stick that's
-steering, and its pushes then have no effect on the camera. Nor does a centered stick that wasn't
-steering. That a fault overrules it too, and that it stays overruled until it's let go, is only tested.
+**A held stick.** Any push that isn't all zeros counts as holding the stick, even if it's refused. A
+recall, a move, an ease-out, a stop or a change of areas overrules a stick that's held. Its pushes then
+have no effect on the camera, and leave it overruled. A centered stick that wasn't steering has no effect
+either. It's only tested that a fault overrules it too, and that nothing else frees it but letting go or
+half a second without a push.
 
 **Calibrating again.** An axis keeps the earlier speeds of its untried steps if every tried one is
 within a tenth of what it was. It drops them if one is further off than that, allowing for rounding.

@@ -136,6 +136,9 @@ pub type Driver {
   // The stick is only in charge of motion that has no goal.
   claim if @stick.grip == :steering { @job is :moving(following) and following.purpose is :no_goal }
 
+  // No push is refused while the camera is following a plan.
+  claim if @job is :moving(_) { @speeds is not none and @stick.grip != :waiting }
+
   // Whatever else is asked for, a stop stays owed until `step` returns it.
   claim every pub method except [step] {
     every unit: Unit {
@@ -218,7 +221,7 @@ pub fn Driver.planned_view(self, now: Duration) -> View? {
 }
 
 // Replaces the private areas. If they've changed, that stops any job, since it didn't allow for
-// them.
+// them, and overrules a stick that's held.
 pub fn Driver.set_private_areas(edit self, areas: [Area]) {
   claim @private_areas == areas
   claim if areas != old @private_areas {
@@ -226,6 +229,7 @@ pub fn Driver.set_private_areas(edit self, areas: [Area]) {
   }
 
   if areas == @private_areas { return }
+  @stick.overrule()
   if @job is not :idle { @stop() }
   @private_areas = copy areas
 }
@@ -333,14 +337,13 @@ fn Driver.start_move(edit self, goal: View, pace: Pace, arrival: Arrival) -> Pla
   }
 
   planned = copy chosen.plan
-  @stick.overrule()
   @follow(chosen, if arrival == :with_run_up { :recall(pace) } else { :move })
   planned
 }
 
 // Passes on a joystick's push, as a percentage of each axis's top speed. Positive is right, up and
-// in. A push lapses after half a second, so keep repeating it. If anything else has ended the
-// steering, pushes are ignored until the stick has been let go.
+// in. A push lapses after half a second, so keep repeating it. If the stick was held as anything
+// else took charge, pushes are ignored until it has been let go.
 pub fn Driver.steer(edit self, pan: Percent, tilt: Percent, zoom: Percent, pace: Pace = Pace {})
     fails Problem | Obstacle {
   claim if fails { identical(self, Driver { ..old self, stick: @stick }) }
@@ -363,8 +366,13 @@ pub fn Driver.steer(edit self, pan: Percent, tilt: Percent, zoom: Percent, pace:
     return
   }
 
-  if @stick.grip != :overruled { @follow(@steered_course(push, pace), :no_goal) }
-  @stick.push()
+  if @stick.grip == :overruled { return @stick.push() }
+  course = @steered_course(push, pace) catch e {
+    @stick.push_in_vain()
+    fail e
+  }
+
+  @follow(course, :no_goal)
 }
 
 fn Driver.steered_course(self, push: Push, pace: Pace) -> Course {
@@ -378,12 +386,14 @@ fn Driver.steered_course(self, push: Push, pace: Pace) -> Course {
   steering.steer(@planner, @planner.limits(@measured_speeds(), pace), eased, push)
 }
 
+// A course with no goal is the stick's, and any other takes charge from it.
 fn Driver.follow(edit self, take course: Course, purpose: Purpose) {
   proved require course.is_for(@planner.optics, @planner.model.slack, @private_areas)
   proved require purpose is not :recall(_) or has_run_up(course.plan, @planner.model.slack)
   proved require purpose is not :stay(_) or @job is :idle
-  proved require purpose is :no_goal or @stick.grip != :steering
+  proved require @speeds is not none
 
+  if purpose is :no_goal { @stick.push() } else { @stick.overrule() }
   if edit @job is :moving(following) {
     following.change_course(course, purpose, @now)
   } else {
@@ -407,14 +417,15 @@ pub fn Driver.ease_out(edit self) {
   claim if old @job is :calibrating(_) { @is_halted() }
   claim if old @job is :moving(_) { @planned_view(@now) == (old self).planned_view(@now) }
 
+  was_steering = @stick.grip == :steering
+  @stick.overrule()
   match edit @job {
     :idle => {}
     :calibrating(_) => @stop()
     :moving(following) => {
       is_ending = following.is_finished or following.purpose is :no_goal
-      if is_ending and @stick.grip != :steering { return }
+      if is_ending and not was_steering { return }
       following.change_course(following.course.eased_out(following.elapsed(@now)), :no_goal, @now)
-      @stick.overrule()
     }
   }
 }
@@ -424,6 +435,7 @@ pub fn Driver.ease_out(edit self) {
 pub fn Driver.stop(edit self) {
   claim @is_halted() and @has_overruled(old @stick)
 
+  @stick.overrule()
   outcome = @outcome else :stopped
   @halt(if outcome.is_fault and @status() != :ready { outcome } else { :stopped })
 }
@@ -436,8 +448,9 @@ fn Driver.halt(edit self, outcome: Outcome) {
 fn Driver.finish(edit self, outcome: Outcome) {
   proved require @rig.wanted == [0; 3]
 
+  // A stick that's waiting for a calibration to end may go on to steer, unless that's by a fault.
+  if @stick.grip == :steering or (outcome.is_fault and @job is not :idle) { @stick.overrule() }
   @job = :idle
-  @stick.overrule()
   @outcome = outcome
   if outcome == :off_course { @rig.doubt_approach(@now) }
   if @rig.speeds is none { @rig.speeds = @speeds }

@@ -6,22 +6,28 @@ import ../planning/steering { push_lifetime }
 // letting go. So the time between two steps counts as this much at most.
 const longest_gap = 100ms
 
-// A stick is overruled if something else ended its steering, and it hasn't been let go since.
-pub type Grip = released | steering | overruled
+// A stick is waiting if it's held, and its pushes have all been refused. It's overruled if it was
+// held when something else took charge, and it hasn't been let go since.
+pub type Grip = released | waiting | steering | overruled
 
 pub type Stick { pub readonly grip: Grip = :released, quiet_for: Duration = 0s }
 
 pub fn Stick.new() -> Stick { Stick {} }
 
 pub fn Stick.push(edit self) {
-  if @grip == :released { @grip = :steering }
+  if @grip != :overruled { @grip = :steering }
+  @quiet_for = 0s
+}
+
+pub fn Stick.push_in_vain(edit self) {
+  if @grip == :released { @grip = :waiting }
   @quiet_for = 0s
 }
 
 pub fn Stick.release(edit self) { @grip = :released }
 
 pub fn Stick.overrule(edit self) {
-  if @grip == :steering { @grip = :overruled }
+  if @grip != :released { @grip = :overruled }
 }
 
 pub fn Stick.wait(edit self, gap: Duration) {
