@@ -1,8 +1,11 @@
 // A view is framed by steering up to a private area, and is then saved.
 
-import ../gentlecam { Area, View }
+import random
+import ../gentlecam { Area, Driver, View }
+import ../simulator { sample_model }
+import ./privacy { Aim, draw_view }
 import ./sluggish { camera_with }
-import ./studio { Studio, at, ready_at }
+import ./studio { Studio, at, ready_at, tick }
 
 // Lets go of the stick, and returns the view that the driver gives once the camera is at rest.
 fn let_go(edit studio: Studio) -> View {
@@ -44,4 +47,86 @@ test "so can one with the area below, or one that a sluggish camera is turned to
   var studio = steered_toward(area, at(0, 0, zoom), push, lag)
   view = let_go(edit studio)
   expect studio.driver.save("framed", view) succeeds
+}
+
+fn can_save(edit driver: Driver, areas: [Area], view: View) -> Bool {
+  driver.set_private_areas(areas)
+  driver.save("framed", view) catch _ { return false }
+  true
+}
+
+// An area on any side of the view or off a corner. It's often as near as lets the view be saved.
+fn draw_neighbor(edit rng: random.Rng, edit driver: Driver, view: View) -> Area? {
+  (right, up) = [(1, 0), (-1, 0), (0, 1), (0, -1), (1, 1), (1, -1), (-1, 1), (-1, -1)][rng.below(8)]
+  (width, height) =
+    (sample_model.lens.half_width(view.zoom), sample_model.lens.half_height(view.zoom))
+  pan = view.pan + if right == 0 { rng.between(-width, width) } else { right * width }
+  tilt = view.tilt + if up == 0 { rng.between(-height, height) } else { up * height }
+  size = rng.below(width)
+  nearest = 6000.partition_point(gap => {
+    not can_save(edit driver, [square(pan + right * gap, tilt + up * gap, size)], view)
+  })
+
+  gap = nearest + [0, rng.below(10), rng.below(width / 8), rng.below(width)][rng.below(4)]
+  area = square(pan + right * gap, tilt + up * gap, size)
+  if can_save(edit driver, [area], view) { area } else { none }
+}
+
+fn square(pan: Int, tilt: Int, size: Int) -> Area {
+  Area { left: pan - size, right: pan + size, bottom: tilt - size, top: tilt + size }
+}
+
+fn draw_percent(edit rng: random.Rng) -> Int {
+  [0, 0, -100, 100, rng.between(-100, 100), rng.between(-10, 10)][rng.below(6)]
+}
+
+// Steers from rest a few times, and saves each view that the camera rests at.
+fn expect_savable_views(seed: Int) {
+  var rng = random.new(seed)
+  (lag, baud) = [(30ms, 9600), (30ms, 9600), (250ms, 9600), (30ms, 1200)][rng.below(4)]
+  setup = camera_with(lag, baud, seed)
+  var start = draw_view(edit rng, Aim.all[rng.below(3)])
+  if rng.chance(0.5) { start.zoom = rng.below(16385) }
+  var studio = ready_at(start, setup, setup.speeds), judge = Driver.new(sample_model)
+  areas = List.filled_by(rng.between(1, 3), _ => draw_neighbor(edit rng, edit judge, start))
+  studio.driver.set_private_areas(areas.filter_map(area => area))
+  for _ in 0..3 {
+    for _ in 0..=rng.below(3) {
+      push = (draw_percent(edit rng), draw_percent(edit rng), draw_percent(edit rng))
+      studio.hold(push, tick * rng.below(1 << rng.between(5, 11)))
+    }
+
+    view = let_go(edit studio)
+    is_at_end_stop = not can_save(edit judge, [], view)
+    if is_at_end_stop { return }
+    expect studio.driver.save("framed", view) succeeds
+  }
+
+  studio.driver.move_to(start)
+  studio.finish()
+  expect studio.driver.recall("framed") succeeds
+}
+
+test "wherever steering rests can be saved and recalled, if that's so of where it began" {
+  set_time_limit(120s)
+  for seed in 0..400 { expect_savable_views(seed) }
+}
+
+// These were found in longer runs. The camera passes a corner, or crosses a step in its shape.
+test "that goes for a start at the very edge too" {
+  expect_savable_views(each(2940, 28233, 29648, 38539, 39389))
+}
+
+test "from the nearest view that can be saved, the camera can be steered straight away" {
+  (right, up) = each((1, 0), (-1, 0), (0, 1), (0, -1))
+  start = at(0, each(-1550, 0, 1550), each(0, 4000, 16384))
+  var studio = ready_at(start), free = ready_at(start)
+  gap = 9000.partition_point(gap => {
+    not can_save(edit studio.driver, [square(-right * gap, start.tilt - up * gap, 500)], start)
+  })
+
+  studio.driver.set_private_areas([square(-right * gap, start.tilt - up * gap, 500)])
+  studio.hold((right * 50, up * 50, 0), 2s)
+  free.hold((right * 50, up * 50, 0), 2s)
+  expect studio.footage == free.footage
 }
