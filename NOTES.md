@@ -85,10 +85,10 @@
   request, at the old plan's latest view, and may not slow until that corner is past.
 - An ease-out takes about the ease time of the motion's own pace at most. It does nothing once a move
   has run its course, so that still ends as `arrived`.
-- Steering eases to rest with a goal's clearance from an area, and room for a run-up besides, so that
-  the view can be saved. It may slide along an area, but never goes round one by itself. From within
-  that clearance it goes no nearer. Tilting away from level widens the picture, so an area at its side
-  can block that too.
+- Steering eases to rest with a goal's clearance from an area, room for a run-up, and about 3% of the
+  picture's width for the camera to rest off its plan, so that the view can be saved. It may slide along
+  an area, but never goes round one by itself. From within that clearance it goes no nearer. Tilting
+  away from level widens the picture, so an area at its side can block that too.
 - Steering out of a margin never dips back into it, so it can come to rest just outside.
 - Pushes are scaled down to the pace even if one of their axes is held back by an area or its travel.
 - A push lapses after half a second. The stick counts as let go once a push is all zeros, or none has

@@ -152,9 +152,14 @@ eases to rest before a private area, as an axis does at the end of its travel. B
 `recall`, `ease_out` or `stop`, or change the areas, with the stick held. It's then ignored until it has
 been let go, whether or not it was steering.
 
+If steering sets out from rest at a view that could be saved, the one where it comes to rest can be saved
+and recalled too, except at the left and lower ends of the travel. Steering that takes over from a move
+keeps the same room, unless that move has already used it.
+
 Steering out of an area's margin never dips back into it. The driver's shape for a steep picture sags
 in steps, so tilting straight away from an area can come to rest just outside its margin. That's about
-1 time in 7 at the widest zoom, and rare when zoomed in. A touch of zoom frees the camera.
+1 time in 7 at the widest zoom, and rare when zoomed in. The same can happen from a view that can only
+just be saved. A touch of zoom frees the camera.
 
 ## What's proved
 The proofs are about calls that return. None says that a move is ever found, or that a camera obeys.
@@ -254,7 +259,8 @@ Everything else, mostly against the simulator: that routes are found, that the r
 the plan and off private areas, easing, slowing with the zoom, prediction, measured speeds, what a
 reply's bytes mean, recovery from lost or damaged messages, and that false replies don't crash the
 rest of the driver. So is how long a change of course or an ease-out takes, how fast a push steers, when
-it lapses, and that steering keeps a goal's clearance and not just the margin.
+it lapses, that steering keeps a goal's clearance and not just the margin, and that a view which it
+frames can be saved.
 
 Finishing together is only tested too. In drawn halls, a plan's axes end within 0.2 s of each other,
 and the sample camera's within 0.5 s. A sluggish camera's usually end within 0.7 s. They can end more

@@ -87,6 +87,9 @@ pub type Driver {
   job: Job = :idle,
   stick: Stick = Stick.new(),
 
+  // Where the camera was resting, if only the stick has moved it since.
+  steered_from: View? = none,
+
   // An untried step can be fast enough to reach an area, so the camera's reports are watched from
   // the start of a calibration until it's at rest after it, however it ends.
   is_watching_picture: Bool = false,
@@ -383,7 +386,12 @@ fn Driver.steered_course(self, push: Push, pace: Pace) -> Course {
     @planner.resting(@planner.limits(@measured_speeds(), pace), @private_areas, start)
   }
 
-  steering.steer(@planner, @planner.limits(@measured_speeds(), pace), eased, push)
+  limits = @planner.limits(@measured_speeds(), pace)
+  steering.steer(@planner, limits, eased, push, @steering_origin())
+}
+
+fn Driver.steering_origin(self) -> View? {
+  if @job is :idle { @rig.resting_view() } else { @steered_from }
 }
 
 // A course with no goal is the stick's, and any other takes charge from it.
@@ -393,6 +401,7 @@ fn Driver.follow(edit self, take course: Course, purpose: Purpose) {
   proved require purpose is not :stay(_) or @job is :idle
   proved require @speeds is not none
 
+  @steered_from = if purpose is :no_goal { @steering_origin() } else { none }
   if purpose is :no_goal { @stick.push() } else { @stick.overrule() }
   if edit @job is :moving(following) {
     following.change_course(course, purpose, @now)

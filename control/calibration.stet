@@ -9,7 +9,7 @@
 // but to reach a third it has to stop the middle one altogether.
 
 import ../line/visca { Unit }
-import ../planning/geometry { Area, Axis, View, max_zoom }
+import ../planning/geometry { Area, Axis, View }
 import ../planning/model { Model, Speed, Speeds, max_lag }
 import ../planning/planner { Planner }
 import ./rig { Rig, Steps }
@@ -184,7 +184,7 @@ fn Calibration.start_run(edit self, edit rig: Rig, planner: Planner, areas: [Are
   }
 
   reach = rig.link.longest_in_force(length + step_delay) * fastest / 1s
-  if not planner.is_clear(areas, rest, moved(rest, axis, reach * room.sign())) { return false }
+  if not planner.is_clear(areas, rest, rest.moved_by(axis, reach * room.sign())) { return false }
 
   var steps = [0; 3]
   steps[Int(axis)] = step * room.sign()
@@ -215,17 +215,10 @@ fn farthest(planner: Planner, areas: [Area], from: View, axis: Axis, end: Int) -
 
   span = end - from.along(axis)
   room = span.abs().partition_point(covered => {
-    planner.is_clear(areas, from, moved(from, axis, span.sign() * (covered + 1)))
+    planner.is_clear(areas, from, from.moved_by(axis, span.sign() * (covered + 1)))
   })
 
-  moved(from, axis, span.sign() * room)
-}
-
-// It stops at the end of the protocol's range, since a camera may go further than its model's
-// travel.
-fn moved(view: View, axis: Axis, distance: Int) -> View {
-  (low, high) = if axis == :zoom { (0, max_zoom) } else { (-32768, 32767) }
-  view.moved_to(axis, (view.along(axis) + distance).clamp(low, high)) else panic("it's in range")
+  from.moved_by(axis, span.sign() * room)
 }
 
 fn Run.watch(edit self, edit rig: Rig, axis: Axis, now: Duration) {

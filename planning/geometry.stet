@@ -49,6 +49,15 @@ pub fn View.moved_to(self, axis: Axis, position: Int) -> View? {
   }
 }
 
+// This view with one axis moved by a distance, or as far as the axis's range goes.
+pub fn View.moved_by(self, axis: Axis, distance: Int) -> View {
+  match axis {
+    :pan => View { ..self, pan: @pan + distance.clamp(-32768 - @pan, 32767 - @pan) }
+    :tilt => View { ..self, tilt: @tilt + distance.clamp(-32768 - @tilt, 32767 - @tilt) }
+    :zoom => View { ..self, zoom: @zoom + distance.clamp(-@zoom, max_zoom - @zoom) }
+  }
+}
+
 pub fn Area.has(self, pan: Int, tilt: Int) -> Bool {
   @left <= pan <= @right and @bottom <= tilt <= @top
 }

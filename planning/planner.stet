@@ -15,6 +15,9 @@ const last_leg_zoom = 120
 // A change of course tries to turn off at about this many places along an ease-out.
 const turning_places = 8
 
+// Steering allows for the lens coming to rest this far from its plan.
+const lens_error = 128
+
 pub table Obstacle | message: Str {
   out_of_reach     | "the camera can't turn that far"
   private_goal     | "that view shows a private area, or comes too close to one"
@@ -285,16 +288,74 @@ fn Planner.taking_over(
   }
 }
 
-// Steering keeps the clearance that a goal needs, or as much of it as the camera has. That includes
-// room for a run-up, so that a view which is framed beside an area can be saved.
-pub fn Planner.may_steer(self, areas: [Area], from: View, to: View) -> Bool {
-  @keeps_away(areas, from, to, zoom => clearance(@model, zoom))
-    and @keeps_away(
-      areas,
-      from,
-      to,
-      zoom => clearance(@model, zoom) + @run_up(View { ..from, zoom }),
-    )
+// Steering keeps the clearance that a goal needs, or as much of it as the camera has. So that a
+// view which is framed beside an area can be saved, it also keeps room for a run-up, and for the
+// camera to come to rest a little off its plan. `origin` is where it set out from, if that was at
+// rest.
+pub fn Planner.may_steer(self, areas: [Area], origin: View?, from: View, to: View) -> Bool {
+  (wide_from, wide_to) = (from.moved_by(:zoom, -lens_error), to.moved_by(:zoom, -lens_error))
+  widest = @optics.cover(wide_from, wide_to, @steering_margin(min(wide_from.zoom, wide_to.zoom)))
+  nearby = areas.filter(area => @optics.meets(widest, area))
+  if nearby.is_empty() { return true }
+
+  @keeps_away(nearby, from, to, zoom => clearance(@model, zoom))
+    and @keeps_away(nearby, wide_from, wide_to, zoom => @steering_margin(zoom))
+    and (origin.map(rest => nearby.all(area => @stays_savable(area, rest, from, to))) else true)
+}
+
+fn Planner.steering_margin(self, zoom: Zoom) -> Margin {
+  clearance(@model, zoom) + @run_up(zoom) + @head_error(zoom)
+}
+
+// The head's share of the leeway. The lens's error takes about as much.
+fn Planner.head_error(self, zoom: Zoom) -> Int { @model.leeway(zoom) / 2 }
+
+// The origin may be within the steering margin, where going no nearer isn't enough: the camera can
+// overshoot a step in the picture's shape, or be short on one axis as it passes an area's corner. A
+// camera that lacks the room already isn't held to it, or it couldn't be steered away.
+fn Planner.stays_savable(self, area: Area, origin: View, from: View, to: View) -> Bool {
+  @can_save_all(area, @resting_places(origin, from, to))
+    or not @can_save_all(area, (origin, origin))
+    or not @can_save_all(area, @resting_places(origin, from, from))
+}
+
+// The lowest and highest positions at which the camera may really rest, if its plan ends between
+// these two views. An axis that only goes away from its origin can't end up on the other side of
+// it.
+fn Planner.resting_places(self, origin: View, from: View, to: View) -> (View, View) {
+  error = @head_error(min(from.zoom, to.zoom))
+  (furthest(origin, from, to, -1, error), furthest(origin, from, to, 1, error))
+}
+
+fn furthest(origin: View, from: View, to: View, way: Int, head_error: Int) -> View {
+  var view = origin
+  for axis in Axis.all {
+    (start, a, b) = (origin.along(axis) * way, from.along(axis) * way, to.along(axis) * way)
+    var end = max(a, b) + if axis == :zoom { lens_error } else { head_error }
+    if b <= a <= start { end = min(end, start) }
+    view = view.moved_by(axis, (end - start) * way)
+  }
+
+  view
+}
+
+// Whether the area leaves room to save every view from the lowest to the highest. One shape for
+// many tilts is larger than any of theirs, so it takes as many at a time as are clear together.
+fn Planner.can_save_all(self, area: Area, views: (View, View)) -> Bool {
+  (low, high) = views
+  (run_up, span) = (@run_up(low.zoom), high.tilt - low.tilt)
+  var done = 0
+  while done <= span {
+    turn = low.moved_by(:pan, -run_up).moved_by(:tilt, done - run_up)
+    clear = (span + 1 - done).partition_point(i => {
+      @is_clear([area], turn, high.moved_by(:tilt, done + i - span))
+    })
+
+    if clear == 0 { return false }
+    done += clear
+  }
+
+  true
 }
 
 // A course that stays at this view, for steering to take over from.
@@ -331,7 +392,7 @@ fn Planner.finishing_together(self, areas: [Area], take way: List<View>) -> List
 
   (terrain, goal) = (@terrain(areas), way[way.size - 1])
   for axis in Axis.all {
-    distance = if axis == :zoom { last_leg_zoom } else { @run_up(goal) }
+    distance = if axis == :zoom { last_leg_zoom } else { @run_up(goal.zoom) }
     way = route.keep_back(terrain, way, axis, distance)
   }
 
@@ -385,19 +446,17 @@ fn Planner.exits(self, limits: Limits, terrain: Terrain, areas: [Area], start: V
 }
 
 // More than the slack, by enough to cover how far the camera may be from where the run-up begins.
-fn Planner.run_up(self, goal: View) -> Int {
-  @model.slack + @model.lens.half_width(goal.zoom) / 80 + 10
-}
+fn Planner.run_up(self, zoom: Zoom) -> Int { @model.slack + @model.lens.half_width(zoom) / 80 + 10 }
 
 fn Planner.run_up_start(self, areas: [Area], goal: View) -> View? {
-  (pan, tilt) = (goal.pan - @run_up(goal), goal.tilt - @run_up(goal))
+  (pan, tilt) = (goal.pan - @run_up(goal.zoom), goal.tilt - @run_up(goal.zoom))
   if not @model.travel.has(pan, tilt) { return none }
   turn = View { ..goal, pan, tilt }
   if @is_clear(areas, turn, goal) { turn } else { none }
 }
 
 fn Planner.has_run_up(self, views: [View], goal: View) -> Bool {
-  rises_at_end(views, :pan, @run_up(goal)) and rises_at_end(views, :tilt, @run_up(goal))
+  rises_at_end(views, :pan, @run_up(goal.zoom)) and rises_at_end(views, :tilt, @run_up(goal.zoom))
 }
 
 fn rises_at_end(views: [View], axis: Axis, distance: Int) -> Bool {

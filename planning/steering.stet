@@ -7,7 +7,7 @@
 
 import ./course { Course }
 import ./easing { Limits }
-import ./geometry { Area, Axis, Zoom }
+import ./geometry { Area, Axis, View, Zoom }
 import ./plan { view_interval }
 import ./planner { Planner }
 import ./sample { Sample, Vector }
@@ -25,11 +25,18 @@ pub type Percent = Int where -100 <= it <= 100
 pub data Push { pan: Percent = 0, tilt: Percent = 0, zoom: Percent = 0 }
 
 // Takes over from other motion, given how that would ease out. It follows the ease-out for as long
-// as the camera is too fast for these limits, or has no room to brake but along its path.
-pub fn steer(planner: Planner, limits: Limits, eased: Course, push: Push) -> Course {
+// as the camera is too fast for these limits, or has no room to brake but along its path. `origin`
+// is where the steering set out from, if that was at rest.
+pub fn steer(
+  planner: Planner,
+  limits: Limits,
+  eased: Course,
+  push: Push,
+  origin: View? = none,
+) -> Course {
   claim result.carries_on(eased, eased.head_start)
 
-  helm = Helm { planner, limits, areas: eased.plan.areas }
+  helm = Helm { planner, limits, areas: eased.plan.areas, origin }
   lead_in = eased.lead_in()
   at = lead_in.find_where(sample => limits.allows(sample) and helm.has_room(sample, sample))
     else lead_in.size - 1
@@ -50,7 +57,7 @@ pub fn steer(planner: Planner, limits: Limits, eased: Course, push: Push) -> Cou
 }
 
 // A share is an axis's velocity as a part of its top speed, so it stays the same as the lens zooms.
-data Helm { planner: read Planner, limits: read Limits, areas: [Area] }
+data Helm { planner: read Planner, limits: read Limits, areas: [Area], origin: View? }
 
 fn Helm.samples_after(self, first: Sample, push: Push, time: Duration) -> List<Sample>? {
   held = Vector { pan: F64(push.pan), tilt: F64(push.tilt), zoom: F64(push.zoom) } / 100
@@ -137,7 +144,7 @@ fn Helm.has_room(self, sample: Sample, next: Sample) -> Bool {
 
   is_within_travel
     and rest.nearest_view() is some(view)
-    and @planner.may_steer(@areas, sample.view, view)
+    and @planner.may_steer(@areas, @origin, sample.view, view)
 }
 
 // In intervals at top speed. It adds up just what `advanced` would cover.
