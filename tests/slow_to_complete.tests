@@ -2,6 +2,7 @@
 
 import ../gentlecam { Driver }
 import ../simulator { Camera, Setup }
+import ./sluggish { recalling }
 import ./studio { Studio, at }
 
 const close_up = at(2000, 1000, 14000)
@@ -35,4 +36,26 @@ test "99 of 100 close-ups arrive, once the camera has been calibrated" {
 test "calibrating doesn't slow the sample camera" {
   var studio = calibrated(Setup { seed: each(1..=10) })
   expect (studio.driver.recall("lectern").duration() - 9.34s).abs() <= 40ms
+}
+
+test "with speeds that were kept, 99 of 100 drawn recalls arrive, however slow either unit is" {
+  set_time_limit(120s)
+  (head_hold, lens_hold) = (each(25ms, 100ms, 200ms), each(70ms, 150ms, 300ms))
+  kept = calibrated(Setup { head_hold, lens_hold }).driver.speeds else panic("no speeds")
+  var misses = 0
+  for seed in 0..200 {
+    (started, _) = recalling(Setup { head_hold, lens_hold, seed }, kept) else panic("no route")
+    var studio = started
+    studio.finish()
+    expect not studio.has_filmed_any(studio.driver.private_areas)
+    if studio.driver.outcome != :arrived {
+      misses += 1
+      continue
+    }
+
+    expect studio.came_from_left_and_below()
+    expect studio.finishing_gap() <= 1.2s
+  }
+
+  expect misses <= 2
 }

@@ -32,12 +32,12 @@ test "the sample camera isn't slowed, even if its lag was measured a little long
 
 // Starts a recall in a drawn hall. A quarter of the goals are at the tightest zoom, which has the
 // least leeway. Returns none if the areas make a wall.
-fn recalling(setup: Setup) -> (Studio, Plan)? {
+pub fn recalling(setup: Setup, speeds: Speeds) -> (Studio, Plan)? {
   var rng = random.new(setup.seed)
   start = random_view(edit rng)
   var goal = if rng.chance(0.5) { draw_goal(edit rng, start) } else { random_view(edit rng) }
   if rng.chance(0.25) { goal.zoom = 16384 }
-  var studio = ready_at(start, setup, setup.speeds)
+  var studio = ready_at(start, setup, speeds)
   studio.driver.set_private_areas(random_hall(edit rng, setup.model, start, goal))
   studio.driver.save("next", goal)
   plan = studio.driver.recall("next") catch Obstacle.no_route { return none }
@@ -49,7 +49,8 @@ test "99 of 100 recalls arrive, from the left and below and with their axes toge
   (lag, baud) = each((100ms, 9600), (150ms, 9600), (200ms, 9600), (250ms, 9600), (30ms, 1200))
   var misses = 0
   for seed in 0..200 {
-    (started, _) = recalling(camera_with(lag, baud, seed)) else panic("no route")
+    setup = camera_with(lag, baud, seed)
+    (started, _) = recalling(setup, setup.speeds) else panic("no route")
     var studio = started
     studio.finish()
     expect not studio.has_filmed_any(studio.driver.private_areas)
@@ -68,7 +69,7 @@ test "99 of 100 recalls arrive, from the left and below and with their axes toge
 test "a plan's axes finish together, however sluggish the camera is" (seed: Int) {
   var rng = random.new(seed)
   setup = camera_with(1ms * rng.between(0, 250), [300, 1200, 2400, 9600][rng.below(4)], seed)
-  (_, plan) = recalling(setup) else return
+  (_, plan) = recalling(setup, setup.speeds) else return
   for axis in Axis.all {
     end = plan.goal().along(axis)
     if plan.views.any(view => view.along(axis) != end) {
