@@ -67,9 +67,10 @@
 - A move to a saved view that comes from the right or above goes a little past it, and eases back. A
   view with no room for that, such as one at the left or lower end stop, can't be saved.
 - `move_to` has no such run-up, so its framing can differ from a recall's by the slack.
-- A camera is sluggish by as much as its lag and 24 bytes on its line exceed 60 ms. A `Pace`'s crossing,
-  zoom and ease times are raised to at least 35, 70 and 8 times that, up to a minute. The leeway stays
-  the same.
+- A camera is sluggish by as much as its lag and 24 bytes on its line exceed 60 ms, its head's
+  completions come over 80 ms after a command, or its lens's over 125 ms, whichever is most. A `Pace`'s
+  crossing, zoom and ease times are raised to at least 35, 70 and 8 times that, up to a minute. The leeway
+  stays the same. Speeds that give no completion times count as prompt.
 - A sluggish camera's lens doesn't move at all for a few dozen counts, if its briefest nudge would end
   further from the goal.
 - A move that's still under way three seconds after its plan has ended is stopped as off course.

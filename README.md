@@ -60,7 +60,7 @@ demo/main.stet films a short service, and draws the path from the lectern to the
 |-|-|
 | `Driver.new(model, speeds)` | Starts by stopping the camera and asking where it is. The speeds are optional. |
 | `step(now, received)` | Runs the driver, and returns any bytes to write. |
-| `calibrate()` | Measures each step's speed and the camera's lag, in three or four minutes. A step that there's no room to try keeps its earlier speed, if its axis hasn't changed. |
+| `calibrate()` | Measures each step's speed, the camera's lag and how long it takes to complete a command, in three or four minutes. A step that there's no room to try keeps its earlier speed, if its axis hasn't changed. |
 | `speeds` | What was measured. Pass it to `new` next time. |
 | `set_private_areas(areas)` | Replaces the areas to keep out of the picture. |
 | `save(name, view)`, `forget(name)` | Keep the saved views, in memory. |
@@ -85,8 +85,8 @@ however many follow.
 
 A request that can't be met fails with a `Problem` or an `Obstacle`, and doesn't affect the camera. The
 optional `Pace` sets how gentle a move is. By default a spot takes at least three seconds to cross the
-picture. The driver slows that by itself for a sluggish camera: to 7.5 s with a lag of 250 ms, and to
-6 s at 1200 baud.
+picture. The driver slows that by itself for a sluggish camera: to 7.5 s with a lag of 250 ms or a lens
+that takes 300 ms to complete a command, and to 6 s at 1200 baud.
 
 Angles are in the camera's own counts, tilt 0 is level, and zoom runs from 0 to 16384. For your own
 camera, fill in a `Model` from its data sheet: its counts per degree, its travel, its slack, its
@@ -271,7 +271,10 @@ the zoom to its goal, the real lens can be too close for a last nudge, and end e
 such recalls ended apart, in drawn runs.
 
 With a lag of up to 250 ms, or at 1200 baud with the usual lag, over 99 of 100 faultless recalls
-arrive, and so do as many runs of mixed recalls, moves, ease-outs and pushes. **That's the limit.**
+arrive, and so do as many runs of mixed recalls, moves, ease-outs and pushes. With the usual lag and
+line, as many recalls arrive if the lens takes up to 300 ms to complete a command once it has taken
+effect, and the head up to 200 ms. Such a camera has to be calibrated, or be given the `speeds` from its
+calibration, with their completion times. **That's the limit.**
 Beyond it, moves may still be stopped as off course or finish apart, mostly at a tight zoom. A few are
 with both that lag and that line, and many at 500 ms or 600 baud.
 Tight moves may also be stopped on a camera with no slow steps.

@@ -1,4 +1,4 @@
-// Measures the speed of every step, and the camera's lag.
+// Measures the speed of every step, the camera's lag, and how long it takes to complete a command.
 //
 // A speed comes from two readings at rest and the time between two commands, so late replies can't
 // spoil it. Each step gets two brief probes first, which show how long it can safely run. A run
@@ -66,6 +66,10 @@ pub type Calibration {
   speeds: [List<Speed>; 3] = [[], [], []],
   lags: List<Duration> = [],
 
+  // How long each run's stop took to complete.
+  head_completions: List<Duration> = [],
+  lens_completions: List<Duration> = [],
+
   // What each probe and run has said so far of the step that's being measured.
   trials: List<Speed> = [],
   run: Run? = none,
@@ -115,10 +119,10 @@ pub fn Calibration.advance(
   axis = order[@axes_done]
   if edit @run is some(run) { run.watch(edit rig, axis, now) }
   rest = rig.resting_view() else return :pending
-  if @run.take() is some(run)
-      and not run.is_spoiled
-      and not @record(run, axis, rest.along(axis), rig.changed_at) {
-    return :implausible
+  if @run.take() is some(run) and not run.is_spoiled {
+    if not @record(run, axis, rest.along(axis), rig.changed_at) { return :implausible }
+    edit completions = if axis == :zoom { @lens_completions } else { @head_completions }
+    completions.push((rig.still_since else panic("it's at rest")) - rig.changed_at)
   }
 
   if @start_run(edit rig, planner, areas) { return :pending }
@@ -132,11 +136,20 @@ pub fn Calibration.advance(
   if @lags.is_empty() { return :no_room }
 
   // Rounding can take a lag a little out of its range.
-  lag = @lags.sorted()[@lags.size / 2].clamp(0s, max_lag)
+  lag = median(@lags).clamp(0s, max_lag)
 
   // allow(slow-guard): This runs once, on a few dozen speeds.
-  :measured(Speeds { pan: @speeds[0], tilt: @speeds[1], zoom: @speeds[2], lag })
+  :measured(Speeds {
+    pan: @speeds[0],
+    tilt: @speeds[1],
+    zoom: @speeds[2],
+    lag,
+    head_completion: median(@head_completions),
+    lens_completion: median(@lens_completions),
+  })
 }
+
+fn median(times: [Duration]) -> Duration { times.sorted()[times.size / 2] }
 
 fn Calibration.start_run(edit self, edit rig: Rig, planner: Planner, areas: [Area]) -> Bool {
   claim if result {
@@ -275,10 +288,10 @@ fn agree(trials: [Speed]) -> Bool {
 pub fn renewed(model: Model, earlier: Speeds, measured: Speeds) -> Speeds {
   // allow(slow-guard): This runs once, on a few dozen speeds.
   Speeds {
+    ..measured,
     pan: renewed_steps(earlier.pan.first_items(model.pan_steps), measured.pan),
     tilt: renewed_steps(earlier.tilt.first_items(model.tilt_steps), measured.tilt),
     zoom: renewed_steps(earlier.zoom.first_items(model.zoom_steps), measured.zoom),
-    lag: measured.lag,
   }
 }
 

@@ -11,7 +11,7 @@ test renewed_steps {
 }
 
 test "no earlier speed is kept for a step that the camera doesn't have" {
-  measured = Speeds { ..sample_speeds, pan: [35, 80], lag: 40ms }
+  measured = Speeds { ..sample_speeds, pan: [35, 80], lag: 40ms, lens_completion: 300ms }
   found = renewed(Model { ..sample_model, pan_steps: 3 }, sample_speeds, measured)
   expect found == Speeds { ..measured, pan: [35, 80, 110] }
 }

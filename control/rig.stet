@@ -44,7 +44,7 @@ pub type Rig {
   pub readonly wanted: Steps = [0; 3],
 
   // When the camera confirmed that all its motors had stopped.
-  still_since: Duration? = none,
+  pub readonly still_since: Duration? = none,
 
   // Until it has speeds, the rig predicts nothing and only knows its readings.
   pub speeds: Speeds? = none,

@@ -86,15 +86,28 @@ pub data Speeds {
 
   // How long after a command arrives its effect starts to show in position readings.
   lag: Duration,
+
+  // How long after a command arrives its completion is heard. Zero is taken for prompt.
+  head_completion: Duration = 0s,
+  lens_completion: Duration = 0s,
 } where zoom.size <= max_lens_step and 0s <= lag <= max_lag
 
 // A camera is prompt if its lag and a round trip on its line come to no more than this.
 const prompt_response = 60ms
 
+// It also has to complete its commands within these times.
+const prompt_head_completion = 80ms
+const prompt_lens_completion = 125ms
+
 // How much longer than a prompt camera this one takes over a command. Its slots are busy in the
 // meantime, so a step can stay in force for about that much longer too.
 pub fn Model.sluggishness(self, speeds: Speeds) -> Duration {
-  max(speeds.lag + @line.round_trip() - prompt_response, 0s)
+  to_complete = max(
+    speeds.head_completion - prompt_head_completion,
+    speeds.lens_completion - prompt_lens_completion,
+  )
+
+  max(max(speeds.lag + @line.round_trip() - prompt_response, to_complete), 0s)
 }
 
 pub fn Speeds.along(self, axis: Axis) -> [Speed] {

@@ -264,7 +264,7 @@ test "calibrating again in a tight spot keeps the steps that there's no room to 
 }
 
 test "a camera that has slowed keeps only the steps that were just measured" {
-  Speeds { pan, tilt, zoom, lag } = sample_speeds
+  Speeds { pan, tilt, zoom, lag, .. } = sample_speeds
   truth = Speeds { pan: scaled(pan, 70), tilt: scaled(tilt, 70), zoom: scaled(zoom, 70), lag }
   found = calibrated_in_tight_spot(truth).driver.speeds else panic("no speeds")
   expect 8 <= found.pan.size <= 12

@@ -229,7 +229,7 @@ test "a refusal ends the move" {
 
 test "readings make up for speeds that have drifted" (seed: Int) {
   percent = each(95, 105)
-  Speeds { pan, tilt, zoom, lag } = sample_speeds
+  Speeds { pan, tilt, zoom, lag, .. } = sample_speeds
   speeds = Speeds {
     pan: scaled(pan, percent),
     tilt: scaled(tilt, percent),

@@ -157,7 +157,7 @@ test "a request that can't be met changes nothing" {
 }
 
 test "a camera with no slow step isn't held back so far that it's off course" {
-  Speeds { pan, tilt, zoom, lag } = sample_speeds
+  Speeds { pan, tilt, zoom, lag, .. } = sample_speeds
   speeds = each(
     Speeds { pan: pan[1..], tilt, zoom: zoom[2..], lag },
     Speeds { pan: pan[2..], tilt: tilt[2..], zoom: zoom[3..], lag },
