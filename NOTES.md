@@ -1,10 +1,12 @@
 # Notes
 
 ## Open questions
-- **Should a recall keep still if the camera came onto the view from the right or above?** We take it
-  that it shouldn't, by rule 4. The camera then reports the view, but its picture is off by the slack,
-  so the recall makes its run-up, once. It does so too if the side isn't known, as after starting up or
-  after the remote control has turned the head.
+- **Is it a fault if a calibration didn't put the area in the picture itself?** We take it that it is,
+  since rule 16 says "always". So it ends as `off_course` if the area was in the picture from the start,
+  or is marked there before the camera is ready again.
+- **Should an inquiry ever go ahead of a repeated stop?** We take it that it shouldn't, by rule 2. So if
+  Stop is pressed so fast that the line is never free, as at every `step`, the driver only learns where
+  a calibration left the camera once the presses pause. A cut line or standby is found all the same.
 
 ## Rules that must always hold
 1. No planned view's real picture shows any part of a private area, at any pan, tilt or zoom.
@@ -13,7 +15,8 @@
 4. A saved view is always approached from the left and below, however much the move is slowed, and
    whatever it takes over from.
 5. A move starts and ends gently, its axes finish together however much it's slowed and whatever it
-   takes over from, and it turns more slowly when zoomed in.
+   takes over from, and it turns more slowly when zoomed in. When a recall takes over, though, a lens
+   that's too near its goal for a last nudge may end early.
 6. Nothing that arrives on the line crashes the driver.
 7. A plan begins where the camera is, or at the view and speed of the plan that it replaces. A move's
    plan ends at the view that was asked for.
@@ -44,7 +47,9 @@
 - A recall leaves a ready camera still if it's on the view, and came there from the left and below. It's
   on the view if it reports a pan and a tilt within 0.08° of it, and a zoom within 60 counts. It came
   that way if its reports show pan and tilt each gaining the slack, since they were last driven the
-  other way, turned by the remote control or off course.
+  other way, seen to be turned by the remote control, or off course. A turn goes unseen if it comes
+  between a move's `no_answer` and the next report at rest.
+- A camera that came onto a view from the right or above, or from an unknown side, makes its run-up once.
 - Such a recall's plan still ends at the saved view, by rule 7. It closes the last few counts within a
   second at any pace, and no motor follows it. The status is `settling` until the camera has reported
   again, and the outcome is off course if it's no longer on the view.
@@ -60,7 +65,8 @@
   camera could have looked over the top. Tilt doesn't go all the way round.
 - A camera that's already within an area's margin may leave it, as long as it doesn't show that area
   or enter another's margin. The same goes for one that's outside its travel. It only tries a few
-  short, straight ways out, and if they're blocked there's no route.
+  short, straight ways out, and if they're blocked there's no route. A stop or an ease-out in a narrow
+  gap can leave it so, until it's steered out.
 - A route is straight if it can be. Otherwise it goes around, and may zoom in to pass through a gap.
 - An axis that moves at all keeps a little motion for a route's last leg. Beside an area, it may go a
   little past its goal and come back to do so.
@@ -75,7 +81,8 @@
   further from the goal.
 - A move that's still under way three seconds after its plan has ended is stopped as off course.
 - A move only counts as arrived by a position that the camera reported after it began. So if a remote
-  control has just moved the camera, the move ends as off course, and can be asked for again.
+  control has just moved the camera by more than the leeway, the move ends as off course, and can be
+  asked for again. After a smaller nudge, it can count as arrived and be off by that much.
 - A recall that isn't a repeat, a move or a push takes over from a move, an ease-out or steering, also
   while the camera settles after one. It's refused during calibration, and until the camera is at rest
   after starting up, a stop or a fault.
@@ -98,12 +105,8 @@
   that's being refused steers as soon as the camera is ready, as when a calibration ends by itself.
 - Changing the private areas stops any motion or calibration. Saved views are kept, and are checked
   again when they're recalled.
-- Calibration keeps off private areas, and leaves out the fast steps that there's no room to try. It
-  leaves the camera wherever it ends. If it's stopped or fails, the earlier speeds stay.
-- Rule 16 goes by the driver's shape for the picture, and the slack. It also covers an area that's marked
-  in the picture during a calibration, until the camera is ready again.
-- Stops go ahead of inquiries. So if Stop is pressed so fast that the line is never free, as at every
-  `step`, the driver only learns where a calibration left the camera once the presses pause.
+- Calibration leaves the camera wherever it ends. If it's stopped or fails, the earlier speeds stay.
+- Whether a calibration has left an area in the picture goes by the driver's shape, plus the slack.
 - A step that there's no room to try keeps its earlier speed, if every step that was just measured on
   its axis is within a tenth of its own, plus 4 counts a second for rounding. Otherwise that axis keeps
   only what was just measured. A first step that no longer moves counts as changed, even if a jam was

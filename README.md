@@ -85,8 +85,9 @@ however many follow.
 
 A request that can't be met fails with a `Problem` or an `Obstacle`, and doesn't affect the camera. The
 optional `Pace` sets how gentle a move is. By default a spot takes at least three seconds to cross the
-picture. The driver slows that by itself for a sluggish camera: to 7.5 s with a lag of 250 ms or a lens
-that takes 300 ms to complete a command, and to 6 s at 1200 baud.
+picture's width. A tilt is as fast, so it crosses the sample picture's height in 1.7 s. The driver slows
+that pace by itself for a sluggish camera: to 7.5 s with a lag of 250 ms or a lens that takes 300 ms to
+complete a command, and to 6 s at 1200 baud.
 
 Angles are in the camera's own counts, tilt 0 is level, and zoom runs from 0 to 16384. For your own
 camera, fill in a `Model` from its data sheet: its counts per degree, its travel, its slack, its
@@ -104,9 +105,9 @@ picture with any lag up to 500 ms, **if each step is at most four times as fast 
 an axis's first moving step takes at least 16 s from end to end.** It leaves out the steps that there's
 no room to try at such a speed, or ends as `no_room`.
 
-Beyond that limit it can film an area. A calibration that leaves one in the picture ends as
-`off_course`, also if the area was there from the start. If it was stopped, the outcome changes from
-`stopped` to `off_course` once the camera has said where it is.
+Beyond that limit, or if messages are lost, it can film an area. A calibration that leaves one in the
+picture ends as `off_course`, also if the area was there from the start. If it was stopped, the outcome
+changes from `stopped` to `off_course` once the camera has said where it is.
 
 ## Pressing a view's button again
 Pass every press on to `recall`.
@@ -122,7 +123,8 @@ back.
 The camera has to have come there from the left and below, as it has after a recall. From the right or
 above it reports the same position, but its picture is off by the slack. So then a recall makes its
 run-up, and the next one keeps still. The same goes if the driver can't know the side: after starting
-up, after `off_course`, or after the remote control has turned the head.
+up, after `off_course`, or after the remote control has turned the head. But it misses a turn that's made
+while a move's `no_answer` lasts, and a recall can then keep still with the picture off by the slack.
 
 **Already on its way.** While a recall is under way or settling, recalling the same pan, tilt and zoom
 at the same `Pace` changes nothing, under any name. It returns the plan that's being followed, from its
@@ -130,7 +132,8 @@ beginning, and there's one outcome. Any other recall takes over as usual.
 
 ## Wiring up a joystick
 Read the stick about every 50 ms, in the loop that calls `step`, and always pass it on, even if it's
-centered or is being refused. A push lapses after half a second, so an app that loses its stick needs only to stop pushing.
+centered or is being refused. A push lapses after half a second, so an app that loses its stick needs
+only to stop pushing.
 
 ```stet
 import church/gentlecam { Driver, Percent }
@@ -185,8 +188,8 @@ is the newest one, and that the camera really was at rest for it, is only tested
 
 All of that is about the driver's shape for a picture, which is proved to hold the `Lens`'s upright
 rectangle. That it holds the real picture is only tested, against rays at any pan, tilt and zoom. So
-is reading a size off the `Lens`. Otherwise, none of it covers a camera at rest: if the remote control turns it
-onto an area, or an area is marked in its picture, the driver gives no warning.
+is reading a size off the `Lens`. Except after a calibration, none of it covers a camera at rest: if the
+remote control turns it onto an area, or an area is marked in its picture, the driver gives no warning.
 
 **Where a move goes.**
 - A move's plan ends at the view that was asked for. How close the camera gets is only tested.
@@ -209,7 +212,9 @@ onto an area, or an area is marked in its picture, the driver gives no warning.
   other cameras, those limits are only tested.
 
 It's only tested that the camera is asked for a new report, and that one which could be left still is.
-Over 99 of 100 second recalls leave it still, also with a lag of 250 ms or at 1200 baud.
+After a recall from rest, over 99 of 100 second recalls leave it still, also with a lag of 250 ms or at
+1200 baud. If the first took over in the last 1.5 s of a motion to the same view, up to 1 in 5 make
+their run-up with that lag, and most do at the worst moment.
 
 **A held stick.** Any push that isn't all zeros counts as holding the stick, even if it's refused. A
 recall, a move, an ease-out, a stop or a change of areas overrules a stick that's held. Its pushes then
@@ -252,7 +257,8 @@ pressed again and again.
 - Any motion is stopped if the camera strays from its plan by more than the leeway, or is still under
   way three seconds after its plan has ended.
 - A move is only `arrived` if the camera's report is within the leeway of its goal. That's about 2° at
-  the sample lens's widest, far more than counts as on a view.
+  the sample lens's widest, far more than counts as on a view. A move can end that far off if the remote
+  control has just nudged the camera, or if messages are lost.
 
 ## What's only tested
 Everything else, mostly against the simulator: that routes are found, that the real picture keeps to
@@ -270,25 +276,30 @@ A recall that takes over has its axes together in its plan too. But if the old m
 the zoom to its goal, the real lens can be too close for a last nudge, and end early. About 1 in 200 of
 such recalls ended apart, in drawn runs.
 
-With a lag of up to 250 ms, or at 1200 baud with the usual lag, over 99 of 100 faultless recalls
-arrive, and so do as many runs of mixed recalls, moves, ease-outs and pushes. With the usual lag and
-line, as many recalls arrive if the lens takes up to 300 ms to complete a command once it has taken
-effect, and the head up to 200 ms. Such a camera has to be calibrated, or be given the `speeds` from its
-calibration, with their completion times. **That's the limit.**
-Beyond it, moves may still be stopped as off course or finish apart, mostly at a tight zoom. A few are
-with both that lag and that line, and many at 500 ms or 600 baud.
-Tight moves may also be stopped on a camera with no slow steps.
+At the default pace, over 99 of 100 faultless recalls arrive on each of these cameras:
+- One with a lag of up to 250 ms, or at 1200 baud with the usual lag. So do as many runs of mixed
+  recalls, moves, ease-outs and pushes.
+- One with the usual lag and line, whose lens takes up to 300 ms to complete a command that has taken
+  effect, and whose head takes up to 200 ms. It has to be calibrated, or be given the `speeds` from its
+  calibration, with their completion times.
+
+**That's the limit.** Beyond it, moves may still be stopped as off course or finish apart, mostly at a
+tight zoom. A few are with both that lag and that line, and many at 500 ms or 600 baud. A gentler pace
+makes a sluggish camera worse: with a lag of 250 ms and an ease time of 10 s, 1 drawn recall in 50 is
+stopped, and 1 in 4 of some close-ups. Tight moves may also be stopped on a camera with no slow steps.
 
 The motors keep running if the line is cut or the program stops calling `step`, and can then show
-anything. Lost messages delay a stop: with 5% of them lost, 2 of 10,000 cramped calibrations showed a
-private area. A single motor that fails is only noticed at the next reading, which can be too late.
-Replies carry no numbers, so matching them relies on the time limits in the model's `Line`.
+anything, even before `no_answer` comes. Lost messages delay a stop: with 5% of them lost, 2 of 10,000
+cramped calibrations showed a private area, and with 2% lost and a lag of 250 ms, 1 in 20 did. A single
+motor that fails is only noticed at the next reading, which can be too late. Replies carry no numbers, so
+matching them relies on the time limits in the model's `Line`. Nor do they have a checksum, so a damaged
+position is believed, and often ends a move as `off_course`.
 
 ## Speed
 A move takes about 105 bytes a second, of the 960 that the line carries. In bench/main.stet, a step
 takes about 0.1 µs. A typical plan takes 0.13 ms among 5 private areas, 80 ms among 50 and 1.2 s
-among 200. A push takes 0.03 ms among 5 and 0.3 ms among 200, however long the steering has lasted.
+among 200. A push takes 0.03 ms among 5 and 0.25 ms among 200, however long the steering has lasted.
 
 A change of course takes about as long as a plan, and the motors run on unwatched until it returns. Among
-a hundred areas or more, that can be long enough to go off course or to show an area. In such a hall,
+more than about 50 areas, that can be long enough to go off course or to show an area. In such a hall,
 ease out and wait for `ready` before a move.

@@ -135,3 +135,7 @@ Nothing panicked. The cases have the same defaults as above.
 
 The first review's bug 3 doesn't need the zoom. With a lag of 250 ms, mark pan -1500 to -500, tilt -1000
 to 3000, and from (0, 0, 15000) hold (-100, 30, 0) for 15 s. On 8 of 100 seeds, `save` is `no_run_up`.
+
+## Since these reviews
+The first review's bugs 2 and 3 are fixed, and so are the second's bugs 1 to 3 and its gap about
+`refused`. The other findings stand, and README.md or NOTES.md gives the limit where one broke a promise.

@@ -95,7 +95,8 @@ pub data Speeds {
 // A camera is prompt if its lag and a round trip on its line come to no more than this.
 const prompt_response = 60ms
 
-// It also has to complete its commands within these times.
+// It also has to complete its commands within these times, which are 20 ms over the sample
+// camera's.
 const prompt_head_completion = 80ms
 const prompt_lens_completion = 125ms
 

@@ -331,7 +331,8 @@ test "a lens whose steps are far apart doesn't zoom out onto an area, even with 
 }
 
 test "with the usual lag, that lens is measured there" {
-  var studio = zooming_beside_pew(lens_with([500, 2000, 8000], 30ms, each(1..=10)), 16000, 260)
+  set_time_limit(120s)
+  var studio = zooming_beside_pew(lens_with([500, 2000, 8000], 30ms, each(1..=100)), 16000, 260)
   expect_privacy(edit studio)
   expect studio.driver.outcome == :calibrated
 }
