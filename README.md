@@ -182,9 +182,8 @@ is the newest one, and that the camera really was at rest for it, is only tested
 - A calibration only drives the motors from rest, into room that clears the areas by as much. Each run
   is timed to use at most half of that room, at the fastest speed that this calibration has measured
   for its axis. That it ends on time, and that a faster step has room for its probes, is only tested.
-- However a calibration ends, the driver watches the picture until the outcome is a fault, or the camera
-  is `ready` and its report shows no area, wherever the head is within its slack. That the fault comes
-  promptly is only tested.
+- However a calibration ends, `step` only makes the driver `ready` again with a fault, or with a report
+  that shows no area. That the fault comes promptly is only tested.
 
 All of that is about the driver's shape for a picture, which is proved to hold the `Lens`'s upright
 rectangle. That it holds the real picture is only tested, against rays at any pan, tilt and zoom. So

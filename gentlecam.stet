@@ -510,6 +510,9 @@ pub fn Driver.step(edit self, now: Duration, received: [u8]) -> Frame? {
     @rig.resting_view() is some(rest) and @planner.model.is_on(rest, following.course.plan.goal())
   }
 
+  // The camera isn't ready after a calibration until its picture has been checked.
+  claim if @is_watching_picture { @status() != :ready }
+
   @stick.wait(now - @now)
   @now = now
   match @rig.listen(received, now) {
@@ -530,8 +533,18 @@ pub fn Driver.step(edit self, now: Duration, received: [u8]) -> Frame? {
 
 // By the camera's latest report, and wherever the head is within its slack.
 fn Driver.may_show_area(self) -> Bool {
+  claim if not result and @rig.reported_view() is some(view) {
+    every area in @private_areas { not @planner.optics.shows(view, area) }
+  }
+
   view = @rig.reported_view() else return false
   picture = @planner.optics.cover(view, view, @planner.model.slack)
+  prove every area in @private_areas {
+    if not @planner.optics.meets(picture, area) { not @planner.optics.shows(view, area) }
+  } by {
+    optics.clear_within(@planner.optics, area, (view, view), @planner.model.slack, (view, view), 0)
+  }
+
   @private_areas.any(area => @planner.optics.meets(picture, area))
 }
 
