@@ -224,7 +224,11 @@ pub fn Rig.speak(edit self, now: Duration) -> Frame? {
     }
   }
 
+  was_clearing = @link.is_clearing()
   request = try @link.next(now, @unit_to_ask(now))
+
+  // Only a stop is sent during a clear. It cuts that short, which is no fault of the camera's.
+  if was_clearing and @fruitless_clears > 0 { @fruitless_clears -= 1 }
   match request {
     :run(:turn(pan, tilt)) => {
       @note_step(:pan, pan)

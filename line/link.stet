@@ -109,6 +109,7 @@ pub fn Link.stopping_time(self) -> Duration { (@line.reply_limit + @line.round_t
 pub fn Link.is_halting(self) -> Bool { @is_halted and @queues.any(queue => queue.owes_stop) }
 
 pub fn Link.is_in_step(self) -> Bool { @sync is :in_step }
+pub fn Link.is_clearing(self) -> Bool { @sync is :clearing(_) }
 pub fn Link.owes_stop(self, unit: Unit) -> Bool { @queues[Int(unit)].owes_stop }
 pub fn Link.is_waiting(self, unit: Unit) -> Bool { @queues[Int(unit)].is_waiting }
 pub fn Link.occupant(self, slot: Slot) -> Command? { @slots[slot]?.command }

@@ -116,3 +116,12 @@ test "a camera that has stopped reporting its position is found out between pres
 
   expect studio.driver.outcome == :no_answer
 }
+
+test "presses that happen to cut each clear short aren't taken for a fault" {
+  var studio = heading_for_pew()
+  interval = tick * each(110..130)
+  lose_messages(edit studio, 1.0)
+  _ = keep_pressing(edit studio, interval, 20ms)
+  lose_messages(edit studio, 0.0)
+  expect keep_pressing(edit studio, interval, 10s).all(outcome => outcome == :stopped)
+}
