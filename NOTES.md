@@ -1,37 +1,30 @@
 # Notes
 
-## Open questions
-- **Is it a fault if a calibration didn't put the area in the picture itself?** We take it that it is,
-  since rule 16 says "always". So it ends as `off_course` if the area was in the picture from the start,
-  or is marked there before the camera is ready again.
-- **Should an inquiry ever go ahead of a repeated stop?** We take it that it shouldn't, by rule 2. So if
-  Stop is pressed so fast that the line is never free, as at every `step`, the driver only learns where
-  a calibration left the camera once the presses pause. A cut line or standby is found all the same.
-
 ## Rules that must always hold
-1. No planned view's real picture shows any part of a private area, at any pan, tilt or zoom.
-2. A stop request goes ahead of every waiting command.
+1. No planned view's real picture shows any part of a private area, at any pan, tilt or zoom. Nor does a
+   plan enter an area's margin, even in the distance that a change of course, an ease-out or steering
+   takes to slow down.
+2. A stop request goes ahead of every waiting command, and of every inquiry, however often it's repeated.
 3. Each completion is matched to the command that occupied its slot.
 4. A saved view is always approached from the left and below, however much the move is slowed, and
    whatever it takes over from.
 5. A move starts and ends gently, its axes finish together however much it's slowed and whatever it
    takes over from, and it turns more slowly when zoomed in. When a recall takes over, though, a lens
    that's too near its goal for a last nudge may end early.
-6. Nothing that arrives on the line crashes the driver.
-7. A plan begins where the camera is, or at the view and speed of the plan that it replaces. A move's
-   plan ends at the view that was asked for.
-8. No plan enters an area's margin, which is the slack and about 3% of the picture's width. That goes
-   for a change of course, an ease-out and steering too, with the distance that it takes to slow down.
+6. The planned picture never jerks. A plan begins where the camera is, or at the view and speed of the
+   plan that it replaces, and its speed changes no more sharply than in a move from rest at that pace.
+   Only a stop, a fault or changed areas may cut it short.
+7. A move's plan ends at the view that was asked for.
+8. Nothing that arrives on the line crashes the driver.
 9. Nothing starts a motor unless a move, an ease-out, steering or a calibration is under way.
-10. Calibrating again never loses a step from an axis whose speeds haven't changed.
-11. The planned picture never jerks: its position never jumps, and its speed changes no more sharply
-    than in a move from rest at that pace. Only a stop, a fault or changed areas may cut it short.
-12. A stick that's still held never restarts steering that something else has ended.
-13. Repeating a recall that's under way never changes the motion.
-14. A recall that leaves the camera still is only reported as arrived if the camera is on that view.
-15. Pressing Stop never hides a fault from the app.
-16. A calibration that leaves a private area in the picture always ends as a fault.
-17. A stick that's held through a stop never moves the camera until it has been let go.
+10. A stick that's held through a stop, or as something else ends its steering, never moves the camera
+    until it has been let go.
+11. Repeating a recall that's under way never changes the motion.
+12. A recall that leaves the camera still is only reported as arrived if the camera is on that view.
+13. Pressing Stop never hides a fault from the app.
+14. A calibration that leaves a private area in the picture always ends as a fault. That includes an
+    area that was there from the start, or that's marked there before the camera is ready again.
+15. Calibrating again never loses a step from an axis whose speeds haven't changed.
 
 ## Other rules
 - The protocol is VISCA, to one camera at address 1.
