@@ -204,7 +204,7 @@ remote control turns it onto an area, or an area is marked in its picture, the d
   the plan that's being followed.
 - Every recall either has a run-up in its plan, or keeps still. It only keeps still if the camera's
   report is on the view, and the driver believes that it came from the left and below. That belief is
-  only tested, and can be wrong after `no_answer` (see REVIEWS.md).
+  only tested, and can be wrong after `no_answer`.
 - A recall that keeps still has a plan of a second at most, and starts no motor. It's only `arrived` if
   the camera's report is still on the view.
 - At 100 counts to a degree, "on the view" means within 8 counts of pan and tilt, and 60 of zoom. For
