@@ -1,8 +1,10 @@
 import random
 import ../gentlecam { Area, Axis, Driver, Lens, Line, Model, Problem, Speed, Speeds, View }
 import ../simulator { Camera, Setup, sample_model, sample_speeds }
+import ./drawing { random_setup, random_view }
 import ./picture { picture_at, really_shows }
-import ./studio { Studio, at, random_setup, random_view, ready_at, scaled, tick }
+import ./scenes { scaled }
+import ./studio { Studio, at, ready_at, tick }
 
 fn calibrating(start: View, setup: Setup = Setup {}, areas: [Area] = []) -> Studio {
   var studio = Studio { driver: Driver.new(setup.model), camera: Camera.new(start, setup) }
@@ -306,7 +308,7 @@ test "calibrating again loses no step of an unchanged axis, and keeps no stale o
 }
 
 // The driver has no speeds, and the area is just to the right of a close-up.
-fn zooming_beside_pew(setup: Setup, zoom: Int, left: Int) -> Studio {
+fn zooming_beside_area(setup: Setup, zoom: Int, left: Int) -> Studio {
   calibrating(at(0, 0, zoom), setup, [Area { left, right: 2000, bottom: -1000, top: 1000 }])
 }
 
@@ -326,13 +328,13 @@ fn lens_with(zoom: List<Speed>, lag: Duration, seed: Int = 1) -> Setup {
 
 test "a lens whose steps are far apart doesn't zoom out onto an area, even with a long lag" {
   set_time_limit(120s)
-  var studio = zooming_beside_pew(lens_with([500, 2000, 8000], 250ms, each(1..=100)), 16000, 260)
+  var studio = zooming_beside_area(lens_with([500, 2000, 8000], 250ms, each(1..=100)), 16000, 260)
   expect_privacy(edit studio)
 }
 
 test "with the usual lag, that lens is measured there" {
   set_time_limit(120s)
-  var studio = zooming_beside_pew(lens_with([500, 2000, 8000], 30ms, each(1..=100)), 16000, 260)
+  var studio = zooming_beside_area(lens_with([500, 2000, 8000], 30ms, each(1..=100)), 16000, 260)
   expect_privacy(edit studio)
   expect studio.driver.outcome == :calibrated
 }
@@ -346,12 +348,12 @@ test "nor does a lens that's slow to act and to complete" {
     seed: each(1..=100),
   }
 
-  var studio = zooming_beside_pew(setup, 14000, 305)
+  var studio = zooming_beside_area(setup, 14000, 305)
   expect_privacy(edit studio)
 }
 
 test "a lens that's too fast to be kept off an area ends as off course" {
-  var studio = zooming_beside_pew(lens_with([60000], 30ms), 16000, 260)
+  var studio = zooming_beside_area(lens_with([60000], 30ms), 16000, 260)
   studio.finish()
   expect studio.has_filmed_any(studio.driver.private_areas)
   expect studio.driver.outcome == :off_course and studio.driver.speeds is none
@@ -424,7 +426,7 @@ test "however a calibration ends, it's a fault if an area is left in the picture
 }
 
 test "pressing Stop again and again doesn't hide that" {
-  var studio = zooming_beside_pew(lens_with([60000], 30ms), 16000, 260)
+  var studio = zooming_beside_area(lens_with([60000], 30ms), 16000, 260)
   while not studio.camera.is_moving() { studio.step() }
   studio.run(60ms)
   interval = each(48ms, 500ms, 700ms)

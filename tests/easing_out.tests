@@ -1,9 +1,8 @@
 // The camera comes gently to rest when it's asked to.
 
-import ../gentlecam { Area, Pace }
+import ../gentlecam { Pace }
+import ./scenes { pew }
 import ./studio { at, ready_at }
-
-const pew = Area { left: -500, right: 500, bottom: -2900, top: 500 }
 
 test "a cruise eases to rest in about the ease time, however often it's asked to" {
   var studio = ready_at(at(-6000, 0, 0))

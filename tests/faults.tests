@@ -2,9 +2,10 @@ import codec
 import random
 import ../gentlecam { Area, Axis, Driver, Pace, Speeds, View }
 import ../simulator { Camera, Setup, sample_model, sample_speeds }
-import ./studio { Studio, at, random_setup, random_view, ready_at, scaled, tick }
+import ./drawing { random_setup, random_view }
+import ./scenes { pew, scaled }
+import ./studio { Studio, at, ready_at, tick }
 
-const pew = Area { left: -500, right: 500, bottom: -2900, top: 500 }
 const goal = at(6000, 0, 6000)
 
 // A camera that's on its way around the pew.
@@ -174,16 +175,9 @@ test "a camera that jams in its run-up isn't driven forever, and hasn't arrived"
   expect studio.driver.outcome == :off_course and not studio.camera.is_moving()
 }
 
-// As if its remote control had taken the camera there, and the driver hadn't asked since.
-pub fn move_by_remote(edit studio: Studio, view: View) {
-  now = studio.camera.now
-  studio.camera = Camera.new(view)
-  _ = studio.camera.advance(now)
-}
-
 test "a move back to where the camera was hasn't arrived if the camera has left" {
   var studio = ready_at(at(0, 0, 0))
-  move_by_remote(edit studio, at(4000, 0, 0))
+  studio.move_by_remote(at(4000, 0, 0))
   studio.driver.move_to(at(0, 0, 0))
   studio.finish()
   expect studio.driver.outcome == :off_course
@@ -206,7 +200,7 @@ test "a move has only arrived if the camera is really there" (seed: Int, is_reca
   start = random_view(edit rng)
   var studio = ready_at(start)
   studio.run(1ms * rng.below(3000))
-  move_by_remote(edit studio, view_about(edit rng, start))
+  studio.move_by_remote(view_about(edit rng, start))
   wanted = view_about(edit rng, start)
   studio.driver.save("next", wanted)
   if is_recall { studio.driver.recall("next") } else { studio.driver.move_to(wanted) }

@@ -1,9 +1,10 @@
 // The axes of a move finish together, in the plan and in the camera.
 
 import random
-import ../gentlecam { Area, Axis, Obstacle, Plan, View }
+import ../gentlecam { Area, Axis, Obstacle, Plan }
 import ../simulator { Setup, sample_model }
-import ./studio { Studio, at, draw_goal, random_hall, random_view, ready_at }
+import ./drawing { draw_goal, random_hall, random_view }
+import ./studio { Studio, at, ready_at }
 
 test "a zoom with little to do doesn't finish before a long pan" {
   var studio = ready_at(at(-5790, -445, 5691), Setup { seed: each(0..8) })

@@ -3,8 +3,8 @@
 import random
 import ../gentlecam { Area, Driver, View }
 import ../simulator { sample_model }
-import ./privacy { Aim, draw_view }
-import ./sluggish { camera_with }
+import ./drawing { Aim, draw_percent, draw_view }
+import ./scenes { camera_with }
 import ./studio { Studio, at, ready_at, tick }
 
 // Lets go of the stick, and returns the view that the driver gives once the camera is at rest.
@@ -74,10 +74,6 @@ fn draw_neighbor(edit rng: random.Rng, edit driver: Driver, view: View) -> Area?
 
 fn square(pan: Int, tilt: Int, size: Int) -> Area {
   Area { left: pan - size, right: pan + size, bottom: tilt - size, top: tilt + size }
-}
-
-fn draw_percent(edit rng: random.Rng) -> Int {
-  [0, 0, -100, 100, rng.between(-100, 100), rng.between(-10, 10)][rng.below(6)]
 }
 
 // Steers from rest a few times, and saves each view that the camera rests at.

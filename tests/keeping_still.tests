@@ -3,10 +3,9 @@
 import random
 import ../gentlecam { Area, Model, Obstacle, Pace, View }
 import ../simulator { Setup, sample_model }
-import ./faults { move_by_remote }
-import ./repeating { before_lectern, lectern, slow }
-import ./sluggish { camera_with }
-import ./studio { Studio, at, draw_goal, random_view, ready_at, tick }
+import ./drawing { draw_goal, random_view }
+import ./scenes { before_lectern, camera_with, lectern, slow }
+import ./studio { Studio, at, ready_at, tick }
 
 fn at_lectern(setup: Setup = Setup {}) -> Studio {
   var studio = before_lectern(setup)
@@ -118,14 +117,14 @@ test "so does one that may have" {
     :just_started => {}
     :turned_by_remote => {
       studio = at_lectern()
-      move_by_remote(edit studio, offset(lectern, (600, 600, 0)))
+      studio.move_by_remote(offset(lectern, (600, 600, 0)))
       studio.run(3s)
     }
     :turned_during_a_move => {
       studio = at_lectern()
       studio.driver.move_to(offset(lectern, (5000, 2000, 0)))
       studio.run(1s)
-      move_by_remote(edit studio, offset(lectern, (3000, 2000, 0)))
+      studio.move_by_remote(offset(lectern, (3000, 2000, 0)))
       studio.finish()
     }
     :jammed_in_its_run_up => {
@@ -154,7 +153,7 @@ test "a recall is refused as ever, though the camera is there" {
 test "a camera that the remote control has turned is brought back" {
   var studio = at_lectern()
   framing = studio.camera.view()
-  move_by_remote(edit studio, offset(lectern, (-600, 0, 0)))
+  studio.move_by_remote(offset(lectern, (-600, 0, 0)))
   studio.run(3s)
   expect not stays_still(edit studio, "lectern")
   expect studio.driver.outcome == :arrived and (studio.camera.view().pan - framing.pan).abs() <= 3
@@ -171,7 +170,7 @@ test "one that has only just been turned hasn't arrived, unless it's still on th
     ((-600, 0, 0), false),
   )
 
-  move_by_remote(edit studio, offset(lectern, by))
+  studio.move_by_remote(offset(lectern, by))
   expect stays_still(edit studio, "lectern") == is_on
   expect studio.driver.outcome == if is_on { :arrived } else { :off_course }
 }

@@ -3,10 +3,10 @@
 import random
 import ../gentlecam { Axis, Obstacle, Pace, Plan, View }
 import ../simulator { Setup, sample_model }
+import ./drawing { Aim, draw_goal, draw_hall, draw_percent, draw_view, random_hall, random_view }
 import ./picture { really_shows }
-import ./privacy { Aim, draw_hall, draw_view }
-import ./sluggish { camera_with }
-import ./studio { Studio, draw_goal, random_hall, random_view, ready_at, tick }
+import ./scenes { camera_with }
+import ./studio { Studio, ready_at, tick }
 
 // A quarter of the halls are small and crowded, and there the camera may start within a margin. The
 // view "next" is saved.
@@ -17,10 +17,6 @@ fn any_hall(edit rng: random.Rng, setup: Setup, aim: Aim?) -> Studio {
   studio.driver.set_private_areas(random_hall(edit rng, setup.model, start, goal))
   studio.driver.save("next", goal)
   studio
-}
-
-fn draw_percent(edit rng: random.Rng) -> Int {
-  [0, 0, -100, 100, rng.between(-100, 100), rng.between(-10, 10)][rng.below(6)]
 }
 
 fn meddle(edit studio: Studio, edit rng: random.Rng, aim: Aim?, pace: Pace) {

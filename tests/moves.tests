@@ -1,9 +1,9 @@
 import random
 import ../gentlecam { Area, Axis, Driver, Model, Obstacle, Optics, Problem, Speeds }
 import ../simulator { Camera, Setup, sample_model, sample_speeds }
-import ./studio { Studio, at, random_view, ready_at, tick }
-
-const pew = Area { left: -500, right: 500, bottom: -2900, top: 500 }
+import ./drawing { random_view }
+import ./scenes { pew }
+import ./studio { Studio, at, ready_at, tick }
 
 test "a move starts and ends gently, and its axes finish together" {
   var studio = ready_at(at(0, 0, 4000), Setup { seed: each(0..5) })

@@ -2,15 +2,14 @@
 
 import random
 import ../gentlecam { Area, Outcome }
-import ./sluggish { camera_with }
-import ./studio { Studio, at, random_setup, random_view, ready_at, tick }
+import ./drawing { random_setup, random_view }
+import ./scenes { camera_with }
+import ./studio { Studio, at, ready_at, tick }
 
-const pew = Area { left: 0, right: 2000, bottom: -2800, top: 300 }
-
-fn heading_for_pew(lag: Duration = 30ms, baud: Int = 9600) -> Studio {
+fn heading_for_area(lag: Duration = 30ms, baud: Int = 9600) -> Studio {
   setup = camera_with(lag, baud, 1)
   var studio = ready_at(at(-5500, 0, 4000), setup, setup.speeds)
-  studio.driver.set_private_areas([pew])
+  studio.driver.set_private_areas([Area { left: 0, right: 2000, bottom: -2800, top: 300 }])
   studio.driver.move_to(at(-2500, 0, 4000))
   studio.run(1.5s)
   studio
@@ -40,7 +39,7 @@ fn expect_within_a_second(outcomes: [Outcome?], fault: Outcome) {
 }
 
 test "a cut line is reported within a second, and until the camera is ready again" {
-  var studio = heading_for_pew()
+  var studio = heading_for_area()
   lose_messages(edit studio, 1.0)
   outcomes = keep_pressing(edit studio, each(tick, 48ms, 500ms, 700ms, 2s), 10s)
   expect_within_a_second(outcomes, :no_answer)
@@ -53,14 +52,14 @@ test "a cut line is reported within a second, and until the camera is ready agai
 }
 
 test "so is a camera in standby" {
-  var studio = heading_for_pew()
+  var studio = heading_for_area()
   studio.camera.is_in_standby = true
   expect_within_a_second(keep_pressing(edit studio, each(tick, 48ms, 700ms), 10s), :refused)
 }
 
 test "a sound camera is only ever stopped" {
   (lag, baud) = each((30ms, 9600), (250ms, 9600), (30ms, 1200), (30ms, 300))
-  var studio = heading_for_pew(lag, baud)
+  var studio = heading_for_area(lag, baud)
   outcomes = keep_pressing(edit studio, each(tick, 48ms, 500ms), 20s)
   expect outcomes.all(outcome => outcome == :stopped)
 }
@@ -106,7 +105,7 @@ test "however Stop is pressed, any camera's trouble is reported, and nothing els
 }
 
 test "a camera that has stopped reporting its position is found out between presses" {
-  var studio = heading_for_pew()
+  var studio = heading_for_area()
   for i in 0..20s / tick {
     if i % (2s / tick) == 0 { studio.driver.stop() }
     received = studio.camera.advance(tick)
@@ -118,7 +117,7 @@ test "a camera that has stopped reporting its position is found out between pres
 }
 
 test "presses that happen to cut each clear short aren't taken for a fault" {
-  var studio = heading_for_pew()
+  var studio = heading_for_area()
   interval = tick * each(110..130)
   lose_messages(edit studio, 1.0)
   _ = keep_pressing(edit studio, interval, 20ms)

@@ -1,10 +1,10 @@
 // The real picture keeps off private areas, though it's tilted and pan goes round.
 
-import random
-import ../gentlecam { Area, Driver, Obstacle, View }
-import ../simulator { Setup, sample_model }
-import ./picture { picture_at, really_shows, whole }
-import ./studio { Studio, at, ready_at }
+import ../gentlecam { Area, Driver, Obstacle }
+import ../simulator { sample_model }
+import ./drawing { Aim, draw_hall }
+import ./picture { picture_at, really_shows }
+import ./studio { at, ready_at }
 
 test "a wide view from a balcony is refused if its lower corner is in an area" {
   (view, area) = (at(0, -2800, 0), Area { left: 3600, right: 4500, bottom: -4000, top: -3000 })
@@ -41,57 +41,6 @@ test "level views and close-ups beside an area can be recalled" {
   expect studio.driver.outcome == :arrived
   expect not really_shows(sample_model, plan.views + studio.footage, [area])
   expect studio.driver.private_areas == [area] and plan.areas == [area]
-}
-
-// The tilts of a hall's views.
-pub table Aim | lowest: Int | highest: Int {
-  balcony     | -2800       | -1000
-  level       | -1000       | 1000
-  steep       | 4000        | 9000
-}
-
-// Most views are wide, since those are the furthest from an upright rectangle.
-pub fn draw_view(edit rng: random.Rng, aim: Aim) -> View {
-  at(
-    rng.between(-16900, 17000),
-    rng.between(aim.lowest, aim.highest),
-    rng.below(16385) >> rng.below(6),
-  )
-}
-
-// An area that's just outside this view's picture, or a little way off, on any side of it.
-fn draw_area(edit rng: random.Rng, view: View) -> Area {
-  (out, along) = ([-1.0, 1.0][rng.below(2)] * (0.9 + rng.float()), rng.float() * 3.0 - 1.5)
-  picture = picture_at(sample_model, view)
-  spot = if rng.chance(0.5) { picture.spot(out, along) } else { picture.spot(along, out) }
-  (pan, tilt) = ((whole(spot.pan) + 18000).floor_mod(36000) - 18000, whole(spot.tilt))
-  (width, height) = (rng.below(2000) >> rng.below(6), rng.below(2000) >> rng.below(6))
-  Area {
-    left: pan - width,
-    right: pan + width,
-    bottom: tilt - height,
-    top: min(tilt + height, 9000),
-  }
-}
-
-// A camera at one saved view, with another saved as "next". The areas are among and around those,
-// and are any that the driver lets both views be saved beside.
-pub fn draw_hall(seed: Int, aim: Aim, setup: Setup = Setup {}) -> Studio {
-  var rng = random.new(seed)
-  (start, goal) = (draw_view(edit rng, aim), draw_view(edit rng, aim))
-  var studio = ready_at(start, Setup { ..setup, seed }, setup.speeds)
-  areas = List
-    .filled_by(12, i => draw_area(edit rng, [start, goal, draw_view(edit rng, aim)][i % 3]))
-    .filter(area => {
-      studio.driver.set_private_areas([area])
-      studio.driver.save("next", start) catch _ { return false }
-      studio.driver.save("next", goal) catch _ { return false }
-      true
-    })
-
-  studio.driver.set_private_areas(areas)
-  studio.driver.save("next", goal)
-  studio
 }
 
 test "no recall really shows an area, in its plan or in the camera" (seed: Int, aim: Aim) {

@@ -1,20 +1,10 @@
 // A view's button is pressed again while the camera is on its way there.
 
 import random
-import ../gentlecam { Pace, Problem, View }
-import ../simulator { Setup }
-import ./sluggish { camera_with }
-import ./studio { Studio, at, draw_goal, random_view, ready_at, tick }
-
-pub const lectern: View = at(1000, 500, 4000)
-pub const slow: Pace = Pace { crossing_time: 12s }
-
-// The camera is to the left of the lectern, and below it.
-pub fn before_lectern(setup: Setup = Setup {}) -> Studio {
-  var studio = ready_at(at(-2000, -500, 3000), setup, setup.speeds)
-  studio.driver.save("lectern", lectern)
-  studio
-}
+import ../gentlecam { Pace, Problem }
+import ./drawing { draw_goal, random_view }
+import ./scenes { before_lectern, camera_with, lectern, slow }
+import ./studio { Studio, at, ready_at, tick }
 
 test "a second press near the end of a recall changes nothing, under any name" {
   var studio = before_lectern()

@@ -2,7 +2,7 @@
 
 import ../gentlecam { Driver }
 import ../simulator { Camera, Setup }
-import ./sluggish { recalling }
+import ./drawing { recalling }
 import ./studio { Studio, at }
 
 const close_up = at(2000, 1000, 14000)

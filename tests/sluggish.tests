@@ -1,17 +1,11 @@
 // A camera with a long lag or a slow line gets where it's going, if more slowly.
 
 import random
-import ../gentlecam { Axis, Line, Model, Obstacle, Plan, Speeds }
-import ../simulator { Setup, sample_model, sample_speeds }
-import ./studio { Studio, at, draw_goal, random_hall, random_view, ready_at }
-
-pub fn camera_with(lag: Duration, baud: Int, seed: Int) -> Setup {
-  Setup {
-    model: Model { ..sample_model, line: Line { baud } },
-    speeds: Speeds { ..sample_speeds, lag },
-    seed,
-  }
-}
+import ../gentlecam { Axis, Speeds }
+import ../simulator { Setup, sample_speeds }
+import ./drawing { recalling }
+import ./scenes { camera_with }
+import ./studio { at, ready_at }
 
 test "a recall that zooms in arrives, with a long lag or on a slow line" {
   (lag, baud) = each((250ms, 9600), (30ms, 1200))
@@ -28,20 +22,6 @@ test "the sample camera isn't slowed, even if its lag was measured a little long
   var studio = ready_at(at(0, 0, 0), Setup {}, speeds)
   studio.driver.save("lectern", at(2000, 1000, 14000))
   expect studio.driver.recall("lectern").duration() == 9.34s
-}
-
-// Starts a recall in a drawn hall. A quarter of the goals are at the tightest zoom, which has the
-// least leeway. Returns none if the areas make a wall.
-pub fn recalling(setup: Setup, speeds: Speeds) -> (Studio, Plan)? {
-  var rng = random.new(setup.seed)
-  start = random_view(edit rng)
-  var goal = if rng.chance(0.5) { draw_goal(edit rng, start) } else { random_view(edit rng) }
-  if rng.chance(0.25) { goal.zoom = 16384 }
-  var studio = ready_at(start, setup, speeds)
-  studio.driver.set_private_areas(random_hall(edit rng, setup.model, start, goal))
-  studio.driver.save("next", goal)
-  plan = studio.driver.recall("next") catch Obstacle.no_route { return none }
-  (studio, plan)
 }
 
 test "99 of 100 recalls arrive, from the left and below and with their axes together" {

@@ -4,7 +4,7 @@ import codec
 import random
 import ../gentlecam { Area, Axis, Driver, Obstacle, Pace, Problem, Speeds, View }
 import ../simulator { Camera, Setup, sample_model, sample_speeds }
-import ./sluggish { camera_with }
+import ./scenes { camera_with }
 import ./studio { Studio, at, ready_at, tick }
 
 const wall = Area { left: 8000, right: 9000, bottom: -3000, top: 9000 }

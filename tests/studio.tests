@@ -1,7 +1,6 @@
 // A driver that's wired to a simulated camera, with a record of what the camera really saw.
 
-import random
-import ../gentlecam { Area, Axis, Driver, Line, Model, Optics, Pace, Speed, Speeds, View }
+import ../gentlecam { Area, Axis, Driver, Optics, Pace, Speeds, View }
 import ../simulator { Camera, Setup, sample_model, sample_speeds }
 import ./picture { really_shows }
 
@@ -19,67 +18,6 @@ pub data Studio {
 }
 
 pub fn at(pan: Int, tilt: Int, zoom: Int) -> View { View { pan, tilt, zoom } }
-
-pub fn random_view(edit rng: random.Rng) -> View {
-  at(rng.below(12001) - 6000, rng.below(4001) - 2000, rng.below(16385))
-}
-
-// Often the same as `from` or close to it, since such an axis is the hardest to keep in step.
-fn draw_position(edit rng: random.Rng, from: Int, elsewhere: Int) -> Int {
-  match rng.below(5) {
-    0 => from
-    1 | 2 => from + rng.between(-250, 250)
-    else => elsewhere
-  }
-}
-
-pub fn draw_goal(edit rng: random.Rng, start: View) -> View {
-  far = random_view(edit rng)
-  at(
-    draw_position(edit rng, start.pan, far.pan),
-    draw_position(edit rng, start.tilt, far.tilt),
-    draw_position(edit rng, start.zoom, far.zoom).clamp(0, 16384),
-  )
-}
-
-// Up to eight areas of any size. They can be right beside the start, but leave room to recall the
-// goal.
-pub fn random_hall(edit rng: random.Rng, model: Model, start: View, goal: View) -> List<Area> {
-  var driver = Driver.new(model)
-  optics = Optics.new(model.lens, model.travel, model.counts_per_degree)
-  List.filled_by(8, _ => random_area(edit rng)).filter(area => {
-    driver.set_private_areas([area])
-    driver.save("goal", goal) catch _ { return false }
-    not optics.shows(start, area)
-  })
-}
-
-fn random_area(edit rng: random.Rng) -> Area {
-  View { pan, tilt, .. } = random_view(edit rng)
-  Area { left: pan, right: pan + rng.below(2000), bottom: tilt, top: tilt + rng.below(1000) }
-}
-
-// A camera with any lag that the driver allows, and a `Line` that leaves it time to answer.
-pub fn random_setup(edit rng: random.Rng) -> Setup {
-  lag = 1ms * rng.between(0, 500)
-  (head_hold, lens_hold) = (1ms * rng.below(200), 1ms * rng.below(200))
-  line = Line {
-    baud: [2400, 9600, 38400][rng.below(3)],
-    reply_limit: max(lag + max(head_hold, lens_hold) + 50ms, 400ms),
-  }
-
-  Setup {
-    model: Model { ..sample_model, line },
-    speeds: Speeds { ..sample_speeds, lag },
-    head_hold,
-    lens_hold,
-    seed: rng.below(1000),
-  }
-}
-
-pub fn scaled(speeds: [Speed], percent: Int) -> List<Speed> {
-  speeds.map(speed => Speed(speed * percent / 100))
-}
 
 // The driver is given these speeds, whatever the camera's true ones are.
 pub fn ready_at(start: View, setup: Setup = Setup {}, speeds: Speeds = sample_speeds) -> Studio {
@@ -111,6 +49,13 @@ pub fn Studio.hold(edit self, push: (Int, Int, Int), time: Duration, pace: Pace 
     if i % (50ms / tick) == 0 { @driver.steer(push.0, push.1, push.2, pace) }
     @step()
   }
+}
+
+// As if its remote control had taken the camera there, and the driver hadn't asked since.
+pub fn Studio.move_by_remote(edit self, view: View) {
+  now = @camera.now
+  @camera = Camera.new(view)
+  _ = @camera.advance(now)
 }
 
 pub fn Studio.finish(edit self) {
