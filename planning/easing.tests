@@ -1,8 +1,8 @@
 import ../simulator { sample_model, sample_speeds }
+import ../tests/studio { at }
 
 const limits = Limits.new(sample_model.lens, sample_speeds, Pace {})
 
-fn at(pan: Int, tilt: Int, zoom: Int) -> View { View { pan, tilt, zoom } }
 fn along(route: [View]) -> List<View> { views_of(ease(limits, route, _ => true)) }
 
 // The counts per second that the head turns over the 100 ms from view i.

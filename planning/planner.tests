@@ -1,12 +1,11 @@
 import random
 import ../simulator { sample_model, sample_speeds }
+import ../tests/studio { at }
 import ./geometry { Lens, Reach, curve_points }
 import ./plan { Plan }
 
 const planner = Planner.new(sample_model)
 const pew = Area { left: 4000, right: 5000, bottom: -500, top: 500 }
-
-fn at(pan: Int, tilt: Int, zoom: Int) -> View { View { pan, tilt, zoom } }
 
 fn past_pew(start: View, goal: View, arrival: Arrival = :with_run_up) -> Plan {
   planner.plan(sample_speeds, Pace {}, [pew], start, goal, arrival).plan

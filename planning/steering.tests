@@ -1,5 +1,6 @@
 import random
 import ../simulator { sample_model, sample_speeds }
+import ../tests/studio { at }
 import ./easing { Pace }
 import ./geometry { View }
 import ./model { Speeds }
@@ -7,8 +8,6 @@ import ./model { Speeds }
 const sample_planner = Planner.new(sample_model)
 const usual = sample_planner.limits(sample_speeds, Pace {})
 const wall = Area { left: 8000, right: 9000, bottom: -3000, top: 9000 }
-
-fn at(pan: Int, tilt: Int, zoom: Int) -> View { View { pan, tilt, zoom } }
 
 // The view at each tenth of a second, as each push is held for its time.
 fn held(

@@ -1,14 +1,14 @@
 import random
-import ../gentlecam { Area, Axis, Driver, Lens, Line, Model, Problem, Speed, Speeds, View }
-import ../simulator { Camera, Setup, sample_model, sample_speeds }
+import ../gentlecam { Area, Axis, Lens, Line, Model, Problem, Speed, Speeds, View }
+import ../simulator { Setup, sample_model, sample_speeds }
+import ./checks { expect_calibration_keeps_off }
 import ./drawing { random_setup, random_view }
 import ./picture { picture_at, really_shows }
 import ./scenes { scaled }
 import ./studio { Studio, at, ready_at, tick }
 
 fn calibrating(start: View, setup: Setup = Setup {}, areas: [Area] = []) -> Studio {
-  var studio = Studio { driver: Driver.new(setup.model), camera: Camera.new(start, setup) }
-  studio.finish()
+  var studio = ready_at(start, setup, speeds: none)
   expect studio.driver.move_to(start) fails Problem.not_calibrated
   studio.driver.set_private_areas(areas)
   studio.driver.calibrate()
@@ -38,8 +38,7 @@ test "every step is measured, even from an end stop" {
 
 test "a run in which a message was lost is done again" {
   var studio = calibrating(at(0, 0, 0), Setup { seed: each(0..4) })
-  studio.camera.request_loss = 0.02
-  studio.camera.reply_loss = 0.02
+  studio.lose_messages(0.02)
   measure(edit studio, sample_speeds)
 }
 
@@ -72,11 +71,8 @@ test "it keeps off private areas, however little room they leave" (seed: Int) {
   set_time_limit(120s)
   var rng = random.new(seed)
   start = random_view(edit rng)
-  areas = walls_around(edit rng, start)
-  var studio = calibrating(start, Setup { seed }, areas)
-  studio.finish()
-  expect studio.driver.outcome is some(:calibrated | :no_room)
-  expect not studio.has_filmed_any(areas)
+  var studio = calibrating(start, Setup { seed }, walls_around(edit rng, start))
+  expect_calibration_keeps_off(edit studio)
 }
 
 test "marking an area stops a calibration that didn't allow for it" {
@@ -156,8 +152,7 @@ test "other cameras can be measured, and then driven by what was found" {
 
 test "measuring again can find more steps, and keeps the old ones if it's stopped" {
   few = Speeds { ..sample_speeds, zoom: [260] }
-  var studio = Studio { driver: Driver.new(sample_model, few), camera: Camera.new(at(0, 0, 0)) }
-  studio.finish()
+  var studio = ready_at(at(0, 0, 0), speeds: few)
   studio.driver.calibrate()
   studio.run(10s)
   studio.driver.stop()
@@ -289,7 +284,7 @@ test "calibrating again loses no step of an unchanged axis, and keeps no stale o
 
   var studio = ready_at(random_view(edit rng), Setup { speeds: truth, seed })
   for _ in 0..2 {
-    here = studio.driver.view(studio.camera.now) else panic("no view")
+    here = studio.reported()
     studio.driver.set_private_areas(walls_around(edit rng, here))
     studio.driver.calibrate()
     studio.finish()
@@ -312,12 +307,6 @@ fn zooming_beside_area(setup: Setup, zoom: Int, left: Int) -> Studio {
   calibrating(at(0, 0, zoom), setup, [Area { left, right: 2000, bottom: -1000, top: 1000 }])
 }
 
-fn expect_privacy(edit studio: Studio) {
-  studio.finish()
-  expect studio.driver.outcome is some(:calibrated | :no_room)
-  expect not studio.has_filmed_any(studio.driver.private_areas)
-}
-
 fn lens_with(zoom: List<Speed>, lag: Duration, seed: Int = 1) -> Setup {
   Setup {
     model: Model { ..sample_model, zoom_steps: zoom.size },
@@ -329,13 +318,13 @@ fn lens_with(zoom: List<Speed>, lag: Duration, seed: Int = 1) -> Setup {
 test "a lens whose steps are far apart doesn't zoom out onto an area, even with a long lag" {
   set_time_limit(120s)
   var studio = zooming_beside_area(lens_with([500, 2000, 8000], 250ms, each(1..=100)), 16000, 260)
-  expect_privacy(edit studio)
+  expect_calibration_keeps_off(edit studio)
 }
 
 test "with the usual lag, that lens is measured there" {
   set_time_limit(120s)
   var studio = zooming_beside_area(lens_with([500, 2000, 8000], 30ms, each(1..=100)), 16000, 260)
-  expect_privacy(edit studio)
+  expect_calibration_keeps_off(edit studio)
   expect studio.driver.outcome == :calibrated
 }
 
@@ -349,7 +338,7 @@ test "nor does a lens that's slow to act and to complete" {
   }
 
   var studio = zooming_beside_area(setup, 14000, 305)
-  expect_privacy(edit studio)
+  expect_calibration_keeps_off(edit studio)
 }
 
 test "a lens that's too fast to be kept off an area ends as off course" {
@@ -396,7 +385,7 @@ test "no camera films an area, if each step is up to four times as fast as the l
   set_time_limit(120s)
   var rng = random.new(seed)
   var studio = calibrating_any_camera(edit rng, 4)
-  expect_privacy(edit studio)
+  expect_calibration_keeps_off(edit studio)
 }
 
 type Ending = by_itself | stop | ease_out | new_areas

@@ -1,7 +1,7 @@
-import codec
 import random
-import ../gentlecam { Area, Axis, Driver, Pace, Speeds, View }
-import ../simulator { Camera, Setup, sample_model, sample_speeds }
+import ../gentlecam { Area, Axis, Pace, Speeds, View }
+import ../simulator { Setup, sample_model, sample_speeds }
+import ./checks { expect_stops_first }
 import ./drawing { random_setup, random_view }
 import ./scenes { pew, scaled }
 import ./studio { Studio, at, ready_at, tick }
@@ -23,13 +23,7 @@ type Ticks = Int where 0 <= it <= 2500
 test "after a stop request, the next commands on the line are the stops" (ticks: Ticks) {
   var studio = under_way(tick * ticks)
   studio.driver.stop()
-  var sent = List<Text>()
-  for _ in 0..160ms / tick {
-    frame = codec.hex(studio.step())
-    if frame is not "" | "8121ff" | "8122ff" { sent.push(frame) }
-  }
-
-  expect sent.first_items(2).sorted() == ["8101040700ff", "8101060101010303ff"]
+  expect_stops_first(List.filled_by(160ms / tick, _ => studio.step()))
   expect not studio.camera.is_moving()
   stopped_at = studio.camera.view()
   studio.run(3s)
@@ -104,17 +98,14 @@ test "any camera that hears a stop obeys it, whatever becomes of its replies" (s
         arrived.map(byte => if rng.chance(0.3) { byte ^ u8(1 << rng.below(8)) } else { byte })
     }
 
-    if studio.driver.step(studio.camera.now, received) is some(frame) {
-      studio.camera.write(frame.bytes())
-    }
-
+    studio.deliver(received)
     expect studio.camera.now < rest_by or not studio.camera.is_moving()
   }
 }
 
 test "a camera whose positions or completions always come too late is reported" {
   setup = each(Setup { reply_delay: 1s }, Setup { lens_hold: 1s })
-  var studio = Studio { driver: Driver.new(setup.model), camera: Camera.new(goal, setup) }
+  var studio = Studio.new(goal, setup, speeds: none)
   studio.run(5s)
   expect studio.driver.outcome == :no_answer
 }
@@ -242,8 +233,7 @@ test "with one message in a hundred lost, nearly every move arrives, and none fi
   var arrivals = 0
   for seed in 0..40 {
     var studio = ready_at(at(-6000, 0, 2000), Setup { seed })
-    studio.camera.request_loss = 0.01
-    studio.camera.reply_loss = 0.01
+    studio.lose_messages(0.01)
     studio.driver.set_private_areas([pew])
     studio.driver.move_to(goal)
     studio.finish()
@@ -261,10 +251,7 @@ test "after any damage to the replies, the camera comes to rest and can move aga
   for _ in 0..4s / tick {
     received = studio.camera.advance(tick)
       .map(byte => if rng.chance(0.03) { byte ^ u8(1 << rng.below(8)) } else { byte })
-    if studio.driver.step(studio.camera.now, received) is some(frame) {
-      studio.camera.write(frame.bytes())
-    }
-
+    studio.deliver(received)
     _ = studio.driver.view(studio.camera.now)
   }
 
@@ -305,11 +292,7 @@ test "a camera that lies doesn't crash the driver, whatever the app is doing" (s
 
     chance = [0.0, 0.01, 0.2, 1.0][rng.below(4)]
     for _ in 0..rng.below(6s / tick) {
-      received = falsified(edit rng, studio.camera.advance(tick), chance)
-      if studio.driver.step(studio.camera.now, received) is some(frame) {
-        studio.camera.write(frame.bytes())
-      }
-
+      studio.deliver(falsified(edit rng, studio.camera.advance(tick), chance))
       _ = studio.driver.view(studio.camera.now)
     }
   }
@@ -318,6 +301,6 @@ test "a camera that lies doesn't crash the driver, whatever the app is doing" (s
   studio.run(1s)
   studio.driver.stop()
   studio.finish()
-  found = studio.driver.view(studio.camera.now) else panic("no view")
+  found = studio.reported()
   expect (found.pan - studio.camera.view().pan).abs() <= 8
 }

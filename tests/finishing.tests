@@ -1,8 +1,9 @@
 // The axes of a move finish together, in the plan and in the camera.
 
 import random
-import ../gentlecam { Area, Axis, Obstacle, Plan }
+import ../gentlecam { Area, Obstacle, Plan }
 import ../simulator { Setup, sample_model }
+import ./checks { expect_axes_together }
 import ./drawing { draw_goal, random_hall, random_view }
 import ./studio { Studio, at, ready_at }
 
@@ -15,13 +16,7 @@ test "a zoom with little to do doesn't finish before a long pan" {
 }
 
 fn expect_finish_together(edit studio: Studio, plan: Plan) {
-  for axis in Axis.all {
-    end = plan.goal().along(axis)
-    if plan.views.any(view => view.along(axis) != end) {
-      expect plan.view_at(plan.duration() - 200ms).along(axis) != end
-    }
-  }
-
+  expect_axes_together(plan)
   studio.finish()
   expect studio.driver.outcome == :arrived and studio.finishing_gap() <= 500ms
 }

@@ -7,13 +7,6 @@ import ./drawing { Aim, draw_percent, draw_view }
 import ./scenes { camera_with }
 import ./studio { Studio, at, ready_at, tick }
 
-// Lets go of the stick, and returns the view that the driver gives once the camera is at rest.
-fn let_go(edit studio: Studio) -> View {
-  studio.driver.steer(0, 0, 0)
-  studio.finish()
-  studio.driver.view(studio.camera.now) else panic("no view")
-}
-
 fn steered_toward(area: Area, start: View, push: (Int, Int, Int), lag: Duration) -> Studio {
   setup = camera_with(lag, 9600, each(1..=100))
   var studio = ready_at(start, setup, setup.speeds)
@@ -26,7 +19,8 @@ test "a view that's zoomed out toward an area on the left can be saved and recal
   set_time_limit(120s)
   area = Area { left: -2500, right: -1500, bottom: -500, top: 500 }
   var studio = steered_toward(area, at(0, 0, 10000), (0, 0, -100), 30ms)
-  view = let_go(edit studio)
+  studio.let_go()
+  view = studio.reported()
   expect view.zoom < 5300
   expect studio.driver.save("framed", view) succeeds
 
@@ -45,7 +39,8 @@ test "so can one with the area below, or one that a sluggish camera is turned to
   )
 
   var studio = steered_toward(area, at(0, 0, zoom), push, lag)
-  view = let_go(edit studio)
+  studio.let_go()
+  view = studio.reported()
   expect studio.driver.save("framed", view) succeeds
 }
 
@@ -92,7 +87,8 @@ fn expect_savable_views(seed: Int) {
       studio.hold(push, tick * rng.below(1 << rng.between(5, 11)))
     }
 
-    view = let_go(edit studio)
+    studio.let_go()
+    view = studio.reported()
     is_at_end_stop = not can_save(edit judge, [], view)
     if is_at_end_stop { return }
     expect studio.driver.save("framed", view) succeeds

@@ -4,15 +4,9 @@ import random
 import ../gentlecam { Area }
 import ./studio { Studio, at, ready_at, tick }
 
-// Pushes right every 48 ms, whether or not that's refused.
+// Holds the stick right, whether or not that's refused.
 fn keep_pushing(edit studio: Studio, time: Duration) {
-  for i in 0..time / tick {
-    if i % (48ms / tick) == 0 {
-      studio.driver.steer(100, 0, 0) catch _ {}
-    }
-
-    studio.step()
-  }
+  studio.hold((100, 0, 0), time, may_be_refused: true)
 }
 
 test "a stick that's held through a calibration's stop is ignored until it's let go" {

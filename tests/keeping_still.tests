@@ -3,18 +3,10 @@
 import random
 import ../gentlecam { Area, Model, Obstacle, Pace, View }
 import ../simulator { Setup, sample_model }
+import ./checks { expect_99_of_100 }
 import ./drawing { draw_goal, random_view }
-import ./scenes { before_lectern, camera_with, lectern, slow }
+import ./scenes { at_lectern, before_lectern, camera_with, lectern, slow }
 import ./studio { Studio, at, ready_at, tick }
-
-fn at_lectern(setup: Setup = Setup {}) -> Studio {
-  var studio = before_lectern(setup)
-  studio.driver.recall("lectern")
-  studio.finish()
-  studio
-}
-
-fn reported(studio: Studio) -> View { studio.driver.view(studio.camera.now) else panic("no view") }
 
 fn offset(view: View, by: (Int, Int, Int)) -> View {
   at(view.pan + by.0, view.tilt + by.1, view.zoom + by.2)
@@ -23,7 +15,7 @@ fn offset(view: View, by: (Int, Int, Int)) -> View {
 // Recalls a view and waits. Returns whether no motor was started, the picture never changed, and
 // the recall arrived within the limit.
 fn stays_still(edit studio: Studio, name: Str, pace: Pace = Pace {}, limit: Duration = 1s) -> Bool {
-  (start, picture, deadline) = (reported(studio), studio.camera.view(), studio.camera.now + limit)
+  (start, picture, deadline) = (studio.reported(), studio.camera.view(), studio.camera.now + limit)
   plan = studio.driver.recall(name, pace)
   expect plan.views[0] == start and plan.goal() == studio.driver.saved_views.get(name)
   expect studio.driver.outcome is none
@@ -62,9 +54,8 @@ test "so does one that came by a plain move" {
 test "so does one that was steered there" {
   var studio = before_lectern(Setup { seed: each(1..=20) })
   studio.hold((50, 50, 0), 2s)
-  studio.driver.steer(0, 0, 0)
-  studio.finish()
-  view = reported(studio)
+  studio.let_go()
+  view = studio.reported()
   expect (view.pan + 768).abs() <= 30 and (view.tilt - 732).abs() <= 30 and view.zoom == 3000
   studio.driver.save("framed", view)
   expect stays_still(edit studio, "framed")
@@ -73,14 +64,14 @@ test "so does one that was steered there" {
 test "a camera is on a view within 8 counts of pan and tilt, and 60 of zoom" {
   var studio = at_lectern()
   by = (each(-8, 0, 8), each(-8, 0, 8), each(-60, 0, 60))
-  studio.driver.save("near", offset(reported(studio), by))
+  studio.driver.save("near", offset(studio.reported(), by))
   expect stays_still(edit studio, "near")
 }
 
 test "a count further off, it makes its run-up" {
   var studio = at_lectern()
   by = each((9, 0, 0), (-9, 0, 0), (0, 9, 0), (0, -9, 0), (0, 0, 61), (0, 0, -61))
-  studio.driver.save("near", offset(reported(studio), by))
+  studio.driver.save("near", offset(studio.reported(), by))
   expect (studio.driver.recall("near").duration() - 2.3s).abs() <= 100ms
   studio.finish()
   expect studio.driver.outcome == :arrived and studio.came_from_left_and_below()
@@ -90,7 +81,7 @@ test "the tolerance is an angle, whatever the camera counts in" {
   (counts_per_degree, most) = each((87.5, 7), (99.0, 7), (200.0, 16))
   var studio = at_lectern(Setup { model: Model { ..sample_model, counts_per_degree } })
   counts = each(most, most + 1)
-  studio.driver.save("near", offset(reported(studio), (counts, 0, 0)))
+  studio.driver.save("near", offset(studio.reported(), (counts, 0, 0)))
   expect stays_still(edit studio, "near") == (counts == most)
 }
 
@@ -136,7 +127,7 @@ test "so does one that may have" {
     }
   }
 
-  studio.driver.save("here", reported(studio))
+  studio.driver.save("here", studio.reported())
   expect not stays_still(edit studio, "here")
   expect studio.driver.outcome == :arrived and studio.came_from_left_and_below()
   expect stays_still(edit studio, "here")
@@ -185,7 +176,7 @@ test "a camera that doesn't answer hasn't arrived" {
 
 test "repeating a recall that stays, or easing out of it, doesn't move the camera or hold it up" {
   var studio = at_lectern()
-  studio.driver.save("near", offset(reported(studio), (8, 8, 60)))
+  studio.driver.save("near", offset(studio.reported(), (8, 8, 60)))
   first = studio.driver.recall("near")
   var undisturbed = copy studio
   while studio.driver.status() != :ready {
@@ -198,7 +189,7 @@ test "repeating a recall that stays, or easing out of it, doesn't move the camer
 }
 
 test "a sluggish lens with only a little to do doesn't end so far past the view that it's off it" {
-  setup = camera_with(250ms, 9600, 1)
+  setup = camera_with(250ms, 9600)
   var studio =
     ready_at(offset(lectern, (-500, -500, each(-1, 1) * each(0..60))), setup, setup.speeds)
   studio.driver.save("lectern", lectern)
@@ -210,8 +201,7 @@ test "a sluggish lens with only a little to do doesn't end so far past the view 
 test "99 of 100 second recalls stay still, and on time" {
   set_time_limit(120s)
   (lag, baud, limit) = each((30ms, 9600, 1s), (250ms, 9600, 2s), (30ms, 1200, 2s))
-  var misses = 0
-  for seed in 0..200 {
+  expect_99_of_100(200, seed => {
     var rng = random.new(seed)
     (start, setup) = (random_view(edit rng), camera_with(lag, baud, seed))
     var studio = ready_at(start, setup, setup.speeds)
@@ -220,8 +210,6 @@ test "99 of 100 second recalls stay still, and on time" {
     studio.driver.recall("next")
     studio.finish()
     studio.run(tick * rng.below(600))
-    if not stays_still(edit studio, "next", limit: limit) { misses += 1 }
-  }
-
-  expect misses <= 2
+    stays_still(edit studio, "next", limit: limit)
+  })
 }

@@ -3,6 +3,7 @@
 import random
 import ../gentlecam { Axis, Obstacle, Pace, Plan, View }
 import ../simulator { Setup, sample_model }
+import ./checks { expect_axes_together }
 import ./drawing { Aim, draw_goal, draw_hall, draw_percent, draw_view, random_hall, random_view }
 import ./picture { really_shows }
 import ./scenes { camera_with }
@@ -21,7 +22,7 @@ fn any_hall(edit rng: random.Rng, setup: Setup, aim: Aim?) -> Studio {
 
 fn meddle(edit studio: Studio, edit rng: random.Rng, aim: Aim?, pace: Pace) {
   time = [20ms, tick * rng.between(5, 100), tick * rng.between(100, 1500)][rng.below(3)]
-  here = studio.driver.view(studio.camera.now) else panic("no view")
+  here = studio.reported()
   goal = if aim is some(tilts) and rng.chance(0.7) {
     draw_view(edit rng, tilts)
   } else {
@@ -97,15 +98,6 @@ fn meddled(setup: Setup, paces: [Pace], inspect: fn(Studio)) -> (Studio, Plan?) 
   (studio, last)
 }
 
-fn expect_axes_together(plan: Plan) {
-  for axis in Axis.all {
-    end = plan.goal().along(axis)
-    if plan.views.any(view => view.along(axis) != end) {
-      expect plan.view_at(plan.duration() - 200ms).along(axis) != end
-    }
-  }
-}
-
 test "no run jerks or shows an area, and 99 of 100 arrive, from the left and below" {
   set_time_limit(300s)
   (lag, baud) = each((30ms, 9600), (250ms, 9600), (30ms, 1200))
@@ -142,7 +134,7 @@ test "a run that mixes paces keeps off areas, and is no sharper than its quickes
 
 // Saves a view that the camera is on, and recalls it. Returns whether that leaves it still.
 fn recall_nearby(edit studio: Studio, edit rng: random.Rng, pace: Pace) -> Bool {
-  here = studio.driver.view(studio.camera.now) else panic("no view")
+  here = studio.reported()
   near = View {
     pan: here.pan + rng.between(-8, 8),
     tilt: here.tilt + rng.between(-8, 8),
@@ -172,7 +164,7 @@ test "whatever went before, a recall only keeps still if the picture is framed a
 
     if rng.chance(0.2) { studio.driver.stop() }
     studio.finish()
-    motors = studio.driver.view(studio.camera.now) else panic("no view")
+    motors = studio.reported()
     if recall_nearby(edit studio, edit rng, Pace {}) {
       for axis in [Axis.pan, :tilt] {
         expect motors.along(axis) - studio.camera.view().along(axis) >= 7

@@ -1,9 +1,9 @@
 import random
 import ../gentlecam { Area, Axis, Driver, Model, Obstacle, Optics, Problem, Speeds }
-import ../simulator { Camera, Setup, sample_model, sample_speeds }
+import ../simulator { Setup, sample_model, sample_speeds }
 import ./drawing { random_view }
 import ./scenes { pew }
-import ./studio { Studio, at, ready_at, tick }
+import ./studio { at, ready_at, tick }
 
 test "a move starts and ends gently, and its axes finish together" {
   var studio = ready_at(at(0, 0, 4000), Setup { seed: each(0..5) })
@@ -133,7 +133,7 @@ test "the driver knows where the camera is during a move" {
   var studio = ready_at(at(0, 0, 0))
   studio.driver.move_to(at(9000, 0, 0))
   studio.run(each(1s, 2s, 3s, 4s))
-  view = studio.driver.view(studio.camera.now) else panic("no view")
+  view = studio.reported()
   expect (view.pan - 7 - studio.camera.view().pan).abs() <= 4
 }
 
@@ -162,12 +162,7 @@ test "a camera with no slow step isn't held back so far that it's off course" {
     Speeds { pan: pan[1..], tilt, zoom: zoom[2..], lag },
     Speeds { pan: pan[2..], tilt: tilt[2..], zoom: zoom[3..], lag },
   )
-  var studio = Studio {
-    driver: Driver.new(sample_model, speeds),
-    camera: Camera.new(at(0, 0, 15000), Setup { speeds, seed: each(0..4) }),
-  }
-
-  studio.finish()
+  var studio = ready_at(at(0, 0, 15000), Setup { speeds, seed: each(0..4) }, speeds)
   studio.driver.move_to(at(300, 1500, 15300))
   studio.finish()
   expect studio.driver.outcome == :arrived

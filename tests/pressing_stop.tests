@@ -7,17 +7,12 @@ import ./scenes { camera_with }
 import ./studio { Studio, at, ready_at, tick }
 
 fn heading_for_area(lag: Duration = 30ms, baud: Int = 9600) -> Studio {
-  setup = camera_with(lag, baud, 1)
+  setup = camera_with(lag, baud)
   var studio = ready_at(at(-5500, 0, 4000), setup, setup.speeds)
   studio.driver.set_private_areas([Area { left: 0, right: 2000, bottom: -2800, top: 300 }])
   studio.driver.move_to(at(-2500, 0, 4000))
   studio.run(1.5s)
   studio
-}
-
-fn lose_messages(edit studio: Studio, chance: F64) {
-  studio.camera.request_loss = chance
-  studio.camera.reply_loss = chance
 }
 
 // Returns the outcome at each tick, just after any press.
@@ -40,11 +35,11 @@ fn expect_within_a_second(outcomes: [Outcome?], fault: Outcome) {
 
 test "a cut line is reported within a second, and until the camera is ready again" {
   var studio = heading_for_area()
-  lose_messages(edit studio, 1.0)
+  studio.lose_messages(1.0)
   outcomes = keep_pressing(edit studio, each(tick, 48ms, 500ms, 700ms, 2s), 10s)
   expect_within_a_second(outcomes, :no_answer)
 
-  lose_messages(edit studio, 0.0)
+  studio.lose_messages(0.0)
   studio.finish()
   expect studio.driver.outcome == :no_answer
   studio.driver.stop()
@@ -88,9 +83,9 @@ test "however Stop is pressed, any camera's trouble is reported, and nothing els
   studio.run(tick * rng.below(100))
   interval = tick * (1 + rng.below(1 << rng.below(9)))
   if rng.chance(0.5) {
-    lose_messages(edit studio, 1.0)
+    studio.lose_messages(1.0)
     _ = keep_pressing(edit studio, interval, tick)
-    lose_messages(edit studio, 0.0)
+    studio.lose_messages(0.0)
     _ = keep_pressing(edit studio, interval, tick * rng.below(500))
   }
 
@@ -119,8 +114,8 @@ test "a camera that has stopped reporting its position is found out between pres
 test "presses that happen to cut each clear short aren't taken for a fault" {
   var studio = heading_for_area()
   interval = tick * each(110..130)
-  lose_messages(edit studio, 1.0)
+  studio.lose_messages(1.0)
   _ = keep_pressing(edit studio, interval, 20ms)
-  lose_messages(edit studio, 0.0)
+  studio.lose_messages(0.0)
   expect keep_pressing(edit studio, interval, 10s).all(outcome => outcome == :stopped)
 }

@@ -2,6 +2,7 @@
 
 import ../gentlecam { Area, Driver, Obstacle }
 import ../simulator { sample_model }
+import ./checks { expect_calibration_keeps_off }
 import ./drawing { Aim, draw_hall }
 import ./picture { picture_at, really_shows }
 import ./studio { at, ready_at }
@@ -68,7 +69,5 @@ test "no calibration really shows an area" (seed: Int, aim: Aim) {
   set_time_limit(120s)
   var studio = draw_hall(seed, aim)
   studio.driver.calibrate()
-  studio.finish()
-  expect studio.driver.outcome is some(:calibrated | :no_room)
-  expect not studio.has_filmed_any(studio.driver.private_areas)
+  expect_calibration_keeps_off(edit studio)
 }

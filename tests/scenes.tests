@@ -4,7 +4,7 @@ import ../gentlecam { Area, Line, Model, Pace, Speed, Speeds, View }
 import ../simulator { Setup, sample_model, sample_speeds }
 import ./studio { Studio, at, ready_at }
 
-pub fn camera_with(lag: Duration, baud: Int, seed: Int) -> Setup {
+pub fn camera_with(lag: Duration, baud: Int, seed: Int = 1) -> Setup {
   Setup {
     model: Model { ..sample_model, line: Line { baud } },
     speeds: Speeds { ..sample_speeds, lag },
@@ -24,5 +24,13 @@ pub const slow: Pace = Pace { crossing_time: 12s }
 pub fn before_lectern(setup: Setup = Setup {}) -> Studio {
   var studio = ready_at(at(-2000, -500, 3000), setup, setup.speeds)
   studio.driver.save("lectern", lectern)
+  studio
+}
+
+// The lectern has just been recalled.
+pub fn at_lectern(setup: Setup = Setup {}) -> Studio {
+  var studio = before_lectern(setup)
+  studio.driver.recall("lectern")
+  studio.finish()
   studio
 }

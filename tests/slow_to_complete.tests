@@ -1,15 +1,13 @@
 // A camera whose commands keep their slots for a long time after they take effect.
 
-import ../gentlecam { Driver }
-import ../simulator { Camera, Setup }
-import ./drawing { recalling }
-import ./studio { Studio, at }
+import ../simulator { Setup }
+import ./checks { expect_99_of_100, expect_drawn_recalls_arrive }
+import ./studio { Studio, at, ready_at }
 
 const close_up = at(2000, 1000, 14000)
 
 fn calibrated(setup: Setup) -> Studio {
-  var studio = Studio { driver: Driver.new(setup.model), camera: Camera.new(at(0, 0, 0), setup) }
-  studio.finish()
+  var studio = ready_at(at(0, 0, 0), setup, speeds: none)
   studio.driver.calibrate()
   studio.finish()
   expect studio.driver.outcome == :calibrated
@@ -22,15 +20,12 @@ fn calibrated(setup: Setup) -> Studio {
 test "99 of 100 close-ups arrive, once the camera has been calibrated" {
   set_time_limit(120s)
   (head_hold, lens_hold) = each((25ms, 300ms), (200ms, 200ms))
-  var arrivals = 0
-  for seed in 1..=100 {
-    var studio = calibrated(Setup { head_hold, lens_hold, seed })
+  expect_99_of_100(100, i => {
+    var studio = calibrated(Setup { head_hold, lens_hold, seed: i + 1 })
     studio.driver.recall("lectern")
     studio.finish()
-    if studio.driver.outcome == :arrived { arrivals += 1 }
-  }
-
-  expect arrivals >= 99
+    studio.driver.outcome == :arrived
+  })
 }
 
 test "calibrating doesn't slow the sample camera" {
@@ -40,22 +35,7 @@ test "calibrating doesn't slow the sample camera" {
 
 test "with speeds that were kept, 99 of 100 drawn recalls arrive, however slow either unit is" {
   set_time_limit(120s)
-  (head_hold, lens_hold) = (each(25ms, 100ms, 200ms), each(70ms, 150ms, 300ms))
-  kept = calibrated(Setup { head_hold, lens_hold }).driver.speeds else panic("no speeds")
-  var misses = 0
-  for seed in 0..200 {
-    (started, _) = recalling(Setup { head_hold, lens_hold, seed }, kept) else panic("no route")
-    var studio = started
-    studio.finish()
-    expect not studio.has_filmed_any(studio.driver.private_areas)
-    if studio.driver.outcome != :arrived {
-      misses += 1
-      continue
-    }
-
-    expect studio.came_from_left_and_below()
-    expect studio.finishing_gap() <= 1.2s
-  }
-
-  expect misses <= 2
+  setup = Setup { head_hold: each(25ms, 100ms, 200ms), lens_hold: each(70ms, 150ms, 300ms) }
+  kept = calibrated(setup).driver.speeds else panic("no speeds")
+  expect_drawn_recalls_arrive(setup, kept)
 }

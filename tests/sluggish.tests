@@ -1,8 +1,9 @@
 // A camera with a long lag or a slow line gets where it's going, if more slowly.
 
 import random
-import ../gentlecam { Axis, Speeds }
+import ../gentlecam { Speeds }
 import ../simulator { Setup, sample_speeds }
+import ./checks { expect_axes_together, expect_drawn_recalls_arrive }
 import ./drawing { recalling }
 import ./scenes { camera_with }
 import ./studio { at, ready_at }
@@ -27,33 +28,13 @@ test "the sample camera isn't slowed, even if its lag was measured a little long
 test "99 of 100 recalls arrive, from the left and below and with their axes together" {
   set_time_limit(120s)
   (lag, baud) = each((100ms, 9600), (150ms, 9600), (200ms, 9600), (250ms, 9600), (30ms, 1200))
-  var misses = 0
-  for seed in 0..200 {
-    setup = camera_with(lag, baud, seed)
-    (started, _) = recalling(setup, setup.speeds) else panic("no route")
-    var studio = started
-    studio.finish()
-    expect not studio.has_filmed_any(studio.driver.private_areas)
-    if studio.driver.outcome != :arrived {
-      misses += 1
-      continue
-    }
-
-    expect studio.came_from_left_and_below()
-    expect studio.finishing_gap() <= 1.2s
-  }
-
-  expect misses <= 2
+  setup = camera_with(lag, baud)
+  expect_drawn_recalls_arrive(setup, setup.speeds)
 }
 
 test "a plan's axes finish together, however sluggish the camera is" (seed: Int) {
   var rng = random.new(seed)
   setup = camera_with(1ms * rng.between(0, 250), [300, 1200, 2400, 9600][rng.below(4)], seed)
   (_, plan) = recalling(setup, setup.speeds) else return
-  for axis in Axis.all {
-    end = plan.goal().along(axis)
-    if plan.views.any(view => view.along(axis) != end) {
-      expect plan.view_at(plan.duration() - 200ms).along(axis) != end
-    }
-  }
+  expect_axes_together(plan)
 }

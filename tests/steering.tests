@@ -1,9 +1,9 @@
 // Steering by hand, with a joystick.
 
-import codec
 import random
-import ../gentlecam { Area, Axis, Driver, Obstacle, Pace, Problem, Speeds, View }
-import ../simulator { Camera, Setup, sample_model, sample_speeds }
+import ../gentlecam { Area, Axis, Obstacle, Pace, Problem, Speeds, View }
+import ../simulator { Setup, sample_speeds }
+import ./checks { expect_stops_first }
 import ./scenes { camera_with }
 import ./studio { Studio, at, ready_at, tick }
 
@@ -48,7 +48,7 @@ test "the camera eases to rest before an area, at a view that can be saved, and 
   studio.hold(right, 10s)
   expect 4000 <= studio.planned_view().pan <= 4361 and in_last_second(studio.footage, :pan) == 0
   expect studio.driver.status() == :steering
-  studio.driver.save("beside", studio.driver.view(studio.camera.now) else panic("no view"))
+  studio.driver.save("beside", studio.reported())
 
   studio.hold((-100, 0, 0), 3s)
   expect_speed(studio, :pan, -2133)
@@ -127,7 +127,7 @@ test "a push takes over from a move without slowing it" {
 }
 
 test "a push is refused before the camera rests, in calibration, without speeds or on an area" {
-  var studio = Studio { driver: Driver.new(sample_model), camera: Camera.new(at(0, 0, 0)) }
+  var studio = Studio.new(at(0, 0, 0), speeds: none)
   expect studio.driver.steer(1, 0, 0) fails Problem.not_ready
   expect studio.driver.steer(0, 0, 0) succeeds
   studio.finish()
@@ -146,14 +146,12 @@ test "a stop goes first while the stick is held, and the camera stays still" {
   var studio = ready_at(at(0, 0, 0))
   studio.hold(right, 2s)
   studio.driver.stop()
-  var sent = List<Text>()
-  for _ in 0..160ms / tick {
+  sent = List.filled_by(160ms / tick, _ => {
     studio.driver.steer(100, 0, 0)
-    frame = codec.hex(studio.step())
-    if frame is not "" | "8121ff" | "8122ff" { sent.push(frame) }
-  }
+    studio.step()
+  })
 
-  expect sent.first_items(2).sorted() == ["8101040700ff", "8101060101010303ff"]
+  expect_stops_first(sent)
   stopped_at = studio.camera.view()
   studio.hold(right, 5s)
   expect studio.camera.view() == stopped_at and studio.driver.outcome == :stopped
@@ -203,11 +201,7 @@ test "a recall that's refused doesn't end steering, and one that's slow to plan 
 
   studio.driver.save("font", at(4200, 0, 0))
   studio.driver.recall("font")
-  received = studio.camera.advance(600ms)
-  if studio.driver.step(studio.camera.now, received) is some(frame) {
-    studio.camera.write(frame.bytes())
-  }
-
+  studio.deliver(studio.camera.advance(600ms))
   studio.hold(right, 5s)
   expect studio.driver.outcome == :arrived
 }

@@ -19,10 +19,14 @@ pub data Studio {
 
 pub fn at(pan: Int, tilt: Int, zoom: Int) -> View { View { pan, tilt, zoom } }
 
-// The driver is given these speeds, whatever the camera's true ones are.
-pub fn ready_at(start: View, setup: Setup = Setup {}, speeds: Speeds = sample_speeds) -> Studio {
-  var studio = Studio { driver: Driver.new(setup.model, speeds), camera: Camera.new(start, setup) }
+// The driver has only just been started. It's given these speeds, whatever the camera's true ones
+// are.
+pub fn Studio.new(start: View, setup: Setup = Setup {}, speeds: Speeds? = sample_speeds) -> Studio {
+  Studio { driver: Driver.new(setup.model, speeds), camera: Camera.new(start, setup) }
+}
 
+pub fn ready_at(start: View, setup: Setup = Setup {}, speeds: Speeds? = sample_speeds) -> Studio {
+  var studio = Studio.new(start, setup, speeds)
   studio.finish()
   studio.footage.clear()
   studio
@@ -32,9 +36,14 @@ pub fn ready_at(start: View, setup: Setup = Setup {}, speeds: Speeds = sample_sp
 pub fn Studio.step(edit self) -> ignorable List<u8> {
   received = @camera.advance(tick)
   @footage.push(@camera.view())
-  sent = @driver.step(@camera.now, received)
+  sent = @deliver(received)
   if @driver.planned_view(@camera.now) is some(view) { @planned.push(view) }
-  frame = sent else return []
+  sent
+}
+
+// The driver's half of a step, for a test that tampers with the replies. It records nothing.
+pub fn Studio.deliver(edit self, received: [u8]) -> ignorable List<u8> {
+  frame = @driver.step(@camera.now, received) else return []
   @camera.write(frame.bytes())
   copy frame.bytes()
 }
@@ -43,12 +52,35 @@ pub fn Studio.run(edit self, time: Duration) {
   for _ in 0..time / tick { @step() }
 }
 
-// Repeats a push about every 50 ms.
-pub fn Studio.hold(edit self, push: (Int, Int, Int), time: Duration, pace: Pace = Pace {}) {
+// Repeats a push every 48 ms. Unless it may be refused, a refusal fails the test.
+pub fn Studio.hold(
+  edit self,
+  push: (Int, Int, Int),
+  time: Duration,
+  pace: Pace = Pace {},
+  may_be_refused: Bool = false,
+) {
   for i in 0..time / tick {
-    if i % (50ms / tick) == 0 { @driver.steer(push.0, push.1, push.2, pace) }
+    if i % (48ms / tick) == 0 {
+      @driver.steer(push.0, push.1, push.2, pace) catch e {
+        if not may_be_refused { fail e }
+      }
+    }
+
     @step()
   }
+}
+
+// Centers the stick, and waits until the driver is ready.
+pub fn Studio.let_go(edit self) {
+  @driver.steer(0, 0, 0)
+  @finish()
+}
+
+// Each request and each reply has this chance of being lost.
+pub fn Studio.lose_messages(edit self, chance: F64) {
+  @camera.request_loss = chance
+  @camera.reply_loss = chance
 }
 
 // As if its remote control had taken the camera there, and the driver hadn't asked since.
@@ -67,6 +99,9 @@ pub fn Studio.finish(edit self) {
 
   expect not @camera.is_moving()
 }
+
+// Where the driver says that the camera is.
+pub fn Studio.reported(self) -> View { @driver.view(@camera.now) else panic("no view") }
 
 // When an axis last moved, from the start of the footage.
 pub fn Studio.last_motion(self, axis: Axis) -> Duration {
