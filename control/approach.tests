@@ -27,7 +27,7 @@ test "slack stays taken up at rest, and while the motor goes further the same wa
   expect approach.has_taken_up(slack, 101)
 }
 
-test "a step the other way undoes it, and readings from before that takes effect don't count" {
+test "a step the other way lets out the slack, and readings from before it acts don't count" {
   var approach = after_run_up()
   approach.note_step(1, 4s)
   approach.note_step(-1, 5s)
@@ -36,7 +36,7 @@ test "a step the other way undoes it, and readings from before that takes effect
   expect not approach.has_taken_up(slack, 230) and approach.has_taken_up(slack, 245)
 }
 
-test "so does any turn that the driver didn't ask for" {
+test "after a turn that the driver didn't ask for, the slack doesn't count as taken up" {
   var approach = after_run_up()
   position = each(99, 101, 700)
   approach.note_reading(position, 5s, true)

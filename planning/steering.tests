@@ -1,5 +1,6 @@
 import random
 import ../simulator { sample_model, sample_speeds }
+import ../tests/scenes { wall }
 import ../tests/studio { at }
 import ./easing { Pace }
 import ./geometry { View }
@@ -7,7 +8,6 @@ import ./model { Speeds }
 
 const sample_planner = Planner.new(sample_model)
 const usual = sample_planner.limits(sample_speeds, Pace {})
-const wall = Area { left: 8000, right: 9000, bottom: -3000, top: 9000 }
 
 // The view at each tenth of a second, as each push is held for its time.
 fn held(
@@ -76,7 +76,7 @@ test "a steep view can be tilted away from an area, though its shape sags back i
   expect held(start, pushes, [ledge(start, margin)]) == held(start, pushes)
 }
 
-test "if such a step would take the shape back into the margin, it takes a touch of zoom to go on" {
+test "a tilt that would sag back into an area's margin takes a touch of zoom to go on" {
   start = at(0, 2090, 4000)
   pushes = [(Push { tilt: 10 }, 2s), (Push { zoom: 10 }, 300ms), (Push { tilt: 10 }, 2s)]
   views = held(start, pushes, [ledge(start, 30)])

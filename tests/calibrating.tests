@@ -47,7 +47,7 @@ const side_walls = [
   Area { left: 2500, right: 9000, bottom: -4000, top: 10000 },
 ]
 
-test "between two private areas, it measures the steps that fit" {
+test "between two private areas, a calibration measures the steps that fit" {
   var studio = calibrating(at(0, 0, 9000), areas: side_walls)
   expect 10 < measure(edit studio, sample_speeds).pan.size < 24
   expect not studio.has_filmed_any(side_walls)
@@ -67,7 +67,7 @@ fn walls_around(edit rng: random.Rng, view: View) -> List<Area> {
   ]
 }
 
-test "it keeps off private areas, however little room they leave" (seed: Int) {
+test "a calibration keeps off private areas, however little room they leave" (seed: Int) {
   set_time_limit(120s)
   var rng = random.new(seed)
   start = random_view(edit rng)
@@ -97,7 +97,7 @@ test "marking an area stops a calibration that didn't allow for it" {
   expect studio.driver.speeds is none
 }
 
-test "it doesn't move a camera that shows a private area" {
+test "a calibration doesn't move a camera that shows a private area" {
   var studio = calibrating(at(0, 0, 0), areas: [Area { left: 0, right: 9, bottom: 0, top: 9 }])
   studio.finish()
   expect studio.driver.outcome == :off_course and studio.footage.all(view => view == at(0, 0, 0))
@@ -321,14 +321,14 @@ test "a lens whose steps are far apart doesn't zoom out onto an area, even with 
   expect_calibration_keeps_off(edit studio)
 }
 
-test "with the usual lag, that lens is measured there" {
+test "with the usual lag, a lens whose steps are far apart is measured beside an area" {
   set_time_limit(120s)
   var studio = zooming_beside_area(lens_with([500, 2000, 8000], 30ms, each(1..=100)), 16000, 260)
   expect_calibration_keeps_off(edit studio)
   expect studio.driver.outcome == :calibrated
 }
 
-test "nor does a lens that's slow to act and to complete" {
+test "a lens that's slow to act and to complete doesn't zoom out onto an area" {
   set_time_limit(120s)
   setup = Setup {
     model: Model { ..sample_model, line: Line { reply_limit: 800ms } },
@@ -414,7 +414,7 @@ test "however a calibration ends, it's a fault if an area is left in the picture
   }
 }
 
-test "pressing Stop again and again doesn't hide that" {
+test "pressing Stop again and again doesn't hide an area that a calibration left in the picture" {
   var studio = zooming_beside_area(lens_with([60000], 30ms), 16000, 260)
   while not studio.camera.is_moving() { studio.step() }
   studio.run(60ms)

@@ -31,7 +31,7 @@ test "a view that's zoomed out toward an area on the left can be saved and recal
   expect studio.driver.outcome == :arrived
 }
 
-test "so can one with the area below, or one that a sluggish camera is turned to" {
+test "a view can be saved if it's zoomed out above an area, or a sluggish camera is turned to one" {
   set_time_limit(120s)
   (area, zoom, push, lag) = each(
     (Area { left: -5000, right: 5000, bottom: -3000, top: -1000 }, 10000, (0, 0, -100), 30ms),
@@ -105,7 +105,7 @@ test "wherever steering rests can be saved and recalled, if that's so of where i
 }
 
 // These were found in longer runs. The camera passes a corner, or crosses a step in its shape.
-test "that goes for a start at the very edge too" {
+test "wherever steering rests can be saved, even if where it began could only just be" {
   expect_savable_views(each(2940, 28233, 29648, 38539, 39389))
 }
 

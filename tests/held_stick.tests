@@ -1,12 +1,78 @@
-// The stick is held while its pushes are being refused, and something stops the camera.
+// The stick is held, steering or being refused, and something else takes charge of the camera.
 
 import random
-import ../gentlecam { Area }
+import ../gentlecam { Area, Outcome, Problem }
+import ./checks { expect_stops_first }
+import ./scenes { full_right, wall }
 import ./studio { Studio, at, ready_at, tick }
 
 // Holds the stick right, whether or not that's refused.
 fn keep_pushing(edit studio: Studio, time: Duration) {
-  studio.hold((100, 0, 0), time, may_be_refused: true)
+  studio.hold(full_right, time, may_be_refused: true)
+}
+
+test "a stop goes first while the stick is held, and the camera stays still" {
+  var studio = ready_at(at(0, 0, 0))
+  studio.hold(full_right, 2s)
+  studio.driver.stop()
+  sent = List.filled_by(160ms / tick, _ => {
+    studio.driver.steer(100, 0, 0)
+    studio.step()
+  })
+
+  expect_stops_first(sent)
+  stopped_at = studio.camera.view()
+  studio.hold(full_right, 5s)
+  expect studio.camera.view() == stopped_at and studio.driver.outcome == :stopped
+}
+
+table Ending | outcome: Outcome {
+  recall     | :arrived
+  move       | :arrived
+  ease_out   | :eased_to_rest
+  stop       | :stopped
+  fault      | :off_course
+  new_areas  | :stopped
+}
+
+test "whatever ends steering, a held stick doesn't restart it until it has been let go" {
+  var studio = ready_at(at(-6000, 0, 0))
+  studio.driver.save("font", at(-5000, 500, 0))
+  studio.hold(full_right, 2s)
+  ending = each(Ending.all)
+  match ending {
+    :recall => _ = studio.driver.recall("font")
+    :move => _ = studio.driver.move_to(at(0, 0, 0))
+    :ease_out => studio.driver.ease_out()
+    :stop => studio.driver.stop()
+    :fault => studio.camera.is_jammed = true
+    :new_areas => studio.driver.set_private_areas([wall])
+  }
+
+  studio.hold(full_right, 1s)
+  studio.camera.is_jammed = false
+  studio.hold(full_right, 8s)
+  expect studio.driver.status() == :ready and studio.driver.outcome == ending.outcome
+
+  studio.driver.steer(100, 0, 0)
+  if each(false, true) { studio.driver.steer(0, 0, 0) } else { studio.run(500ms) }
+  studio.hold(full_right, 1s)
+  expect studio.driver.status() == :steering and studio.camera.is_moving()
+}
+
+test "a recall that's refused doesn't end steering, and one that's slow to plan isn't undone" {
+  var studio = ready_at(at(4200, 0, 0))
+  studio.driver.set_private_areas([wall])
+  studio.hold(full_right, 2s)
+  expect studio.driver.recall("font") fails Problem.unknown_view
+  studio.hold(full_right, 100ms)
+  expect studio.driver.status() == :steering
+
+  studio.driver.save("font", at(4200, 0, 0))
+  studio.driver.recall("font")
+  studio.deliver(studio.camera.advance(600ms))
+  studio.hold(full_right, 5s)
+  expect studio.driver.outcome == :arrived
 }
 
 test "a stick that's held through a calibration's stop is ignored until it's let go" {
@@ -82,7 +148,7 @@ test "whatever went before, a stick that's held at a button's press does nothing
   expect studio.footage == untouched.footage and studio.driver.outcome == untouched.driver.outcome
 }
 
-test "so does one that's held as a fault ends a calibration" {
+test "a stick that's held as a fault ends a calibration does nothing" {
   var studio = ready_at(at(0, 0, 4000))
   studio.driver.calibrate()
   studio.camera.is_in_standby = true
@@ -92,7 +158,7 @@ test "so does one that's held as a fault ends a calibration" {
   expect studio.driver.status() == :ready and studio.driver.outcome == :refused
 }
 
-test "one that's held as a calibration ends by itself, or is pushed after a fault, steers" {
+test "a stick that's held as a calibration ends by itself, or is pushed after a fault, steers" {
   var studio = ready_at(at(0, 0, 4000))
   if each(true, false) {
     studio.driver.calibrate()

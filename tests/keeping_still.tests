@@ -44,14 +44,14 @@ test "a camera that has arrived stays still, however often and whenever it's rec
   expect stays_still(edit studio, "reader")
 }
 
-test "so does one that came by a plain move" {
+test "a recall leaves a camera still if it came to the view by a plain move" {
   var studio = before_lectern()
   studio.driver.move_to(lectern)
   studio.finish()
   expect stays_still(edit studio, "lectern")
 }
 
-test "so does one that was steered there" {
+test "a recall leaves a camera still if it was steered to the view" {
   var studio = before_lectern(Setup { seed: each(1..=20) })
   studio.hold((50, 50, 0), 2s)
   studio.let_go()
@@ -68,7 +68,7 @@ test "a camera is on a view within 8 counts of pan and tilt, and 60 of zoom" {
   expect stays_still(edit studio, "near")
 }
 
-test "a count further off, it makes its run-up" {
+test "a camera that's a count too far off to be on a view makes its run-up" {
   var studio = at_lectern()
   by = each((9, 0, 0), (-9, 0, 0), (0, 9, 0), (0, -9, 0), (0, 0, 61), (0, 0, -61))
   studio.driver.save("near", offset(studio.reported(), by))
@@ -77,7 +77,7 @@ test "a count further off, it makes its run-up" {
   expect studio.driver.outcome == :arrived and studio.came_from_left_and_below()
 }
 
-test "the tolerance is an angle, whatever the camera counts in" {
+test "the tolerance for being on a view is an angle, whatever the camera counts in" {
   (counts_per_degree, most) = each((87.5, 7), (99.0, 7), (200.0, 16))
   var studio = at_lectern(Setup { model: Model { ..sample_model, counts_per_degree } })
   counts = each(most, most + 1)
@@ -102,7 +102,7 @@ test "a camera that came from the right or above makes its run-up, once" {
 
 type Unknown = just_started | turned_by_remote | turned_during_a_move | jammed_in_its_run_up
 
-test "so does one that may have" {
+test "a camera that came from an unknown side makes its run-up, once" {
   var studio = ready_at(lectern)
   match each(Unknown.all) {
     :just_started => {}
@@ -133,7 +133,7 @@ test "so does one that may have" {
   expect stays_still(edit studio, "here")
 }
 
-test "a recall is refused as ever, though the camera is there" {
+test "a recall of a view that's too near an area is refused, though the camera is there" {
   var studio = at_lectern()
   studio.driver.set_private_areas([Area { left: 2600, right: 3500, bottom: 0, top: 1000 }])
   expect studio.driver.recall("lectern") fails Obstacle.private_goal
@@ -150,7 +150,7 @@ test "a camera that the remote control has turned is brought back" {
   expect studio.driver.outcome == :arrived and (studio.camera.view().pan - framing.pan).abs() <= 3
 }
 
-test "one that has only just been turned hasn't arrived, unless it's still on the view" {
+test "a camera that has only just been turned hasn't arrived, unless it's still on the view" {
   var studio = at_lectern()
   studio.run(each(0s, 1s, 1.7s))
   (by, is_on) = each(

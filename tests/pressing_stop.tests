@@ -46,13 +46,13 @@ test "a cut line is reported within a second, and until the camera is ready agai
   expect studio.driver.outcome == :stopped
 }
 
-test "so is a camera in standby" {
+test "a camera in standby is reported within a second, however often Stop is pressed" {
   var studio = heading_for_area()
   studio.camera.is_in_standby = true
   expect_within_a_second(keep_pressing(edit studio, each(tick, 48ms, 700ms), 10s), :refused)
 }
 
-test "a sound camera is only ever stopped" {
+test "a sound camera is never reported as a fault, however often Stop is pressed" {
   (lag, baud) = each((30ms, 9600), (250ms, 9600), (30ms, 1200), (30ms, 300))
   var studio = heading_for_area(lag, baud)
   outcomes = keep_pressing(edit studio, each(tick, 48ms, 500ms), 20s)

@@ -39,7 +39,7 @@ fn expect_repeats_change_nothing(edit studio: Studio, name: Str, pace: Pace, gap
   expect studio.driver.outcome == undisturbed.driver.outcome
 }
 
-test "nor does a press every 50 ms, until the driver is ready" {
+test "repeating a recall every 50 ms until the driver is ready changes nothing" {
   var studio = before_lectern()
   expect_repeats_change_nothing(edit studio, "lectern", Pace {}, 50ms)
   expect studio.driver.outcome == :arrived

@@ -1,4 +1,4 @@
-// The cameras, areas and views that several files of tests share.
+// The cameras, areas, views and pushes that several files of tests share.
 
 import ../gentlecam { Area, Line, Model, Pace, Speed, Speeds, View }
 import ../simulator { Setup, sample_model, sample_speeds }
@@ -17,6 +17,8 @@ pub fn scaled(speeds: [Speed], percent: Int) -> List<Speed> {
 }
 
 pub const pew: Area = Area { left: -500, right: 500, bottom: -2900, top: 500 }
+pub const wall: Area = Area { left: 8000, right: 9000, bottom: -3000, top: 9000 }
+pub const full_right: (Int, Int, Int) = (100, 0, 0)
 pub const lectern: View = at(1000, 500, 4000)
 pub const slow: Pace = Pace { crossing_time: 12s }
 

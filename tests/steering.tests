@@ -3,12 +3,8 @@
 import random
 import ../gentlecam { Area, Axis, Obstacle, Pace, Problem, Speeds, View }
 import ../simulator { Setup, sample_speeds }
-import ./checks { expect_stops_first }
-import ./scenes { camera_with }
+import ./scenes { camera_with, full_right, wall }
 import ./studio { Studio, at, ready_at, tick }
-
-const wall = Area { left: 8000, right: 9000, bottom: -3000, top: 9000 }
-const right = (100, 0, 0)
 
 fn in_last_second(views: [View], axis: Axis) -> Int {
   views[views.size - 1].along(axis) - views[views.size - 1 - 1s / tick].along(axis)
@@ -45,7 +41,7 @@ test "the zoom eases to rest at its end, and pan carries on slowly" {
 test "the camera eases to rest before an area, at a view that can be saved, and can be steered away" {
   var studio = ready_at(at(0, 0, 0))
   studio.driver.set_private_areas([wall])
-  studio.hold(right, 10s)
+  studio.hold(full_right, 10s)
   expect 4000 <= studio.planned_view().pan <= 4361 and in_last_second(studio.footage, :pan) == 0
   expect studio.driver.status() == :steering
   studio.driver.save("beside", studio.reported())
@@ -77,7 +73,7 @@ test "a sluggish camera that's turned and then zoomed right in stays on course, 
 
 test "a reversal is eased, and so is a change to a slower pace" {
   var studio = ready_at(at(0, 0, 0))
-  studio.hold(right, 2s)
+  studio.hold(full_right, 2s)
   studio.hold((-100, 0, 0), 3.5s)
   expect_speed(studio, :pan, -2133)
   studio.hold((-100, 0, 0), 2.2s, Pace { crossing_time: 12s })
@@ -87,7 +83,7 @@ test "a reversal is eased, and so is a change to a slower pace" {
 
 test "steering eases to rest if the push lapses, or is all zeros" {
   var studio = ready_at(at(-6000, 0, 0))
-  studio.hold(right, 2s)
+  studio.hold(full_right, 2s)
   studio.driver.steer(100, 0, 0)
   is_centered = each(false, true)
   studio.run(if is_centered { 48ms } else { 496ms })
@@ -100,7 +96,7 @@ test "steering eases to rest if the push lapses, or is all zeros" {
 
 test "a push lapses on time, even if the camera first has to slow to its pace" {
   var studio = ready_at(at(-6000, 0, 0))
-  studio.hold(right, 2s)
+  studio.hold(full_right, 2s)
   studio.driver.steer(0, 100, 0, Pace { crossing_time: 12s })
   studio.finish()
   expect studio.planned_view().tilt == 0 and studio.driver.outcome == :eased_to_rest
@@ -120,9 +116,9 @@ test "a push takes over from a move without slowing it" {
   var studio = ready_at(at(-6000, 0, 0))
   studio.driver.move_to(at(-1000, 0, 0))
   studio.run(2s)
-  studio.hold(right, 1s)
+  studio.hold(full_right, 1s)
   expect in_last_second(studio.planned, :pan) >= 2120
-  studio.hold(right, 3s)
+  studio.hold(full_right, 3s)
   expect studio.driver.outcome is none and studio.camera.view().pan > 5000
 }
 
@@ -140,68 +136,4 @@ test "a push is refused before the camera rests, in calibration, without speeds 
   var exposed = ready_at(at(5000, 0, 0))
   exposed.driver.set_private_areas([wall])
   expect exposed.driver.steer(-100, 0, 0) fails Obstacle.private_start
-}
-
-test "a stop goes first while the stick is held, and the camera stays still" {
-  var studio = ready_at(at(0, 0, 0))
-  studio.hold(right, 2s)
-  studio.driver.stop()
-  sent = List.filled_by(160ms / tick, _ => {
-    studio.driver.steer(100, 0, 0)
-    studio.step()
-  })
-
-  expect_stops_first(sent)
-  stopped_at = studio.camera.view()
-  studio.hold(right, 5s)
-  expect studio.camera.view() == stopped_at and studio.driver.outcome == :stopped
-}
-
-table Ending | outcome: gentlecam.Outcome {
-  recall     | :arrived
-  move       | :arrived
-  ease_out   | :eased_to_rest
-  stop       | :stopped
-  fault      | :off_course
-  new_areas  | :stopped
-}
-
-test "whatever ends steering, a held stick doesn't restart it until it has been let go" {
-  var studio = ready_at(at(-6000, 0, 0))
-  studio.driver.save("font", at(-5000, 500, 0))
-  studio.hold(right, 2s)
-  ending = each(Ending.all)
-  match ending {
-    :recall => _ = studio.driver.recall("font")
-    :move => _ = studio.driver.move_to(at(0, 0, 0))
-    :ease_out => studio.driver.ease_out()
-    :stop => studio.driver.stop()
-    :fault => studio.camera.is_jammed = true
-    :new_areas => studio.driver.set_private_areas([wall])
-  }
-
-  studio.hold(right, 1s)
-  studio.camera.is_jammed = false
-  studio.hold(right, 8s)
-  expect studio.driver.status() == :ready and studio.driver.outcome == ending.outcome
-
-  studio.driver.steer(100, 0, 0)
-  if each(false, true) { studio.driver.steer(0, 0, 0) } else { studio.run(500ms) }
-  studio.hold(right, 1s)
-  expect studio.driver.status() == :steering and studio.camera.is_moving()
-}
-
-test "a recall that's refused doesn't end steering, and one that's slow to plan isn't undone" {
-  var studio = ready_at(at(4200, 0, 0))
-  studio.driver.set_private_areas([wall])
-  studio.hold(right, 2s)
-  expect studio.driver.recall("font") fails Problem.unknown_view
-  studio.hold(right, 100ms)
-  expect studio.driver.status() == :steering
-
-  studio.driver.save("font", at(4200, 0, 0))
-  studio.driver.recall("font")
-  studio.deliver(studio.camera.advance(600ms))
-  studio.hold(right, 5s)
-  expect studio.driver.outcome == :arrived
 }
