@@ -166,6 +166,27 @@ test "measuring again can find more steps, and keeps the old ones if it's stoppe
   expect measure(edit studio, sample_speeds).zoom.size == 8
 }
 
+test "the driver predicts nothing during a calibration, and does again once that's stopped" {
+  var studio = ready_at(at(0, 0, 4000))
+  studio.driver.calibrate()
+  var running = 0s
+  for _ in 0..10s / tick {
+    studio.step()
+    if not studio.camera.is_moving() { continue }
+    running += tick
+    expect studio.driver.view(studio.camera.now) is none
+  }
+
+  expect running > 1s
+  studio.driver.stop()
+  studio.finish()
+  studio.driver.move_to(at(3000, 0, 4000))
+  studio.run(1.5s)
+  expect (studio.reported().pan - studio.camera.view().pan).abs() <= 15
+  studio.finish()
+  expect studio.driver.outcome == :arrived
+}
+
 fn jam(edit studio: Studio, time: Duration) {
   studio.camera.is_jammed = true
   studio.run(time)

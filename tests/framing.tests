@@ -1,7 +1,7 @@
-// A view is framed by steering up to a private area, and is then saved.
+// A view is framed by steering up to a private area or an end of the travel, and is then saved.
 
 import random
-import ../gentlecam { Area, Driver, View }
+import ../gentlecam { Area, Driver, Obstacle, View }
 import ../simulator { sample_model }
 import ./drawing { Aim, draw_percent, draw_view }
 import ./scenes { camera_with }
@@ -42,6 +42,25 @@ test "a view can be saved if it's zoomed out above an area, or a sluggish camera
   studio.let_go()
   view = studio.reported()
   expect studio.driver.save("framed", view) succeeds
+}
+
+test "a view that's steered to the left or lower end of the travel can't be saved" {
+  var studio = ready_at(at(-15000, -2000, 4000))
+  studio.hold(each((-100, 0, 0), (0, -100, 0)), 15s)
+  studio.let_go()
+  expect studio.driver.save("framed", studio.reported()) fails Obstacle.no_run_up
+}
+
+test "a view that's steered to the right and upper ends of the travel can be saved and recalled" {
+  var studio = ready_at(at(15000, 8000, 4000))
+  studio.hold((100, 100, 0), 15s)
+  studio.let_go()
+  view = studio.reported()
+  expect (view.pan - 17000).abs() <= 8 and (view.tilt - 9000).abs() <= 8 and view.zoom == 4000
+  studio.driver.save("framed", view)
+  studio.driver.recall("framed")
+  studio.finish()
+  expect studio.driver.outcome == :arrived
 }
 
 fn can_save(edit driver: Driver, areas: [Area], view: View) -> Bool {

@@ -1,7 +1,7 @@
 // A view's button is pressed when the camera is already there.
 
 import random
-import ../gentlecam { Area, Model, Obstacle, Pace, View }
+import ../gentlecam { Area, Model, Obstacle, Pace, Problem, View }
 import ../simulator { Setup, sample_model }
 import ./checks { expect_99_of_100 }
 import ./drawing { draw_goal, random_view }
@@ -172,6 +172,31 @@ test "a camera that doesn't answer hasn't arrived" {
   studio.driver.recall("lectern")
   while studio.driver.outcome is none { studio.step() }
   expect studio.driver.outcome == :no_answer
+}
+
+test "a line that's cut at rest is reported, and once it's mended a recall keeps still" {
+  var studio = at_lectern()
+  studio.lose_messages(1.0)
+  studio.run(3s)
+  expect studio.driver.outcome == :no_answer and studio.driver.status() == :settling
+  expect studio.driver.recall("lectern") fails Problem.not_ready
+
+  studio.lose_messages(0.0)
+  studio.finish()
+  expect studio.driver.outcome == :no_answer
+  expect stays_still(edit studio, "lectern")
+}
+
+test "Stop at rest doesn't change the picture, and a recall keeps still after it" {
+  var studio = at_lectern()
+  (picture, pressed_at) = (studio.camera.view(), studio.camera.now)
+  studio.footage.clear()
+  studio.driver.stop()
+  expect studio.driver.outcome == :stopped and studio.driver.status() == :settling
+  studio.finish()
+  expect studio.camera.now - pressed_at <= 1s
+  expect stays_still(edit studio, "lectern")
+  expect studio.footage.all(view => view == picture)
 }
 
 test "repeating a recall that stays, or easing out of it, doesn't move the camera or hold it up" {

@@ -5,6 +5,7 @@ import ../simulator { sample_model }
 import ./checks { expect_calibration_keeps_off }
 import ./drawing { Aim, draw_hall }
 import ./picture { picture_at, really_shows }
+import ./scenes { at_lectern, full_right }
 import ./studio { at, ready_at }
 
 test "a wide view from a balcony is refused if its lower corner is in an area" {
@@ -42,6 +43,45 @@ test "level views and close-ups beside an area can be recalled" {
   expect studio.driver.outcome == :arrived
   expect not really_shows(sample_model, plan.views + studio.footage, [area])
   expect studio.driver.private_areas == [area] and plan.areas == [area]
+}
+
+test "an area that's marked in a resting camera's picture is no fault, but has to be lifted" {
+  var studio = at_lectern()
+  area = Area { left: 900, right: 1100, bottom: 400, top: 600 }
+  studio.driver.set_private_areas([area])
+  studio.run(5s)
+  expect studio.driver.status() == :ready and studio.driver.outcome == :arrived
+  expect studio.driver.move_to(at(-5000, 0, 4000)) fails Obstacle.private_start
+
+  studio.driver.set_private_areas([])
+  studio.driver.move_to(at(-5000, 0, 4000))
+  studio.finish()
+  expect studio.driver.outcome == :arrived
+
+  studio.driver.set_private_areas([area])
+  expect studio.driver.recall("lectern") fails Obstacle.private_goal
+  studio.driver.move_to(at(-6000, 0, 4000))
+  studio.finish()
+  expect studio.driver.outcome == :arrived
+}
+
+test "a camera that's stopped in a narrow gap has no route until it's steered out" {
+  var studio = ready_at(at(-3000, 0, 8000))
+  area = Area { left: 0, right: 2000, bottom: -2856, top: 10000 }
+  studio.driver.set_private_areas([area])
+  studio.driver.save("font", at(5000, 0, 8000))
+  studio.driver.recall("font")
+  studio.run(54s)
+  studio.driver.stop()
+  studio.finish()
+  expect area.left < studio.reported().pan < area.right and studio.reported().tilt < area.bottom
+  expect studio.driver.recall("font") fails Obstacle.no_route
+
+  studio.hold(full_right, 25s)
+  studio.let_go()
+  studio.driver.recall("font")
+  studio.finish()
+  expect studio.driver.outcome == :arrived and not studio.has_filmed(area)
 }
 
 test "no recall really shows an area, in its plan or in the camera" (seed: Int, aim: Aim) {
