@@ -81,6 +81,14 @@ Problem is Shown {
 
 type Job = idle | calibrating(Calibration) | moving(Follower)
 
+// The earlier speeds may not cover every step that a calibration tries, so the rig does without
+// them until it ends.
+fn Job.usable(self, speeds: Speeds?) -> read Speeds? {
+  from speeds
+
+  if self is :calibrating(_) { none } else { speeds }
+}
+
 pub type Driver {
   planner: Planner,
   rig: Rig,
@@ -186,12 +194,12 @@ spec fn Driver.is_halted(self) -> Bool {
 }
 
 pub fn Driver.new(model: Model, speeds: Speeds? = none) -> Driver {
-  Driver { planner: Planner.new(model), rig: Rig.new(model.line, speeds), speeds }
+  Driver { planner: Planner.new(model), rig: Rig.new(model.line), speeds }
 }
 
 pub fn Driver.status(self) -> Status {
   match @job {
-    :idle => if @rig.resting_view() is none { :settling } else { :ready }
+    :idle => if @resting_view() is none { :settling } else { :ready }
     :calibrating(_) => :calibrating
     :moving(_) if @stick.grip == :steering => :steering
     :moving(following) => if following.is_finished { :settling } else { :moving }
@@ -204,9 +212,6 @@ pub fn Driver.status(self) -> Status {
 // all the same, it ends as off course.
 pub fn Driver.calibrate(edit self) fails Problem {
   _ = @starting_view()
-
-  // The old speeds may not cover every step, so the rig does without them until the job ends.
-  @rig.speeds = none
   @job = :calibrating(Calibration.new())
   @is_watching_picture = true
   @outcome = none
@@ -214,8 +219,10 @@ pub fn Driver.calibrate(edit self) fails Problem {
 
 // Where the camera's motors are. Unless they're at rest, that's a prediction, which needs speeds.
 pub fn Driver.view(self, now: Duration) -> View? {
-  @rig.resting_view() else @rig.predicted_view(now)
+  @resting_view() else @rig.predicted_view(@job.usable(@speeds), now)
 }
+
+fn Driver.resting_view(self) -> View? { @rig.resting_view(@job.usable(@speeds)) }
 
 // Where the motion that's under way means the camera to be.
 pub fn Driver.planned_view(self, now: Duration) -> View? {
@@ -294,7 +301,7 @@ pub fn Driver.recall(edit self, name: Str, pace: Pace = Pace {}) -> ignorable Pl
 // from the right or above, it reports the same position, but its picture is off by the slack.
 fn Driver.staying_course(self, goal: View, pace: Pace) -> Course? {
   if @job is not :idle { return none }
-  rest = try @rig.resting_view()
+  rest = try @resting_view()
   if not @rig.has_taken_up(@planner.model.slack, rest) { return none }
   @planner.staying(@measured_speeds(), pace, @private_areas, rest, goal)
 }
@@ -312,9 +319,7 @@ pub fn Driver.move_to(edit self, goal: View, pace: Pace = Pace {}) -> ignorable 
 }
 
 // The camera has confirmed its stop, and has reported this view since.
-spec fn Driver.is_resting_at(self, view: View) -> Bool {
-  @job is :idle and @rig.resting_view() == view
-}
+spec fn Driver.is_resting_at(self, view: View) -> Bool { @job is :idle and @resting_view() == view }
 
 // The plan begins where the camera was resting, or else the planned picture hasn't jumped.
 spec fn Driver.carries_on_from(self, before: Driver, chosen: Plan) -> Bool {
@@ -391,7 +396,7 @@ fn Driver.steered_course(self, push: Push, pace: Pace) -> Course {
 }
 
 fn Driver.steering_origin(self) -> View? {
-  if @job is :idle { @rig.resting_view() } else { @steered_from }
+  if @job is :idle { @resting_view() } else { @steered_from }
 }
 
 // A course with no goal is the stick's, and any other takes charge from it.
@@ -416,7 +421,7 @@ fn Driver.measured_speeds(self) -> read Speeds { @speeds else fail Problem.not_c
 
 fn Driver.starting_view(self) -> View {
   if @job is not :idle { fail Problem.not_ready }
-  @rig.resting_view() else fail Problem.not_ready
+  @resting_view() else fail Problem.not_ready
 }
 
 // Brings the camera gently to rest, along the path that it's on. It stops a calibration at once.
@@ -462,7 +467,6 @@ fn Driver.finish(edit self, outcome: Outcome) {
   @job = :idle
   @outcome = outcome
   if outcome == :off_course { @rig.doubt_approach(@now) }
-  if @rig.speeds is none { @rig.speeds = @speeds }
 }
 
 // Takes the bytes that have come from the camera, and returns any to write to it at once. `now` is
@@ -507,7 +511,7 @@ pub fn Driver.step(edit self, now: Duration, received: [u8]) -> Frame? {
       and following.purpose is :stay(_)
       and @job is :idle
       and @outcome == :arrived {
-    @rig.resting_view() is some(rest) and @planner.model.is_on(rest, following.course.plan.goal())
+    @resting_view() is some(rest) and @planner.model.is_on(rest, following.course.plan.goal())
   }
 
   // The camera isn't ready after a calibration until its picture has been checked.
@@ -515,7 +519,7 @@ pub fn Driver.step(edit self, now: Duration, received: [u8]) -> Frame? {
 
   @stick.wait(now - @now)
   @now = now
-  match @rig.listen(received, now) {
+  match @rig.listen(@job.usable(@speeds), received, now) {
     some(:no_answer) => @halt(:no_answer)
     some(:refused) => @halt(:refused)
     none if @is_watching_picture and @may_show_area() => {
@@ -528,7 +532,7 @@ pub fn Driver.step(edit self, now: Duration, received: [u8]) -> Frame? {
     }
   }
 
-  @rig.speak(now)
+  @rig.speak(@job.usable(@speeds), now)
 }
 
 // By the camera's latest report, and wherever the head is within its slack.
@@ -594,7 +598,7 @@ fn Driver.work(edit self, now: Duration) {
 
           // A move that turned no motor mustn't be judged by the report that it began from.
           @rig.doubt_readings_before(following.started_at else panic("it has finished"))
-          rest = @rig.resting_view() else return
+          rest = @rig.resting_view(@speeds) else return
           success: Outcome = if following.purpose is :no_goal { :eased_to_rest } else { :arrived }
           @finish(if following.has_arrived(@planner.model, rest) { success } else { :off_course })
         }

@@ -22,7 +22,7 @@ test "after an hour of steering, the driver holds no more than after a minute" {
 }
 
 fn has_taken_up_slack(studio: Studio) -> Bool {
-  rest = studio.driver.rig.resting_view() else panic("it isn't at rest")
+  rest = studio.driver.resting_view() else panic("it isn't at rest")
   studio.driver.rig.has_taken_up(sample_model.slack, rest)
 }
 

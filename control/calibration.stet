@@ -118,7 +118,7 @@ pub fn Calibration.advance(
 
   axis = order[@axes_done]
   if edit @run is some(run) { run.watch(edit rig, axis, now) }
-  rest = rig.resting_view() else return :pending
+  rest = rig.resting_view(speeds: none) else return :pending
   if @run.take() is some(run) and not run.is_spoiled {
     if not @record(run, axis, rest.along(axis), rig.changed_at) { return :implausible }
     edit completions = if axis == :zoom { @lens_completions } else { @head_completions }
@@ -154,7 +154,7 @@ fn median(times: [Duration]) -> Duration { times.sorted()[times.size / 2] }
 fn Calibration.start_run(edit self, edit rig: Rig, planner: Planner, areas: [Area]) -> Bool {
   claim if result {
     @run is some(run)
-      and (old rig).resting_view() == run.from
+      and (old rig).resting_view(speeds: none) == run.from
       and @keeps_off(planner, areas, rig.wanted)
   } else {
     identical(self, old self) and identical(rig, old rig)
@@ -170,7 +170,7 @@ fn Calibration.start_run(edit self, edit rig: Rig, planner: Planner, areas: [Are
     run.has_room_for((old self).expected_speed(planner.model))
   }
 
-  rest = rig.resting_view() else return false
+  rest = rig.resting_view(speeds: none) else return false
   axis = order[@axes_done]
   step = @speeds[Int(axis)].size + 1
   if step > planner.model.steps(axis) { return false }

@@ -1,5 +1,8 @@
 // The camera as the driver sees it: three motors that can be given steps, and whose positions can
 // be had at any time.
+//
+// The driver keeps the camera's speeds, and lends them to the calls that need them. Without them,
+// the rig predicts nothing, only knows its readings, and allows for the longest lag.
 
 import ../line/link { Line, Link, Reading }
 import ../line/visca { Decoder, Frame, Unit }
@@ -46,9 +49,6 @@ pub type Rig {
   // When the camera confirmed that all its motors had stopped.
   pub readonly still_since: Duration? = none,
 
-  // Until it has speeds, the rig predicts nothing and only knows its readings.
-  pub speeds: Speeds? = none,
-
   // The steps that were last sent, and when the latest change to them reaches the camera.
   pub readonly sent: Steps = [0; 3],
   pub readonly changed_at: Duration = 0s,
@@ -57,7 +57,7 @@ pub type Rig {
   claim @link.latest(:lens) is :zoom(step) and step == @wanted[2]
   claim @still_since is none or @wanted == [0; 3]
 
-pub fn Rig.new(line: Line, speeds: Speeds?) -> Rig { Rig { link: Link.new(line), speeds } }
+pub fn Rig.new(line: Line) -> Rig { Rig { link: Link.new(line) } }
 
 pub fn Rig.is_in_step(self) -> Bool { @link.is_in_step() }
 pub fn Rig.reading(self, unit: Unit) -> Reading? { @readings[Int(unit)] }
@@ -71,9 +71,9 @@ fn Rig.positions(self, at: Duration) -> Positions {
   [@trackers[0].fine_position(at), @trackers[1].fine_position(at), @trackers[2].fine_position(at)]
 }
 
-pub fn Rig.predicted_view(self, now: Duration) -> View? {
+pub fn Rig.predicted_view(self, speeds: read Speeds?, now: Duration) -> View? {
   if @readings.has(none) { return none }
-  [pan, tilt, zoom] = @positions(now - (try @speeds).lag)
+  [pan, tilt, zoom] = @positions(now - (try speeds).lag)
 
   // A prediction can run a little past the lens's end stops.
   View {
@@ -84,7 +84,7 @@ pub fn Rig.predicted_view(self, now: Duration) -> View? {
 }
 
 // Where the camera is, if it has stopped and has reported its position since.
-pub fn Rig.resting_view(self) -> View? {
+pub fn Rig.resting_view(self, speeds: read Speeds?) -> View? {
   claim if result is some(view) {
     @wanted == [0; 3]
       and @still_since is some(stopped_at)
@@ -95,7 +95,7 @@ pub fn Rig.resting_view(self) -> View? {
       and (lens.position is :lens(zoom) and view.zoom == min(Int(zoom), max_zoom))
   }
 
-  settled_at = try @settled_at()
+  settled_at = try @settled_at(speeds)
   if min(try @reading(:head)?.asked_at, try @reading(:lens)?.asked_at) < settled_at { return none }
   @reported_view()
 }
@@ -110,8 +110,11 @@ pub fn Rig.reported_view(self) -> View? {
   View { pan, tilt, zoom: min(Int(zoom), max_zoom) }
 }
 
-fn Rig.settled_at(self) -> Duration? { (try @still_since) + @longest_lag() }
-fn Rig.longest_lag(self) -> Duration { @speeds?.lag else max_lag }
+fn Rig.settled_at(self, speeds: read Speeds?) -> Duration? {
+  (try @still_since) + longest_lag(speeds)
+}
+
+fn longest_lag(speeds: read Speeds?) -> Duration { speeds?.lag else max_lag }
 
 // Whether the head is known to have come to this resting view from the left and below, by enough to
 // take up the slack.
@@ -151,7 +154,7 @@ pub fn Rig.stop(edit self) {
 }
 
 // Takes in what the camera has sent, and notices what it hasn't.
-pub fn Rig.listen(edit self, received: [u8], now: Duration) -> Fault? {
+pub fn Rig.listen(edit self, speeds: read Speeds?, received: [u8], now: Duration) -> Fault? {
   claim never allocates
   claim @wanted == old @wanted
   claim every unit: Unit {
@@ -166,7 +169,7 @@ pub fn Rig.listen(edit self, received: [u8], now: Duration) -> Fault? {
     // A link that has lost track ignores a refusal, which may only mean that the slots are full.
     if reply is :refused and edit @suspicion is some(suspicion) { suspicion.fault = :refused }
     match @link.receive(reply, now) {
-      some(:reading(reading)) => @note_reading(reading)
+      some(:reading(reading)) => @note_reading(speeds, reading)
       some(:refused) => fault = :refused
       some(:completed(_)) | none => {}
     }
@@ -189,7 +192,7 @@ pub fn Rig.listen(edit self, received: [u8], now: Duration) -> Fault? {
   fault
 }
 
-fn Rig.note_reading(edit self, reading: Reading) {
+fn Rig.note_reading(edit self, speeds: read Speeds?, reading: Reading) {
   is_stopping = @wanted == [0; 3] and @still_since is none
   if not is_stopping { @fruitless_clears = 0 }
   @readings[Int(reading.position.unit())] = reading
@@ -197,7 +200,7 @@ fn Rig.note_reading(edit self, reading: Reading) {
     :head(pan, tilt) => {
       @trackers[0].correct(pan)
       @trackers[1].correct(tilt)
-      is_at_rest = @settled_at() is some(settled_at) and reading.asked_at >= settled_at
+      is_at_rest = @settled_at(speeds) is some(settled_at) and reading.asked_at >= settled_at
       @approaches[0].note_reading(pan, reading.asked_at, is_at_rest)
       @approaches[1].note_reading(tilt, reading.asked_at, is_at_rest)
     }
@@ -206,7 +209,7 @@ fn Rig.note_reading(edit self, reading: Reading) {
 }
 
 // Returns what to write to the line now.
-pub fn Rig.speak(edit self, now: Duration) -> Frame? {
+pub fn Rig.speak(edit self, speeds: read Speeds?, now: Duration) -> Frame? {
   claim never allocates
   claim @wanted == old @wanted
   claim if @wanted == [0; 3] and result is some(frame) { visca.moves_nothing(frame) }
@@ -225,21 +228,21 @@ pub fn Rig.speak(edit self, now: Duration) -> Frame? {
   }
 
   was_clearing = @link.is_clearing()
-  request = try @link.next(now, @unit_to_ask(now))
+  request = try @link.next(now, @unit_to_ask(@settled_at(speeds), now))
 
   // Only a stop is sent during a clear. It cuts that short, which is no fault of the camera's.
   if was_clearing and @fruitless_clears > 0 { @fruitless_clears -= 1 }
   match request {
     :run(:turn(pan, tilt)) => {
-      @note_step(:pan, pan)
-      @note_step(:tilt, tilt)
-      takes_effect_at = @link.free_at + @longest_lag()
+      @note_step(speeds, :pan, pan)
+      @note_step(speeds, :tilt, tilt)
+      takes_effect_at = @link.free_at + longest_lag(speeds)
       @approaches[0].note_step(pan, takes_effect_at)
       @approaches[1].note_step(tilt, takes_effect_at)
     }
-    :run(:zoom(step)) => @note_step(:zoom, step)
+    :run(:zoom(step)) => @note_step(speeds, :zoom, step)
     :ask(_) => {
-      moment = @link.free_at - (@speeds?.lag else 0s)
+      moment = @link.free_at - (speeds?.lag else 0s)
       for edit tracker in @trackers { tracker.await_reading(moment) }
     }
     :clear => @fruitless_clears += 1
@@ -249,27 +252,27 @@ pub fn Rig.speak(edit self, now: Duration) -> Frame? {
   visca.encode(request)
 }
 
-fn Rig.note_step(edit self, axis: Axis, step: Int) {
+fn Rig.note_step(edit self, speeds: read Speeds?, axis: Axis, step: Int) {
   if step == @sent[Int(axis)] { return }
   @sent[Int(axis)] = step
   @changed_at = @link.free_at
-  if @speeds is some(speeds) {
+  if speeds is some(known) {
     @trackers[Int(axis)].set_speed(
-      step.sign() * speed_of(speeds.along(axis), step.abs()),
+      step.sign() * speed_of(known.along(axis), step.abs()),
       @changed_at,
     )
   }
 }
 
-fn Rig.unit_to_ask(self, now: Duration) -> Unit? {
-  (head, lens) = (@reading_due(:head, now), @reading_due(:lens, now))
+fn Rig.unit_to_ask(self, settled_at: Duration?, now: Duration) -> Unit? {
+  (head, lens) = (@reading_due(:head, settled_at, now), @reading_due(:lens, settled_at, now))
   if now < min(head, lens) { none } else if head <= lens { :head } else { :lens }
 }
 
-fn Rig.reading_due(self, unit: Unit, now: Duration) -> Duration {
-  match (@reading(unit)?.asked_at, @settled_at()) {
-    (some(asked_at), some(settled_at)) if asked_at >= settled_at => asked_at + resting_interval
-    (_, some(settled_at)) => settled_at
+fn Rig.reading_due(self, unit: Unit, settled_at: Duration?, now: Duration) -> Duration {
+  match (@reading(unit)?.asked_at, settled_at) {
+    (some(asked_at), some(settled)) if asked_at >= settled => asked_at + resting_interval
+    (_, some(settled)) => settled
     (some(asked_at), none) => asked_at + moving_interval(unit)
     (none, none) => now
   }
