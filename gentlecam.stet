@@ -95,9 +95,6 @@ pub type Driver {
   job: Job = :idle,
   stick: Stick = Stick.new(),
 
-  // Where the camera was resting, if only the stick has moved it since.
-  steered_from: View? = none,
-
   // An untried step can be fast enough to reach an area, so the camera's reports are watched from
   // the start of a calibration until it's at rest after it, however it ends.
   is_watching_picture: Bool = false,
@@ -144,8 +141,10 @@ pub type Driver {
 
   claim if @is_staying() { @rig.wanted == [0; 3] }
 
-  // The stick is only in charge of motion that has no goal.
-  claim if @stick.grip == :steering { @job is :moving(following) and following.purpose is :no_goal }
+  // The stick is only in charge of motion that it began.
+  claim if @stick.grip == :steering {
+    @job is :moving(following) and following.purpose is :steering(_)
+  }
 
   // No push is refused while the camera is following a plan.
   claim if @job is :moving(_) { @speeds is not none and @stick.grip != :waiting }
@@ -239,7 +238,7 @@ pub fn Driver.set_private_areas(edit self, areas: [Area]) {
   }
 
   if areas == @private_areas { return }
-  @stick.overrule()
+  @stick.note(:button)
   if @job is not :idle { @stop() }
   @private_areas = copy areas
 }
@@ -370,17 +369,17 @@ pub fn Driver.steer(edit self, pan: Percent, tilt: Percent, zoom: Percent, pace:
   push = Push { pan, tilt, zoom }
   if push == Push {} {
     if @stick.grip == :steering { @ease_out() }
-    @stick.release()
+    @stick.note(:letting_go)
     return
   }
 
-  if @stick.grip == :overruled { return @stick.push() }
+  if @stick.grip == :overruled { return @stick.note(:push) }
   course = @steered_course(push, pace) catch e {
-    @stick.push_in_vain()
+    @stick.note(:refused_push)
     fail e
   }
 
-  @follow(course, :no_goal)
+  @follow(course, :steering(@steering_origin()))
 }
 
 fn Driver.steered_course(self, push: Push, pace: Pace) -> Course {
@@ -396,18 +395,17 @@ fn Driver.steered_course(self, push: Push, pace: Pace) -> Course {
 }
 
 fn Driver.steering_origin(self) -> View? {
-  if @job is :idle { @resting_view() } else { @steered_from }
+  if @job is :moving(following) { following.purpose.steered_from() } else { @resting_view() }
 }
 
-// A course with no goal is the stick's, and any other takes charge from it.
+// Every motion starts here, or takes over here from the one before.
 fn Driver.follow(edit self, take course: Course, purpose: Purpose) {
   proved require course.is_for(@planner.optics, @planner.model.slack, @private_areas)
   proved require purpose is not :recall(_) or has_run_up(course.plan, @planner.model.slack)
   proved require purpose is not :stay(_) or @job is :idle
   proved require @speeds is not none
 
-  @steered_from = if purpose is :no_goal { @steering_origin() } else { none }
-  if purpose is :no_goal { @stick.push() } else { @stick.overrule() }
+  @stick.note(if purpose is :steering(_) { :push } else { :button })
   if edit @job is :moving(following) {
     following.change_course(course, purpose, @now)
   } else {
@@ -431,16 +429,14 @@ pub fn Driver.ease_out(edit self) {
   claim if old @job is :calibrating(_) { @is_halted() }
   claim if old @job is :moving(_) { @planned_view(@now) == (old self).planned_view(@now) }
 
-  was_steering = @stick.grip == :steering
-  @stick.overrule()
-  match edit @job {
-    :idle => {}
+  match @job {
     :calibrating(_) => @stop()
-    :moving(following) => {
-      is_ending = following.is_finished or following.purpose is :no_goal
-      if is_ending and not was_steering { return }
-      following.change_course(following.course.eased_out(following.elapsed(@now)), :no_goal, @now)
+    :moving(following) if @stick.grip == :steering or following.is_heading_for_goal() => {
+      eased = following.course.eased_out(following.elapsed(@now))
+      @follow(eased, :ease_out(following.purpose.steered_from()))
     }
+    // The camera is at rest, or is coming to rest already.
+    :idle | :moving(_) => @stick.note(:button)
   }
 }
 
@@ -449,7 +445,7 @@ pub fn Driver.ease_out(edit self) {
 pub fn Driver.stop(edit self) {
   claim @is_halted() and @has_overruled(old @stick)
 
-  @stick.overrule()
+  @stick.note(:button)
   outcome = @outcome else :stopped
   @halt(if outcome.is_fault and @status() != :ready { outcome } else { :stopped })
 }
@@ -462,8 +458,10 @@ fn Driver.halt(edit self, outcome: Outcome) {
 fn Driver.finish(edit self, outcome: Outcome) {
   proved require @rig.wanted == [0; 3]
 
-  // A stick that's waiting for a calibration to end may go on to steer, unless that's by a fault.
-  if @stick.grip == :steering or (outcome.is_fault and @job is not :idle) { @stick.overrule() }
+  if @job is not :idle {
+    @stick.note(if outcome.is_fault { :job_fails } else { :job_ends })
+  }
+
   @job = :idle
   @outcome = outcome
   if outcome == :off_course { @rig.doubt_approach(@now) }
@@ -599,7 +597,7 @@ fn Driver.work(edit self, now: Duration) {
           // A move that turned no motor mustn't be judged by the report that it began from.
           @rig.doubt_readings_before(following.started_at else panic("it has finished"))
           rest = @rig.resting_view(@speeds) else return
-          success: Outcome = if following.purpose is :no_goal { :eased_to_rest } else { :arrived }
+          success: Outcome = if following.purpose.has_goal() { :arrived } else { :eased_to_rest }
           @finish(if following.has_arrived(@planner.model, rest) { success } else { :off_course })
         }
       }

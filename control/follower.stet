@@ -94,10 +94,23 @@ type Stroke {
 
 pub type Verdict = drive(Steps) | finished | off_course
 
-// What a course is for. Steering and ease-outs have no goal, and end wherever they come to rest. A
-// recall keeps the pace that was asked for, so that a repeat of it can be recognized. It stays
-// if the camera is already there, and then all that's left to do is to see where it reports.
-pub type Purpose = no_goal | move | recall(Pace) | stay(Pace)
+// What a course is for.
+pub type Purpose =
+  // These two have no goal, and end wherever they come to rest. They keep the view where the camera
+  // was resting, if only the stick has moved it since.
+  | steering(View?)
+  | ease_out(View?)
+  | move
+  // A recall keeps the pace that was asked for, so that a repeat of it can be recognized.
+  | recall(Pace)
+  // A recall stays if the camera is already there. All that's left is to see where it reports.
+  | stay(Pace)
+
+pub fn Purpose.has_goal(self) -> Bool { self is :move | :recall(_) | :stay(_) }
+
+pub fn Purpose.steered_from(self) -> View? {
+  if self is :steering(origin) | :ease_out(origin) { origin } else { none }
+}
 
 pub type Follower {
   pub readonly course: Course,
@@ -120,6 +133,8 @@ pub fn Follower.new(take course: Course, purpose: Purpose) -> Follower {
 pub fn Follower.is_recalling(self, goal: View, pace: Pace) -> Bool {
   (@purpose == :recall(pace) or @purpose == :stay(pace)) and @course.plan.goal() == goal
 }
+
+pub fn Follower.is_heading_for_goal(self) -> Bool { @purpose.has_goal() and not @is_finished }
 
 pub fn Follower.elapsed(self, now: Duration) -> Duration { now - (@started_at else now) }
 
@@ -185,12 +200,12 @@ pub fn Follower.steer(
 
       // Steering begins new strokes all the time, and would hunt after an error that's less than a
       // nudge.
-      tolerance = if @purpose is :no_goal { timing.nudge_distance(speeds.along(axis)) } else { 0 }
+      tolerance = if @purpose.has_goal() { 0 } else { timing.nudge_distance(speeds.along(axis)) }
       to_go = @course.plan.views[stroke.end].along(axis) * fine - positions[i]
       if to_go.abs() > tolerance { stroke.way = to_go.sign() }
     }
 
-    if @purpose is not :no_goal and view_interval * stroke.end - elapsed <= timing.nudge {
+    if @purpose.has_goal() and view_interval * stroke.end - elapsed <= timing.nudge {
       stroke.nudged_from = stroke.nudged_from else positions[i]
     }
   }
@@ -313,7 +328,7 @@ fn Follower.progress(
     left: max((last - position) * way, 0),
 
     // With no goal there's no last nudge, and trailing for one would use up a tight zoom's leeway.
-    is_ending: nudged_from is not none or @purpose is :no_goal,
+    is_ending: nudged_from is not none or not @purpose.has_goal(),
     longest_trail: if axis == :zoom { zoom_trail } else { model.leeway(view.zoom) * fine * 5 / 6 },
 
     // The allowance shrinks toward the end of a stroke, so that each axis gets there on time.
