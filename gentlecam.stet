@@ -79,7 +79,18 @@ Problem is Shown {
   fn text(self) -> Text { @message }
 }
 
-type Job = idle | calibrating(Calibration) | moving(Follower)
+type Job =
+  | idle
+  | calibrating(Calibration)
+  // A calibration has ended and has its outcome, but the camera has yet to say where it rests.
+  | checking_picture
+  | moving(Follower)
+
+fn Job.is_under_way(self) -> Bool { self is :calibrating(_) | :moving(_) }
+
+// An untried step can be fast enough to reach an area, so the camera's reports are watched from the
+// start of a calibration until it's at rest after it, however it ends.
+fn Job.watches_picture(self) -> Bool { self is :calibrating(_) | :checking_picture }
 
 // The earlier speeds may not cover every step that a calibration tries, so the rig does without
 // them until it ends.
@@ -94,10 +105,6 @@ pub type Driver {
   rig: Rig,
   job: Job = :idle,
   stick: Stick = Stick.new(),
-
-  // An untried step can be fast enough to reach an area, so the camera's reports are watched from
-  // the start of a calibration until it's at rest after it, however it ends.
-  is_watching_picture: Bool = false,
 
   // The time of the latest step, which is when a request counts as made.
   now: Duration = 0s,
@@ -123,15 +130,15 @@ pub type Driver {
   }
 
   // It's watched until it has ended as a fault, or the camera is ready and shows no area.
-  claim if @job is :calibrating(_) { @is_watching_picture }
+  claim if @job is :calibrating(_) { @job.watches_picture() }
   claim every pub method {
-    if (old self).is_watching_picture and not @is_watching_picture {
+    if (old @job).watches_picture() and not @job.watches_picture() {
       @has_fault() or (@status() == :ready and not @may_show_area())
     }
   }
 
   // With no job, every motor is meant to be at rest.
-  claim if @job is :idle { @rig.wanted == [0; 3] }
+  claim if @has_no_job() { @rig.wanted == [0; 3] }
 
   // A recall's plan has a run-up. If the recall leaves the camera still instead, no motor is
   // wanted.
@@ -157,7 +164,7 @@ pub type Driver {
   }
 
   // A fault stays on show until the camera is ready again, and no request changes it.
-  claim if @outcome is not none { @job is :idle }
+  claim if @outcome is not none { @has_no_job() }
   claim every pub method {
     if (old self).has_fault() and (old self).status() != :ready { @has_fault() }
   }
@@ -165,6 +172,8 @@ pub type Driver {
   claim every pub method except [step] {
     if (old self).has_fault() and (old self).status() != :ready { @outcome == old @outcome }
   }
+
+spec fn Driver.has_no_job(self) -> Bool { @job is :idle | :checking_picture }
 
 spec fn Driver.has_fault(self) -> Bool { @outcome is some(:no_answer | :refused | :off_course) }
 
@@ -189,7 +198,7 @@ spec fn Driver.is_recalling(self, view: View, pace: Pace) -> Bool {
 
 // There's no job, nothing is waiting, and the head and the lens are each owed a stop.
 spec fn Driver.is_halted(self) -> Bool {
-  @job is :idle and every unit: Unit { @owes_stop(unit) and not @rig.link.is_waiting(unit) }
+  @has_no_job() and every unit: Unit { @owes_stop(unit) and not @rig.link.is_waiting(unit) }
 }
 
 pub fn Driver.new(model: Model, speeds: Speeds? = none) -> Driver {
@@ -200,6 +209,7 @@ pub fn Driver.status(self) -> Status {
   match @job {
     :idle => if @resting_view() is none { :settling } else { :ready }
     :calibrating(_) => :calibrating
+    :checking_picture => :settling
     :moving(_) if @stick.grip == :steering => :steering
     :moving(following) => if following.is_finished { :settling } else { :moving }
   }
@@ -212,7 +222,6 @@ pub fn Driver.status(self) -> Status {
 pub fn Driver.calibrate(edit self) fails Problem {
   _ = @starting_view()
   @job = :calibrating(Calibration.new())
-  @is_watching_picture = true
   @outcome = none
 }
 
@@ -234,12 +243,12 @@ pub fn Driver.planned_view(self, now: Duration) -> View? {
 pub fn Driver.set_private_areas(edit self, areas: [Area]) {
   claim @private_areas == areas
   claim if areas != old @private_areas {
-    @has_overruled(old @stick) and (old @job is :idle or @is_halted())
+    @has_overruled(old @stick) and ((old self).has_no_job() or @is_halted())
   }
 
   if areas == @private_areas { return }
   @stick.note(:button)
-  if @job is not :idle { @stop() }
+  if @job.is_under_way() { @stop() }
   @private_areas = copy areas
 }
 
@@ -425,7 +434,7 @@ fn Driver.starting_view(self) -> View {
 // Brings the camera gently to rest, along the path that it's on. It stops a calibration at once.
 pub fn Driver.ease_out(edit self) {
   claim @has_overruled(old @stick)
-  claim if old @job is :idle { identical(self, Driver { ..old self, stick: @stick }) }
+  claim if (old self).has_no_job() { identical(self, Driver { ..old self, stick: @stick }) }
   claim if old @job is :calibrating(_) { @is_halted() }
   claim if old @job is :moving(_) { @planned_view(@now) == (old self).planned_view(@now) }
 
@@ -436,7 +445,7 @@ pub fn Driver.ease_out(edit self) {
       @follow(eased, :ease_out(following.purpose.steered_from()))
     }
     // The camera is at rest, or is coming to rest already.
-    :idle | :moving(_) => @stick.note(:button)
+    :idle | :checking_picture | :moving(_) => @stick.note(:button)
   }
 }
 
@@ -458,11 +467,11 @@ fn Driver.halt(edit self, outcome: Outcome) {
 fn Driver.finish(edit self, outcome: Outcome) {
   proved require @rig.wanted == [0; 3]
 
-  if @job is not :idle {
+  if @job.is_under_way() {
     @stick.note(if outcome.is_fault { :job_fails } else { :job_ends })
   }
 
-  @job = :idle
+  @job = if @job.watches_picture() { :checking_picture } else { :idle }
   @outcome = outcome
   if outcome == :off_course { @rig.doubt_approach(@now) }
 }
@@ -496,8 +505,8 @@ pub fn Driver.step(edit self, now: Duration, received: [u8]) -> Frame? {
   }
 
   // Once a job has ended, nothing moves the camera until the app starts another.
-  claim if old @job is :idle { @job is :idle }
-  claim if @job is :idle and result is some(frame) { visca.moves_nothing(frame) }
+  claim if (old self).has_no_job() { @has_no_job() }
+  claim if @has_no_job() and result is some(frame) { visca.moves_nothing(frame) }
 
   // Nor does a recall that leaves it still. That has only arrived if the camera reports the view.
   claim if (old self).is_staying() {
@@ -513,24 +522,71 @@ pub fn Driver.step(edit self, now: Duration, received: [u8]) -> Frame? {
   }
 
   // The camera isn't ready after a calibration until its picture has been checked.
-  claim if @is_watching_picture { @status() != :ready }
+  claim if @job.watches_picture() { @status() != :ready }
 
   @stick.wait(now - @now)
   @now = now
   match @rig.listen(@job.usable(@speeds), received, now) {
     some(:no_answer) => @halt(:no_answer)
     some(:refused) => @halt(:refused)
-    none if @is_watching_picture and @may_show_area() => {
-      @halt(:off_course)
-      @is_watching_picture = false
-    }
-    none => {
-      @work(now)
-      if @status() == :ready { @is_watching_picture = false }
-    }
+    none => @work(now)
   }
 
   @rig.speak(@job.usable(@speeds), now)
+}
+
+fn Driver.work(edit self, now: Duration) {
+  // A move is only reported as arrived once the place where it came to rest has been checked.
+  claim if not (old self).has_no_job() and @has_no_job() and @outcome == :arrived {
+    Follower.has_arrived returned true
+  }
+
+  // A recall can be repeated for as long as it lasts.
+  claim if @job is :moving(following) {
+    old @job is :moving(before)
+      and following.purpose == before.purpose
+      and identical(following.course, before.course)
+  }
+
+  claim if (old self).has_no_job() { @has_no_job() }
+  claim every unit: Unit {
+    if (old self).owes_stop(unit) { @owes_stop(unit) }
+  }
+
+  match @job {
+    :idle => {}
+    :calibrating(_) | :checking_picture => @work_on_calibration(now)
+    :moving(_) => @work_on_motion(now)
+  }
+}
+
+fn Driver.work_on_calibration(edit self, now: Duration) {
+  proved require @job.watches_picture()
+
+  if @may_show_area() {
+    @halt(:off_course)
+    @job = :idle
+    return
+  }
+
+  if edit @job is :calibrating(measuring) {
+    match measuring.advance(edit @rig, @planner, @private_areas, now) {
+      :pending => {}
+      :no_room => @finish(:no_room)
+      :implausible => @finish(:off_course)
+      :measured(speeds) => {
+        @speeds = if @speeds is some(earlier) {
+          calibration.renewed(@planner.model, earlier, speeds)
+        } else {
+          speeds
+        }
+
+        @finish(:calibrated)
+      }
+    }
+  }
+
+  if @job is :checking_picture and @resting_view() is not none { @job = :idle }
 }
 
 // By the camera's latest report, and wherever the head is within its slack.
@@ -550,57 +606,20 @@ fn Driver.may_show_area(self) -> Bool {
   @private_areas.any(area => @planner.optics.meets(picture, area))
 }
 
-fn Driver.work(edit self, now: Duration) {
-  // A move is only reported as arrived once the place where it came to rest has been checked.
-  claim if old @job is not :idle and @job is :idle and @outcome == :arrived {
-    Follower.has_arrived returned true
-  }
+fn Driver.work_on_motion(edit self, now: Duration) {
+  :moving(following) = edit @job else panic("only a motion is followed")
+  speeds = @speeds else panic("a move needs speeds to start")
+  match following.steer(@planner.model, speeds, @rig.positions_ahead(now), now) {
+    :drive(steps) => @rig.drive(steps)
+    :off_course => @halt(:off_course)
+    :finished => {
+      @rig.drive([0; 3])
 
-  // A recall can be repeated for as long as it lasts.
-  claim if @job is :moving(following) {
-    old @job is :moving(before)
-      and following.purpose == before.purpose
-      and identical(following.course, before.course)
-  }
-
-  claim if old @job is :idle { @job is :idle }
-  claim every unit: Unit {
-    if (old self).owes_stop(unit) { @owes_stop(unit) }
-  }
-
-  match edit @job {
-    :idle => {}
-    :calibrating(measuring) => {
-      match measuring.advance(edit @rig, @planner, @private_areas, now) {
-        :pending => {}
-        :no_room => @finish(:no_room)
-        :implausible => @finish(:off_course)
-        :measured(speeds) => {
-          @speeds = if @speeds is some(earlier) {
-            calibration.renewed(@planner.model, earlier, speeds)
-          } else {
-            speeds
-          }
-
-          @finish(:calibrated)
-        }
-      }
-    }
-    :moving(following) => {
-      speeds = @speeds else panic("a move needs speeds to start")
-      match following.steer(@planner.model, speeds, @rig.positions_ahead(now), now) {
-        :drive(steps) => @rig.drive(steps)
-        :off_course => @halt(:off_course)
-        :finished => {
-          @rig.drive([0; 3])
-
-          // A move that turned no motor mustn't be judged by the report that it began from.
-          @rig.doubt_readings_before(following.started_at else panic("it has finished"))
-          rest = @rig.resting_view(@speeds) else return
-          success: Outcome = if following.purpose.has_goal() { :arrived } else { :eased_to_rest }
-          @finish(if following.has_arrived(@planner.model, rest) { success } else { :off_course })
-        }
-      }
+      // A move that turned no motor mustn't be judged by the report that it began from.
+      @rig.doubt_readings_before(following.started_at else panic("it has finished"))
+      rest = @rig.resting_view(speeds) else return
+      success: Outcome = if following.purpose.has_goal() { :arrived } else { :eased_to_rest }
+      @finish(if following.has_arrived(@planner.model, rest) { success } else { :off_course })
     }
   }
 }
