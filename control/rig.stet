@@ -5,19 +5,16 @@
 // the rig predicts nothing, only knows its readings, and allows for the longest lag.
 
 import ../line/link { Line, Link, Reading }
-import ../line/visca { Decoder, Frame, Unit }
+import ../line/visca { Decoder, Frame, Reply, Unit }
 import ../planning/geometry { Angle, Axis, View, max_zoom }
 import ../planning/model { Speeds, max_lag, speed_of }
 import ./approach { Approach }
 import ./tracker { Tracker, fine }
+import ./watchdog { Fault, Watchdog }
 
 // At rest, readings only serve to notice a lost camera, or one that was moved by its remote
 // control.
 const resting_interval = 2s
-
-// A camera may answer its clears, and yet never report a position or confirm a stop in time. The
-// rig gives up after this many clears that got it nowhere.
-const max_fruitless_clears = 6
 
 table moving_interval(unit: Unit) -> Duration {
   :head => 300ms
@@ -30,20 +27,13 @@ pub type Steps = [Int; 3]
 // A fine position for each axis.
 pub type Positions = [Int; 3]
 
-pub type Fault = no_answer | refused
-
-// Stops go ahead of clears, so a stream of them can keep the link from ever finding a fault. The
-// rig reports this one unless a command completes by the deadline, however many stops follow.
-type Suspicion { fault: Fault, deadline: Duration }
-
 pub type Rig {
   pub readonly link: Link,
   decoder: Decoder = Decoder.new(),
   trackers: [Tracker; 3] = [Tracker.new(); 3],
   approaches: [Approach; 2] = [Approach.new(); 2],
   readings: [Reading?; 2] = [none, none],
-  fruitless_clears: Size = 0,
-  suspicion: Suspicion? = none,
+  watchdog: Watchdog = Watchdog.new(),
   pub readonly wanted: Steps = [0; 3],
 
   // When the camera confirmed that all its motors had stopped.
@@ -161,40 +151,30 @@ pub fn Rig.listen(edit self, speeds: read Speeds?, received: [u8], now: Duration
     if (old @link).owes_stop(unit) { @link.owes_stop(unit) }
   }
 
-  var fault: Fault? = none
   for byte in received {
-    reply = @decoder.push(byte) else continue
-    if reply is :completed(_) { @suspicion = none }
-
-    // A link that has lost track ignores a refusal, which may only mean that the slots are full.
-    if reply is :refused and edit @suspicion is some(suspicion) { suspicion.fault = :refused }
-    match @link.receive(reply, now) {
-      some(:reading(reading)) => @note_reading(speeds, reading)
-      some(:refused) => fault = :refused
-      some(:completed(_)) | none => {}
-    }
-
-    if @still_since is none and @wanted == [0; 3] and @link.is_idle() { @still_since = now }
+    if @decoder.push(byte) is some(reply) { @note_reply(speeds, reply, now) }
   }
 
-  if @suspicion is some(suspicion) and now > suspicion.deadline { fault = suspicion.fault }
-  if @link.expire(now) or (fault is none and @fruitless_clears > max_fruitless_clears) {
-    fault = :no_answer
-  }
-
-  if fault is not none {
-    @fruitless_clears = 0
-    @suspicion = none
-  } else if @suspicion is none and @link.is_halting() {
-    @suspicion = Suspicion { fault: :no_answer, deadline: now + @link.stopping_time() }
-  }
-
-  fault
+  if @link.expire(now) { @watchdog.note_unanswered_clear() }
+  @watchdog.check(@link, now)
 }
 
+fn Rig.note_reply(edit self, speeds: read Speeds?, reply: Reply, now: Duration) {
+  @watchdog.note_reply(reply)
+  match @link.receive(reply, now) {
+    some(:reading(reading)) => @note_reading(speeds, reading)
+    some(:refused) => @watchdog.note_refusal()
+    some(:recovered) => @watchdog.note_answered_clear()
+    some(:completed(_)) | none => {}
+  }
+
+  if @has_unconfirmed_stop() and @link.is_idle() { @still_since = now }
+}
+
+fn Rig.has_unconfirmed_stop(self) -> Bool { @wanted == [0; 3] and @still_since is none }
+
 fn Rig.note_reading(edit self, speeds: read Speeds?, reading: Reading) {
-  is_stopping = @wanted == [0; 3] and @still_since is none
-  if not is_stopping { @fruitless_clears = 0 }
+  if not @has_unconfirmed_stop() { @watchdog.note_progress() }
   @readings[Int(reading.position.unit())] = reading
   match reading.position {
     :head(pan, tilt) => {
@@ -229,9 +209,7 @@ pub fn Rig.speak(edit self, speeds: read Speeds?, now: Duration) -> Frame? {
 
   was_clearing = @link.is_clearing()
   request = try @link.next(now, @unit_to_ask(@settled_at(speeds), now))
-
-  // Only a stop is sent during a clear. It cuts that short, which is no fault of the camera's.
-  if was_clearing and @fruitless_clears > 0 { @fruitless_clears -= 1 }
+  @watchdog.note_request(request, is_during_clear: was_clearing)
   match request {
     :run(:turn(pan, tilt)) => {
       @note_step(speeds, :pan, pan)
@@ -245,8 +223,7 @@ pub fn Rig.speak(edit self, speeds: read Speeds?, now: Duration) -> Frame? {
       moment = @link.free_at - (speeds?.lag else 0s)
       for edit tracker in @trackers { tracker.await_reading(moment) }
     }
-    :clear => @fruitless_clears += 1
-    :cancel(_) => {}
+    :clear | :cancel(_) => {}
   }
 
   visca.encode(request)

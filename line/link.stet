@@ -13,9 +13,6 @@ const bits_per_byte = 10
 // A short reply may have to wait behind a position reply, and together they're at most this long.
 const reply_backlog_bytes = 15
 
-// One lost clear is just noise. This many in a row mean that the camera can't be heard.
-const clears_before_silence = 3
-
 pub data Line {
   baud: Int = 9600,
 
@@ -27,7 +24,7 @@ pub data Line {
 } where baud > 0 and acknowledgment_limit > 0s and reply_limit > 0s
 
 pub data Reading { position: Position, asked_at: Duration }
-pub type Event = completed(Command) | reading(Reading) | refused
+pub type Event = completed(Command) | reading(Reading) | refused | recovered
 
 // When the link is lost, it holds the time to send a clear or to repeat a stop, and then the
 // clear's deadline.
@@ -56,7 +53,6 @@ pub type Link {
 
   // Whether no new command has been submitted since `stop`.
   is_halted: Bool = false,
-  unanswered_clears: Size = 0,
   inquiry: Inquiry? = none,
 
   // A command whose slot completed while another command was unacknowledged. If two replies were
@@ -328,8 +324,9 @@ pub fn Link.receive(edit self, reply: Reply, now: Duration) -> Event? {
   }
 
   if not @is_in_step() {
-    if reply is :cleared and @sync is :clearing(_) { @recover() }
-    return none
+    if not (reply is :cleared and @is_clearing()) { return none }
+    @recover()
+    return :recovered
   }
 
   match reply {
@@ -362,7 +359,7 @@ pub fn Link.receive(edit self, reply: Reply, now: Duration) -> Event? {
   none
 }
 
-// Gives up on overdue replies. Returns true if the camera has stopped answering even its clears.
+// Gives up on overdue replies. Returns true if one of them is the answer to a clear.
 pub fn Link.expire(edit self, now: Duration) -> Bool {
   claim every unit: Unit {
     if (old self).owes_stop(unit) { @owes_stop(unit) }
@@ -370,8 +367,7 @@ pub fn Link.expire(edit self, now: Duration) -> Bool {
 
   if @sync is :clearing(deadline) and now > deadline {
     @lose_track(now)
-    @unanswered_clears += 1
-    return @unanswered_clears >= clears_before_silence
+    return true
   }
 
   if is_overdue(@unacknowledged, now)
@@ -410,7 +406,6 @@ fn Link.lose_track(edit self, clear_at: Duration) {
 
 fn Link.recover(edit self) {
   @sync = :in_step
-  @unanswered_clears = 0
   for edit queue in @queues {
     if queue.latest.is_stop() { queue.owes_stop = true }
     queue.is_waiting = not queue.latest.is_stop()

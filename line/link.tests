@@ -132,10 +132,10 @@ test "a reply that doesn't fit leads to a clear" {
 
 test "a stop goes out even when the camera can't be heard" {
   var bench = Bench { link: Link.new(Line {}) }
-  for attempt in 1..=3 {
+  for _ in 0..3 {
     expect bench.next() == :clear
     bench.now += 200ms
-    expect bench.link.expire(bench.now) == (attempt == 3)
+    expect bench.link.expire(bench.now)
   }
 
   bench.link.stop()
