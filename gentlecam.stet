@@ -197,7 +197,7 @@ spec fn Driver.is_recalling(self, view: View, pace: Pace) -> Bool {
 }
 
 // There's no job, nothing is waiting, and the head and the lens are each owed a stop.
-spec fn Driver.is_halted(self) -> Bool {
+spec fn Driver.owes_only_stops(self) -> Bool {
   @has_no_job() and every unit: Unit { @owes_stop(unit) and not @rig.link.is_waiting(unit) }
 }
 
@@ -243,7 +243,7 @@ pub fn Driver.planned_view(self, now: Duration) -> View? {
 pub fn Driver.set_private_areas(edit self, areas: [Area]) {
   claim @private_areas == areas
   claim if areas != old @private_areas {
-    @has_overruled(old @stick) and ((old self).has_no_job() or @is_halted())
+    @has_overruled(old @stick) and ((old self).has_no_job() or @owes_only_stops())
   }
 
   if areas == @private_areas { return }
@@ -435,7 +435,7 @@ fn Driver.starting_view(self) -> View {
 pub fn Driver.ease_out(edit self) {
   claim @has_overruled(old @stick)
   claim if (old self).has_no_job() { identical(self, Driver { ..old self, stick: @stick }) }
-  claim if old @job is :calibrating(_) { @is_halted() }
+  claim if old @job is :calibrating(_) { @owes_only_stops() }
   claim if old @job is :moving(_) { @planned_view(@now) == (old self).planned_view(@now) }
 
   match @job {
@@ -452,7 +452,7 @@ pub fn Driver.ease_out(edit self) {
 // Stops at once, with no easing. The stop goes ahead of every waiting command. If the outcome is a
 // fault, it stays so until the camera is ready again.
 pub fn Driver.stop(edit self) {
-  claim @is_halted() and @has_overruled(old @stick)
+  claim @owes_only_stops() and @has_overruled(old @stick)
 
   @stick.note(:button)
   outcome = @outcome else :stopped

@@ -39,6 +39,9 @@ pub type Rig {
   // When the camera confirmed that all its motors had stopped.
   pub readonly still_since: Duration? = none,
 
+  // A resting view has to be reported after this time too, however long the motors have been still.
+  doubted_until: Duration = 0s,
+
   // The steps that were last sent, and when the latest change to them reaches the camera.
   pub readonly sent: Steps = [0; 3],
   pub readonly changed_at: Duration = 0s,
@@ -80,7 +83,7 @@ pub fn Rig.resting_view(self, speeds: read Speeds?) -> View? {
       and @still_since is some(stopped_at)
       and @reading(:head) is some(head)
       and @reading(:lens) is some(lens)
-      and min(head.asked_at, lens.asked_at) >= stopped_at
+      and min(head.asked_at, lens.asked_at) >= max(stopped_at, @doubted_until)
       and (head.position is :head(pan, tilt) and view.pan == pan and view.tilt == tilt)
       and (lens.position is :lens(zoom) and view.zoom == min(Int(zoom), max_zoom))
   }
@@ -100,8 +103,9 @@ pub fn Rig.reported_view(self) -> View? {
   View { pan, tilt, zoom: min(Int(zoom), max_zoom) }
 }
 
+// The time from which a reading shows where the camera rests.
 fn Rig.settled_at(self, speeds: read Speeds?) -> Duration? {
-  (try @still_since) + longest_lag(speeds)
+  max(try @still_since, @doubted_until) + longest_lag(speeds)
 }
 
 fn longest_lag(speeds: read Speeds?) -> Duration { speeds?.lag else max_lag }
@@ -119,7 +123,7 @@ pub fn Rig.doubt_approach(edit self, now: Duration) {
 
 // From now on, a resting view has to have been reported after this time.
 pub fn Rig.doubt_readings_before(edit self, time: Duration) {
-  if @still_since is some(since) { @still_since = max(since, time) }
+  @doubted_until = max(@doubted_until, time)
 }
 
 pub fn Rig.drive(edit self, steps: Steps) {

@@ -71,8 +71,8 @@ pub fn Watchdog.check(edit self, link: Link, now: Duration) -> Fault? {
   if fault is not none {
     @fruitless_clears = 0
     @suspicion = none
-  } else if @suspicion is none and link.is_halting() {
-    @suspicion = Suspicion { fault: :no_answer, deadline: now + link.stopping_time() }
+  } else if @suspicion is none and link.owes_requested_stop() {
+    @suspicion = Suspicion { fault: :no_answer, deadline: now + link.stop_time_limit() }
   }
 
   fault

@@ -3,7 +3,8 @@
 // A reply doesn't say which request it answers, so only one command is ever unacknowledged, and
 // only one inquiry unanswered. If a reply is overdue or doesn't fit, the link doesn't guess. It
 // forgets the slots, has the camera clear them, and sends the latest commands again. But a clear
-// also wipes out a stop that the camera has yet to act on, so a halt is given its time first.
+// also wipes out a stop that the camera has yet to act on, so a requested stop is given its time
+// first.
 
 import ./visca { Command, Position, Reply, Request, Slot, Unit }
 
@@ -38,7 +39,7 @@ type Queue {
   is_waiting: Bool = false,
   owes_stop: Bool = false,
 
-  // If a halt's stop has been sent and not confirmed, the camera may need until then to act on it.
+  // If a requested stop has been sent and not confirmed, the camera may need until then to obey it.
   stops_by: Duration? = none,
 }
 
@@ -51,8 +52,9 @@ pub type Link {
   slots: [Pending?; 2] = [none, none],
   is_canceling: Bool = false,
 
-  // Whether no new command has been submitted since `stop`.
-  is_halted: Bool = false,
+  // Whether `stop` has been called, and no new command has been submitted since. A move's own stops
+  // are ordinary commands, and don't count as requested.
+  is_stop_requested: Bool = false,
   inquiry: Inquiry? = none,
 
   // A command whose slot completed while another command was unacknowledged. If two replies were
@@ -99,10 +101,12 @@ pub fn Link.longest_in_force(self, time: Duration) -> Duration {
 }
 
 // The longest that a stop takes to get a slot and to complete, with time for a second try.
-pub fn Link.stopping_time(self) -> Duration { (@line.reply_limit + @line.round_trip()) * 2 }
+pub fn Link.stop_time_limit(self) -> Duration { (@line.reply_limit + @line.round_trip()) * 2 }
 
-// Whether a halt has a stop that's yet to be sent, or to be sent again.
-pub fn Link.is_halting(self) -> Bool { @is_halted and @queues.any(queue => queue.owes_stop) }
+// Whether a requested stop is yet to be sent, or to be sent again.
+pub fn Link.owes_requested_stop(self) -> Bool {
+  @is_stop_requested and @queues.any(queue => queue.owes_stop)
+}
 
 pub fn Link.is_in_step(self) -> Bool { @sync is :in_step }
 pub fn Link.is_clearing(self) -> Bool { @sync is :clearing(_) }
@@ -137,7 +141,7 @@ pub fn Link.submit(edit self, command: Command) {
   if queue.latest == command { return }
   queue.latest = command
   queue.is_waiting = true
-  @is_halted = false
+  @is_stop_requested = false
 }
 
 // Stops both units. The waiting commands are dropped, since they'd start the motors again.
@@ -146,7 +150,7 @@ pub fn Link.stop(edit self) {
     @owes_stop(unit) and not @is_waiting(unit) and @latest(unit) == unit.stop()
   }
 
-  @is_halted = true
+  @is_stop_requested = true
   @queues = [
     Queue { latest: :turn(0, 0), owes_stop: true },
     Queue { latest: :zoom(0), owes_stop: true },
@@ -219,7 +223,7 @@ fn Link.choose(self, now: Duration, ask: Unit?) -> Request? {
   if @owes_stop(:head) { return @way_to_stop(:head) }
   if @owes_stop(:lens) { return @way_to_stop(:lens) }
   match @sync {
-    :lost(clear_at) => return if now < clear_at or @is_stopping(now) { none } else { :clear }
+    :lost(clear_at) => return if now < clear_at or @may_yet_obey_stop(now) { none } else { :clear }
     :clearing(_) => return none
     :in_step => {}
   }
@@ -231,13 +235,13 @@ fn Link.choose(self, now: Duration, ask: Unit?) -> Request? {
   if @inquiry is none { :ask(try ask) } else { none }
 }
 
-// Whether the camera may still be about to act on a halt. A move has no time to wait for its own
-// stops, which are sent again after a clear like its other commands.
-fn Link.is_stopping(self, now: Duration) -> Bool {
-  @is_halted and @queues.any(queue => queue.is_stopping(now))
+// Whether the camera may still be about to obey a requested stop that was sent. A move has no time
+// to wait for its own stops, which are sent again after a clear like its other commands.
+fn Link.may_yet_obey_stop(self, now: Duration) -> Bool {
+  @is_stop_requested and @queues.any(queue => queue.may_yet_obey_stop(now))
 }
 
-fn Queue.is_stopping(self, now: Duration) -> Bool { @stops_by is some(time) and now < time }
+fn Queue.may_yet_obey_stop(self, now: Duration) -> Bool { @stops_by is some(time) and now < time }
 
 fn Link.way_to_stop(self, unit: Unit) -> Request? {
   // A camera that we can't hear may still hear us, so a stop doesn't wait for the link to recover.
@@ -273,7 +277,7 @@ fn Link.note_sent(edit self, command: Command) {
   stops_by = @deadline(@line.reply_limit)
   edit queue = @queues[Int(command.unit())]
   if queue.owes_stop { queue.owes_stop = false } else { queue.is_waiting = false }
-  if @is_halted { queue.stops_by = queue.stops_by else stops_by }
+  if @is_stop_requested { queue.stops_by = queue.stops_by else stops_by }
   deadline = @deadline(@line.acknowledgment_limit)
   if @is_in_step() {
     @unacknowledged = Pending { command, deadline }
@@ -377,9 +381,9 @@ pub fn Link.expire(edit self, now: Duration) -> Bool {
   }
 
   // The clear has to wait, but the stop may have been lost, so it's repeated in the meantime.
-  if @sync is :lost(clear_at) and now >= clear_at and @is_stopping(now) {
+  if @sync is :lost(clear_at) and now >= clear_at and @may_yet_obey_stop(now) {
     for edit queue in @queues {
-      if queue.is_stopping(now) { queue.owes_stop = true }
+      if queue.may_yet_obey_stop(now) { queue.owes_stop = true }
     }
   }
 
