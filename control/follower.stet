@@ -329,7 +329,11 @@ fn Follower.progress(
 
     // With no goal there's no last nudge, and trailing for one would use up a tight zoom's leeway.
     is_ending: nudged_from is not none or not @purpose.has_goal(),
-    longest_trail: if axis == :zoom { zoom_trail } else { model.leeway(view.zoom) * fine * 5 / 6 },
+    longest_trail: if axis == :zoom {
+      zoom_trail
+    } else {
+      model.lens.leeway(view.zoom) * fine * 5 / 6
+    },
 
     // The allowance shrinks toward the end of a stroke, so that each axis gets there on time.
     drift: min(drift, (last - target) * way / 2 + fine),
@@ -393,7 +397,7 @@ fn has_strayed(model: Model, target: View, positions: Positions) -> Bool {
   // A prediction can run a little past the lens's end stops.
   zoom = (positions[2] / fine).clamp(0, max_zoom)
   shift = max((positions[0] / fine - target.pan).abs(), (positions[1] / fine - target.tilt).abs())
-  shift + swell(model, target.zoom, zoom) > model.leeway(target.zoom)
+  shift + swell(model, target.zoom, zoom) > model.lens.leeway(target.zoom)
 }
 
 fn swell(model: Model, planned: Zoom, zoom: Zoom) -> Size {

@@ -67,7 +67,7 @@ pub fn Model.is_on(self, reported: View, view: View) -> Bool {
     and (reported.zoom - view.zoom).abs() <= zoom_tolerance
 }
 
-// How far the head may stray from a plan before the driver stops it.
+// This is only here because other packages can call it. The driver itself asks the lens.
 pub fn Model.leeway(self, zoom: Zoom) -> Int { @lens.leeway(zoom) }
 
 // In counts per second. The fastest crosses the protocol's whole range in a second.

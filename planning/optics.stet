@@ -308,7 +308,7 @@ pub fn Optics.may_show_between(self, a: View, b: View, area: Area) -> Bool {
 }
 
 // An area's margin is the slack and the leeway. That's as far as the real picture can be from a
-// planned one.
+// planned one. margins.stet has the wider distances that are kept around it.
 pub fn Optics.margin(self, slack: Slack, zoom: Zoom) -> Margin { slack + @lens.leeway(zoom) }
 
 pub fn Optics.is_near(self, slack: Slack, view: View, area: Area) -> Bool {

@@ -111,9 +111,9 @@ pub fn Plan.view_at(self, elapsed: Duration) -> View {
   part = min(micros - (i - 1) * interval_micros, interval_micros)
   (a, b) = (@views[i - 1], @views[i])
   view = View {
-    pan: part_way(a.pan, b.pan, part),
-    tilt: part_way(a.tilt, b.tilt, part),
-    zoom: part_way(a.zoom, b.zoom, part),
+    pan: position_after(a.pan, b.pan, part),
+    tilt: position_after(a.tilt, b.tilt, part),
+    zoom: position_after(a.zoom, b.zoom, part),
   }
 
   prove every area in @areas {
@@ -147,7 +147,8 @@ proof fn stays_out_of_margin(plan: Plan, area: Area, i: Size) {
   }
 }
 
-fn part_way(from: Int, to: Int, micros: Int) -> Int {
+// Where an axis is, this far into the interval between two views.
+fn position_after(from: Int, to: Int, micros: Int) -> Int {
   require 0 <= micros <= interval_micros
 
   claim min(from, to) <= result <= max(from, to)

@@ -3,8 +3,9 @@
 import ./course { Course }
 import ./easing { Limits, Pace }
 import ./geometry { Area, Axis, View, Zoom, max_zoom, zoom_spacing }
+import ./margins { berth, clearance, head_error, keeps_away, run_up_length, steering_margin }
 import ./model { Model, Speeds }
-import ./optics { Margin, Optics, clear_within }
+import ./optics { Optics, clear_within }
 import ./plan
 import ./route { Terrain }
 import ./sample { Sample, views_of }
@@ -41,11 +42,6 @@ data Itinerary { way: List<View>, run_up: List<View>? = none }
 pub type Planner { pub readonly model: Model, pub readonly optics: Optics }
   claim @optics.lens == @model.lens
 
-// The slack, and 5% of the picture's width.
-pub spec fn berth(model: Model, zoom: Zoom) -> Int {
-  model.slack + model.lens.half_width(zoom) / 10
-}
-
 // Whether every view between these two keeps the area at least a berth from the picture.
 pub spec fn Planner.gives_berth(self, a: View, b: View, area: Area) -> Bool {
   not @optics.meets(@optics.cover(a, b, berth(@model, min(a.zoom, b.zoom))), area)
@@ -53,12 +49,6 @@ pub spec fn Planner.gives_berth(self, a: View, b: View, area: Area) -> Bool {
 
 pub fn Planner.new(model: Model) -> Planner {
   Planner { model, optics: Optics.new(model.lens, model.travel, model.counts_per_degree) }
-}
-
-// How far a route keeps from an area. That allows for slack, for straying from the plan, and for
-// the distance between one planned view and the next.
-fn clearance(model: Model, zoom: Zoom) -> Margin {
-  model.slack + model.leeway(zoom) + model.lens.half_width(zoom) / 25 + 5
 }
 
 // Whether every view between these two keeps its clearance from the areas.
@@ -240,30 +230,18 @@ fn Planner.join(
   var samples = try easing.join(limits, moving, itinerary.way[1..], curve => {
     (curve.size - 1).all_below(i => {
       @model.can_reach(curve[i + 1])
-        and @keeps_away(areas, curve[i], curve[i + 1], zoom => @optics.margin(@model.slack, zoom))
+        and keeps_away(
+          @optics,
+          areas,
+          curve[i],
+          curve[i + 1],
+          zoom => @optics.margin(@model.slack, zoom),
+        )
     })
   })
 
   if itinerary.run_up is some(run_up) { samples.extend(@ease(limits, areas, run_up)) }
   samples
-}
-
-// Whether every view between these two keeps each area outside the margin for its zoom. An area
-// that's within it at `from` just mustn't come any nearer.
-fn Planner.keeps_away(
-  self,
-  areas: [Area],
-  from: View,
-  to: View,
-  margin_at: fn(Zoom) -> Margin,
-) -> Bool {
-  cover = @optics.cover_ahead(from, to, margin_at(min(from.zoom, to.zoom)))
-  areas.all(area => {
-    if not @optics.meets(cover, area) { return true }
-    if not @optics.meets(@optics.cover(from, from, margin_at(from.zoom)), area) { return false }
-    @optics.distance(@optics.cover_ahead(from, to, 0), area)
-      >= @optics.distance(@optics.cover(from, from, 0), area)
-  })
 }
 
 // The course that follows an ease-out's lead-in up to `until`, and then these samples. Returns none
@@ -294,21 +272,15 @@ fn Planner.taking_over(
 // rest.
 pub fn Planner.may_steer(self, areas: [Area], origin: View?, from: View, to: View) -> Bool {
   (wide_from, wide_to) = (from.moved_by(:zoom, -lens_error), to.moved_by(:zoom, -lens_error))
-  widest = @optics.cover(wide_from, wide_to, @steering_margin(min(wide_from.zoom, wide_to.zoom)))
+  widest =
+    @optics.cover(wide_from, wide_to, steering_margin(@model, min(wide_from.zoom, wide_to.zoom)))
   nearby = areas.filter(area => @optics.meets(widest, area))
   if nearby.is_empty() { return true }
 
-  @keeps_away(nearby, from, to, zoom => clearance(@model, zoom))
-    and @keeps_away(nearby, wide_from, wide_to, zoom => @steering_margin(zoom))
+  keeps_away(@optics, nearby, from, to, zoom => clearance(@model, zoom))
+    and keeps_away(@optics, nearby, wide_from, wide_to, zoom => steering_margin(@model, zoom))
     and (origin.map(rest => nearby.all(area => @stays_savable(area, rest, from, to))) else true)
 }
-
-fn Planner.steering_margin(self, zoom: Zoom) -> Margin {
-  clearance(@model, zoom) + @run_up(zoom) + @head_error(zoom)
-}
-
-// The head's share of the leeway. The lens's error takes about as much.
-fn Planner.head_error(self, zoom: Zoom) -> Int { @model.leeway(zoom) / 2 }
 
 // The origin may be within the steering margin, where going no nearer isn't enough: the camera can
 // overshoot a step in the picture's shape, or be short on one axis as it passes an area's corner. A
@@ -323,15 +295,15 @@ fn Planner.stays_savable(self, area: Area, origin: View, from: View, to: View) -
 // these two views. An axis that only goes away from its origin can't end up on the other side of
 // it.
 fn Planner.resting_places(self, origin: View, from: View, to: View) -> (View, View) {
-  error = @head_error(min(from.zoom, to.zoom))
+  error = head_error(@model, min(from.zoom, to.zoom))
   (furthest(origin, from, to, -1, error), furthest(origin, from, to, 1, error))
 }
 
-fn furthest(origin: View, from: View, to: View, way: Int, head_error: Int) -> View {
+fn furthest(origin: View, from: View, to: View, way: Int, error: Int) -> View {
   var view = origin
   for axis in Axis.all {
     (start, a, b) = (origin.along(axis) * way, from.along(axis) * way, to.along(axis) * way)
-    var end = max(a, b) + if axis == :zoom { lens_error } else { head_error }
+    var end = max(a, b) + if axis == :zoom { lens_error } else { error }
     if b <= a <= start { end = min(end, start) }
     view = view.moved_by(axis, (end - start) * way)
   }
@@ -343,7 +315,7 @@ fn furthest(origin: View, from: View, to: View, way: Int, head_error: Int) -> Vi
 // many tilts is larger than any of theirs, so it takes as many at a time as are clear together.
 fn Planner.can_save_all(self, area: Area, views: (View, View)) -> Bool {
   (low, high) = views
-  (run_up, span) = (@run_up(low.zoom), high.tilt - low.tilt)
+  (run_up, span) = (run_up_length(@model, low.zoom), high.tilt - low.tilt)
   var done = 0
   while done <= span {
     turn = low.moved_by(:pan, -run_up).moved_by(:tilt, done - run_up)
@@ -392,7 +364,7 @@ fn Planner.finishing_together(self, areas: [Area], take way: List<View>) -> List
 
   (terrain, goal) = (@terrain(areas), way[way.size - 1])
   for axis in Axis.all {
-    distance = if axis == :zoom { last_leg_zoom } else { @run_up(goal.zoom) }
+    distance = if axis == :zoom { last_leg_zoom } else { run_up_length(@model, goal.zoom) }
     way = route.keep_back(terrain, way, axis, distance)
   }
 
@@ -445,18 +417,17 @@ fn Planner.exits(self, limits: Limits, terrain: Terrain, areas: [Area], start: V
   exits
 }
 
-// More than the slack, by enough to cover how far the camera may be from where the run-up begins.
-fn Planner.run_up(self, zoom: Zoom) -> Int { @model.slack + @model.lens.half_width(zoom) / 80 + 10 }
-
 fn Planner.run_up_start(self, areas: [Area], goal: View) -> View? {
-  (pan, tilt) = (goal.pan - @run_up(goal.zoom), goal.tilt - @run_up(goal.zoom))
+  (pan, tilt) =
+    (goal.pan - run_up_length(@model, goal.zoom), goal.tilt - run_up_length(@model, goal.zoom))
   if not @model.travel.has(pan, tilt) { return none }
   turn = View { ..goal, pan, tilt }
   if @is_clear(areas, turn, goal) { turn } else { none }
 }
 
 fn Planner.has_run_up(self, views: [View], goal: View) -> Bool {
-  rises_at_end(views, :pan, @run_up(goal.zoom)) and rises_at_end(views, :tilt, @run_up(goal.zoom))
+  rises_at_end(views, :pan, run_up_length(@model, goal.zoom))
+    and rises_at_end(views, :tilt, run_up_length(@model, goal.zoom))
 }
 
 fn rises_at_end(views: [View], axis: Axis, distance: Int) -> Bool {

@@ -185,14 +185,14 @@ fn zoom_levels(wide: Zoom, tight: Zoom) -> List<Zoom> {
   levels
 }
 
-// A corner is given a berth where there's room, so that the bend can be rounded. A narrow gap may
-// need the exact corner, so the tightest zoom has both.
+// A corner is passed a little wide where there's room, so that the bend can be rounded. A narrow
+// gap may need the exact corner, so the tightest zoom has both.
 fn add_corners(edit views: List<View>, terrain: Terrain, area: Patch, zoom: Zoom) {
-  berth = terrain.extent(zoom, 0, 0).sideways / 8
+  spare = terrain.extent(zoom, 0, 0).sideways / 8
   for right in [-1, 1] {
     for up in [-1, 1] {
       tilt = terrain.tilt_past(area, zoom, up) else continue
-      roomy = terrain.place_beside(area, right, berth, tilt + up * berth, zoom)
+      roomy = terrain.place_beside(area, right, spare, tilt + up * spare, zoom)
       if roomy is some(view) { views.push(view) }
       if (roomy is none or zoom == max_zoom)
           and terrain.place_beside(area, right, 0, tilt, zoom) is some(view) {
@@ -215,9 +215,9 @@ fn Terrain.tilt_past(self, area: Patch, zoom: Zoom, up: Int) -> Angle? {
 }
 
 // The view at this tilt whose picture passes to the right of an area (1) or to its left (-1).
-fn Terrain.place_beside(self, area: Patch, right: Int, berth: Int, tilt: Int, zoom: Zoom) -> View? {
+fn Terrain.place_beside(self, area: Patch, right: Int, spare: Int, tilt: Int, zoom: Zoom) -> View? {
   angle = try Angle.of(tilt)
-  gap = @extent(zoom, angle, angle).sideways + 1 + berth
+  gap = @extent(zoom, angle, angle).sideways + 1 + spare
   @place(if right > 0 { area.right + gap } else { area.left - gap }, tilt, zoom)
 }
 
