@@ -19,6 +19,7 @@ import ./planning/optics
 import ./planning/plan
 import ./planning/planner { Arrival, Planner }
 import ./planning/steering { Push }
+import ./planning/takeover
 
 pub type Extent = optics.Extent
 
@@ -346,7 +347,7 @@ spec fn Driver.is_following(self, chosen: Plan) -> Bool {
 fn Driver.start_move(edit self, goal: View, pace: Pace, arrival: Arrival) -> Plan {
   chosen = if @job is :moving(following) {
     eased = following.course.eased_out(following.elapsed(@now))
-    @planner.change_course(@measured_speeds(), pace, eased, goal, arrival)
+    takeover.change_course(@planner, @measured_speeds(), pace, eased, goal, arrival)
   } else {
     start = @starting_view()
     @planner.plan(@measured_speeds(), pace, @private_areas, start, goal, arrival)

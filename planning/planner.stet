@@ -1,9 +1,10 @@
-// Turns a start and a goal into a plan, with a margin around each private area.
+// Plans a move from rest, which keeps its clearance from each private area. takeover.stet and
+// steering.stet build on this for a camera that's moving.
 
 import ./course { Course }
 import ./easing { Limits, Pace }
 import ./geometry { Area, Axis, View, Zoom, max_zoom, zoom_spacing }
-import ./margins { berth, clearance, head_error, keeps_away, run_up_length, steering_margin }
+import ./margins { berth, clearance, run_up_length }
 import ./model { Model, Speeds }
 import ./optics { Optics, clear_within }
 import ./plan
@@ -12,12 +13,6 @@ import ./sample { Sample, views_of }
 
 // The zoom that's kept back for a route's last leg, so that the lens finishes along with the head.
 const last_leg_zoom = 120
-
-// A change of course tries to turn off at about this many places along an ease-out.
-const turning_places = 8
-
-// Steering allows for the lens coming to rest this far from its plan.
-const lens_error = 128
 
 pub table Obstacle | message: Str {
   out_of_reach     | "the camera can't turn that far"
@@ -37,7 +32,7 @@ pub type Arrival = direct | with_run_up
 
 // The views at which a move starts, bends and ends, and then those of its run-up, if that's
 // separate.
-data Itinerary { way: List<View>, run_up: List<View>? = none }
+internal data Itinerary { way: List<View>, run_up: List<View>? = none }
 
 pub type Planner { pub readonly model: Model, pub readonly optics: Optics }
   claim @optics.lens == @model.lens
@@ -145,7 +140,7 @@ pub fn Planner.staying(
 }
 
 // Also returns the itineraries that it tried, since finding those is what takes the time.
-fn Planner.from_rest(
+internal fn Planner.from_rest(
   self,
   limits: Limits,
   areas: [Area],
@@ -174,160 +169,6 @@ fn Planner.from_rest(
 
   // Routing should keep well clear. If it hasn't, the service goes on without this move.
   (@checked(limits, areas, samples) else fail :too_close, tried)
-}
-
-// Plans a move that takes over from other motion, given how that would ease out. It turns off as
-// early as it can, and at worst it comes to rest first.
-pub fn Planner.change_course(
-  self,
-  speeds: Speeds,
-  pace: Pace,
-  eased: Course,
-  goal: View,
-  arrival: Arrival,
-) -> Course fails Obstacle {
-  claim if succeeds {
-    result.carries_on(eased, eased.head_start) and result.plan.goal() == goal
-  }
-
-  claim if succeeds {
-    every area in eased.plan.areas { @gives_berth(goal, goal, area) }
-  }
-
-  claim if succeeds and arrival == :with_run_up {
-    ends_rising(result.plan.views, :pan, @model.slack + 1)
-      and ends_rising(result.plan.views, :tilt, @model.slack + 1)
-  }
-
-  (limits, areas, lead_in) = (@limits(speeds, pace), eased.plan.areas[..], eased.lead_in())
-  rest = lead_in.size - 1
-  (from_rest, itineraries) = @from_rest(limits, areas, lead_in[rest].view, goal, arrival)
-
-  // The old pace may be faster than this one allows.
-  earliest =
-    lead_in.find_where(sample => limits.allows(sample)) else panic("an ease-out ends at rest")
-  for i in 0..turning_places {
-    at = earliest + (rest - earliest) * i / turning_places
-    if at == rest { break }
-    for itinerary in itineraries {
-      onward = @join(limits, areas, lead_in[at], itinerary) else continue
-      if at + onward.size > rest + from_rest.samples.size { continue }
-      if @taking_over(eased, at, limits, onward[1..], arrival) is some(course) { return course }
-    }
-  }
-
-  @taking_over(eased, rest, limits, from_rest.samples[1..], arrival) else fail :too_close
-}
-
-// The samples along an itinerary, with a moving camera in place of its start.
-fn Planner.join(
-  self,
-  limits: Limits,
-  areas: [Area],
-  moving: Sample,
-  itinerary: Itinerary,
-) -> List<Sample>? {
-  var samples = try easing.join(limits, moving, itinerary.way[1..], curve => {
-    (curve.size - 1).all_below(i => {
-      @model.can_reach(curve[i + 1])
-        and keeps_away(
-          @optics,
-          areas,
-          curve[i],
-          curve[i + 1],
-          zoom => @optics.margin(@model.slack, zoom),
-        )
-    })
-  })
-
-  if itinerary.run_up is some(run_up) { samples.extend(@ease(limits, areas, run_up)) }
-  samples
-}
-
-// The course that follows an ease-out's lead-in up to `until`, and then these samples. Returns none
-// if it isn't fit to be a move.
-fn Planner.taking_over(
-  self,
-  eased: Course,
-  until: Size,
-  limits: Limits,
-  onward: [Sample],
-  arrival: Arrival,
-) -> Course? {
-  var samples = eased.lead_in()[..until + 1] + onward
-
-  // The old motion may be all that an axis needs, and it still has to finish with the others.
-  easing.hold_last_counts(edit samples, curve => @may_stray(eased.plan.areas, curve))
-  course = try eased.handed_over(until, limits, samples)
-  if arrival == :direct or @has_run_up(course.plan.views, course.plan.goal()) {
-    course
-  } else {
-    none
-  }
-}
-
-// Steering keeps the clearance that a goal needs, or as much of it as the camera has. So that a
-// view which is framed beside an area can be saved, it also keeps room for a run-up, and for the
-// camera to come to rest a little off its plan. `origin` is where it set out from, if that was at
-// rest.
-pub fn Planner.may_steer(self, areas: [Area], origin: View?, from: View, to: View) -> Bool {
-  (wide_from, wide_to) = (from.moved_by(:zoom, -lens_error), to.moved_by(:zoom, -lens_error))
-  widest =
-    @optics.cover(wide_from, wide_to, steering_margin(@model, min(wide_from.zoom, wide_to.zoom)))
-  nearby = areas.filter(area => @optics.meets(widest, area))
-  if nearby.is_empty() { return true }
-
-  keeps_away(@optics, nearby, from, to, zoom => clearance(@model, zoom))
-    and keeps_away(@optics, nearby, wide_from, wide_to, zoom => steering_margin(@model, zoom))
-    and (origin.map(rest => nearby.all(area => @stays_savable(area, rest, from, to))) else true)
-}
-
-// The origin may be within the steering margin, where going no nearer isn't enough: the camera can
-// overshoot a step in the picture's shape, or be short on one axis as it passes an area's corner. A
-// camera that lacks the room already isn't held to it, or it couldn't be steered away.
-fn Planner.stays_savable(self, area: Area, origin: View, from: View, to: View) -> Bool {
-  @can_save_all(area, @resting_places(origin, from, to))
-    or not @can_save_all(area, (origin, origin))
-    or not @can_save_all(area, @resting_places(origin, from, from))
-}
-
-// The lowest and highest positions at which the camera may really rest, if its plan ends between
-// these two views. An axis that only goes away from its origin can't end up on the other side of
-// it.
-fn Planner.resting_places(self, origin: View, from: View, to: View) -> (View, View) {
-  error = head_error(@model, min(from.zoom, to.zoom))
-  (furthest(origin, from, to, -1, error), furthest(origin, from, to, 1, error))
-}
-
-fn furthest(origin: View, from: View, to: View, way: Int, error: Int) -> View {
-  var view = origin
-  for axis in Axis.all {
-    (start, a, b) = (origin.along(axis) * way, from.along(axis) * way, to.along(axis) * way)
-    var end = max(a, b) + if axis == :zoom { lens_error } else { error }
-    if b <= a <= start { end = min(end, start) }
-    view = view.moved_by(axis, (end - start) * way)
-  }
-
-  view
-}
-
-// Whether the area leaves room to save every view from the lowest to the highest. One shape for
-// many tilts is larger than any of theirs, so it takes as many at a time as are clear together.
-fn Planner.can_save_all(self, area: Area, views: (View, View)) -> Bool {
-  (low, high) = views
-  (run_up, span) = (run_up_length(@model, low.zoom), high.tilt - low.tilt)
-  var done = 0
-  while done <= span {
-    turn = low.moved_by(:pan, -run_up).moved_by(:tilt, done - run_up)
-    clear = (span + 1 - done).partition_point(i => {
-      @is_clear([area], turn, high.moved_by(:tilt, done + i - span))
-    })
-
-    if clear == 0 { return false }
-    done += clear
-  }
-
-  true
 }
 
 // A course that stays at this view, for steering to take over from.
@@ -371,11 +212,11 @@ fn Planner.finishing_together(self, areas: [Area], take way: List<View>) -> List
   way
 }
 
-fn Planner.ease(self, limits: Limits, areas: [Area], way: [View]) -> List<Sample> {
+internal fn Planner.ease(self, limits: Limits, areas: [Area], way: [View]) -> List<Sample> {
   easing.ease(limits, way, curve => @may_stray(areas, curve))
 }
 
-fn Planner.may_stray(self, areas: [Area], curve: [View]) -> Bool {
+internal fn Planner.may_stray(self, areas: [Area], curve: [View]) -> Bool {
   curve.all(view => @model.can_reach(view))
     and plan.keeps_margins(@optics, @model.slack, areas, curve)
 }
@@ -425,7 +266,7 @@ fn Planner.run_up_start(self, areas: [Area], goal: View) -> View? {
   if @is_clear(areas, turn, goal) { turn } else { none }
 }
 
-fn Planner.has_run_up(self, views: [View], goal: View) -> Bool {
+internal fn Planner.has_run_up(self, views: [View], goal: View) -> Bool {
   rises_at_end(views, :pan, run_up_length(@model, goal.zoom))
     and rises_at_end(views, :tilt, run_up_length(@model, goal.zoom))
 }

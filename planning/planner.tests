@@ -1,5 +1,6 @@
 import random
 import ../simulator { sample_model, sample_speeds }
+import ../tests/drawing { area_anywhere, view_anywhere }
 import ../tests/studio { at }
 import ./geometry { Lens, Reach, curve_points }
 import ./plan { Plan }
@@ -85,21 +86,12 @@ test "a move to where the camera is goes nowhere" {
   expect past_pew(at(0, 0, 0), at(0, 0, 0), :direct).duration() == 20ms
 }
 
-fn random_view(edit rng: random.Rng) -> View {
-  at(rng.below(34001) - 17000, rng.below(12001) - 3000, rng.below(max_zoom + 1))
-}
-
-fn random_area(edit rng: random.Rng) -> Area {
-  View { pan, tilt, .. } = random_view(edit rng)
-  Area { left: pan, right: pan + rng.below(3000), bottom: tilt, top: tilt + rng.below(1800) }
-}
-
 // Five such areas are too few to make a wall.
 test "in any hall and at any pace, a plan joins two clear views" (seed: Int, is_fast: Bool) {
   var rng = random.new(seed)
-  areas = List.filled_by(5, _ => random_area(edit rng))
+  areas = List.filled_by(5, _ => area_anywhere(edit rng))
   clear = List
-    .filled_by(40, _ => random_view(edit rng))
+    .filled_by(40, _ => view_anywhere(edit rng))
     .filter(view => planner.obstacle_at(areas, view, :with_run_up) is none)
   pace = if is_fast { Pace { crossing_time: 1s, zoom_time: 1s, ease_time: 1s } } else { Pace {} }
   speeds = if is_fast {
@@ -120,9 +112,9 @@ fn turn(from: View, to: View) -> Int {
 
 test "in any hall, a plan is gentle at its ends, and no faster than its zoom allows" (seed: Int) {
   var rng = random.new(seed)
-  areas = List.filled_by(5, _ => random_area(edit rng))
+  areas = List.filled_by(5, _ => area_anywhere(edit rng))
   clear = List
-    .filled_by(40, _ => random_view(edit rng))
+    .filled_by(40, _ => view_anywhere(edit rng))
     .filter(view => planner.obstacle_at(areas, view, :with_run_up) is none)
   views =
     planner.plan(sample_speeds, Pace {}, areas, clear[0], clear[1], each(Arrival.all)).plan.views
@@ -215,53 +207,4 @@ test "a run-up keeps back some zoom, and comes at it from the other side if an a
   )
   expect zoom_in_run_up(nearest + 500) < 2000
   expect zoom_in_run_up(nearest) > 2000
-}
-
-fn changed(eased: Course, goal: View, arrival: Arrival, pace: Pace = Pace {}) -> Course {
-  planner.change_course(sample_speeds, pace, eased, goal, arrival)
-}
-
-fn random_pace(edit rng: random.Rng) -> Pace {
-  Pace { crossing_time: 1s * rng.between(1, 6), ease_time: 100ms * rng.between(10, 40) }
-}
-
-fn random_moment(edit rng: random.Rng, course: Course) -> Duration {
-  1us * rng.below(course.plan.duration().micros())
-}
-
-test "a change of course is accepted if easing out and moving on would be, and is no slower" (
-  seed: Int,
-  arrival: Arrival,
-) {
-  var rng = random.new(seed)
-  areas = List.filled_by(5, _ => random_area(edit rng))
-  (old_pace, pace) = (random_pace(edit rng), random_pace(edit rng))
-  (start, first, goal) = (random_view(edit rng), random_view(edit rng), random_view(edit rng))
-  course = planner.plan(sample_speeds, old_pace, areas, start, first, :direct) catch _ { return }
-  eased = course.eased_out(random_moment(edit rng, course))
-  expect eased.plan.duration() <= old_pace.ease_time + 100ms
-
-  onward = planner.plan(sample_speeds, pace, areas, eased.plan.goal(), goal, arrival) catch _ {
-    return
-  }
-
-  found = changed(eased, goal, arrival, pace).plan
-  expect found.goal() == goal and found.duration() <= eased.plan.duration() + onward.plan.duration()
-}
-
-test "the speed never dips on the way to a goal that lies further the same way" (seed: Int) {
-  var rng = random.new(seed)
-  (start, goal) = (random_view(edit rng), random_view(edit rng))
-  further = easing.part_way(start, goal, rng.float().powi(3))
-  first = easing.part_way(start, further, rng.float())
-  course = planner.plan(sample_speeds, Pace {}, [], start, first, :direct)
-  limits = planner.limits(sample_speeds, Pace {})
-  efforts = changed(course.eased_out(random_moment(edit rng, course)), further, :direct).samples
-    .map(sample => limits.effort(sample.velocity, sample.view.zoom))
-
-  var highest = 0.0
-  for effort in efforts[..efforts.find_max_by(effort => effort) else 0] {
-    highest = max(highest, effort)
-    expect effort >= highest - 0.05
-  }
 }

@@ -8,6 +8,7 @@
 import ./course { Course }
 import ./easing { Limits }
 import ./geometry { Area, Axis, View, Zoom }
+import ./margins { clearance, head_error, keeps_away, run_up_length, steering_margin }
 import ./plan { view_interval }
 import ./planner { Planner }
 import ./sample { Sample, Vector }
@@ -20,6 +21,9 @@ const braking_briskness = 1.25
 
 // The parts of the way from braking to following the push that an axis tries.
 const compromises = [1.0, 0.5, 0.25, 0.125]
+
+// Steering allows for the lens coming to rest this far from its plan.
+const lens_error = 128
 
 pub type Percent = Int where -100 <= it <= 100
 pub data Push { pan: Percent = 0, tilt: Percent = 0, zoom: Percent = 0 }
@@ -142,9 +146,7 @@ fn Helm.has_room(self, sample: Sample, next: Sample) -> Bool {
     min(F64(low), here) <= rest.along(axis) <= max(F64(high), here)
   })
 
-  is_within_travel
-    and rest.nearest_view() is some(view)
-    and @planner.may_steer(@areas, @origin, sample.view, view)
+  is_within_travel and rest.nearest_view() is some(view) and @may_steer(sample.view, view)
 }
 
 // In intervals at top speed. It adds up just what `advanced` would cover.
@@ -152,4 +154,68 @@ fn Helm.braking_distance(self, share: F64) -> F64 {
   intervals = (share.abs() / @braking_rate()).floor()
   left = share.abs() - intervals * @braking_rate()
   ((intervals * (share.abs() + left) + left) / 2.0).copysign(share)
+}
+
+// Steering keeps the clearance that a goal needs, or as much of it as the camera has. So that a
+// view which is framed beside an area can be saved, it also keeps room for a run-up, and for the
+// camera to come to rest a little off its plan.
+fn Helm.may_steer(self, from: View, to: View) -> Bool {
+  Planner { model, optics } = @planner
+  (wide_from, wide_to) = (from.moved_by(:zoom, -lens_error), to.moved_by(:zoom, -lens_error))
+  margin = steering_margin(model, min(wide_from.zoom, wide_to.zoom))
+  widest = optics.cover(wide_from, wide_to, margin)
+  nearby = @areas.filter(area => optics.meets(widest, area))
+  if nearby.is_empty() { return true }
+
+  keeps_away(optics, nearby, from, to, zoom => clearance(model, zoom))
+    and keeps_away(optics, nearby, wide_from, wide_to, zoom => steering_margin(model, zoom))
+    and (@origin.map(rest => nearby.all(area => @stays_savable(area, rest, from, to))) else true)
+}
+
+// The origin may be within the steering margin, where going no nearer isn't enough: the camera can
+// overshoot a step in the picture's shape, or be short on one axis as it passes an area's corner. A
+// camera that lacks the room already isn't held to it, or it couldn't be steered away.
+fn Helm.stays_savable(self, area: Area, origin: View, from: View, to: View) -> Bool {
+  @can_save_all(area, @resting_places(origin, from, to))
+    or not @can_save_all(area, (origin, origin))
+    or not @can_save_all(area, @resting_places(origin, from, from))
+}
+
+// The lowest and highest positions at which the camera may really rest, if its plan ends between
+// these two views. An axis that only goes away from its origin can't end up on the other side of
+// it.
+fn Helm.resting_places(self, origin: View, from: View, to: View) -> (View, View) {
+  error = head_error(@planner.model, min(from.zoom, to.zoom))
+  (furthest(origin, from, to, -1, error), furthest(origin, from, to, 1, error))
+}
+
+fn furthest(origin: View, from: View, to: View, way: Int, error: Int) -> View {
+  var view = origin
+  for axis in Axis.all {
+    (start, a, b) = (origin.along(axis) * way, from.along(axis) * way, to.along(axis) * way)
+    var end = max(a, b) + if axis == :zoom { lens_error } else { error }
+    if b <= a <= start { end = min(end, start) }
+    view = view.moved_by(axis, (end - start) * way)
+  }
+
+  view
+}
+
+// Whether the area leaves room to save every view from the lowest to the highest. One shape for
+// many tilts is larger than any of theirs, so it takes as many at a time as are clear together.
+fn Helm.can_save_all(self, area: Area, views: (View, View)) -> Bool {
+  (low, high) = views
+  (run_up, span) = (run_up_length(@planner.model, low.zoom), high.tilt - low.tilt)
+  var done = 0
+  while done <= span {
+    turn = low.moved_by(:pan, -run_up).moved_by(:tilt, done - run_up)
+    clear = (span + 1 - done).partition_point(i => {
+      @planner.is_clear([area], turn, high.moved_by(:tilt, done + i - span))
+    })
+
+    if clear == 0 { return false }
+    done += clear
+  }
+
+  true
 }

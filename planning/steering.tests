@@ -3,7 +3,6 @@ import ../simulator { sample_model, sample_speeds }
 import ../tests/scenes { wall }
 import ../tests/studio { at }
 import ./easing { Pace }
-import ./geometry { View }
 import ./model { Speeds }
 
 const sample_planner = Planner.new(sample_model)

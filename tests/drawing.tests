@@ -46,6 +46,16 @@ fn random_area(edit rng: random.Rng) -> Area {
   Area { left: pan, right: pan + rng.below(2000), bottom: tilt, top: tilt + rng.below(1000) }
 }
 
+// Unlike `random_view`, this covers the sample camera's whole travel.
+pub fn view_anywhere(edit rng: random.Rng) -> View {
+  at(rng.below(34001) - 17000, rng.below(12001) - 3000, rng.below(16385))
+}
+
+pub fn area_anywhere(edit rng: random.Rng) -> Area {
+  View { pan, tilt, .. } = view_anywhere(edit rng)
+  Area { left: pan, right: pan + rng.below(3000), bottom: tilt, top: tilt + rng.below(1800) }
+}
+
 // A camera with any lag that the driver allows, and a `Line` that leaves it time to answer.
 pub fn random_setup(edit rng: random.Rng) -> Setup {
   lag = 1ms * rng.between(0, 500)
