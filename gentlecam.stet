@@ -610,7 +610,7 @@ fn Driver.may_show_area(self) -> Bool {
 fn Driver.work_on_motion(edit self, now: Duration) {
   :moving(following) = edit @job else panic("only a motion is followed")
   speeds = @speeds else panic("a move needs speeds to start")
-  match following.steer(@planner.model, speeds, @rig.positions_ahead(now), now) {
+  match following.advance(@planner.model, speeds, @rig.positions_ahead(now), now) {
     :drive(steps) => @rig.drive(steps)
     :off_course => @halt(:off_course)
     :finished => {

@@ -32,6 +32,12 @@ const zoom_trail = 110 * fine
 // Plans and readings are rounded to whole counts, and a smaller drift would chase that noise.
 const least_drift = 2 * fine
 
+// An axis with no slow step already trails by a long nudge, and keeping more back would take it off
+// course. So room is only kept while it and the nudge come to this many times `most_kept_back`. For
+// the head that's 8 counts, about half of the sample lens's tightest leeway. The sample camera gets
+// all of its room, and a head whose slowest step is much over twice as fast gets none.
+const nudge_allowance = 4
+
 // The times that depend on how soon a camera can be given another step. The shares of its
 // sluggishness were found with the simulator.
 data Timing {
@@ -75,6 +81,10 @@ fn slowest(speeds: [Speed]) -> Speed { speed_of(speeds, neighbors(speeds, 0).1) 
 // time.
 const overtime = 3s
 
+// An axis keeps back a last nudge, so that it finishes with the others. Once that's due, this holds
+// where the axis was at the time.
+type Nudge = kept_back | due(Int) | unneeded
+
 // A part of a plan in which an axis goes just one way, which is 1 or -1. It's never driven the
 // other way, even to correct an error, because that would move the slack to the other side. But
 // earlier motion can leave an axis past a stroke's end, and then that whole stroke is made from the
@@ -87,9 +97,15 @@ type Stroke {
 
   // The fine position at which the axis began it.
   began_at: Int = 0,
+  nudge: Nudge = :kept_back,
 
-  // Where the axis was when the time came for its last nudge.
-  nudged_from: Int? = none,
+  // Where a lens is if it hasn't moved at all. It then can't finish early, and an eager nudge could
+  // take it off the view.
+  unmoved_at: Int? = none,
+}
+
+fn Stroke.owes_nudge(self, position: Int) -> Bool {
+  @nudge is :due(from) and (position - from) * @way <= fine and @unmoved_at != position
 }
 
 pub type Verdict = drive(Steps) | finished | off_course
@@ -149,7 +165,9 @@ pub fn Follower.change_course(edit self, take course: Course, purpose: Purpose, 
   @is_finished = purpose is :stay(_)
 }
 
-pub fn Follower.steer(
+// Call this at every step of the driver, with the positions at which a new command would find the
+// motors.
+pub fn Follower.advance(
   edit self,
   model: Model,
   speeds: Speeds,
@@ -171,59 +189,38 @@ pub fn Follower.steer(
     }
   }
 
-  started_at = @started_at else now
-  @started_at = started_at
+  @started_at = @started_at else now
   if @is_finished { return :finished }
   if now < @next_tick { return :drive(@steps) }
   @next_tick = now + tick
-  elapsed = now - started_at
-
-  target = @course.plan.view_at(elapsed)
-  if has_strayed(model, target, positions) or elapsed > @course.plan.duration() + overtime {
-    return :off_course
-  }
-
-  prove every area in @course.plan.areas {
-    if not @course.plan.optics.is_near(model.slack, target, area) {
-      is_unseen(@course.plan, positions, area)
-    }
-  } by {
-    unseen_unless_strayed(model, @course.plan, target, positions, area)
-  }
+  elapsed = @elapsed(now)
+  if is_off_course(model, @course.plan, positions, elapsed) { return :off_course }
 
   timing = Timing.new(model.sluggishness(speeds))
-  for i, axis in Axis.all {
-    edit stroke = @strokes[i]
-    while stroke.end <= elapsed / view_interval and stroke.end < @course.plan.views.size - 1 {
-      stroke = next_stroke(@course.plan.views, axis, stroke.end, positions[i])
-      if not @has_changed_course { continue }
-
-      // Steering begins new strokes all the time, and would hunt after an error that's less than a
-      // nudge.
-      tolerance = if @purpose.has_goal() { 0 } else { timing.nudge_distance(speeds.along(axis)) }
-      to_go = @course.plan.views[stroke.end].along(axis) * fine - positions[i]
-      if to_go.abs() > tolerance { stroke.way = to_go.sign() }
-    }
-
-    if @purpose.has_goal() and view_interval * stroke.end - elapsed <= timing.nudge {
-      stroke.nudged_from = stroke.nudged_from else positions[i]
-    }
-  }
-
-  pan = @progress(model, timing, :pan, positions[0], elapsed)
-  tilt = @progress(model, timing, :tilt, positions[1], elapsed)
-  zoom = @progress(model, timing, :zoom, positions[2], elapsed)
-  @steps[2] = zoom.next_step(speeds.zoom, zoom.drift)
-
-  // Pan and tilt share a command, so when one has to change, the other can change early for free.
-  if pan.next_step(speeds.pan, pan.drift) != @steps[0]
-      or tilt.next_step(speeds.tilt, tilt.drift) != @steps[1] {
-    @steps[0] = pan.next_step(speeds.pan, pan.drift / 3)
-    @steps[1] = tilt.next_step(speeds.tilt, tilt.drift / 3)
-  }
-
+  @update_strokes(timing, speeds, positions, elapsed)
+  @choose_steps(model, timing, speeds, positions, elapsed)
   @is_finished = elapsed >= @course.plan.duration() and @steps == [0; 3]
   if @is_finished { :finished } else { :drive(@steps) }
+}
+
+fn is_off_course(model: Model, plan: Plan, positions: Positions, elapsed: Duration) -> Bool {
+  proved require model.lens == plan.optics.lens and model.slack == plan.slack
+
+  claim if not result {
+    every area in plan.areas {
+      plan.optics.is_near(model.slack, plan.views[0], area) or is_unseen(plan, positions, area)
+    }
+  }
+
+  target = plan.view_at(elapsed)
+  if has_strayed(model, target, positions) { return true }
+  prove every area in plan.areas {
+    if not plan.optics.is_near(model.slack, target, area) { is_unseen(plan, positions, area) }
+  } by {
+    unseen_unless_strayed(model, plan, target, positions, area)
+  }
+
+  elapsed > plan.duration() + overtime
 }
 
 // Whether the area is out of the picture, wherever the head is within its slack.
@@ -263,7 +260,49 @@ proof fn unseen_unless_strayed(
   }
 }
 
-fn next_stroke(views: [View], axis: Axis, from: Size, position: Int) -> Stroke {
+// Brings each axis to the stroke that the plan is in, and notes when its last nudge is due.
+fn Follower.update_strokes(
+  edit self,
+  timing: Timing,
+  speeds: Speeds,
+  positions: Positions,
+  elapsed: Duration,
+) {
+  for i, axis in Axis.all {
+    while @strokes[i].end <= elapsed / view_interval
+        and @strokes[i].end < @course.plan.views.size - 1 {
+      @strokes[i] = @next_stroke(axis, positions[i], timing.nudge_distance(speeds.along(axis)))
+    }
+
+    edit stroke = @strokes[i]
+    if stroke.nudge == :kept_back and view_interval * stroke.end - elapsed <= timing.nudge {
+      stroke.nudge = :due(positions[i])
+    }
+  }
+}
+
+// The plan's next stroke, fitted to what the course is for and how it began. Those are only looked
+// at here, so that following a stroke is the same for any course.
+fn Follower.next_stroke(self, axis: Axis, position: Int, nudge_distance: Int) -> Stroke {
+  views = @course.plan.views[..]
+  var stroke = planned_stroke(views, axis, @strokes[Int(axis)].end, position)
+
+  // With no goal, trailing for a last nudge would only use up a tight zoom's leeway.
+  if not @purpose.has_goal() { stroke.nudge = :unneeded }
+  if @has_changed_course {
+    // The axis may be past the stroke's end. But steering begins new strokes all the time, and
+    // would hunt after an error that's less than a nudge.
+    tolerance = if @purpose.has_goal() { 0 } else { nudge_distance }
+    to_go = views[stroke.end].along(axis) * fine - position
+    if to_go.abs() > tolerance { stroke.way = to_go.sign() }
+  } else if axis == :zoom {
+    stroke.unmoved_at = views[0].zoom * fine
+  }
+
+  stroke
+}
+
+fn planned_stroke(views: [View], axis: Axis, from: Size, position: Int) -> Stroke {
   var way = 0, end = from
   while end < views.size - 1 {
     next_way = (views[end + 1].along(axis) - views[end].along(axis)).sign()
@@ -273,6 +312,27 @@ fn next_stroke(views: [View], axis: Axis, from: Size, position: Int) -> Stroke {
   }
 
   Stroke { way, end, began_at: position }
+}
+
+fn Follower.choose_steps(
+  edit self,
+  model: Model,
+  timing: Timing,
+  speeds: Speeds,
+  positions: Positions,
+  elapsed: Duration,
+) {
+  pan = @progress(model, timing, :pan, positions[0], elapsed)
+  tilt = @progress(model, timing, :tilt, positions[1], elapsed)
+  zoom = @progress(model, timing, :zoom, positions[2], elapsed)
+  @steps[2] = zoom.next_step(speeds.zoom, zoom.drift)
+
+  // Pan and tilt share a command, so when one has to change, the other can change early for free.
+  if pan.next_step(speeds.pan, pan.drift) != @steps[0]
+      or tilt.next_step(speeds.tilt, tilt.drift) != @steps[1] {
+    @steps[0] = pan.next_step(speeds.pan, pan.drift / 3)
+    @steps[1] = tilt.next_step(speeds.tilt, tilt.drift / 3)
+  }
 }
 
 // One axis's state, measured along its stroke. The speed is the plan's, and the distances are fine
@@ -300,7 +360,8 @@ fn Follower.progress(
   position: Int,
   elapsed: Duration,
 ) -> Progress {
-  Stroke { way, end, nudged_from, .. } = @strokes[Int(axis)]
+  stroke = @strokes[Int(axis)]
+  Stroke { way, end, .. } = stroke
   view = @course.plan.view_at(elapsed)
   (target, last) = (view.along(axis) * fine, @course.plan.views[end].along(axis) * fine)
   covered = @course.plan.view_at(elapsed + speed_window).along(axis)
@@ -312,32 +373,26 @@ fn Follower.progress(
     max(2 * model.lens.half_width(view.zoom) * fine / drifts_per_picture, least_drift)
   }
 
-  owes_nudge = nudged_from is some(from) and (position - from) * way <= fine
-
-  // A lens that hasn't moved at all can't finish early, and an eager nudge could take it off the
-  // view.
-  is_unmoved_lens =
-    axis == :zoom and not @has_changed_course and position == @course.plan.views[0].zoom * fine
   Progress {
-    timing: if owes_nudge and not is_unmoved_lens { timing.eager() } else { timing },
+    timing: if stroke.owes_nudge(position) { timing.eager() } else { timing },
     axis,
     way,
     step: max(@steps[Int(axis)] * way, 0),
     speed: covered * way * fine / (speed_window * 2).micros(),
     behind: (target - position) * way,
     left: max((last - position) * way, 0),
-
-    // With no goal there's no last nudge, and trailing for one would use up a tight zoom's leeway.
-    is_ending: nudged_from is not none or not @purpose.has_goal(),
-    longest_trail: if axis == :zoom {
-      zoom_trail
-    } else {
-      model.lens.leeway(view.zoom) * fine * 5 / 6
-    },
+    is_ending: stroke.nudge != :kept_back,
+    longest_trail: longest_trail(model, axis, view.zoom),
 
     // The allowance shrinks toward the end of a stroke, so that each axis gets there on time.
     drift: min(drift, (last - target) * way / 2 + fine),
   }
+}
+
+// The head is off course once it trails by the whole leeway. It drifts as well as trails, so a
+// sixth of that is left over, which is more than its drift at any of the sample lens's zooms.
+fn longest_trail(model: Model, axis: Axis, zoom: Zoom) -> Int {
+  if axis == :zoom { zoom_trail } else { model.lens.leeway(zoom) * fine * 5 / 6 }
 }
 
 fn Progress.next_step(self, speeds: [Speed], drift: Int) -> Int {
@@ -378,14 +433,13 @@ fn Progress.braked(self, speeds: [Speed], step: Size) -> Size {
 }
 
 // Braking can use up all of its room, so the last nudge needs some of its own. The axis trails the
-// plan by that much, so it's kept too small to see. An axis with no slow step already trails by a
-// long nudge, and more would take it off course.
+// plan by that much, so it's kept too small to see.
 fn Progress.kept_back(self, speeds: [Speed]) -> Int {
   nudge = @timing.nudge_distance(speeds)
 
   // A step that's held up mustn't use up that room either, as far as the axis can afford to trail.
   for_holdup = (@longest_trail - nudge).clamp(0, slowest(speeds) * @timing.holdup.micros())
-  (4 * @most_kept_back() - nudge).clamp(0, min(nudge, @most_kept_back())) + for_holdup
+  (nudge_allowance * @most_kept_back() - nudge).clamp(0, min(nudge, @most_kept_back())) + for_holdup
 }
 
 fn Progress.most_kept_back(self) -> Int {

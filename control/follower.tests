@@ -14,7 +14,7 @@ fn toward(goal: View, arrival: Arrival = :direct) -> Follower {
 fn Follower.run(edit self) -> List<Steps> {
   var positions = [0; 3], history = List<Steps>()
   loop {
-    verdict = @steer(sample_model, sample_speeds, positions, tick * history.size)
+    verdict = @advance(sample_model, sample_speeds, positions, tick * history.size)
     :drive(steps) = verdict else {
       expect verdict == :finished
       return history
@@ -46,8 +46,8 @@ test "an axis that has nowhere to go is never driven, and no axis backs up" {
 
 test "a camera that doesn't move is soon off course" {
   var follower = toward(each(View { ..home, pan: 5000 }, View { ..home, zoom: 5000 }))
-  expect follower.steer(sample_model, sample_speeds, [0; 3], 0s) is :drive(_)
-  expect follower.steer(sample_model, sample_speeds, [0; 3], 1s) == :off_course
+  expect follower.advance(sample_model, sample_speeds, [0; 3], 0s) is :drive(_)
+  expect follower.advance(sample_model, sample_speeds, [0; 3], 1s) == :off_course
 }
 
 test "a run-up that was shorter than the slack isn't an arrival" {
