@@ -77,6 +77,8 @@ pub type Calibration {
 
 pub fn Calibration.new() -> Calibration { Calibration {} }
 
+fn Calibration.axis(self) -> Axis { order[@axes_done] }
+
 // The motors are only driven during a run, and only into its room, which is clear of every area.
 pub spec fn Calibration.keeps_off(self, planner: Planner, areas: [Area], wanted: Steps) -> Bool {
   run = @run else return wanted == [0; 3]
@@ -116,41 +118,50 @@ pub fn Calibration.advance(
     if (old rig.link).owes_stop(unit) { rig.link.owes_stop(unit) }
   }
 
-  axis = order[@axes_done]
+  axis = @axis()
   if edit @run is some(run) { run.watch(edit rig, axis, now) }
   rest = rig.resting_view(speeds: none) else return :pending
   if @run.take() is some(run) and not run.is_spoiled {
     if not @record(run, axis, rest.along(axis), rig.changed_at) { return :implausible }
-    edit completions = if axis == :zoom { @lens_completions } else { @head_completions }
-    completions.push((rig.still_since else panic("it's at rest")) - rig.changed_at)
+    @record_completion(rig)
   }
 
-  if @start_run(edit rig, planner, areas) { return :pending }
+  if @start_run(edit rig, planner, areas) { :pending } else { @finish_axis() }
+}
 
-  // The axis has run out of steps, or of room for faster ones.
-  if @speeds[Int(axis)].is_empty() { return :no_room }
-  if @speeds[Int(axis)].all(speed => speed == 0) { return :implausible }
+fn Calibration.record_completion(edit self, rig: Rig) {
+  time = (rig.still_since else panic("it's at rest")) - rig.changed_at
+  if @axis() == :zoom { @lens_completions.push(time) } else { @head_completions.push(time) }
+}
+
+// The axis has run out of steps, or of room for faster ones.
+fn Calibration.finish_axis(edit self) -> Finding {
+  if @speeds[Int(@axis())].is_empty() { return :no_room }
+  if @speeds[Int(@axis())].all(speed => speed == 0) { return :implausible }
   @axes_done += 1
   @trials.clear()
   if @axes_done < order.size { return :pending }
-  if @lags.is_empty() { return :no_room }
+  if @lags.is_empty() { :no_room } else { :measured(@measured_speeds()) }
+}
 
+fn Calibration.measured_speeds(self) -> Speeds {
   // Rounding can take a lag a little out of its range.
   lag = median(@lags).clamp(0s, max_lag)
 
   // allow(slow-guard): This runs once, on a few dozen speeds.
-  :measured(Speeds {
+  Speeds {
     pan: @speeds[0],
     tilt: @speeds[1],
     zoom: @speeds[2],
     lag,
     head_completion: median(@head_completions),
     lens_completion: median(@lens_completions),
-  })
+  }
 }
 
 fn median(times: [Duration]) -> Duration { times.sorted()[times.size / 2] }
 
+// Returns false if the axis has no step left, or no room for its next one.
 fn Calibration.start_run(edit self, edit rig: Rig, planner: Planner, areas: [Area]) -> Bool {
   claim if result {
     @run is some(run)
@@ -171,32 +182,17 @@ fn Calibration.start_run(edit self, edit rig: Rig, planner: Planner, areas: [Are
   }
 
   rest = rig.resting_view(speeds: none) else return false
-  axis = order[@axes_done]
+  axis = @axis()
   step = @speeds[Int(axis)].size + 1
   if step > planner.model.steps(axis) { return false }
 
-  (low, high) = planner.model.ends(axis)
-  from = rest.along(axis)
-  (below, above) =
-    (farthest(planner, areas, rest, axis, low), farthest(planner, areas, rest, axis, high))
-  limit = if (above.along(axis) - from).abs() >= (below.along(axis) - from).abs() {
-    above
-  } else {
-    below
-  }
+  limit = roomiest_limit(planner, areas, rest, axis)
+  room = limit.along(axis) - rest.along(axis)
+  length = @run_length(planner.model, room.abs()) else return false
 
-  room = limit.along(axis) - from
-  expected = @expected_speed(planner.model)
-  full_length = min(1s * room.abs() / (2 * max(expected, 1)), longest_run)
-  if full_length < shortest_run { return false }
-
-  (length, fastest) = if @trials.size < probes {
-    (probe_time, max(expected, @fastest_untried(planner.model)))
-  } else {
-    (full_length, expected)
-  }
-
-  reach = rig.link.longest_in_force(length + step_delay) * fastest / 1s
+  // The motor runs on until its stop gets through. The rest of the room usually covers that, but a
+  // step that has yet to be probed may be much faster than the run was timed for.
+  reach = rig.link.longest_in_force(length + step_delay) * @highest_speed(planner.model) / 1s
   if not planner.is_clear(areas, rest, rest.moved_by(axis, reach * room.sign())) { return false }
 
   var steps = [0; 3]
@@ -206,19 +202,41 @@ fn Calibration.start_run(edit self, edit rig: Rig, planner: Planner, areas: [Are
   true
 }
 
-// A step is taken to be at least as fast as any before it, since a jam can slow a probe.
+fn Calibration.is_probing(self) -> Bool { @trials.size < probes }
+
+// How long the next run lasts. Returns none if half of the room is too little to measure the step,
+// and then there's no point in probing it either.
+fn Calibration.run_length(self, model: Model, room: Size) -> Duration? {
+  full_length = min(1s * room / (2 * max(@expected_speed(model), 1)), longest_run)
+  if full_length < shortest_run { none } else if @is_probing() { probe_time } else { full_length }
+}
+
+// The speed that a run is timed by. A step is taken to be at least as fast as any before it, since
+// a jam can slow a probe. Timing by `highest_speed` would leave out steps that there's room to
+// measure.
 fn Calibration.expected_speed(self, model: Model) -> Size {
-  axis = order[@axes_done]
-  (low, high) = model.ends(axis)
-  fastest = max(@speeds[Int(axis)].max() else 0, @trials.max() else 0)
+  (low, high) = model.ends(@axis())
+  fastest = max(@speeds[Int(@axis())].max() else 0, @trials.max() else 0)
   if fastest > 0 { fastest } else { (high - low) / slowest_crossing }
 }
 
-fn Calibration.fastest_untried(self, model: Model) -> Size {
-  axis = order[@axes_done]
-  (low, high) = model.ends(axis)
-  fastest = @speeds[Int(axis)].max() else 0
-  if fastest > 0 { greatest_jump * fastest } else { (high - low) / quickest_first_crossing }
+// The speed at which a run still has to keep off private areas. Until its probes have shown how
+// fast a step is, that's as fast as we allow an untried one to be.
+fn Calibration.highest_speed(self, model: Model) -> Size {
+  if not @is_probing() { return @expected_speed(model) }
+  (low, high) = model.ends(@axis())
+  known = @speeds[Int(@axis())].max() else 0
+  untried = if known > 0 { greatest_jump * known } else { (high - low) / quickest_first_crossing }
+  max(untried, @expected_speed(model))
+}
+
+// Where the room ends, on whichever side an axis has more of it.
+fn roomiest_limit(planner: Planner, areas: [Area], rest: View, axis: Axis) -> View {
+  (low, high) = planner.model.ends(axis)
+  from = rest.along(axis)
+  (below, above) =
+    (farthest(planner, areas, rest, axis, low), farthest(planner, areas, rest, axis, high))
+  if (above.along(axis) - from).abs() >= (below.along(axis) - from).abs() { above } else { below }
 }
 
 // How far an axis can go toward this end without coming near a private area.
