@@ -131,9 +131,8 @@ pub type Driver {
   }
 
   // It's watched until it has ended as a fault, or the camera is ready and shows no area.
-  claim if @job is :calibrating(_) { @job.watches_picture() }
   claim every pub method {
-    if (old @job).watches_picture() and not @job.watches_picture() {
+    if (old self).is_watching_picture() and not @is_watching_picture() {
       @has_fault() or (@status() == :ready and not @may_show_area())
     }
   }
@@ -175,6 +174,8 @@ pub type Driver {
   }
 
 spec fn Driver.has_no_job(self) -> Bool { @job is :idle | :checking_picture }
+
+spec fn Driver.is_watching_picture(self) -> Bool { @job is :calibrating(_) | :checking_picture }
 
 spec fn Driver.has_fault(self) -> Bool { @outcome is some(:no_answer | :refused | :off_course) }
 
@@ -522,8 +523,11 @@ pub fn Driver.step(edit self, now: Duration, received: [u8]) -> Frame? {
     @resting_view() is some(rest) and @planner.model.is_on(rest, following.course.plan.goal())
   }
 
-  // The camera isn't ready after a calibration until its picture has been checked.
-  claim if @job.watches_picture() { @status() != :ready }
+  // The camera isn't ready after a calibration until its picture has been checked, and that only
+  // waits for it to report where it rests.
+  claim if @is_watching_picture() {
+    @status() != :ready and (@job is :calibrating(_) or @resting_view() is none)
+  }
 
   @stick.wait(now - @now)
   @now = now

@@ -280,12 +280,16 @@ fn with_legs(
 
   var last_fall = fall
   for i in 1..route.size {
+    invariant samples.last()?.view == route[i - 1]
+
     if route[i] == route[i - 1] { continue }
     leg = Leg.new(limits, Sample.resting(route[i - 1]), route[i])
     var next = leg.samples()
     if i == route.size - 1 { hold_last_counts(edit next, may_stray) }
     var overlap = min(last_fall, leg.rise)
     while overlap > 0 {
+      invariant overlap <= leg.rise
+
       from = samples.size - 1 - overlap
       if blend(samples[from..], next[..overlap + 1]) is some(curve) and may_stray(views_of(curve)) {
         samples[from..].copy_from(curve)
